@@ -1,0 +1,20 @@
+// Steps that the tests of the routes share. They run the real server beside an empty database, on a
+// simulated network, with a clock that starts on 2027-03-01 just after 09:00 UTC.
+import json
+import server/scenarios { TestClient, as_user }
+
+pub const admin_token: Str = "the admin's token for tests"
+
+pub data Person { id: Int, client: TestClient }
+
+fn with_token(name: Str, token: Str) -> TestClient {
+  as_user(name).with_header("authorization", "Bearer {token}")
+}
+
+pub fn admin() -> TestClient { with_token("admin", admin_token) }
+
+pub fn add_person(name: Str, role: Str) -> Person {
+  body = json.object().put("name", name).put("role", role).finish()
+  id = admin().post("/accounts", body).int_at("id")
+  Person { id, client: with_token(name, admin().post("/accounts/{id}/token", "").text_at("token")) }
+}
