@@ -1,0 +1,53 @@
+fn day(number: Int) -> Moment { Moment.epoch() + 24h * number }
+
+fn on(number: Int, step: Step, quantity: Quantity) -> Handoff {
+  Handoff { step, quantity, at: day(number) }
+}
+
+fn of_100(handoffs: [Handoff]) -> Journey { Journey.of(100, handoffs) else panic("they fit") }
+
+fn Progress.counts(self) -> [Int; 3] { [@picked_up, @loaded, @delivered] }
+
+test "a partial shipment is followed through each step" {
+  journey =
+    of_100([on(1, :pickup, 100), on(3, :loading, 60), on(9, :loading, 40), on(5, :delivery, 25)])
+  expect journey.at(day(6)).least.counts() == [100, 60, 25]
+  expect journey.at(day(6)).most.counts() == [100, 60, 25]
+  expect journey.at(day(6)).conceivable.counts() == [100, 60, 60]
+  expect journey.missing().is_empty()
+}
+
+test "a delivery proves the earlier steps, but not when they were" {
+  journey = of_100([on(9, :delivery, 70)])
+  expect journey.at(day(5)).least.counts() == [0, 0, 0]
+  expect journey.at(day(5)).most.counts() == [70, 70, 0]
+  expect journey.at(day(10)).least.counts() == [70, 70, 70]
+  expect journey.missing()
+    == [Missing { step: :pickup, quantity: 70 }, Missing { step: :loading, quantity: 70 }]
+}
+
+test "a pickup after the closing rules out a loading before it" {
+  expect of_100([on(6, :pickup, 100), on(9, :delivery, 100)]).at(day(5)).most.counts() == [0, 0, 0]
+}
+
+test "units that are picked up after a loading are other units" {
+  journey = of_100([on(1, :loading, 50), on(2, :pickup, 50)])
+  expect journey.at(day(3)).least.counts() == [100, 50, 0]
+  expect journey.missing() == [Missing { step: :pickup, quantity: 50 }]
+}
+
+test "a handoff at the closing itself is after it" {
+  journey = of_100([on(5, :pickup, 100)])
+  expect journey.at(day(5)).most.picked_up == 0
+  expect journey.at(day(5) + 1ms).least.picked_up == 100
+}
+
+test "handoffs at one moment are taken in the order of their steps" {
+  journey = of_100([on(5, :delivery, 100), on(5, :loading, 100), on(5, :pickup, 100)])
+  expect journey.missing().is_empty()
+}
+
+test "handoffs that need more units than there are don't fit" {
+  expect Journey.of(100, [on(1, :loading, 60), on(2, :loading, 41)]) is none
+  expect Journey.of(100, [on(1, :delivery, 100), on(2, :loading, 1)]) is none
+}
