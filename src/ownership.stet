@@ -1,0 +1,59 @@
+// Who owned a shipment's units, given its contracts' terms and how far it had got.
+
+import json { Json }
+import ./journey { Bounds, Progress, Quantity, Step }
+
+// The handoffs at which the company takes ownership and gives it up. Goods that aren't bought come
+// from its own stock, and goods that aren't sold go to it.
+pub data Terms { bought_at: Step?, sold_at: Step? } where can_pass(bought_at, sold_at)
+
+// There has to be a contract, and goods can't be sold before they're bought.
+pub fn can_pass(bought_at: Step?, sold_at: Step?) -> Bool {
+  bought = bought_at else return sold_at is not none
+  sold = sold_at else return true
+  Int(bought) <= Int(sold)
+}
+
+pub fn Terms.bought(self, quantity: Quantity, progress: Progress) -> Int {
+  if @bought_at is some(step) { progress.past(step) } else { quantity }
+}
+
+pub fn Terms.sold(self, progress: Progress) -> Int {
+  if @sold_at is some(step) { progress.past(step) } else { 0 }
+}
+
+// How many units each party owned.
+pub data Owners is Json { supplier: Int, company: Int, customer: Int, undecided: Int }
+
+// A unit has an owner only if that's the same for any progress from `least` to `most`.
+fn Terms.owners_between(self, quantity: Quantity, least: Progress, most: Progress) -> Owners {
+  supplier = quantity - @bought(quantity, most)
+  company = max(@bought(quantity, least) - @sold(most), 0)
+  customer = @sold(least)
+  Owners { supplier, company, customer, undecided: quantity - supplier - company - customer }
+}
+
+// A shipment at one closing. The counts after `owners` are parts of it.
+pub data Position is Json {
+  owners: Owners,
+  company_in_transit: Int,  // The rest of the company's units are in its warehouse.
+  held_for_customer: Int,  // These are the customer's, and not yet delivered.
+  unconfirmed: Int,  // These have their owner only because no further handoff has been reported.
+}
+
+pub fn Terms.position(self, quantity: Quantity, bounds: Bounds) -> Position {
+  owners = @owners_between(quantity, bounds.least, bounds.most)
+  certain = @owners_between(quantity, bounds.least, bounds.conceivable)
+  in_warehouse = match (@bought_at, @sold_at) {
+    (none, _) => min(owners.company, quantity - bounds.least.picked_up)
+    (_, none) => bounds.least.delivered
+    else => 0  // It goes straight from the supplier to the customer.
+  }
+
+  Position {
+    owners,
+    company_in_transit: owners.company - in_warehouse,
+    held_for_customer: if @sold_at is none { 0 } else { owners.customer - bounds.least.delivered },
+    unconfirmed: certain.undecided - owners.undecided,
+  }
+}
