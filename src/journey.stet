@@ -26,6 +26,30 @@ pub fn Progress.past(self, step: Step) -> Int {
   }
 }
 
+pub spec fn is_possible(progress: Progress, quantity: Int) -> Bool {
+  0 <= progress.delivered <= progress.loaded <= progress.picked_up <= quantity
+}
+
+pub spec fn is_no_further(a: Progress, b: Progress) -> Bool {
+  a.picked_up <= b.picked_up and a.loaded <= b.loaded and a.delivered <= b.delivered
+}
+
+// Nothing goes backward, and the handoff took place. So may others that weren't recorded.
+spec fn can_follow(earlier: Progress, handoff: Handoff, later: Progress) -> Bool {
+  is_no_further(earlier, later) and match handoff.step {
+    :pickup => later.picked_up - earlier.picked_up >= handoff.quantity
+    :loading => later.loaded - earlier.loaded >= handoff.quantity
+    :delivery => later.delivered - earlier.delivered >= handoff.quantity
+  }
+}
+
+// Whether this could be what really happened, with one item for each gap between the handoffs.
+pub spec fn is_history(history: [Progress], quantity: Int, handoffs: [Handoff]) -> Bool {
+  history.size == handoffs.size + 1
+    and every i in 0..history.size { is_possible(history[i], quantity) }
+    and every i in 0..handoffs.size { can_follow(history[i], handoffs[i], history[i + 1]) }
+}
+
 // The least progress there can be after this handoff, which proves the steps before it.
 fn Progress.after(self, handoff: Handoff) -> Progress {
   var next = self
@@ -61,6 +85,12 @@ pub data Bounds {
   conceivable: Progress,  // Counting those that nothing yet shows to have happened at all.
 }
 
+pub spec fn is_in_order(bounds: Bounds, quantity: Int) -> Bool {
+  is_possible(bounds.least, quantity) and is_possible(bounds.most, quantity)
+    and is_possible(bounds.conceivable, quantity)
+    and is_no_further(bounds.least, bounds.most) and is_no_further(bounds.most, bounds.conceivable)
+}
+
 // A shipment's handoffs in order of time. The other lists have the `Bounds` for each gap between
 // them, so item i is for the time just before handoff i, and the last is for after them all.
 pub type Journey {
@@ -70,20 +100,54 @@ pub type Journey {
   most: List<Progress>,
   conceivable: List<Progress>,
 }
+  claim every i in 0..@handoffs.size { every j in 0..i { @handoffs[j].at <= @handoffs[i].at } }
+
+  // Each bound could be what really happened, so no unit is left in doubt without cause.
+  claim is_history(@least, @quantity, @handoffs)
+  claim is_history(@most, @quantity, @handoffs) and @most[@handoffs.size] == @least[@handoffs.size]
+  claim is_history(@conceivable, @quantity, @handoffs)
+  claim is_lowest(@least, @quantity, @handoffs)
+  claim is_highest(@most, @quantity, @handoffs)
+  claim is_highest(@conceivable, @quantity, @handoffs)
+  claim @conceivable[@handoffs.size].delivered == @quantity
+
+// No history is ever behind this one.
+spec fn is_lowest(trail: [Progress], quantity: Int, handoffs: [Handoff]) -> Bool {
+  every history: List<Progress> {
+    if is_history(history, quantity, handoffs) and trail.size <= history.size {
+      every i in 0..trail.size { is_no_further(trail[i], history[i]) }
+    }
+  }
+}
+
+// No history is ever ahead of this one, unless it ends ahead.
+spec fn is_highest(trail: [Progress], quantity: Int, handoffs: [Handoff]) -> Bool {
+  trail.size == handoffs.size + 1 and every history: List<Progress> {
+    if is_history(history, quantity, handoffs) and is_no_further(history[handoffs.size], trail[handoffs.size]) {
+      every i in 0..trail.size { is_no_further(history[i], trail[i]) }
+    }
+  }
+}
 
 // Returns none if the handoffs can't all be true of so few units.
 pub fn Journey.of(quantity: Quantity, recorded: [Handoff]) -> Journey? {
+  claim if result is some(journey) { journey.quantity == quantity and is_permutation(journey.handoffs, recorded) }
+
   handoffs = recorded.sorted_by(handoff => (handoff.at, Int(handoff.step)))
   least = try follow(quantity, handoffs)
   finished = Progress { picked_up: quantity, loaded: quantity, delivered: quantity }
-  most = trace_back(handoffs, least[handoffs.size])
-  conceivable = trace_back(handoffs, finished)
+  most = trace_back(quantity, handoffs, least, least[handoffs.size])
+  conceivable = trace_back(quantity, handoffs, least, finished)
   Journey { quantity, handoffs, least, most, conceivable }
 }
 
 fn follow(quantity: Quantity, handoffs: [Handoff]) -> List<Progress>? {
+  claim if result is some(trail) { is_history(trail, quantity, handoffs) and is_lowest(trail, quantity, handoffs) }
+  claim if result is none { every history: List<Progress> { not is_history(history, quantity, handoffs) } }
+
   var trail: List<Progress> = [not_started]
   for i, handoff in handoffs {
+    invariant is_history(trail, quantity, handoffs[..i]) and is_lowest(trail, quantity, handoffs)
     next = trail[i].after(handoff)
     if next.picked_up > quantity { return none }
     trail.push(next)
@@ -92,15 +156,49 @@ fn follow(quantity: Quantity, handoffs: [Handoff]) -> List<Progress>? {
   trail
 }
 
-fn trace_back(handoffs: [Handoff], end: Progress) -> List<Progress> {
+fn trace_back(quantity: Quantity, handoffs: [Handoff], least: [Progress], end: Progress) -> List<Progress> {
+  proved require is_history(least, quantity, handoffs)
+  proved require is_possible(end, quantity) and is_no_further(least[handoffs.size], end)
+  claim is_history(result, quantity, handoffs) and result[handoffs.size] == end
+  claim is_highest(result, quantity, handoffs)
+
   var trail = List.filled(handoffs.size + 1, end)
-  for i in reverse 0..handoffs.size { trail[i] = trail[i + 1].before(handoffs[i]) }
+  for i in reverse 0..handoffs.size {
+    invariant trail.size == handoffs.size + 1 and trail[handoffs.size] == end
+    invariant is_no_further(least[i], trail[i])
+    invariant every j in i..trail.size { is_possible(trail[j], quantity) }
+    invariant every j in i..handoffs.size { can_follow(trail[j], handoffs[j], trail[j + 1]) }
+    invariant every history: List<Progress> {
+      if is_history(history, quantity, handoffs) and is_no_further(history[handoffs.size], end) {
+        every j in i..trail.size { is_no_further(history[j], trail[j]) }
+      }
+    }
+
+    trail[i] = trail[i + 1].before(handoffs[i])
+  }
 
   trail
 }
 
+spec fn Journey.is_gap_at(self, gap: Int, closing: Moment) -> Bool {
+  every i in 0..@handoffs.size { (@handoffs[i].at < closing) == (i < gap) }
+}
+
 // A handoff at the very moment of the closing belongs to the next month.
 pub fn Journey.at(self, closing: Moment) -> Bounds {
+  claim is_in_order(result, @quantity)
+
+  // Whatever really happened is within the bounds. For `most`, that's if nothing has happened yet
+  // but what the handoffs prove.
+  claim every history: List<Progress> {
+    every gap in 0..=@handoffs.size {
+      if is_history(history, @quantity, @handoffs) and @is_gap_at(gap, closing) {
+        is_no_further(result.least, history[gap]) and is_no_further(history[gap], result.conceivable)
+          and if history[@handoffs.size] == @least[@handoffs.size] { is_no_further(history[gap], result.most) }
+      }
+    }
+  }
+
   gap = @handoffs.partition_point(handoff => handoff.at < closing)
   Bounds { least: @least[gap], most: @most[gap], conceivable: @conceivable[gap] }
 }

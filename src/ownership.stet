@@ -1,7 +1,7 @@
 // Who owned a shipment's units, given its contracts' terms and how far it had got.
 
 import json { Json }
-import ./journey { Bounds, Progress, Quantity, Step }
+import ./journey { Bounds, Progress, Quantity, Step, is_in_order, is_no_further, is_possible }
 
 // The handoffs at which the company takes ownership and gives it up. Goods that aren't bought come
 // from its own stock, and goods that aren't sold go to it.
@@ -25,6 +25,27 @@ pub fn Terms.sold(self, progress: Progress) -> Int {
 // How many units each party owned.
 pub data Owners is Json { supplier: Int, company: Int, customer: Int, undecided: Int }
 
+// How many units each party really owned, if the shipment had really got this far.
+spec data RealOwners { supplier: Int, company: Int, customer: Int }
+
+spec fn Terms.real_owners(self, quantity: Int, progress: Progress) -> RealOwners {
+  supplier = match @bought_at {
+    none => 0
+    some(:pickup) => quantity - progress.picked_up
+    some(:loading) => quantity - progress.loaded
+    some(:delivery) => quantity - progress.delivered
+  }
+
+  customer = match @sold_at {
+    none => 0
+    some(:pickup) => progress.picked_up
+    some(:loading) => progress.loaded
+    some(:delivery) => progress.delivered
+  }
+
+  RealOwners { supplier, company: quantity - supplier - customer, customer }
+}
+
 // A unit has an owner only if that's the same for any progress from `least` to `most`.
 fn Terms.owners_between(self, quantity: Quantity, least: Progress, most: Progress) -> Owners {
   supplier = quantity - @bought(quantity, most)
@@ -41,7 +62,38 @@ pub data Position is Json {
   unconfirmed: Int,  // These have their owner only because no further handoff has been reported.
 }
 
+pub spec fn Position.accounts_for(self, quantity: Int) -> Bool {
+  @owners.supplier + @owners.company + @owners.customer + @owners.undecided == quantity
+    and @owners.supplier >= 0
+    and @owners.undecided >= 0
+    and 0 <= @company_in_transit <= @owners.company
+    and 0 <= @held_for_customer <= @owners.customer
+    and 0 <= @unconfirmed <= quantity - @owners.undecided
+}
+
 pub fn Terms.position(self, quantity: Quantity, bounds: Bounds) -> Position {
+  proved require is_in_order(bounds, quantity)
+  claim result.accounts_for(quantity)
+
+  // Nobody is given more units than they really owned, whenever the missing handoffs were.
+  claim every progress: Progress {
+    if is_possible(progress, quantity)
+        and is_no_further(bounds.least, progress)
+        and is_no_further(progress, bounds.most) {
+      real = @real_owners(quantity, progress)
+      result.owners.supplier <= real.supplier
+        and result.owners.company <= real.company
+        and result.owners.customer <= real.customer
+    }
+  }
+
+  // No more are undecided than change hands between the two bounds.
+  claim {
+    (earliest, latest) = (@real_owners(quantity, bounds.most), @real_owners(quantity, bounds.least))
+    result.owners.undecided
+      <= (latest.supplier - earliest.supplier) + (earliest.customer - latest.customer)
+  }
+
   owners = @owners_between(quantity, bounds.least, bounds.most)
   certain = @owners_between(quantity, bounds.least, bounds.conceivable)
   in_warehouse = match (@bought_at, @sold_at) {
