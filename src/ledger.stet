@@ -1,0 +1,149 @@
+// What a shipment puts in each of the company's accounts, and the entry that a month needs.
+
+import json { Json }
+import sql { Row }
+import ./journey { Journey }
+import ./ownership { Terms }
+
+pub type Money = Decimal(2)
+
+// This limits a shipment's whole cost and price, so that a report's totals can't overflow.
+pub const max_value: Money = 1_000_000_000_000
+
+pub type Price = Money where 0 <= it <= max_value
+
+pub type Account =
+  | inventory
+  | goods_in_transit
+  | undecided_goods
+  | cost_of_sales
+  | receivables
+  | payables
+  | revenue
+
+pub Account is Json
+
+// An amount for each account. A debit is positive, and a credit negative.
+pub data Amounts is Row {
+  inventory: Money = 0,
+  goods_in_transit: Money = 0,
+  undecided_goods: Money = 0,  // The company has owned these, and may have sold them.
+  cost_of_sales: Money = 0,
+  receivables: Money = 0,
+  payables: Money = 0,
+  revenue: Money = 0,
+}
+
+spec fn Amounts.is_balanced(self) -> Bool {
+  @inventory
+      + @goods_in_transit
+      + @undecided_goods
+      + @cost_of_sales
+      + @receivables
+      + @payables
+      + @revenue
+    == 0
+}
+
+fn Amounts.in_account(self, account: Account) -> Money {
+  match account {
+    :inventory => @inventory
+    :goods_in_transit => @goods_in_transit
+    :undecided_goods => @undecided_goods
+    :cost_of_sales => @cost_of_sales
+    :receivables => @receivables
+    :payables => @payables
+    :revenue => @revenue
+  }
+}
+
+pub fn Amounts.minus(self, other: Amounts) -> Amounts {
+  Amounts {
+    inventory: @inventory - other.inventory,
+    goods_in_transit: @goods_in_transit - other.goods_in_transit,
+    undecided_goods: @undecided_goods - other.undecided_goods,
+    cost_of_sales: @cost_of_sales - other.cost_of_sales,
+    receivables: @receivables - other.receivables,
+    payables: @payables - other.payables,
+    revenue: @revenue - other.revenue,
+  }
+}
+
+pub data Line is Json { account: Account, debit: Money, credit: Money }
+
+// A line for each account that changes, with the debits first.
+pub fn Amounts.lines(self) -> List<Line> {
+  claim if @is_balanced() {
+    result.sum(line => line.debit) == result.sum(line => line.credit)
+  }
+
+  claim every line in result { line.debit - line.credit == @in_account(line.account) }
+
+  var debits = List<Line>(), credits = List<Line>()
+  for i, account in Account.all {
+    invariant debits.sum(line => line.debit)
+      == credits.sum(line => line.credit) + Account.all[..i].sum(each => @in_account(each))
+    invariant debits.sum(line => line.credit) == 0 and credits.sum(line => line.debit) == 0
+
+    amount = @in_account(account)
+    if amount > 0 { debits.push(Line { account, debit: amount, credit: 0 }) }
+    if amount < 0 { credits.push(Line { account, debit: 0, credit: -amount }) }
+  }
+
+  debits + credits
+}
+
+// All that decides a shipment's entries. `unit_price` only matters if the goods are sold.
+pub data Goods { terms: Terms, journey: Journey, unit_cost: Price, unit_price: Price }
+
+// The shipment's whole effect on the books by a closing. Only what the handoffs prove is booked.
+pub fn Goods.balances(self, closing: Moment) -> Amounts {
+  claim result.is_balanced()
+
+  // The goods on the books are the units that the company owned, at cost, and the revenue is for
+  // those that the customer did.
+  claim {
+    owners = @terms.position(@journey.quantity, @journey.at(closing)).owners
+    stock = if @terms.bought_at is none { @journey.quantity } else { 0 }
+    @unit_cost * stock + result.inventory + result.goods_in_transit == @unit_cost * owners.company
+      and result.revenue == @unit_price * -owners.customer
+      and 0 <= result.undecided_goods <= @unit_cost * owners.undecided
+  }
+
+  quantity = @journey.quantity
+  bounds = @journey.at(closing)
+  position = @terms.position(quantity, bounds)
+  acquired = @terms.bought(quantity, bounds.least)
+  (owned, sold) = (position.owners.company, position.owners.customer)
+  from_stock = if @terms.bought_at is none { acquired } else { 0 }
+
+  Amounts {
+    inventory: @unit_cost * (owned - position.company_in_transit - from_stock),
+    goods_in_transit: @unit_cost * position.company_in_transit,
+    undecided_goods: @unit_cost * (acquired - owned - sold),
+    cost_of_sales: @unit_cost * sold,
+    receivables: @unit_price * sold,
+    payables: @unit_cost * (from_stock - acquired),
+    revenue: @unit_price * -sold,
+  }
+}
+
+// The books' first month has no opening, since it takes in all that came before it.
+pub data Period { opens_at: Moment?, closes_at: Moment }
+
+// What has yet to be booked for a period, beyond what has been. Once the period is locked, that's
+// the adjustment for late news.
+pub fn Goods.still_due(self, period: Period, booked: Amounts) -> Amounts {
+  claim if booked.is_balanced() { result.is_balanced() }
+
+  // With it, the books go from the opening balances to the closing ones, whatever was booked
+  // before.
+  claim every account: Account {
+    before = if period.opens_at is some(moment) { @balances(moment).in_account(account) } else { 0 }
+    before + booked.in_account(account) + result.in_account(account)
+      == @balances(period.closes_at).in_account(account)
+  }
+
+  opening = if period.opens_at is some(moment) { @balances(moment) } else { Amounts {} }
+  @balances(period.closes_at).minus(opening).minus(booked)
+}

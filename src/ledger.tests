@@ -1,0 +1,49 @@
+import ./journey { Handoff, Quantity, Step }
+
+fn day(number: Int) -> Moment { Moment.epoch() + 24h * number }
+
+// 100 units that cost 2.50, and sell for 4.00.
+fn goods(bought_at: Step?, sold_at: Step?, days: [(Int, Step, Quantity)]) -> Goods {
+  handoffs = days.map(((number, step, quantity)) => Handoff { step, quantity, at: day(number) })
+  followed = Journey.of(100, handoffs) else panic("they fit")
+  Goods { terms: Terms { bought_at, sold_at }, journey: followed, unit_cost: 2.50, unit_price: 4 }
+}
+
+test "a purchase is owed for once it's owned, and is inventory once it's delivered" {
+  bought = goods(:loading, none, [(1, :pickup, 100), (3, :loading, 60), (5, :delivery, 20)])
+  expect bought.balances(day(2)) == Amounts {}
+  expect bought.balances(day(4)) == Amounts { goods_in_transit: 150, payables: -150 }
+  expect bought.balances(day(6)) == Amounts { inventory: 50, goods_in_transit: 100, payables: -150 }
+}
+
+test "a sale leaves inventory at pickup, and is revenue once it's the customer's" {
+  sold = goods(none, :loading, [(1, :pickup, 100), (3, :loading, 60)])
+  expect sold.balances(day(0)) == Amounts {}
+  expect sold.balances(day(2)) == Amounts { inventory: -250, goods_in_transit: 250 }
+  expect sold.balances(day(4)) == Amounts {
+    inventory: -250,
+    goods_in_transit: 100,
+    cost_of_sales: 150,
+    receivables: 240,
+    revenue: -240,
+  }
+}
+
+test "undecided units are neither bought nor sold" {
+  days: List<(Int, Step, Quantity)> = [(1, :pickup, 100), (9, :delivery, 100)]
+  expect goods(:loading, none, days).balances(day(5)) == Amounts {}
+  expect goods(none, :loading, days).balances(day(5))
+    == Amounts { inventory: -250, undecided_goods: 250 }
+  expect goods(:pickup, :loading, days).balances(day(5))
+    == Amounts { undecided_goods: 250, payables: -250 }
+}
+
+test "only what isn't booked yet is due" {
+  bought = goods(:loading, none, [(1, :loading, 10), (3, :loading, 60)])
+  period = Period { opens_at: day(2), closes_at: day(4) }
+  expect bought.still_due(period, Amounts {}) == Amounts { goods_in_transit: 150, payables: -150 }
+  expect bought.still_due(period, Amounts { goods_in_transit: 200, payables: -200 }).lines() == [
+    Line { account: :payables, debit: 50, credit: 0 },
+    Line { account: :goods_in_transit, debit: 0, credit: 50 },
+  ]
+}
