@@ -1,12 +1,17 @@
 // Who is calling, and which rows they may reach. A statement takes each table from one of these
 // functions, so a handler can't forget the rule.
 
+import error
 import json { Json }
 import keys
 import sql { Row }
 import server/auth
-import server/http { Staff }
+import server/db { Tx }
+import server/http { SignedIn, Staff }
+import server/row
+import server/row_ids
 import server/tables
+import server/verbs
 
 // ## Callers
 
@@ -36,6 +41,35 @@ pub fn sign_in(request: http.SignInRequest, admin_token: keys.Key) -> auth.SignI
   })
 }
 
+// Anyone who works for the company, which is everyone but the forwarders. They may read everything.
+pub type Office = verbs.HasRole<Text, 1>
+
+expect Role.all.filter(role => Int(role) < 1) == [:forwarder]
+
+// ## Writers
+// Each is only admitted once it's their turn, which lasts until their transaction ends. So what a
+// handler has checked stays true until it commits. Serializable transactions would do that too, but
+// a steady flow of handoffs could then keep a month from ever being locked.
+
+type WriteTurn {}
+WriteTurn is tables.Shared { name = "write_turn" }
+
+// Returns the id of the caller's account.
+fn admit_writer(by: SignedIn<Text>, role: Role, edit tx: Tx) -> Int {
+  if by.role != Int(role) { fail error.forbidden("That's only for the {role} role.") }
+  _ = row.required(tx.one<Int>("select id from {WriteTurn.rows()} for update"))
+  by.id.to_int() else panic("sign_in gives an account's id")
+}
+
+pub check Buyer { pub id: Int }
+
+pub Buyer is verbs.Caller<Text> {
+  checks = ["buyer"]
+  fn admit(take by: SignedIn<Text>, _given: (), edit tx: Tx) -> Buyer {
+    Buyer { id: admit_writer(by, :buyer, edit tx) }
+  }
+}
+
 // ## Tables
 
 pub type Accounts {}
@@ -48,3 +82,20 @@ Accounts is tables.OfMember {
 pub fn accounts_for_admin(admin: Staff<Text>) -> sql.Writable<Accounts, sql.Everyone> {
   Accounts.whole().for_staff(admin)
 }
+
+pub type Contracts {}
+
+Contracts is tables.Shared {
+  name = "contract"
+  fixed = ["kind"]
+}
+
+// A change that replies with a row's text needs the row's `Id`.
+pub Contracts is row_ids.Table {
+  Key = Int
+  fn column() -> row_ids.Column { Contracts.whole().ids_in("id") }
+}
+
+pub fn contracts(_: Office) -> sql.Rows<Contracts> { Contracts.rows().read_only() }
+
+pub fn Buyer.contracts(self) -> sql.Writable<Contracts, sql.Everyone> { Contracts.rows() }

@@ -23,5 +23,20 @@ pub Migrations is db.Schema {
         insert into account (name, role) values ('admin', 'admin')
         """,
     ),
+    db.step(
+      "create_write_turn",
+      "create table write_turn (id bigint primary key); insert into write_turn values (1)",
+    ),
+    db.step(
+      "create_contract",
+      """
+        create table contract (
+          id bigserial primary key,
+          reference text not null unique,
+          kind text not null check (kind in ('purchase', 'sale')),
+          counterparty text not null,
+          passes_at text not null check (passes_at in ('pickup', 'loading', 'delivery')))
+        """,
+    ),
   ]
 }

@@ -1,7 +1,7 @@
 // Steps that the tests of the routes share. They run the real server beside an empty database, on a
 // simulated network, with a clock that starts on 2027-03-01 just after 09:00 UTC.
 import json
-import server/scenarios { TestClient, as_user }
+import server/scenarios { Reply, TestClient, as_user }
 
 pub const admin_token: Str = "the admin's token for tests"
 
@@ -17,4 +17,23 @@ pub fn add_person(name: Str, role: Str) -> Person {
   body = json.object().put("name", name).put("role", role).finish()
   id = admin().post("/accounts", body).int_at("id")
   Person { id, client: with_token(name, admin().post("/accounts/{id}/token", "").text_at("token")) }
+}
+
+pub data Company { buyer: TestClient, accountant: TestClient, forwarder: Person }
+
+pub fn hire() -> Company {
+  Company {
+    buyer: add_person("bea", "buyer").client,
+    accountant: add_person("acc", "accountant").client,
+    forwarder: add_person("fred", "forwarder"),
+  }
+}
+
+pub fn Company.contract(self, reference: Str, kind: Str, passes_at: Str) -> Reply {
+  body = json.object()
+    .put("reference", reference)
+    .put("kind", kind)
+    .put("counterparty", "Acme")
+    .put("passes_at", passes_at)
+  @buyer.post("/contracts", body.finish())
 }

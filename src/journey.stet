@@ -86,9 +86,11 @@ pub data Bounds {
 }
 
 pub spec fn is_in_order(bounds: Bounds, quantity: Int) -> Bool {
-  is_possible(bounds.least, quantity) and is_possible(bounds.most, quantity)
+  is_possible(bounds.least, quantity)
+    and is_possible(bounds.most, quantity)
     and is_possible(bounds.conceivable, quantity)
-    and is_no_further(bounds.least, bounds.most) and is_no_further(bounds.most, bounds.conceivable)
+    and is_no_further(bounds.least, bounds.most)
+    and is_no_further(bounds.most, bounds.conceivable)
 }
 
 // A shipment's handoffs in order of time. The other lists have the `Bounds` for each gap between
@@ -100,7 +102,9 @@ pub type Journey {
   most: List<Progress>,
   conceivable: List<Progress>,
 }
-  claim every i in 0..@handoffs.size { every j in 0..i { @handoffs[j].at <= @handoffs[i].at } }
+  claim every i in 0..@handoffs.size {
+    every j in 0..i { @handoffs[j].at <= @handoffs[i].at }
+  }
 
   // Each bound could be what really happened, so no unit is left in doubt without cause.
   claim is_history(@least, @quantity, @handoffs)
@@ -123,7 +127,8 @@ spec fn is_lowest(trail: [Progress], quantity: Int, handoffs: [Handoff]) -> Bool
 // No history is ever ahead of this one, unless it ends ahead.
 spec fn is_highest(trail: [Progress], quantity: Int, handoffs: [Handoff]) -> Bool {
   trail.size == handoffs.size + 1 and every history: List<Progress> {
-    if is_history(history, quantity, handoffs) and is_no_further(history[handoffs.size], trail[handoffs.size]) {
+    if is_history(history, quantity, handoffs)
+        and is_no_further(history[handoffs.size], trail[handoffs.size]) {
       every i in 0..trail.size { is_no_further(history[i], trail[i]) }
     }
   }
@@ -131,7 +136,9 @@ spec fn is_highest(trail: [Progress], quantity: Int, handoffs: [Handoff]) -> Boo
 
 // Returns none if the handoffs can't all be true of so few units.
 pub fn Journey.of(quantity: Quantity, recorded: [Handoff]) -> Journey? {
-  claim if result is some(journey) { journey.quantity == quantity and is_permutation(journey.handoffs, recorded) }
+  claim if result is some(journey) {
+    journey.quantity == quantity and is_permutation(journey.handoffs, recorded)
+  }
 
   handoffs = recorded.sorted_by(handoff => (handoff.at, Int(handoff.step)))
   least = try follow(quantity, handoffs)
@@ -142,12 +149,18 @@ pub fn Journey.of(quantity: Quantity, recorded: [Handoff]) -> Journey? {
 }
 
 fn follow(quantity: Quantity, handoffs: [Handoff]) -> List<Progress>? {
-  claim if result is some(trail) { is_history(trail, quantity, handoffs) and is_lowest(trail, quantity, handoffs) }
-  claim if result is none { every history: List<Progress> { not is_history(history, quantity, handoffs) } }
+  claim if result is some(trail) {
+    is_history(trail, quantity, handoffs) and is_lowest(trail, quantity, handoffs)
+  }
+
+  claim if result is none {
+    every history: List<Progress> { not is_history(history, quantity, handoffs) }
+  }
 
   var trail: List<Progress> = [not_started]
   for i, handoff in handoffs {
     invariant is_history(trail, quantity, handoffs[..i]) and is_lowest(trail, quantity, handoffs)
+
     next = trail[i].after(handoff)
     if next.picked_up > quantity { return none }
     trail.push(next)
@@ -156,7 +169,12 @@ fn follow(quantity: Quantity, handoffs: [Handoff]) -> List<Progress>? {
   trail
 }
 
-fn trace_back(quantity: Quantity, handoffs: [Handoff], least: [Progress], end: Progress) -> List<Progress> {
+fn trace_back(
+  quantity: Quantity,
+  handoffs: [Handoff],
+  least: [Progress],
+  end: Progress,
+) -> List<Progress> {
   proved require is_history(least, quantity, handoffs)
   proved require is_possible(end, quantity) and is_no_further(least[handoffs.size], end)
   claim is_history(result, quantity, handoffs) and result[handoffs.size] == end
@@ -193,8 +211,11 @@ pub fn Journey.at(self, closing: Moment) -> Bounds {
   claim every history: List<Progress> {
     every gap in 0..=@handoffs.size {
       if is_history(history, @quantity, @handoffs) and @is_gap_at(gap, closing) {
-        is_no_further(result.least, history[gap]) and is_no_further(history[gap], result.conceivable)
-          and if history[@handoffs.size] == @least[@handoffs.size] { is_no_further(history[gap], result.most) }
+        is_no_further(result.least, history[gap])
+          and is_no_further(history[gap], result.conceivable)
+          and if history[@handoffs.size] == @least[@handoffs.size] {
+            is_no_further(history[gap], result.most)
+          }
       }
     }
   }

@@ -11,9 +11,11 @@ import server/http
 import ./access { Role }
 import ./accounts
 import ./database
+import ./contracts
 
 fn add_routes(edit router: http.Router<Text>) {
   accounts.add_routes(edit router)
+  contracts.add_routes(edit router)
   router.health("/healthz", () => true)
 }
 
@@ -32,9 +34,8 @@ fn main() {
   // Check the settings first, since a migration can't be undone.
   http_config.validate(host)
 
-  // Transactions behave as if they ran one at a time, across all copies of the server. So what a
-  // handler has checked is still true when it commits.
-  var opened = db.open_from_settings(db.all_serializable())
+  // Writers take turns (see access.stet), so each sees all that those before it did.
+  var opened = db.open_from_settings(db.all_read_committed())
   opened.migrate<database.Migrations>()
 
   // Up to four cores serve requests. They share what's created above, and the database's
