@@ -12,6 +12,7 @@ import server/row
 import server/row_ids
 import server/tables
 import server/verbs
+import ./journey { Quantity }
 
 // ## Callers
 
@@ -41,6 +42,10 @@ pub fn sign_in(request: http.SignInRequest, admin_token: keys.Key) -> auth.SignI
   })
 }
 
+fn account_id(caller: SignedIn<Text>) -> Int {
+  caller.id.to_int() else panic("sign_in gives an account's id")
+}
+
 // Anyone who works for the company, which is everyone but the forwarders. They may read everything.
 pub type Office = verbs.HasRole<Text, 1>
 
@@ -58,7 +63,7 @@ WriteTurn is tables.Shared { name = "write_turn" }
 fn admit_writer(by: SignedIn<Text>, role: Role, edit tx: Tx) -> Int {
   if by.role != Int(role) { fail error.forbidden("That's only for the {role} role.") }
   _ = row.required(tx.one<Int>("select id from {WriteTurn.rows()} for update"))
-  by.id.to_int() else panic("sign_in gives an account's id")
+  account_id(by)
 }
 
 pub check Buyer { pub id: Int }
@@ -74,13 +79,18 @@ pub Buyer is verbs.Caller<Text> {
 
 pub type Accounts {}
 
-Accounts is tables.OfMember {
-  name = "account"
-  member_column = "id"
-}
+Accounts is tables.Shared { name = "account" }
 
 pub fn accounts_for_admin(admin: Staff<Text>) -> sql.Writable<Accounts, sql.Everyone> {
   Accounts.whole().for_staff(admin)
+}
+
+pub data Account is Json, Row { id: Int, name: Text, role: Role }
+
+pub fn accounts(_: Office) -> sql.Rows<Account> { "select id, name, role from {Accounts.rows()}" }
+
+pub fn Buyer.forwarders(self) -> sql.Rows<Account> {
+  "select id, name, role from {Accounts.rows()} where role = 'forwarder'"
 }
 
 pub type Contracts {}
@@ -99,3 +109,25 @@ pub Contracts is row_ids.Table {
 pub fn contracts(_: Office) -> sql.Rows<Contracts> { Contracts.rows().read_only() }
 
 pub fn Buyer.contracts(self) -> sql.Writable<Contracts, sql.Everyone> { Contracts.rows() }
+
+pub type Shipments {}
+Shipments is tables.Shared { name = "shipment" }
+
+pub Shipments is row_ids.Table {
+  Key = Int
+  fn column() -> row_ids.Column { Shipments.whole().ids_in("id") }
+}
+
+pub fn shipments(_: Office) -> sql.Rows<Shipments> { Shipments.rows().read_only() }
+
+pub fn Buyer.shipments(self) -> sql.Writable<Shipments, sql.Everyone> { Shipments.rows() }
+
+// All that a forwarder may know of a shipment.
+pub data Assignment is Json, Row { id: Int, reference: Text, goods: Text, quantity: Quantity }
+
+// A forwarder's own shipments, or all of them for the office.
+pub fn assignments(caller: SignedIn<Text>) -> sql.Rows<Assignment> {
+  var rows = Shipments.rows()
+  if caller.role == Int(Role.forwarder) { rows = rows.where("forwarder_id = {account_id(caller)}") }
+  "select id, reference, goods, quantity from {rows}"
+}

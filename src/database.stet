@@ -38,5 +38,26 @@ pub Migrations is db.Schema {
           passes_at text not null check (passes_at in ('pickup', 'loading', 'delivery')))
         """,
     ),
+    db.step(
+      "create_shipment",
+      """
+        create table shipment (
+          id bigserial primary key,
+          reference text not null unique,
+          goods text not null,
+          quantity bigint not null check (quantity >= 0),
+          unit_cost numeric(15, 2) not null check (unit_cost >= 0),
+          purchase_id bigint references contract,
+          sale_id bigint references contract,
+          unit_price numeric(15, 2) check (unit_price >= 0),
+          forwarder_id bigint not null references account,
+          entered_at timestamptz not null default now(),
+          check (purchase_id is not null or sale_id is not null),
+          check ((sale_id is null) = (unit_price is null)));
+        create index shipment_by_forwarder on shipment (forwarder_id, id);
+        create index shipment_by_purchase on shipment (purchase_id);
+        create index shipment_by_sale on shipment (sale_id)
+        """,
+    ),
   ]
 }

@@ -37,3 +37,16 @@ pub fn Company.contract(self, reference: Str, kind: Str, passes_at: Str) -> Repl
     .put("passes_at", passes_at)
   @buyer.post("/contracts", body.finish())
 }
+
+// `more` has the rest of the JSON object's members.
+pub fn Company.shipment(self, reference: Str, more: Str) -> Reply {
+  known = "\"reference\":\"{reference}\",\"goods\":\"Kettles\",\"forwarder_id\":{@forwarder.id}"
+  @buyer.post("/shipments", "\{{known},{more}}")
+}
+
+// Adds a shipment of 100 units that cost 2.50, under a contract of its own, and returns its path.
+pub fn Company.buy(self, reference: Str, passes_at: Str) -> Text {
+  contract_id = @contract(reference, "purchase", passes_at).int_at("id")
+  added = @shipment(reference, `"quantity":100,"unit_cost":2.50,"purchase_id":` + "{contract_id}")
+  "/shipments/{added.int_at("id")}"
+}

@@ -11,11 +11,13 @@ import server/http
 import ./access { Role }
 import ./accounts
 import ./database
+import ./shipments
 import ./contracts
 
 fn add_routes(edit router: http.Router<Text>) {
   accounts.add_routes(edit router)
   contracts.add_routes(edit router)
+  shipments.add_routes(edit router)
   router.health("/healthz", () => true)
 }
 

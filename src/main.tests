@@ -41,3 +41,52 @@ test "a buyer records a contract once, and the office can read it" {
     expect company.accountant.post("/contracts", "\{}").status() == 403
   })
 }
+
+// ## Shipments
+
+test "a shipment has to fit its contracts" {
+  with_server(() => {
+    company = hire()
+    expect company.contract("PO", "purchase", "loading").int_at("id") == 1
+    expect company.contract("SO-early", "sale", "pickup").int_at("id") == 2
+    expect company.contract("SO", "sale", "delivery").int_at("id") == 3
+    for more in [
+      `"quantity":1,"unit_cost":1`,
+      `"quantity":1,"unit_cost":1,"purchase_id":3`,
+      `"quantity":1,"unit_cost":1,"purchase_id":9`,
+      `"quantity":1,"unit_cost":1,"purchase_id":1,"sale_id":2,"unit_price":2`,
+      `"quantity":1,"unit_cost":1,"purchase_id":1,"unit_price":2`,
+      `"quantity":1,"unit_cost":1,"sale_id":3`,
+      `"quantity":1,"unit_cost":1.005,"purchase_id":1`,
+      `"quantity":1,"unit_cost":-1,"purchase_id":1`,
+      `"quantity":-1,"unit_cost":1,"purchase_id":1`,
+      `"quantity":1000000000,"unit_cost":1000.01,"purchase_id":1`,
+      `"quantity":1000000000,"unit_cost":1,"sale_id":3,"unit_price":1000.01`,
+    ] {
+      expect company.shipment("S", more).status() == 400
+    }
+
+    largest = `"quantity":1000000000,"unit_cost":1000,"purchase_id":1,"sale_id":3,"unit_price":1000`
+    expect company.shipment("S", largest).status() == 201
+    expect company.shipment("S", largest).text_at("code") == "reference_taken"
+    to_admin =
+      `{"reference":"T","goods":"Tea","quantity":1,"unit_cost":1,"purchase_id":1,"forwarder_id":1}`
+    expect company.buyer.post("/shipments", to_admin).text_at("field") == "forwarder_id"
+  })
+}
+
+test "a forwarder sees only its own shipments, and no prices" {
+  with_server(() => {
+    (company, rival) = (hire(), add_person("rita", "forwarder").client)
+    path = company.buy("S", "loading")
+    expect company.accountant.get(path).json_at("unit_cost") == "2.50"
+    expect company.buyer.get("/accounts").text_at("items.3.role") == "forwarder"
+    for closed in [path, "/shipments", "/accounts"] {
+      expect company.forwarder.client.get(closed).status() == 403
+    }
+
+    listed = company.forwarder.client.get("/assignments")
+    expect listed.json_at("items") == `[{"id":1,"reference":"S","goods":"Kettles","quantity":100}]`
+    expect rival.get("/assignments").int_at("items.size") == 0
+  })
+}
