@@ -75,6 +75,15 @@ pub Buyer is verbs.Caller<Text> {
   }
 }
 
+pub check Forwarder { pub id: Int }
+
+pub Forwarder is verbs.Caller<Text> {
+  checks = ["forwarder"]
+  fn admit(take by: SignedIn<Text>, _given: (), edit tx: Tx) -> Forwarder {
+    Forwarder { id: admit_writer(by, :forwarder, edit tx) }
+  }
+}
+
 // ## Tables
 
 pub type Accounts {}
@@ -125,9 +134,44 @@ pub fn Buyer.shipments(self) -> sql.Writable<Shipments, sql.Everyone> { Shipment
 // All that a forwarder may know of a shipment.
 pub data Assignment is Json, Row { id: Int, reference: Text, goods: Text, quantity: Quantity }
 
+fn shipments_of(forwarder_id: Int) -> sql.Writable<Shipments, sql.Everyone> {
+  Shipments.rows().where("forwarder_id = {forwarder_id}")
+}
+
 // A forwarder's own shipments, or all of them for the office.
+fn visible_shipments(caller: SignedIn<Text>) -> sql.Writable<Shipments, sql.Everyone> {
+  if caller.role == Int(Role.forwarder) {
+    shipments_of(account_id(caller))
+  } else {
+    Shipments.rows()
+  }
+}
+
 pub fn assignments(caller: SignedIn<Text>) -> sql.Rows<Assignment> {
-  var rows = Shipments.rows()
-  if caller.role == Int(Role.forwarder) { rows = rows.where("forwarder_id = {account_id(caller)}") }
-  "select id, reference, goods, quantity from {rows}"
+  "select id, reference, goods, quantity from {visible_shipments(caller)}"
+}
+
+pub fn Forwarder.shipments(self) -> sql.Rows<Assignment> {
+  "select id, reference, goods, quantity from {shipments_of(@id)}"
+}
+
+pub type Handoffs {}
+
+Handoffs is tables.OfParent {
+  Parent = Shipments
+  name = "handoff"
+  parent_column = "shipment_id"
+}
+
+pub Handoffs is row_ids.Table {
+  Key = Int
+  fn column() -> row_ids.Column { Handoffs.whole(Shipments.whole()).ids_in("id") }
+}
+
+pub fn handoffs(caller: SignedIn<Text>) -> sql.Rows<Handoffs> {
+  Handoffs.under(visible_shipments(caller).as_parents()).readable()
+}
+
+pub fn Forwarder.handoffs(self) -> sql.Writable<Handoffs, sql.Children> {
+  Handoffs.under(shipments_of(@id).as_parents()).writable()
 }

@@ -59,5 +59,23 @@ pub Migrations is db.Schema {
         create index shipment_by_sale on shipment (sale_id)
         """,
     ),
+    db.step(
+      "create_handoff",
+      """
+        create table handoff (
+          id bigserial primary key,
+          shipment_id bigint not null references shipment,
+          step text not null check (step in ('pickup', 'loading', 'delivery')),
+          quantity bigint not null check (quantity > 0),
+          reference text not null,
+          local_time text not null,
+          zone text not null,
+          at timestamptz not null,
+          recorded_by bigint not null references account,
+          recorded_at timestamptz not null default now());
+        create index handoff_by_shipment on handoff (shipment_id, id);
+        create unique index handoff_entered_once on handoff (shipment_id, step, reference)
+        """,
+    ),
   ]
 }

@@ -1,4 +1,5 @@
 // Inputs that several routes take.
+import error
 import server/owned
 
 pub type Name = Text
@@ -7,3 +8,8 @@ pub type Name = Text
 
 // A list's `after` and `limit`, from the query string.
 pub type Paging = owned.Wanted<100>
+
+// A 400 that names the field at fault.
+pub fn refusal(field: Str, reason: error.Sentence) -> error.Error {
+  error.with_field(error.bad_request(reason), field)
+}

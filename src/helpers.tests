@@ -50,3 +50,30 @@ pub fn Company.buy(self, reference: Str, passes_at: Str) -> Text {
   added = @shipment(reference, `"quantity":100,"unit_cost":2.50,"purchase_id":` + "{contract_id}")
   "/shipments/{added.int_at("id")}"
 }
+
+// Its reference is made from its time and quantity.
+pub fn handoff_body(
+  step: Str,
+  quantity: Int,
+  local_time: Str,
+  zone: Str = "America/New_York",
+) -> Text {
+  json.object()
+    .put("step", step)
+    .put("quantity", quantity)
+    .put("reference", "{quantity} at {local_time}")
+    .put("local_time", local_time)
+    .put("zone", zone)
+    .finish()
+}
+
+pub fn Company.enter(
+  self,
+  shipment: Str,
+  step: Str,
+  quantity: Int,
+  local_time: Str,
+  zone: Str = "America/New_York",
+) -> Reply {
+  @forwarder.client.post("{shipment}/handoffs", handoff_body(step, quantity, local_time, zone))
+}

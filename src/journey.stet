@@ -11,7 +11,7 @@ pub Step is Row
 
 pub type Quantity = Int where 0 <= it <= 1_000_000_000
 
-pub data Handoff { step: Step, quantity: Quantity, at: Moment }
+pub data Handoff is Row { step: Step, quantity: Quantity, at: Moment }
 
 // How many units have been through each step. A delivered unit counts in all three.
 pub data Progress { picked_up: Int, loaded: Int, delivered: Int }

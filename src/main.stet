@@ -11,6 +11,7 @@ import server/http
 import ./access { Role }
 import ./accounts
 import ./database
+import ./handoffs
 import ./shipments
 import ./contracts
 
@@ -18,6 +19,7 @@ fn add_routes(edit router: http.Router<Text>) {
   accounts.add_routes(edit router)
   contracts.add_routes(edit router)
   shipments.add_routes(edit router)
+  handoffs.add_routes(edit router)
   router.health("/healthz", () => true)
 }
 

@@ -1,9 +1,10 @@
 // Tests of the whole server, through its routes.
 import keys { FakeKeys }
+import tasks
 import server/db { Schema }
 import server/scenarios { anonymous }
 import server/test_db
-import ./helpers { add_person, admin, admin_token, hire }
+import ./helpers { add_person, admin, admin_token, handoff_body, hire }
 
 with scenarios
 
@@ -88,5 +89,63 @@ test "a forwarder sees only its own shipments, and no prices" {
     listed = company.forwarder.client.get("/assignments")
     expect listed.json_at("items") == `[{"id":1,"reference":"S","goods":"Kettles","quantity":100}]`
     expect rival.get("/assignments").int_at("items.size") == 0
+  })
+}
+
+// ## Handoffs
+
+test "a handoff is entered once, in a local time that has really been" {
+  with_server(() => {
+    company = hire()
+    path = company.buy("S", "loading")
+    added = company.enter(path, "pickup", 10, "2027-02-01T07:30", "Asia/Shanghai")
+    expect added.text_at("at") == "2027-01-31T23:30:00.000Z"
+    expect company.enter(path, "pickup", 10, "2027-02-01T07:30").text_at("code")
+      == "reference_taken"
+    expect company.enter(path, "pickup", 0, "2027-02-01T07:30").text_at("field") == "quantity"
+    expect company.enter(path, "pickup", 1, "2027-02-01T07:30", "China").text_at("field") == "zone"
+    expect company.enter(path, "pickup", 1, "2026-11-01T01:30").text_at("field") == "occurrence"
+    for bad in [
+      "2026-03-08T02:30", "2027-03-01T05:00", "9999-12-31T23:59", "0000-01-01T00:00", "2027-02-01",
+    ] {
+      expect company.enter(path, "pickup", 1, bad).text_at("field") == "local_time"
+    }
+
+    expect company.buyer.get("{path}/handoffs").int_at("items.size") == 1
+  })
+}
+
+test "news may come in any order, but can't contradict itself" {
+  with_server(() => {
+    company = hire()
+    path = company.buy("S", "loading")
+    expect company.enter(path, "delivery", 100, "2027-02-05T10:00").status() == 201
+    expect company.enter(path, "loading", 60, "2027-02-06T10:00").text_at("code") == "contradiction"
+    expect company.enter(path, "loading", 60, "2027-01-20T10:00").status() == 201
+    expect company.enter(path, "loading", 41, "2027-01-21T10:00").text_at("code") == "contradiction"
+    expect company.forwarder.client.get("{path}/missing").json_at("missing")
+      == `[{"step":"pickup","quantity":100},{"step":"loading","quantity":40}]`
+    expect company.buyer.get("{path}/handoffs").int_at("items.size") == 2
+  })
+}
+
+test "only a shipment's own forwarder enters its handoffs" {
+  with_server(() => {
+    (company, rival) = (hire(), add_person("rita", "forwarder").client)
+    (path, body) = (company.buy("S", "loading"), handoff_body("pickup", 5, "2027-01-05T10:00"))
+    expect rival.post("{path}/handoffs", body).status() == 404
+    expect company.buyer.post("{path}/handoffs", body).status() == 403
+    expect rival.get("{path}/handoffs").status() == 404
+      and rival.get("{path}/missing").status() == 404
+  })
+}
+
+test "handoffs that are entered at once can't load the same units" {
+  with_server(() => {
+    company = hire()
+    path = company.buy("S", "loading")
+    statuses =
+      tasks.map_index(4, i => company.enter(path, "loading", 40, "2027-01-1{i}T10:00").status())
+    expect statuses.sorted() == [201, 201, 409, 409]
   })
 }

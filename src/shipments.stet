@@ -9,7 +9,7 @@ import server/row_ids { Id }
 import server/verbs { Verbs }
 import ./access { Assignment, Buyer, Office, Shipments }
 import ./contracts { Contract, Kind }
-import ./fields { Name, Paging }
+import ./fields { Name, Paging, refusal }
 import ./journey { Quantity, Step }
 import ./ledger { Price }
 import ./ownership
@@ -34,10 +34,6 @@ data Details is Json, Row {
 }
 
 data Shipment is Json, Row { id: Id<Shipments>, details: format.Flat<Details> }
-
-fn refusal(field: Str, reason: error.Sentence) -> error.Error {
-  error.with_field(error.bad_request(reason), field)
-}
 
 fn passes_at(buyer: Buyer, edit tx: Tx, contract_id: Int?, kind: Kind) -> Step? {
   contract = tx.find<Contract>(buyer.contracts(), try contract_id)

@@ -1,0 +1,117 @@
+// Forwarders enter pickups, loadings and deliveries, in the local time of wherever they happened.
+import error
+import json { Json }
+import sql { Row }
+import server/db { Page, Tx }
+import server/http { Created, SignedIn }
+import server/row
+import server/row_ids { Id }
+import server/verbs { Verbs }
+import ./access { Assignment, Forwarder, Handoffs }
+import ./fields { Name, Paging, refusal }
+import ./journey { Handoff, Journey, Missing, Quantity, Step }
+import ./local_time { Occurrence }
+
+pub fn add_routes(edit router: http.Router<Text>) {
+  router.change("POST /shipments/:id/handoffs", add_handoff)
+  router.query("GET /shipments/:id/handoffs", list_handoffs)
+  router.query("GET /shipments/:id/missing", list_missing)
+}
+
+// Each new handoff is checked against all of its shipment's others.
+const max_per_shipment = 3_000
+
+type Moved = Quantity where it >= 1
+
+data NewHandoff is Json {
+  step: Step,
+  quantity: Moved,
+  reference: Name,  // This is its document's number, which keeps it from being entered twice.
+  local_time: Name,
+  zone: Name,
+  occurrence: Occurrence? = none,
+}
+
+data Recorded is Json, Row {
+  id: Id<Handoffs>,
+  step: Step,
+  quantity: Quantity,
+  reference: Text,
+  local_time: Text,
+  zone: Text,
+  at: Moment,
+  recorded_by: Int,
+  recorded_at: Moment,
+}
+
+pub fn of_shipment(edit tx: Tx, rows: sql.Rows<Handoffs>, shipment_id: Int) -> List<Handoff> {
+  tx.all<Handoff>("select step, quantity, at from {rows} where shipment_id = {shipment_id}")
+}
+
+fn NewHandoff.moment(self, now: Moment) -> Moment {
+  at = local_time.moment_of(@local_time, @zone, @occurrence) catch e {
+    fail match e {
+      :malformed => refusal("local_time", "must be a date and a time, such as 2027-01-31T23:30")
+      :unknown_zone => refusal("zone", "must be a time zone's name, such as Asia/Shanghai")
+      :skipped => refusal("local_time", "never happened there, since the clocks went forward")
+      :ambiguous => refusal("occurrence", "must be first or second, since that time came twice")
+    }
+  }
+
+  if at > now or at < Moment.epoch() { fail refusal("local_time", "must be between 1970 and now") }
+  at
+}
+
+fn add_handoff(forwarder: Forwarder, edit tx: Tx, id: Int, new: NewHandoff) -> Created<Recorded> {
+  shipment = error.found(tx.find<Assignment>(forwarder.shipments(), id))
+  at = new.moment(Clock.now())
+  twin = tx.one<Int>("""
+    select id from {forwarder.handoffs()}
+    where shipment_id = {id} and step = {new.step} and reference = {new.reference}
+    """)
+  if twin is some(twin_id) {
+    fail error.conflict("That {new.step} is already handoff {twin_id}.", code: "reference_taken")
+  }
+
+  added = row.required(tx.execute_one<Recorded>("""
+    insert into {forwarder.handoffs().under_parent(id)}
+      (step, quantity, reference, local_time, zone, at, recorded_by)
+    values ({new.step}, {new.quantity}, {new.reference}, {new.local_time}, {new.zone}, {at},
+      {forwarder.id})
+    returning *
+    """))
+
+  recorded = of_shipment(edit tx, forwarder.handoffs().read_only(), id)
+  if recorded.size > max_per_shipment {
+    fail error.conflict(
+      "A shipment can have {max_per_shipment} handoffs.",
+      code: "too_many_handoffs",
+    )
+  }
+
+  check_fit(shipment.quantity, recorded)
+  Created(added)
+}
+
+pub fn check_fit(quantity: Quantity, recorded: [Handoff]) {
+  if Journey.of(quantity, recorded) is none {
+    fail error.conflict(
+      "The handoffs would need more than the shipment's {quantity} units, or have them out of order.",
+      code: "contradiction",
+    )
+  }
+}
+
+fn list_handoffs(caller: SignedIn<Text>, edit tx: Tx, id: Int, paging: Paging) -> Page<Recorded> {
+  _ = error.found(tx.find<Assignment>(access.assignments(caller), id))
+  tx.page<Recorded>(access.handoffs(caller).where("shipment_id = {id}"), "id", paging.page())
+}
+
+data MissingRecords is Json { missing: List<Missing> }
+
+fn list_missing(caller: SignedIn<Text>, edit tx: Tx, id: Int) -> MissingRecords {
+  shipment = error.found(tx.find<Assignment>(access.assignments(caller), id))
+  followed = Journey.of(shipment.quantity, of_shipment(edit tx, access.handoffs(caller), id))
+    else panic("saved handoffs fit their shipment")
+  MissingRecords { missing: followed.missing() }
+}
