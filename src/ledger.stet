@@ -3,7 +3,7 @@
 import json { Json }
 import sql { Row }
 import ./journey { Journey }
-import ./ownership { Terms }
+import ./ownership { Position, Terms }
 
 pub type Money = Decimal(2)
 
@@ -96,6 +96,10 @@ pub fn Amounts.lines(self) -> List<Line> {
 // All that decides a shipment's entries. `unit_price` only matters if the goods are sold.
 pub data Goods { terms: Terms, journey: Journey, unit_cost: Price, unit_price: Price }
 
+pub fn Goods.position(self, closing: Moment) -> Position {
+  @terms.position(@journey.quantity, @journey.at(closing))
+}
+
 // The shipment's whole effect on the books by a closing. Only what the handoffs prove is booked.
 pub fn Goods.balances(self, closing: Moment) -> Amounts {
   claim result.is_balanced()
@@ -103,7 +107,7 @@ pub fn Goods.balances(self, closing: Moment) -> Amounts {
   // The goods on the books are the units that the company owned, at cost, and the revenue is for
   // those that the customer did.
   claim {
-    owners = @terms.position(@journey.quantity, @journey.at(closing)).owners
+    owners = @position(closing).owners
     stock = if @terms.bought_at is none { @journey.quantity } else { 0 }
     @unit_cost * stock + result.inventory + result.goods_in_transit == @unit_cost * owners.company
       and result.revenue == @unit_price * -owners.customer

@@ -1,0 +1,153 @@
+// A month's report for the accountants, which is built up one shipment at a time.
+
+import format
+import json { Json }
+import time { YearMonth }
+import ./journey { Missing, Quantity }
+import ./ledger { Amounts, Goods, Line, Money, Period }
+import ./ownership { Position }
+
+pub data Month { name: YearMonth, period: Period }
+
+// All that's known of a shipment. `booked` has the total of its locked entries for each month.
+pub data Shipment {
+  id: Int,
+  reference: Text,
+  description: Text,
+  entered_at: Moment,
+  goods: Goods,
+  booked: Map<YearMonth, Amounts> = Map(),
+}
+
+// What the units that a `Position` counts are worth, at cost.
+pub data Values is Json {
+  company: Money = 0,
+  company_in_transit: Money = 0,
+  held_for_customer: Money = 0,
+  undecided: Money = 0,
+}
+
+fn Values.add(edit self, other: Values) {
+  @company += other.company
+  @company_in_transit += other.company_in_transit
+  @held_for_customer += other.held_for_customer
+  @undecided += other.undecided
+}
+
+pub data Ownership is Json {
+  shipment_id: Int,
+  reference: Text,
+  goods: Text,
+  quantity: Quantity,
+  position: format.Flat<Position>,
+  value: Values,
+}
+
+pub fn Shipment.ownership(self, closing: Moment) -> Ownership {
+  (position, cost) = (@goods.position(closing), @goods.unit_cost)
+  Ownership {
+    shipment_id: @id,
+    reference: @reference,
+    goods: @description,
+    quantity: @goods.journey.quantity,
+    position: format.Flat(position),
+    value: Values {
+      company: cost * position.owners.company,
+      company_in_transit: cost * position.company_in_transit,
+      held_for_customer: cost * position.held_for_customer,
+      undecided: cost * position.owners.undecided,
+    },
+  }
+}
+
+pub fn Shipment.is_delivered(self, closing: Moment) -> Bool {
+  @goods.journey.at(closing).least.delivered == @goods.journey.quantity
+}
+
+// One that had been entered counts even if it hadn't left, since its pickup may be unreported.
+fn Shipment.is_under_way(self, closing: Moment) -> Bool {
+  has_begun = @entered_at < closing or @goods.journey.at(closing).most.picked_up > 0
+  has_begun and not @is_delivered(closing)
+}
+
+// Units that were undecided when `month` closed, and the records that would decide them.
+data Uncertain is Json {
+  shipment_id: Int,
+  reference: Text,
+  month: YearMonth,
+  undecided: Int,
+  value: Money,
+  missing: List<Missing>,
+}
+
+fn Shipment.uncertainty(self, month: Month) -> Uncertain? {
+  undecided = @goods.position(month.period.closes_at).owners.undecided
+  if undecided == 0 { return none }
+  Uncertain {
+    shipment_id: @id,
+    reference: @reference,
+    month: month.name,
+    undecided,
+    value: @goods.unit_cost * undecided,
+    missing: @goods.journey.missing(),
+  }
+}
+
+type EntryKind = regular | adjustment
+
+// An adjustment is `for_month` the locked month that it corrects.
+pub data Entry {
+  shipment_id: Int,
+  reference: Text,
+  kind: EntryKind,
+  for_month: YearMonth,
+  lines: List<Line>,
+  amounts: Amounts = Amounts {},
+}
+
+pub Entry is Json { skip amounts }
+
+fn Shipment.entry(self, month: Month, kind: EntryKind) -> Entry? {
+  amounts = @goods.still_due(month.period, @booked.get(month.name) else Amounts {})
+  if amounts == Amounts {} { return none }
+  Entry {
+    shipment_id: @id,
+    reference: @reference,
+    kind,
+    for_month: month.name,
+    lines: amounts.lines(),
+    amounts,
+  }
+}
+
+// The months that a report is about.
+pub data Scope {
+  month: Month,
+  previous: Month?,  // What was undecided at its closing leaves this month's entries in doubt too.
+  adjusted: List<Month>,  // All of the locked months, if this is the next open one.
+}
+
+pub data Findings is Json {
+  totals: Values = Values {},
+  shipments: List<Ownership> = [],
+  uncertain: List<Uncertain> = [],
+  entries: List<Entry> = [],
+}
+
+pub fn Findings.add(edit self, shipment: Shipment, scope: Scope) {
+  closing = scope.month.period.closes_at
+  if shipment.is_under_way(closing) {
+    ownership = shipment.ownership(closing)
+    @totals.add(ownership.value)
+    @shipments.push(ownership)
+  }
+
+  if scope.previous is some(month) and shipment.uncertainty(month) is some(doubt) {
+    @uncertain.push(doubt)
+  }
+
+  if shipment.uncertainty(scope.month) is some(doubt) { @uncertain.push(doubt) }
+
+  @entries.append(scope.adjusted.filter_map(month => shipment.entry(month, :adjustment)))
+  if shipment.entry(scope.month, :regular) is some(entry) { @entries.push(entry) }
+}

@@ -1,0 +1,73 @@
+import ./journey { Handoff, Journey, Step }
+import ./ownership { Terms }
+
+fn day(number: Int) -> Moment { Moment.epoch() + 24h * number }
+
+// These months have 30 days each.
+fn month(number: time.Month) -> Month {
+  opens_at = if number == 1 { none } else { some(day(30 * (number - 1))) }
+  Month {
+    name: YearMonth { year: 1970, month: number },
+    period: Period { opens_at, closes_at: day(30 * number) },
+  }
+}
+
+// 100 units that cost 2.50, and become the company's when they're loaded.
+fn purchase(days: [(Int, Step, Quantity)], entered_on: Int = 0) -> Shipment {
+  handoffs = days.map(((number, step, quantity)) => Handoff { step, quantity, at: day(number) })
+  goods = Goods {
+    terms: Terms { bought_at: :loading, sold_at: none },
+    journey: Journey.of(100, handoffs) else panic("they fit"),
+    unit_cost: 2.50,
+    unit_price: 0,
+  }
+
+  Shipment { id: 1, reference: "S", description: "Kettles", entered_at: day(entered_on), goods }
+}
+
+fn findings(
+  shipments: [Shipment],
+  scope: Scope = Scope { month: month(1), previous: none, adjusted: [] },
+) -> Findings {
+  var found = Findings {}
+  for shipment in shipments { found.add(shipment, scope) }
+  found
+}
+
+test "a report lists and totals the shipments that were under way" {
+  found = findings([
+    purchase([(5, :loading, 60), (9, :delivery, 20)]),
+    purchase([(35, :delivery, 10)], entered_on: 40),
+    purchase([]),
+    purchase([(9, :delivery, 100)]),
+    purchase([(35, :pickup, 100)], entered_on: 31),
+  ])
+  expect found.shipments.size == 3
+  expect found.totals == Values { company: 150, company_in_transit: 100, undecided: 25 }
+  expect found.uncertain.map(doubt => (doubt.undecided, doubt.missing.size)) == [(10, 2)]
+  expect found.entries.map(entry => entry.amounts.payables) == [-150, -250]
+}
+
+test "a doubt about the last closing is listed, though the shipment has since arrived" {
+  found = findings([purchase([(35, :delivery, 100)])], Scope {
+    month: month(2),
+    previous: month(1),
+    adjusted: [],
+  })
+
+  expect found.shipments.is_empty()
+  expect found.uncertain.map(doubt => doubt.month) == [month(1).name]
+}
+
+test "news that moves a handoff between two locked months adjusts both" {
+  var shipment = purchase([(29, :loading, 100)])
+  shipment.booked[month(2).name] = Amounts { goods_in_transit: 250, payables: -250 }
+  found = findings([shipment], Scope {
+    month: month(3),
+    previous: month(2),
+    adjusted: [month(1), month(2)],
+  })
+
+  expect found.entries.map(entry => (entry.kind, entry.for_month.month, entry.amounts.payables))
+    == [(:adjustment, 1, -250), (:adjustment, 2, 250)]
+}
