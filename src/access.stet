@@ -47,9 +47,13 @@ fn account_id(caller: SignedIn<Text>) -> Int {
 }
 
 // Anyone who works for the company, which is everyone but the forwarders. They may read everything.
-pub type Office = verbs.HasRole<Text, 1>
+pub check Office {}
 
-expect Role.all.filter(role => Int(role) < 1) == [:forwarder]
+pub Office is verbs.Caller<Text> {
+  checks = ["office"]
+  role = Int(Role.buyer)
+  fn admit(take _by: SignedIn<Text>, _given: (), edit _tx: verbs.NoDatabase) -> Office { Office {} }
+}
 
 // ## Writers
 // Each is only admitted once it's their turn, which lasts until their transaction ends. So what a
@@ -81,6 +85,15 @@ pub Forwarder is verbs.Caller<Text> {
   checks = ["forwarder"]
   fn admit(take by: SignedIn<Text>, _given: (), edit tx: Tx) -> Forwarder {
     Forwarder { id: admit_writer(by, :forwarder, edit tx) }
+  }
+}
+
+pub check Accountant { pub id: Int }
+
+pub Accountant is verbs.Caller<Text> {
+  checks = ["accountant"]
+  fn admit(take by: SignedIn<Text>, _given: (), edit tx: Tx) -> Accountant {
+    Accountant { id: admit_writer(by, :accountant, edit tx) }
   }
 }
 
@@ -172,6 +185,17 @@ pub fn handoffs(caller: SignedIn<Text>) -> sql.Rows<Handoffs> {
   Handoffs.under(visible_shipments(caller).as_parents()).readable()
 }
 
+pub fn all_handoffs(_: Office) -> sql.Rows<Handoffs> {
+  Handoffs.under(Shipments.rows().as_parents()).readable()
+}
+
 pub fn Forwarder.handoffs(self) -> sql.Writable<Handoffs, sql.Children> {
   Handoffs.under(shipments_of(@id).as_parents()).writable()
 }
+
+pub type BooksTable {}
+BooksTable is tables.Shared { name = "books" }
+
+pub fn books(_: Office) -> sql.Rows<BooksTable> { BooksTable.rows().read_only() }
+
+pub fn Accountant.books(self) -> sql.Writable<BooksTable, sql.Everyone> { BooksTable.rows() }

@@ -77,5 +77,15 @@ pub Migrations is db.Schema {
         create unique index handoff_entered_once on handoff (shipment_id, step, reference)
         """,
     ),
+    db.step(
+      "create_books",
+      """
+        create table books (
+          id bigint primary key default 1 check (id = 1),
+          zone text not null,
+          currency text not null,
+          first_month text not null)
+        """,
+    ),
   ]
 }

@@ -77,3 +77,21 @@ pub fn Company.enter(
 ) -> Reply {
   @forwarder.client.post("{shipment}/handoffs", handoff_body(step, quantity, local_time, zone))
 }
+
+pub fn Company.set_books(
+  self,
+  zone: Str = "America/New_York",
+  first_month: Str = "2026-12",
+) -> Reply {
+  body = json.object().put("zone", zone).put("currency", "USD").put("first_month", first_month)
+  @accountant.put("/books", body.finish())
+}
+
+// Its books are in New York, and begin with December 2026.
+pub fn found_company() -> Company {
+  company = hire()
+  expect company.set_books().status() == 204
+  company
+}
+
+pub fn Company.report(self, month: Str) -> Reply { @accountant.get("/months/{month}") }

@@ -11,6 +11,8 @@ import server/http
 import ./access { Role }
 import ./accounts
 import ./database
+import ./months
+import ./books
 import ./handoffs
 import ./shipments
 import ./contracts
@@ -20,6 +22,8 @@ fn add_routes(edit router: http.Router<Text>) {
   contracts.add_routes(edit router)
   shipments.add_routes(edit router)
   handoffs.add_routes(edit router)
+  books.add_routes(edit router)
+  months.add_routes(edit router)
   router.health("/healthz", () => true)
 }
 

@@ -1,0 +1,44 @@
+// The company's books: whose midnight closes a month, and which month is the first.
+import error
+import json { Json }
+import sql { Row }
+import time { YearMonth }
+import tzdata
+import zone { Zone }
+import server/db { Tx }
+import server/http
+import server/verbs { Verbs }
+import ./access { Accountant, Office }
+import ./fields { Name, refusal }
+
+pub fn add_routes(edit router: http.Router<Text>) {
+  router.change("PUT /books", set_books)
+  router.query("GET /books", show_books)
+}
+
+type Currency = Text
+  where it.size == 3 and it.bytes.all(letter => letter is 'A'..='Z'),
+    "must be three capital letters"
+
+pub data Books is Json, Row { zone: Name, currency: Currency, first_month: YearMonth }
+
+pub fn Books.clocks(self) -> Zone { tzdata.load(@zone) else panic("a saved zone exists") }
+
+pub fn load(office: Office, edit tx: Tx) -> Books {
+  tx.one<Books>("select * from {access.books(office)}")
+    else fail error.conflict("An accountant has to set up the books first.", code: "no_books")
+}
+
+fn show_books(office: Office, edit tx: Tx) -> Books { load(office, edit tx) }
+
+fn set_books(accountant: Accountant, edit tx: Tx, new: Books) {
+  clocks = tzdata.load(new.zone)
+    else fail refusal("zone", "must be a time zone's name, such as America/New_York")
+  if new.first_month.year < 1970
+      or new.first_month > clocks.to_local(Clock.now()).date.year_month() {
+    fail refusal("first_month", "must be between 1970 and now")
+  }
+
+  tx.execute("delete from {accountant.books()}")
+  tx.insert(accountant.books(), new)
+}

@@ -1,0 +1,62 @@
+// Loads all that a report needs to know about shipments.
+import sql { Row }
+import server/db { Tx }
+import ./access { Office, Shipments }
+import ./journey { Handoff, Journey, Quantity, Step }
+import ./ledger { Goods, Price }
+import ./ownership { Terms }
+import ./report { Shipment }
+
+data Stored is Row {
+  id: Int,
+  reference: Text,
+  goods: Text,
+  quantity: Quantity,
+  unit_cost: Price,
+  unit_price: Price?,
+  entered_at: Moment,
+  bought_at: Step?,
+  sold_at: Step?,
+}
+
+data HandoffOf is Row { shipment_id: Int, handoff: Handoff }
+
+const batch_size = 200
+
+// Returns the next few of `rows` in order of id, so that their handoffs needn't all be in memory.
+pub fn load_batch(
+  office: Office,
+  edit tx: Tx,
+  rows: sql.Rows<Shipments>,
+  after_id: Int = 0,
+) -> List<Shipment> {
+  contracts = access.contracts(office)
+  batch = tx.all<Stored>("""
+    select shipment.*,
+      (select passes_at from {contracts} where contract.id = shipment.purchase_id) as bought_at,
+      (select passes_at from {contracts} where contract.id = shipment.sale_id) as sold_at
+    from {rows} where id > {after_id} order by id limit {batch_size}
+    """)
+  ids = batch.map(stored => stored.id)
+
+  var handoffs = Map<Int, List<Handoff>>()
+  for found in tx.all<HandoffOf>(
+    "select * from {access.all_handoffs(office)} where shipment_id = any({ids})"
+  ) {
+    handoffs.get_or_insert(found.shipment_id, []).push(found.handoff)
+  }
+
+  batch.map(stored => Shipment {
+    id: stored.id,
+    reference: stored.reference,
+    description: stored.goods,
+    entered_at: stored.entered_at,
+    goods: Goods {
+      terms: Terms { bought_at: stored.bought_at, sold_at: stored.sold_at },
+      journey: Journey.of(stored.quantity, handoffs.swap_remove(stored.id) else [])
+        else panic("saved handoffs fit their shipment"),
+      unit_cost: stored.unit_cost,
+      unit_price: stored.unit_price else 0,
+    },
+  })
+}
