@@ -97,6 +97,8 @@ pub Accountant is verbs.Caller<Text> {
   }
 }
 
+pub fn Accountant.office(self) -> Office { Office {} }
+
 // ## Tables
 
 pub type Accounts {}
@@ -199,3 +201,17 @@ BooksTable is tables.Shared { name = "books" }
 pub fn books(_: Office) -> sql.Rows<BooksTable> { BooksTable.rows().read_only() }
 
 pub fn Accountant.books(self) -> sql.Writable<BooksTable, sql.Everyone> { BooksTable.rows() }
+
+pub type Closings {}
+Closings is tables.Shared { name = "closing" }
+
+pub fn closings(_: Office) -> sql.Rows<Closings> { Closings.rows().read_only() }
+
+pub fn Accountant.closings(self) -> sql.Writable<Closings, sql.Everyone> { Closings.rows() }
+
+pub type Entries {}
+Entries is tables.Shared { name = "entry" }
+
+pub fn entries(_: Office) -> sql.Rows<Entries> { Entries.rows().read_only() }
+
+pub fn Accountant.entries(self) -> sql.Writable<Entries, sql.Everyone> { Entries.rows() }

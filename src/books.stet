@@ -39,6 +39,10 @@ fn set_books(accountant: Accountant, edit tx: Tx, new: Books) {
     fail refusal("first_month", "must be between 1970 and now")
   }
 
+  if tx.one<Text>("select month from {accountant.closings()} limit 1") is not none {
+    fail error.conflict("The books can't be changed once a month is locked.", code: "books_locked")
+  }
+
   tx.execute("delete from {accountant.books()}")
   tx.insert(accountant.books(), new)
 }

@@ -1,5 +1,6 @@
 // The tables, and the rules that the database itself keeps.
 import server/db
+import server/db_rules
 import server/idempotency_sql
 
 pub type Migrations {}
@@ -87,5 +88,36 @@ pub Migrations is db.Schema {
           first_month text not null)
         """,
     ),
+    // A closing keeps its report just as it's served. Its entries are rows too, to be added up when
+    // late news needs an adjustment.
+    db.step(
+      "create_closing",
+      """
+        create table closing (
+          month text primary key,
+          closes_at timestamptz not null,
+          locked_at timestamptz not null check (locked_at >= closes_at),
+          locked_by bigint not null references account,
+          report text not null);
+        create table entry (
+          shipment_id bigint not null references shipment,
+          for_month text not null references closing,
+          month text not null references closing,
+          inventory numeric(18, 2) not null,
+          goods_in_transit numeric(18, 2) not null,
+          undecided_goods numeric(18, 2) not null,
+          cost_of_sales numeric(18, 2) not null,
+          receivables numeric(18, 2) not null,
+          payables numeric(18, 2) not null,
+          revenue numeric(18, 2) not null,
+          primary key (shipment_id, for_month, month),
+          constraint entry_balances check (inventory + goods_in_transit + undecided_goods
+            + cost_of_sales + receivables + payables + revenue = 0))
+        """,
+    ),
+    db_rules.on_update("closing_is_final", "closing", "false"),
+    db_rules.on_delete("closing_is_kept", "closing", "false"),
+    db_rules.on_update("entry_is_final", "entry", "false"),
+    db_rules.on_delete("entry_is_kept", "entry", "false"),
   ]
 }

@@ -95,3 +95,18 @@ pub fn found_company() -> Company {
 }
 
 pub fn Company.report(self, month: Str) -> Reply { @accountant.get("/months/{month}") }
+
+pub fn Company.lock(self, month: Str) -> Reply { @accountant.post("/months/{month}/lock", "") }
+
+// Each of a report's entries, as in "adjustment 2027-01: goods_in_transit 150.00,
+// payables -150.00".
+pub fn Company.entries(self, month: Str) -> List<Text> {
+  json.decode<List<SentEntry>>(@report(month).json_at("entries")).map(entry => {
+    lines = entry.lines.map(line => "{line.account} {line.debit - line.credit}")
+    "{entry.kind} {entry.for_month}: {lines.join(", ")}"
+  })
+}
+
+type Usd = Decimal(2)
+data SentLine is json.Json { account: Text, debit: Usd, credit: Usd }
+data SentEntry is json.Json { kind: Text, for_month: Text, lines: List<SentLine> }

@@ -1,8 +1,9 @@
 // Tests of the whole server, through its routes.
+import error
 import keys { FakeKeys }
 import tasks
 import server/db { Schema }
-import server/scenarios { anonymous }
+import server/scenarios { anonymous, kill, start }
 import server/test_db
 import ./helpers { add_person, admin, admin_token, found_company, handoff_body, hire }
 
@@ -205,5 +206,109 @@ test "a shipment is uncertain until its missing record comes" {
     expect company.enter(path, "loading", 100, "2027-01-30T09:00").status() == 201
     expect company.report("2027-01").int_at("uncertain.size") == 0
     expect company.report("2027-01").json_at("totals.company") == "250.00"
+  })
+}
+
+// ## Locks
+
+test "months are locked once each, in order, after they've ended" {
+  with_server(() => {
+    company = found_company()
+    expect company.set_books("Pacific/Honolulu", "2027-01").status() == 204
+    expect company.lock("2027-02").text_at("code") == "earlier_month_open"
+    expect company.buyer.post("/months/2027-01/lock", "").status() == 403
+    expect company.lock("2027-01").status() == 201
+    expect company.lock("2027-01").text_at("code") == "already_locked"
+    expect company.set_books().text_at("code") == "books_locked"
+
+    // February has an hour to go in Honolulu.
+    expect company.lock("2027-02").text_at("code") == "not_ended"
+    scenarios.wait(1h)
+    expect company.lock("2027-02").status() == 201
+    expect company.buyer.get("/months").text_at("next_open") == "2027-03"
+  })
+}
+
+test "late news leaves a locked month alone, and is adjusted once in the next open one" {
+  with_server(() => {
+    company = found_company()
+    path = company.buy("S", "loading")
+    expect company.enter(path, "loading", 10, "2026-12-20T09:00").status() == 201
+    draft = company.report("2026-12").body
+    expect company.lock("2026-12").status() == 201
+    december = company.report("2026-12").body
+    expect december == draft.replace(`"open"`, `"locked"`)
+
+    expect company.enter(path, "loading", 60, "2026-12-30T09:00").status() == 201
+    expect company.enter(path, "loading", 30, "2027-01-02T09:00").status() == 201
+    january: List<Text> = [
+      "adjustment 2026-12: goods_in_transit 150.00, payables -150.00",
+      "regular 2027-01: goods_in_transit 75.00, payables -75.00",
+    ]
+    expect company.entries("2027-01") == january and company.entries("2027-02").is_empty()
+    expect company.lock("2027-01").status() == 201
+
+    kill()
+    start([])
+    expect company.entries("2027-01") == january and company.entries("2027-02").is_empty()
+    expect company.report("2026-12").body == december
+    expect company.accountant.get("{path}/ownership/2026-12").int_at("owners.company") == 70
+  })
+}
+
+test "news that races a lock is booked exactly once" {
+  with_server(() => {
+    company = found_company()
+    path = company.buy("S", "loading")
+    statuses = tasks.map_index(6, i => {
+      if i is 2 | 3 { return company.lock("2026-12").status() }
+      company.enter(path, "loading", 25, "2026-12-1{i}T10:00").status()
+    })
+
+    expect statuses.sorted() == [201, 201, 201, 201, 201, 409]
+    expect company.lock("2027-01").status() == 201
+    expect test_db.rows("select sum(payables) from entry where for_month = '2026-12'")
+      == [["-250.00"]]
+  })
+}
+
+test "a lock is all or nothing, and a retry books nothing twice" {
+  set_time_limit(120s)
+  with_server(() => {
+    company = found_company()
+    expect company.enter(company.buy("S", "loading"), "loading", 100, "2026-12-20T09:00").status()
+      == 201
+    retrying = company.accountant.with_header("idempotency-key", "k")
+    _ = simulate(() => retrying.post("/months/2026-12/lock", ""))
+    expect scenarios.becomes_true(
+      2m,
+      () => retrying.post("/months/2026-12/lock", "").end is :status(201),
+    )
+    expect company.entries("2026-12")
+      == ["regular 2026-12: goods_in_transit 250.00, payables -250.00"]
+    expect company.entries("2027-01").is_empty()
+  })
+}
+
+test "the database itself refuses to change a locked month, or to unbalance an entry" {
+  with_server(() => {
+    company = found_company()
+    expect company.enter(company.buy("S", "loading"), "loading", 100, "2026-12-20T09:00").status()
+      == 201
+    expect company.lock("2026-12").status() == 201 and company.lock("2027-01").status() == 201
+    with db.Pool = db.new_pool(), db.Db = test_db.of_scene() {
+      expect db.execute("update closing set report = ''") fails error.Error { .. }
+      expect db.execute("delete from closing where month = '2027-01'") fails error.Error { .. }
+      expect db.execute("update entry set payables = 0, goods_in_transit = 0") fails error.Error {
+        ..,
+      }
+
+      expect db.execute("delete from entry") fails error.Error { .. }
+      expect db.execute(
+        "insert into entry values (1, '2026-12', '2027-01', 1, 0, 0, 0, 0, 0, 0)"
+      ) fails error.Error { cause: :constraint("entry_balances"), .. }
+      expect db.execute("insert into entry values (1, '2026-12', '2027-01', 1, 0, 0, 0, 0, -1, 0)")
+        == 1
+    }
   })
 }

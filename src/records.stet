@@ -1,9 +1,10 @@
 // Loads all that a report needs to know about shipments.
 import sql { Row }
+import time { YearMonth }
 import server/db { Tx }
 import ./access { Office, Shipments }
 import ./journey { Handoff, Journey, Quantity, Step }
-import ./ledger { Goods, Price }
+import ./ledger { Amounts, Goods, Price }
 import ./ownership { Terms }
 import ./report { Shipment }
 
@@ -20,6 +21,7 @@ data Stored is Row {
 }
 
 data HandoffOf is Row { shipment_id: Int, handoff: Handoff }
+data Booked is Row { shipment_id: Int, for_month: YearMonth, amounts: Amounts }
 
 const batch_size = 200
 
@@ -46,6 +48,18 @@ pub fn load_batch(
     handoffs.get_or_insert(found.shipment_id, []).push(found.handoff)
   }
 
+  var booked = Map<Int, Map<YearMonth, Amounts>>()
+  totals = tx.all<Booked>("""
+    select shipment_id, for_month, sum(inventory) as inventory,
+      sum(goods_in_transit) as goods_in_transit, sum(undecided_goods) as undecided_goods,
+      sum(cost_of_sales) as cost_of_sales, sum(receivables) as receivables,
+      sum(payables) as payables, sum(revenue) as revenue
+    from {access.entries(office)} where shipment_id = any({ids}) group by shipment_id, for_month
+    """)
+  for total in totals {
+    booked.get_or_insert(total.shipment_id, Map()).put(total.for_month, total.amounts)
+  }
+
   batch.map(stored => Shipment {
     id: stored.id,
     reference: stored.reference,
@@ -58,5 +72,6 @@ pub fn load_batch(
       unit_cost: stored.unit_cost,
       unit_price: stored.unit_price else 0,
     },
+    booked: booked.swap_remove(stored.id) else Map(),
   })
 }
