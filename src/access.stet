@@ -79,6 +79,8 @@ pub Buyer is verbs.Caller<Text> {
   }
 }
 
+pub fn Buyer.office(self) -> Office { Office {} }
+
 pub check Forwarder { pub id: Int }
 
 pub Forwarder is verbs.Caller<Text> {

@@ -119,5 +119,14 @@ pub Migrations is db.Schema {
     db_rules.on_delete("closing_is_kept", "closing", "false"),
     db_rules.on_update("entry_is_final", "entry", "false"),
     db_rules.on_delete("entry_is_kept", "entry", "false"),
+    db.step(
+      "void_handoffs",
+      """
+        alter table handoff add voided_at timestamptz, add voided_by bigint references account;
+        drop index handoff_entered_once;
+        create unique index handoff_entered_once on handoff (shipment_id, step, reference)
+          where voided_at is null
+        """,
+    ),
   ]
 }

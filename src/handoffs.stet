@@ -14,6 +14,7 @@ import ./local_time { Occurrence }
 
 pub fn add_routes(edit router: http.Router<Text>) {
   router.change("POST /shipments/:id/handoffs", add_handoff)
+  router.change("DELETE /shipments/:id/handoffs/:handoff_id", void_handoff)
   router.query("GET /shipments/:id/handoffs", list_handoffs)
   router.query("GET /shipments/:id/missing", list_missing)
 }
@@ -42,10 +43,14 @@ data Recorded is Json, Row {
   at: Moment,
   recorded_by: Int,
   recorded_at: Moment,
+  voided_by: Int?,
+  voided_at: Moment?,
 }
 
 pub fn of_shipment(edit tx: Tx, rows: sql.Rows<Handoffs>, shipment_id: Int) -> List<Handoff> {
-  tx.all<Handoff>("select step, quantity, at from {rows} where shipment_id = {shipment_id}")
+  tx.all<Handoff>(
+    "select step, quantity, at from {rows} where shipment_id = {shipment_id} and voided_at is null"
+  )
 }
 
 fn NewHandoff.moment(self, now: Moment) -> Moment {
@@ -68,6 +73,7 @@ fn add_handoff(forwarder: Forwarder, edit tx: Tx, id: Int, new: NewHandoff) -> C
   twin = tx.one<Int>("""
     select id from {forwarder.handoffs()}
     where shipment_id = {id} and step = {new.step} and reference = {new.reference}
+      and voided_at is null
     """)
   if twin is some(twin_id) {
     fail error.conflict("That {new.step} is already handoff {twin_id}.", code: "reference_taken")
@@ -100,6 +106,14 @@ pub fn check_fit(quantity: Quantity, recorded: [Handoff]) {
       code: "contradiction",
     )
   }
+}
+
+// A mistaken handoff stops counting, but stays in the list. The rest still fit without it.
+fn void_handoff(forwarder: Forwarder, edit tx: Tx, id: Int, handoff_id: Int) {
+  tx.must_change("""
+    update {forwarder.handoffs()} set voided_at = now(), voided_by = {forwarder.id}
+    where shipment_id = {id} and id = {handoff_id} and voided_at is null
+    """)
 }
 
 fn list_handoffs(caller: SignedIn<Text>, edit tx: Tx, id: Int, paging: Paging) -> Page<Recorded> {

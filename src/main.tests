@@ -1,5 +1,6 @@
 // Tests of the whole server, through its routes.
 import error
+import json
 import keys { FakeKeys }
 import tasks
 import server/db { Schema }
@@ -310,5 +311,66 @@ test "the database itself refuses to change a locked month, or to unbalance an e
       expect db.execute("insert into entry values (1, '2026-12', '2027-01', 1, 0, 0, 0, 0, -1, 0)")
         == 1
     }
+  })
+}
+
+// ## Corrections
+
+test "a voided handoff stays in the list, and its booking is reversed" {
+  with_server(() => {
+    (company, rival) = (found_company(), add_person("rita", "forwarder").client)
+    (path, forwarder) = (company.buy("S", "loading"), company.forwarder.client)
+    handoff =
+      "{path}/handoffs/{company.enter(path, "delivery", 100, "2026-12-20T09:00").int_at("id")}"
+    expect company.lock("2026-12").status() == 201
+    expect rival.delete(handoff).status() == 404
+    expect forwarder.delete(handoff).status() == 204 and forwarder.delete(handoff).status() == 404
+    expect forwarder.get("{path}/handoffs").int_at("items.0.voided_by") == company.forwarder.id
+    expect company.entries("2027-01") == ["adjustment 2026-12: payables 250.00, inventory -250.00"]
+    expect company.enter(path, "delivery", 100, "2026-12-20T09:00").status() == 201
+    expect company.entries("2027-01").is_empty()
+  })
+}
+
+test "a corrected cost or term adjusts a locked month" {
+  with_server(() => {
+    company = found_company()
+    path = company.buy("S", "loading")
+    expect company.enter(path, "loading", 60, "2026-12-20T09:00").status() == 201
+    expect company.lock("2026-12").status() == 201
+    expect company.buyer.patch(path, `{"quantity":59}`).text_at("code") == "contradiction"
+    expect company.buyer.patch(path, `{"purchase_id":null}`).status() == 400
+    expect company.buyer.patch(path, `{"quantity":60,"unit_cost":3}`).int_at("quantity") == 60
+    expect company.entries("2027-01")
+      == ["adjustment 2026-12: goods_in_transit 30.00, payables -30.00"]
+    expect company.buyer.patch("/contracts/1", `{"passes_at":"delivery"}`).status() == 200
+    expect company.entries("2027-01")
+      == ["adjustment 2026-12: payables 150.00, goods_in_transit -150.00"]
+  })
+}
+
+test "no correction has goods sold before they're bought, or takes another's reference" {
+  with_server(() => {
+    company = found_company()
+    (path, _) = (company.buy("S", "loading"), company.buy("T", "loading"))
+    expect company.contract("SO", "sale", "loading").int_at("id") == 3
+    expect company.buyer.patch(path, `{"sale_id":3,"unit_price":4}`).status() == 200
+    expect company.buyer.patch("/contracts/1", `{"passes_at":"delivery"}`).status() == 409
+    expect company.buyer.patch("/contracts/3", `{"passes_at":"pickup"}`).status() == 409
+    expect company.buyer.patch("/contracts/3", `{"kind":"purchase"}`).status() == 400
+    expect company.buyer.patch("/contracts/3", `{"reference":"S"}`).status() == 409
+    expect company.buyer.patch(path, `{"reference":"T"}`).status() == 409
+    expect company.buyer.get("/contracts/3").text_at("passes_at") == "loading"
+  })
+}
+
+test "a shipment that's given to another forwarder is closed to the first" {
+  with_server(() => {
+    (company, rita) = (hire(), add_person("rita", "forwarder"))
+    path = company.buy("S", "loading")
+    expect company.buyer.patch(path, json.object().put("forwarder_id", rita.id).finish()).status()
+      == 200
+    expect company.enter(path, "pickup", 1, "2027-01-05T10:00").status() == 404
+    expect rita.client.get("{path}/handoffs").status() == 200
   })
 }

@@ -41,10 +41,9 @@ pub fn load_batch(
     """)
   ids = batch.map(stored => stored.id)
 
+  standing = access.all_handoffs(office).where("voided_at is null")
   var handoffs = Map<Int, List<Handoff>>()
-  for found in tx.all<HandoffOf>(
-    "select * from {access.all_handoffs(office)} where shipment_id = any({ids})"
-  ) {
+  for found in tx.all<HandoffOf>("select * from {standing} where shipment_id = any({ids})") {
     handoffs.get_or_insert(found.shipment_id, []).push(found.handoff)
   }
 

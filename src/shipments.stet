@@ -10,12 +10,14 @@ import server/verbs { Verbs }
 import ./access { Assignment, Buyer, Office, Shipments }
 import ./contracts { Contract, Kind }
 import ./fields { Name, Paging, refusal }
+import ./handoffs
 import ./journey { Quantity, Step }
 import ./ledger { Price }
 import ./ownership
 
 pub fn add_routes(edit router: http.Router<Text>) {
   router.change("POST /shipments", add_shipment)
+  router.change("PATCH /shipments/:id", correct_shipment)
   router.read("GET /shipments", list_shipments)
   router.read("GET /shipments/:id", show_shipment)
   router.read("GET /assignments", list_assignments)
@@ -77,6 +79,20 @@ fn add_shipment(buyer: Buyer, edit tx: Tx, new: Details) -> Created<Shipment> {
     on conflict (reference) do nothing returning *
     """)
   Created(added else fail error.conflict("A shipment has that reference.", code: "reference_taken"))
+}
+
+// A correction applies to the shipment's whole history, so it may adjust locked months.
+fn correct_shipment(buyer: Buyer, edit tx: Tx, id: Int, patch: http.Patch<Details>) -> Shipment {
+  current = error.found(tx.find<Shipment>(buyer.shipments(), id))
+  details = patch.applied_to(current.details.value)
+  check_details(buyer, edit tx, details)
+  handoffs.check_fit(
+    details.quantity,
+    handoffs.of_shipment(edit tx, access.all_handoffs(buyer.office()), id),
+  )
+  corrected = Shipment { id: current.id, details: format.Flat(details) }
+  tx.save(buyer.shipments(), current, corrected)
+  corrected
 }
 
 fn list_shipments(office: Office, paging: Paging) -> Page<Shipment> {
