@@ -7,6 +7,7 @@ import server/db { Schema }
 import server/scenarios { anonymous, kill, start }
 import server/test_db
 import ./helpers { add_person, admin, admin_token, found_company, handoff_body, hire }
+import ./model { Action }
 
 with scenarios
 
@@ -372,5 +373,25 @@ test "a shipment that's given to another forwarder is closed to the first" {
       == 200
     expect company.enter(path, "pickup", 1, "2027-01-05T10:00").status() == 404
     expect rita.client.get("{path}/handoffs").status() == 200
+  })
+}
+
+// ## Against a model
+
+type Actions = List<Action> where it.size <= 12
+
+// Random actions seldom lock a month between two pieces of news, so each batch ends with a lock.
+test "whenever news comes, the books end up as if it had come on time" (batches: [Actions; 3]) {
+  set_time_limit(5m)
+  with_server(() => {
+    company = found_company()
+    var expected = model.set_up(company)
+    for batch in batches {
+      for action in batch { expected.apply(company, action) }
+      expected.compare(company)
+      expected.apply(company, :lock)
+    }
+
+    expected.compare(company)
   })
 }

@@ -49,3 +49,38 @@ test "the company's goods are in transit between its warehouse and the other par
 }
 
 expect not can_pass(none, none) and not can_pass(:delivery, :loading)
+
+// ## Against units with real histories
+
+type Wait = Int where 0 <= it <= 2
+
+// One unit's three handoffs. Each comes some days after the last, and may go unrecorded.
+data Trip { waits: [Wait; 3], is_recorded: [Bool; 3] }
+
+fn Trip.day(self, step: Step) -> Int { @waits[..Int(step) + 1].sum() - 3 }
+
+test "true records always fit, and nobody is given a unit that wasn't theirs" (
+  trips: List<Trip>,
+  terms: Terms,
+) {
+  closing = Moment.epoch()
+  var handoffs = List<Handoff>(), supplier = 0, customer = 0
+  for trip in trips {
+    if terms.bought_at is some(step) and trip.day(step) >= 0 { supplier += 1 }
+    if terms.sold_at is some(step) and trip.day(step) < 0 { customer += 1 }
+    for step in Step.all {
+      if trip.is_recorded[Int(step)] {
+        handoffs.push(Handoff { step, quantity: 1, at: closing + 24h * trip.day(step) })
+      }
+    }
+  }
+
+  followed = Journey.of(trips.size, handoffs) else panic("true records were refused")
+  found = terms.position(trips.size, followed.at(closing))
+  overstated = max(found.owners.supplier - supplier, 0)
+    + max(found.owners.customer - customer, 0)
+    + max(found.owners.company - (trips.size - supplier - customer), 0)
+  expect overstated <= found.unconfirmed
+  if trips.all(trip => trip.is_recorded[2]) { expect overstated == 0 }
+  if handoffs.size == 3 * trips.size { expect found.owners.undecided == 0 }
+}
