@@ -3,7 +3,9 @@ import error
 import json
 import keys { FakeKeys }
 import tasks
+import server/access_test { Customer }
 import server/db { Schema }
+import server/request_search
 import server/scenarios { anonymous, kill, start }
 import server/test_db
 import ./helpers { add_person, admin, admin_token, found_company, handoff_body, hire }
@@ -394,4 +396,61 @@ test "whenever news comes, the books end up as if it had come on time" (batches:
 
     expected.compare(company)
   })
+}
+
+// ## Every route
+
+fn may_call(role: Str, method: Str, pattern: Str) -> Bool {
+  is_about_handoffs = pattern.contains("/handoffs") or pattern.ends_with("/missing")
+  if method == "GET" {
+    return role != "forwarder" or is_about_handoffs or pattern == "/assignments"
+  }
+
+  if is_about_handoffs { return role == "forwarder" }
+  if pattern.starts_with("/contracts") or pattern.starts_with("/shipments") {
+    return role == "buyer"
+  }
+
+  if pattern.starts_with("/accounts") { role == "admin" } else { role == "accountant" }
+}
+
+// It goes by the server's own list of routes, so it covers any that are added later.
+test "each role is let into its own routes, and no others" {
+  with_server(() => {
+    company = found_company()
+    callers = [
+      ("forwarder", company.forwarder.client),
+      ("buyer", company.buyer),
+      ("accountant", company.accountant),
+      ("admin", admin()),
+    ]
+    for (method, pattern) in scenarios.served_routes() {
+      if pattern == "/healthz" { continue }
+      path = scenarios.fill_in_path(pattern.replace(":month", "2027-01"), ["99"])[0]
+      body = if method == "GET" { "" } else { "\{}" }
+      expect anonymous().call(method, path, body).status() == 401
+      for (role, client) in callers {
+        expect (client.call(method, path, body).status() != 403) == may_call(role, method, pattern)
+      }
+    }
+  })
+}
+
+fn set_up_trade(name: Str) -> Customer {
+  company = hire()
+  _ = company.set_books()
+  path = company.buy(name, "loading")
+  _ = company.enter(path, "pickup", 100, "2026-12-20T09:00")
+  _ = company.enter(path, "delivery", 40, "2027-01-20T09:00")
+  _ = company.report("2027-01")
+  _ = company.accountant.get("{path}/ownership/2027-01")
+  Customer {
+    people: [company.buyer, company.accountant, company.forwarder.client],
+    staff: [admin()],
+  }
+}
+
+test "no run of requests gets a 500" (seed: request_search.Seed) {
+  set_time_limit(5m)
+  request_search.run(with_server, seed, set_up_trade, requests: 400)
 }
