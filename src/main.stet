@@ -10,12 +10,12 @@ import server/db { Db, Tx }
 import server/http
 import ./access { Role }
 import ./accounts
-import ./database
-import ./months
 import ./books
-import ./handoffs
-import ./shipments
 import ./contracts
+import ./database
+import ./handoffs
+import ./months
+import ./shipments
 
 fn add_routes(edit router: http.Router<Text>) {
   accounts.add_routes(edit router)

@@ -155,6 +155,24 @@ test "handoffs that are entered at once can't load the same units" {
   })
 }
 
+test "a forwarder on a slow line doesn't hold up other writers" {
+  with_server(() => {
+    company = hire()
+    path = company.buy("S", "loading")
+    slow = company.forwarder.client.with_slow_body(20s).with_timeout(1m)
+    statuses = tasks.map_index(2, i => {
+      if i == 0 {
+        return slow.post("{path}/handoffs", handoff_body("pickup", 5, "2027-01-05T10:00")).status()
+      }
+
+      scenarios.wait(5s)
+      company.buyer.with_timeout(2s).patch(path, `{"goods":"Teapots"}`).status()
+    })
+
+    expect statuses == [201, 200]
+  })
+}
+
 // ## Reports
 
 test "the books say which months there are" {

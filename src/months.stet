@@ -15,7 +15,8 @@ import ./records
 import ./report { Findings, Month, Ownership, Scope }
 
 pub fn add_routes(edit router: http.Router<Text>) {
-  router.with(http.Options { cpu: 20s, memory: 1 << 30 }, reports => {
+  // A report goes over every shipment there has ever been, so no late news can be overlooked.
+  router.with(http.Options { cpu: 60s, time_limit: 2m, memory: 1 << 30 }, reports => {
     reports.query("GET /months/:month", show_report)
     reports.change("POST /months/:month/lock", lock)
   })

@@ -1,0 +1,138 @@
+#!/usr/bin/env python3
+"""Runs two copies of the built server on one database, through a busy month's end.
+
+The first argument is the number of shipments.
+"""
+import http.client
+import json
+import os
+import subprocess
+import sys
+import threading
+import time
+from concurrent.futures import ThreadPoolExecutor
+from decimal import Decimal
+
+SHIPMENTS = int(sys.argv[1]) if len(sys.argv) > 1 else 1000
+MAX_HANDOFFS = 3000
+ADMIN = "the-admin-token-for-this-script"
+PORTS = [int(os.environ["PORT"]), int(os.environ["PORT"]) + 1]
+local = threading.local()
+
+
+def call(token, method, path, body=None, status=200, copy=0):
+    connections = local.__dict__.setdefault("connections", {})
+    if copy not in connections:
+        connections[copy] = http.client.HTTPConnection("127.0.0.1", PORTS[copy], timeout=120)
+    headers = {"Authorization": f"Bearer {token}", "Content-Type": "application/json"}
+    connections[copy].request(method, path, None if body is None else json.dumps(body), headers)
+    reply = connections[copy].getresponse()
+    text = reply.read()
+    assert reply.status == status, (method, path, reply.status, text[:300])
+    return json.loads(text, parse_float=Decimal) if text else None
+
+
+def wait_until_up(port):
+    for _ in range(600):
+        try:
+            connection = http.client.HTTPConnection("127.0.0.1", port)
+            connection.request("GET", "/healthz")
+            if connection.getresponse().status == 200:
+                return
+        except OSError:
+            pass
+        time.sleep(0.1)
+    sys.exit("the server didn't start")
+
+
+def hire(role):
+    account = call(ADMIN, "POST", "/accounts", {"name": role, "role": role}, 201)["id"]
+    return account, call(ADMIN, "POST", f"/accounts/{account}/token", status=201)["token"]
+
+
+def timed(what, action):
+    began = time.monotonic()
+    result = action()
+    print(f"{what}: {time.monotonic() - began:.2f} s")
+    local.connections = {}  # The server may have closed any that sat idle.
+    return result
+
+
+def owed_for(month, reports):
+    entries = [entry for report in reports for entry in report["entries"]]
+    lines = [line for entry in entries if entry["for_month"] == month for line in entry["lines"]]
+    return sum(line["credit"] - line["debit"] for line in lines if line["account"] == "payables")
+
+
+def month_end(pool):
+    (_, buyer), (_, accountant) = hire("buyer"), hire("accountant")
+    forwarder_id, forwarder = hire("forwarder")
+    books = {"zone": "Europe/Berlin", "currency": "EUR", "first_month": "2024-01"}
+    call(accountant, "PUT", "/books", books, 204)
+    terms = {"reference": "PO", "kind": "purchase", "counterparty": "Acme", "passes_at": "loading"}
+    contract = call(buyer, "POST", "/contracts", terms, 201)["id"]
+
+    def ship(number, quantity=100, unit_cost=2.5):
+        body = {"reference": f"{number:0200}", "goods": "g" * 200, "quantity": quantity,
+                "unit_cost": unit_cost, "purchase_id": contract, "forwarder_id": forwarder_id}
+        return call(buyer, "POST", "/shipments", body, 201)["id"]
+
+    def enter(shipment, step, quantity, day, number=0, status=201):
+        body = {"step": step, "quantity": quantity, "reference": f"{day}/{number}",
+                "local_time": f"{day}T12:00", "zone": "Asia/Shanghai"}
+        copy = (shipment + number) % 2
+        return call(forwarder, "POST", f"/shipments/{shipment}/handoffs", body, status, copy)
+
+    def lock(month):
+        call(accountant, "POST", f"/months/{month}/lock", status=201)
+
+    def report(month):
+        return call(accountant, "GET", f"/months/{month}", copy=1)
+
+    def for_each(items, action):
+        return lambda: list(pool.map(action, items))
+
+    ids = timed("shipments", for_each(range(SHIPMENTS), ship))
+    timed("loadings", for_each(ids, lambda each: enter(each, "loading", 60, "2024-01-20")))
+    timed("deliveries", for_each(ids, lambda each: enter(each, "delivery", 100, "2024-02-20")))
+
+    largest = ship(-1, quantity=10**9, unit_cost=1000)
+    timed("the largest shipment", for_each(
+        range(MAX_HANDOFFS), lambda number: enter(largest, "loading", 1, "2024-01-21", number)))
+    assert enter(largest, "loading", 1, "2024-01-22", status=409)["code"] == "too_many_handoffs"
+
+    draft = timed("an open report", lambda: report("2024-01"))
+    assert draft["totals"]["company"] == SHIPMENTS * 150 + MAX_HANDOFFS * 1000
+    assert draft["totals"]["undecided"] == SHIPMENTS * 100
+    assert len(draft["uncertain"]) == SHIPMENTS
+
+    # January is locked while its missing loadings are still pouring in.
+    news = [pool.submit(enter, each, "loading", 40, "2024-01-30") for each in ids]
+    news[len(news) // 4].result()
+    timed("a lock", lambda: lock("2024-01"))
+    january = timed("a locked report", lambda: report("2024-01"))
+    timed("the rest of the news", for_each(news, lambda item: item.result()))
+
+    later = [f"{2024 + index // 12}-{index % 12 + 1:02}" for index in range(1, 24)]
+    timed("23 more locks", lambda: [lock(month) for month in later])
+    reports = [january] + [report(month) for month in later]
+    reports.append(timed("a report two years on", lambda: report("2026-01")))
+    assert report("2024-01") == january
+    assert owed_for("2024-01", reports) == SHIPMENTS * 250 + MAX_HANDOFFS * 1000
+    assert not any(each["entries"] for each in reports[2:])
+
+
+servers = []
+try:
+    for port in PORTS:
+        settings = dict(os.environ, PORT=str(port), ADMIN_TOKEN=ADMIN)
+        with open(f"server-{port}.log", "w") as log:
+            servers.append(subprocess.Popen([os.environ["PROGRAM"]], env=settings, stderr=log))
+    for port in PORTS:
+        wait_until_up(port)
+    with ThreadPoolExecutor(4) as threads:
+        month_end(threads)
+finally:
+    for server in servers:
+        server.terminate()
+        server.wait()
