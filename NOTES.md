@@ -17,3 +17,20 @@ SPEC.md is silent on these. Each has the answer that the program gives today.
 5. A locked month never changes.
 6. Late news is booked once, in the next open month, and brings the books to where they'd be had it come on time.
 7. A forwarder reaches only its own shipments, and never sees a price. Only buyers set terms, and only accountants lock a month.
+
+## Other rules
+- A shipment's units are counted, not named. A handoff is taken to move units that were ready for it, and only otherwise to prove that others came through the earlier steps unrecorded.
+- Handoffs may be entered in any order. One that can't be true along with the others gets 409 `contradiction`, and so does a correction that would cause that.
+- Handoffs at the same moment are taken in the order pickup, loading, delivery.
+- A handoff needs a time of day, from 1970 up to now. A time that the clocks skipped is refused.
+- A reference is unique among contracts, among shipments, and among a shipment's handoffs of one step that aren't voided.
+- A shipment with both a purchase and a sale goes straight from the supplier to the customer, and can't be sold at an earlier step than it's bought.
+- A correction applies to a shipment's whole history, and so does a sale that's added later. Only locked reports keep what it replaced.
+- To close a short shipment, a buyer lowers its quantity. To cancel one that has no handoffs, they set it to 0. Nothing is deleted.
+- A shipment has one forwarder at a time, who may void an earlier forwarder's handoffs.
+- A shipment is under way at a closing if it wasn't fully delivered, and either had been entered or may have been picked up.
+- The first month's entries take in everything that happened before it.
+- A month can be locked with undecided units. They're booked in the first month by whose end a handoff proves that they had passed.
+- Late news gets an adjustment for each locked month whose entry it changes, even if they cancel out. News that changes no amount gets none.
+- A shipment has at most 1,000,000,000 units and 3,000 handoffs that aren't voided. Its whole cost, and its whole price, are at most 1,000,000,000,000.
+- Time zones' rules are built into the program, so it has to be rebuilt when a country changes its clocks. Saved handoffs and locked closings keep their moments.

@@ -1,3 +1,86 @@
 # Whose Goods at Midnight
 
-An HTTP service on Postgres that works out who owned each shipment in transit when the month closed.
+An HTTP service on Postgres that works out who owned each shipment in transit when the month closed. Buyers record the handoff at which each contract passes ownership. Forwarders enter pickups, loadings and deliveries in local time. Accountants get each month's values, journal entries and uncertain shipments, and then lock it. NOTES.md has the decisions that an accountant should check.
+
+## Running it
+
+    stet build
+    export ADMIN_TOKEN=$(openssl rand -hex 16)
+    kit/bin/with-database tmp/main &
+
+That serves http://127.0.0.1:8080 on a development database, and needs Postgres 14 or later to be installed. For production, build with `stet release`, and set DATABASE_URL, ADMIN_TOKEN and HOSTS (the names it answers to), and HOST and PORT if need be. Several copies can share a database.
+
+Once it's up, this buys 100 kettles that become the company's at loading. 60 are loaded on the morning of January 1 in Shanghai, which is still December in New York. The other 40 arrive with no record of their loading.
+
+    api() { curl -sS -H "Authorization: Bearer $1" -X "$2" "127.0.0.1:8080$3" ${4:+--json "$4"}; echo; }
+    api $ADMIN_TOKEN POST /accounts '{"name":"Bea","role":"buyer"}'
+    api $ADMIN_TOKEN POST /accounts '{"name":"Fred","role":"forwarder"}'
+    api $ADMIN_TOKEN POST /accounts '{"name":"Ada","role":"accountant"}'
+    token() { api $ADMIN_TOKEN POST /accounts/$1/token | cut -d'"' -f4; }
+    BEA=$(token 2) FRED=$(token 3) ADA=$(token 4)
+
+    api $ADA PUT /books '{"zone":"America/New_York","currency":"USD","first_month":"2025-12"}'
+    api $BEA POST /contracts '{"reference":"PO-1","kind":"purchase","counterparty":"Acme","passes_at":"loading"}'
+    api $BEA POST /shipments '{"reference":"S-1","goods":"Kettles","quantity":100,"unit_cost":12.50,"purchase_id":1,"forwarder_id":3}'
+    api $FRED POST /shipments/1/handoffs '{"step":"loading","quantity":60,"reference":"BL-1","local_time":"2026-01-01T09:00","zone":"Asia/Shanghai"}'
+    api $FRED POST /shipments/1/handoffs '{"step":"delivery","quantity":100,"reference":"POD-1","local_time":"2026-01-29T14:00","zone":"America/New_York"}'
+    api $ADA POST /months/2025-12/lock
+    api $ADA GET /months/2025-12
+
+December has 60 units owned, worth 750.00, and 40 undecided. When the missing loading turns up, January gets an adjustment of 500.00 for December:
+
+    api $FRED POST /shipments/1/handoffs '{"step":"loading","quantity":40,"reference":"BL-2","local_time":"2025-12-30T18:00","zone":"Asia/Shanghai"}'
+    api $ADA GET /months/2026-01
+
+## Routes
+"The office" is every role but the forwarders.
+
+| Route | Who | What |
+|-|-|-|
+| `POST /accounts` | admin | `name`, and a `role` of `buyer`, `forwarder`, `accountant` or `admin` |
+| `POST /accounts/:id/token` | admin | Returns a new token, and ends the last one |
+| `PUT /books` | accountant | `zone`, `currency` and `first_month`. They're fixed once a month is locked |
+| `POST /contracts` | buyer | `reference`, `kind` (`purchase` or `sale`), `counterparty`, and `passes_at` (`pickup`, `loading` or `delivery`) |
+| `POST /shipments` | buyer | `reference`, `goods`, `quantity`, `unit_cost` and `forwarder_id`, with a `purchase_id`, or a `sale_id` and `unit_price`, or both |
+| `PATCH /contracts/:id`, `PATCH /shipments/:id` | buyer | Corrects any of those but `kind` |
+| `GET /accounts`, `/books`, `/contracts`, `/contracts/:id`, `/shipments`, `/shipments/:id` | office | |
+| `GET /assignments` | any | Shipments without their terms or prices. A forwarder gets its own |
+| `POST /shipments/:id/handoffs` | its forwarder | `step`, `quantity`, its document's `reference`, `local_time` and `zone`. If the clocks showed that time twice, an `occurrence` of `first` or `second` |
+| `DELETE /shipments/:id/handoffs/:handoff_id` | its forwarder | Voids a mistaken handoff |
+| `GET /shipments/:id/handoffs`, `/shipments/:id/missing` | its forwarder, office | What's recorded, and what must have happened but isn't |
+| `GET /shipments/:id/ownership/:month` | office | Any shipment's owners at a closing, by what's known today |
+| `GET /months` | office | The locked months, and the next open one |
+| `GET /months/:month` | office | The report, which is a draft until the month is locked |
+| `POST /months/:month/lock` | accountant | Locks the next open month, once it has ended |
+
+A list returns `items`, and a `next` to pass as `?after=`. A write can be retried safely with an `idempotency-key` header. An error has an `error`, and often a `code` or a `field`. `GET /healthz` needs no token.
+
+## A report
+- `shipments` has those that were under way at closing. `owners` splits each one's units among `supplier`, `company`, `customer` and `undecided`. Of those, `company_in_transit` are the company's and outside its warehouse, `held_for_customer` are sold and not yet delivered, and `unconfirmed` would have another owner if a handoff has gone unreported.
+- Each has a `value` at cost, and `totals` adds those up.
+- `uncertain` has the shipments with undecided units at this closing or the last, and their `missing` records.
+- `entries` has the debits and credits for each shipment. An `adjustment` names the locked month that it corrects in `for_month`. Post them from the locked report, since news can change a draft.
+
+| When units are | Debit | Credit |
+|-|-|-|
+| Bought | `goods_in_transit` | `payables` |
+| Delivered to the company | `inventory` | `goods_in_transit` |
+| Picked up from its stock | `goods_in_transit` | `inventory` |
+| Sold | `cost_of_sales`, `receivables` | `goods_in_transit`, `revenue` |
+| Perhaps sold | `undecided_goods` | `goods_in_transit` |
+
+An entry is the net of these for its month. Units that were only perhaps bought aren't booked.
+
+A report goes over every shipment on record. With 30,000 under way, it takes about a second to make or to lock, and other writes wait while a month is being locked.
+
+## What's proved
+These hold for one shipment, given its terms and handoffs.
+- Its units with each owner and its undecided units add up to its quantity, and none of those counts is negative.
+- Whenever the missing handoffs really were, no party is given more units than it owned, provided that nothing has happened beyond what the records prove. A handoff at the closing's very moment counts as after it.
+- No more units are undecided than would change hands between two histories that both fit the records.
+- The goods on the books are exactly the company's units at cost, and revenue is booked for exactly the customer's units.
+- An entry's debits equal its credits, if those of the earlier entries did. With what's already booked for its month, it takes each account from its opening balance to its closing one.
+
+## What's only tested or checked
+- Tested: local times and midnight, which goods count as in transit, `unconfirmed`, the list of missing records, a report's lists and totals, loading and saving, who may do what, and that each adjustment lands once in the next open month. The tests compare the server with a plain model, race writers against a lock, and lock a month under simulated faults.
+- Checked by the database on every write: a stored entry balances, and no locked report or stored entry is changed or deleted.
