@@ -56,7 +56,7 @@ December has 60 units owned, worth 750.00, and 40 undecided. When the missing lo
 A list returns `items`, and a `next` to pass as `?after=`. A write can be retried safely with an `idempotency-key` header. An error has an `error`, and often a `code` or a `field`. `GET /healthz` needs no token.
 
 ## A report
-- `shipments` has those that were under way at closing. `owners` splits each one's units among `supplier`, `company`, `customer` and `undecided`. Of those, `company_in_transit` are the company's and outside its warehouse, `held_for_customer` are sold and not yet delivered, and `unconfirmed` would have another owner if a handoff has gone unreported.
+- `shipments` has those that were under way at closing. `owners` splits each one's units among `supplier`, `company`, `customer` and `undecided`. Of those, `company_in_transit` are the company's and outside its warehouse, `held_for_customer` are sold and not yet delivered, and `unconfirmed` could have another owner if a handoff has gone unreported.
 - Each has a `value` at cost, and `totals` adds those up.
 - `uncertain` has the shipments with undecided units at this closing or the last, and their `missing` records.
 - `entries` has the debits and credits for each shipment. An `adjustment` names the locked month that it corrects in `for_month`. Post them from the locked report, since news can change a draft.
@@ -82,5 +82,5 @@ These hold for one shipment, given its terms and handoffs.
 - An entry's debits equal its credits, if those of the earlier entries did. With what's already booked for its month, it takes each account from its opening balance to its closing one.
 
 ## What's only tested or checked
-- Tested: local times and midnight, which goods count as in transit, `unconfirmed`, the list of missing records, a report's lists and totals, loading and saving, who may do what, and that each adjustment lands once in the next open month. The tests compare the server with a plain model, race writers against a lock, and lock a month under simulated faults.
+- Tested: that true handoffs are never refused as contradictory, local times and midnight, which goods count as in transit, the name of each line's account, `unconfirmed`, the list of missing records, a report's lists and totals, loading and saving, who may do what, and that each adjustment lands once in the next open month. The tests compare the server with a plain model, race writers against a lock, and lock a month under simulated faults.
 - Checked by the database on every write: a stored entry balances, and no locked report or stored entry is changed or deleted.

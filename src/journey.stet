@@ -206,6 +206,11 @@ spec fn Journey.is_gap_at(self, gap: Int, closing: Moment) -> Bool {
 pub fn Journey.at(self, closing: Moment) -> Bounds {
   claim is_in_order(result, @quantity)
 
+  // The bounds are no wider than they have to be, since each is part of a possible history.
+  claim every gap in 0..=@handoffs.size {
+    if @is_gap_at(gap, closing) { result.least == @least[gap] and result.most == @most[gap] }
+  }
+
   // Whatever really happened is within the bounds. For `most`, that's if nothing has happened yet
   // but what the handoffs prove.
   claim every history: List<Progress> {

@@ -71,19 +71,26 @@ pub fn Amounts.minus(self, other: Amounts) -> Amounts {
 
 pub data Line is Json { account: Account, debit: Money, credit: Money }
 
+spec fn net(lines: [Line], account: Account) -> Money {
+  lines.sum(line => if line.account == account { line.debit - line.credit } else { 0 })
+}
+
 // A line for each account that changes, with the debits first.
 pub fn Amounts.lines(self) -> List<Line> {
   claim if @is_balanced() {
     result.sum(line => line.debit) == result.sum(line => line.credit)
   }
 
-  claim every line in result { line.debit - line.credit == @in_account(line.account) }
+  claim every account: Account { net(result, account) == @in_account(account) }
 
   var debits = List<Line>(), credits = List<Line>()
   for i, account in Account.all {
     invariant debits.sum(line => line.debit)
       == credits.sum(line => line.credit) + Account.all[..i].sum(each => @in_account(each))
     invariant debits.sum(line => line.credit) == 0 and credits.sum(line => line.debit) == 0
+    invariant every each: Account {
+      net(debits, each) + net(credits, each) == if Int(each) < i { @in_account(each) } else { 0 }
+    }
 
     amount = @in_account(account)
     if amount > 0 { debits.push(Line { account, debit: amount, credit: 0 }) }
