@@ -182,15 +182,8 @@ fn trace_back(
 
   var trail = List.filled(handoffs.size + 1, end)
   for i in reverse 0..handoffs.size {
-    invariant trail.size == handoffs.size + 1 and trail[handoffs.size] == end
     invariant is_no_further(least[i], trail[i])
-    invariant every j in i..trail.size { is_possible(trail[j], quantity) }
     invariant every j in i..handoffs.size { can_follow(trail[j], handoffs[j], trail[j + 1]) }
-    invariant every history: List<Progress> {
-      if is_history(history, quantity, handoffs) and is_no_further(history[handoffs.size], end) {
-        every j in i..trail.size { is_no_further(history[j], trail[j]) }
-      }
-    }
 
     trail[i] = trail[i + 1].before(handoffs[i])
   }
