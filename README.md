@@ -77,7 +77,7 @@ A report goes over every shipment on record. With 30,000 under way, it takes abo
 These hold for one shipment, given its terms and handoffs.
 - Its units with each owner and its undecided units add up to its quantity, and none of those counts is negative.
 - Whenever the missing handoffs really were, no party is given more units than it owned, provided that nothing has happened beyond what the records prove. A handoff at the closing's very moment counts as after it.
-- No more units are undecided than would change hands between two histories that both fit the records.
+- The undecided units are exactly those whose owner differs between the slowest and the fastest history that fit the records, taking the units to move in order. Each counts once, even if it goes from the supplier to the customer.
 - The goods on the books are exactly the company's units at cost, and revenue is booked for exactly the customer's units.
 - An entry's debits equal its credits, if those of the earlier entries did. With what's already booked for its month, it takes each account from its opening balance to its closing one.
 

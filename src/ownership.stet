@@ -46,6 +46,39 @@ spec fn Terms.real_owners(self, quantity: Int, progress: Progress) -> RealOwners
   RealOwners { supplier, company: quantity - supplier - customer, customer }
 }
 
+spec type Party = supplier | company | customer
+
+// Who owned one unit, if they're numbered from 0 and go through each step in that order.
+spec fn Terms.owner_of(self, unit: Int, progress: Progress) -> Party {
+  if @sold_at is some(step) and unit < progress.past(step) { return :customer }
+  if @bought_at is some(step) and unit >= progress.past(step) { :supplier } else { :company }
+}
+
+spec fn Terms.changing_hands(self, quantity: Int, from: Progress, to: Progress) -> Int {
+  range_list(0, quantity).count(unit => @owner_of(unit, from) != @owner_of(unit, to))
+}
+
+// Of the first few units, those that change hands are bought or sold in between, or both.
+proof fn count_changing_hands(
+  terms: Terms,
+  quantity: Quantity,
+  from: Progress,
+  to: Progress,
+  first: Int,
+) {
+  require is_possible(from, quantity), is_possible(to, quantity), is_no_further(from, to)
+  require 0 <= first <= quantity
+  decreases first
+  claim {
+    bought = min(first, terms.bought(quantity, to)) - min(first, terms.bought(quantity, from))
+    sold = min(first, terms.sold(to)) - min(first, terms.sold(from))
+    both = max(min(first, terms.sold(to)) - terms.bought(quantity, from), 0)
+    terms.changing_hands(first, from, to) == bought + sold - both
+  }
+
+  if first > 0 { count_changing_hands(terms, quantity, from, to, first - 1) }
+}
+
 // A unit has an owner only if that's the same for any progress from `least` to `most`.
 fn Terms.owners_between(self, quantity: Quantity, least: Progress, most: Progress) -> Owners {
   supplier = quantity - @bought(quantity, most)
@@ -87,13 +120,10 @@ pub fn Terms.position(self, quantity: Quantity, bounds: Bounds) -> Position {
     }
   }
 
-  // No more are undecided than change hands between the two bounds.
-  claim {
-    (earliest, latest) = (@real_owners(quantity, bounds.most), @real_owners(quantity, bounds.least))
-    result.owners.undecided
-      <= (latest.supplier - earliest.supplier) + (earliest.customer - latest.customer)
-  }
+  // The undecided units are those that change hands between the two bounds, each counted once.
+  claim result.owners.undecided == @changing_hands(quantity, bounds.least, bounds.most)
 
+  proof count_changing_hands(self, quantity, bounds.least, bounds.most, quantity)
   owners = @owners_between(quantity, bounds.least, bounds.most)
   certain = @owners_between(quantity, bounds.least, bounds.conceivable)
   in_warehouse = match (@bought_at, @sold_at) {
