@@ -91,6 +91,13 @@ pub spec fn is_in_order(bounds: Bounds, quantity: Int) -> Bool {
     and is_possible(bounds.conceivable, quantity)
     and is_no_further(bounds.least, bounds.most)
     and is_no_further(bounds.most, bounds.conceivable)
+    and bounds.least.delivered == bounds.most.delivered  // No later step can prove a delivery.
+}
+
+pub spec fn Bounds.allows(self, progress: Progress, quantity: Int) -> Bool {
+  is_possible(progress, quantity)
+    and is_no_further(@least, progress)
+    and is_no_further(progress, @most)
 }
 
 // A shipment's handoffs in order of time. The other lists have the `Bounds` for each gap between
@@ -110,6 +117,7 @@ pub type Journey {
   claim is_history(@least, @quantity, @handoffs)
   claim is_history(@most, @quantity, @handoffs) and @most[@handoffs.size] == @least[@handoffs.size]
   claim is_history(@conceivable, @quantity, @handoffs)
+  claim every i in 0..=@handoffs.size { @least[i].delivered == @most[i].delivered }
   claim is_lowest(@least, @quantity, @handoffs)
   claim is_highest(@most, @quantity, @handoffs)
   claim is_highest(@conceivable, @quantity, @handoffs)
@@ -134,6 +142,13 @@ spec fn is_highest(trail: [Progress], quantity: Int, handoffs: [Handoff]) -> Boo
   }
 }
 
+spec fn has_only_recorded_deliveries(trail: [Progress], handoffs: [Handoff]) -> Bool {
+  trail.size == handoffs.size + 1 and every i, handoff in handoffs {
+    trail[i + 1].delivered - trail[i].delivered
+      == if handoff.step is :delivery { handoff.quantity } else { 0 }
+  }
+}
+
 // Returns none if the handoffs can't all be true of so few units.
 pub fn Journey.of(quantity: Quantity, recorded: [Handoff]) -> Journey? {
   claim if result is some(journey) {
@@ -150,7 +165,9 @@ pub fn Journey.of(quantity: Quantity, recorded: [Handoff]) -> Journey? {
 
 fn follow(quantity: Quantity, handoffs: [Handoff]) -> List<Progress>? {
   claim if result is some(trail) {
-    is_history(trail, quantity, handoffs) and is_lowest(trail, quantity, handoffs)
+    is_history(trail, quantity, handoffs)
+      and is_lowest(trail, quantity, handoffs)
+      and has_only_recorded_deliveries(trail, handoffs)
   }
 
   claim if result is none {
@@ -160,6 +177,7 @@ fn follow(quantity: Quantity, handoffs: [Handoff]) -> List<Progress>? {
   var trail: List<Progress> = [not_started]
   for i, handoff in handoffs {
     invariant is_history(trail, quantity, handoffs[..i]) and is_lowest(trail, quantity, handoffs)
+    invariant has_only_recorded_deliveries(trail, handoffs[..i])
 
     next = trail[i].after(handoff)
     if next.picked_up > quantity { return none }
@@ -179,11 +197,17 @@ fn trace_back(
   proved require is_possible(end, quantity) and is_no_further(least[handoffs.size], end)
   claim is_history(result, quantity, handoffs) and result[handoffs.size] == end
   claim is_highest(result, quantity, handoffs)
+  claim if has_only_recorded_deliveries(least, handoffs) and end == least[handoffs.size] {
+    every i in 0..=handoffs.size { result[i].delivered == least[i].delivered }
+  }
 
   var trail = List.filled(handoffs.size + 1, end)
   for i in reverse 0..handoffs.size {
     invariant is_no_further(least[i], trail[i])
     invariant every j in i..handoffs.size { can_follow(trail[j], handoffs[j], trail[j + 1]) }
+    invariant if has_only_recorded_deliveries(least, handoffs) and end == least[handoffs.size] {
+      every j in i..=handoffs.size { trail[j].delivered == least[j].delivered }
+    }
 
     trail[i] = trail[i + 1].before(handoffs[i])
   }
@@ -193,6 +217,31 @@ fn trace_back(
 
 spec fn Journey.is_gap_at(self, gap: Int, closing: Moment) -> Bool {
   every i in 0..@handoffs.size { (@handoffs[i].at < closing) == (i < gap) }
+}
+
+// Whether this history fits the records, and adds only the handoffs that they prove.
+spec fn Journey.is_explained_by(self, history: [Progress]) -> Bool {
+  is_history(history, @quantity, @handoffs) and history[@handoffs.size] == @least[@handoffs.size]
+}
+
+// Whether the shipment stood like this at the closing, for some times of the missing handoffs.
+pub spec fn Journey.could_stand_at(self, progress: Progress, closing: Moment) -> Bool {
+  any history: List<Progress> {
+    any gap in 0..=@handoffs.size {
+      @is_explained_by(history) and @is_gap_at(gap, closing) and history[gap] == progress
+    }
+  }
+}
+
+// The shipment can be as slow as possible until the closing, and as fast as possible after it.
+proof fn splice(journey: Journey, gap: Int, progress: Progress, closing: Moment) {
+  require 0 <= gap <= journey.handoffs.size, journey.is_gap_at(gap, closing)
+  require is_possible(progress, journey.quantity)
+  require is_no_further(journey.least[gap], progress), is_no_further(progress, journey.most[gap])
+  claim journey.could_stand_at(progress, closing)
+
+  history = journey.least[..gap] + [progress] + journey.most[gap + 1..]
+  prove journey.is_explained_by(history) and history[gap] == progress
 }
 
 // A handoff at the very moment of the closing belongs to the next month.
@@ -218,8 +267,20 @@ pub fn Journey.at(self, closing: Moment) -> Bounds {
     }
   }
 
+  // And all that's between `least` and `most` could really have happened.
+  claim every progress: Progress {
+    result.allows(progress, @quantity) == @could_stand_at(progress, closing)
+  }
+
   gap = @handoffs.partition_point(handoff => handoff.at < closing)
-  Bounds { least: @least[gap], most: @most[gap], conceivable: @conceivable[gap] }
+  bounds = Bounds { least: @least[gap], most: @most[gap], conceivable: @conceivable[gap] }
+  prove every progress: Progress {
+    if bounds.allows(progress, @quantity) { @could_stand_at(progress, closing) }
+  } by {
+    splice(self, gap, progress, closing)
+  }
+
+  bounds
 }
 
 // Units that must have been through a step, though nobody recorded it. It has no time.

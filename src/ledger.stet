@@ -2,8 +2,8 @@
 
 import json { Json }
 import sql { Row }
-import ./journey { Journey }
-import ./ownership { Position, Terms }
+import ./journey { Journey, Progress }
+import ./ownership { Position, Tally, Terms }
 
 pub type Money = Decimal(2)
 
@@ -104,6 +104,24 @@ pub fn Amounts.lines(self) -> List<Line> {
 pub data Goods { terms: Terms, journey: Journey, unit_cost: Price, unit_price: Price }
 
 pub fn Goods.position(self, closing: Moment) -> Position {
+  claim result.accounts_for(@journey.quantity)
+
+  // Each count is the lowest that it could really have been, whenever the missing handoffs were.
+  claim every tally: Tally {
+    every progress: Progress {
+      if @journey.could_stand_at(progress, closing) {
+        result.count(tally) <= @terms.real_count(tally, @journey.quantity, progress)
+      }
+    }
+  }
+
+  claim every tally: Tally {
+    any progress: Progress {
+      @journey.could_stand_at(progress, closing)
+        and result.count(tally) == @terms.real_count(tally, @journey.quantity, progress)
+    }
+  }
+
   @terms.position(@journey.quantity, @journey.at(closing))
 }
 

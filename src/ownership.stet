@@ -26,9 +26,9 @@ pub fn Terms.sold(self, progress: Progress) -> Int {
 pub data Owners is Json { supplier: Int, company: Int, customer: Int, undecided: Int }
 
 // How many units each party really owned, if the shipment had really got this far.
-spec data RealOwners { supplier: Int, company: Int, customer: Int }
+pub spec data RealOwners { supplier: Int, company: Int, customer: Int }
 
-spec fn Terms.real_owners(self, quantity: Int, progress: Progress) -> RealOwners {
+pub spec fn Terms.real_owners(self, quantity: Int, progress: Progress) -> RealOwners {
   supplier = match @bought_at {
     none => 0
     some(:pickup) => quantity - progress.picked_up
@@ -44,6 +44,23 @@ spec fn Terms.real_owners(self, quantity: Int, progress: Progress) -> RealOwners
   }
 
   RealOwners { supplier, company: quantity - supplier - customer, customer }
+}
+
+// The counts that a report gives for the units whose owner is known.
+pub spec type Tally = supplier | company | customer | company_in_transit | held_for_customer
+
+pub spec fn Terms.real_count(self, tally: Tally, quantity: Int, progress: Progress) -> Int {
+  real = @real_owners(quantity, progress)
+  match tally {
+    :supplier => real.supplier
+    :company => real.company
+    :customer => real.customer
+
+    // Of the units that have left and not arrived, those that are bought and not sold.
+    :company_in_transit =>
+      min(progress.picked_up, quantity - real.supplier) - max(progress.delivered, real.customer)
+    :held_for_customer => max(real.customer - progress.delivered, 0)
+  }
 }
 
 spec type Party = supplier | company | customer
@@ -104,19 +121,62 @@ pub spec fn Position.accounts_for(self, quantity: Int) -> Bool {
     and 0 <= @unconfirmed <= quantity - @owners.undecided
 }
 
+pub spec fn Position.count(self, tally: Tally) -> Int {
+  match tally {
+    :supplier => @owners.supplier
+    :company => @owners.company
+    :customer => @owners.customer
+    :company_in_transit => @company_in_transit
+    :held_for_customer => @held_for_customer
+  }
+}
+
+// The company owns least if its sale came as early as it can have, and all else as late.
+spec fn Terms.leanest(self, bounds: Bounds) -> Progress {
+  (least, most) = (bounds.least, bounds.most)
+  match @sold_at {
+    some(:pickup) => Progress { ..least, picked_up: most.picked_up }
+    some(:loading) => Progress {
+      ..least,
+      picked_up: max(least.picked_up, most.loaded),
+      loaded: most.loaded,
+    }
+    else => least
+  }
+}
+
 pub fn Terms.position(self, quantity: Quantity, bounds: Bounds) -> Position {
   proved require is_in_order(bounds, quantity)
   claim result.accounts_for(quantity)
 
   // Nobody is given more units than they really owned, whenever the missing handoffs were.
+  claim every tally: Tally {
+    every progress: Progress {
+      if bounds.allows(progress, quantity) {
+        result.count(tally) <= @real_count(tally, quantity, progress)
+      }
+    }
+  }
+
+  // Nor is anybody denied a unit that they must have owned.
+  claim every tally: Tally {
+    any progress: Progress {
+      bounds.allows(progress, quantity)
+        and result.count(tally) == @real_count(tally, quantity, progress)
+    }
+  }
+
+  // Even if handoffs have happened that nothing proves, only the unconfirmed units can be
+  // misplaced.
   claim every progress: Progress {
     if is_possible(progress, quantity)
         and is_no_further(bounds.least, progress)
-        and is_no_further(progress, bounds.most) {
+        and is_no_further(progress, bounds.conceivable) {
       real = @real_owners(quantity, progress)
-      result.owners.supplier <= real.supplier
-        and result.owners.company <= real.company
-        and result.owners.customer <= real.customer
+      max(result.owners.supplier - real.supplier, 0)
+          + max(result.owners.company - real.company, 0)
+          + max(result.owners.customer - real.customer, 0)
+        <= result.unconfirmed
     }
   }
 
@@ -124,6 +184,8 @@ pub fn Terms.position(self, quantity: Quantity, bounds: Bounds) -> Position {
   claim result.owners.undecided == @changing_hands(quantity, bounds.least, bounds.most)
 
   proof count_changing_hands(self, quantity, bounds.least, bounds.most, quantity)
+  prove bounds.allows(bounds.least, quantity) and bounds.allows(bounds.most, quantity)
+  prove bounds.allows(@leanest(bounds), quantity)
   owners = @owners_between(quantity, bounds.least, bounds.most)
   certain = @owners_between(quantity, bounds.least, bounds.conceivable)
   in_warehouse = match (@bought_at, @sold_at) {
