@@ -79,7 +79,7 @@ These hold for one shipment, given its terms and handoffs.
 - Each party is given exactly the fewest units that it could have owned, whenever the missing handoffs really were. So are `company_in_transit` and `held_for_customer`. That's provided that nothing has happened beyond what the records prove. A handoff at the closing's very moment counts as after it.
 - If more has happened, no more units than the `unconfirmed` ones are given to the wrong party.
 - The undecided units are exactly those whose owner differs between the slowest and the fastest history that fit the records, taking the units to move in order. Each counts once, even if it goes from the supplier to the customer.
-- The goods on the books are exactly the company's units at cost, and revenue is booked for exactly the customer's units.
+- All seven accounts have exactly the right balance. The goods on the books are the company's units at cost, with those in transit kept apart. Revenue, receivables and the cost of sales are for the customer's units. Payables are for the bought units that can't still have been the supplier's. The undecided goods are those of them, or of its own stock, that have no owner.
 - An entry's debits equal its credits, if those of the earlier entries did. With what's already booked for its month, it takes each account from its opening balance to its closing one.
 
 ## What's only tested or checked

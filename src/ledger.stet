@@ -129,14 +129,42 @@ pub fn Goods.position(self, closing: Moment) -> Position {
 pub fn Goods.balances(self, closing: Moment) -> Amounts {
   claim result.is_balanced()
 
-  // The goods on the books are the units that the company owned, at cost, and the revenue is for
-  // those that the customer did.
+  // The goods on the books are the units that the company owned, at cost.
   claim {
-    owners = @position(closing).owners
+    position = @position(closing)
     stock = if @terms.bought_at is none { @journey.quantity } else { 0 }
-    @unit_cost * stock + result.inventory + result.goods_in_transit == @unit_cost * owners.company
-      and result.revenue == @unit_price * -owners.customer
+    result.goods_in_transit == @unit_cost * position.company_in_transit
+      and @unit_cost * stock + result.inventory + result.goods_in_transit
+        == @unit_cost * position.owners.company
+  }
+
+  // A sale is booked for the units that the customer owned, and for no others.
+  claim {
+    sold = @position(closing).owners.customer
+    result.cost_of_sales == @unit_cost * sold
+      and result.receivables == @unit_price * sold
+      and result.revenue == @unit_price * -sold
+  }
+
+  // The company owes for the units that can't still have been the supplier's. The undecided goods
+  // are those of them, or of its own stock, that have no owner.
+  claim {
+    (quantity, owners) = (@journey.quantity, @position(closing).owners)
+    perhaps_suppliers = @terms.real_owners(quantity, @journey.at(closing).least).supplier
+    owed_for = if @terms.bought_at is none { 0 } else { quantity - perhaps_suppliers }
+    result.payables == @unit_cost * -owed_for
+      and result.undecided_goods
+        == @unit_cost * (owners.undecided - (perhaps_suppliers - owners.supplier))
       and 0 <= result.undecided_goods <= @unit_cost * owners.undecided
+  }
+
+  // It never owes for a unit that the supplier may still have owned.
+  claim every progress: Progress {
+    if @journey.could_stand_at(progress, closing) {
+      -result.payables
+        <= @unit_cost
+          * (@journey.quantity - @terms.real_owners(@journey.quantity, progress).supplier)
+    }
   }
 
   quantity = @journey.quantity
