@@ -75,6 +75,7 @@ A report goes over every shipment on record. With 30,000 under way, it takes abo
 
 ## What's proved
 These hold for one shipment, given its terms and handoffs.
+- Its handoffs are refused as contradictory exactly when, for some two times, the deliveries before the first, the loadings between them and the pickups from the second on add up to more than its quantity. Those have to be different units. So handoffs that fit still do after any of them is voided.
 - Its units with each owner and its undecided units add up to its quantity, and none of those counts is negative.
 - Each party is given exactly the fewest units that it could have owned, whenever the missing handoffs really were. So are `company_in_transit` and `held_for_customer`. That's provided that nothing has happened beyond what the records prove. A handoff at the closing's very moment counts as after it.
 - If more has happened, no more units than the `unconfirmed` ones are given to the wrong party.
@@ -83,5 +84,5 @@ These hold for one shipment, given its terms and handoffs.
 - An entry's debits equal its credits, if those of the earlier entries did. With what's already booked for its month, it takes each account from its opening balance to its closing one.
 
 ## What's only tested or checked
-- Tested: that true handoffs are never refused as contradictory, local times and midnight, the name of each line's account, that `unconfirmed` is no larger than it has to be, the list of missing records, a report's lists and totals, loading and saving, who may do what, and that each adjustment lands once in the next open month. The tests compare the server with a plain model, race writers against a lock, and lock a month under simulated faults.
+- Tested: local times and midnight, the name of each line's account, that `unconfirmed` is no larger than it has to be, the list of missing records, a report's lists and totals, loading and saving, who may do what, and that each adjustment lands once in the next open month. The tests compare the server with a plain model, race writers against a lock, and lock a month under simulated faults.
 - Checked by the database on every write: a stored entry balances, and no locked report or stored entry is changed or deleted.

@@ -108,7 +108,8 @@ pub fn check_fit(quantity: Quantity, recorded: [Handoff]) {
   }
 }
 
-// A mistaken handoff stops counting, but stays in the list. The rest still fit without it.
+// A mistaken handoff stops counting, but stays in the list. The rest need no check, since
+// `journey.the_rest_still_fit`.
 fn void_handoff(forwarder: Forwarder, edit tx: Tx, id: Int, handoff_id: Int) {
   tx.must_change("""
     update {forwarder.handoffs()} set voided_at = now(), voided_by = {forwarder.id}

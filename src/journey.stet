@@ -1,6 +1,8 @@
 // How far a shipment's units had got at any moment, as far as its handoffs show. Units are counted
 // and not named, so a handoff of 40 moves any 40 that were ready for it.
 
+part proofs/journey
+
 import json { Json }
 import sql { Row }
 
@@ -149,13 +151,55 @@ spec fn has_only_recorded_deliveries(trail: [Progress], handoffs: [Handoff]) -> 
   }
 }
 
+// Take any two times, in microseconds. A unit can't be in more than one of these: the deliveries
+// before the first, the loadings between the two, and the pickups from the second on.
+spec fn units_needed(handoffs: [Handoff], first: Int, second: Int) -> Int {
+  handoffs.sum(handoff => {
+    at = handoff.at.micros()
+    counts = match handoff.step {
+      :delivery => at < first
+      :loading => first <= at < second
+      :pickup => second <= at
+    }
+
+    if counts { handoff.quantity } else { 0 }
+  })
+}
+
+// This doesn't depend on the order that the handoffs are listed in.
+pub spec fn fits(handoffs: [Handoff], quantity: Int) -> Bool {
+  every first: Int {
+    every second: Int {
+      if first <= second { units_needed(handoffs, first, second) <= quantity }
+    }
+  }
+}
+
+// So voiding a handoff needs no check.
+pub proof fn the_rest_still_fit(
+  quantity: Quantity,
+  recorded: [Handoff],
+  voided: Int,
+  rest: [Handoff],
+) {
+  require 0 <= voided < recorded.size, is_permutation(rest, recorded.without(voided))
+  claim if Journey.of(quantity, recorded) is not none { Journey.of(quantity, rest) is not none }
+}
+
 // Returns none if the handoffs can't all be true of so few units.
 pub fn Journey.of(quantity: Quantity, recorded: [Handoff]) -> Journey? {
+  claim (result is not none) == fits(recorded, quantity)
   claim if result is some(journey) {
     journey.quantity == quantity and is_permutation(journey.handoffs, recorded)
   }
 
   handoffs = recorded.sorted_by(handoff => (handoff.at, Int(handoff.step)))
+  prove every first: Int {
+    every second: Int {
+      units_needed(handoffs, first, second) == units_needed(recorded, first, second)
+    }
+  }
+
   least = try follow(quantity, handoffs)
   finished = Progress { picked_up: quantity, loaded: quantity, delivered: quantity }
   most = trace_back(quantity, handoffs, least, least[handoffs.size])
@@ -164,6 +208,8 @@ pub fn Journey.of(quantity: Quantity, recorded: [Handoff]) -> Journey? {
 }
 
 fn follow(quantity: Quantity, handoffs: [Handoff]) -> List<Progress>? {
+  proved require is_in_sequence(handoffs)
+  claim (result is not none) == fits(handoffs, quantity)
   claim if result is some(trail) {
     is_history(trail, quantity, handoffs)
       and is_lowest(trail, quantity, handoffs)
@@ -178,12 +224,16 @@ fn follow(quantity: Quantity, handoffs: [Handoff]) -> List<Progress>? {
   for i, handoff in handoffs {
     invariant is_history(trail, quantity, handoffs[..i]) and is_lowest(trail, quantity, handoffs)
     invariant has_only_recorded_deliveries(trail, handoffs[..i])
+    invariant chain(handoffs[..i]).matches(trail[i])
 
     next = trail[i].after(handoff)
+    prove chain(handoffs[..i + 1]).matches(next)
+    proof fits_by_chain(handoffs, i + 1, quantity)
     if next.picked_up > quantity { return none }
     trail.push(next)
   }
 
+  proof fits_by_chain(handoffs, handoffs.size, quantity)
   trail
 }
 
