@@ -128,5 +128,48 @@ pub Migrations is db.Schema {
           where voided_at is null
         """,
     ),
+    // A shipment that couldn't be loaded would stop every report and lock. This is `journey.follow`
+    // again, at each commit. As one of `db_rules`, it made a handoff up to twice as slow to enter.
+    // The update changes nothing, but has a shipment's writers take turns at any isolation level.
+    db.step(
+      "check_handoffs_fit",
+      """
+        create function check_fit(of_shipment bigint) returns void language plpgsql as $$
+        declare
+          units bigint;
+          picked_up bigint := 0;
+          loaded bigint := 0;
+          delivered bigint := 0;
+          moved record;
+        begin
+          update shipment set quantity = quantity where id = of_shipment
+            returning quantity into units;
+          for moved in
+            select step, quantity from handoff where shipment_id = of_shipment and voided_at is null
+            order by at, step = 'delivery', step = 'loading'
+          loop
+            case moved.step
+              when 'pickup' then picked_up := picked_up + moved.quantity;
+              when 'loading' then loaded := loaded + moved.quantity;
+              when 'delivery' then delivered := delivered + moved.quantity;
+            end case;
+            loaded := greatest(loaded, delivered);
+            picked_up := greatest(picked_up, loaded);
+          end loop;
+          if picked_up > units then
+            raise check_violation using constraint = 'handoffs_fit',
+              message = 'the handoffs need more units than their shipment has';
+          end if;
+        end $$;
+        create function check_handoff() returns trigger language plpgsql
+          as $$ begin perform check_fit(new.shipment_id); return null; end $$;
+        create function check_quantity() returns trigger language plpgsql
+          as $$ begin perform check_fit(new.id); return null; end $$;
+        create constraint trigger handoffs_fit after update on shipment initially deferred
+          for each row when (new.quantity < old.quantity) execute function check_quantity();
+        create constraint trigger handoffs_fit after insert or update on handoff initially deferred
+          for each row when (new.voided_at is null) execute function check_handoff()
+        """,
+    ),
   ]
 }

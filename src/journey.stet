@@ -166,7 +166,8 @@ spec fn units_needed(handoffs: [Handoff], first: Int, second: Int) -> Int {
   })
 }
 
-// This doesn't depend on the order that the handoffs are listed in.
+// This doesn't depend on the order that the handoffs are listed in. The database keeps it too, as
+// `handoffs_fit`.
 pub spec fn fits(handoffs: [Handoff], quantity: Int) -> Bool {
   every first: Int {
     every second: Int {

@@ -1,0 +1,99 @@
+// The rules that the database keeps, tried with statements that no route would send.
+import fake_net
+import sql
+import tasks
+import server/test_db
+import ./journey { Handoff, Journey, Step }
+
+with fake_net.Network = test_db.network(),
+  Net = fake_net.FakeNet {},
+  test_db.TestDb = test_db.new(Migrations.steps)
+
+// Sends the statements in one transaction. Returns "saved", or the name of the rule that refused.
+fn outcome(statements: [sql.Statement]) -> Text {
+  test_db.connect(connection => with db.Pool = db.new_pool(), db.Db = connection {
+    db.transaction(tx => for statement in statements { tx.execute(statement) }) catch e {
+      return if e.cause is :constraint(name) {
+        name
+      } else {
+        "{e}".trim_prefix("it broke the rule ")
+      }
+    }
+
+    "saved"
+  })
+}
+
+// Shipment 1 has 100 units, and is bought at loading under contract 1.
+fn add_shipment() {
+  expect outcome([
+    "insert into contract values (1, 'PO', 'purchase', 'Acme', 'loading')",
+    "insert into shipment values (1, 'S', 'Kettles', 100, 2.50, 1, null, null, 1)",
+  ]) == "saved"
+}
+
+fn day(number: Int) -> Moment { Moment.epoch() + 24h * number }
+
+fn new_handoff(id: Int, step: Step, quantity: Int, on: Int) -> sql.Statement {
+  "insert into handoff values ({id}, 1, {step}, {quantity}, {id}::bigint::text, '', 'UTC', {day(on)}, 1)"
+}
+
+test "no write leaves a shipment with handoffs that don't fit" {
+  add_shipment()
+  expect outcome([new_handoff(1, :loading, 60, 1), new_handoff(2, :delivery, 60, 3)]) == "saved"
+  expect outcome([new_handoff(3, :loading, 41, 2)]) == "handoffs_fit"
+  expect outcome(["update shipment set quantity = 59"]) == "handoffs_fit"
+  expect outcome(["update handoff set quantity = 101 where id = 2"]) == "handoffs_fit"
+  expect outcome(["update handoff set at = {day(4)} where id = 1"]) == "handoffs_fit"
+  expect outcome(["update handoff set step = 'delivery' where id = 1"]) == "handoffs_fit"
+  expect outcome([
+    "update handoff set voided_at = now() where id = 1",
+    new_handoff(3, :loading, 41, 2),
+  ]) == "saved"
+  expect outcome(["update handoff set voided_at = null"]) == "handoffs_fit"
+}
+
+type Few = Int where 1 <= it <= 4
+data Drawn { step: Step, quantity: Few, day: Few }
+type DrawnHandoffs = List<Drawn> where it.size <= 10
+
+test "the database needs just as many units for some handoffs as the server does" (
+  drawn: DrawnHandoffs,
+) {
+  add_shipment()
+  for id, each in drawn {
+    expect outcome([new_handoff(id, each.step, each.quantity, each.day)]) == "saved"
+  }
+
+  handoffs =
+    drawn.map(each => Handoff { step: each.step, quantity: each.quantity, at: day(each.day) })
+  var needed = 0
+  while Journey.of(needed, handoffs) is none { needed += 1 }
+  expect outcome(["update shipment set quantity = {needed}"]) == "saved"
+  if needed > 0 {
+    expect outcome(["update shipment set quantity = {needed - 1}"]) == "handoffs_fit"
+  }
+}
+
+// Each is checked before the other has committed.
+test "two transactions can't each load the same units" {
+  add_shipment()
+  outcomes = tasks.map_index(
+    2,
+    i => test_db.connect(
+      db.all_read_committed(),
+      connection => with db.Pool = db.new_pool(), db.Db = connection {
+        db.transaction(tx => {
+          tx.execute("set constraints all immediate")
+          tx.execute(new_handoff(i, :loading, 60, 1))
+          for _ in 0..5 { _ = tx.one<Int>("select count(*) from handoff") }
+        }) catch _ {
+          return false
+        }
+
+        true
+      },
+    ),
+  )
+  expect outcomes.sorted() == [false, true]
+}
