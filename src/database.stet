@@ -171,5 +171,24 @@ pub Migrations is db.Schema {
           for each row when (new.voided_at is null) execute function check_handoff()
         """,
     ),
+    // So would one that's past the limits of `Quantity` and `Price`, or that has no valid `Terms`.
+    db.step(
+      "limit_shipments",
+      """
+        alter table shipment add constraint shipment_within_limits check (quantity <= 1000000000
+          and greatest(unit_cost, unit_price) * greatest(quantity, 1) <= 1000000000000)
+        """,
+    ),
+    db_rules.always(
+      "bought_before_sold",
+      "shipment",
+      """
+        not exists (
+          select 1 from contract purchase, contract sale
+          where purchase.id = shipment.purchase_id and sale.id = shipment.sale_id
+            and (purchase.passes_at, sale.passes_at)
+              in (('loading', 'pickup'), ('delivery', 'pickup'), ('delivery', 'loading')))
+        """,
+    ),
   ]
 }

@@ -4,6 +4,7 @@ import sql
 import tasks
 import server/test_db
 import ./journey { Handoff, Journey, Step }
+import ./ownership
 
 with fake_net.Network = test_db.network(),
   Net = fake_net.FakeNet {},
@@ -96,4 +97,31 @@ test "two transactions can't each load the same units" {
     ),
   )
   expect outcomes.sorted() == [false, true]
+}
+
+test "a shipment's quantity and value stay within what a report can add up" {
+  add_shipment()
+  refused = "shipment_within_limits"
+  expect outcome(["update shipment set quantity = 1000000000, unit_cost = 1000"]) == "saved"
+  expect outcome(["update shipment set quantity = 1000000001, unit_cost = 1"]) == refused
+  expect outcome(["update shipment set unit_cost = 1000.01"]) == refused
+  expect outcome(["update shipment set sale_id = 1, unit_price = 1000.01"]) == refused
+  expect outcome(["update shipment set quantity = 0, unit_cost = 1000000000000"]) == "saved"
+  expect outcome(["update shipment set unit_cost = 1000000000000.01"]) == refused
+}
+
+test "no write has a shipment sold before it's bought" {
+  (bought_at, sold_at) = (each(Step.all), each(Step.all))
+  expected = if ownership.can_pass(bought_at, sold_at) { "saved" } else { "bought_before_sold" }
+  add_shipment()
+  expect outcome([
+    "update contract set passes_at = {bought_at}",
+    "insert into contract values (2, 'SO-1', 'sale', 'Acme', {sold_at})",
+    "insert into contract values (3, 'SO-2', 'sale', 'Acme', 'delivery')",
+    "update shipment set sale_id = 3, unit_price = 4",
+  ]) == "saved"
+
+  expect outcome(["insert into shipment values (2, 'T', 'Tea', 1, 1, 1, 2, 4, 1)"]) == expected
+  expect outcome(["update contract set passes_at = {sold_at} where id = 3"]) == expected
+  expect outcome(["update shipment set sale_id = 2 where id = 1"]) == expected
 }
