@@ -85,4 +85,4 @@ These hold for one shipment, given its terms and handoffs.
 
 ## What's only tested or checked
 - Tested: local times and midnight, the name of each line's account, that `unconfirmed` is no larger than it has to be, the list of missing records, a report's lists and totals, loading and saving, who may do what, and that each adjustment lands once in the next open month. The tests compare the server with a plain model, race writers against a lock, and lock a month under simulated faults.
-- Checked by the database on every write: a shipment's handoffs fit its quantity, it's within the limits and isn't sold before it's bought, a stored entry balances, and no locked report or stored entry is changed or deleted.
+- Checked by the database on every write: a shipment's handoffs fit its quantity, it's within the limits and isn't sold before it's bought, a stored entry balances, no locked report or stored entry is changed or deleted, no entry is added to a locked month, months are locked in order, and the books don't change after that.

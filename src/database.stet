@@ -190,5 +190,34 @@ pub Migrations is db.Schema {
               in (('loading', 'pickup'), ('delivery', 'pickup'), ('delivery', 'loading')))
         """,
     ),
+    db.step(
+      "index_entry_by_month",
+      "create index concurrently if not exists entry_by_month on entry (month)",
+    ),
+    // The report can't change, so no entry can join a month once it's locked.
+    db_rules.always(
+      "closing_lists_its_entries",
+      "closing",
+      """
+        json_array_length(report::json -> 'entries')
+          = (select count(*) from entry where entry.month = closing.month)
+        """,
+    ),
+    db.step(
+      "entries_look_back",
+      "alter table entry add constraint entry_looks_back check (for_month <= month)",
+    ),
+    // The next open month is found by counting the locked ones from the books' first.
+    db_rules.on_insert(
+      "closing_is_next",
+      "closing",
+      """
+        (select 12 * (left(new.month, 4)::int - left(books.first_month, 4)::int)
+          + right(new.month, 2)::int - right(books.first_month, 2)::int from books)
+        = (select count(*) from closing where closing.month < new.month)
+        """,
+    ),
+    db_rules.on_update("books_are_final", "books", "not exists (select 1 from closing)"),
+    db_rules.on_delete("books_are_kept", "books", "not exists (select 1 from closing)"),
   ]
 }

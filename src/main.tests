@@ -329,9 +329,12 @@ test "the database itself refuses to change a locked month, or to unbalance an e
       expect db.execute(
         "insert into entry values (1, '2026-12', '2027-01', 1, 0, 0, 0, 0, 0, 0)"
       ) fails error.Error { cause: :constraint("entry_balances"), .. }
-      expect db.execute("insert into entry values (1, '2026-12', '2027-01', 1, 0, 0, 0, 0, -1, 0)")
-        == 1
+      expect db.execute(
+        "insert into entry values (1, '2026-12', '2027-01', 1, 0, 0, 0, 0, -1, 0)"
+      ) fails error.Error { .. }
     }
+
+    expect test_db.rows("select count(*) from entry") == [["1"]]
   })
 }
 
