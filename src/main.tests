@@ -9,7 +9,7 @@ import server/request_search
 import server/scenarios { anonymous, kill, start }
 import server/test_db
 import ./helpers { add_person, admin, admin_token, found_company, handoff_body, hire }
-import ./model { Action }
+import ./model { Action, News }
 
 with scenarios
 
@@ -401,16 +401,20 @@ test "a shipment that's given to another forwarder is closed to the first" {
 
 // ## Against a model
 
-type Actions = List<Action> where it.size <= 12
+type Batch = List<(News, Action?)> where it.size <= 12
 
 // Random actions seldom lock a month between two pieces of news, so each batch ends with a lock.
-test "whenever news comes, the books end up as if it had come on time" (batches: [Actions; 3]) {
+test "whenever news comes, the books end up as if it had come on time" (batches: [Batch; 3]) {
   set_time_limit(5m)
   with_server(() => {
     company = found_company()
     var expected = model.set_up(company)
     for batch in batches {
-      for action in batch { expected.apply(company, action) }
+      for (news, then) in batch {
+        expected.enter(company, news)
+        if then is some(action) { expected.apply(company, action) }
+      }
+
       expected.compare(company)
       expected.apply(company, :lock)
     }

@@ -1,31 +1,287 @@
-// A plain model of the service, from the spec's words, for shipments whose units all move together.
-// It calls nothing of the server's.
+// A plain model of the service, from the words of SPEC.md and NOTES.md. Its shipments are so small
+// that it can try every place that their units could have been. It calls nothing of the server's.
 import json { Json }
 import ./helpers { Company }
 
 type Usd = Decimal(2)
-type Stage = Int where 0 <= it <= 2      // 0 is pickup, 1 is loading and 2 is delivery.
-type Fortnight = Int where 0 <= it <= 5  // There are two in each of `months`.
+type Stage = Int where 0 <= it <= 2  // 0 is pickup, 1 is loading and 2 is delivery.
+type Time = Int where 0 <= it <= 6   // These are the first and the last second of each of `months`.
 type Which = Int where 0 <= it <= 2
-type Cost = Int where 1 <= it <= 3
+type Few = Int where 1 <= it <= 4
+type UpToFour = Int where 0 <= it <= 4
 
 const stages: [Str; 3] = ["pickup", "loading", "delivery"]
 const months: [Str; 4] = ["2026-12", "2027-01", "2027-02", "2027-03"]
 
-pub type Action =
-  | enter(Which, Stage, Fortnight)
-  | void(Which, Stage)
-  | reprice(Which, Cost)
-  | amend(Stage)
-  | lock
+const accounts: [Str; 7] = [
+  "inventory", "goods_in_transit", "undecided_goods", "cost_of_sales", "receivables", "payables",
+  "revenue",
+]
 
-data Record { id: Int, fortnight: Int }
+// ## Where the units could have been
 
-// Each has 10 units, which sell for 5. Purchases pass at `bought_at`, and sales at delivery or
-// loading.
-data Lot { is_bought: Bool, sold_at: Int?, cost: Int = 1, records: [Record?; 3] = [none; 3] }
+// How many handoffs each unit has been through, with the furthest first.
+type World = List<Int>
 
-pub data Model { bought_at: Int = 1, lots: List<Lot>, locked: List<Text> = [] }
+fn all_worlds(units: Int, furthest: Int = 3) -> List<World> {
+  if units == 0 { return [[]] }
+  var worlds = List<World>()
+  for first in 0..=furthest {
+    for rest in all_worlds(units - 1, first) { worlds.push([first] + rest) }
+  }
+
+  worlds
+}
+
+data Record { id: Int, stage: Int, units: Int, time: Int }
+
+// No unit goes back, and at least the recorded ones go through the step.
+fn Record.leads(self, from: World, to: World) -> Bool {
+  var moved = 0
+  for unit in 0..from.size {
+    if to[unit] < from[unit] { return false }
+    if from[unit] <= @stage < to[unit] { moved += 1 }
+  }
+
+  moved >= @units
+}
+
+// Purchases are under contract 0, and `sale` is another's position in `Model.passes_at`.
+data Lot {
+  is_bought: Bool,
+  sale: Int?,
+  quantity: Int = 4,
+  cost: Int = 1,
+  price: Int = 5,
+  records: List<Record> = [],  // These are in order of time, and then of stage.
+}
+
+// Where the units could be after the first few records, going by those alone.
+fn Lot.worlds_after(self, count: Int) -> List<World> {
+  all = all_worlds(@quantity)
+  var worlds = all
+  for record in @records[..count] {
+    worlds = all.filter(to => worlds.any(from => record.leads(from, to)))
+  }
+
+  worlds
+}
+
+fn Lot.fits(self) -> Bool { not @worlds_after(@records.size).is_empty() }
+
+// Where they are today, if nothing has happened but what must have.
+fn Lot.today(self) -> World {
+  @worlds_after(@records.size).min_by(world => world.sum()) else panic("the records fit")
+}
+
+// Where they could have been at a month's end, if they're in one of `endings` today.
+fn Lot.worlds_at(self, month: Int, take endings: List<World>) -> List<World> {
+  earlier = @records.count(record => record.time / 2 <= month)
+  all = all_worlds(@quantity)
+  var worlds = endings
+  for record in reverse @records[earlier..] {
+    worlds = all.filter(from => worlds.any(to => record.leads(from, to)))
+  }
+
+  @worlds_after(earlier).filter(world => worlds.has(world))
+}
+
+fn fewest(worlds: [World], counts: fn(Int) -> Bool) -> Int {
+  worlds.map(world => world.count(counts)).min() else panic("the records fit")
+}
+
+// ## What a report should say
+
+data Owners is Json { supplier: Int, company: Int, customer: Int, undecided: Int }
+
+data Values is Json {
+  company: Usd,
+  company_in_transit: Usd,
+  held_for_customer: Usd,
+  undecided: Usd,
+}
+
+data Ownership is Json {
+  shipment_id: Int,
+  reference: Text,
+  goods: Text,
+  quantity: Int,
+  owners: Owners,
+  company_in_transit: Int,
+  held_for_customer: Int,
+  unconfirmed: Int,
+  value: Values,
+}
+
+data Missing is Json { step: Text, quantity: Int }
+
+data Doubt is Json {
+  shipment_id: Int,
+  reference: Text,
+  month: Text,
+  undecided: Int,
+  value: Usd,
+  missing: List<Missing>,
+}
+
+data Line is Json { account: Text, debit: Usd, credit: Usd }
+
+data Entry is Json {
+  shipment_id: Int,
+  reference: Text,
+  kind: Text,
+  for_month: Text,
+  lines: List<Line>,
+}
+
+data Report is Json {
+  totals: Values,
+  shipments: List<Ownership>,
+  uncertain: List<Doubt>,
+  entries: List<Entry>,
+}
+
+// A lot at a month's end, had all of today's news come on time. `balances` goes by `accounts`.
+data Closing { ownership: Ownership, is_under_way: Bool, balances: [Int; 7] }
+
+pub data Model {
+  passes_at: [Int; 3] = [1, 1, 2],
+  lots: List<Lot>,
+  locked: List<Text> = [],
+  at_last_lock: List<List<Closing>> = [],  // This is what `closings` gave then.
+}
+
+type Party = supplier | company | customer
+
+fn Model.owner(self, lot: Lot, handoffs: Int) -> Party {
+  if lot.sale is some(contract) and handoffs > @passes_at[contract] { return :customer }
+  if lot.is_bought and handoffs <= @passes_at[0] { :supplier } else { :company }
+}
+
+fn Model.owners(self, lot: Lot, worlds: [World]) -> Owners {
+  sure = Party.all.map(party => fewest(worlds, unit => @owner(lot, unit) == party))
+  Owners {
+    supplier: sure[0],
+    company: sure[1],
+    customer: sure[2],
+    undecided: lot.quantity - sure.sum(),
+  }
+}
+
+fn Model.closing(self, which: Int, month: Int) -> Closing {
+  lot = @lots[which]
+  worlds = lot.worlds_at(month, [lot.today()])
+  owners = @owners(lot, worlds)
+  in_transit = fewest(worlds, unit => @owner(lot, unit) == :company and 0 < unit < 3)
+  held = fewest(worlds, unit => @owner(lot, unit) == :customer and unit < 3)
+  ownership = Ownership {
+    shipment_id: which + 1,
+    reference: "S{which}",
+    goods: "Kettles",
+    quantity: lot.quantity,
+    owners,
+    company_in_transit: in_transit,
+    held_for_customer: held,
+    unconfirmed: @owners(lot, lot.worlds_at(month, all_worlds(lot.quantity))).undecided
+      - owners.undecided,
+    value: Values {
+      company: Usd(lot.cost * owners.company),
+      company_in_transit: Usd(lot.cost * in_transit),
+      held_for_customer: Usd(lot.cost * held),
+      undecided: Usd(lot.cost * owners.undecided),
+    },
+  }
+
+  // The lots are entered in the last month.
+  has_begun = month == 3 or worlds.any(world => world.any(unit => unit > 0))
+  acquired = fewest(worlds, unit => @owner(lot, unit) != :supplier)
+  stock = if lot.is_bought { 0 } else { lot.quantity }
+  Closing {
+    ownership,
+    is_under_way: has_begun and fewest(worlds, unit => unit == 3) < lot.quantity,
+    balances: [
+      lot.cost * (owners.company - in_transit - stock),
+      lot.cost * in_transit,
+      lot.cost * (acquired - owners.company - owners.customer),
+      lot.cost * owners.customer,
+      lot.price * owners.customer,
+      lot.cost * (stock - acquired),
+      lot.price * -owners.customer,
+    ],
+  }
+}
+
+// Each lot's closing in each month.
+fn Model.closings(self) -> List<List<Closing>> {
+  List.filled_by(@lots.size, which => List.filled_by(months.size, month => @closing(which, month)))
+}
+
+fn Lot.missing(self) -> List<Missing> {
+  List
+    .filled_by(3, stage => {
+      recorded = @records.filter(record => record.stage == stage).sum(record => record.units)
+      Missing { step: stages[stage], quantity: @today().count(unit => unit > stage) - recorded }
+    })
+    .filter(missing => missing.quantity != 0)
+}
+
+fn change(closings: [Closing], month: Int, account: Int) -> Int {
+  closings[month].balances[account]
+    - if month == 0 { 0 } else { closings[month - 1].balances[account] }
+}
+
+// Only the next open month adjusts the locked ones, by what has changed since the last lock.
+fn Model.entries(self, which: Int, closings: [Closing], month: Int) -> List<Entry> {
+  var entries = List<Entry>()
+  for for_month in (if month == @locked.size { 0 } else { month })..=month {
+    lines = List.filled_by(7, account => {
+      booked = if for_month < month { change(@at_last_lock[which], for_month, account) } else { 0 }
+      due = change(closings, for_month, account) - booked
+      Line { account: accounts[account], debit: Usd(max(due, 0)), credit: Usd(max(-due, 0)) }
+    })
+
+    entries.push(Entry {
+      shipment_id: which + 1,
+      reference: "S{which}",
+      kind: if for_month < month { "adjustment" } else { "regular" },
+      for_month: months[for_month],
+      lines: lines.filter(line => line.debit > 0) + lines.filter(line => line.credit > 0),
+    })
+  }
+
+  entries.filter(entry => not entry.lines.is_empty())
+}
+
+fn Model.report(self, closings: [List<Closing>], month: Int) -> Report {
+  var uncertain = List<Doubt>(), entries = List<Entry>()
+  for which, of_lot in closings {
+    entries.append(@entries(which, of_lot, month))
+    for doubted in max(month - 1, 0)..=month {
+      ownership = of_lot[doubted].ownership
+      if ownership.owners.undecided == 0 { continue }
+      uncertain.push(Doubt {
+        shipment_id: which + 1,
+        reference: "S{which}",
+        month: months[doubted],
+        undecided: ownership.owners.undecided,
+        value: ownership.value.undecided,
+        missing: @lots[which].missing(),
+      })
+    }
+  }
+
+  shipments = closings.filter(each => each[month].is_under_way).map(each => each[month].ownership)
+  totals = Values {
+    company: shipments.sum(each => each.value.company),
+    company_in_transit: shipments.sum(each => each.value.company_in_transit),
+    held_for_customer: shipments.sum(each => each.value.held_for_customer),
+    undecided: shipments.sum(each => each.value.undecided),
+  }
+
+  Report { totals, shipments, uncertain, entries }
+}
+
+// ## Driving the server
 
 pub fn set_up(company: Company) -> Model {
   expect company.contract("PO", "purchase", "loading").int_at("id") == 1
@@ -36,129 +292,156 @@ pub fn set_up(company: Company) -> Model {
     `"sale_id":2,"unit_price":5`,
     `"purchase_id":1,"sale_id":3,"unit_price":5`,
   ] {
-    expect company.shipment("S{i}", `"quantity":10,"unit_cost":1,` + under).int_at("id") == i + 1
+    expect company.shipment("S{i}", `"quantity":4,"unit_cost":1,` + under).int_at("id") == i + 1
   }
 
   Model {
     lots: [
-      Lot { is_bought: true, sold_at: none },
-      Lot { is_bought: false, sold_at: 1 },
-      Lot { is_bought: true, sold_at: 2 },
+      Lot { is_bought: true, sale: none },
+      Lot { is_bought: false, sale: 1 },
+      Lot { is_bought: true, sale: 2 },
     ],
   }
 }
 
-type Answer = yes | no | unknown
+pub data News { which: Which, stage: Stage, units: Few, time: Time }
 
-fn Lot.had_passed(self, stage: Int, month: Int) -> Answer {
-  if @records[stage..].any(each => each is some(record) and record.fortnight / 2 <= month) {
-    return :yes
+pub type Action =
+  | void(Which, UpToFour)
+  | reprice(Which, Few)
+  | resize(Which, UpToFour)
+  | sell(Which, Few)  // This moves the lot to the first sale, at a new price.
+  | amend(Which, Stage)
+  | lock
+
+// New York's midnight is 13:00 in Shanghai, and 21:00 the day before in Los Angeles.
+const local_times: [(Str, Str); 7] = [
+  ("2026-12-01T00:00", "America/New_York"),
+  ("2027-01-01T12:59:59", "Asia/Shanghai"),
+  ("2026-12-31T21:00", "America/Los_Angeles"),
+  ("2027-01-31T23:59:59", "America/New_York"),
+  ("2027-02-01T00:00", "America/New_York"),
+  ("2027-03-01T12:59:59", "Asia/Shanghai"),
+  ("2027-02-28T21:00", "America/Los_Angeles"),
+]
+
+pub fn Model.enter(edit self, company: Company, news: News) {
+  (local_time, zone) = local_times[news.time]
+  reply =
+    company.enter("/shipments/{news.which + 1}", stages[news.stage], news.units, local_time, zone)
+  var lot = @lots[news.which]
+  if lot.records.any(
+    each => (each.stage, each.units, each.time) == (news.stage, news.units, news.time)
+  ) {
+    expect reply.text_at("code") == "reference_taken"
+    return
   }
 
-  if @records[..stage + 1].any(each => each is some(record) and record.fortnight / 2 > month) {
-    return :no
-  }
-
-  if @records[stage..].all(each => each is none) { :no } else { :unknown }
+  id = if reply.status() == 201 { reply.int_at("id") } else { 0 }
+  lot.records.push(Record { id, stage: news.stage, units: news.units, time: news.time })
+  lot.records.sort_by(record => (record.time, record.stage))
+  expect reply.status() == if lot.fits() { 201 } else { 409 }
+  if lot.fits() { @lots[news.which] = lot }
 }
 
-fn Model.owner(self, lot: Lot, month: Int) -> Str {
-  bought: Answer = if lot.is_bought { lot.had_passed(@bought_at, month) } else { :yes }
-  sold: Answer = if lot.sold_at is some(stage) { lot.had_passed(stage, month) } else { :no }
-  match (bought, sold) {
-    (_, :yes) => "customer"
-    (:no, _) => "supplier"
-    (:yes, :no) => "company"
-    else => "undecided"
-  }
-}
-
-// What the books should hold at a month's end, had all of today's news come on time.
-fn Model.balance(self, account: Str, month: Int) -> Int {
-  @lots.sum(lot => {
-    (owner, value) = (@owner(lot, month), 10 * lot.cost)
-    is_moving = lot.had_passed(0, month) == :yes and lot.had_passed(2, month) != :yes
-    match account {
-      "payables" if lot.is_bought and lot.had_passed(@bought_at, month) == :yes => -value
-      "revenue" if owner == "customer" => -50
-      "cost_of_sales" if owner == "customer" => value
-      "goods_in_transit" if owner == "company" and is_moving => value
-      else => 0
-    }
+fn Model.is_valid(self) -> Bool {
+  @lots.all(lot => {
+    sold_at = if lot.sale is some(contract) { @passes_at[contract] } else { 2 }
+    lot.fits() and (not lot.is_bought or @passes_at[0] <= sold_at)
   })
+}
+
+// A correction is accepted unless it would leave something that can't be true.
+fn Model.correct(
+  edit self,
+  company: Company,
+  path: Str,
+  body: Str,
+  refusal: Int,
+  change: fn(edit Model),
+) {
+  var corrected = copy self
+  change(edit corrected)
+  expect company.buyer.patch(path, body).status()
+    == if corrected.is_valid() { 200 } else { refusal }
+  if corrected.is_valid() { self = corrected }
 }
 
 pub fn Model.apply(edit self, company: Company, action: Action) {
   match action {
-    :enter(which, stage, fortnight) => {
+    :void(which, nth) => if not @lots[which].records.is_empty() {
       edit records = @lots[which].records
-      fits = records[stage] is none
-        and records[..stage].all(each => (each?.fortnight else fortnight) <= fortnight)
-        and records[stage..].all(each => (each?.fortnight else fortnight) >= fortnight)
-      local_time =
-        "{months[fortnight / 2]}-{if fortnight % 2 == 0 { "01T00:00" } else { "28T23:59" }}"
-      reply = company.enter("/shipments/{which + 1}", stages[stage], 10, local_time)
-      expect reply.status() == if fits { 201 } else { 409 }
-      if fits {
-        records[stage] = Record { id: reply.int_at("id"), fortnight }
-      }
-    }
-    :void(which, stage) => if @lots[which].records[stage].take() is some(record) {
+      record = records.remove(nth % records.size)
       expect company.forwarder.client.delete("/shipments/{which + 1}/handoffs/{record.id}").status()
         == 204
     }
     :reprice(which, cost) => {
       body = json.object().put("unit_cost", cost).finish()
-      expect company.buyer.patch("/shipments/{which + 1}", body).status() == 200
-      @lots[which].cost = cost
+      @correct(company, "/shipments/{which + 1}", body, 400, model => model.lots[which].cost = cost)
     }
-    :amend(stage) => {
+    :resize(which, units) => {
+      body = json.object().put("quantity", units).finish()
+      @correct(
+        company,
+        "/shipments/{which + 1}",
+        body,
+        409,
+        model => model.lots[which].quantity = units,
+      )
+    }
+    :sell(which, price) => {
+      body = json.object().put("sale_id", 2).put("unit_price", price).finish()
+      @correct(company, "/shipments/{which + 1}", body, 400, model => {
+        model.lots[which].sale = 1
+        model.lots[which].price = price
+      })
+    }
+    :amend(contract, stage) => {
       body = json.object().put("passes_at", stages[stage]).finish()
-      expect company.buyer.patch("/contracts/1", body).status() == 200
-      @bought_at = stage
+      @correct(
+        company,
+        "/contracts/{contract + 1}",
+        body,
+        409,
+        model => model.passes_at[contract] = stage,
+      )
     }
     :lock => {
-      month = months[@locked.size]
-      expect company.lock(month).status() == if month == "2027-03" { 409 } else { 201 }
-      if month != "2027-03" { @locked.push(company.report(month).body) }
+      month = @locked.size
+      expect company.lock(months[month]).status() == if month == 3 { 409 } else { 201 }
+      if month == 3 { return }
+      (body, closings) = (company.report(months[month]).body, @closings())
+      expect json.decode<Report>(body) == @report(closings, month)
+      @locked.push(body)
+      @at_last_lock = closings
     }
   }
 }
 
-data Line is Json { account: Text, debit: Usd, credit: Usd }
-data Entry is Json { kind: Text, for_month: Text, lines: List<Line> }
-data Doubt is Json { shipment_id: Int, month: Text }
-data Report is Json { month: Text, entries: List<Entry>, uncertain: List<Doubt> }
-
-// Compares the locked months and the next open one with the model.
+// Compares every month's report with the model.
 pub fn Model.compare(self, company: Company) {
-  open = @locked.size
-  bodies = months[..open + 1].map(month => company.report(month).body)
+  (open, closings) = (@locked.size, @closings())
+  bodies = months.map(month => company.report(month).body)
   expect bodies[..open] == @locked
   reports = bodies.map(body => json.decode<Report>(body))
-  for report in reports {
-    expect report.entries.all(
-      entry => (entry.kind == "regular") == (entry.for_month == report.month)
-    )
-  }
+  for month in open..months.size { expect reports[month] == @report(closings, month) }
 
+  // However the news came, posting every entry brings the books to where they should be.
   entries = reports.flat_map(report => report.entries)
-  for month in 0..=open {
-    lines = entries.filter(entry => entry.for_month <= months[month]).flat_map(entry => entry.lines)
-    for account in ["payables", "revenue", "cost_of_sales", "goods_in_transit"] {
-      booked = lines.filter(line => line.account == account).sum(line => line.debit - line.credit)
-      expect booked == Usd(@balance(account, month))
+  for which, of_lot in closings {
+    for month, closing in of_lot {
+      lines = entries
+        .filter(entry => entry.shipment_id == which + 1 and entry.for_month <= months[month])
+        .flat_map(entry => entry.lines)
+      for i, account in accounts {
+        posted = lines.filter(line => line.account == account).sum(line => line.debit - line.credit)
+        expect posted == Usd(closing.balances[i])
+      }
     }
-  }
 
-  for i, lot in @lots {
     for month in max(open - 1, 0)..=open {
-      owner = @owner(lot, month)
-      expect company.accountant.get("/shipments/{i + 1}/ownership/{months[month]}")
-          .int_at("owners.{owner}")
-        == 10
-      expect reports[open].uncertain.has(Doubt { shipment_id: i + 1, month: months[month] })
-        == (owner == "undecided")
+      reply = company.accountant.get("/shipments/{which + 1}/ownership/{months[month]}")
+      expect json.decode<Ownership>(reply.body) == of_lot[month].ownership
     }
   }
 }
