@@ -8,6 +8,7 @@ SPEC.md is silent on these. Each has the answer that the program gives today.
 3. **Can ownership pass before pickup,** as in a bill-and-hold sale? No: it passes at one of the three handoffs. Goods "held for customers" are those that are sold and not yet delivered.
 4. **What are goods worth?** Their unit cost, in whole cents of the books' one currency. There's no freight, duty or exchange rate.
 5. **Whose midnight is it?** The company's, in the one time zone of its books. One database serves one company.
+6. **May a forwarder know how busy the others are?** It may. Shipments and handoffs are each numbered in one sequence, so the gaps between its own ids count the others', though they say nothing else about them. Hiding that would take random ids, which every client would notice.
 
 ## Rules that must always hold
 1. Every unit has one owner at closing, or is listed as undecided. None is lost or counted twice.
