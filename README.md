@@ -82,6 +82,7 @@ These hold for one shipment, given its terms and handoffs.
 - The undecided units are exactly those whose owner differs between the slowest and the fastest history that fit the records, taking the units to move in order. Each counts once, even if it goes from the supplier to the customer.
 - All seven accounts have exactly the right balance. The goods on the books are the company's units at cost, with those in transit kept apart. Revenue, receivables and the cost of sales are for the customer's units. Payables are for the bought units that can't still have been the supplier's. The undecided goods are those of them, or of its own stock, that have no owner.
 - An entry's debits equal its credits, if those of the earlier entries did. With what's already booked for its month, it takes each account from its opening balance to its closing one.
+- Adding it to a report lists its undecided units under `uncertain`, and adds their value to the totals, along with that of its goods in transit and those held for customers.
 
 ## What's only tested or checked
 - Tested: local times and midnight, the name of each line's account, that `unconfirmed` is no larger than it has to be, the list of missing records, a report's lists and totals, loading and saving, who may do what, and that each adjustment lands once in the next open month. The tests compare the server with a plain model, race writers against a lock, and lock a month under simulated faults.

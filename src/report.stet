@@ -135,6 +135,29 @@ pub data Findings is Json {
 }
 
 pub fn Findings.add(edit self, shipment: Shipment, scope: Scope) {
+  // No goods in transit are left out of the totals, whether or not the shipment is listed.
+  claim {
+    (position, cost) =
+      (shipment.goods.position(scope.month.period.closes_at), shipment.goods.unit_cost)
+    @totals.company_in_transit
+        == (old @totals).company_in_transit + cost * position.company_in_transit
+      and @totals.held_for_customer
+        == (old @totals).held_for_customer + cost * position.held_for_customer
+      and @totals.undecided == (old @totals).undecided + cost * position.owners.undecided
+  }
+
+  // Undecided units are always listed, and stay listed.
+  claim (old @uncertain).is_prefix_of(@uncertain)
+  claim {
+    undecided = shipment.goods.position(scope.month.period.closes_at).owners.undecided
+    undecided == 0
+      or (@uncertain.size > (old @uncertain).size
+        and @uncertain.last() is some(doubt)
+        and doubt.shipment_id == shipment.id
+        and doubt.month == scope.month.name
+        and doubt.undecided == undecided)
+  }
+
   closing = scope.month.period.closes_at
   if shipment.is_under_way(closing) {
     ownership = shipment.ownership(closing)
