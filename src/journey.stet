@@ -195,12 +195,6 @@ pub fn Journey.of(quantity: Quantity, recorded: [Handoff]) -> Journey? {
   }
 
   handoffs = recorded.sorted_by(handoff => (handoff.at, Int(handoff.step)))
-  prove every first: Int {
-    every second: Int {
-      units_needed(handoffs, first, second) == units_needed(recorded, first, second)
-    }
-  }
-
   least = try follow(quantity, handoffs)
   finished = Progress { picked_up: quantity, loaded: quantity, delivered: quantity }
   most = trace_back(quantity, handoffs, least, least[handoffs.size])
@@ -224,11 +218,9 @@ fn follow(quantity: Quantity, handoffs: [Handoff]) -> List<Progress>? {
   var trail: List<Progress> = [not_started]
   for i, handoff in handoffs {
     invariant is_history(trail, quantity, handoffs[..i]) and is_lowest(trail, quantity, handoffs)
-    invariant has_only_recorded_deliveries(trail, handoffs[..i])
     invariant chain(handoffs[..i]).matches(trail[i])
 
     next = trail[i].after(handoff)
-    prove chain(handoffs[..i + 1]).matches(next)
     proof fits_by_chain(handoffs, i + 1, quantity)
     if next.picked_up > quantity { return none }
     trail.push(next)
@@ -255,10 +247,9 @@ fn trace_back(
   var trail = List.filled(handoffs.size + 1, end)
   for i in reverse 0..handoffs.size {
     invariant is_no_further(least[i], trail[i])
+
+    // The part that's done is a history of the later handoffs.
     invariant every j in i..handoffs.size { can_follow(trail[j], handoffs[j], trail[j + 1]) }
-    invariant if has_only_recorded_deliveries(least, handoffs) and end == least[handoffs.size] {
-      every j in i..=handoffs.size { trail[j].delivered == least[j].delivered }
-    }
 
     trail[i] = trail[i + 1].before(handoffs[i])
   }

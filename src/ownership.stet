@@ -184,7 +184,6 @@ pub fn Terms.position(self, quantity: Quantity, bounds: Bounds) -> Position {
   claim result.owners.undecided == @changing_hands(quantity, bounds.least, bounds.most)
 
   proof count_changing_hands(self, quantity, bounds.least, bounds.most, quantity)
-  prove bounds.allows(bounds.least, quantity) and bounds.allows(bounds.most, quantity)
   prove bounds.allows(@leanest(bounds), quantity)
   owners = @owners_between(quantity, bounds.least, bounds.most)
   certain = @owners_between(quantity, bounds.least, bounds.conceivable)

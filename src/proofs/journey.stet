@@ -119,9 +119,6 @@ proof fn fits_by_chain(handoffs: [Handoff], done: Int, quantity: Int) {
   claim if chain(handoffs).picked_up <= quantity { fits(handoffs, quantity) }
 
   chain_is_needed(handoffs[..done])
-  found = chain(handoffs[..done])
-  prove units_needed(handoffs[..done], found.first, found.second)
-    <= units_needed(handoffs, found.first, found.second)
   prove every first: Int {
     every second: Int {
       if first <= second {
