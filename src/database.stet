@@ -190,17 +190,26 @@ pub Migrations is db.Schema {
               in (('loading', 'pickup'), ('delivery', 'pickup'), ('delivery', 'loading')))
         """,
     ),
+    // Only the transaction that locks a month can give it entries. The default is set afterward, so
+    // that the months that are already locked belong to none.
     db.step(
-      "index_entry_by_month",
-      "create index concurrently if not exists entry_by_month on entry (month)",
-    ),
-    // The report can't change, so no entry can join a month once it's locked.
-    db_rules.always(
-      "closing_lists_its_entries",
-      "closing",
+      "check_entries_come_with_lock",
       """
-        json_array_length(report::json -> 'entries')
-          = (select count(*) from entry where entry.month = closing.month)
+        alter table closing add locked_in xid8;
+        alter table closing alter locked_in set default pg_current_xact_id();
+        create function check_entries() returns trigger language plpgsql as $$
+        begin
+          if exists (
+            select month from added
+            except select month from closing where locked_in = pg_current_xact_id()
+          ) then
+            raise check_violation using constraint = 'entry_comes_with_lock',
+              message = 'an entry has to be saved along with its month''s lock';
+          end if;
+          return null;
+        end $$;
+        create trigger entry_comes_with_lock after insert on entry referencing new table as added
+          for each statement execute function check_entries()
         """,
     ),
     db.step(

@@ -1,6 +1,5 @@
 // The rules that the database keeps, tried with statements that no route would send.
 import fake_net
-import json
 import sql
 import tasks
 import server/test_db
@@ -127,9 +126,8 @@ test "no write has a shipment sold before it's bought" {
   expect outcome(["update shipment set sale_id = 2 where id = 1"]) == expected
 }
 
-fn new_closing(month: Str, entries: Int) -> sql.Statement {
-  report = json.object().put("entries", List.filled(entries, 0)).finish()
-  "insert into closing values ({month}, now(), now(), 1, {report})"
+fn new_closing(month: Str) -> sql.Statement {
+  "insert into closing values ({month}, now(), now(), 1, '')"
 }
 
 fn new_entry(for_month: Str, month: Str) -> sql.Statement {
@@ -143,24 +141,23 @@ fn set_up_books() {
 
 test "a month's entries are saved with its lock, and never afterward" {
   set_up_books()
-  refused = "closing_lists_its_entries"
-  expect outcome([new_closing("2026-12", 1)]) == refused
-  expect outcome([new_closing("2026-12", 0)]) == "saved"
+  refused = "entry_comes_with_lock"
+  expect outcome([new_closing("2026-12")]) == "saved"
   expect outcome([new_entry("2026-12", "2026-12")]) == refused
-  expect outcome([new_closing("2027-01", 0), new_entry("2026-12", "2026-12")]) == refused
-  expect outcome([new_closing("2027-01", 1), new_entry("2027-01", "2026-12")]) == "entry_looks_back"
-  expect outcome([new_closing("2027-01", 1), new_entry("2026-12", "2027-01")]) == "saved"
+  expect outcome([new_closing("2027-01"), new_entry("2026-12", "2026-12")]) == refused
+  expect outcome([new_closing("2027-01"), new_entry("2027-01", "2026-12")]) == "entry_looks_back"
+  expect outcome([new_closing("2027-01"), new_entry("2026-12", "2027-01")]) == "saved"
   expect outcome([new_entry("2027-01", "2027-01")]) == refused
 }
 
 test "the locked months follow on from the books' first, which then can't change" {
-  expect outcome([new_closing("2026-12", 0)]) == "closing_is_next"
+  expect outcome([new_closing("2026-12")]) == "closing_is_next"
   set_up_books()
   expect outcome(["update books set zone = 'Asia/Tokyo'"]) == "saved"
-  expect outcome([new_closing("2027-01", 0)]) == "closing_is_next"
-  expect outcome([new_closing("2026-12", 0)]) == "saved"
-  expect outcome([new_closing(each("2026-11", "2027-02"), 0)]) == "closing_is_next"
-  expect outcome([new_closing("2027-01", 0)]) == "saved"
+  expect outcome([new_closing("2027-01")]) == "closing_is_next"
+  expect outcome([new_closing("2026-12")]) == "saved"
+  expect outcome([new_closing(each("2026-11", "2027-02"))]) == "closing_is_next"
+  expect outcome([new_closing("2027-01")]) == "saved"
   expect outcome(["update books set first_month = '2027-01'"]) == "books_are_final"
   expect outcome(["delete from books"]) == "books_are_kept"
 }

@@ -2,6 +2,7 @@
 import error
 import json
 import keys { FakeKeys }
+import sql
 import tasks
 import server/access_test { Customer }
 import server/db { Schema }
@@ -334,10 +335,28 @@ test "the database itself refuses to change a locked month, or to unbalance an e
       ) fails error.Error { cause: :constraint("entry_balances"), .. }
       expect db.execute(
         "insert into entry values (1, '2026-12', '2027-01', 1, 0, 0, 0, 0, -1, 0)"
-      ) fails error.Error { .. }
+      ) fails error.Error { cause: :constraint("entry_comes_with_lock"), .. }
     }
 
     expect test_db.rows("select count(*) from entry") == [["1"]]
+  })
+}
+
+test "a month that an earlier build locked takes no more entries either" {
+  saved: [Sql; 4] = [
+    "insert into contract values (1, 'PO', 'purchase', 'Acme', 'loading')",
+    "insert into shipment values (1, 'S', 'Kettles', 100, 2.50, 1, null, null, 1)",
+    "insert into books values (1, 'UTC', 'USD', '2026-12')",
+    "insert into closing values ('2026-12', now(), now(), 1, '')",
+  ]
+  test_db.run(main, database.Migrations.steps[..14], inserts: saved, () => {
+    with db.Pool = db.new_pool(), db.Db = test_db.of_scene() {
+      expect db.execute(
+        "insert into entry values (1, '2026-12', '2026-12', 1, 0, 0, 0, 0, -1, 0)"
+      ) fails error.Error { cause: :constraint("entry_comes_with_lock"), .. }
+    }
+
+    expect hire().lock("2027-01").status() == 201
   })
 }
 
