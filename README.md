@@ -74,16 +74,31 @@ An entry is the net of these for its month. Units that were only perhaps bought 
 A report goes over every shipment on record. With 30,000 under way, it takes about a second to make or to lock, and other writes wait while a month is being locked.
 
 ## What's proved
-These hold for one shipment, given its terms and handoffs.
-- Its handoffs are refused as contradictory exactly when, for some two times, the deliveries before the first, the loadings between them and the pickups from the second on add up to more than its quantity. Those have to be different units. So handoffs that fit still do after any of them is voided.
+These hold for one shipment, given its terms, prices and handoffs.
+- Its handoffs are found contradictory exactly when, for some two times, the deliveries before the first, the loadings between them and the pickups from the second on add up to more than its quantity. Those have to be different units. So handoffs that fit still do after any of them is voided.
 - Its units with each owner and its undecided units add up to its quantity, and none of those counts is negative.
-- Each party is given exactly the fewest units that it could have owned, whenever the missing handoffs really were. So are `company_in_transit` and `held_for_customer`. That's provided that nothing has happened beyond what the records prove. A handoff at the closing's very moment counts as after it.
-- If more has happened, no more units than the `unconfirmed` ones are given to the wrong party.
+- Each party is given exactly the fewest units that it could have owned, whenever the missing handoffs really were. The same goes for `company_in_transit` and `held_for_customer`. That's provided that nothing has happened beyond what the records prove. A handoff at the closing's very moment counts as after it.
+- If more has happened, no more units are given to the wrong party than are `unconfirmed`.
 - The undecided units are exactly those whose owner differs between the slowest and the fastest history that fit the records, taking the units to move in order. Each counts once, even if it goes from the supplier to the customer.
-- All seven accounts have exactly the right balance. The goods on the books are the company's units at cost, with those in transit kept apart. Revenue, receivables and the cost of sales are for the customer's units. Payables are for the bought units that can't still have been the supplier's. The undecided goods are those of them, or of its own stock, that have no owner.
+- All seven accounts have exactly these balances. The goods on the books are the company's units at cost, with those in transit kept apart. Revenue, receivables and the cost of sales are for the customer's units. Payables are for the bought units that can't still have been the supplier's. The undecided goods are those of them, or of the company's own stock, that have no owner.
 - An entry's debits equal its credits, if those of the earlier entries did. With what's already booked for its month, it takes each account from its opening balance to its closing one.
-- Adding it to a report lists its undecided units under `uncertain`, and adds their value to the totals, along with that of its goods in transit and those held for customers.
+- Adding the shipment to a report lists the units that are undecided at that month's closing under `uncertain`. It adds their value to the totals, along with that of its goods in transit and those held for customers.
 
-## What's only tested or checked
-- Tested: local times and midnight, the name of each line's account, that `unconfirmed` is no larger than it has to be, the list of missing records, a report's lists and totals, loading and saving, who may do what, and that each adjustment lands once in the next open month. The tests compare the server with a plain model, race writers against a lock, and lock a month under simulated faults.
-- Checked by the database on every write: a shipment's handoffs fit its quantity, it's within the limits and isn't sold before it's bought, a stored entry balances, no locked report or stored entry is changed or deleted, no entry is added to a locked month, months are locked in order, and the books don't change after that.
+The proofs start from values that are already loaded, and from closings that are already moments. They end before anything is saved or written as JSON. Nothing is proved about a route, a statement or a month's lock, or that no call panics.
+
+## What's checked at run time
+The database refuses any write, from any program, that would:
+- leave a shipment with handoffs that don't fit its quantity, past the limits on quantity and value, or sold before it's bought
+- store an entry that doesn't balance, or that's for a later month than its own
+- change or delete a locked report or a stored entry, or add an entry to a month that's already locked
+- lock a month out of order, or change the books once one is locked
+
+A report still fails if it meets a shipment that got past those rules, as it could with the triggers turned off.
+
+## What's only tested
+- **Whole reports.** A plain model tries every place that a few units could have been. The server is compared with it through partial handoffs, voids, corrections and locks, on every field of `shipments`, `totals`, `uncertain` and `entries`. That's what covers loading and saving, which shipments are listed, the company's total, the missing records, each line's account, that `unconfirmed` is no larger than need be, and that each adjustment lands once in the next open month.
+- **Local times and midnight,** by examples and in that model.
+- **Who may do what,** by calling every route with every role.
+- **What a forwarder can tell.** It calls every route on two servers that differ in a price, a contract's terms, or a rival's shipment or handoff, and has to be sent the same bytes. That leaves out how long a reply takes, and the gaps between ids, which do count a rival's shipments and handoffs (NOTES.md).
+- **Races and faults.** Writers race each other and a lock, and a month is locked under simulated faults.
+- **The database's rules,** and that it accepts just the handoffs that the proved code does.
