@@ -360,6 +360,43 @@ test "a month that an earlier build locked takes no more entries either" {
   })
 }
 
+// Each of a report's doubts, as in "2026-12: 100".
+fn doubts(company: Company, month: Str) -> List<Text> {
+  report = company.report(month)
+  List.filled_by(report.int_at("uncertain.size"), i => {
+    "{report.text_at("uncertain.{i}.month")}: {report.int_at("uncertain.{i}.undecided")}"
+  })
+}
+
+test "late news that leaves a locked month undecided is listed in the next open one" {
+  with_server(() => {
+    company = found_company()
+    path = company.buy("S", "loading")
+    expect company.enter(path, "pickup", 100, "2026-12-28T09:00").status() == 201
+    expect company.lock("2026-12").status() == 201 and company.lock("2027-01").status() == 201
+
+    // They're booked for January, but may have been loaded in December.
+    expect company.enter(path, "delivery", 100, "2027-01-20T09:00").status() == 201
+    expect company.entries("2027-02") == ["adjustment 2027-01: inventory 250.00, payables -250.00"]
+    expect doubts(company, "2027-02") == ["2026-12: 100"]
+    expect company.lock("2027-02").status() == 201
+    expect doubts(company, "2027-02") == ["2026-12: 100"] and doubts(company, "2027-03").is_empty()
+  })
+}
+
+test "so is a correction that does, though it changes no amount" {
+  with_server(() => {
+    company = found_company()
+    path = company.buy("S", "delivery")
+    expect company.enter(path, "pickup", 100, "2026-12-28T09:00").status() == 201
+    expect company.enter(path, "delivery", 100, "2027-01-20T09:00").status() == 201
+    expect company.lock("2026-12").status() == 201 and company.lock("2027-01").status() == 201
+    expect company.buyer.patch("/contracts/1", `{"passes_at":"loading"}`).status() == 200
+    expect company.entries("2027-02").is_empty()
+    expect doubts(company, "2027-02") == ["2026-12: 100"]
+  })
+}
+
 // ## Corrections
 
 test "a voided handoff stays in the list, and its booking is reversed" {
