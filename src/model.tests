@@ -418,6 +418,22 @@ pub fn Model.apply(edit self, company: Company, action: Action) {
   }
 }
 
+// However the news came, the last that the accountants read about a locked month is how many units
+// are undecided at its closing. Closings before a lot's first handoff are all alike, so any later one
+// of them will do.
+fn Model.expect_no_silent_doubt(self, which: Int, closings: [Closing], reports: [Report]) {
+  told = reports[..=@locked.size]
+    .flat_map(report => report.uncertain)
+    .filter(doubt => doubt.shipment_id == which + 1)
+  first_moved = (@lots[which].records.first() else return).time / 2
+  for month, closing in closings[..@locked.size] {
+    undecided = closing.ownership.owners.undecided
+    alike = months[month..max(month + 1, first_moved)]
+    expect undecided == 0
+      or alike.any(name => told.last_where(doubt => doubt.month == name)?.undecided == undecided)
+  }
+}
+
 // Compares every month's report with the model.
 pub fn Model.compare(self, company: Company) {
   (open, closings) = (@locked.size, @closings())
@@ -429,6 +445,7 @@ pub fn Model.compare(self, company: Company) {
   // However the news came, posting every entry brings the books to where they should be.
   entries = reports.flat_map(report => report.entries)
   for which, of_lot in closings {
+    @expect_no_silent_doubt(which, of_lot, reports)
     for month, closing in of_lot {
       lines = entries
         .filter(entry => entry.shipment_id == which + 1 and entry.for_month <= months[month])
