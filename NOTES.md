@@ -33,5 +33,6 @@ SPEC.md is silent on these. Each has the answer that the program gives today.
 - The first month's entries take in everything that happened before it.
 - A month can be locked with undecided units. They're booked in the first month by whose end a handoff proves that they had passed.
 - Late news gets an adjustment for each locked month whose entry it changes, even if they cancel out. News that changes no amount gets none.
+- A doubt about a locked closing is listed again whenever its number of units changes, unless to 0. Of the locked closings before a shipment's first handoff, the last stands for all the earlier ones.
 - A shipment has at most 1,000,000,000 units and 3,000 handoffs that aren't voided. Its whole cost, and its whole price, are at most 1,000,000,000,000.
 - Time zones' rules are built into the program, so it has to be rebuilt when a country changes its clocks. Saved handoffs and locked closings keep their moments.

@@ -58,7 +58,7 @@ A list returns `items`, and a `next` to pass as `?after=`. A write can be retrie
 ## A report
 - `shipments` has those that were under way at closing. `owners` splits each one's units among `supplier`, `company`, `customer` and `undecided`. Of those, `company_in_transit` are the company's and outside its warehouse, `held_for_customer` are sold and not yet delivered, and `unconfirmed` could have another owner if a handoff has gone unreported.
 - Each has a `value` at cost, and `totals` adds those up.
-- `uncertain` has the shipments with undecided units at this closing or the last, and their `missing` records.
+- `uncertain` has the shipments with undecided units at this closing or the last, and their `missing` records. If late news leaves an earlier closing in doubt, the next open month lists that too, once.
 - `entries` has the debits and credits for each shipment. An `adjustment` names the locked month that it corrects in `for_month`. Post them from the locked report, since news can change a draft.
 
 | When units are | Debit | Credit |

@@ -217,3 +217,10 @@ Entries is tables.Shared { name = "entry" }
 pub fn entries(_: Office) -> sql.Rows<Entries> { Entries.rows().read_only() }
 
 pub fn Accountant.entries(self) -> sql.Writable<Entries, sql.Everyone> { Entries.rows() }
+
+pub type Doubts {}
+Doubts is tables.Shared { name = "doubt" }
+
+pub fn doubts(_: Office) -> sql.Rows<Doubts> { Doubts.rows().read_only() }
+
+pub fn Accountant.doubts(self) -> sql.Writable<Doubts, sql.Everyone> { Doubts.rows() }

@@ -228,5 +228,17 @@ pub Migrations is db.Schema {
     ),
     db_rules.on_update("books_are_final", "books", "not exists (select 1 from closing)"),
     db_rules.on_delete("books_are_kept", "books", "not exists (select 1 from closing)"),
+    // What the locked reports last said of each earlier closing. Without a row, a doubt is listed
+    // again.
+    db.step(
+      "create_doubt",
+      """
+        create table doubt (
+          shipment_id bigint not null references shipment,
+          month text not null references closing,
+          undecided bigint not null check (undecided >= 0),
+          primary key (shipment_id, month))
+        """,
+    ).ignorable(),
   ]
 }

@@ -384,7 +384,22 @@ test "late news that leaves a locked month undecided is listed in the next open 
   })
 }
 
-test "so is a correction that does, though it changes no amount" {
+test "a doubt that was settled is listed again if its record is voided" {
+  with_server(() => {
+    company = found_company()
+    path = company.buy("S", "loading")
+    expect company.enter(path, "delivery", 100, "2027-01-20T09:00").status() == 201
+    expect company.lock("2026-12").status() == 201 and company.lock("2027-01").status() == 201
+    expect doubts(company, "2027-01") == ["2026-12: 100"] and doubts(company, "2027-02").is_empty()
+
+    loading = company.enter(path, "loading", 100, "2027-01-02T09:00").int_at("id")
+    expect company.lock("2027-02").status() == 201 and doubts(company, "2027-02").is_empty()
+    expect company.forwarder.client.delete("{path}/handoffs/{loading}").status() == 204
+    expect doubts(company, "2027-03") == ["2026-12: 100"]
+  })
+}
+
+test "a correction that leaves a locked month undecided is listed, though it changes no amount" {
   with_server(() => {
     company = found_company()
     path = company.buy("S", "delivery")

@@ -142,7 +142,7 @@ data Report is Json {
 }
 
 // A lot at a month's end, had all of today's news come on time. `balances` goes by `accounts`.
-data Closing { ownership: Ownership, is_under_way: Bool, balances: [Int; 7] }
+data Closing { ownership: Ownership, is_under_way: Bool, has_records: Bool, balances: [Int; 7] }
 
 pub data Model {
   passes_at: [Int; 3] = [1, 1, 2],
@@ -199,6 +199,7 @@ fn Model.closing(self, which: Int, month: Int) -> Closing {
   Closing {
     ownership,
     is_under_way: has_begun and fewest(worlds, unit => unit == 3) < lot.quantity,
+    has_records: lot.records.any(record => record.time / 2 <= month),
     balances: [
       lot.cost * (owners.company - in_transit - stock),
       lot.cost * in_transit,
@@ -252,11 +253,35 @@ fn Model.entries(self, which: Int, closings: [Closing], month: Int) -> List<Entr
   entries.filter(entry => not entry.lines.is_empty())
 }
 
+// The undecided units to tell of at each of the first few closings. Of those that come before a
+// lot's first record, the last stands for the rest.
+fn to_tell(closings: [Closing], count: Int) -> List<Int> {
+  List.filled_by(count, month => {
+    is_told = month + 1 == count or closings[month + 1].has_records
+    if is_told { closings[month].ownership.owners.undecided } else { 0 }
+  })
+}
+
+// A report tells of its own closing and the last. The next open one also tells of any earlier
+// closing that has changed since the last lock.
+fn Model.doubted_months(self, which: Int, closings: [Closing], month: Int) -> List<Int> {
+  var doubted = List<Int>()
+  if month == @locked.size and month >= 2 {
+    (told, due) = (to_tell(@at_last_lock[which], month - 1), to_tell(closings, month))
+    for earlier in 0..month - 1 {
+      if due[earlier] > 0 and due[earlier] != told[earlier] { doubted.push(earlier) }
+    }
+  }
+
+  for recent in max(month - 1, 0)..=month { doubted.push(recent) }
+  doubted
+}
+
 fn Model.report(self, closings: [List<Closing>], month: Int) -> Report {
   var uncertain = List<Doubt>(), entries = List<Entry>()
   for which, of_lot in closings {
     entries.append(@entries(which, of_lot, month))
-    for doubted in max(month - 1, 0)..=month {
+    for doubted in @doubted_months(which, of_lot, month) {
       ownership = of_lot[doubted].ownership
       if ownership.owners.undecided == 0 { continue }
       uncertain.push(Doubt {
@@ -419,8 +444,8 @@ pub fn Model.apply(edit self, company: Company, action: Action) {
 }
 
 // However the news came, the last that the accountants read about a locked month is how many units
-// are undecided at its closing. Closings before a lot's first handoff are all alike, so any later one
-// of them will do.
+// are undecided at its closing. Closings before a lot's first handoff are all alike, so any later
+// one of them will do.
 fn Model.expect_no_silent_doubt(self, which: Int, closings: [Closing], reports: [Report]) {
   told = reports[..=@locked.size]
     .flat_map(report => report.uncertain)

@@ -144,6 +144,12 @@ fn lock(accountant: Accountant, edit tx: Tx, month: YearMonth) -> Created<Lock> 
     amounts: entry.amounts,
   })
 
+  _ = tx.insert_all(
+    accountant.doubts(),
+    findings.changed_doubts,
+    on_conflict: "(shipment_id, month) do update set undecided = excluded.undecided",
+  )
+
   text = json.encode(calendar.report(scope.month, :locked, findings))
   tx.execute("""
     insert into {accountant.closings()} (month, closes_at, locked_at, locked_by, report)

@@ -6,7 +6,7 @@ import ./access { Office, Shipments }
 import ./journey { Handoff, Journey, Quantity, Step }
 import ./ledger { Amounts, Goods, Price }
 import ./ownership { Terms }
-import ./report { Shipment }
+import ./report { Doubt, Shipment }
 
 data Stored is Row {
   id: Int,
@@ -59,6 +59,13 @@ pub fn load_batch(
     booked.get_or_insert(total.shipment_id, Map()).put(total.for_month, total.amounts)
   }
 
+  var doubted = Map<Int, Map<YearMonth, Int>>()
+  for doubt in tx.all<Doubt>(
+    "select * from {access.doubts(office)} where shipment_id = any({ids})"
+  ) {
+    doubted.get_or_insert(doubt.shipment_id, Map()).put(doubt.month, doubt.undecided)
+  }
+
   batch.map(stored => Shipment {
     id: stored.id,
     reference: stored.reference,
@@ -72,5 +79,6 @@ pub fn load_batch(
       unit_price: stored.unit_price else 0,
     },
     booked: booked.swap_remove(stored.id) else Map(),
+    doubted: doubted.swap_remove(stored.id) else Map(),
   })
 }

@@ -2,6 +2,7 @@
 
 import format
 import json { Json }
+import sql { Row }
 import time { YearMonth }
 import ./journey { Missing, Quantity }
 import ./ledger { Amounts, Goods, Line, Money, Period }
@@ -9,14 +10,15 @@ import ./ownership { Position }
 
 pub data Month { name: YearMonth, period: Period }
 
-// All that's known of a shipment. `booked` has the total of its locked entries for each month.
+// All that's known of a shipment.
 pub data Shipment {
   id: Int,
   reference: Text,
   description: Text,
   entered_at: Moment,
   goods: Goods,
-  booked: Map<YearMonth, Amounts> = Map(),
+  booked: Map<YearMonth, Amounts> = Map(),  // The total of its locked entries for each month.
+  doubted: Map<YearMonth, Int> = Map(),     // Its saved `Doubt` for each month.
 }
 
 // What the units that a `Position` counts are worth, at cost.
@@ -93,6 +95,23 @@ fn Shipment.uncertainty(self, month: Month) -> Uncertain? {
   }
 }
 
+// How many undecided units the accountants have been told of, at a locked month's closing.
+pub data Doubt is Row { shipment_id: Int, month: YearMonth, undecided: Int }
+
+// The closings before a shipment's first handoff are all alike, back to the books' first. Only the
+// last of them is listed.
+fn Shipment.doubt(self, month: Month, next_locked: Month?) -> Doubt {
+  is_like_next =
+    next_locked is some(next) and @goods.journey.at(next.period.closes_at).least.picked_up == 0
+  undecided = if is_like_next {
+    0
+  } else {
+    @goods.position(month.period.closes_at).owners.undecided
+  }
+
+  Doubt { shipment_id: @id, month: month.name, undecided }
+}
+
 type EntryKind = regular | adjustment
 
 // An adjustment is `for_month` the locked month that it corrects.
@@ -127,12 +146,15 @@ pub data Scope {
   adjusted: List<Month>,  // All of the locked months, if this is the next open one.
 }
 
-pub data Findings is Json {
+pub data Findings {
   totals: Values = Values {},
   shipments: List<Ownership> = [],
   uncertain: List<Uncertain> = [],
   entries: List<Entry> = [],
+  changed_doubts: List<Doubt> = [],  // A lock saves these, so that each is listed once.
 }
+
+pub Findings is Json { skip changed_doubts }
 
 pub fn Findings.add(edit self, shipment: Shipment, scope: Scope) {
   // No goods in transit are left out of the totals, whether or not the shipment is listed.
@@ -163,6 +185,19 @@ pub fn Findings.add(edit self, shipment: Shipment, scope: Scope) {
     ownership = shipment.ownership(closing)
     @totals.add(ownership.value)
     @shipments.push(ownership)
+  }
+
+  // Late news can leave any locked month in doubt. The last of them is `previous`, listed below.
+  for i, month in scope.adjusted {
+    next_locked = scope.adjusted.get(i + 1)
+    doubt = shipment.doubt(month, next_locked)
+    if doubt.undecided == (shipment.doubted.get(month.name) else 0) { continue }
+    @changed_doubts.push(doubt)
+    if doubt.undecided > 0
+        and next_locked is not none
+        and shipment.uncertainty(month) is some(late) {
+      @uncertain.push(late)
+    }
   }
 
   if scope.previous is some(month) and shipment.uncertainty(month) is some(doubt) {

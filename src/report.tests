@@ -71,3 +71,23 @@ test "news that moves a handoff between two locked months adjusts both" {
   expect found.entries.map(entry => (entry.kind, entry.for_month.month, entry.amounts.payables))
     == [(:adjustment, 1, -250), (:adjustment, 2, 250)]
 }
+
+// The months of the doubts that the fifth month lists, once the first four are locked.
+fn doubted_months(shipment: Shipment) -> List<Int> {
+  adjusted = [month(1), month(2), month(3), month(4)]
+  found =
+    findings([shipment], Scope { month: month(5), previous: month(4), adjusted: copy adjusted })
+  found.uncertain.map(doubt => doubt.month.month)
+}
+
+test "each locked month in doubt is listed, but only the last of those before the first handoff" {
+  expect doubted_months(purchase([(5, :pickup, 100), (125, :delivery, 100)])) == [1, 2, 3, 4]
+  expect doubted_months(purchase([(95, :delivery, 100)])) == [3]
+  expect doubted_months(purchase([(125, :delivery, 100)])) == [4]
+}
+
+test "an old doubt is listed again only if its number of units has changed" {
+  var shipment = purchase([(5, :pickup, 100), (65, :delivery, 100)])
+  shipment.doubted = Map.of_pairs([(month(1).name, 100), (month(2).name, 60)])
+  expect doubted_months(shipment) == [2]
+}
