@@ -36,6 +36,25 @@ test "only the admin hands out tokens, and a new token ends the last one" {
   })
 }
 
+test "writes that are waiting for their turn aren't saved once their token has ended" {
+  with_server(() => {
+    company = hire()
+    path = company.buy("S", "loading")
+    counts = tasks.map_index(9, i => {
+      if i < 8 {
+        _ = company.enter(path, "pickup", 5, "2027-01-1{i}T10:00")
+      } else {
+        expect admin().post("/accounts/{company.forwarder.id}/token", "").status() == 201
+      }
+
+      company.buyer.get("{path}/handoffs").int_at("items.size")
+    })
+
+    // There are no more in the end than there were when the admin got the new token.
+    expect company.buyer.get("{path}/handoffs").int_at("items.size") == counts[8]
+  })
+}
+
 // ## Contracts
 
 test "a buyer records a contract once, and the office can read it" {
