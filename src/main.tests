@@ -664,6 +664,31 @@ test "each role is let into its own routes, and no others" {
   })
 }
 
+// This covers routes that are added later too. The body is just slow enough for the token to end
+// first, since after a second or so the library would sign the caller in again.
+test "no route lets in a write whose token ended while it was on its way" {
+  with_server(() => {
+    for (method, pattern) in scenarios.served_routes() {
+      if method == "GET" { continue }
+      path = scenarios.fill_in_path(pattern.replace(":month", "2027-01"), ["99"])[0]
+      for role in ["forwarder", "buyer", "accountant", "admin"] {
+        if not may_call(role, method, pattern) { continue }
+        leaver = add_person("lee", role)
+        statuses = tasks.map_index(2, i => {
+          if i == 0 {
+            return leaver.client.with_slow_body(400ms).call(method, path, "\{}").status()
+          }
+
+          scenarios.wait(100ms)
+          admin().post("/accounts/{leaver.id}/token", "").status()
+        })
+
+        expect statuses == [401, 201]
+      }
+    }
+  })
+}
+
 fn set_up_trade(name: Str) -> Customer {
   company = hire()
   _ = company.set_books()
