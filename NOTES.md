@@ -18,6 +18,7 @@ SPEC.md is silent on these. Each has the answer that the program gives today.
 5. A locked month never changes.
 6. Late news is booked once, in the next open month, and brings the books to where they'd be had it come on time.
 7. A forwarder reaches only its own shipments, and never sees a price. Only buyers set terms, and only accountants lock a month.
+8. Once a token has been replaced, nothing more is saved with it.
 
 ## Other rules
 - A shipment's units are counted, not named. A handoff is taken to move units that were ready for it, and only otherwise to prove that others came through the earlier steps unrecorded.

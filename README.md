@@ -98,7 +98,7 @@ A report still fails if it meets a shipment that got past those rules, as it cou
 ## What's only tested
 - **Whole reports.** A plain model tries every place that a few units could have been. The server is compared with it through partial handoffs, voids, corrections and locks, on every field of `shipments`, `totals`, `uncertain` and `entries`. That's what covers loading and saving, which shipments are listed, the company's total, the missing records, each line's account, that `unconfirmed` is no larger than need be, and that each adjustment lands once in the next open month.
 - **Local times and midnight,** by examples and in that model.
-- **Who may do what,** by calling every route with every role.
+- **Who may do what,** by calling every route with every role, and every write with a token that ends on the way.
 - **What a forwarder can tell.** It calls every route on two servers that differ in a price, a contract's terms, or a rival's shipment or handoff, and has to be sent the same bytes. That leaves out how long a reply takes, and the gaps between ids, which do count a rival's shipments and handoffs (NOTES.md).
 - **Races and faults.** Writers race each other and a lock, and a month is locked under simulated faults.
 - **The database's rules,** and that it accepts just the handoffs that the proved code does.

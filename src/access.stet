@@ -22,37 +22,43 @@ pub Role is Json
 pub Role is Row
 
 // The first migration adds this account.
-const admin_id: Str = "1"
+const admin_id = 1
+
+// Who has signed in. `token_hash` is none for ADMIN_TOKEN, which can't end while the server runs.
+pub type Bearer { account_id: Int, token_hash: [u8; 32]? }
+
+fn name_of(bearer: Bearer) -> Text { "{bearer.account_id}" }
 
 data TokenOwner is Row { id: Int, role: Role }
 
 // The admin's token is a setting. Every other is stored, as its hash.
-pub fn sign_in(request: http.SignInRequest, admin_token: keys.Key) -> auth.SignIn<Text> {
+pub fn sign_in(request: http.SignInRequest, admin_token: keys.Key) -> auth.SignIn<Bearer> {
   proof = auth.verify_key("ADMIN_TOKEN", request.bearer(), admin_token) catch e {
     return auth.key_unavailable(e)
   }
 
   if proof is not none {
-    return auth.by_proof_lookup(proof, _ => :found(copy admin_id, Int(Role.admin)))
+    admin = Bearer { account_id: admin_id, token_hash: none }
+    return auth.by_proof_lookup_with_id(proof, _ => :found(admin, Int(Role.admin)), name_of)
   }
 
-  auth.by_hash(request.bearer(), hash => {
-    owner = Accounts.whole().find_by_token<TokenOwner>("token_hash", hash) else return :unknown
-    :found("{owner.id}", Int(owner.role))
-  })
+  auth.by_hash_with_id(request.bearer(), find_bearer, name_of)
 }
 
-fn account_id(caller: SignedIn<Text>) -> Int {
-  caller.id.to_int() else panic("sign_in gives an account's id")
+fn find_bearer(take hash: [u8; 32]) -> auth.LookupResult<Bearer> {
+  owner = Accounts.whole().find_by_token<TokenOwner>("token_hash", hash) else return :unknown
+  :found(Bearer { account_id: owner.id, token_hash: hash }, Int(owner.role))
 }
 
 // Anyone who works for the company, which is everyone but the forwarders. They may read everything.
 pub check Office {}
 
-pub Office is verbs.Caller<Text> {
+pub Office is verbs.Caller<Bearer> {
   checks = ["office"]
   role = Int(Role.buyer)
-  fn admit(take _by: SignedIn<Text>, _given: (), edit _tx: verbs.NoDatabase) -> Office { Office {} }
+  fn admit(take _by: SignedIn<Bearer>, _given: (), edit _tx: verbs.NoDatabase) -> Office {
+    Office {}
+  }
 }
 
 // ## Writers
@@ -64,17 +70,35 @@ type WriteTurn {}
 WriteTurn is tables.Shared { name = "write_turn" }
 
 // Returns the id of the caller's account.
-fn admit_writer(by: SignedIn<Text>, role: Role, edit tx: Tx) -> Int {
+fn admit_writer(by: SignedIn<Bearer>, role: Role, edit tx: Tx) -> Int {
   if by.role != Int(role) { fail error.forbidden("That's only for the {role} role.") }
   _ = row.required(tx.one<Int>("select id from {WriteTurn.rows()} for update"))
-  account_id(by)
+
+  // Their token may have been replaced since they signed in. From here on it can't be, since the
+  // admin takes turns too.
+  if by.id.token_hash is some(hash)
+      and tx.one<Int>("select id from {Accounts.rows()} where token_hash = {hash}") is none {
+    fail error.new(401, "That token has ended.")
+  }
+
+  by.id.account_id
+}
+
+pub check Admin {}
+
+pub Admin is verbs.Caller<Bearer> {
+  checks = ["admin"]
+  fn admit(take by: Staff<Bearer>, _given: (), edit tx: Tx) -> Admin {
+    _ = admit_writer(http.caller_of_staff(by), :admin, edit tx)
+    Admin {}
+  }
 }
 
 pub check Buyer { pub id: Int }
 
-pub Buyer is verbs.Caller<Text> {
+pub Buyer is verbs.Caller<Bearer> {
   checks = ["buyer"]
-  fn admit(take by: SignedIn<Text>, _given: (), edit tx: Tx) -> Buyer {
+  fn admit(take by: SignedIn<Bearer>, _given: (), edit tx: Tx) -> Buyer {
     Buyer { id: admit_writer(by, :buyer, edit tx) }
   }
 }
@@ -83,18 +107,18 @@ pub fn Buyer.office(self) -> Office { Office {} }
 
 pub check Forwarder { pub id: Int }
 
-pub Forwarder is verbs.Caller<Text> {
+pub Forwarder is verbs.Caller<Bearer> {
   checks = ["forwarder"]
-  fn admit(take by: SignedIn<Text>, _given: (), edit tx: Tx) -> Forwarder {
+  fn admit(take by: SignedIn<Bearer>, _given: (), edit tx: Tx) -> Forwarder {
     Forwarder { id: admit_writer(by, :forwarder, edit tx) }
   }
 }
 
 pub check Accountant { pub id: Int }
 
-pub Accountant is verbs.Caller<Text> {
+pub Accountant is verbs.Caller<Bearer> {
   checks = ["accountant"]
-  fn admit(take by: SignedIn<Text>, _given: (), edit tx: Tx) -> Accountant {
+  fn admit(take by: SignedIn<Bearer>, _given: (), edit tx: Tx) -> Accountant {
     Accountant { id: admit_writer(by, :accountant, edit tx) }
   }
 }
@@ -107,9 +131,7 @@ pub type Accounts {}
 
 Accounts is tables.Shared { name = "account" }
 
-pub fn accounts_for_admin(admin: Staff<Text>) -> sql.Writable<Accounts, sql.Everyone> {
-  Accounts.whole().for_staff(admin)
-}
+pub fn Admin.accounts(self) -> sql.Writable<Accounts, sql.Everyone> { Accounts.rows() }
 
 pub data Account is Json, Row { id: Int, name: Text, role: Role }
 
@@ -156,15 +178,15 @@ fn shipments_of(forwarder_id: Int) -> sql.Writable<Shipments, sql.Everyone> {
 }
 
 // A forwarder's own shipments, or all of them for the office.
-fn visible_shipments(caller: SignedIn<Text>) -> sql.Writable<Shipments, sql.Everyone> {
+fn visible_shipments(caller: SignedIn<Bearer>) -> sql.Writable<Shipments, sql.Everyone> {
   if caller.role == Int(Role.forwarder) {
-    shipments_of(account_id(caller))
+    shipments_of(caller.id.account_id)
   } else {
     Shipments.rows()
   }
 }
 
-pub fn assignments(caller: SignedIn<Text>) -> sql.Rows<Assignment> {
+pub fn assignments(caller: SignedIn<Bearer>) -> sql.Rows<Assignment> {
   "select id, reference, goods, quantity from {visible_shipments(caller)}"
 }
 
@@ -185,7 +207,7 @@ pub Handoffs is row_ids.Table {
   fn column() -> row_ids.Column { Handoffs.whole(Shipments.whole()).ids_in("id") }
 }
 
-pub fn handoffs(caller: SignedIn<Text>) -> sql.Rows<Handoffs> {
+pub fn handoffs(caller: SignedIn<Bearer>) -> sql.Rows<Handoffs> {
   Handoffs.under(visible_shipments(caller).as_parents()).readable()
 }
 

@@ -8,10 +8,10 @@ import zone { Zone }
 import server/db { Tx }
 import server/http
 import server/verbs { Verbs }
-import ./access { Accountant, Office }
+import ./access { Accountant, Bearer, Office }
 import ./fields { Name, refusal }
 
-pub fn add_routes(edit router: http.Router<Text>) {
+pub fn add_routes(edit router: http.Router<Bearer>) {
   router.change("PUT /books", set_books)
   router.query("GET /books", show_books)
 }

@@ -7,12 +7,12 @@ import server/http { Created }
 import server/row
 import server/row_ids { Id }
 import server/verbs { Verbs }
-import ./access { Buyer, Contracts, Office }
+import ./access { Bearer, Buyer, Contracts, Office }
 import ./fields { Name, Paging }
 import ./journey { Step }
 import ./ownership
 
-pub fn add_routes(edit router: http.Router<Text>) {
+pub fn add_routes(edit router: http.Router<Bearer>) {
   router.change("POST /contracts", add_contract)
   router.change("PATCH /contracts/:id", correct_contract)
   router.read("GET /contracts", list_contracts)

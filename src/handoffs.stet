@@ -7,12 +7,12 @@ import server/http { Created, SignedIn }
 import server/row
 import server/row_ids { Id }
 import server/verbs { Verbs }
-import ./access { Assignment, Forwarder, Handoffs }
+import ./access { Assignment, Bearer, Forwarder, Handoffs }
 import ./fields { Name, Paging, refusal }
 import ./journey { Handoff, Journey, Missing, Quantity, Step }
 import ./local_time { Occurrence }
 
-pub fn add_routes(edit router: http.Router<Text>) {
+pub fn add_routes(edit router: http.Router<Bearer>) {
   router.change("POST /shipments/:id/handoffs", add_handoff)
   router.change("DELETE /shipments/:id/handoffs/:handoff_id", void_handoff)
   router.query("GET /shipments/:id/handoffs", list_handoffs)
@@ -117,14 +117,14 @@ fn void_handoff(forwarder: Forwarder, edit tx: Tx, id: Int, handoff_id: Int) {
     """)
 }
 
-fn list_handoffs(caller: SignedIn<Text>, edit tx: Tx, id: Int, paging: Paging) -> Page<Recorded> {
+fn list_handoffs(caller: SignedIn<Bearer>, edit tx: Tx, id: Int, paging: Paging) -> Page<Recorded> {
   _ = error.found(tx.find<Assignment>(access.assignments(caller), id))
   tx.page<Recorded>(access.handoffs(caller).where("shipment_id = {id}"), "id", paging.page())
 }
 
 data MissingRecords is Json { missing: List<Missing> }
 
-fn list_missing(caller: SignedIn<Text>, edit tx: Tx, id: Int) -> MissingRecords {
+fn list_missing(caller: SignedIn<Bearer>, edit tx: Tx, id: Int) -> MissingRecords {
   shipment = error.found(tx.find<Assignment>(access.assignments(caller), id))
   followed = Journey.of(shipment.quantity, of_shipment(edit tx, access.handoffs(caller), id))
     else panic("saved handoffs fit their shipment")

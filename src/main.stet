@@ -8,7 +8,7 @@ import system
 import server/config
 import server/db { Db, Tx }
 import server/http
-import ./access { Role }
+import ./access { Bearer, Role }
 import ./accounts
 import ./books
 import ./contracts
@@ -17,7 +17,7 @@ import ./handoffs
 import ./months
 import ./shipments
 
-fn add_routes(edit router: http.Router<Text>) {
+fn add_routes(edit router: http.Router<Bearer>) {
   accounts.add_routes(edit router)
   contracts.add_routes(edit router)
   shipments.add_routes(edit router)

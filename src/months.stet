@@ -7,14 +7,14 @@ import time { YearMonth }
 import server/db { Tx }
 import server/http { Created }
 import server/verbs { Verbs }
-import ./access { Accountant, Office }
+import ./access { Accountant, Bearer, Office }
 import ./books { Books }
 import ./ledger { Amounts, Period }
 import ./local_time
 import ./records
 import ./report { Findings, Month, Ownership, Scope }
 
-pub fn add_routes(edit router: http.Router<Text>) {
+pub fn add_routes(edit router: http.Router<Bearer>) {
   // A report goes over every shipment there has ever been, so no late news can be overlooked.
   router.with(http.Options { cpu: 60s, time_limit: 2m, memory: 1 << 30 }, reports => {
     reports.query("GET /months/:month", show_report)

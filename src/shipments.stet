@@ -7,7 +7,7 @@ import server/db { Page, Tx }
 import server/http { Created, SignedIn }
 import server/row_ids { Id }
 import server/verbs { Verbs }
-import ./access { Assignment, Buyer, Office, Shipments }
+import ./access { Assignment, Bearer, Buyer, Office, Shipments }
 import ./contracts { Contract, Kind }
 import ./fields { Name, Paging, refusal }
 import ./handoffs
@@ -15,7 +15,7 @@ import ./journey { Quantity, Step }
 import ./ledger { Price }
 import ./ownership
 
-pub fn add_routes(edit router: http.Router<Text>) {
+pub fn add_routes(edit router: http.Router<Bearer>) {
   router.change("POST /shipments", add_shipment)
   router.change("PATCH /shipments/:id", correct_shipment)
   router.read("GET /shipments", list_shipments)
@@ -103,6 +103,6 @@ fn show_shipment(office: Office, id: Int) -> Shipment {
   error.found(db.find<Shipment>(access.shipments(office), id))
 }
 
-fn list_assignments(caller: SignedIn<Text>, paging: Paging) -> Page<Assignment> {
+fn list_assignments(caller: SignedIn<Bearer>, paging: Paging) -> Page<Assignment> {
   db.page<Assignment>(access.assignments(caller), "id", paging.page())
 }
