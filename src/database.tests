@@ -54,6 +54,20 @@ test "no write leaves a shipment with handoffs that don't fit" {
   expect outcome(["update handoff set voided_at = null"]) == "handoffs_fit"
 }
 
+// Within one statement, the handoffs' foreign key doesn't notice that the row has gone.
+fn replace_shipment(quantity: Int) -> sql.Statement {
+  """
+    with gone as (delete from shipment where id = 1 returning id)
+    insert into shipment select id, 'S', 'Kettles', {quantity}::bigint, 2.50, 1, null, null, 1 from gone
+    """
+}
+
+test "a shipment can't be replaced by one that its handoffs don't fit" {
+  add_shipment()
+  expect outcome([new_handoff(1, :loading, 60, 1)]) == "saved"
+  expect outcome([replace_shipment(59)]) == "handoffs_fit"
+}
+
 type Few = Int where 1 <= it <= 4
 data Drawn { step: Step, quantity: Few, day: Few }
 type DrawnHandoffs = List<Drawn> where it.size <= 10
