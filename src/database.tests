@@ -54,18 +54,30 @@ test "no write leaves a shipment with handoffs that don't fit" {
   expect outcome(["update handoff set voided_at = null"]) == "handoffs_fit"
 }
 
-// Within one statement, the handoffs' foreign key doesn't notice that the row has gone.
-fn replace_shipment(quantity: Int) -> sql.Statement {
-  """
-    with gone as (delete from shipment where id = 1 returning id)
-    insert into shipment select id, 'S', 'Kettles', {quantity}::bigint, 2.50, 1, null, null, 1 from gone
-    """
+// A row's quantity can be changed, or another row can take its id. Within one statement, the
+// handoffs' foreign key doesn't notice that the first was deleted or renumbered.
+type Way = update | delete | renumber
+
+fn resize(way: Way, quantity: Int) -> sql.Statement {
+  match way {
+    :update => "update shipment set quantity = {quantity} where id = 1"
+    :delete => """
+      with gone as (delete from shipment where id = 1 returning id)
+      insert into shipment select 1, 'S', 'Tea', {quantity}::bigint, 1, 1, null, null, 1 from gone
+      """
+    :renumber => """
+      with gone as (
+        update shipment set id = 2 + {quantity}, reference = 'S' || {quantity}::bigint
+        where id = 1 returning id)
+      insert into shipment select 1, 'S', 'Tea', {quantity}::bigint, 1, 1, null, null, 1 from gone
+      """
+  }
 }
 
 test "a shipment can't be replaced by one that its handoffs don't fit" {
   add_shipment()
   expect outcome([new_handoff(1, :loading, 60, 1)]) == "saved"
-  expect outcome([replace_shipment(59)]) == "handoffs_fit"
+  expect outcome([resize(:delete, 59)]) == "handoffs_fit"
 }
 
 type Few = Int where 1 <= it <= 4
@@ -74,6 +86,7 @@ type DrawnHandoffs = List<Drawn> where it.size <= 10
 
 test "the database needs just as many units for some handoffs as the server does" (
   drawn: DrawnHandoffs,
+  way: Way,
 ) {
   add_shipment()
   for id, each in drawn {
@@ -84,10 +97,8 @@ test "the database needs just as many units for some handoffs as the server does
     drawn.map(each => Handoff { step: each.step, quantity: each.quantity, at: day(each.day) })
   var needed = 0
   while Journey.of(needed, handoffs) is none { needed += 1 }
-  expect outcome(["update shipment set quantity = {needed}"]) == "saved"
-  if needed > 0 {
-    expect outcome(["update shipment set quantity = {needed - 1}"]) == "handoffs_fit"
-  }
+  expect outcome([resize(way, needed)]) == "saved"
+  if needed > 0 { expect outcome([resize(way, needed - 1)]) == "handoffs_fit" }
 }
 
 // Each is checked before the other has committed.
