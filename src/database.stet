@@ -240,5 +240,15 @@ pub Migrations is db.Schema {
           primary key (shipment_id, month))
         """,
     ).ignorable(),
+    // A statement can give a shipment's id, and so its handoffs, to another row.
+    db.step(
+      "check_replaced_shipments",
+      """
+        create function check_replaced() returns trigger language plpgsql
+          as $$ begin perform check_fit(old.id); return null; end $$;
+        create constraint trigger handoffs_still_fit after delete or update of id on shipment
+          initially deferred for each row execute function check_replaced()
+        """,
+    ).ignorable(),
   ]
 }
