@@ -9,6 +9,10 @@ SPEC.md is silent on these. Each has the answer that the program gives today.
 4. **What are goods worth?** Their unit cost, in whole cents of the books' one currency. There's no freight, duty or exchange rate.
 5. **Whose midnight is it?** The company's, in the one time zone of its books. One database serves one company.
 6. **May a forwarder know how busy the others are?** It may. Shipments and handoffs are each numbered in one sequence, so the gaps between its own ids count the others', though they say nothing else about them. Hiding that would take random ids, which every client would notice.
+7. **When does a sale that's added later take effect?** From the shipment's start. Adding one in September to goods that reached the warehouse in July books the revenue for July. Sales from stock need a shipment of their own. The alternative is to refuse a sale once its step has happened, which would refuse honest corrections too.
+8. **Are `EST` and `Etc/GMT+8` good time zones?** Any name in the time zone database is. But `EST` has no summer time, and `Etc/GMT+8` is eight hours *behind* UTC, so a forwarder who means New York or Shanghai can put a handoff in the wrong month. The alternative is to accept only `UTC` and names of places.
+9. **Are `BL-1` and `bl-1` the same document?** No, and nor is one with a space after it. So a partial handoff that's retyped that way counts twice, if the shipment has room. The alternative is to ignore case and spaces.
+10. **Does a new token for account 1 end ADMIN_TOKEN?** No. Only changing the setting does, and that leaves the account's stored token working. The alternative is to refuse that account a stored token.
 
 ## Rules that must always hold
 1. Every unit has one owner at closing, or is listed as undecided. None is lost or counted twice.
@@ -35,5 +39,5 @@ SPEC.md is silent on these. Each has the answer that the program gives today.
 - A month can be locked with undecided units. They're booked in the first month by whose end a handoff proves that they had passed.
 - Late news gets an adjustment for each locked month whose entry it changes, even if they cancel out. News that changes no amount gets none.
 - A doubt about a locked closing is listed again whenever its number of units changes, unless to 0. Of the locked closings before a shipment's first handoff, the last stands for all the earlier ones.
-- A shipment has at most 1,000,000,000 units and 3,000 handoffs that aren't voided. Its whole cost, and its whole price, are at most 1,000,000,000,000.
+- A shipment has at most 1,000,000,000 units and 3,000 handoffs that aren't voided. Its whole cost, and its whole price, are at most 1,000,000,000,000. A report fails with 500 if a total passes 92,233 times that.
 - Time zones' rules are built into the program, so it has to be rebuilt when a country changes its clocks. Saved handoffs and locked closings keep their moments.

@@ -38,7 +38,7 @@ December has 60 units owned, worth 750.00, and 40 undecided. When the missing lo
 | Route | Who | What |
 |-|-|-|
 | `POST /accounts` | admin | `name`, and a `role` of `buyer`, `forwarder`, `accountant` or `admin` |
-| `POST /accounts/:id/token` | admin | Returns a new token, and ends the last one |
+| `POST /accounts/:id/token` | admin | Returns a new token, and ends the last one. ADMIN_TOKEN only ends when that setting is changed |
 | `PUT /books` | accountant | `zone`, `currency` and `first_month`. They're fixed once a month is locked |
 | `POST /contracts` | buyer | `reference`, `kind` (`purchase` or `sale`), `counterparty`, and `passes_at` (`pickup`, `loading` or `delivery`) |
 | `POST /shipments` | buyer | `reference`, `goods`, `quantity`, `unit_cost` and `forwarder_id`, with a `purchase_id`, or a `sale_id` and `unit_price`, or both |
@@ -71,7 +71,7 @@ A list returns `items`, and a `next` to pass as `?after=`. A write can be retrie
 
 An entry is the net of these for its month. Units that were only perhaps bought aren't booked.
 
-A report goes over every shipment on record. With 30,000 under way, it takes about a second to make or to lock, and other writes wait while a month is being locked.
+A report goes over every shipment on record. With 30,000 under way, it takes about a second to make or to lock, and other writes wait while a month is being locked. If enough of them are waiting to use up the database connections, so do reads.
 
 ## What's proved
 These hold for one shipment, given its terms, prices and handoffs.
@@ -96,7 +96,7 @@ The database refuses any write, from any program, that would:
 A report still fails if it meets a shipment that got past those rules, as it could with the triggers turned off.
 
 ## What's only tested
-- **Whole reports.** A plain model tries every place that a few units could have been. The server is compared with it through partial handoffs, voids, corrections and locks, on every field of `shipments`, `totals`, `uncertain` and `entries`. That's what covers loading and saving, which shipments are listed, the company's total, the missing records, each line's account, that `unconfirmed` is no larger than need be, and that each adjustment lands once in the next open month.
+- **Whole reports.** A plain model tries every place that a few units could have been. The server is compared with it through partial handoffs, voids, corrections and locks, on every field of `shipments`, `totals`, `uncertain` and `entries`. That's what covers loading and saving, which shipments are listed, the company's total, the missing records, each line's account, that `unconfirmed` is no larger than need be, that each adjustment lands once in the next open month, and that no doubt about a locked month goes unlisted.
 - **Local times and midnight,** by examples and in that model.
 - **Who may do what,** by calling every route with every role, and every write with a token that ends on the way.
 - **What a forwarder can tell.** It calls every route on two servers that differ in a price, a contract's terms, or a rival's shipment or handoff, and has to be sent the same bytes. That leaves out how long a reply takes, and the gaps between ids, which do count a rival's shipments and handoffs (NOTES.md).

@@ -7,7 +7,7 @@ import ./ownership { Position, Tally, Terms }
 
 pub type Money = Decimal(2)
 
-// This limits a shipment's whole cost and price, so that a report's totals can't overflow.
+// This limits a shipment's whole cost and price. A report's totals have room for 92,233 such.
 pub const max_value: Money = 1_000_000_000_000
 
 pub type Price = Money where 0 <= it <= max_value
