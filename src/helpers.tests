@@ -40,7 +40,8 @@ pub fn Company.contract(self, reference: Str, kind: Str, passes_at: Str) -> Repl
 
 // `more` has the rest of the JSON object's members.
 pub fn Company.shipment(self, reference: Str, more: Str) -> Reply {
-  known = "\"reference\":\"{reference}\",\"goods\":\"Kettles\",\"forwarder_id\":{@forwarder.id}"
+  known =
+    "\"reference\":{json.quote(reference)},\"goods\":\"Kettles\",\"forwarder_id\":{@forwarder.id}"
   @buyer.post("/shipments", "\{{known},{more}}")
 }
 
@@ -51,17 +52,18 @@ pub fn Company.buy(self, reference: Str, passes_at: Str) -> Text {
   "/shipments/{added.int_at("id")}"
 }
 
-// Its reference is made from its time and quantity.
+// Unless it's given a reference, one is made from its time and quantity.
 pub fn handoff_body(
   step: Str,
   quantity: Int,
   local_time: Str,
   zone: Str = "America/New_York",
+  reference: Str? = none,
 ) -> Text {
   json.object()
     .put("step", step)
     .put("quantity", quantity)
-    .put("reference", "{quantity} at {local_time}")
+    .put("reference", reference else "{quantity} at {local_time}")
     .put("local_time", local_time)
     .put("zone", zone)
     .finish()
@@ -74,8 +76,10 @@ pub fn Company.enter(
   quantity: Int,
   local_time: Str,
   zone: Str = "America/New_York",
+  reference: Str? = none,
 ) -> Reply {
-  @forwarder.client.post("{shipment}/handoffs", handoff_body(step, quantity, local_time, zone))
+  body = handoff_body(step, quantity, local_time, zone, reference)
+  @forwarder.client.post("{shipment}/handoffs", body)
 }
 
 pub fn Company.set_books(

@@ -7,7 +7,7 @@ import tasks
 import server/access_test { Customer }
 import server/db { Schema }
 import server/request_search
-import server/scenarios { anonymous, kill, start }
+import server/scenarios { Reply, anonymous, kill, start }
 import server/test_db
 import server/two_worlds
 import ./helpers {
@@ -193,6 +193,151 @@ test "a forwarder on a slow line doesn't hold up other writers" {
     })
 
     expect statuses == [201, 200]
+  })
+}
+
+// ## References
+
+// Its books begin with July 2026, and contract 1 is PO-1, a purchase that passes at loading.
+fn found_in_july() -> Company {
+  company = hire()
+  expect company.set_books(first_month: "2026-07").status() == 204
+  expect company.contract("PO-1", "purchase", "loading").int_at("id") == 1
+  company
+}
+
+fn ship(company: Company, reference: Str) -> Reply {
+  company.shipment(reference, `"quantity":100,"unit_cost":12.50,"purchase_id":1`)
+}
+
+fn load(company: Company, shipment: Str, quantity: Int, reference: Str) -> Reply {
+  company.enter(shipment, "loading", quantity, "2026-07-20T10:00", "Asia/Shanghai", reference)
+}
+
+fn rename(company: Company, path: Str, reference: Str) -> Reply {
+  company.buyer.patch(path, json.object().put("reference", reference).finish())
+}
+
+fn is_taken(reply: Reply) -> Bool {
+  reply.status() == 409 and reply.text_at("code") == "reference_taken"
+}
+
+test "a retyped document counts once" {
+  with_server(() => {
+    (company, path) = (found_in_july(), "/shipments/1")
+    expect ship(company, "S-1").int_at("id") == 1 and ship(company, "S-2").int_at("id") == 2
+    expect load(company, path, 30, "BL-1").int_at("id") == 1
+    for retyped in ["bl-1", "BL-1 ", "BL-1\t", "BL-1\u{a0}", "B L-1"] {
+      expect is_taken(load(company, path, 30, retyped))
+    }
+
+    july = company.report("2026-07")
+    expect july.json_at("shipments.0.owners")
+      == `{"supplier":70,"company":30,"customer":0,"undecided":0}`
+    expect july.json_at("totals.company") == "375.00"
+
+    // These are another document, another step and another shipment.
+    expect load(company, path, 10, "BL1").status() == 201
+    expect company.enter(path, "pickup", 40, "2026-07-18T10:00", "Asia/Shanghai", "bl-1").status()
+      == 201
+    expect load(company, "/shipments/2", 30, "bl-1").status() == 201
+
+    expect company.forwarder.client.delete("{path}/handoffs/1").status() == 204
+    expect load(company, path, 30, "bl-1 ").status() == 201
+    expect company.buyer.get("{path}/handoffs").text_at("items.3.reference") == "bl-1 "
+    owned = company.accountant.get("{path}/ownership/2026-07")
+    expect owned.int_at("owners.company") == 40 and owned.json_at("value.company") == "500.00"
+  })
+}
+
+test "no shipment or contract takes another's reference by retyping it" {
+  with_server(() => {
+    company = found_in_july()
+    expect ship(company, "S-1").int_at("id") == 1 and ship(company, "S-2").int_at("id") == 2
+    expect is_taken(ship(company, " s-1"))
+    expect is_taken(rename(company, "/shipments/2", "s-1"))
+    expect rename(company, "/shipments/1", "s-1").status() == 200
+
+    expect company.contract("PO-2", "purchase", "loading").int_at("id") == 2
+    expect is_taken(company.contract(" po-1", "purchase", "loading"))
+    expect is_taken(rename(company, "/contracts/2", "po-1"))
+    expect rename(company, "/contracts/1", "po-1").status() == 200
+  })
+}
+
+test "of two calls that race for one reference, one gets it" {
+  with_server(() => {
+    company = found_in_july()
+    expect ship(company, "S-1").int_at("id") == 1 and ship(company, "S-2").int_at("id") == 2
+    for race in 0..4 {
+      replies = tasks.map_index(2, i => match race {
+        0 => ship(company, ["S-3", "s-3"][i])
+        1 => company.contract(["PO-3", "po-3"][i], "purchase", "loading")
+        2 => load(company, "/shipments/1", 30, ["BL-3", "bl-3"][i])
+        else => rename(company, "/shipments/{i + 1}", ["S-4", "s-4"][i])
+      })
+
+      expect replies.count(reply => reply.status() == if race < 3 { 201 } else { 200 }) == 1
+      expect replies.count(is_taken) == 1
+    }
+  })
+}
+
+// Starts the server on rows that were saved by a build that compared references exactly, accepted
+// any zone, and stored a token for account 1.
+fn with_old_rows(rows: [Sql], scene: fn()) {
+  test_db.run(main, database.Migrations.steps[..24], inserts: rows, scene)
+}
+
+const locked_with_twins: Str = `{"month":"2026-07","status":"locked","closes_at":"2026-08-01T04:00:00.000Z","zone":"America/New_York","currency":"USD","totals":{"company":750.00,"company_in_transit":750.00,"held_for_customer":0.00,"undecided":0.00},"shipments":[{"shipment_id":1,"reference":"S-1","goods":"Kettles","quantity":100,"owners":{"supplier":40,"company":60,"customer":0,"undecided":0},"company_in_transit":60,"held_for_customer":0,"unconfirmed":40,"value":{"company":750.00,"company_in_transit":750.00,"held_for_customer":0.00,"undecided":0.00}}],"uncertain":[],"entries":[{"shipment_id":1,"reference":"S-1","kind":"regular","for_month":"2026-07","lines":[{"account":"goods_in_transit","debit":750.00,"credit":0.00},{"account":"payables","debit":0.00,"credit":750.00}]}]}`
+
+test "twins that are already saved both count until one is corrected" {
+  saved: [Sql; 5] = [
+    "insert into books values (1, 'America/New_York', 'USD', '2026-07')",
+    """
+      insert into contract values (default, 'PO-1', 'purchase', 'Acme', 'loading'),
+        (default, 'po-1', 'purchase', 'Acme', 'loading')
+      """,
+    """
+      insert into shipment values (default, 'S-1', 'Kettles', 100, 12.50, 1, null, null, 1),
+        (default, 's-1', 'Kettles', 100, 12.50, 1, null, null, 1)
+      """,
+    """
+      insert into handoff values
+        (default, 1, 'loading', 30, 'BL-1', '2026-07-20T10:00', 'Asia/Shanghai', '2026-07-20 02:00Z', 1),
+        (default, 1, 'loading', 30, 'bl-1', '2026-07-20T10:00', 'Asia/Shanghai', '2026-07-20 02:00Z', 1)
+      """,
+    """
+      with locked as (
+        insert into closing values ('2026-07', '2026-08-01 04:00Z', now(), 1, {locked_with_twins}))
+      insert into entry values (1, '2026-07', '2026-07', 0, 750, 0, 0, 0, -750, 0)
+      """,
+  ]
+  with_old_rows(saved, () => {
+    company = hire()
+    to_forwarder = json.object().put("forwarder_id", company.forwarder.id).finish()
+    for id in 1..=2 {
+      expect company.buyer.patch("/shipments/{id}", to_forwarder).status() == 200
+    }
+
+    expect company.report("2026-07").body == locked_with_twins
+    expect company.report("2026-08").json_at("totals.company") == "750.00"
+    expect company.entries("2026-08").is_empty()
+
+    expect company.buyer.patch("/shipments/2", `{"goods":"Teapots"}`).status() == 200
+    expect company.buyer.patch("/contracts/2", `{"counterparty":"Zenith"}`).status() == 200
+    for (path, reference) in [("/shipments/2", "s-1"), ("/contracts/2", "po-1")] {
+      expect rename(company, path, reference).status() == 200
+      expect is_taken(rename(company, path, "{reference} "))
+      expect rename(company, path, "{reference}b").status() == 200
+      expect is_taken(rename(company, path, reference))
+    }
+
+    expect is_taken(load(company, "/shipments/1", 10, "Bl-1"))
+    expect company.forwarder.client.delete("/shipments/1/handoffs/2").status() == 204
+    expect company.entries("2026-08")
+      == ["adjustment 2026-07: payables 375.00, goods_in_transit -375.00"]
+    expect company.report("2026-07").body == locked_with_twins
   })
 }
 
