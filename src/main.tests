@@ -283,6 +283,113 @@ test "of two calls that race for one reference, one gets it" {
   })
 }
 
+// Space and tab, the line breaks, and the no-break spaces.
+const blanks: [Char; 12] = [
+  ' ', '\t', '\n', '\u{b}', '\u{c}', '\r', '\u{85}', '\u{2028}', '\u{2029}', '\u{a0}', '\u{2007}',
+  '\u{202f}',
+]
+
+test "only blanks and the case of A to Z make no difference to a reference" {
+  with_server(() => {
+    company = found_in_july()
+    ascii = List.filled_by(127, i => Char(u8(i + 1)))
+
+    // Some of these change case by Unicode's rules, and some are other kinds of space.
+    others = "éÉßẞıİſ\u{212a}Ａａ\u{ad}\u{2003}\u{200b}\u{3000}\u{feff}".char_list()
+    expect company.contract("<>", "sale", "pickup").status() == 201
+    for char in ascii + others + copy blanks[..] {
+      reply = company.contract("<{char}>", "sale", "pickup")
+
+      // Each capital has come before its small letter.
+      expect if blanks.has(char) or char is 'a'..='z' {
+        is_taken(reply)
+      } else {
+        reply.status() == 201
+      }
+    }
+  })
+}
+
+const documents: [Str; 3] = ["bl-é", "bl-É", "blé"]
+
+type Document = Int where 0 <= it < documents.size
+type Blank = Int where 0 <= it < blanks.size
+type Gap = List<Blank> where it.size <= 2
+
+// One way to type a document's number, with a gap before each character and after the last.
+data Typed { document: Document, capitals: [Bool; 4], gaps: [Gap; 5] }
+
+fn Typed.text(self) -> Text {
+  var text = ""
+  chars = documents[@document].char_list()
+  for i, gap in @gaps {
+    for blank in gap { text.push_char(blanks[blank]) }
+    if chars.get(i) is some(char) {
+      text.add(if @capitals[i] { "{char}".upper_ascii() } else { "{char}" })
+    }
+  }
+
+  text
+}
+
+// Each is a list in which references are unique.
+table Register   | path: Str {
+  contracts      | "/contracts"
+  shipments      | "/shipments"
+  pickups        | "/shipments/1/handoffs"
+  loadings       | "/shipments/1/handoffs"
+  other_loadings | "/shipments/2/handoffs"
+}
+
+fn Register.add(self, company: Company, reference: Str) -> Reply {
+  match self {
+    :contracts => company.contract(reference, "sale", "pickup")
+    :shipments => ship(company, reference)
+    :pickups => company.enter("/shipments/1", "pickup", 1, "2026-07-18T10:00", reference: reference)
+    :loadings => load(company, "/shipments/1", 1, reference)
+    :other_loadings => load(company, "/shipments/2", 1, reference)
+  }
+}
+
+// With `replaces`, that document's record is renamed, or voided first if it's a handoff.
+data Typing { register: Register, typed: Typed, replaces: Document? }
+
+// This knows which document was meant, so it never compares two references.
+test "each document gets one record, however it's typed" (typings: [Typing; 30]) {
+  set_time_limit(2m)
+  with_server(() => {
+    company = found_in_july()
+    expect ship(company, "S-1").int_at("id") == 1 and ship(company, "S-2").int_at("id") == 2
+    var paths = Map<(Register, Document), Text>()
+    for typing in typings {
+      (register, document, text) = (typing.register, typing.typed.document, typing.typed.text())
+      var to_rename: Document? = none
+      if typing.replaces is some(earlier) and paths.get((register, earlier)) is some(path) {
+        if register is :contracts | :shipments {
+          to_rename = earlier
+        } else {
+          expect company.forwarder.client.delete(path).status() == 204
+          _ = paths.swap_remove((register, earlier))
+        }
+      }
+
+      reply = match to_rename {
+        some(earlier) => rename(company, paths[(register, earlier)], text)
+        none => register.add(company, text)
+      }
+
+      if paths.has((register, document)) and to_rename != document {
+        expect is_taken(reply)
+        continue
+      }
+
+      expect reply.text_at("reference") == text
+      if to_rename is some(earlier) { _ = paths.swap_remove((register, earlier)) }
+      paths[(register, document)] = "{register.path}/{reply.int_at("id")}"
+    }
+  })
+}
+
 // Starts the server on rows that were saved by a build that compared references exactly, accepted
 // any zone, and stored a token for account 1.
 fn with_old_rows(rows: [Sql], scene: fn()) {

@@ -329,7 +329,7 @@ pub fn set_up(company: Company) -> Model {
   }
 }
 
-pub data News { which: Which, stage: Stage, units: Few, time: Time }
+pub data News { which: Which, stage: Stage, units: Few, time: Time, is_retyped: Bool }
 
 pub type Action =
   | void(Which, UpToFour)
@@ -352,8 +352,20 @@ const local_times: [(Str, Str); 7] = [
 
 pub fn Model.enter(edit self, company: Company, news: News) {
   (local_time, zone) = local_times[news.time]
-  reply =
-    company.enter("/shipments/{news.which + 1}", stages[news.stage], news.units, local_time, zone)
+  reference = if news.is_retyped {
+    " b l-{news.units}/{news.time}"
+  } else {
+    "BL-{news.units}/{news.time}"
+  }
+
+  reply = company.enter(
+    "/shipments/{news.which + 1}",
+    stages[news.stage],
+    news.units,
+    local_time,
+    zone,
+    reference,
+  )
   var lot = @lots[news.which]
   if lot.records.any(
     each => (each.stage, each.units, each.time) == (news.stage, news.units, news.time)
