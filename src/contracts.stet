@@ -33,13 +33,23 @@ pub data Contract is Json, Row {
   passes_at: Step,
 }
 
+// `own_id` is that of the contract that's being corrected, which can't clash with itself.
+fn check_reference(buyer: Buyer, edit tx: Tx, reference: Str, own_id: Int? = none) {
+  holders = tx.all<Int>(
+    "select id from {buyer.contracts()} where reference_key(reference) = reference_key({reference})"
+  )
+  if holders.any(id => id != own_id) {
+    fail error.conflict("A contract has that reference.", code: "reference_taken")
+  }
+}
+
 fn add_contract(buyer: Buyer, edit tx: Tx, new: NewContract) -> Created<Contract> {
-  added = tx.execute_one<Contract>("""
+  check_reference(buyer, edit tx, new.reference)
+  Created(row.required(tx.execute_one<Contract>("""
     insert into {buyer.contracts()} (reference, kind, counterparty, passes_at)
     values ({new.reference}, {new.kind}, {new.counterparty}, {new.passes_at})
-    on conflict (reference) do nothing returning *
-    """)
-  Created(added else fail error.conflict("A contract has that reference.", code: "reference_taken"))
+    returning *
+    """)))
 }
 
 data Correction is Json, Row { reference: Name, counterparty: Name, passes_at: Step }
@@ -50,6 +60,7 @@ fn correct_contract(buyer: Buyer, edit tx: Tx, id: Int, patch: http.Patch<Correc
   contracts = buyer.contracts()
   current = error.found(tx.one<Correction>("select * from {contracts} where id = {id}"))
   new = patch.applied_to(current)
+  if new.reference != current.reference { check_reference(buyer, edit tx, new.reference, id) }
   corrected = row.required(tx.execute_one<Contract>("""
     update {contracts}
     set reference = {new.reference}, counterparty = {new.counterparty}, passes_at = {new.passes_at}

@@ -250,5 +250,36 @@ pub Migrations is db.Schema {
           initially deferred for each row execute function check_replaced()
         """,
     ).ignorable(),
+    // Two references are the same if their keys are. `translate` drops the characters that come
+    // after Z, and unlike `lower`, it doesn't depend on the database's locale.
+    db.step(
+      "create_reference_key",
+      """
+        create function reference_key(reference text) returns text language sql immutable
+          return translate(reference,
+            'ABCDEFGHIJKLMNOPQRSTUVWXYZ'
+              || U&'\\0020\\0009'                          -- space and tab
+              || U&'\\000A\\000B\\000C\\000D\\0085\\2028\\2029'  -- line breaks
+              || U&'\\00A0\\2007\\202F',                    -- no-break spaces
+            'abcdefghijklmnopqrstuvwxyz')
+        """,
+    ).ignorable(),
+    // These can't be unique, since a database may have twins from before there were keys. A writer
+    // looks for one on its turn.
+    db.step(
+      "index_contract_by_key",
+      "create index concurrently if not exists contract_by_key on contract (reference_key(reference))",
+    ),
+    db.step(
+      "index_shipment_by_key",
+      "create index concurrently if not exists shipment_by_key on shipment (reference_key(reference))",
+    ),
+    db.step(
+      "index_handoff_by_key",
+      """
+        create index concurrently if not exists handoff_by_key
+          on handoff (shipment_id, step, reference_key(reference)) where voided_at is null
+        """,
+    ),
   ]
 }

@@ -70,12 +70,12 @@ fn NewHandoff.moment(self, now: Moment) -> Moment {
 fn add_handoff(forwarder: Forwarder, edit tx: Tx, id: Int, new: NewHandoff) -> Created<Recorded> {
   shipment = error.found(tx.find<Assignment>(forwarder.shipments(), id))
   at = new.moment(Clock.now())
-  twin = tx.one<Int>("""
+  twins = tx.all<Int>("""
     select id from {forwarder.handoffs()}
-    where shipment_id = {id} and step = {new.step} and reference = {new.reference}
-      and voided_at is null
+    where shipment_id = {id} and step = {new.step} and voided_at is null
+      and reference_key(reference) = reference_key({new.reference})
     """)
-  if twin is some(twin_id) {
+  if twins.min() is some(twin_id) {
     fail error.conflict("That {new.step} is already handoff {twin_id}.", code: "reference_taken")
   }
 

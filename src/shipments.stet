@@ -5,6 +5,7 @@ import json { Json }
 import sql { Row }
 import server/db { Page, Tx }
 import server/http { Created, SignedIn }
+import server/row
 import server/row_ids { Id }
 import server/verbs { Verbs }
 import ./access { Assignment, Bearer, Buyer, Office, Shipments }
@@ -69,16 +70,26 @@ fn check_details(buyer: Buyer, edit tx: Tx, details: Details) {
   }
 }
 
+// `own_id` is that of the shipment that's being corrected, which can't clash with itself.
+fn check_reference(buyer: Buyer, edit tx: Tx, reference: Str, own_id: Int? = none) {
+  holders = tx.all<Int>(
+    "select id from {buyer.shipments()} where reference_key(reference) = reference_key({reference})"
+  )
+  if holders.any(id => id != own_id) {
+    fail error.conflict("A shipment has that reference.", code: "reference_taken")
+  }
+}
+
 fn add_shipment(buyer: Buyer, edit tx: Tx, new: Details) -> Created<Shipment> {
   check_details(buyer, edit tx, new)
-  added = tx.execute_one<Shipment>("""
+  check_reference(buyer, edit tx, new.reference)
+  Created(row.required(tx.execute_one<Shipment>("""
     insert into {buyer.shipments()}
       (reference, goods, quantity, unit_cost, purchase_id, sale_id, unit_price, forwarder_id)
     values ({new.reference}, {new.goods}, {new.quantity}, {new.unit_cost}, {new.purchase_id},
       {new.sale_id}, {new.unit_price}, {new.forwarder_id})
-    on conflict (reference) do nothing returning *
-    """)
-  Created(added else fail error.conflict("A shipment has that reference.", code: "reference_taken"))
+    returning *
+    """)))
 }
 
 // A correction applies to the shipment's whole history, so it may adjust locked months.
@@ -90,6 +101,10 @@ fn correct_shipment(buyer: Buyer, edit tx: Tx, id: Int, patch: http.Patch<Detail
     details.quantity,
     handoffs.of_shipment(edit tx, access.all_handoffs(buyer.office()), id),
   )
+  if details.reference != current.details.value.reference {
+    check_reference(buyer, edit tx, details.reference, id)
+  }
+
   corrected = Shipment { id: current.id, details: format.Flat(details) }
   tx.save(buyer.shipments(), current, corrected)
   corrected
