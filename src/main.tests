@@ -448,6 +448,59 @@ test "twins that are already saved both count until one is corrected" {
   })
 }
 
+// ## Time zones
+
+fn asks_for_a_place(reply: Reply) -> Bool {
+  reply.status() == 400
+    and reply.text_at("field") == "zone"
+    and reply.text_at("error").contains("place, such as Asia/Shanghai")
+}
+
+test "a zone that's easily mistaken for a place is refused" {
+  with_server(() => {
+    (company, path) = (found_in_july(), "/shipments/1")
+    expect ship(company, "S-1").int_at("id") == 1
+    for zone in ["EST", "Etc/GMT+8", "Etc/GMT-8", "GMT", "CET", "PST8PDT", "Japan"] {
+      expect asks_for_a_place(company.enter(path, "loading", 100, "2026-07-31T23:30", zone))
+      expect asks_for_a_place(company.set_books(zone, "2026-07"))
+    }
+
+    expect company.enter(path, "loading", 100, "2026-07-31T23:30", "America/New_York").text_at("at")
+      == "2026-08-01T03:30:00.000Z"
+    expect company.report("2026-07").int_at("shipments.0.owners.company") == 100
+
+    for zone in [
+      "UTC", "Etc/UTC", "US/Eastern", "Asia/Calcutta", "America/Argentina/Buenos_Aires",
+    ] {
+      expect company.enter(path, "pickup", 1, "2026-07-20T10:00", zone, zone).status() == 201
+      expect company.set_books(zone, "2026-07").status() == 204
+    }
+  })
+}
+
+test "books and handoffs that were saved in a refused zone go on working in it" {
+  saved: [Sql; 5] = [
+    "insert into books values (1, 'EST', 'USD', '2026-07')",
+    "insert into contract values (1, 'PO-1', 'purchase', 'Acme', 'loading')",
+    "insert into shipment values (1, 'S-1', 'Kettles', 100, 12.50, 1, null, null, 1)",
+    """
+      insert into handoff
+      values (1, 1, 'loading', 100, 'BL-1', '2026-08-01T09:00', 'Etc/GMT+8', '2026-08-01 17:00Z', 1)
+      """,
+    "insert into closing values ('2026-07', '2026-08-01 05:00Z', now(), 1, '')",
+  ]
+  with_old_rows(saved, () => {
+    company = hire()
+    expect company.buyer.get("/books").text_at("zone") == "EST"
+    expect company.buyer.get("/shipments/1/handoffs").text_at("items.0.at")
+      == "2026-08-01T17:00:00.000Z"
+    expect company.report("2026-08").text_at("closes_at") == "2026-09-01T05:00:00.000Z"
+    expect company.lock("2026-08").text_at("closes_at") == "2026-09-01T05:00:00.000Z"
+    expect company.entries("2026-08")
+      == ["regular 2026-08: goods_in_transit 1250.00, payables -1250.00"]
+  })
+}
+
 // ## Reports
 
 test "the books say which months there are" {
