@@ -4,6 +4,7 @@ import json
 import keys { FakeKeys }
 import sql
 import tasks
+import tzdata
 import server/access_test { Customer }
 import server/db { Schema }
 import server/request_search
@@ -474,6 +475,44 @@ test "a zone that's easily mistaken for a place is refused" {
     ] {
       expect company.enter(path, "pickup", 1, "2026-07-20T10:00", zone, zone).status() == 201
       expect company.set_books(zone, "2026-07").status() == 204
+    }
+  })
+}
+
+const regions: [Str; 15] = [
+  "Africa", "America", "Antarctica", "Arctic", "Asia", "Atlantic", "Australia", "Brazil", "Canada",
+  "Chile", "Europe", "Indian", "Mexico", "Pacific", "US",
+]
+
+// This lists what's right, so it fails if a later database of zones has a new kind of name.
+test "both routes accept every zone that's a place or UTC, and no other name" {
+  set_time_limit(2m)
+  with_server(() => {
+    (company, path) = (found_in_july(), "/shipments/1")
+    expect ship(company, "S-1").int_at("id") == 1
+    known = tzdata.names()
+    made_up: List<Text> = [
+      "",
+      " ",
+      "utc",
+      "etc/GMT+8",
+      "/EST",
+      "./EST",
+      "posix/EST",
+      "US/../EST",
+      "Asia/",
+      "Asia/Atlantis",
+      "x".repeat(201),
+    ]
+    for zone in known + made_up {
+      // Only a zone that's accepted gets as far as finding that the shipment is too small.
+      entered = company.enter(path, "loading", 101, "2026-07-20T10:00", zone, "BL-1")
+      books = company.set_books(zone, "2026-07")
+      if zone is "UTC" | "Etc/UTC" or known.has(zone) and regions.has(zone.cut('/').0) {
+        expect entered.text_at("code") == "contradiction" and books.status() == 204
+      } else {
+        expect asks_for_a_place(entered) and asks_for_a_place(books)
+      }
     }
   })
 }
