@@ -10,9 +10,8 @@ SPEC.md is silent on these. Each has the answer that the program gives today.
 5. **Whose midnight is it?** The company's, in the one time zone of its books. One database serves one company.
 6. **May a forwarder know how busy the others are?** It may. Shipments and handoffs are each numbered in one sequence, so the gaps between its own ids count the others', though they say nothing else about them. Hiding that would take random ids, which every client would notice.
 7. **When does a sale that's added later take effect?** From the shipment's start. Adding one in September to goods that reached the warehouse in July books the revenue for July. Sales from stock need a shipment of their own. The alternative is to refuse a sale once its step has happened, which would refuse honest corrections too.
-8. **Are `EST` and `Etc/GMT+8` good time zones?** Any name in the time zone database is. But `EST` has no summer time, and `Etc/GMT+8` is eight hours *behind* UTC, so a forwarder who means New York or Shanghai can put a handoff in the wrong month. The alternative is to accept only `UTC` and names of places.
-9. **Which characters are a reference's spaces, line breaks and no-break spaces?** The space is U+0020. The line breaks are all of Unicode's: U+000A to U+000D, U+0085, U+2028 and U+2029. The no-break spaces are U+00A0, U+2007 and U+202F. Other spaces count, such as the ideographic one (U+3000) that a Chinese keyboard can type, and so do characters with no width.
-10. **Does a new token for account 1 end ADMIN_TOKEN?** No. Only changing the setting does, and that leaves the account's stored token working. The alternative is to refuse that account a stored token.
+8. **Which characters are a reference's spaces, line breaks and no-break spaces?** The space is U+0020. The line breaks are all of Unicode's: U+000A to U+000D, U+0085, U+2028 and U+2029. The no-break spaces are U+00A0, U+2007 and U+202F. Other spaces count, such as the ideographic one (U+3000) that a Chinese keyboard can type, and so do characters with no width.
+9. **Does a new token for account 1 end ADMIN_TOKEN?** No. Only changing the setting does, and that leaves the account's stored token working. The alternative is to refuse that account a stored token.
 
 ## Rules that must always hold
 1. Every unit has one owner at closing, or is listed as undecided. None is lost or counted twice.
@@ -30,6 +29,7 @@ SPEC.md is silent on these. Each has the answer that the program gives today.
 - Handoffs may be entered in any order. One that can't be true along with the others gets 409 `contradiction`, and so does a correction that would cause that.
 - Handoffs at the same moment are taken in the order pickup, loading, delivery.
 - A handoff needs a time of day, from 1970 up to now. A time that the clocks skipped is refused.
+- `PUT /books` refuses a zone that isn't a place's or UTC, even if the books are already in it.
 - A PATCH that retypes a twin's reference is refused, unless it ends up different from the other's.
 - A shipment with both a purchase and a sale goes straight from the supplier to the customer, and can't be sold at an earlier step than it's bought.
 - A correction applies to a shipment's whole history, and so does a sale that's added later. Only locked reports keep what it replaced.

@@ -62,6 +62,11 @@ Two references are the same if they differ only in the case of the letters A to 
 
 A database may have such twins from an earlier build. Both count until someone corrects them, and a PATCH that leaves a twin's reference exactly as it is isn't refused for it.
 
+## Time zones
+A handoff and `PUT /books` accept a `zone` only if it's `UTC`, `Etc/UTC`, or a name in the time zone database that has a `/` and doesn't begin with `Etc/`. Any other gets 400. So name a place, such as `Asia/Shanghai`, and not `EST`, which has no summer time, or `Etc/GMT+8`, which is eight hours *behind* UTC.
+
+Handoffs that an earlier build saved in another zone keep their moments, and books that it set up in one go on working in it.
+
 ## A report
 - `shipments` has those that were under way at closing. `owners` splits each one's units among `supplier`, `company`, `customer` and `undecided`. Of those, `company_in_transit` are the company's and outside its warehouse, `held_for_customer` are sold and not yet delivered, and `unconfirmed` could have another owner if a handoff has gone unreported.
 - Each has a `value` at cost, and `totals` adds those up.
@@ -105,7 +110,7 @@ A report still fails if it meets a shipment that got past those rules, as it cou
 ## What's only tested
 - **Whole reports.** A plain model tries every place that a few units could have been. The server is compared with it through partial handoffs, voids, corrections and locks, on every field of `shipments`, `totals`, `uncertain` and `entries`. That's what covers loading and saving, which shipments are listed, the company's total, the missing records, each line's account, that `unconfirmed` is no larger than need be, that each adjustment lands once in the next open month, and that no doubt about a locked month goes unlisted.
 - **References,** by drawn ways to type a few documents, by trying every ASCII character, and on a database that already has twins. It's the server that refuses a retyped one. The database only refuses an exact repeat.
-- **Local times and midnight,** by examples and in that model.
+- **Local times and midnight,** by examples and in that model. Which zones are accepted is tried with every name in the time zone database.
 - **Who may do what,** by calling every route with every role, and every write with a token that ends on the way.
 - **What a forwarder can tell.** It calls every route on two servers that differ in a price, a contract's terms, or a rival's shipment or handoff, and has to be sent the same bytes. That leaves out how long a reply takes, and the gaps between ids, which do count a rival's shipments and handoffs (NOTES.md).
 - **Races and faults.** Writers race each other and a lock, and a month is locked under simulated faults.

@@ -9,7 +9,8 @@ import server/db { Tx }
 import server/http
 import server/verbs { Verbs }
 import ./access { Accountant, Bearer, Office }
-import ./fields { Name, refusal }
+import ./fields { refusal, zone_refusal }
+import ./local_time
 
 pub fn add_routes(edit router: http.Router<Bearer>) {
   router.change("PUT /books", set_books)
@@ -20,8 +21,9 @@ type Currency = Text
   where it.size == 3 and it.bytes.all(letter => letter is 'A'..='Z'),
     "must be three capital letters"
 
-pub data Books is Json, Row { zone: Name, currency: Currency, first_month: YearMonth }
+pub data Books is Json, Row { zone: Text, currency: Currency, first_month: YearMonth }
 
+// An earlier build may have saved a zone that isn't a place's.
 pub fn Books.clocks(self) -> Zone { tzdata.load(@zone) else panic("a saved zone exists") }
 
 pub fn load(office: Office, edit tx: Tx) -> Books {
@@ -32,8 +34,7 @@ pub fn load(office: Office, edit tx: Tx) -> Books {
 fn show_books(office: Office, edit tx: Tx) -> Books { load(office, edit tx) }
 
 fn set_books(accountant: Accountant, edit tx: Tx, new: Books) {
-  clocks = tzdata.load(new.zone)
-    else fail refusal("zone", "must be a time zone's name, such as America/New_York")
+  clocks = local_time.zone_of_place(new.zone) else fail zone_refusal()
   if new.first_month.year < 1970
       or new.first_month > clocks.to_local(Clock.now()).date.year_month() {
     fail refusal("first_month", "must be between 1970 and now")

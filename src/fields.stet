@@ -13,3 +13,7 @@ pub type Paging = owned.Wanted<100>
 pub fn refusal(field: Str, reason: error.Sentence) -> error.Error {
   error.with_field(error.bad_request(reason), field)
 }
+
+pub fn zone_refusal() -> error.Error {
+  refusal("zone", "must be the time zone of a place, such as Asia/Shanghai")
+}

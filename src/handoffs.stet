@@ -8,7 +8,7 @@ import server/row
 import server/row_ids { Id }
 import server/verbs { Verbs }
 import ./access { Assignment, Bearer, Forwarder, Handoffs }
-import ./fields { Name, Paging, refusal }
+import ./fields { Name, Paging, refusal, zone_refusal }
 import ./journey { Handoff, Journey, Missing, Quantity, Step }
 import ./local_time { Occurrence }
 
@@ -29,7 +29,7 @@ data NewHandoff is Json {
   quantity: Moved,
   reference: Name,  // This is its document's number, which keeps it from being entered twice.
   local_time: Name,
-  zone: Name,
+  zone: Text,
   occurrence: Occurrence? = none,
 }
 
@@ -57,7 +57,7 @@ fn NewHandoff.moment(self, now: Moment) -> Moment {
   at = local_time.moment_of(@local_time, @zone, @occurrence) catch e {
     fail match e {
       :malformed => refusal("local_time", "must be a date and a time, such as 2027-01-31T23:30")
-      :unknown_zone => refusal("zone", "must be a time zone's name, such as Asia/Shanghai")
+      :unknown_zone => zone_refusal()
       :skipped => refusal("local_time", "never happened there, since the clocks went forward")
       :ambiguous => refusal("occurrence", "must be first or second, since that time came twice")
     }

@@ -10,6 +10,13 @@ pub Occurrence is Json
 
 pub type BadTime = malformed | unknown_zone | skipped | ambiguous
 
+// Returns none unless the name is UTC or a place's. The others mislead: EST has no summer time, and
+// Etc/GMT+8 is eight hours behind UTC.
+pub fn zone_of_place(name: Str) -> Zone? {
+  is_place = name.has('/') and not name.starts_with("Etc/")
+  if is_place or name is "UTC" | "Etc/UTC" { tzdata.load(name) } else { none }
+}
+
 // `LocalTime.read` would take a date alone as midnight, which invents a time.
 fn parse(text: Str) -> LocalTime? {
   (date, time_of_day) = text.cut('T')
@@ -19,7 +26,7 @@ fn parse(text: Str) -> LocalTime? {
 // A time that could mean two moments, or none, is refused and never guessed.
 pub fn moment_of(text: Str, zone_name: Str, occurrence: Occurrence?) -> Moment {
   local = parse(text) else fail BadTime.malformed
-  clocks = tzdata.load(zone_name) else fail BadTime.unknown_zone
+  clocks = zone_of_place(zone_name) else fail BadTime.unknown_zone
   match clocks.to_moment(local) {
     :unique(moment) => moment
     :skipped(_, _) => fail BadTime.skipped
