@@ -7,7 +7,7 @@ pub const admin_token: Str = "the admin's token for tests"
 
 pub data Person { id: Int, client: TestClient }
 
-fn with_token(name: Str, token: Str) -> TestClient {
+pub fn with_token(name: Str, token: Str) -> TestClient {
   as_user(name).with_header("authorization", "Bearer {token}")
 }
 

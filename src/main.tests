@@ -12,7 +12,7 @@ import server/scenarios { Reply, anonymous, kill, start }
 import server/test_db
 import server/two_worlds
 import ./helpers {
-  Company, Person, add_person, admin, admin_token, found_company, handoff_body, hire,
+  Company, Person, add_person, admin, admin_token, found_company, handoff_body, hire, with_token,
 }
 import ./model { Action, News }
 
@@ -23,6 +23,12 @@ with Keys, KeyChecks =
   FakeKeys.with_keys([("DATABASE_URL", "".bytes), ("ADMIN_TOKEN", admin_token.bytes)])
 
 fn with_server(scene: fn()) { test_db.run(main, database.Migrations.steps, scene) }
+
+// Starts the server on rows that were saved by a build that compared references exactly, accepted
+// any zone, and stored a token for account 1.
+fn with_old_rows(rows: [Sql], scene: fn()) {
+  test_db.run(main, database.Migrations.steps[..24], inserts: rows, scene)
+}
 
 // ## Accounts
 
@@ -53,6 +59,41 @@ test "writes that are waiting for their turn aren't saved once their token has e
 
     // There are no more in the end than there were when the admin got the new token.
     expect company.buyer.get("{path}/handoffs").int_at("items.size") == counts[8]
+  })
+}
+
+const new_buyer: Str = `{"name":"Bo","role":"buyer"}`
+
+test "account 1 can't be given a token, but another admin can" {
+  with_server(() => {
+    (buyer, second) = (add_person("bea", "buyer").client, add_person("sam", "admin").client)
+    for caller in [admin(), second] {
+      refused = caller.post("/accounts/1/token", "")
+      expect refused.status() == 409 and refused.text_at("code") == "token_is_a_setting"
+      expect refused.text_at("error").contains("change ADMIN_TOKEN")
+      expect caller.post("/accounts", new_buyer).status() == 201
+    }
+
+    expect buyer.post("/accounts/1/token", "").status() == 403
+  })
+}
+
+// Account 1 has the token "old-1", a buyer has "old-2", and a second admin has "old-3".
+fn with_old_tokens(scene: fn()) {
+  saved: [Sql; 3] = [
+    "insert into account (name, role) values ('bea', 'buyer')",
+    "insert into account (name, role) values ('sam', 'admin')",
+    "update account set token_hash = sha256(convert_to('old-' || id, 'UTF8'))",
+  ]
+  with_old_rows(saved, scene)
+}
+
+test "a token that was stored for account 1 has ended, and no other has" {
+  with_old_tokens(() => {
+    expect with_token("bea", "old-2").get("/accounts").status() == 200
+    expect with_token("sam", "old-3").post("/accounts", new_buyer).status() == 201
+    expect with_token("thief", "old-1").get("/accounts").status() == 401
+    expect with_token("thief", "old-1").post("/accounts", new_buyer).status() == 401
   })
 }
 
@@ -389,12 +430,6 @@ test "each document gets one record, however it's typed" (typings: [Typing; 30])
       paths[(register, document)] = "{register.path}/{reply.int_at("id")}"
     }
   })
-}
-
-// Starts the server on rows that were saved by a build that compared references exactly, accepted
-// any zone, and stored a token for account 1.
-fn with_old_rows(rows: [Sql], scene: fn()) {
-  test_db.run(main, database.Migrations.steps[..24], inserts: rows, scene)
 }
 
 const locked_with_twins: Str = `{"month":"2026-07","status":"locked","closes_at":"2026-08-01T04:00:00.000Z","zone":"America/New_York","currency":"USD","totals":{"company":750.00,"company_in_transit":750.00,"held_for_customer":0.00,"undecided":0.00},"shipments":[{"shipment_id":1,"reference":"S-1","goods":"Kettles","quantity":100,"owners":{"supplier":40,"company":60,"customer":0,"undecided":0},"company_in_transit":60,"held_for_customer":0,"unconfirmed":40,"value":{"company":750.00,"company_in_transit":750.00,"held_for_customer":0.00,"undecided":0.00}}],"uncertain":[],"entries":[{"shipment_id":1,"reference":"S-1","kind":"regular","for_month":"2026-07","lines":[{"account":"goods_in_transit","debit":750.00,"credit":0.00},{"account":"payables","debit":0.00,"credit":750.00}]}]}`
