@@ -97,6 +97,39 @@ test "a token that was stored for account 1 has ended, and no other has" {
   })
 }
 
+type AccountId = Int where 1 <= it <= 3
+type Rotation = replace_token(AccountId) | change_setting
+
+// Whichever way an admin is told that an account has a new token, its earlier ones have to end.
+test "only an account's latest token works" (rotations: [Rotation; 4]) {
+  set_time_limit(2m)
+  with_old_tokens(() => {
+    var setting: Text = admin_token
+    var tokens: List<List<Text>> = [["old-1", setting], ["old-2"], ["old-3"]]
+    for i, rotation in rotations {
+      match rotation {
+        :replace_token(id) => {
+          reply = with_token("admin", setting).post("/accounts/{id}/token", "")
+          if reply.status() == 201 { tokens[id - 1].push(reply.text_at("token")) }
+        }
+        :change_setting => {
+          setting = "{admin_token}, change {i}"
+          Keys.put("ADMIN_TOKEN", setting.bytes)
+          start([])
+          tokens[0].push(setting)
+        }
+      }
+
+      for of_account in tokens {
+        for token in of_account {
+          expect with_token("someone", token).get("/accounts").status()
+            == if token == of_account.last() { 200 } else { 401 }
+        }
+      }
+    }
+  })
+}
+
 // ## Contracts
 
 test "a buyer records a contract once, and the office can read it" {
