@@ -11,7 +11,6 @@ SPEC.md is silent on these. Each has the answer that the program gives today.
 6. **May a forwarder know how busy the others are?** It may. Shipments and handoffs are each numbered in one sequence, so the gaps between its own ids count the others', though they say nothing else about them. Hiding that would take random ids, which every client would notice.
 7. **When does a sale that's added later take effect?** From the shipment's start. Adding one in September to goods that reached the warehouse in July books the revenue for July. Sales from stock need a shipment of their own. The alternative is to refuse a sale once its step has happened, which would refuse honest corrections too.
 8. **Which characters are a reference's spaces, line breaks and no-break spaces?** The space is U+0020. The line breaks are all of Unicode's: U+000A to U+000D, U+0085, U+2028 and U+2029. The no-break spaces are U+00A0, U+2007 and U+202F. Other spaces count, such as the ideographic one (U+3000) that a Chinese keyboard can type, and so do characters with no width.
-9. **Does a new token for account 1 end ADMIN_TOKEN?** No. Only changing the setting does, and that leaves the account's stored token working. The alternative is to refuse that account a stored token.
 
 ## Rules that must always hold
 1. Every unit has one owner at closing, or is listed as undecided. None is lost or counted twice.
@@ -23,6 +22,7 @@ SPEC.md is silent on these. Each has the answer that the program gives today.
 7. A forwarder reaches only its own shipments, and never sees a price. Only buyers set terms, and only accountants lock a month.
 8. Once a token has been replaced, nothing more is saved with it.
 9. A document counts once, whatever capitals or spaces it's retyped with. Twins that an earlier build saved are the exception, since nothing that's saved may be lost or revalued by an upgrade.
+10. Once ADMIN_TOKEN is changed, no earlier token acts as account 1.
 
 ## Other rules
 - A shipment's units are counted, not named. A handoff is taken to move units that were ready for it, and only otherwise to prove that others came through the earlier steps unrecorded.

@@ -10,6 +10,8 @@ An HTTP service on Postgres that works out who owned each shipment in transit wh
 
 That serves http://127.0.0.1:8080 on a development database, and needs Postgres 14 or later to be installed. For production, build with `stet release`, and set DATABASE_URL, ADMIN_TOKEN and HOSTS (the names it answers to), and HOST and PORT if need be. Several copies can share a database.
 
+Account 1 is an admin who signs in by ADMIN_TOKEN alone. To end that token, change the setting and restart every copy. Other accounts' tokens outlast the change, so after a leak, replace those too.
+
 Once it's up, this buys 100 kettles that become the company's at loading. 60 are loaded on the morning of January 1 in Shanghai, which is still December in New York. The other 40 arrive with no record of their loading.
 
     api() { curl -sS -H "Authorization: Bearer $1" -X "$2" "127.0.0.1:8080$3" ${4:+--json "$4"}; echo; }
@@ -38,7 +40,7 @@ December has 60 units owned, worth 750.00, and 40 undecided. When the missing lo
 | Route | Who | What |
 |-|-|-|
 | `POST /accounts` | admin | `name`, and a `role` of `buyer`, `forwarder`, `accountant` or `admin` |
-| `POST /accounts/:id/token` | admin | Returns a new token, and ends the last one. ADMIN_TOKEN only ends when that setting is changed |
+| `POST /accounts/:id/token` | admin | Returns a new token, and ends the last one. Account 1 gets 409 `token_is_a_setting` |
 | `PUT /books` | accountant | `zone`, `currency` and `first_month`. They're fixed once a month is locked |
 | `POST /contracts` | buyer | `reference`, `kind` (`purchase` or `sale`), `counterparty`, and `passes_at` (`pickup`, `loading` or `delivery`) |
 | `POST /shipments` | buyer | `reference`, `goods`, `quantity`, `unit_cost` and `forwarder_id`, with a `purchase_id`, or a `sale_id` and `unit_price`, or both |
@@ -104,6 +106,7 @@ The database refuses any write, from any program, that would:
 - store an entry that doesn't balance, or that's for a later month than its own
 - change or delete a locked report or a stored entry, or add an entry to a month that's already locked
 - lock a month out of order, or change the books once one is locked
+- store a token for account 1
 
 A report still fails if it meets a shipment that got past those rules, as it could with the triggers turned off.
 
@@ -111,7 +114,7 @@ A report still fails if it meets a shipment that got past those rules, as it cou
 - **Whole reports.** A plain model tries every place that a few units could have been. The server is compared with it through partial handoffs, voids, corrections and locks, on every field of `shipments`, `totals`, `uncertain` and `entries`. That's what covers loading and saving, which shipments are listed, the company's total, the missing records, each line's account, that `unconfirmed` is no larger than need be, that each adjustment lands once in the next open month, and that no doubt about a locked month goes unlisted.
 - **References,** by drawn ways to type a few documents, by trying every ASCII character, and on a database that already has twins. It's the server that refuses a retyped one. The database only refuses an exact repeat.
 - **Local times and midnight,** by examples and in that model. Which zones are accepted is tried with every name in the time zone database.
-- **Who may do what,** by calling every route with every role, and every write with a token that ends on the way.
+- **Who may do what,** by calling every route with every role, and every write with a token that ends on the way. Drawn replacements and changes of ADMIN_TOKEN have to leave only each account's latest token working.
 - **What a forwarder can tell.** It calls every route on two servers that differ in a price, a contract's terms, or a rival's shipment or handoff, and has to be sent the same bytes. That leaves out how long a reply takes, and the gaps between ids, which do count a rival's shipments and handoffs (NOTES.md).
 - **Races and faults.** Writers race each other and a lock, and a month is locked under simulated faults.
 - **The database's rules,** and that it accepts just the handoffs that the proved code does.

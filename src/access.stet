@@ -21,8 +21,9 @@ pub type Role = forwarder | buyer | accountant | admin
 pub Role is Json
 pub Role is Row
 
-// The first migration adds this account.
-const admin_id = 1
+// The first migration adds this account. It signs in by ADMIN_TOKEN alone, since the database
+// refuses it a stored token.
+pub const admin_id = 1
 
 // Who has signed in. `token_hash` is none for ADMIN_TOKEN, which can't end while the server runs.
 pub type Bearer { account_id: Int, token_hash: [u8; 32]? }

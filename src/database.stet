@@ -281,5 +281,14 @@ pub Migrations is db.Schema {
           on handoff (shipment_id, step, reference_key(reference)) where voided_at is null
         """,
     ),
+    // A stored token would outlast a change of ADMIN_TOKEN. The check also keeps an earlier build
+    // from storing another.
+    db.step(
+      "end_stored_admin_token",
+      """
+        update account set token_hash = null where id = 1;
+        alter table account add constraint token_is_a_setting check (id <> 1 or token_hash is null)
+        """,
+    ).ignorable(),
   ]
 }

@@ -151,6 +151,11 @@ test "no write has a shipment sold before it's bought" {
   expect outcome(["update shipment set sale_id = 2 where id = 1"]) == expected
 }
 
+test "no write stores a token for account 1" {
+  expect outcome(["update account set token_hash = 'x'"]) == "token_is_a_setting"
+  expect outcome(["insert into account values (2, 'Sam', 'admin', 'x')"]) == "saved"
+}
+
 fn new_closing(month: Str) -> sql.Statement {
   "insert into closing values ({month}, now(), now(), 1, '')"
 }
