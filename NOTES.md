@@ -1,16 +1,9 @@
 # Notes
 
 ## Open questions
-SPEC.md is silent on these. Each has the answer that the program gives today.
+This has the answer that the program gives today.
 
-1. **Has a handoff that nobody recorded happened?** Only if a later handoff proves it. Otherwise the units stay with their earlier owner, and the report counts them as `unconfirmed`. Calling them undecided would put nearly every moving shipment on the uncertain list.
-2. **What does the general ledger already book?** Nothing about these shipments. The entries cover each purchase, receipt and sale in full, and aren't accruals to reverse. If another system books warehouse receipts too, they'd be counted twice.
-3. **Can ownership pass before pickup,** as in a bill-and-hold sale? No: it passes at one of the three handoffs. Goods "held for customers" are those that are sold and not yet delivered.
-4. **What are goods worth?** Their unit cost, in whole cents of the books' one currency. There's no freight, duty or exchange rate.
-5. **Whose midnight is it?** The company's, in the one time zone of its books. One database serves one company.
-6. **May a forwarder know how busy the others are?** It may. Shipments and handoffs are each numbered in one sequence, so the gaps between its own ids count the others', though they say nothing else about them. Hiding that would take random ids, which every client would notice.
-7. **When does a sale that's added later take effect?** From the shipment's start. Adding one in September to goods that reached the warehouse in July books the revenue for July. Sales from stock need a shipment of their own. The alternative is to refuse a sale once its step has happened, which would refuse honest corrections too.
-8. **Which characters are a reference's spaces, line breaks and no-break spaces?** The space is U+0020. The line breaks are all of Unicode's: U+000A to U+000D, U+0085, U+2028 and U+2029. The no-break spaces are U+00A0, U+2007 and U+202F. Other spaces count, such as the ideographic one (U+3000) that a Chinese keyboard can type, and so do characters with no width.
+1. **Which characters are a reference's spaces, line breaks and no-break spaces?** The space is U+0020. The line breaks are all of Unicode's: U+000A to U+000D, U+0085, U+2028 and U+2029. The no-break spaces are U+00A0, U+2007 and U+202F. Other spaces count, such as the ideographic one (U+3000) that a Chinese keyboard can type, and so do characters with no width.
 
 ## Rules that must always hold
 1. Every unit has one owner at closing, or is listed as undecided. None is lost or counted twice.
@@ -25,6 +18,13 @@ SPEC.md is silent on these. Each has the answer that the program gives today.
 10. Once ADMIN_TOKEN is changed, no earlier token acts as account 1.
 
 ## Other rules
+- A handoff that nobody recorded has happened only if a later one proves it. Otherwise the units stay with their earlier owner, and the report counts them as `unconfirmed`, not as undecided.
+- The general ledger is taken to book nothing else about these shipments. The entries cover each purchase, receipt and sale in full, and aren't accruals to reverse. If another system books warehouse receipts too, they're counted twice.
+- Ownership passes at one of the three handoffs, and never before pickup, as it would in a bill-and-hold sale. Goods "held for customers" are those that are sold and not yet delivered.
+- Goods are worth their unit cost, in whole cents of the books' one currency. There's no freight, duty or exchange rate.
+- Midnight is the company's, in the one time zone of its books. One database serves one company.
+- A forwarder may know how busy the others are. Shipments and handoffs are each numbered in one sequence, so the gaps between its own ids count the others', though they say nothing else about them.
+- A sale that's added later counts from the shipment's start. Adding one in September to goods that reached the warehouse in July books the revenue for July, so a sale from stock needs a shipment of its own.
 - A shipment's units are counted, not named. A handoff is taken to move units that were ready for it, and only otherwise to prove that others came through the earlier steps unrecorded.
 - Handoffs may be entered in any order. One that can't be true along with the others gets 409 `contradiction`, and so does a correction that would cause that.
 - Handoffs at the same moment are taken in the order pickup, loading, delivery.
@@ -32,7 +32,7 @@ SPEC.md is silent on these. Each has the answer that the program gives today.
 - `PUT /books` refuses a zone that isn't a place's or UTC, even if the books are already in it.
 - A PATCH that retypes a twin's reference is refused, unless it ends up different from the other's.
 - A shipment with both a purchase and a sale goes straight from the supplier to the customer, and can't be sold at an earlier step than it's bought.
-- A correction applies to a shipment's whole history, and so does a sale that's added later. Only locked reports keep what it replaced.
+- A correction applies to a shipment's whole history. Only locked reports keep what it replaced.
 - To close a short shipment, a buyer lowers its quantity. To cancel one that has no handoffs, they set it to 0. Nothing is deleted.
 - A shipment has one forwarder at a time, who may void an earlier forwarder's handoffs.
 - A shipment is under way at a closing if it wasn't fully delivered, and either had been entered or may have been picked up.

@@ -57,6 +57,8 @@ December has 60 units owned, worth 750.00, and 40 undecided. When the missing lo
 
 A list returns `items`, and a `next` to pass as `?after=`. A write can be retried safely with an `idempotency-key` header. An error has an `error`, and often a `code` or a `field`. `GET /healthz` needs no token.
 
+**Buyers: a sale that's added to a shipment counts from that shipment's start,** and not from the day that you add it. Adding one in September to goods that reached the warehouse in July books the revenue for July. So goods sold from the warehouse need a new shipment, with a `sale_id` and no `purchase_id`.
+
 ## References
 A reference is unique among contracts, among shipments, and among a shipment's handoffs of one step that aren't voided. A repeat gets 409 `reference_taken`, whether it's added or made by a PATCH.
 
