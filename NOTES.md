@@ -1,7 +1,7 @@
 # Notes
 
 ## Open questions
-This has the answer that the program gives today.
+Each has the answer that the program gives today.
 
 1. **Which characters are a reference's spaces, line breaks and no-break spaces?** The space is U+0020. The line breaks are all of Unicode's: U+000A to U+000D, U+0085, U+2028 and U+2029. The no-break spaces are U+00A0, U+2007 and U+202F. Other spaces count, such as the ideographic one (U+3000) that a Chinese keyboard can type, and so do characters with no width.
 

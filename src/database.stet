@@ -250,8 +250,8 @@ pub Migrations is db.Schema {
           initially deferred for each row execute function check_replaced()
         """,
     ).ignorable(),
-    // Two references are the same if their keys are. `translate` drops the characters that come
-    // after Z, and unlike `lower`, it doesn't depend on the database's locale.
+    // Two references are the same if their keys are. `translate` drops the blanks, since it's given
+    // nothing to turn them into. Unlike `lower`, it doesn't depend on the database's locale.
     db.step(
       "create_reference_key",
       """
