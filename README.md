@@ -62,7 +62,7 @@ A list returns `items`, and a `next` to pass as `?after=`. A write can be retrie
 ## References
 A reference is unique among contracts, among shipments, and among a shipment's handoffs of one step that aren't voided. A repeat gets 409 `reference_taken`, whether it's added or made by a PATCH.
 
-Two references are the same if they differ only in the case of the letters A to Z, or in spaces, tabs, line breaks and no-break spaces, wherever those stand. Every other character counts. So `BL-1` is the same as `b l-1`, but not as `BL1`. NOTES.md lists the exact characters. A reference is shown exactly as it was typed.
+Two references are the same if they differ only in the case of the letters A to Z, or in white space, wherever it stands. That's every character that Unicode calls white space, such as a tab, a no-break space or the ideographic space U+3000. Every other character counts, even one with no width. So `BL-1` is the same as `b l-1`, but not as `BL1`. A reference is shown exactly as it was typed.
 
 A database may have such twins from an earlier build. Both count until someone corrects them, and a PATCH that leaves a twin's reference exactly as it is isn't refused for it.
 

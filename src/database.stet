@@ -290,5 +290,39 @@ pub Migrations is db.Schema {
         alter table account add constraint token_is_a_setting check (id <> 1 or token_hash is null)
         """,
     ).ignorable(),
+    // An index keeps the keys that its rows had when they were saved, so each is made again.
+    db.step("drop_contract_by_key", "drop index concurrently if exists contract_by_key")
+      .ignorable(),
+    db.step("drop_shipment_by_key", "drop index concurrently if exists shipment_by_key")
+      .ignorable(),
+    db.step("drop_handoff_by_key", "drop index concurrently if exists handoff_by_key").ignorable(),
+    // These are all the characters that Unicode calls white space.
+    db.step(
+      "ignore_all_white_space",
+      """
+        create or replace function reference_key(reference text) returns text language sql immutable
+          return translate(reference,
+            'ABCDEFGHIJKLMNOPQRSTUVWXYZ'
+              || U&'\\0009\\000A\\000B\\000C\\000D\\0020\\0085\\00A0\\1680'
+              || U&'\\2000\\2001\\2002\\2003\\2004\\2005\\2006\\2007\\2008\\2009\\200A'
+              || U&'\\2028\\2029\\202F\\205F\\3000',
+            'abcdefghijklmnopqrstuvwxyz')
+        """,
+    ).ignorable(),
+    db.step(
+      "reindex_contract_by_key",
+      "create index concurrently if not exists contract_by_key on contract (reference_key(reference))",
+    ),
+    db.step(
+      "reindex_shipment_by_key",
+      "create index concurrently if not exists shipment_by_key on shipment (reference_key(reference))",
+    ),
+    db.step(
+      "reindex_handoff_by_key",
+      """
+        create index concurrently if not exists handoff_by_key
+          on handoff (shipment_id, step, reference_key(reference)) where voided_at is null
+        """,
+    ),
   ]
 }

@@ -358,19 +358,28 @@ test "of two calls that race for one reference, one gets it" {
   })
 }
 
-// Space and tab, the line breaks, and the no-break spaces.
-const blanks: [Char; 12] = [
-  ' ', '\t', '\n', '\u{b}', '\u{c}', '\r', '\u{85}', '\u{2028}', '\u{2029}', '\u{a0}', '\u{2007}',
-  '\u{202f}',
+// Unicode's white space.
+const blanks: [Char; 25] = [
+  ' ', '\t', '\n', '\u{b}', '\u{c}', '\r', '\u{85}', '\u{a0}', '\u{1680}', '\u{2000}', '\u{2001}',
+  '\u{2002}', '\u{2003}', '\u{2004}', '\u{2005}', '\u{2006}', '\u{2007}', '\u{2008}', '\u{2009}',
+  '\u{200a}', '\u{2028}', '\u{2029}', '\u{202f}', '\u{205f}', '\u{3000}',
 ]
+
+test "the blanks are all of Unicode's white space" {
+  expect blanks.all(char => char.is_space())
+  expect List
+      .filled_by(0x110000, code => Char.of(u32(code)))
+      .count(char => char is some(c) and c.is_space())
+    == blanks.size
+}
 
 test "only blanks and the case of A to Z make no difference to a reference" {
   with_server(() => {
     company = found_in_july()
     ascii = List.filled_by(127, i => Char(u8(i + 1)))
 
-    // Some of these change case by Unicode's rules, and some are other kinds of space.
-    others = "éÉßẞıİſ\u{212a}Ａａ\u{ad}\u{2003}\u{200b}\u{3000}\u{feff}".char_list()
+    // Some of these change case by Unicode's rules, and some have no width.
+    others = "éÉßẞıİſ\u{212a}Ａａ\u{ad}\u{180e}\u{200b}\u{200c}\u{200d}\u{2060}\u{feff}".char_list()
     expect company.contract("<>", "sale", "pickup").status() == 201
     for char in ascii + others + copy blanks[..] {
       reply = company.contract("<{char}>", "sale", "pickup")
@@ -514,6 +523,68 @@ test "twins that are already saved both count until one is corrected" {
     expect company.entries("2026-08")
       == ["adjustment 2026-07: payables 375.00, goods_in_transit -375.00"]
     expect company.report("2026-07").body == locked_with_twins
+  })
+}
+
+const locked_with_wide_twins: Str = `{"month":"2026-07","status":"locked","closes_at":"2026-08-01T04:00:00.000Z","zone":"America/New_York","currency":"USD","totals":{"company":75.00,"company_in_transit":75.00,"held_for_customer":0.00,"undecided":0.00},"shipments":[{"shipment_id":1,"reference":"S-1","goods":"Kettles","quantity":10,"owners":{"supplier":4,"company":6,"customer":0,"undecided":0},"company_in_transit":6,"held_for_customer":0,"unconfirmed":4,"value":{"company":75.00,"company_in_transit":75.00,"held_for_customer":0.00,"undecided":0.00}}],"uncertain":[],"entries":[{"shipment_id":1,"reference":"S-1","kind":"regular","for_month":"2026-07","lines":[{"account":"goods_in_transit","debit":75.00,"credit":0.00},{"account":"payables","debit":0.00,"credit":75.00}]}]}`
+
+// Starts the server on rows that were saved by a build that counted U+3000 in a reference, and knew
+// nothing of losses. Shipment 1 has two loadings of 3 that are now twins, and July is locked.
+fn with_wide_twins(scene: fn(Company)) {
+  saved: [Sql; 5] = [
+    "insert into books values (1, 'America/New_York', 'USD', '2026-07')",
+    """
+      insert into contract values (default, 'PO-1', 'purchase', 'Acme', 'loading'),
+        (default, U&'PO-2\\3000', 'purchase', 'Acme', 'loading')
+      """,
+    """
+      insert into shipment values (default, 'S-1', 'Kettles', 10, 12.50, 1, null, null, 1),
+        (default, U&'S-2\\3000', 'Kettles', 0, 12.50, 1, null, null, 1)
+      """,
+    """
+      insert into handoff values
+        (default, 1, 'loading', 3, 'BL-1', '2026-07-20T10:00', 'America/New_York', '2026-07-20 14:00Z', 1),
+        (default, 1, 'loading', 3, U&'BL-1\\3000', '2026-07-20T10:00', 'America/New_York', '2026-07-20 14:00Z', 1)
+      """,
+    """
+      with locked as (
+        insert into closing values ('2026-07', '2026-08-01 04:00Z', now(), 1, {locked_with_wide_twins}))
+      insert into entry values (1, '2026-07', '2026-07', 0, 75, 0, 0, 0, -75, 0)
+      """,
+  ]
+  test_db.run(main, database.Migrations.steps[..29], inserts: saved, () => {
+    company = hire()
+    to_forwarder = json.object().put("forwarder_id", company.forwarder.id).finish()
+    expect company.buyer.patch("/shipments/1", to_forwarder).status() == 200
+    scene(company)
+  })
+}
+
+test "references that differ by a wide space are twins, and those that are saved both count" {
+  with_wide_twins(company => {
+    expect company.report("2026-07").body == locked_with_wide_twins
+    expect company.report("2026-08").int_at("shipments.0.owners.company") == 6
+    expect company.entries("2026-08").is_empty()
+    expect is_taken(load(company, "/shipments/1", 1, "BL-1\u{2003}"))
+    expect load(company, "/shipments/1", 1, "BL-1\u{200b}").status() == 201
+  })
+}
+
+// Postgres would read tables this small without their indexes, so the test turns that off.
+test "the indexes find saved references by their new keys" {
+  with_wide_twins(_ => with db.Pool = db.new_pool(), db.Db = test_db.of_scene() {
+    db.transaction(tx => {
+      tx.execute("set local enable_seqscan = off")
+      expect tx.all<Int>("select id from contract where reference_key(reference) = 'po-2'") == [2]
+      expect tx.all<Int>("select id from shipment where reference_key(reference) = 's-2'") == [2]
+      expect tx.all<Int>("""
+        select id from handoff
+        where shipment_id = 1 and step = 'loading' and voided_at is null
+          and reference_key(reference) = 'bl-1'
+        """)
+          .sorted()
+        == [1, 2]
+    })
   })
 }
 
