@@ -3,7 +3,7 @@ import fake_net
 import sql
 import tasks
 import server/test_db
-import ./journey { Handoff, Journey, Step }
+import ./journey { Event, Journey, Step }
 import ./ownership
 
 with fake_net.Network = test_db.network(),
@@ -94,7 +94,7 @@ test "the database needs just as many units for some handoffs as the server does
   }
 
   handoffs =
-    drawn.map(each => Handoff { step: each.step, quantity: each.quantity, at: day(each.day) })
+    drawn.map(each => Event { step: each.step, quantity: each.quantity, at: day(each.day) })
   var needed = 0
   while Journey.of(needed, handoffs) is none { needed += 1 }
   expect outcome([resize(way, needed)]) == "saved"

@@ -9,7 +9,7 @@ import server/row_ids { Id }
 import server/verbs { Verbs }
 import ./access { Assignment, Bearer, Forwarder, Handoffs }
 import ./fields { Name, Paging, refusal, zone_refusal }
-import ./journey { Handoff, Journey, Missing, Quantity, Step }
+import ./journey { Event, Journey, Missing, Quantity, Step }
 import ./local_time { Occurrence }
 
 pub fn add_routes(edit router: http.Router<Bearer>) {
@@ -47,8 +47,8 @@ data Recorded is Json, Row {
   voided_at: Moment?,
 }
 
-pub fn of_shipment(edit tx: Tx, rows: sql.Rows<Handoffs>, shipment_id: Int) -> List<Handoff> {
-  tx.all<Handoff>(
+pub fn of_shipment(edit tx: Tx, rows: sql.Rows<Handoffs>, shipment_id: Int) -> List<Event> {
+  tx.all<Event>(
     "select step, quantity, at from {rows} where shipment_id = {shipment_id} and voided_at is null"
   )
 }
@@ -99,7 +99,7 @@ fn add_handoff(forwarder: Forwarder, edit tx: Tx, id: Int, new: NewHandoff) -> C
   Created(added)
 }
 
-pub fn check_fit(quantity: Quantity, recorded: [Handoff]) {
+pub fn check_fit(quantity: Quantity, recorded: [Event]) {
   if Journey.of(quantity, recorded) is none {
     fail error.conflict(
       "The handoffs would need more than the shipment's {quantity} units, or have them out of order.",

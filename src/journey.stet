@@ -13,7 +13,7 @@ pub Step is Row
 
 pub type Quantity = Int where 0 <= it <= 1_000_000_000
 
-pub data Handoff is Row { step: Step, quantity: Quantity, at: Moment }
+pub data Event is Row { step: Step, quantity: Quantity, at: Moment }
 
 // How many units have been through each step. A delivered unit counts in all three.
 pub data Progress { picked_up: Int, loaded: Int, delivered: Int }
@@ -37,28 +37,28 @@ pub spec fn is_no_further(a: Progress, b: Progress) -> Bool {
 }
 
 // Nothing goes backward, and the handoff took place. So may others that weren't recorded.
-spec fn can_follow(earlier: Progress, handoff: Handoff, later: Progress) -> Bool {
-  is_no_further(earlier, later) and match handoff.step {
-    :pickup => later.picked_up - earlier.picked_up >= handoff.quantity
-    :loading => later.loaded - earlier.loaded >= handoff.quantity
-    :delivery => later.delivered - earlier.delivered >= handoff.quantity
+spec fn can_follow(earlier: Progress, event: Event, later: Progress) -> Bool {
+  is_no_further(earlier, later) and match event.step {
+    :pickup => later.picked_up - earlier.picked_up >= event.quantity
+    :loading => later.loaded - earlier.loaded >= event.quantity
+    :delivery => later.delivered - earlier.delivered >= event.quantity
   }
 }
 
 // Whether this could be what really happened, with one item for each gap between the handoffs.
-pub spec fn is_history(history: [Progress], quantity: Int, handoffs: [Handoff]) -> Bool {
-  history.size == handoffs.size + 1
+pub spec fn is_history(history: [Progress], quantity: Int, events: [Event]) -> Bool {
+  history.size == events.size + 1
     and every i in 0..history.size { is_possible(history[i], quantity) }
-    and every i in 0..handoffs.size { can_follow(history[i], handoffs[i], history[i + 1]) }
+    and every i in 0..events.size { can_follow(history[i], events[i], history[i + 1]) }
 }
 
 // The least progress there can be after this handoff, which proves the steps before it.
-fn Progress.after(self, handoff: Handoff) -> Progress {
+fn Progress.after(self, event: Event) -> Progress {
   var next = self
-  match handoff.step {
-    :pickup => next.picked_up += handoff.quantity
-    :loading => next.loaded += handoff.quantity
-    :delivery => next.delivered += handoff.quantity
+  match event.step {
+    :pickup => next.picked_up += event.quantity
+    :loading => next.loaded += event.quantity
+    :delivery => next.delivered += event.quantity
   }
 
   next.loaded = max(next.loaded, next.delivered)
@@ -67,12 +67,12 @@ fn Progress.after(self, handoff: Handoff) -> Progress {
 }
 
 // The most progress there can have been before this handoff, which rules out the steps after it.
-fn Progress.before(self, handoff: Handoff) -> Progress {
+fn Progress.before(self, event: Event) -> Progress {
   var earlier = self
-  match handoff.step {
-    :pickup => earlier.picked_up -= handoff.quantity
-    :loading => earlier.loaded -= handoff.quantity
-    :delivery => earlier.delivered -= handoff.quantity
+  match event.step {
+    :pickup => earlier.picked_up -= event.quantity
+    :loading => earlier.loaded -= event.quantity
+    :delivery => earlier.delivered -= event.quantity
   }
 
   earlier.loaded = min(earlier.loaded, earlier.picked_up)
@@ -106,170 +106,165 @@ pub spec fn Bounds.allows(self, progress: Progress, quantity: Int) -> Bool {
 // them, so item i is for the time just before handoff i, and the last is for after them all.
 pub type Journey {
   pub readonly quantity: Quantity,
-  pub readonly handoffs: List<Handoff>,
+  pub readonly events: List<Event>,
   least: List<Progress>,
   most: List<Progress>,
   conceivable: List<Progress>,
 }
-  claim every i in 0..@handoffs.size {
-    every j in 0..i { @handoffs[j].at <= @handoffs[i].at }
+  claim every i in 0..@events.size {
+    every j in 0..i { @events[j].at <= @events[i].at }
   }
 
   // Each bound could be what really happened, so no unit is left in doubt without cause.
-  claim is_history(@least, @quantity, @handoffs)
-  claim is_history(@most, @quantity, @handoffs) and @most[@handoffs.size] == @least[@handoffs.size]
-  claim is_history(@conceivable, @quantity, @handoffs)
-  claim every i in 0..=@handoffs.size { @least[i].delivered == @most[i].delivered }
-  claim is_lowest(@least, @quantity, @handoffs)
-  claim is_highest(@most, @quantity, @handoffs)
-  claim is_highest(@conceivable, @quantity, @handoffs)
-  claim @conceivable[@handoffs.size].delivered == @quantity
+  claim is_history(@least, @quantity, @events)
+  claim is_history(@most, @quantity, @events) and @most[@events.size] == @least[@events.size]
+  claim is_history(@conceivable, @quantity, @events)
+  claim every i in 0..=@events.size { @least[i].delivered == @most[i].delivered }
+  claim is_lowest(@least, @quantity, @events)
+  claim is_highest(@most, @quantity, @events)
+  claim is_highest(@conceivable, @quantity, @events)
+  claim @conceivable[@events.size].delivered == @quantity
 
 // No history is ever behind this one.
-spec fn is_lowest(trail: [Progress], quantity: Int, handoffs: [Handoff]) -> Bool {
+spec fn is_lowest(trail: [Progress], quantity: Int, events: [Event]) -> Bool {
   every history: List<Progress> {
-    if is_history(history, quantity, handoffs) and trail.size <= history.size {
+    if is_history(history, quantity, events) and trail.size <= history.size {
       every i in 0..trail.size { is_no_further(trail[i], history[i]) }
     }
   }
 }
 
 // No history is ever ahead of this one, unless it ends ahead.
-spec fn is_highest(trail: [Progress], quantity: Int, handoffs: [Handoff]) -> Bool {
-  trail.size == handoffs.size + 1 and every history: List<Progress> {
-    if is_history(history, quantity, handoffs)
-        and is_no_further(history[handoffs.size], trail[handoffs.size]) {
+spec fn is_highest(trail: [Progress], quantity: Int, events: [Event]) -> Bool {
+  trail.size == events.size + 1 and every history: List<Progress> {
+    if is_history(history, quantity, events)
+        and is_no_further(history[events.size], trail[events.size]) {
       every i in 0..trail.size { is_no_further(history[i], trail[i]) }
     }
   }
 }
 
-spec fn has_only_recorded_deliveries(trail: [Progress], handoffs: [Handoff]) -> Bool {
-  trail.size == handoffs.size + 1 and every i, handoff in handoffs {
+spec fn has_only_recorded_deliveries(trail: [Progress], events: [Event]) -> Bool {
+  trail.size == events.size + 1 and every i, event in events {
     trail[i + 1].delivered - trail[i].delivered
-      == if handoff.step is :delivery { handoff.quantity } else { 0 }
+      == if event.step is :delivery { event.quantity } else { 0 }
   }
 }
 
 // Take any two times, in microseconds. A unit can't be in more than one of these: the deliveries
 // before the first, the loadings between the two, and the pickups from the second on.
-spec fn units_needed(handoffs: [Handoff], first: Int, second: Int) -> Int {
-  handoffs.sum(handoff => {
-    at = handoff.at.micros()
-    counts = match handoff.step {
+spec fn units_needed(events: [Event], first: Int, second: Int) -> Int {
+  events.sum(event => {
+    at = event.at.micros()
+    counts = match event.step {
       :delivery => at < first
       :loading => first <= at < second
       :pickup => second <= at
     }
 
-    if counts { handoff.quantity } else { 0 }
+    if counts { event.quantity } else { 0 }
   })
 }
 
 // This doesn't depend on the order that the handoffs are listed in. The database keeps it too, as
 // `handoffs_fit`.
-pub spec fn fits(handoffs: [Handoff], quantity: Int) -> Bool {
+pub spec fn fits(events: [Event], quantity: Int) -> Bool {
   every first: Int {
     every second: Int {
-      if first <= second { units_needed(handoffs, first, second) <= quantity }
+      if first <= second { units_needed(events, first, second) <= quantity }
     }
   }
 }
 
 // So voiding a handoff needs no check.
-pub proof fn the_rest_still_fit(
-  quantity: Quantity,
-  recorded: [Handoff],
-  voided: Int,
-  rest: [Handoff],
-) {
+pub proof fn the_rest_still_fit(quantity: Quantity, recorded: [Event], voided: Int, rest: [Event]) {
   require 0 <= voided < recorded.size, is_permutation(rest, recorded.without(voided))
   claim if Journey.of(quantity, recorded) is not none { Journey.of(quantity, rest) is not none }
 }
 
 // Returns none if the handoffs can't all be true of so few units.
-pub fn Journey.of(quantity: Quantity, recorded: [Handoff]) -> Journey? {
+pub fn Journey.of(quantity: Quantity, recorded: [Event]) -> Journey? {
   claim (result is not none) == fits(recorded, quantity)
   claim if result is some(journey) {
-    journey.quantity == quantity and is_permutation(journey.handoffs, recorded)
+    journey.quantity == quantity and is_permutation(journey.events, recorded)
   }
 
-  handoffs = recorded.sorted_by(handoff => (handoff.at, Int(handoff.step)))
-  least = try follow(quantity, handoffs)
+  events = recorded.sorted_by(event => (event.at, Int(event.step)))
+  least = try follow(quantity, events)
   finished = Progress { picked_up: quantity, loaded: quantity, delivered: quantity }
-  most = trace_back(quantity, handoffs, least, least[handoffs.size])
-  conceivable = trace_back(quantity, handoffs, least, finished)
-  Journey { quantity, handoffs, least, most, conceivable }
+  most = trace_back(quantity, events, least, least[events.size])
+  conceivable = trace_back(quantity, events, least, finished)
+  Journey { quantity, events, least, most, conceivable }
 }
 
-fn follow(quantity: Quantity, handoffs: [Handoff]) -> List<Progress>? {
-  proved require is_in_sequence(handoffs)
-  claim (result is not none) == fits(handoffs, quantity)
+fn follow(quantity: Quantity, events: [Event]) -> List<Progress>? {
+  proved require is_in_sequence(events)
+  claim (result is not none) == fits(events, quantity)
   claim if result is some(trail) {
-    is_history(trail, quantity, handoffs)
-      and is_lowest(trail, quantity, handoffs)
-      and has_only_recorded_deliveries(trail, handoffs)
+    is_history(trail, quantity, events)
+      and is_lowest(trail, quantity, events)
+      and has_only_recorded_deliveries(trail, events)
   }
 
   claim if result is none {
-    every history: List<Progress> { not is_history(history, quantity, handoffs) }
+    every history: List<Progress> { not is_history(history, quantity, events) }
   }
 
   var trail: List<Progress> = [not_started]
-  for i, handoff in handoffs {
-    invariant is_history(trail, quantity, handoffs[..i]) and is_lowest(trail, quantity, handoffs)
-    invariant chain(handoffs[..i]).matches(trail[i])
+  for i, event in events {
+    invariant is_history(trail, quantity, events[..i]) and is_lowest(trail, quantity, events)
+    invariant chain(events[..i]).matches(trail[i])
 
-    next = trail[i].after(handoff)
-    proof fits_by_chain(handoffs, i + 1, quantity)
+    next = trail[i].after(event)
+    proof fits_by_chain(events, i + 1, quantity)
     if next.picked_up > quantity { return none }
     trail.push(next)
   }
 
-  proof fits_by_chain(handoffs, handoffs.size, quantity)
+  proof fits_by_chain(events, events.size, quantity)
   trail
 }
 
 fn trace_back(
   quantity: Quantity,
-  handoffs: [Handoff],
+  events: [Event],
   least: [Progress],
   end: Progress,
 ) -> List<Progress> {
-  proved require is_history(least, quantity, handoffs)
-  proved require is_possible(end, quantity) and is_no_further(least[handoffs.size], end)
-  claim is_history(result, quantity, handoffs) and result[handoffs.size] == end
-  claim is_highest(result, quantity, handoffs)
-  claim if has_only_recorded_deliveries(least, handoffs) and end == least[handoffs.size] {
-    every i in 0..=handoffs.size { result[i].delivered == least[i].delivered }
+  proved require is_history(least, quantity, events)
+  proved require is_possible(end, quantity) and is_no_further(least[events.size], end)
+  claim is_history(result, quantity, events) and result[events.size] == end
+  claim is_highest(result, quantity, events)
+  claim if has_only_recorded_deliveries(least, events) and end == least[events.size] {
+    every i in 0..=events.size { result[i].delivered == least[i].delivered }
   }
 
-  var trail = List.filled(handoffs.size + 1, end)
-  for i in reverse 0..handoffs.size {
+  var trail = List.filled(events.size + 1, end)
+  for i in reverse 0..events.size {
     invariant is_no_further(least[i], trail[i])
 
     // The part that's done is a history of the later handoffs.
-    invariant every j in i..handoffs.size { can_follow(trail[j], handoffs[j], trail[j + 1]) }
+    invariant every j in i..events.size { can_follow(trail[j], events[j], trail[j + 1]) }
 
-    trail[i] = trail[i + 1].before(handoffs[i])
+    trail[i] = trail[i + 1].before(events[i])
   }
 
   trail
 }
 
 spec fn Journey.is_gap_at(self, gap: Int, closing: Moment) -> Bool {
-  every i in 0..@handoffs.size { (@handoffs[i].at < closing) == (i < gap) }
+  every i in 0..@events.size { (@events[i].at < closing) == (i < gap) }
 }
 
 // Whether this history fits the records, and adds only the handoffs that they prove.
 spec fn Journey.is_explained_by(self, history: [Progress]) -> Bool {
-  is_history(history, @quantity, @handoffs) and history[@handoffs.size] == @least[@handoffs.size]
+  is_history(history, @quantity, @events) and history[@events.size] == @least[@events.size]
 }
 
 // Whether the shipment stood like this at the closing, for some times of the missing handoffs.
 pub spec fn Journey.could_stand_at(self, progress: Progress, closing: Moment) -> Bool {
   any history: List<Progress> {
-    any gap in 0..=@handoffs.size {
+    any gap in 0..=@events.size {
       @is_explained_by(history) and @is_gap_at(gap, closing) and history[gap] == progress
     }
   }
@@ -277,7 +272,7 @@ pub spec fn Journey.could_stand_at(self, progress: Progress, closing: Moment) ->
 
 // The shipment can be as slow as possible until the closing, and as fast as possible after it.
 proof fn splice(journey: Journey, gap: Int, progress: Progress, closing: Moment) {
-  require 0 <= gap <= journey.handoffs.size, journey.is_gap_at(gap, closing)
+  require 0 <= gap <= journey.events.size, journey.is_gap_at(gap, closing)
   require is_possible(progress, journey.quantity)
   require is_no_further(journey.least[gap], progress), is_no_further(progress, journey.most[gap])
   claim journey.could_stand_at(progress, closing)
@@ -291,18 +286,18 @@ pub fn Journey.at(self, closing: Moment) -> Bounds {
   claim is_in_order(result, @quantity)
 
   // The bounds are no wider than they have to be, since each is part of a possible history.
-  claim every gap in 0..=@handoffs.size {
+  claim every gap in 0..=@events.size {
     if @is_gap_at(gap, closing) { result.least == @least[gap] and result.most == @most[gap] }
   }
 
   // Whatever really happened is within the bounds. For `most`, that's if nothing has happened yet
   // but what the handoffs prove.
   claim every history: List<Progress> {
-    every gap in 0..=@handoffs.size {
-      if is_history(history, @quantity, @handoffs) and @is_gap_at(gap, closing) {
+    every gap in 0..=@events.size {
+      if is_history(history, @quantity, @events) and @is_gap_at(gap, closing) {
         is_no_further(result.least, history[gap])
           and is_no_further(history[gap], result.conceivable)
-          and if history[@handoffs.size] == @least[@handoffs.size] {
+          and if history[@events.size] == @least[@events.size] {
             is_no_further(history[gap], result.most)
           }
       }
@@ -314,7 +309,7 @@ pub fn Journey.at(self, closing: Moment) -> Bounds {
     result.allows(progress, @quantity) == @could_stand_at(progress, closing)
   }
 
-  gap = @handoffs.partition_point(handoff => handoff.at < closing)
+  gap = @events.partition_point(event => event.at < closing)
   bounds = Bounds { least: @least[gap], most: @most[gap], conceivable: @conceivable[gap] }
   prove every progress: Progress {
     if bounds.allows(progress, @quantity) { @could_stand_at(progress, closing) }
@@ -329,10 +324,10 @@ pub fn Journey.at(self, closing: Moment) -> Bounds {
 pub data Missing is Json { step: Step, quantity: Int }
 
 pub fn Journey.missing(self) -> List<Missing> {
-  proved = @least[@handoffs.size]
+  proved = @least[@events.size]
   Step.all
     .map(step => {
-      recorded = @handoffs.sum(handoff => if handoff.step == step { handoff.quantity } else { 0 })
+      recorded = @events.sum(event => if event.step == step { event.quantity } else { 0 })
       Missing { step, quantity: proved.past(step) - recorded }
     })
     .filter(missing => missing.quantity > 0)

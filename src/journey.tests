@@ -1,10 +1,10 @@
 fn day(number: Int) -> Moment { Moment.epoch() + 24h * number }
 
-fn on(number: Int, step: Step, quantity: Quantity) -> Handoff {
-  Handoff { step, quantity, at: day(number) }
+fn on(number: Int, step: Step, quantity: Quantity) -> Event {
+  Event { step, quantity, at: day(number) }
 }
 
-fn of_100(handoffs: [Handoff]) -> Journey { Journey.of(100, handoffs) else panic("they fit") }
+fn of_100(handoffs: [Event]) -> Journey { Journey.of(100, handoffs) else panic("they fit") }
 
 fn Progress.counts(self) -> [Int; 3] { [@picked_up, @loaded, @delivered] }
 

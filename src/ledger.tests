@@ -1,10 +1,10 @@
-import ./journey { Handoff, Quantity, Step }
+import ./journey { Event, Quantity, Step }
 
 fn day(number: Int) -> Moment { Moment.epoch() + 24h * number }
 
 // 100 units that cost 2.50, and sell for 4.00.
 fn goods(bought_at: Step?, sold_at: Step?, days: [(Int, Step, Quantity)]) -> Goods {
-  handoffs = days.map(((number, step, quantity)) => Handoff { step, quantity, at: day(number) })
+  handoffs = days.map(((number, step, quantity)) => Event { step, quantity, at: day(number) })
   followed = Journey.of(100, handoffs) else panic("they fit")
   Goods { terms: Terms { bought_at, sold_at }, journey: followed, unit_cost: 2.50, unit_price: 4 }
 }

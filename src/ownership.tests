@@ -1,10 +1,9 @@
-import ./journey { Handoff, Journey }
+import ./journey { Event, Journey }
 
 // Each handoff has a day, and the month closes as day 0 begins.
 fn position_of_100(bought_at: Step?, sold_at: Step?, days: [(Int, Step, Quantity)]) -> Position {
   closing = Moment.epoch()
-  handoffs =
-    days.map(((day, step, quantity)) => Handoff { step, quantity, at: closing + 24h * day })
+  handoffs = days.map(((day, step, quantity)) => Event { step, quantity, at: closing + 24h * day })
   followed = Journey.of(100, handoffs) else panic("they fit")
   Terms { bought_at, sold_at }.position(100, followed.at(closing))
 }
@@ -64,13 +63,13 @@ test "true records always fit, and nobody is given a unit that wasn't theirs" (
   terms: Terms,
 ) {
   closing = Moment.epoch()
-  var handoffs = List<Handoff>(), supplier = 0, customer = 0
+  var handoffs = List<Event>(), supplier = 0, customer = 0
   for trip in trips {
     if terms.bought_at is some(step) and trip.day(step) >= 0 { supplier += 1 }
     if terms.sold_at is some(step) and trip.day(step) < 0 { customer += 1 }
     for step in Step.all {
       if trip.is_recorded[Int(step)] {
-        handoffs.push(Handoff { step, quantity: 1, at: closing + 24h * trip.day(step) })
+        handoffs.push(Event { step, quantity: 1, at: closing + 24h * trip.day(step) })
       }
     }
   }

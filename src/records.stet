@@ -3,7 +3,7 @@ import sql { Row }
 import time { YearMonth }
 import server/db { Tx }
 import ./access { Office, Shipments }
-import ./journey { Handoff, Journey, Quantity, Step }
+import ./journey { Event, Journey, Quantity, Step }
 import ./ledger { Amounts, Goods, Price }
 import ./ownership { Terms }
 import ./report { Doubt, Shipment }
@@ -20,7 +20,7 @@ data Stored is Row {
   sold_at: Step?,
 }
 
-data HandoffOf is Row { shipment_id: Int, handoff: Handoff }
+data EventOf is Row { shipment_id: Int, event: Event }
 data Booked is Row { shipment_id: Int, for_month: YearMonth, amounts: Amounts }
 
 const batch_size = 200
@@ -42,9 +42,9 @@ pub fn load_batch(
   ids = batch.map(stored => stored.id)
 
   standing = access.all_handoffs(office).where("voided_at is null")
-  var handoffs = Map<Int, List<Handoff>>()
-  for found in tx.all<HandoffOf>("select * from {standing} where shipment_id = any({ids})") {
-    handoffs.get_or_insert(found.shipment_id, []).push(found.handoff)
+  var events = Map<Int, List<Event>>()
+  for found in tx.all<EventOf>("select * from {standing} where shipment_id = any({ids})") {
+    events.get_or_insert(found.shipment_id, []).push(found.event)
   }
 
   var booked = Map<Int, Map<YearMonth, Amounts>>()
@@ -73,7 +73,7 @@ pub fn load_batch(
     entered_at: stored.entered_at,
     goods: Goods {
       terms: Terms { bought_at: stored.bought_at, sold_at: stored.sold_at },
-      journey: Journey.of(stored.quantity, handoffs.swap_remove(stored.id) else [])
+      journey: Journey.of(stored.quantity, events.swap_remove(stored.id) else [])
         else panic("saved handoffs fit their shipment"),
       unit_cost: stored.unit_cost,
       unit_price: stored.unit_price else 0,

@@ -1,4 +1,4 @@
-import ./journey { Handoff, Journey, Step }
+import ./journey { Event, Journey, Step }
 import ./ownership { Terms }
 
 fn day(number: Int) -> Moment { Moment.epoch() + 24h * number }
@@ -14,7 +14,7 @@ fn month(number: time.Month) -> Month {
 
 // 100 units that cost 2.50, and become the company's when they're loaded.
 fn purchase(days: [(Int, Step, Quantity)], entered_on: Int = 0) -> Shipment {
-  handoffs = days.map(((number, step, quantity)) => Handoff { step, quantity, at: day(number) })
+  handoffs = days.map(((number, step, quantity)) => Event { step, quantity, at: day(number) })
   goods = Goods {
     terms: Terms { bought_at: :loading, sold_at: none },
     journey: Journey.of(100, handoffs) else panic("they fit"),
