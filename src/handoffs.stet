@@ -49,7 +49,7 @@ data Recorded is Json, Row {
 
 pub fn of_shipment(edit tx: Tx, rows: sql.Rows<Handoffs>, shipment_id: Int) -> List<Event> {
   tx.all<Event>(
-    "select step, quantity, at from {rows} where shipment_id = {shipment_id} and voided_at is null"
+    "select step, quantity, at, false as is_loss from {rows} where shipment_id = {shipment_id} and voided_at is null"
   )
 }
 

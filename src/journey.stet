@@ -1,5 +1,5 @@
-// How far a shipment's units had got at any moment, as far as its handoffs show. Units are counted
-// and not named, so a handoff of 40 moves any 40 that were ready for it.
+// How far a shipment's units had got at any moment, as far as its handoffs and losses show. Units
+// are counted and not named, so a handoff of 40 moves any 40 that were ready for it.
 
 part proofs/journey
 
@@ -13,10 +13,24 @@ pub Step is Row
 
 pub type Quantity = Int where 0 <= it <= 1_000_000_000
 
-pub data Event is Row { step: Step, quantity: Quantity, at: Moment }
+// A handoff, or else the loss of units that went through `step` and no further.
+pub data Event is Row { step: Step, quantity: Quantity, at: Moment, is_loss: Bool = false }
+  where not is_loss or step is not :delivery
 
-// How many units have been through each step. A delivered unit counts in all three.
-pub data Progress { picked_up: Int, loaded: Int, delivered: Int }
+// Of the events at one moment, the handoffs come in the order of their steps, and then the losses.
+fn Event.rank(self) -> Int {
+  if @is_loss { Step.all.size } else { Int(@step) }
+}
+
+// How many units have been through each step, and how many have been lost. A delivered unit counts
+// in all three steps, and a lost one in those that it went through.
+pub data Progress {
+  picked_up: Int,
+  loaded: Int,
+  delivered: Int,
+  lost_after_pickup: Int = 0,
+  lost_after_loading: Int = 0,
+}
 
 const not_started = Progress { picked_up: 0, loaded: 0, delivered: 0 }
 
@@ -28,62 +42,88 @@ pub fn Progress.past(self, step: Step) -> Int {
   }
 }
 
+pub fn Progress.lost(self) -> Int { @lost_after_pickup + @lost_after_loading }
+
+// Lost units take no further step.
 pub spec fn is_possible(progress: Progress, quantity: Int) -> Bool {
-  0 <= progress.delivered <= progress.loaded <= progress.picked_up <= quantity
+  0 <= progress.delivered
+    and 0 <= progress.lost_after_loading <= progress.loaded - progress.delivered
+    and 0 <= progress.lost_after_pickup <= progress.picked_up - progress.loaded
+    and progress.picked_up <= quantity
 }
 
+// This compares two accounts of one moment. They agree on the losses, which all have their times.
 pub spec fn is_no_further(a: Progress, b: Progress) -> Bool {
-  a.picked_up <= b.picked_up and a.loaded <= b.loaded and a.delivered <= b.delivered
+  a.picked_up <= b.picked_up
+    and a.loaded <= b.loaded
+    and a.delivered <= b.delivered
+    and a.lost_after_pickup == b.lost_after_pickup
+    and a.lost_after_loading == b.lost_after_loading
 }
 
-// Nothing goes backward, and the handoff took place. So may others that weren't recorded.
+spec fn Event.handed_off(self, step: Step) -> Int {
+  if not @is_loss and @step == step { @quantity } else { 0 }
+}
+
+spec fn Event.lost_after(self, step: Step) -> Int {
+  if @is_loss and @step == step { @quantity } else { 0 }
+}
+
+// Nothing goes backward, and the event took place. So may handoffs that weren't recorded, but no
+// other loss.
 spec fn can_follow(earlier: Progress, event: Event, later: Progress) -> Bool {
-  is_no_further(earlier, later) and match event.step {
-    :pickup => later.picked_up - earlier.picked_up >= event.quantity
-    :loading => later.loaded - earlier.loaded >= event.quantity
-    :delivery => later.delivered - earlier.delivered >= event.quantity
-  }
+  later.picked_up - earlier.picked_up >= event.handed_off(:pickup)
+    and later.loaded - earlier.loaded >= event.handed_off(:loading)
+    and later.delivered - earlier.delivered >= event.handed_off(:delivery)
+    and later.lost_after_pickup - earlier.lost_after_pickup == event.lost_after(:pickup)
+    and later.lost_after_loading - earlier.lost_after_loading == event.lost_after(:loading)
 }
 
-// Whether this could be what really happened, with one item for each gap between the handoffs.
+// Whether this could be what really happened, with one item for each gap between the events.
 pub spec fn is_history(history: [Progress], quantity: Int, events: [Event]) -> Bool {
   history.size == events.size + 1
+    and history[0].lost_after_pickup == 0
+    and history[0].lost_after_loading == 0
     and every i in 0..history.size { is_possible(history[i], quantity) }
     and every i in 0..events.size { can_follow(history[i], events[i], history[i + 1]) }
 }
 
-// The least progress there can be after this handoff, which proves the steps before it.
+// The least progress there can be after this event, which proves the steps before it.
 fn Progress.after(self, event: Event) -> Progress {
   var next = self
   match event.step {
+    :pickup if event.is_loss => next.lost_after_pickup += event.quantity
+    :loading if event.is_loss => next.lost_after_loading += event.quantity
     :pickup => next.picked_up += event.quantity
     :loading => next.loaded += event.quantity
     :delivery => next.delivered += event.quantity
   }
 
-  next.loaded = max(next.loaded, next.delivered)
-  next.picked_up = max(next.picked_up, next.loaded)
+  next.loaded = max(next.loaded, next.delivered + next.lost_after_loading)
+  next.picked_up = max(next.picked_up, next.loaded + next.lost_after_pickup)
   next
 }
 
-// The most progress there can have been before this handoff, which rules out the steps after it.
+// The most progress there can have been before this event, which rules out the steps after it.
 fn Progress.before(self, event: Event) -> Progress {
   var earlier = self
   match event.step {
+    :pickup if event.is_loss => earlier.lost_after_pickup -= event.quantity
+    :loading if event.is_loss => earlier.lost_after_loading -= event.quantity
     :pickup => earlier.picked_up -= event.quantity
     :loading => earlier.loaded -= event.quantity
     :delivery => earlier.delivered -= event.quantity
   }
 
-  earlier.loaded = min(earlier.loaded, earlier.picked_up)
-  earlier.delivered = min(earlier.delivered, earlier.loaded)
+  earlier.loaded = min(earlier.loaded, earlier.picked_up - earlier.lost_after_pickup)
+  earlier.delivered = min(earlier.delivered, earlier.loaded - earlier.lost_after_loading)
   earlier
 }
 
 // What's known of a shipment's progress at one moment.
 pub data Bounds {
-  least: Progress,  // The handoffs before that moment prove this much.
-  most: Progress,  // Counting those that are proved to have happened, at a time nobody recorded.
+  least: Progress,        // The events before that moment prove this much.
+  most: Progress,         // Counting the handoffs that are proved, at a time nobody recorded.
   conceivable: Progress,  // Counting those that nothing yet shows to have happened at all.
 }
 
@@ -102,8 +142,8 @@ pub spec fn Bounds.allows(self, progress: Progress, quantity: Int) -> Bool {
     and is_no_further(progress, @most)
 }
 
-// A shipment's handoffs in order of time. The other lists have the `Bounds` for each gap between
-// them, so item i is for the time just before handoff i, and the last is for after them all.
+// A shipment's events in order of time. The other lists have the `Bounds` for each gap between
+// them, so item i is for the time just before event i, and the last is for after them all.
 pub type Journey {
   pub readonly quantity: Quantity,
   pub readonly events: List<Event>,
@@ -123,7 +163,7 @@ pub type Journey {
   claim is_lowest(@least, @quantity, @events)
   claim is_highest(@most, @quantity, @events)
   claim is_highest(@conceivable, @quantity, @events)
-  claim @conceivable[@events.size].delivered == @quantity
+  claim @conceivable[@events.size].delivered + @conceivable[@events.size].lost() == @quantity
 
 // No history is ever behind this one.
 spec fn is_lowest(trail: [Progress], quantity: Int, events: [Event]) -> Bool {
@@ -152,21 +192,22 @@ spec fn has_only_recorded_deliveries(trail: [Progress], events: [Event]) -> Bool
 }
 
 // Take any two times, in microseconds. A unit can't be in more than one of these: the deliveries
-// before the first, the loadings between the two, and the pickups from the second on.
+// and the losses after loading before the first, the loadings between the two, the losses after
+// pickup before the second, and the pickups from the second on.
 spec fn units_needed(events: [Event], first: Int, second: Int) -> Int {
   events.sum(event => {
     at = event.at.micros()
     counts = match event.step {
       :delivery => at < first
-      :loading => first <= at < second
-      :pickup => second <= at
+      :loading => if event.is_loss { at < first } else { first <= at < second }
+      :pickup => if event.is_loss { at < second } else { second <= at }
     }
 
     if counts { event.quantity } else { 0 }
   })
 }
 
-// This doesn't depend on the order that the handoffs are listed in. The database keeps it too, as
+// This doesn't depend on the order that the events are listed in. The database keeps it too, as
 // `handoffs_fit`.
 pub spec fn fits(events: [Event], quantity: Int) -> Bool {
   every first: Int {
@@ -176,23 +217,30 @@ pub spec fn fits(events: [Event], quantity: Int) -> Bool {
   }
 }
 
-// So voiding a handoff needs no check.
+// So voiding a handoff or a loss needs no check.
 pub proof fn the_rest_still_fit(quantity: Quantity, recorded: [Event], voided: Int, rest: [Event]) {
   require 0 <= voided < recorded.size, is_permutation(rest, recorded.without(voided))
   claim if Journey.of(quantity, recorded) is not none { Journey.of(quantity, rest) is not none }
 }
 
-// Returns none if the handoffs can't all be true of so few units.
+// Returns none if the events can't all be true of so few units.
 pub fn Journey.of(quantity: Quantity, recorded: [Event]) -> Journey? {
   claim (result is not none) == fits(recorded, quantity)
   claim if result is some(journey) {
     journey.quantity == quantity and is_permutation(journey.events, recorded)
   }
 
-  events = recorded.sorted_by(event => (event.at, Int(event.step)))
+  events = recorded.sorted_by(event => (event.at, event.rank()))
   least = try follow(quantity, events)
-  finished = Progress { picked_up: quantity, loaded: quantity, delivered: quantity }
-  most = trace_back(quantity, events, least, least[events.size])
+  proved = least[events.size]
+  finished = Progress {
+    ..proved,
+    picked_up: quantity,
+    loaded: quantity - proved.lost_after_pickup,
+    delivered: quantity - proved.lost(),
+  }
+
+  most = trace_back(quantity, events, least, proved)
   conceivable = trace_back(quantity, events, least, finished)
   Journey { quantity, events, least, most, conceivable }
 }
@@ -243,7 +291,7 @@ fn trace_back(
   for i in reverse 0..events.size {
     invariant is_no_further(least[i], trail[i])
 
-    // The part that's done is a history of the later handoffs.
+    // The part that's done is a history of the later events.
     invariant every j in i..events.size { can_follow(trail[j], events[j], trail[j + 1]) }
 
     trail[i] = trail[i + 1].before(events[i])
@@ -281,9 +329,16 @@ proof fn splice(journey: Journey, gap: Int, progress: Progress, closing: Moment)
   prove journey.is_explained_by(history) and history[gap] == progress
 }
 
-// A handoff at the very moment of the closing belongs to the next month.
+// The units that the records say were lost before the closing, with this as their last step.
+pub spec fn Journey.lost_by(self, closing: Moment, step: Step) -> Int {
+  @events.sum(event => if event.at < closing { event.lost_after(step) } else { 0 })
+}
+
+// An event at the very moment of the closing belongs to the next month.
 pub fn Journey.at(self, closing: Moment) -> Bounds {
   claim is_in_order(result, @quantity)
+  claim result.least.lost_after_pickup == @lost_by(closing, :pickup)
+  claim result.least.lost_after_loading == @lost_by(closing, :loading)
 
   // The bounds are no wider than they have to be, since each is part of a possible history.
   claim every gap in 0..=@events.size {
@@ -291,7 +346,7 @@ pub fn Journey.at(self, closing: Moment) -> Bounds {
   }
 
   // Whatever really happened is within the bounds. For `most`, that's if nothing has happened yet
-  // but what the handoffs prove.
+  // but what the events prove.
   claim every history: List<Progress> {
     every gap in 0..=@events.size {
       if is_history(history, @quantity, @events) and @is_gap_at(gap, closing) {
@@ -327,7 +382,12 @@ pub fn Journey.missing(self) -> List<Missing> {
   proved = @least[@events.size]
   Step.all
     .map(step => {
-      recorded = @events.sum(event => if event.step == step { event.quantity } else { 0 })
+      recorded = @events.sum(event => if event.step == step and not event.is_loss {
+        event.quantity
+      } else {
+        0
+      })
+
       Missing { step, quantity: proved.past(step) - recorded }
     })
     .filter(missing => missing.quantity > 0)

@@ -4,7 +4,11 @@ fn on(number: Int, step: Step, quantity: Quantity) -> Event {
   Event { step, quantity, at: day(number) }
 }
 
-fn of_100(handoffs: [Event]) -> Journey { Journey.of(100, handoffs) else panic("they fit") }
+fn lost_on(number: Int, after: Step, quantity: Quantity) -> Event {
+  Event { step: after, quantity, at: day(number), is_loss: true }
+}
+
+fn of_100(events: [Event]) -> Journey { Journey.of(100, events) else panic("they fit") }
 
 fn Progress.counts(self) -> [Int; 3] { [@picked_up, @loaded, @delivered] }
 
@@ -50,4 +54,30 @@ test "handoffs at one moment are taken in the order of their steps" {
 test "handoffs that need more units than there are don't fit" {
   expect Journey.of(100, [on(1, :loading, 60), on(2, :loading, 41)]) is none
   expect Journey.of(100, [on(1, :delivery, 100), on(2, :loading, 1)]) is none
+}
+
+test "a loss proves the steps that its units went through, but not when they were" {
+  journey = of_100([lost_on(9, :loading, 30)])
+  expect journey.at(day(9)).least.counts() == [0, 0, 0] and journey.at(day(9)).least.lost() == 0
+  expect journey.at(day(9)).most.counts() == [30, 30, 0]
+  expect journey.at(day(9) + 1ms).least
+    == Progress { picked_up: 30, loaded: 30, delivered: 0, lost_after_loading: 30 }
+  expect journey.missing()
+    == [Missing { step: :pickup, quantity: 30 }, Missing { step: :loading, quantity: 30 }]
+}
+
+test "lost units take no further step, before their loss or after it" {
+  journey = of_100([on(1, :pickup, 100), lost_on(5, :pickup, 20), lost_on(7, :loading, 30)])
+  expect journey.at(day(each(2, 6, 8))).conceivable.counts() == [100, 80, 50]
+
+  (lost, when) = (lost_on(5, :pickup, 20), each(1, 5, 9))
+  expect Journey.of(100, [lost, on(when, :loading, 80)]) is not none
+  expect Journey.of(100, [lost, on(when, :loading, 81)]) is none
+  expect Journey.of(100, [lost_on(5, :loading, 20), on(when, :delivery, 81)]) is none
+}
+
+test "a loss comes after the handoffs of its own moment" {
+  after = each(Step.pickup, Step.loading)
+  expect Journey.of(100, [lost_on(5, after, 100), on(5, after, 100)]) is not none
+  expect Journey.of(100, [lost_on(5, after, 100), on(6, after, 1)]) is none
 }

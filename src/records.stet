@@ -43,7 +43,9 @@ pub fn load_batch(
 
   standing = access.all_handoffs(office).where("voided_at is null")
   var events = Map<Int, List<Event>>()
-  for found in tx.all<EventOf>("select * from {standing} where shipment_id = any({ids})") {
+  for found in tx.all<EventOf>(
+    "select *, false as is_loss from {standing} where shipment_id = any({ids})"
+  ) {
     events.get_or_insert(found.shipment_id, []).push(found.event)
   }
 

@@ -1,11 +1,11 @@
-// Why `follow`, which takes the handoffs in order, accepts just those that `fits` does.
+// Why `follow`, which takes the events in order, accepts just those that `fits` does.
 part of journey
 
 spec fn is_in_sequence(events: [Event]) -> Bool {
   every i in 0..events.size {
     every j in 0..i {
       events[j].at < events[i].at
-        or (events[j].at == events[i].at and Int(events[j].step) <= Int(events[i].step))
+        or (events[j].at == events[i].at and events[j].rank() <= events[i].rank())
     }
   }
 }
@@ -13,8 +13,10 @@ spec fn is_in_sequence(events: [Event]) -> Bool {
 // This is later than any moment, in microseconds.
 const far_off = 1 << 60
 
-// The least progress after some handoffs, with the times for `units_needed` that show it's needed.
+// The least progress after some events, with the times for `units_needed` that show it's needed.
 spec data Chain {
+  lost_after_pickup: Int,
+  lost_after_loading: Int,
   delivered: Int,
   loaded: Int,
   loaded_from: Int,
@@ -27,34 +29,49 @@ spec fn Chain.matches(self, progress: Progress) -> Bool {
   @delivered == progress.delivered
     and @loaded == progress.loaded
     and @picked_up == progress.picked_up
+    and @lost_after_pickup == progress.lost_after_pickup
+    and @lost_after_loading == progress.lost_after_loading
 }
 
 spec fn Chain.after(self, event: Event) -> Chain {
   var next = self
-  match event.step {
-    :pickup => next.picked_up += event.quantity
-    :loading => next.loaded += event.quantity
-    :delivery => next.delivered += event.quantity
-  }
+  next.picked_up += event.handed_off(:pickup)
+  next.loaded += event.handed_off(:loading)
+  next.delivered += event.handed_off(:delivery)
+  next.lost_after_pickup += event.lost_after(:pickup)
+  next.lost_after_loading += event.lost_after(:loading)
 
   just_after = event.at.micros() + 1
-  if next.delivered > next.loaded {
-    next = Chain { ..next, loaded: next.delivered, loaded_from: just_after }
+  if next.delivered + next.lost_after_loading > next.loaded {
+    next = Chain {
+      ..next,
+      loaded: next.delivered + next.lost_after_loading,
+      loaded_from: just_after,
+    }
   }
 
-  if next.loaded > next.picked_up {
-    next = Chain { ..next, picked_up: next.loaded, first: next.loaded_from, second: just_after }
+  if next.loaded + next.lost_after_pickup > next.picked_up {
+    next = Chain {
+      ..next,
+      picked_up: next.loaded + next.lost_after_pickup,
+      first: next.loaded_from,
+      second: just_after,
+    }
   }
 
   next
 }
 
 spec fn chain(events: [Event]) -> Chain {
-  claim 0 <= result.delivered <= result.loaded <= result.picked_up
+  claim 0 <= result.delivered
+  claim 0 <= result.lost_after_loading <= result.loaded - result.delivered
+  claim 0 <= result.lost_after_pickup <= result.picked_up - result.loaded
   claim -far_off <= result.loaded_from <= far_off
   claim -far_off <= result.first <= far_off and -far_off <= result.second <= far_off
 
   last = events.last() else return Chain {
+    lost_after_pickup: 0,
+    lost_after_loading: 0,
     delivered: 0,
     loaded: 0,
     loaded_from: -far_off,
@@ -66,7 +83,7 @@ spec fn chain(events: [Event]) -> Chain {
   chain(events[..events.size - 1]).after(last)
 }
 
-// A time that's later than every handoff is as good as any other such time.
+// A time that's later than every event is as good as any other such time.
 proof fn late_times_agree(events: [Event], first: Int, second: Int) {
   require every event in events { event.at.micros() < second }
   claim units_needed(events, first, second) == units_needed(events, first, far_off)
@@ -79,8 +96,10 @@ proof fn late_times_agree(events: [Event], first: Int, second: Int) {
 proof fn chain_is_enough(events: [Event], first: Int, second: Int) {
   require is_in_sequence(events), first <= second
   decreases events.size
-  claim units_needed(events, far_off, far_off) == chain(events).delivered
-  claim units_needed(events, first, far_off) <= chain(events).loaded
+  claim units_needed(events, far_off, far_off)
+    == chain(events).delivered + chain(events).lost_after_loading + chain(events).lost_after_pickup
+  claim units_needed(events, first, far_off)
+    <= chain(events).loaded + chain(events).lost_after_pickup
   claim units_needed(events, first, second) <= chain(events).picked_up
 
   last = events.last() else return
@@ -96,15 +115,16 @@ proof fn chain_is_needed(events: [Event]) {
   claim {
     found = chain(events)
     found.first <= found.second
-      and found.delivered <= units_needed(events, far_off, far_off)
-      and found.loaded <= units_needed(events, found.loaded_from, far_off)
+      and found.delivered + found.lost_after_loading + found.lost_after_pickup
+        <= units_needed(events, far_off, far_off)
+      and found.loaded + found.lost_after_pickup <= units_needed(events, found.loaded_from, far_off)
       and found.picked_up <= units_needed(events, found.first, found.second)
   }
 
-  // So a handoff that comes next in sequence is on the far side of its time.
+  // So an event that comes next in sequence is on the far side of its time.
   claim if events.last() is some(last) {
-    chain(events).loaded_from <= last.at.micros() + Int(last.step is :delivery)
-      and chain(events).second <= last.at.micros() + Int(last.step is not :pickup)
+    chain(events).loaded_from <= last.at.micros() + Int(last.is_loss or last.step is :delivery)
+      and chain(events).second <= last.at.micros() + Int(last.is_loss or last.step is not :pickup)
   }
 
   last = events.last() else return
