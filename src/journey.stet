@@ -44,6 +44,15 @@ pub fn Progress.past(self, step: Step) -> Int {
 
 pub fn Progress.lost(self) -> Int { @lost_after_pickup + @lost_after_loading }
 
+// The progress of the units that haven't been lost.
+pub fn Progress.without_losses(self) -> Progress {
+  Progress {
+    picked_up: @picked_up - @lost(),
+    loaded: @loaded - @lost_after_loading,
+    delivered: @delivered,
+  }
+}
+
 // Lost units take no further step.
 pub spec fn is_possible(progress: Progress, quantity: Int) -> Bool {
   0 <= progress.delivered

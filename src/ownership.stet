@@ -25,25 +25,54 @@ pub fn Terms.sold(self, progress: Progress) -> Int {
 // How many units each party owned.
 pub data Owners is Json { supplier: Int, company: Int, customer: Int, undecided: Int }
 
-// How many units each party really owned, if the shipment had really got this far.
+pub type Party = supplier | company | customer
+pub Party is Json
+
+// A loss is borne by whoever owned the units once they'd been through its last step.
+pub fn Terms.bearer(self, last_step: Step) -> Party {
+  claim result == @owner_after(last_step)
+
+  if @sold_at is some(step) and Int(step) <= Int(last_step) { return :customer }
+  if @bought_at is some(step) and Int(step) > Int(last_step) { :supplier } else { :company }
+}
+
+// How many units each party had lost.
+pub data Lost is Json { supplier: Int, company: Int, customer: Int }
+
+pub spec fn Lost.of(self, party: Party) -> Int {
+  match party {
+    :supplier => @supplier
+    :company => @company
+    :customer => @customer
+  }
+}
+
+fn Terms.lost_by(self, party: Party, progress: Progress) -> Int {
+  (if @bearer(:pickup) == party { progress.lost_after_pickup } else { 0 })
+    + (if @bearer(:loading) == party { progress.lost_after_loading } else { 0 })
+}
+
+// How many units each party really owned, if the shipment had really got this far. Nobody owns a
+// lost unit.
 pub spec data RealOwners { supplier: Int, company: Int, customer: Int }
 
 pub spec fn Terms.real_owners(self, quantity: Int, progress: Progress) -> RealOwners {
+  lost = progress.lost_after_pickup + progress.lost_after_loading
   supplier = match @bought_at {
     none => 0
     some(:pickup) => quantity - progress.picked_up
-    some(:loading) => quantity - progress.loaded
-    some(:delivery) => quantity - progress.delivered
+    some(:loading) => quantity - progress.loaded - progress.lost_after_pickup
+    some(:delivery) => quantity - progress.delivered - lost
   }
 
   customer = match @sold_at {
     none => 0
-    some(:pickup) => progress.picked_up
-    some(:loading) => progress.loaded
+    some(:pickup) => progress.picked_up - lost
+    some(:loading) => progress.loaded - progress.lost_after_loading
     some(:delivery) => progress.delivered
   }
 
-  RealOwners { supplier, company: quantity - supplier - customer, customer }
+  RealOwners { supplier, company: quantity - lost - supplier - customer, customer }
 }
 
 // The counts that a report gives for the units whose owner is known.
@@ -56,19 +85,29 @@ pub spec fn Terms.real_count(self, tally: Tally, quantity: Int, progress: Progre
     :company => real.company
     :customer => real.customer
 
-    // Of the units that have left and not arrived, those that are bought and not sold.
-    :company_in_transit =>
-      min(progress.picked_up, quantity - real.supplier) - max(progress.delivered, real.customer)
+    // Of the units that have left, and neither arrived nor been lost, those that are bought and not
+    // sold.
+    :company_in_transit => min(progress.picked_up, quantity - real.supplier)
+      - progress.lost_after_pickup
+      - progress.lost_after_loading
+      - max(progress.delivered, real.customer)
     :held_for_customer => max(real.customer - progress.delivered, 0)
   }
 }
-
-spec type Party = supplier | company | customer
 
 // Who owned one unit, if they're numbered from 0 and go through each step in that order.
 spec fn Terms.owner_of(self, unit: Int, progress: Progress) -> Party {
   if @sold_at is some(step) and unit < progress.past(step) { return :customer }
   if @bought_at is some(step) and unit >= progress.past(step) { :supplier } else { :company }
+}
+
+// Who owns a unit that has been through this step, and no further.
+pub spec fn Terms.owner_after(self, step: Step) -> Party {
+  @owner_of(0, Progress {
+    picked_up: 1,
+    loaded: Int(step is not :pickup),
+    delivered: Int(step is :delivery),
+  })
 }
 
 spec fn Terms.changing_hands(self, quantity: Int, from: Progress, to: Progress) -> Int {
@@ -104,21 +143,26 @@ fn Terms.owners_between(self, quantity: Quantity, least: Progress, most: Progres
   Owners { supplier, company, customer, undecided: quantity - supplier - company - customer }
 }
 
-// A shipment at one closing. The counts after `owners` are parts of it.
+// A shipment at one closing. The counts after `lost` are parts of `owners`.
 pub data Position is Json {
   owners: Owners,
+  lost: Lost,
   company_in_transit: Int,  // The rest of the company's units are in its warehouse.
   held_for_customer: Int,  // These are the customer's, and not yet delivered.
   unconfirmed: Int,  // These have their owner only because no further handoff has been reported.
 }
 
 pub spec fn Position.accounts_for(self, quantity: Int) -> Bool {
-  @owners.supplier + @owners.company + @owners.customer + @owners.undecided == quantity
+  remaining = quantity - @lost.supplier - @lost.company - @lost.customer
+  @owners.supplier + @owners.company + @owners.customer + @owners.undecided == remaining
+    and @lost.supplier >= 0
+    and @lost.company >= 0
+    and @lost.customer >= 0
     and @owners.supplier >= 0
     and @owners.undecided >= 0
     and 0 <= @company_in_transit <= @owners.company
     and 0 <= @held_for_customer <= @owners.customer
-    and 0 <= @unconfirmed <= quantity - @owners.undecided
+    and 0 <= @unconfirmed <= remaining - @owners.undecided
 }
 
 pub spec fn Position.count(self, tally: Tally) -> Int {
@@ -138,7 +182,7 @@ spec fn Terms.leanest(self, bounds: Bounds) -> Progress {
     some(:pickup) => Progress { ..least, picked_up: most.picked_up }
     some(:loading) => Progress {
       ..least,
-      picked_up: max(least.picked_up, most.loaded),
+      picked_up: max(least.picked_up, most.loaded + most.lost_after_pickup),
       loaded: most.loaded,
     }
     else => least
@@ -148,6 +192,13 @@ spec fn Terms.leanest(self, bounds: Bounds) -> Progress {
 pub fn Terms.position(self, quantity: Quantity, bounds: Bounds) -> Position {
   proved require is_in_order(bounds, quantity)
   claim result.accounts_for(quantity)
+
+  // Each lost unit is the loss of whoever owned it then.
+  claim every party: Party {
+    result.lost.of(party)
+      == (if @owner_after(:pickup) == party { bounds.least.lost_after_pickup } else { 0 })
+        + (if @owner_after(:loading) == party { bounds.least.lost_after_loading } else { 0 })
+  }
 
   // Nobody is given more units than they really owned, whenever the missing handoffs were.
   claim every tally: Tally {
@@ -181,22 +232,33 @@ pub fn Terms.position(self, quantity: Quantity, bounds: Bounds) -> Position {
   }
 
   // The undecided units are those that change hands between the two bounds, each counted once.
-  claim result.owners.undecided == @changing_hands(quantity, bounds.least, bounds.most)
+  claim result.owners.undecided == @changing_hands(
+    quantity - bounds.least.lost(),
+    bounds.least.without_losses(),
+    bounds.most.without_losses(),
+  )
 
-  proof count_changing_hands(self, quantity, bounds.least, bounds.most, quantity)
+  remaining = quantity - bounds.least.lost()
+  (least, most) = (bounds.least.without_losses(), bounds.most.without_losses())
+  proof count_changing_hands(self, remaining, least, most, remaining)
   prove bounds.allows(@leanest(bounds), quantity)
-  owners = @owners_between(quantity, bounds.least, bounds.most)
-  certain = @owners_between(quantity, bounds.least, bounds.conceivable)
+  owners = @owners_between(remaining, least, most)
+  certain = @owners_between(remaining, least, bounds.conceivable.without_losses())
   in_warehouse = match (@bought_at, @sold_at) {
-    (none, _) => min(owners.company, quantity - bounds.least.picked_up)
-    (_, none) => bounds.least.delivered
+    (none, _) => min(owners.company, remaining - least.picked_up)
+    (_, none) => least.delivered
     else => 0  // It goes straight from the supplier to the customer.
   }
 
   Position {
     owners,
+    lost: Lost {
+      supplier: @lost_by(:supplier, bounds.least),
+      company: @lost_by(:company, bounds.least),
+      customer: @lost_by(:customer, bounds.least),
+    },
     company_in_transit: owners.company - in_warehouse,
-    held_for_customer: if @sold_at is none { 0 } else { owners.customer - bounds.least.delivered },
+    held_for_customer: if @sold_at is none { 0 } else { owners.customer - least.delivered },
     unconfirmed: certain.undecided - owners.undecided,
   }
 }

@@ -1,10 +1,19 @@
 import ./journey { Event, Journey }
 
-// Each handoff has a day, and the month closes as day 0 begins.
-fn position_of_100(bought_at: Step?, sold_at: Step?, days: [(Int, Step, Quantity)]) -> Position {
+type Days = List<(Int, Step, Quantity)>
+
+// Each handoff and loss has a day, and the month closes as day 0 begins.
+fn position_of_100(bought_at: Step?, sold_at: Step?, days: Days, lost: Days = []) -> Position {
   closing = Moment.epoch()
   handoffs = days.map(((day, step, quantity)) => Event { step, quantity, at: closing + 24h * day })
-  followed = Journey.of(100, handoffs) else panic("they fit")
+  losses = lost.map(((day, step, quantity)) => Event {
+    step,
+    quantity,
+    at: closing + 24h * day,
+    is_loss: true,
+  })
+
+  followed = Journey.of(100, handoffs + losses) else panic("they fit")
   Terms { bought_at, sold_at }.position(100, followed.at(closing))
 }
 
@@ -47,39 +56,81 @@ test "the company's goods are in transit between its warehouse and the other par
   expect position_of_100(:loading, none, days).held_for_customer == 0
 }
 
+// 90 units are picked up and 60 loaded. 1 is lost after pickup, and 2 after loading.
+fn with_losses(bought_at: Step?, sold_at: Step?) -> ([Int; 4], [Int; 3]) {
+  position = position_of_100(
+    bought_at,
+    sold_at,
+    [(-5, :pickup, 90), (-3, :loading, 60)],
+    [(-2, :pickup, 1), (-1, :loading, 2)],
+  )
+  (position.counts(), [position.lost.supplier, position.lost.company, position.lost.customer])
+}
+
+test "lost units leave their owner, whose loss they are" {
+  expect with_losses(:pickup, none) == ([10, 87, 0, 0], [0, 3, 0])
+  expect with_losses(:loading, none) == ([39, 58, 0, 0], [1, 2, 0])
+  expect with_losses(:delivery, none) == ([97, 0, 0, 0], [3, 0, 0])
+  expect with_losses(none, :pickup) == ([0, 10, 87, 0], [0, 0, 3])
+  expect with_losses(none, :loading) == ([0, 39, 58, 0], [0, 1, 2])
+  expect with_losses(:loading, :loading) == ([39, 0, 58, 0], [1, 0, 2])
+}
+
 expect not can_pass(none, none) and not can_pass(:delivery, :loading)
 
 // ## Against units with real histories
 
 type Wait = Int where 0 <= it <= 2
 
-// One unit's three handoffs. Each comes some days after the last, and may go unrecorded.
-data Trip { waits: [Wait; 3], is_recorded: [Bool; 3] }
+// One unit's three handoffs. Each comes some days after the last, and may go unrecorded. A unit may
+// instead be lost on the day of its loading or its delivery, which is always recorded.
+data Trip { waits: [Wait; 3], is_recorded: [Bool; 3], stops_after: Step }
 
 fn Trip.day(self, step: Step) -> Int { @waits[..Int(step) + 1].sum() - 3 }
 
-test "true records always fit, and nobody is given a unit that wasn't theirs" (
+fn Trip.has_passed(self, step: Step) -> Bool { Int(step) <= Int(@stops_after) and @day(step) < 0 }
+
+fn Trip.lost_on(self) -> Int? { @day(try Step.all.get(Int(@stops_after) + 1)) }
+
+test "true records always fit, and nobody is given a unit or a loss that wasn't theirs" (
   trips: List<Trip>,
   terms: Terms,
 ) {
   closing = Moment.epoch()
-  var handoffs = List<Event>(), supplier = 0, customer = 0
+  var events = List<Event>(), owned = [0, 0, 0], lost = [0, 0, 0], is_complete = true
   for trip in trips {
-    if terms.bought_at is some(step) and trip.day(step) >= 0 { supplier += 1 }
-    if terms.sold_at is some(step) and trip.day(step) < 0 { customer += 1 }
-    for step in Step.all {
+    var owner = Party.company
+    if terms.bought_at is some(step) and not trip.has_passed(step) { owner = :supplier }
+    if terms.sold_at is some(step) and trip.has_passed(step) { owner = :customer }
+    if trip.lost_on() is some(day) and day < 0 {
+      lost[Int(owner)] += 1
+    } else {
+      owned[Int(owner)] += 1
+    }
+
+    for step in Step.all[..=Int(trip.stops_after)] {
       if trip.is_recorded[Int(step)] {
-        handoffs.push(Event { step, quantity: 1, at: closing + 24h * trip.day(step) })
+        events.push(Event { step, quantity: 1, at: closing + 24h * trip.day(step) })
+      } else {
+        is_complete = false
       }
+    }
+
+    if trip.lost_on() is some(day) {
+      events.push(Event {
+        step: trip.stops_after,
+        quantity: 1,
+        at: closing + 24h * day,
+        is_loss: true,
+      })
     }
   }
 
-  followed = Journey.of(trips.size, handoffs) else panic("true records were refused")
+  followed = Journey.of(trips.size, events) else panic("true records were refused")
   found = terms.position(trips.size, followed.at(closing))
-  overstated = max(found.owners.supplier - supplier, 0)
-    + max(found.owners.customer - customer, 0)
-    + max(found.owners.company - (trips.size - supplier - customer), 0)
+  expect [found.lost.supplier, found.lost.company, found.lost.customer] == lost
+  overstated = Party.all.sum(party => max(found.counts()[Int(party)] - owned[Int(party)], 0))
   expect overstated <= found.unconfirmed
-  if trips.all(trip => trip.is_recorded[2]) { expect overstated == 0 }
-  if handoffs.size == 3 * trips.size { expect found.owners.undecided == 0 }
+  if trips.all(trip => trip.is_recorded[2] or trip.lost_on() is not none) { expect overstated == 0 }
+  if is_complete { expect found.owners.undecided == 0 }
 }
