@@ -324,5 +324,15 @@ pub Migrations is db.Schema {
           on handoff (shipment_id, step, reference_key(reference)) where voided_at is null
         """,
     ),
+    // An earlier build would leave losses out of its reports, and could lock a month that way.
+    db.step(
+      "add_transit_losses",
+      """
+        alter table entry add transit_losses numeric(18, 2) not null default 0,
+          drop constraint entry_balances,
+          add constraint entry_balances check (inventory + goods_in_transit + undecided_goods
+            + transit_losses + cost_of_sales + receivables + payables + revenue = 0)
+        """,
+    ).block_rollback(),
   ]
 }

@@ -180,6 +180,18 @@ test "a month's entries are saved with its lock, and never afterward" {
   expect outcome([new_entry("2027-01", "2027-01")]) == refused
 }
 
+test "an entry's write-off counts toward its balance" {
+  set_up_books()
+  expect outcome([
+    new_closing("2026-12"),
+    "insert into entry values (1, '2026-12', '2026-12', 0, 0, 0, 0, 0, 0, 0, 1)",
+  ]) == "entry_balances"
+  expect outcome([
+    new_closing("2026-12"),
+    "insert into entry values (1, '2026-12', '2026-12', 0, -1, 0, 0, 0, 0, 0, 1)",
+  ]) == "saved"
+}
+
 test "the locked months follow on from the books' first, which then can't change" {
   expect outcome([new_closing("2026-12")]) == "closing_is_next"
   set_up_books()

@@ -3,7 +3,7 @@
 import json { Json }
 import sql { Row }
 import ./journey { Journey, Progress }
-import ./ownership { Position, Tally, Terms }
+import ./ownership { Party, Position, Tally, Terms }
 
 pub type Money = Decimal(2)
 
@@ -16,6 +16,7 @@ pub type Account =
   | inventory
   | goods_in_transit
   | undecided_goods
+  | transit_losses
   | cost_of_sales
   | receivables
   | payables
@@ -28,6 +29,7 @@ pub data Amounts is Row {
   inventory: Money = 0,
   goods_in_transit: Money = 0,
   undecided_goods: Money = 0,  // The company has owned these, and may have sold them.
+  transit_losses: Money = 0,
   cost_of_sales: Money = 0,
   receivables: Money = 0,
   payables: Money = 0,
@@ -38,6 +40,7 @@ spec fn Amounts.is_balanced(self) -> Bool {
   @inventory
       + @goods_in_transit
       + @undecided_goods
+      + @transit_losses
       + @cost_of_sales
       + @receivables
       + @payables
@@ -50,6 +53,7 @@ fn Amounts.in_account(self, account: Account) -> Money {
     :inventory => @inventory
     :goods_in_transit => @goods_in_transit
     :undecided_goods => @undecided_goods
+    :transit_losses => @transit_losses
     :cost_of_sales => @cost_of_sales
     :receivables => @receivables
     :payables => @payables
@@ -62,6 +66,7 @@ pub fn Amounts.minus(self, other: Amounts) -> Amounts {
     inventory: @inventory - other.inventory,
     goods_in_transit: @goods_in_transit - other.goods_in_transit,
     undecided_goods: @undecided_goods - other.undecided_goods,
+    transit_losses: @transit_losses - other.transit_losses,
     cost_of_sales: @cost_of_sales - other.cost_of_sales,
     receivables: @receivables - other.receivables,
     payables: @payables - other.payables,
@@ -106,6 +111,17 @@ pub data Goods { terms: Terms, journey: Journey, unit_cost: Price, unit_price: P
 pub fn Goods.position(self, closing: Moment) -> Position {
   claim result.accounts_for(@journey.quantity)
 
+  // Each loss before the closing counts once, for whoever owned its units after their last step.
+  claim every party: Party {
+    result.lost.of(party)
+      == (if @terms.owner_after(:pickup) == party { @journey.lost_by(closing, :pickup) } else { 0 })
+        + (if @terms.owner_after(:loading) == party {
+          @journey.lost_by(closing, :loading)
+        } else {
+          0
+        })
+  }
+
   // Each count is the lowest that it could really have been, whenever the missing handoffs were.
   claim every tally: Tally {
     every progress: Progress {
@@ -125,7 +141,7 @@ pub fn Goods.position(self, closing: Moment) -> Position {
   @terms.position(@journey.quantity, @journey.at(closing))
 }
 
-// The shipment's whole effect on the books by a closing. Only what the handoffs prove is booked.
+// The shipment's whole effect on the books by a closing. Only what the records prove is booked.
 pub fn Goods.balances(self, closing: Moment) -> Amounts {
   claim result.is_balanced()
 
@@ -138,32 +154,42 @@ pub fn Goods.balances(self, closing: Moment) -> Amounts {
         == @unit_cost * position.owners.company
   }
 
-  // A sale is booked for the units that the customer owned, and for no others.
+  // The company's losses are written off at cost, and nobody else's.
+  claim result.transit_losses == @unit_cost * @position(closing).lost.company
+
+  // A sale is booked for the units that the customer owned or had lost, and for no others.
   claim {
-    sold = @position(closing).owners.customer
+    sold = @position(closing).owners.customer + @position(closing).lost.customer
     result.cost_of_sales == @unit_cost * sold
       and result.receivables == @unit_price * sold
       and result.revenue == @unit_price * -sold
   }
 
-  // The company owes for the units that can't still have been the supplier's. The undecided goods
-  // are those of them, or of its own stock, that have no owner.
+  // The company owes for the units that can't still have been the supplier's, and weren't its
+  // loss. The undecided goods are those of them, or of its own stock, that have no owner.
   claim {
     (quantity, owners) = (@journey.quantity, @position(closing).owners)
     perhaps_suppliers = @terms.real_owners(quantity, @journey.at(closing).least).supplier
-    owed_for = if @terms.bought_at is none { 0 } else { quantity - perhaps_suppliers }
+    owed_for = if @terms.bought_at is none {
+      0
+    } else {
+      quantity - perhaps_suppliers - @position(closing).lost.supplier
+    }
+
     result.payables == @unit_cost * -owed_for
       and result.undecided_goods
         == @unit_cost * (owners.undecided - (perhaps_suppliers - owners.supplier))
       and 0 <= result.undecided_goods <= @unit_cost * owners.undecided
   }
 
-  // It never owes for a unit that the supplier may still have owned.
+  // It never owes for a unit that the supplier may still have owned, or had lost.
   claim every progress: Progress {
     if @journey.could_stand_at(progress, closing) {
       -result.payables
-        <= @unit_cost
-          * (@journey.quantity - @terms.real_owners(@journey.quantity, progress).supplier)
+        <= @unit_cost * (
+          @journey.quantity - @terms.real_owners(@journey.quantity, progress).supplier
+            - @position(closing).lost.supplier
+        )
     }
   }
 
@@ -171,13 +197,15 @@ pub fn Goods.balances(self, closing: Moment) -> Amounts {
   bounds = @journey.at(closing)
   position = @terms.position(quantity, bounds)
   acquired = @terms.bought(quantity, bounds.least)
-  (owned, sold) = (position.owners.company, position.owners.customer)
+  (owned, written_off) = (position.owners.company, position.lost.company)
+  sold = position.owners.customer + position.lost.customer
   from_stock = if @terms.bought_at is none { acquired } else { 0 }
 
   Amounts {
     inventory: @unit_cost * (owned - position.company_in_transit - from_stock),
     goods_in_transit: @unit_cost * position.company_in_transit,
-    undecided_goods: @unit_cost * (acquired - owned - sold),
+    undecided_goods: @unit_cost * (acquired - owned - written_off - sold),
+    transit_losses: @unit_cost * written_off,
     cost_of_sales: @unit_cost * sold,
     receivables: @unit_price * sold,
     payables: @unit_cost * (from_stock - acquired),

@@ -2,10 +2,14 @@ import ./journey { Event, Quantity, Step }
 
 fn day(number: Int) -> Moment { Moment.epoch() + 24h * number }
 
+type Days = List<(Int, Step, Quantity)>
+
 // 100 units that cost 2.50, and sell for 4.00.
-fn goods(bought_at: Step?, sold_at: Step?, days: [(Int, Step, Quantity)]) -> Goods {
+fn goods(bought_at: Step?, sold_at: Step?, days: Days, lost: Days = []) -> Goods {
   handoffs = days.map(((number, step, quantity)) => Event { step, quantity, at: day(number) })
-  followed = Journey.of(100, handoffs) else panic("they fit")
+  losses =
+    lost.map(((number, step, quantity)) => Event { step, quantity, at: day(number), is_loss: true })
+  followed = Journey.of(100, handoffs + losses) else panic("they fit")
   Goods { terms: Terms { bought_at, sold_at }, journey: followed, unit_cost: 2.50, unit_price: 4 }
 }
 
@@ -36,6 +40,25 @@ test "undecided units are neither bought nor sold" {
     == Amounts { inventory: -250, undecided_goods: 250 }
   expect goods(:pickup, :loading, days).balances(day(5))
     == Amounts { undecided_goods: 250, payables: -250 }
+}
+
+// All 100 units are loaded, and then lost.
+fn sunk(bought_at: Step?, sold_at: Step?) -> Goods {
+  goods(bought_at, sold_at, [(1, :loading, 100)], [(3, :loading, 100)])
+}
+
+test "the company's loss is written off from its own moment, and the supplier is still owed" {
+  expect sunk(:loading, none).balances(day(3)) == Amounts { goods_in_transit: 250, payables: -250 }
+  expect sunk(:loading, each(none, some(Step.delivery))).balances(day(4))
+    == Amounts { transit_losses: 250, payables: -250 }
+  expect sunk(none, :delivery).balances(day(4)) == Amounts { inventory: -250, transit_losses: 250 }
+}
+
+test "nothing is booked for the supplier's loss, and the customer's leaves the sale standing" {
+  expect sunk(:delivery, each(none, some(Step.delivery))).balances(day(4)) == Amounts {}
+  sale = Amounts { cost_of_sales: 250, receivables: 400, revenue: -400 }
+  expect sunk(none, :loading).balances(day(4)) == Amounts { ..sale, inventory: -250 }
+  expect sunk(:pickup, :loading).balances(day(4)) == Amounts { ..sale, payables: -250 }
 }
 
 test "only what isn't booked yet is due" {

@@ -53,8 +53,8 @@ pub fn load_batch(
   totals = tx.all<Booked>("""
     select shipment_id, for_month, sum(inventory) as inventory,
       sum(goods_in_transit) as goods_in_transit, sum(undecided_goods) as undecided_goods,
-      sum(cost_of_sales) as cost_of_sales, sum(receivables) as receivables,
-      sum(payables) as payables, sum(revenue) as revenue
+      sum(transit_losses) as transit_losses, sum(cost_of_sales) as cost_of_sales,
+      sum(receivables) as receivables, sum(payables) as payables, sum(revenue) as revenue
     from {access.entries(office)} where shipment_id = any({ids}) group by shipment_id, for_month
     """)
   for total in totals {
