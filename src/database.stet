@@ -334,5 +334,70 @@ pub Migrations is db.Schema {
             + transit_losses + cost_of_sales + receivables + payables + revenue = 0)
         """,
     ).block_rollback(),
+    db.step(
+      "create_loss",
+      """
+        create table loss (
+          id bigserial primary key,
+          shipment_id bigint not null references shipment,
+          after text not null check (after in ('pickup', 'loading')),
+          quantity bigint not null check (quantity > 0),
+          reference text not null,
+          local_time text not null,
+          zone text not null,
+          at timestamptz not null,
+          recorded_by bigint not null references account,
+          recorded_at timestamptz not null default now(),
+          voided_at timestamptz,
+          voided_by bigint references account);
+        create index loss_by_shipment on loss (shipment_id, id);
+        create unique index loss_entered_once on loss (shipment_id, reference_key(reference))
+          where voided_at is null
+        """,
+    ),
+    // This is `journey.follow` again, now with losses.
+    db.step(
+      "check_losses_fit",
+      """
+        create or replace function check_fit(of_shipment bigint) returns void language plpgsql as $$
+        declare
+          units bigint;
+          picked_up bigint := 0;
+          loaded bigint := 0;
+          delivered bigint := 0;
+          lost_after_pickup bigint := 0;
+          lost_after_loading bigint := 0;
+          event record;
+        begin
+          update shipment set quantity = quantity where id = of_shipment
+            returning quantity into units;
+          for event in
+            select kind, quantity from (
+              select step as kind, quantity, at, false as is_loss
+              from handoff where shipment_id = of_shipment and voided_at is null
+              union all
+              select 'loss after ' || after, quantity, at, true
+              from loss where shipment_id = of_shipment and voided_at is null) events
+            order by at, is_loss, kind = 'delivery', kind = 'loading'
+          loop
+            case event.kind
+              when 'pickup' then picked_up := picked_up + event.quantity;
+              when 'loading' then loaded := loaded + event.quantity;
+              when 'delivery' then delivered := delivered + event.quantity;
+              when 'loss after pickup' then lost_after_pickup := lost_after_pickup + event.quantity;
+              when 'loss after loading' then lost_after_loading := lost_after_loading + event.quantity;
+            end case;
+            loaded := greatest(loaded, delivered + lost_after_loading);
+            picked_up := greatest(picked_up, loaded + lost_after_pickup);
+          end loop;
+          if picked_up > units then
+            raise check_violation using constraint = 'handoffs_fit',
+              message = 'the handoffs and losses need more units than their shipment has';
+          end if;
+        end $$;
+        create constraint trigger handoffs_fit after insert or update on loss initially deferred
+          for each row when (new.voided_at is null) execute function check_handoff()
+        """,
+    ),
   ]
 }

@@ -54,6 +54,22 @@ test "no write leaves a shipment with handoffs that don't fit" {
   expect outcome(["update handoff set voided_at = null"]) == "handoffs_fit"
 }
 
+fn new_loss(id: Int, after: Step, quantity: Int, on: Int) -> sql.Statement {
+  "insert into loss values ({id}, 1, {after}, {quantity}, {id}::bigint::text, '', 'UTC', {day(on)}, 1)"
+}
+
+test "no write has lost units take a further step" {
+  add_shipment()
+  expect outcome([new_handoff(1, :delivery, 60, 3), new_loss(1, :loading, 40, 3)]) == "saved"
+  expect outcome([new_loss(2, each(Step.pickup, Step.loading), 1, 4)]) == "handoffs_fit"
+  expect outcome([new_loss(2, :delivery, 1, 4)]) == "loss_after_check"
+  expect outcome([new_handoff(2, :delivery, 1, 4)]) == "handoffs_fit"
+  expect outcome(["update shipment set quantity = 99"]) == "handoffs_fit"
+  expect outcome(["update loss set quantity = 41"]) == "handoffs_fit"
+  expect outcome(["update loss set voided_at = now()", new_handoff(2, :delivery, 1, 4)]) == "saved"
+  expect outcome(["update loss set voided_at = null"]) == "handoffs_fit"
+}
+
 // A row's quantity can be changed, or another row can take its id. Within one statement, the
 // handoffs' foreign key doesn't notice that the first was deleted or renumbered.
 type Way = update | delete | renumber
@@ -81,22 +97,36 @@ test "a shipment can't be replaced by one that its handoffs don't fit" {
 }
 
 type Few = Int where 1 <= it <= 4
-data Drawn { step: Step, quantity: Few, day: Few }
-type DrawnHandoffs = List<Drawn> where it.size <= 10
 
-test "the database needs just as many units for some handoffs as the server does" (
-  drawn: DrawnHandoffs,
+data Drawn { step: Step, quantity: Few, day: Few, is_loss: Bool }
+  where not is_loss or step is not :delivery
+
+type DrawnEvents = List<Drawn> where it.size <= 10
+
+test "the database needs just as many units for some handoffs and losses as the server does" (
+  drawn: DrawnEvents,
   way: Way,
 ) {
   add_shipment()
   for id, each in drawn {
-    expect outcome([new_handoff(id, each.step, each.quantity, each.day)]) == "saved"
+    insert = if each.is_loss {
+      new_loss(id, each.step, each.quantity, each.day)
+    } else {
+      new_handoff(id, each.step, each.quantity, each.day)
+    }
+
+    expect outcome([insert]) == "saved"
   }
 
-  handoffs =
-    drawn.map(each => Event { step: each.step, quantity: each.quantity, at: day(each.day) })
+  events = drawn.map(each => Event {
+    step: each.step,
+    quantity: each.quantity,
+    at: day(each.day),
+    is_loss: each.is_loss,
+  })
+
   var needed = 0
-  while Journey.of(needed, handoffs) is none { needed += 1 }
+  while Journey.of(needed, events) is none { needed += 1 }
   expect outcome([resize(way, needed)]) == "saved"
   if needed > 0 { expect outcome([resize(way, needed - 1)]) == "handoffs_fit" }
 }
