@@ -220,6 +220,31 @@ pub fn Forwarder.handoffs(self) -> sql.Writable<Handoffs, sql.Children> {
   Handoffs.under(shipments_of(@id).as_parents()).writable()
 }
 
+pub type Losses {}
+
+Losses is tables.OfParent {
+  Parent = Shipments
+  name = "loss"
+  parent_column = "shipment_id"
+}
+
+pub Losses is row_ids.Table {
+  Key = Int
+  fn column() -> row_ids.Column { Losses.whole(Shipments.whole()).ids_in("id") }
+}
+
+pub fn losses(caller: SignedIn<Bearer>) -> sql.Rows<Losses> {
+  Losses.under(visible_shipments(caller).as_parents()).readable()
+}
+
+pub fn all_losses(_: Office) -> sql.Rows<Losses> {
+  Losses.under(Shipments.rows().as_parents()).readable()
+}
+
+pub fn Forwarder.losses(self) -> sql.Writable<Losses, sql.Children> {
+  Losses.under(shipments_of(@id).as_parents()).writable()
+}
+
 pub type BooksTable {}
 BooksTable is tables.Shared { name = "books" }
 

@@ -7,7 +7,7 @@ import server/http { Created, SignedIn }
 import server/row
 import server/row_ids { Id }
 import server/verbs { Verbs }
-import ./access { Assignment, Bearer, Forwarder, Handoffs }
+import ./access { Assignment, Bearer, Forwarder, Handoffs, Losses }
 import ./fields { Name, Paging, refusal, zone_refusal }
 import ./journey { Event, Journey, Missing, Quantity, Step }
 import ./local_time { Occurrence }
@@ -19,10 +19,10 @@ pub fn add_routes(edit router: http.Router<Bearer>) {
   router.query("GET /shipments/:id/missing", list_missing)
 }
 
-// Each new handoff is checked against all of its shipment's others.
+// This counts handoffs and losses, since each new one is checked against all the others.
 const max_per_shipment = 3_000
 
-type Moved = Quantity where it >= 1
+pub type Moved = Quantity where it >= 1
 
 data NewHandoff is Json {
   step: Step,
@@ -47,14 +47,25 @@ data Recorded is Json, Row {
   voided_at: Moment?,
 }
 
-pub fn of_shipment(edit tx: Tx, rows: sql.Rows<Handoffs>, shipment_id: Int) -> List<Event> {
-  tx.all<Event>(
-    "select step, quantity, at, false as is_loss from {rows} where shipment_id = {shipment_id} and voided_at is null"
-  )
+// A shipment's handoffs and losses that aren't voided.
+pub fn events_of(
+  edit tx: Tx,
+  handoffs: sql.Rows<Handoffs>,
+  losses: sql.Rows<Losses>,
+  shipment_id: Int,
+) -> List<Event> {
+  tx.all<Event>("""
+    select step, quantity, at, false as is_loss from {handoffs}
+    where shipment_id = {shipment_id} and voided_at is null
+    union all
+    select after, quantity, at, true from {losses}
+    where shipment_id = {shipment_id} and voided_at is null
+    """)
 }
 
-fn NewHandoff.moment(self, now: Moment) -> Moment {
-  at = local_time.moment_of(@local_time, @zone, @occurrence) catch e {
+// Fails with 400 unless the clocks there have really shown that time.
+pub fn past_moment(time: Str, zone: Str, occurrence: Occurrence?, now: Moment) -> Moment {
+  at = local_time.moment_of(time, zone, occurrence) catch e {
     fail match e {
       :malformed => refusal("local_time", "must be a date and a time, such as 2027-01-31T23:30")
       :unknown_zone => zone_refusal()
@@ -69,7 +80,7 @@ fn NewHandoff.moment(self, now: Moment) -> Moment {
 
 fn add_handoff(forwarder: Forwarder, edit tx: Tx, id: Int, new: NewHandoff) -> Created<Recorded> {
   shipment = error.found(tx.find<Assignment>(forwarder.shipments(), id))
-  at = new.moment(Clock.now())
+  at = past_moment(new.local_time, new.zone, new.occurrence, Clock.now())
   twins = tx.all<Int>("""
     select id from {forwarder.handoffs()}
     where shipment_id = {id} and step = {new.step} and voided_at is null
@@ -86,23 +97,32 @@ fn add_handoff(forwarder: Forwarder, edit tx: Tx, id: Int, new: NewHandoff) -> C
       {forwarder.id})
     returning *
     """))
+  check_added(forwarder, edit tx, shipment)
+  Created(added)
+}
 
-  recorded = of_shipment(edit tx, forwarder.handoffs().read_only(), id)
+// Call this once a handoff or a loss has been inserted, which a failure rolls back.
+pub fn check_added(forwarder: Forwarder, edit tx: Tx, shipment: Assignment) {
+  recorded = events_of(
+    edit tx,
+    forwarder.handoffs().read_only(),
+    forwarder.losses().read_only(),
+    shipment.id,
+  )
   if recorded.size > max_per_shipment {
     fail error.conflict(
-      "A shipment can have {max_per_shipment} handoffs.",
+      "A shipment can have {max_per_shipment} handoffs and losses.",
       code: "too_many_handoffs",
     )
   }
 
   check_fit(shipment.quantity, recorded)
-  Created(added)
 }
 
 pub fn check_fit(quantity: Quantity, recorded: [Event]) {
   if Journey.of(quantity, recorded) is none {
     fail error.conflict(
-      "The handoffs would need more than the shipment's {quantity} units, or have them out of order.",
+      "The handoffs and losses would need more than the shipment's {quantity} units, or have them out of order.",
       code: "contradiction",
     )
   }
@@ -126,7 +146,7 @@ data MissingRecords is Json { missing: List<Missing> }
 
 fn list_missing(caller: SignedIn<Bearer>, edit tx: Tx, id: Int) -> MissingRecords {
   shipment = error.found(tx.find<Assignment>(access.assignments(caller), id))
-  followed = Journey.of(shipment.quantity, of_shipment(edit tx, access.handoffs(caller), id))
-    else panic("saved handoffs fit their shipment")
+  recorded = events_of(edit tx, access.handoffs(caller), access.losses(caller), id)
+  followed = Journey.of(shipment.quantity, recorded) else panic("saved events fit their shipment")
   MissingRecords { missing: followed.missing() }
 }

@@ -82,6 +82,35 @@ pub fn Company.enter(
   @forwarder.client.post("{shipment}/handoffs", body)
 }
 
+pub fn loss_body(
+  after: Str,
+  quantity: Int,
+  local_time: Str,
+  zone: Str = "America/New_York",
+  reference: Str? = none,
+) -> Text {
+  json.object()
+    .put("after", after)
+    .put("quantity", quantity)
+    .put("reference", reference else "{quantity} at {local_time}")
+    .put("local_time", local_time)
+    .put("zone", zone)
+    .finish()
+}
+
+pub fn Company.lose(
+  self,
+  shipment: Str,
+  after: Str,
+  quantity: Int,
+  local_time: Str,
+  zone: Str = "America/New_York",
+  reference: Str? = none,
+) -> Reply {
+  body = loss_body(after, quantity, local_time, zone, reference)
+  @forwarder.client.post("{shipment}/losses", body)
+}
+
 pub fn Company.set_books(
   self,
   zone: Str = "America/New_York",

@@ -14,6 +14,7 @@ import ./books
 import ./contracts
 import ./database
 import ./handoffs
+import ./losses
 import ./months
 import ./shipments
 
@@ -22,6 +23,7 @@ fn add_routes(edit router: http.Router<Bearer>) {
   contracts.add_routes(edit router)
   shipments.add_routes(edit router)
   handoffs.add_routes(edit router)
+  losses.add_routes(edit router)
   books.add_routes(edit router)
   months.add_routes(edit router)
   router.health("/healthz", () => true)

@@ -12,7 +12,8 @@ import server/scenarios { Reply, anonymous, kill, start }
 import server/test_db
 import server/two_worlds
 import ./helpers {
-  Company, Person, add_person, admin, admin_token, found_company, handoff_body, hire, with_token,
+  Company, Person, add_person, admin, admin_token, found_company, handoff_body, hire, loss_body,
+  with_token,
 }
 import ./model { Action, News }
 
@@ -975,6 +976,131 @@ test "a shipment that's given to another forwarder is closed to the first" {
   })
 }
 
+// ## Losses
+
+// The path of the shipment that `ten_units` adds.
+const lot: Str = "/shipments/1"
+
+// 10 units that cost 12.50, and sell for 20.00. They're all picked up on July 18, and `loaded` of
+// them are loaded on July 20. A purchase is contract 1.
+fn ten_units(bought_at: Str? = "loading", sold_at: Str? = none, loaded: Int = 10) -> Company {
+  company = hire()
+  expect company.set_books(first_month: "2026-07").status() == 204
+  var more = `"quantity":10,"unit_cost":12.50`
+  if bought_at is some(step) {
+    more += `,"purchase_id":` + "{company.contract("PO", "purchase", step).int_at("id")}"
+  }
+
+  if sold_at is some(step) {
+    more += `,"unit_price":20,"sale_id":` + "{company.contract("SO", "sale", step).int_at("id")}"
+  }
+
+  expect company.shipment("S", more).int_at("id") == 1
+  expect company.enter(lot, "pickup", 10, "2026-07-18T10:00").status() == 201
+  if loaded > 0 {
+    expect company.enter(lot, "loading", loaded, "2026-07-20T10:00").status() == 201
+  }
+
+  company
+}
+
+fn is_contradiction(reply: Reply) -> Bool {
+  reply.status() == 409 and reply.text_at("code") == "contradiction"
+}
+
+test "a loss is after pickup or loading, in a local time that has really been" {
+  with_server(() => {
+    (company, found) = (ten_units(), "2026-08-25T10:00")
+    for (reply, field) in [
+      (company.lose(lot, "delivery", 1, found), "after"),
+      (company.lose(lot, "loading", 0, found), "quantity"),
+      (company.lose(lot, "loading", 1, found, reference: " "), "reference"),
+      (company.lose(lot, "loading", 1, "2027-03-01T05:00"), "local_time"),
+      (company.lose(lot, "loading", 1, "2026-03-08T02:30"), "local_time"),
+      (company.lose(lot, "loading", 1, "2026-11-01T01:30"), "occurrence"),
+      (company.lose(lot, "loading", 1, found, "EST"), "zone"),
+    ] {
+      expect reply.status() == 400 and reply.text_at("field") == field
+    }
+
+    twice = loss_body("loading", 1, "2026-11-01T01:30").replace("}", `,"occurrence":"second"}`)
+    added = company.forwarder.client.post("{lot}/losses", twice)
+    expect added.status() == 201 and added.text_at("after") == "loading"
+    expect added.text_at("at") == "2026-11-01T06:30:00.000Z"
+    expect company.accountant.get("{lot}/losses").json_at("items") == "[{added.body}]"
+  })
+}
+
+test "a loss is entered once, whichever step it's after, until it's voided" {
+  with_server(() => {
+    (company, found) = (ten_units(), "2026-08-25T10:00")
+    forwarder = company.forwarder.client
+    retrying = forwarder.with_header("idempotency-key", "k")
+    body = loss_body("loading", 1, found, reference: "SR-1")
+    added = retrying.post("{lot}/losses", body)
+    expect added.status() == 201 and retrying.post("{lot}/losses", body).body == added.body
+    for after in ["pickup", "loading"] {
+      expect is_taken(company.lose(lot, after, 1, found, reference: "sr-1 "))
+    }
+
+    // A handoff may be on the same document, and so may another shipment's loss.
+    expect company.enter(lot, "delivery", 9, found, reference: "SR-1").status() == 201
+    expect company.lose(company.buy("T", "loading"), "loading", 1, found, reference: "SR-1")
+        .status()
+      == 201
+
+    loss = "{lot}/losses/{added.int_at("id")}"
+    expect forwarder.delete("/shipments/2/losses/{added.int_at("id")}").status() == 404
+    expect forwarder.delete(loss).status() == 204 and forwarder.delete(loss).status() == 404
+    expect forwarder.get("{lot}/losses").int_at("items.0.voided_by") == company.forwarder.id
+    expect company.lose(lot, "loading", 1, found, reference: "sr-1 ").status() == 201
+    expect forwarder.get("{lot}/handoffs").int_at("items.size") == 3
+  })
+}
+
+test "only a shipment's own forwarder enters and voids its losses" {
+  with_server(() => {
+    (company, rival) = (ten_units(), add_person("rita", "forwarder").client)
+    body = loss_body("loading", 1, "2026-08-25T10:00")
+    loss = "{lot}/losses/{company.lose(lot, "loading", 2, "2026-08-25T10:00").int_at("id")}"
+    expect company.buyer.post("{lot}/losses", body).status() == 403
+    expect rival.post("{lot}/losses", body).status() == 404
+    expect rival.get("{lot}/losses").status() == 404 and rival.delete(loss).status() == 404
+    expect company.forwarder.client.delete(loss).status() == 204
+  })
+}
+
+test "no handoff, loss or correction has lost units take a further step" {
+  with_server(() => {
+    company = ten_units(loaded: 8)
+    expect company.lose(lot, "pickup", 2, "2026-07-19T10:00").status() == 201
+    expect is_contradiction(company.enter(lot, "loading", 1, "2026-07-21T10:00"))
+    expect is_contradiction(company.enter(lot, "delivery", 9, "2026-08-21T10:00"))
+    expect is_contradiction(company.lose(lot, "pickup", 1, "2026-08-21T10:00"))
+    expect is_contradiction(company.buyer.patch(lot, `{"quantity":9}`))
+
+    // Without the pickup, it's only the loss that needs the last two units.
+    expect company.forwarder.client.delete("{lot}/handoffs/1").status() == 204
+    expect is_contradiction(company.buyer.patch(lot, `{"quantity":9}`))
+    expect company.forwarder.client.get("{lot}/missing").json_at("missing")
+      == `[{"step":"pickup","quantity":10}]`
+  })
+}
+
+test "losses and deliveries that are entered at once can't take the same units" {
+  with_server(() => {
+    company = ten_units()
+    replies = tasks.map_index(6, i => if i % 2 == 0 {
+      company.lose(lot, "loading", 4, "2026-08-1{i}T10:00")
+    } else {
+      company.enter(lot, "delivery", 4, "2026-08-1{i}T10:00")
+    })
+
+    expect replies.count(reply => reply.status() == 201) == 2
+    expect replies.count(is_contradiction) == 4
+  })
+}
+
 // ## What a forwarder can tell
 // Each scene is played in two worlds, where the forwarder has to be sent the same bytes. After it,
 // the forwarder also tries every route.
@@ -1013,6 +1139,14 @@ fn probe(company: Company) {
   expect forwarder.post("/shipments/1/handoffs", loading).text_at("code") == "reference_taken"
   expect company.enter("/shipments/1", "loading", 41, "2026-12-29T09:00").text_at("code")
     == "contradiction"
+
+  loss = loss_body("loading", 5, "2026-12-30T09:00")
+  expect forwarder.post("/shipments/1/losses", loss).status() == 201
+  expect is_taken(forwarder.post("/shipments/1/losses", loss))
+  expect is_contradiction(company.lose("/shipments/1", "pickup", 41, "2026-12-30T09:00"))
+  expect forwarder.get("/shipments/1/losses").int_at("items.size") == 1
+  expect forwarder.delete("/shipments/1/losses/1").status() == 204
+
   expect company.enter("/shipments/1", "delivery", 100, "2027-01-20T09:00").status() == 201
   expect forwarder.delete("/shipments/1/handoffs/1").status() == 204
   expect forwarder.get("/assignments?limit=1").int_at("items.size") == 1
@@ -1021,6 +1155,7 @@ fn probe(company: Company) {
     expect company.enter("/shipments/{id}", "loading", 71, "2026-12-29T09:00").status() == 404
     expect company.enter("/shipments/{id}", "loading", 1, "no time").status() == 404
     expect forwarder.delete("/shipments/{id}/handoffs/2").status() == 404
+    expect forwarder.post("/shipments/{id}/losses", loss).status() == 404
   }
 }
 
@@ -1049,6 +1184,23 @@ test "a forwarder can't tell a contract's terms" {
   set_time_limit(5m)
   other_terms = `{"passes_at":"delivery","counterparty":"Zenith","reference":"PO-2"}`
   hide_correction("/contracts/1", `{"passes_at":"pickup"}`, other_terms)
+}
+
+// This loss is still standing when the forwarder tries every route.
+test "a forwarder can't tell whose a loss is" {
+  set_time_limit(5m)
+  two_worlds.run(with_server, worlds => {
+    company = ten_units()
+    changed = worlds.secretly_either(
+      owner: company.buyer,
+      outsiders: [company.forwarder.client],
+      () => company.buyer.patch("/contracts/1", `{"passes_at":"loading"}`),
+      () => company.buyer.patch("/contracts/1", `{"passes_at":"delivery"}`),
+    )
+    expect changed.status() == 200
+    expect company.lose(lot, "loading", 3, "2026-08-25T10:00").status() == 201
+    expect company.forwarder.client.get("{lot}/losses").int_at("items.size") == 1
+  })
 }
 
 test "a forwarder can't tell that a rival has been given a shipment" {
@@ -1112,12 +1264,13 @@ test "whenever news comes, the books end up as if it had come on time" (batches:
 // ## Every route
 
 fn may_call(role: Str, method: Str, pattern: Str) -> Bool {
-  is_about_handoffs = pattern.contains("/handoffs") or pattern.ends_with("/missing")
+  is_about_events =
+    pattern.contains("/handoffs") or pattern.contains("/losses") or pattern.ends_with("/missing")
   if method == "GET" {
-    return role != "forwarder" or is_about_handoffs or pattern == "/assignments"
+    return role != "forwarder" or is_about_events or pattern == "/assignments"
   }
 
-  if is_about_handoffs { return role == "forwarder" }
+  if is_about_events { return role == "forwarder" }
   if pattern.starts_with("/contracts") or pattern.starts_with("/shipments") {
     return role == "buyer"
   }
@@ -1178,6 +1331,7 @@ fn set_up_trade(name: Str) -> Customer {
   path = company.buy(name, "loading")
   _ = company.enter(path, "pickup", 100, "2026-12-20T09:00")
   _ = company.enter(path, "delivery", 40, "2027-01-20T09:00")
+  _ = company.lose(path, "loading", 10, "2027-01-20T09:00")
   _ = company.report("2027-01")
   _ = company.accountant.get("{path}/ownership/2027-01")
   Customer {

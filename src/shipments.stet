@@ -99,7 +99,12 @@ fn correct_shipment(buyer: Buyer, edit tx: Tx, id: Int, patch: http.Patch<Detail
   check_details(buyer, edit tx, details)
   handoffs.check_fit(
     details.quantity,
-    handoffs.of_shipment(edit tx, access.all_handoffs(buyer.office()), id),
+    handoffs.events_of(
+      edit tx,
+      access.all_handoffs(buyer.office()),
+      access.all_losses(buyer.office()),
+      id,
+    ),
   )
   if details.reference != current.details.value.reference {
     check_reference(buyer, edit tx, details.reference, id)
