@@ -564,7 +564,9 @@ fn with_wide_twins(scene: fn(Company)) {
 test "references that differ by a wide space are twins, and those that are saved both count" {
   with_wide_twins(company => {
     expect company.report("2026-07").body == locked_with_wide_twins
-    expect company.report("2026-08").int_at("shipments.0.owners.company") == 6
+    august = company.report("2026-08")
+    expect august.int_at("shipments.0.owners.company") == 6
+    expect august.json_at("shipments.0.lost") == `{"supplier":0,"company":0,"customer":0}`
     expect company.entries("2026-08").is_empty()
     expect is_taken(load(company, "/shipments/1", 1, "BL-1\u{2003}"))
     expect load(company, "/shipments/1", 1, "BL-1\u{200b}").status() == 201
@@ -1098,6 +1100,121 @@ test "losses and deliveries that are entered at once can't take the same units" 
 
     expect replies.count(reply => reply.status() == 201) == 2
     expect replies.count(is_contradiction) == 4
+  })
+}
+
+// The counts that aren't 0 at a month's closing, as in "company 7, lost by company 3".
+fn counts(company: Company, month: Str) -> Text {
+  reply = company.accountant.get("{lot}/ownership/{month}")
+  var found = List<Text>()
+  for field in [
+    "owners.supplier", "owners.company", "owners.customer", "owners.undecided", "lost.supplier",
+    "lost.company", "lost.customer",
+  ] {
+    name = field.trim_prefix("owners.").replace(".", " by ")
+    if reply.int_at(field) != 0 { found.push("{name} {reply.int_at(field)}") }
+  }
+
+  found.join(", ")
+}
+
+test "a shipment that arrives short is closed, and only the company's loss is written off" {
+  with_server(() => {
+    company = ten_units()
+    expect company.enter(lot, "delivery", 7, "2026-08-25T10:00").status() == 201
+    expect company.lose(lot, "loading", 3, "2026-08-25T10:00").status() == 201
+    expect counts(company, "2026-07") == "company 10"
+    expect counts(company, "2026-08") == "company 7, lost by company 3"
+    expect company.entries("2026-08")
+      == ["regular 2026-08: inventory 87.50, transit_losses 37.50, goods_in_transit -125.00"]
+    expect company.report("2026-08").int_at("shipments.size") == 0
+
+    expect company.buyer.patch("/contracts/1", `{"passes_at":"delivery"}`).status() == 200
+    expect counts(company, "2026-08") == "company 7, lost by supplier 3"
+    expect company.entries("2026-08") == ["regular 2026-08: inventory 87.50, payables -87.50"]
+  })
+}
+
+fn lose_3_and_deliver_7(company: Company) {
+  expect company.lose(lot, "loading", 3, "2026-08-10T10:00").status() == 201
+  expect company.enter(lot, "delivery", 7, "2026-09-05T10:00").status() == 201
+}
+
+test "a sale stands if the goods were the customer's when they were lost" {
+  with_server(() => {
+    company = ten_units(none, "loading")
+    lose_3_and_deliver_7(company)
+    expect company.entries("2026-07") == [
+      "regular 2026-07: cost_of_sales 125.00, receivables 200.00, inventory -125.00, revenue -200.00",
+    ]
+    expect company.entries("2026-08").is_empty() and company.entries("2026-09").is_empty()
+    expect counts(company, "2026-08") == "customer 7, lost by customer 3"
+    expect company.report("2026-08").int_at("shipments.0.held_for_customer") == 7
+    expect company.report("2026-08").json_at("totals.held_for_customer") == "87.50"
+  })
+}
+
+test "goods that are lost before their sale are never sold" {
+  with_server(() => {
+    company = ten_units("loading", "delivery")
+    lose_3_and_deliver_7(company)
+    expect company.entries("2026-08")
+      == ["regular 2026-08: transit_losses 37.50, goods_in_transit -37.50"]
+    expect company.entries("2026-09") == [
+      "regular 2026-09: cost_of_sales 87.50, receivables 140.00, goods_in_transit -87.50, revenue -140.00",
+    ]
+  })
+}
+
+test "a loss goes by the terms as they now stand" {
+  with_server(() => {
+    company = ten_units(loaded: 8)
+    expect company.lose(lot, "pickup", 2, "2026-07-19T10:00").status() == 201
+    expect counts(company, "2026-07") == "company 8, lost by supplier 2"
+    expect company.report("2026-07").int_at("shipments.0.unconfirmed") == 0
+    expect company.entries("2026-07")
+      == ["regular 2026-07: goods_in_transit 100.00, payables -100.00"]
+
+    expect company.buyer.patch("/contracts/1", `{"passes_at":"pickup"}`).status() == 200
+    expect counts(company, "2026-07") == "company 8, lost by company 2"
+    expect company.entries("2026-07")
+      == ["regular 2026-07: goods_in_transit 100.00, transit_losses 25.00, payables -125.00"]
+  })
+}
+
+test "a loss after an unrecorded loading leaves an earlier closing undecided" {
+  with_server(() => {
+    company = ten_units(loaded: 0)
+    expect company.lose(lot, "loading", 4, "2026-08-10T10:00").status() == 201
+    expect counts(company, "2026-07") == "supplier 6, undecided 4"
+    expect company.entries("2026-07").is_empty()
+    expect company.report("2026-07").json_at("uncertain.0.missing")
+      == `[{"step":"loading","quantity":4}]`
+    expect counts(company, "2026-08") == "supplier 6, lost by company 4"
+    expect company.entries("2026-08") == ["regular 2026-08: transit_losses 50.00, payables -50.00"]
+  })
+}
+
+test "units that are lost after pickup can't have been loaded before that" {
+  with_server(() => {
+    company = ten_units(loaded: 0)
+    expect company.lose(lot, "pickup", 4, "2026-08-10T10:00").status() == 201
+    expect counts(company, "2026-07") == "supplier 10"
+    expect company.report("2026-07").int_at("shipments.0.unconfirmed") == 6
+    expect company.buyer.get("{lot}/missing").int_at("missing.size") == 0
+  })
+}
+
+test "the company's midnight decides a loss's month" {
+  with_server(() => {
+    company = ten_units()
+    expect company.lose(lot, "loading", 1, "2026-08-01T11:59", "Asia/Shanghai").status() == 201
+    expect company.lose(lot, "loading", 2, "2026-08-01T12:00", "Asia/Shanghai").status() == 201
+    expect counts(company, "2026-07") == "company 9, lost by company 1"
+    expect company.report("2026-07").json_at("shipments.0.value.company") == "112.50"
+    expect counts(company, "2026-08") == "company 7, lost by company 3"
+    expect company.entries("2026-08")
+      == ["regular 2026-08: transit_losses 25.00, goods_in_transit -25.00"]
   })
 }
 

@@ -25,7 +25,7 @@ data Booked is Row { shipment_id: Int, for_month: YearMonth, amounts: Amounts }
 
 const batch_size = 200
 
-// Returns the next few of `rows` in order of id, so that their handoffs needn't all be in memory.
+// Returns the next few of `rows` in order of id, so that their events needn't all be in memory.
 pub fn load_batch(
   office: Office,
   edit tx: Tx,
@@ -41,11 +41,14 @@ pub fn load_batch(
     """)
   ids = batch.map(stored => stored.id)
 
-  standing = access.all_handoffs(office).where("voided_at is null")
   var events = Map<Int, List<Event>>()
-  for found in tx.all<EventOf>(
-    "select *, false as is_loss from {standing} where shipment_id = any({ids})"
-  ) {
+  for found in tx.all<EventOf>("""
+    select shipment_id, step, quantity, at, false as is_loss from {access.all_handoffs(office)}
+    where shipment_id = any({ids}) and voided_at is null
+    union all
+    select shipment_id, after, quantity, at, true from {access.all_losses(office)}
+    where shipment_id = any({ids}) and voided_at is null
+    """) {
     events.get_or_insert(found.shipment_id, []).push(found.event)
   }
 
@@ -76,7 +79,7 @@ pub fn load_batch(
     goods: Goods {
       terms: Terms { bought_at: stored.bought_at, sold_at: stored.sold_at },
       journey: Journey.of(stored.quantity, events.swap_remove(stored.id) else [])
-        else panic("saved handoffs fit their shipment"),
+        else panic("saved events fit their shipment"),
       unit_cost: stored.unit_cost,
       unit_price: stored.unit_price else 0,
     },

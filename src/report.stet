@@ -62,14 +62,16 @@ pub fn Shipment.ownership(self, closing: Moment) -> Ownership {
   }
 }
 
-pub fn Shipment.is_delivered(self, closing: Moment) -> Bool {
-  @goods.journey.at(closing).least.delivered == @goods.journey.quantity
+// Whether every unit had been delivered or lost.
+fn Shipment.has_ended(self, closing: Moment) -> Bool {
+  progress = @goods.journey.at(closing).least
+  progress.delivered + progress.lost() == @goods.journey.quantity
 }
 
 // One that had been entered counts even if it hadn't left, since its pickup may be unreported.
 fn Shipment.is_under_way(self, closing: Moment) -> Bool {
   has_begun = @entered_at < closing or @goods.journey.at(closing).most.picked_up > 0
-  has_begun and not @is_delivered(closing)
+  has_begun and not @has_ended(closing)
 }
 
 // Units that were undecided when `month` closed, and the records that would decide them.
@@ -98,7 +100,7 @@ fn Shipment.uncertainty(self, month: Month) -> Uncertain? {
 // How many undecided units the accountants have been told of, at a locked month's closing.
 pub data Doubt is Row { shipment_id: Int, month: YearMonth, undecided: Int }
 
-// The closings before a shipment's first handoff are all alike, back to the books' first. Only the
+// The closings before a shipment's first event are all alike, back to the books' first. Only the
 // last of them is listed.
 fn Shipment.doubt(self, month: Month, next_locked: Month?) -> Doubt {
   is_like_next =
