@@ -272,3 +272,12 @@ Doubts is tables.Shared { name = "doubt" }
 pub fn doubts(_: Office) -> sql.Rows<Doubts> { Doubts.rows().read_only() }
 
 pub fn Accountant.doubts(self) -> sql.Writable<Doubts, sql.Everyone> { Doubts.rows() }
+
+pub type ListedLosses {}
+ListedLosses is tables.Shared { name = "listed_loss" }
+
+pub fn listed_losses(_: Office) -> sql.Rows<ListedLosses> { ListedLosses.rows().read_only() }
+
+pub fn Accountant.listed_losses(self) -> sql.Writable<ListedLosses, sql.Everyone> {
+  ListedLosses.rows()
+}

@@ -399,5 +399,14 @@ pub Migrations is db.Schema {
           for each row when (new.voided_at is null) execute function check_handoff()
         """,
     ),
+    // The locked report that listed each loss. Until a loss has a row, it's still to be listed.
+    db.step(
+      "create_listed_loss",
+      """
+        create table listed_loss (
+          loss_id bigint primary key references loss,
+          listed_in text not null references closing)
+        """,
+    ),
   ]
 }

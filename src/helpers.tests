@@ -140,6 +140,13 @@ pub fn Company.entries(self, month: Str) -> List<Text> {
   })
 }
 
+// Each of a report's losses, as in "2026-08: 3 by company, 37.50".
+pub fn Company.losses(self, month: Str) -> List<Text> {
+  json.decode<List<SentLoss>>(@report(month).json_at("losses"))
+    .map(loss => "{loss.month}: {loss.quantity} by {loss.borne_by}, {loss.value}")
+}
+
 type Usd = Decimal(2)
 data SentLine is json.Json { account: Text, debit: Usd, credit: Usd }
 data SentEntry is json.Json { kind: Text, for_month: Text, lines: List<SentLine> }
+data SentLoss is json.Json { month: Text, quantity: Int, borne_by: Text, value: Usd }

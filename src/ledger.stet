@@ -216,6 +216,10 @@ pub fn Goods.balances(self, closing: Moment) -> Amounts {
 // The books' first month has no opening, since it takes in all that came before it.
 pub data Period { opens_at: Moment?, closes_at: Moment }
 
+pub fn Period.has(self, moment: Moment) -> Bool {
+  moment < @closes_at and (@opens_at is none or @opens_at is some(opening) and opening <= moment)
+}
+
 // What has yet to be booked for a period, beyond what has been. Once the period is locked, that's
 // the adjustment for late news.
 pub fn Goods.still_due(self, period: Period, booked: Amounts) -> Amounts {

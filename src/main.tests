@@ -567,7 +567,7 @@ test "references that differ by a wide space are twins, and those that are saved
     august = company.report("2026-08")
     expect august.int_at("shipments.0.owners.company") == 6
     expect august.json_at("shipments.0.lost") == `{"supplier":0,"company":0,"customer":0}`
-    expect company.entries("2026-08").is_empty()
+    expect august.json_at("losses") == "[]" and company.entries("2026-08").is_empty()
     expect is_taken(load(company, "/shipments/1", 1, "BL-1\u{2003}"))
     expect load(company, "/shipments/1", 1, "BL-1\u{200b}").status() == 201
   })
@@ -1128,9 +1128,13 @@ test "a shipment that arrives short is closed, and only the company's loss is wr
     expect company.entries("2026-08")
       == ["regular 2026-08: inventory 87.50, transit_losses 37.50, goods_in_transit -125.00"]
     expect company.report("2026-08").int_at("shipments.size") == 0
+    expect company.losses("2026-07").is_empty()
+    expect company.report("2026-08").json_at("losses")
+      == `[{"shipment_id":1,"reference":"S","loss_id":1,"month":"2026-08","quantity":3,"borne_by":"company","value":37.50}]`
 
     expect company.buyer.patch("/contracts/1", `{"passes_at":"delivery"}`).status() == 200
     expect counts(company, "2026-08") == "company 7, lost by supplier 3"
+    expect company.losses("2026-08") == ["2026-08: 3 by supplier, 37.50"]
     expect company.entries("2026-08") == ["regular 2026-08: inventory 87.50, payables -87.50"]
   })
 }
@@ -1149,6 +1153,7 @@ test "a sale stands if the goods were the customer's when they were lost" {
     ]
     expect company.entries("2026-08").is_empty() and company.entries("2026-09").is_empty()
     expect counts(company, "2026-08") == "customer 7, lost by customer 3"
+    expect company.losses("2026-08") == ["2026-08: 3 by customer, 37.50"]
     expect company.report("2026-08").int_at("shipments.0.held_for_customer") == 7
     expect company.report("2026-08").json_at("totals.held_for_customer") == "87.50"
   })
@@ -1212,9 +1217,64 @@ test "the company's midnight decides a loss's month" {
     expect company.lose(lot, "loading", 2, "2026-08-01T12:00", "Asia/Shanghai").status() == 201
     expect counts(company, "2026-07") == "company 9, lost by company 1"
     expect company.report("2026-07").json_at("shipments.0.value.company") == "112.50"
+    expect company.losses("2026-07") == ["2026-07: 1 by company, 12.50"]
+    expect company.losses("2026-08") == ["2026-08: 2 by company, 25.00"]
     expect counts(company, "2026-08") == "company 7, lost by company 3"
     expect company.entries("2026-08")
       == ["regular 2026-08: transit_losses 25.00, goods_in_transit -25.00"]
+  })
+}
+
+test "a loss from before the first month belongs to it" {
+  with_server(() => {
+    company = ten_units()
+    expect company.lose(lot, "loading", 3, "2026-07-25T10:00").status() == 201
+    expect company.set_books(first_month: "2026-09").status() == 204
+    expect company.losses("2026-09") == ["2026-09: 3 by company, 37.50"]
+
+    expect company.lock("2026-09").status() == 201
+    expect company.lose(lot, "loading", 1, "2026-07-24T10:00").status() == 201
+    expect company.losses("2026-10") == ["2026-09: 1 by company, 12.50"]
+  })
+}
+
+test "a late loss is listed and adjusted once, and its void is only adjusted" {
+  with_server(() => {
+    company = ten_units()
+    expect company.enter(lot, "delivery", 7, "2026-08-25T10:00").status() == 201
+    expect company.lock("2026-07").status() == 201 and company.lock("2026-08").status() == 201
+    august = company.report("2026-08").body
+    loss = "{lot}/losses/{company.lose(lot, "loading", 3, "2026-08-25T10:00").int_at("id")}"
+    expect company.report("2026-08").body == august
+    expect company.losses("2026-09") == ["2026-08: 3 by company, 37.50"]
+    expect company.entries("2026-09")
+      == ["adjustment 2026-08: transit_losses 37.50, goods_in_transit -37.50"]
+    expect company.losses("2026-10").is_empty()
+
+    expect company.lock("2026-09").status() == 201
+    expect company.losses("2026-09") == ["2026-08: 3 by company, 37.50"]
+    expect company.losses("2026-10").is_empty() and company.entries("2026-10").is_empty()
+
+    expect company.forwarder.client.delete(loss).status() == 204
+    expect company.entries("2026-10")
+      == ["adjustment 2026-08: goods_in_transit 37.50, transit_losses -37.50"]
+    expect company.losses("2026-10").is_empty()
+    expect company.report("2026-10").int_at("shipments.0.company_in_transit") == 3
+  })
+}
+
+test "losses that race a lock are each listed and written off exactly once" {
+  with_server(() => {
+    company = ten_units()
+    statuses = tasks.map_index(5, i => {
+      if i == 2 { return company.lock("2026-07").status() }
+      company.lose(lot, "loading", 2, "2026-07-2{i}T10:00").status()
+    })
+
+    expect statuses.all(status => status == 201) and company.lock("2026-08").status() == 201
+    listed = company.losses("2026-07") + company.losses("2026-08") + company.losses("2026-09")
+    expect listed.size == 4 and listed.all(loss => loss == "2026-07: 2 by company, 25.00")
+    expect test_db.rows("select sum(transit_losses) from entry") == [["100.00"]]
   })
 }
 

@@ -119,6 +119,7 @@ fn list_months(office: Office, edit tx: Tx) -> Months {
 }
 
 data NewEntry is Row { shipment_id: Int, for_month: YearMonth, month: YearMonth, amounts: Amounts }
+data ListedLoss is Row { loss_id: Int, listed_in: YearMonth }
 
 fn lock(accountant: Accountant, edit tx: Tx, month: YearMonth) -> Created<Lock> {
   (calendar, now) = (load_calendar(accountant.office(), edit tx), Clock.now())
@@ -144,6 +145,7 @@ fn lock(accountant: Accountant, edit tx: Tx, month: YearMonth) -> Created<Lock> 
     amounts: entry.amounts,
   })
 
+  listed = findings.losses.map(loss => ListedLoss { loss_id: loss.loss_id, listed_in: month })
   _ = tx.insert_all(
     accountant.doubts(),
     findings.changed_doubts,
@@ -156,6 +158,7 @@ fn lock(accountant: Accountant, edit tx: Tx, month: YearMonth) -> Created<Lock> 
     values ({month}, {closes_at}, {now}, {accountant.id}, {text})
     """)
   _ = tx.insert_all(accountant.entries(), entries)
+  _ = tx.insert_all(accountant.listed_losses(), listed)
   Created(Lock { month, closes_at, locked_at: now, locked_by: accountant.id })
 }
 

@@ -6,7 +6,7 @@ import ./access { Office, Shipments }
 import ./journey { Event, Journey, Quantity, Step }
 import ./ledger { Amounts, Goods, Price }
 import ./ownership { Terms }
-import ./report { Doubt, Shipment }
+import ./report { Doubt, Loss, Shipment }
 
 data Stored is Row {
   id: Int,
@@ -21,6 +21,7 @@ data Stored is Row {
 }
 
 data EventOf is Row { shipment_id: Int, event: Event }
+data LossOf is Row { shipment_id: Int, loss: Loss }
 data Booked is Row { shipment_id: Int, for_month: YearMonth, amounts: Amounts }
 
 const batch_size = 200
@@ -71,6 +72,16 @@ pub fn load_batch(
     doubted.get_or_insert(doubt.shipment_id, Map()).put(doubt.month, doubt.undecided)
   }
 
+  var unlisted = Map<Int, List<Loss>>()
+  for found in tx.all<LossOf>("""
+    select shipment_id, id, after, quantity, at from {access.all_losses(office)}
+    where shipment_id = any({ids}) and voided_at is null
+      and not exists (select 1 from {access.listed_losses(office)} where listed_loss.loss_id = loss.id)
+    order by at, id
+    """) {
+    unlisted.get_or_insert(found.shipment_id, []).push(found.loss)
+  }
+
   batch.map(stored => Shipment {
     id: stored.id,
     reference: stored.reference,
@@ -85,5 +96,6 @@ pub fn load_batch(
     },
     booked: booked.swap_remove(stored.id) else Map(),
     doubted: doubted.swap_remove(stored.id) else Map(),
+    unlisted: unlisted.swap_remove(stored.id) else [],
   })
 }

@@ -4,11 +4,13 @@ import format
 import json { Json }
 import sql { Row }
 import time { YearMonth }
-import ./journey { Missing, Quantity }
+import ./journey { Missing, Quantity, Step }
 import ./ledger { Amounts, Goods, Line, Money, Period }
-import ./ownership { Position }
+import ./ownership { Party, Position }
 
 pub data Month { name: YearMonth, period: Period }
+
+pub data Loss is Row { id: Int, after: Step, quantity: Quantity, at: Moment }
 
 // All that's known of a shipment.
 pub data Shipment {
@@ -19,6 +21,7 @@ pub data Shipment {
   goods: Goods,
   booked: Map<YearMonth, Amounts> = Map(),  // The total of its locked entries for each month.
   doubted: Map<YearMonth, Int> = Map(),     // Its saved `Doubt` for each month.
+  unlisted: List<Loss> = [],                // Its losses that no locked report has listed.
 }
 
 // What the units that a `Position` counts are worth, at cost.
@@ -114,6 +117,36 @@ fn Shipment.doubt(self, month: Month, next_locked: Month?) -> Doubt {
   Doubt { shipment_id: @id, month: month.name, undecided }
 }
 
+// A loss as a report lists it. `month` is the loss's own, which may be earlier than the report's.
+pub data LossItem is Json {
+  shipment_id: Int,
+  reference: Text,
+  loss_id: Int,
+  month: YearMonth,
+  quantity: Quantity,
+  borne_by: Party,
+  value: Money,
+}
+
+// Returns none unless the loss is in one of the months that the report is for.
+fn Shipment.loss_item(self, loss: Loss, scope: Scope) -> LossItem? {
+  month = if scope.month.period.has(loss.at) {
+    scope.month.name
+  } else {
+    try scope.adjusted.last_where(locked => locked.period.has(loss.at))?.name
+  }
+
+  LossItem {
+    shipment_id: @id,
+    reference: @reference,
+    loss_id: loss.id,
+    month,
+    quantity: loss.quantity,
+    borne_by: @goods.terms.bearer(loss.after),
+    value: @goods.unit_cost * loss.quantity,
+  }
+}
+
 type EntryKind = regular | adjustment
 
 // An adjustment is `for_month` the locked month that it corrects.
@@ -152,6 +185,7 @@ pub data Findings {
   totals: Values = Values {},
   shipments: List<Ownership> = [],
   uncertain: List<Uncertain> = [],
+  losses: List<LossItem> = [],
   entries: List<Entry> = [],
   changed_doubts: List<Doubt> = [],  // A lock saves these, so that each is listed once.
 }
@@ -208,6 +242,7 @@ pub fn Findings.add(edit self, shipment: Shipment, scope: Scope) {
 
   if shipment.uncertainty(scope.month) is some(doubt) { @uncertain.push(doubt) }
 
+  @losses.append(shipment.unlisted.filter_map(loss => shipment.loss_item(loss, scope)))
   @entries.append(scope.adjusted.filter_map(month => shipment.entry(month, :adjustment)))
   if shipment.entry(scope.month, :regular) is some(entry) { @entries.push(entry) }
 }
