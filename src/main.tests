@@ -1416,17 +1416,16 @@ test "a forwarder can't tell what a rival has entered" {
 
 // ## Against a model
 
-type Batch = List<(News, Action?)> where it.size <= 12
+type Batch = List<(News, Bool, Action?)> where it.size <= 12
 
 // Random actions seldom lock a month between two pieces of news, so each batch ends with a lock.
-test "whenever news comes, the books end up as if it had come on time" (batches: [Batch; 3]) {
-  set_time_limit(5m)
+fn follow_the_model(batches: [Batch], has_losses: Bool) {
   with_server(() => {
     company = found_company()
     var expected = model.set_up(company)
     for batch in batches {
-      for (news, then) in batch {
-        expected.enter(company, news)
+      for (news, may_be_loss, then) in batch {
+        expected.enter(company, news, is_loss: has_losses and may_be_loss and news.stage < 2)
         if then is some(action) { expected.apply(company, action) }
       }
 
@@ -1436,6 +1435,16 @@ test "whenever news comes, the books end up as if it had come on time" (batches:
 
     expected.compare(company)
   })
+}
+
+test "whenever news comes, the books end up as if it had come on time" (batches: [Batch; 3]) {
+  set_time_limit(5m)
+  follow_the_model(batches, has_losses: false)
+}
+
+test "they do so too when some of the news is of losses" (batches: [Batch; 3]) {
+  set_time_limit(5m)
+  follow_the_model(batches, has_losses: true)
 }
 
 // ## Every route

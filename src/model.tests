@@ -13,17 +13,18 @@ type UpToFour = Int where 0 <= it <= 4
 const stages: [Str; 3] = ["pickup", "loading", "delivery"]
 const months: [Str; 4] = ["2026-12", "2027-01", "2027-02", "2027-03"]
 
-const accounts: [Str; 7] = [
-  "inventory", "goods_in_transit", "undecided_goods", "cost_of_sales", "receivables", "payables",
-  "revenue",
+const accounts: [Str; 8] = [
+  "inventory", "goods_in_transit", "undecided_goods", "transit_losses", "cost_of_sales",
+  "receivables", "payables", "revenue",
 ]
 
 // ## Where the units could have been
 
-// How many handoffs each unit has been through, with the furthest first.
+// How many handoffs each unit has been through, with the furthest first. Lost units are left out.
 type World = List<Int>
 
 fn all_worlds(units: Int, furthest: Int = 3) -> List<World> {
+  if units < 0 { return [] }
   if units == 0 { return [[]] }
   var worlds = List<World>()
   for first in 0..=furthest {
@@ -33,10 +34,17 @@ fn all_worlds(units: Int, furthest: Int = 3) -> List<World> {
   worlds
 }
 
-data Record { id: Int, stage: Int, units: Int, time: Int }
+// A loss's `stage` is the last that its units went through.
+data Record { id: Int, stage: Int, units: Int, time: Int, is_loss: Bool }
 
-// No unit goes back, and at least the recorded ones go through the step.
+// No unit goes back, and at least the recorded ones go through the step. For a loss, some units get
+// just that far, and then are gone.
 fn Record.leads(self, from: World, to: World) -> Bool {
+  if @is_loss {
+    found = (to + List.filled(@units, @stage + 1)).sorted().reversed()
+    return every unit in 0..from.size { from[unit] <= found[unit] }
+  }
+
   var moved = 0
   for unit in 0..from.size {
     if to[unit] < from[unit] { return false }
@@ -53,19 +61,25 @@ data Lot {
   quantity: Int = 4,
   cost: Int = 1,
   price: Int = 5,
-  records: List<Record> = [],  // These are in order of time, and then of stage.
+  records: List<Record> = [],  // These are by time, then with losses last, then by stage.
+}
+
+// Every place for the units that the first few records haven't lost.
+fn Lot.all_worlds_after(self, count: Int) -> List<World> {
+  all_worlds(@quantity - @records[..count].filter(record => record.is_loss).sum(loss => loss.units))
 }
 
 // Where the units could be after the first few records, going by those alone.
 fn Lot.worlds_after(self, count: Int) -> List<World> {
-  all = all_worlds(@quantity)
-  var worlds = all
-  for record in @records[..count] {
-    worlds = all.filter(to => worlds.any(from => record.leads(from, to)))
+  var worlds = @all_worlds_after(0)
+  for i, record in @records[..count] {
+    worlds = @all_worlds_after(i + 1).filter(to => worlds.any(from => record.leads(from, to)))
   }
 
   worlds
 }
+
+fn Lot.losses(self) -> List<Record> { @records.filter(record => record.is_loss) }
 
 fn Lot.fits(self) -> Bool { not @worlds_after(@records.size).is_empty() }
 
@@ -77,10 +91,9 @@ fn Lot.today(self) -> World {
 // Where they could have been at a month's end, if they're in one of `endings` today.
 fn Lot.worlds_at(self, month: Int, take endings: List<World>) -> List<World> {
   earlier = @records.count(record => record.time / 2 <= month)
-  all = all_worlds(@quantity)
   var worlds = endings
-  for record in reverse @records[earlier..] {
-    worlds = all.filter(from => worlds.any(to => record.leads(from, to)))
+  for i in reverse earlier..@records.size {
+    worlds = @all_worlds_after(i).filter(from => worlds.any(to => @records[i].leads(from, to)))
   }
 
   @worlds_after(earlier).filter(world => worlds.has(world))
@@ -93,6 +106,7 @@ fn fewest(worlds: [World], counts: fn(Int) -> Bool) -> Int {
 // ## What a report should say
 
 data Owners is Json { supplier: Int, company: Int, customer: Int, undecided: Int }
+data Lost is Json { supplier: Int, company: Int, customer: Int }
 
 data Values is Json {
   company: Usd,
@@ -107,6 +121,7 @@ data Ownership is Json {
   goods: Text,
   quantity: Int,
   owners: Owners,
+  lost: Lost,
   company_in_transit: Int,
   held_for_customer: Int,
   unconfirmed: Int,
@@ -124,6 +139,16 @@ data Doubt is Json {
   missing: List<Missing>,
 }
 
+data Loss is Json {
+  shipment_id: Int,
+  reference: Text,
+  loss_id: Int,
+  month: Text,
+  quantity: Int,
+  borne_by: Text,
+  value: Usd,
+}
+
 data Line is Json { account: Text, debit: Usd, credit: Usd }
 
 data Entry is Json {
@@ -138,17 +163,19 @@ data Report is Json {
   totals: Values,
   shipments: List<Ownership>,
   uncertain: List<Doubt>,
+  losses: List<Loss>,
   entries: List<Entry>,
 }
 
 // A lot at a month's end, had all of today's news come on time. `balances` goes by `accounts`.
-data Closing { ownership: Ownership, is_under_way: Bool, has_records: Bool, balances: [Int; 7] }
+data Closing { ownership: Ownership, is_under_way: Bool, has_records: Bool, balances: [Int; 8] }
 
 pub data Model {
   passes_at: [Int; 3] = [1, 1, 2],
   lots: List<Lot>,
   locked: List<Text> = [],
   at_last_lock: List<List<Closing>> = [],  // This is what `closings` gave then.
+  listed: List<Int> = [],                  // These are the ids of the losses in locked reports.
 }
 
 type Party = supplier | company | customer
@@ -164,14 +191,22 @@ fn Model.owners(self, lot: Lot, worlds: [World]) -> Owners {
     supplier: sure[0],
     company: sure[1],
     customer: sure[2],
-    undecided: lot.quantity - sure.sum(),
+    undecided: worlds[0].size - sure.sum(),
   }
+}
+
+fn Model.lost(self, lot: Lot, month: Int) -> Lost {
+  losses = lot.losses().filter(loss => loss.time / 2 <= month)
+  borne = Party.all.map(
+    party => losses.filter(loss => @owner(lot, loss.stage + 1) == party).sum(loss => loss.units)
+  )
+  Lost { supplier: borne[0], company: borne[1], customer: borne[2] }
 }
 
 fn Model.closing(self, which: Int, month: Int) -> Closing {
   lot = @lots[which]
   worlds = lot.worlds_at(month, [lot.today()])
-  owners = @owners(lot, worlds)
+  (owners, lost) = (@owners(lot, worlds), @lost(lot, month))
   in_transit = fewest(worlds, unit => @owner(lot, unit) == :company and 0 < unit < 3)
   held = fewest(worlds, unit => @owner(lot, unit) == :customer and unit < 3)
   ownership = Ownership {
@@ -180,10 +215,13 @@ fn Model.closing(self, which: Int, month: Int) -> Closing {
     goods: "Kettles",
     quantity: lot.quantity,
     owners,
+    lost,
     company_in_transit: in_transit,
     held_for_customer: held,
-    unconfirmed: @owners(lot, lot.worlds_at(month, all_worlds(lot.quantity))).undecided
-      - owners.undecided,
+    unconfirmed: @owners(
+      lot,
+      lot.worlds_at(month, lot.all_worlds_after(lot.records.size)),
+    ).undecided - owners.undecided,
     value: Values {
       company: Usd(lot.cost * owners.company),
       company_in_transit: Usd(lot.cost * in_transit),
@@ -193,21 +231,24 @@ fn Model.closing(self, which: Int, month: Int) -> Closing {
   }
 
   // The lots are entered in the last month.
-  has_begun = month == 3 or worlds.any(world => world.any(unit => unit > 0))
+  has_records = lot.records.any(record => record.time / 2 <= month)
+  has_begun = month == 3 or has_records or worlds.any(world => world.any(unit => unit > 0))
   acquired = fewest(worlds, unit => @owner(lot, unit) != :supplier)
   stock = if lot.is_bought { 0 } else { lot.quantity }
+  sold = owners.customer + lost.customer
   Closing {
     ownership,
-    is_under_way: has_begun and fewest(worlds, unit => unit == 3) < lot.quantity,
-    has_records: lot.records.any(record => record.time / 2 <= month),
+    is_under_way: has_begun and fewest(worlds, unit => unit == 3) < worlds[0].size,
+    has_records,
     balances: [
       lot.cost * (owners.company - in_transit - stock),
       lot.cost * in_transit,
       lot.cost * (acquired - owners.company - owners.customer),
-      lot.cost * owners.customer,
-      lot.price * owners.customer,
-      lot.cost * (stock - acquired),
-      lot.price * -owners.customer,
+      lot.cost * lost.company,
+      lot.cost * sold,
+      lot.price * sold,
+      lot.cost * (stock - acquired - lost.company - lost.customer),
+      lot.price * -sold,
     ],
   }
 }
@@ -220,8 +261,12 @@ fn Model.closings(self) -> List<List<Closing>> {
 fn Lot.missing(self) -> List<Missing> {
   List
     .filled_by(3, stage => {
-      recorded = @records.filter(record => record.stage == stage).sum(record => record.units)
-      Missing { step: stages[stage], quantity: @today().count(unit => unit > stage) - recorded }
+      recorded = @records
+        .filter(record => record.stage == stage and not record.is_loss)
+        .sum(record => record.units)
+      proved = @today().count(unit => unit > stage)
+        + @losses().filter(loss => loss.stage >= stage).sum(loss => loss.units)
+      Missing { step: stages[stage], quantity: proved - recorded }
     })
     .filter(missing => missing.quantity != 0)
 }
@@ -235,7 +280,7 @@ fn change(closings: [Closing], month: Int, account: Int) -> Int {
 fn Model.entries(self, which: Int, closings: [Closing], month: Int) -> List<Entry> {
   var entries = List<Entry>()
   for for_month in (if month == @locked.size { 0 } else { month })..=month {
-    lines = List.filled_by(7, account => {
+    lines = List.filled_by(accounts.size, account => {
       booked = if for_month < month { change(@at_last_lock[which], for_month, account) } else { 0 }
       due = change(closings, for_month, account) - booked
       Line { account: accounts[account], debit: Usd(max(due, 0)), credit: Usd(max(-due, 0)) }
@@ -277,9 +322,31 @@ fn Model.doubted_months(self, which: Int, closings: [Closing], month: Int) -> Li
   doubted
 }
 
+// A report lists its own month's losses. The next open one also lists any that the locked ones
+// missed.
+fn Model.losses(self, which: Int, month: Int) -> List<Loss> {
+  lot = @lots[which]
+  lot.losses()
+    .filter(
+      loss => loss.time / 2 == month
+        or (month == @locked.size and loss.time / 2 < month and not @listed.has(loss.id))
+    )
+    .sorted_by(loss => (loss.time, loss.id))
+    .map(loss => Loss {
+      shipment_id: which + 1,
+      reference: "S{which}",
+      loss_id: loss.id,
+      month: months[loss.time / 2],
+      quantity: loss.units,
+      borne_by: @owner(lot, loss.stage + 1).name,
+      value: Usd(lot.cost * loss.units),
+    })
+}
+
 fn Model.report(self, closings: [List<Closing>], month: Int) -> Report {
-  var uncertain = List<Doubt>(), entries = List<Entry>()
+  var uncertain = List<Doubt>(), losses = List<Loss>(), entries = List<Entry>()
   for which, of_lot in closings {
+    losses.append(@losses(which, month))
     entries.append(@entries(which, of_lot, month))
     for doubted in @doubted_months(which, of_lot, month) {
       ownership = of_lot[doubted].ownership
@@ -303,7 +370,7 @@ fn Model.report(self, closings: [List<Closing>], month: Int) -> Report {
     undecided: shipments.sum(each => each.value.undecided),
   }
 
-  Report { totals, shipments, uncertain, entries }
+  Report { totals, shipments, uncertain, losses, entries }
 }
 
 // ## Driving the server
@@ -350,7 +417,7 @@ const local_times: [(Str, Str); 7] = [
   ("2027-02-28T21:00", "America/Los_Angeles"),
 ]
 
-pub fn Model.enter(edit self, company: Company, news: News) {
+pub fn Model.enter(edit self, company: Company, news: News, is_loss: Bool) {
   (local_time, zone) = local_times[news.time]
   reference = if news.is_retyped {
     " b l-{news.units}/{news.time}"
@@ -358,25 +425,25 @@ pub fn Model.enter(edit self, company: Company, news: News) {
     "BL-{news.units}/{news.time}"
   }
 
-  reply = company.enter(
-    "/shipments/{news.which + 1}",
-    stages[news.stage],
-    news.units,
-    local_time,
-    zone,
-    reference,
-  )
+  (path, stage) = ("/shipments/{news.which + 1}", stages[news.stage])
+  reply = if is_loss {
+    company.lose(path, stage, news.units, local_time, zone, reference)
+  } else {
+    company.enter(path, stage, news.units, local_time, zone, reference)
+  }
+
   var lot = @lots[news.which]
   if lot.records.any(
-    each => (each.stage, each.units, each.time) == (news.stage, news.units, news.time)
+    each => (each.is_loss, each.units, each.time) == (is_loss, news.units, news.time)
+      and (is_loss or each.stage == news.stage)
   ) {
     expect reply.text_at("code") == "reference_taken"
     return
   }
 
   id = if reply.status() == 201 { reply.int_at("id") } else { 0 }
-  lot.records.push(Record { id, stage: news.stage, units: news.units, time: news.time })
-  lot.records.sort_by(record => (record.time, record.stage))
+  lot.records.push(Record { id, stage: news.stage, units: news.units, time: news.time, is_loss })
+  lot.records.sort_by(record => (record.time, record.is_loss, record.stage))
   expect reply.status() == if lot.fits() { 201 } else { 409 }
   if lot.fits() { @lots[news.which] = lot }
 }
@@ -409,7 +476,8 @@ pub fn Model.apply(edit self, company: Company, action: Action) {
     :void(which, nth) => if not @lots[which].records.is_empty() {
       edit records = @lots[which].records
       record = records.remove(nth % records.size)
-      expect company.forwarder.client.delete("/shipments/{which + 1}/handoffs/{record.id}").status()
+      list = if record.is_loss { "losses" } else { "handoffs" }
+      expect company.forwarder.client.delete("/shipments/{which + 1}/{list}/{record.id}").status()
         == 204
     }
     :reprice(which, cost) => {
@@ -448,7 +516,9 @@ pub fn Model.apply(edit self, company: Company, action: Action) {
       expect company.lock(months[month]).status() == if month == 3 { 409 } else { 201 }
       if month == 3 { return }
       (body, closings) = (company.report(months[month]).body, @closings())
-      expect json.decode<Report>(body) == @report(closings, month)
+      expected = @report(closings, month)
+      expect json.decode<Report>(body) == expected
+      @listed.append(expected.losses.map(loss => loss.loss_id))
       @locked.push(body)
       @at_last_lock = closings
     }
@@ -456,7 +526,7 @@ pub fn Model.apply(edit self, company: Company, action: Action) {
 }
 
 // However the news came, the last that the accountants read about a locked month is how many units
-// are undecided at its closing. Closings before a lot's first handoff are all alike, so any later
+// are undecided at its closing. Closings before a lot's first record are all alike, so any later
 // one of them will do.
 fn Model.expect_no_silent_doubt(self, which: Int, closings: [Closing], reports: [Report]) {
   told = reports[..=@locked.size]
@@ -483,6 +553,10 @@ pub fn Model.compare(self, company: Company) {
   entries = reports.flat_map(report => report.entries)
   for which, of_lot in closings {
     @expect_no_silent_doubt(which, of_lot, reports)
+    for loss in @lots[which].losses() {
+      expect reports.sum(report => report.losses.count(item => item.loss_id == loss.id)) == 1
+    }
+
     for month, closing in of_lot {
       lines = entries
         .filter(entry => entry.shipment_id == which + 1 and entry.for_month <= months[month])
