@@ -172,7 +172,10 @@ pub type Journey {
   claim is_lowest(@least, @quantity, @events)
   claim is_highest(@most, @quantity, @events)
   claim is_highest(@conceivable, @quantity, @events)
-  claim @conceivable[@events.size].delivered + @conceivable[@events.size].lost() == @quantity
+  claim {
+    end = @conceivable[@events.size]
+    end.delivered + end.lost_after_pickup + end.lost_after_loading == @quantity
+  }
 
 // No history is ever behind this one.
 spec fn is_lowest(trail: [Progress], quantity: Int, events: [Event]) -> Bool {
@@ -303,6 +306,13 @@ fn trace_back(
     // The part that's done is a history of the later events.
     invariant every j in i..events.size { can_follow(trail[j], events[j], trail[j + 1]) }
 
+    // No history is ahead of that part, unless it ends ahead.
+    invariant every history: List<Progress> {
+      if is_history(history, quantity, events) and is_no_further(history[events.size], end) {
+        every j in i..=events.size { is_no_further(history[j], trail[j]) }
+      }
+    }
+
     trail[i] = trail[i + 1].before(events[i])
   }
 
@@ -374,6 +384,7 @@ pub fn Journey.at(self, closing: Moment) -> Bounds {
   }
 
   gap = @events.partition_point(event => event.at < closing)
+  proof losses_add_up(self, gap, closing)
   bounds = Bounds { least: @least[gap], most: @most[gap], conceivable: @conceivable[gap] }
   prove every progress: Progress {
     if bounds.allows(progress, @quantity) { @could_stand_at(progress, closing) }

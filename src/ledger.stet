@@ -157,6 +157,13 @@ pub fn Goods.balances(self, closing: Moment) -> Amounts {
   // The company's losses are written off at cost, and nobody else's.
   claim result.transit_losses == @unit_cost * @position(closing).lost.company
 
+  // Nothing is written off that the company hadn't bought or taken from its stock, or that's also
+  // in transit or sold.
+  claim result.transit_losses >= 0
+    and result.transit_losses + result.goods_in_transit + result.cost_of_sales
+      <= -result.payables + max(-result.inventory, 0)
+    and -result.payables + max(-result.inventory, 0) <= @unit_cost * @journey.quantity
+
   // A sale is booked for the units that the customer owned or had lost, and for no others.
   claim {
     sold = @position(closing).owners.customer + @position(closing).lost.customer

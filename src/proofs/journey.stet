@@ -1,4 +1,5 @@
-// Why `follow`, which takes the events in order, accepts just those that `fits` does.
+// Why `follow`, which takes the events in order, accepts just those that `fits` does, and counts
+// each loss once.
 part of journey
 
 spec fn is_in_sequence(events: [Event]) -> Bool {
@@ -148,4 +149,38 @@ proof fn fits_by_chain(events: [Event], done: Int, quantity: Int) {
   } by {
     chain_is_enough(events, first, second)
   }
+}
+
+proof fn history_counts_losses(history: [Progress], quantity: Int, events: [Event], gap: Int) {
+  require is_history(history, quantity, events), 0 <= gap <= events.size
+  decreases gap
+  claim history[gap].lost_after_pickup == events[..gap].sum(event => event.lost_after(:pickup))
+  claim history[gap].lost_after_loading == events[..gap].sum(event => event.lost_after(:loading))
+
+  if gap > 0 { history_counts_losses(history, quantity, events, gap - 1) }
+}
+
+proof fn lost_before_gap(journey: Journey, gap: Int, closing: Moment, step: Step) {
+  require 0 <= gap <= journey.events.size, journey.is_gap_at(gap, closing)
+  claim journey.lost_by(closing, step) == journey.events[..gap].sum(event => event.lost_after(step))
+
+  (earlier, later) = (journey.events[..gap], journey.events[gap..])
+  prove journey.events == earlier + later
+  sum_join(earlier, later, event => if event.at < closing { event.lost_after(step) } else { 0 })
+  sum_same(
+    earlier,
+    event => if event.at < closing { event.lost_after(step) } else { 0 },
+    event => event.lost_after(step),
+  )
+  prove later.sum(event => if event.at < closing { event.lost_after(step) } else { 0 }) == 0
+}
+
+proof fn losses_add_up(journey: Journey, gap: Int, closing: Moment) {
+  require 0 <= gap <= journey.events.size, journey.is_gap_at(gap, closing)
+  claim journey.least[gap].lost_after_pickup == journey.lost_by(closing, :pickup)
+  claim journey.least[gap].lost_after_loading == journey.lost_by(closing, :loading)
+
+  history_counts_losses(journey.least, journey.quantity, journey.events, gap)
+  lost_before_gap(journey, gap, closing, :pickup)
+  lost_before_gap(journey, gap, closing, :loading)
 }
