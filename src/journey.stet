@@ -301,6 +301,7 @@ fn trace_back(
 
   var trail = List.filled(events.size + 1, end)
   for i in reverse 0..events.size {
+    // It never falls behind `least`, so no count goes below 0.
     invariant is_no_further(least[i], trail[i])
 
     // The part that's done is a history of the later events.

@@ -166,13 +166,6 @@ proof fn lost_before_gap(journey: Journey, gap: Int, closing: Moment, step: Step
 
   (earlier, later) = (journey.events[..gap], journey.events[gap..])
   prove journey.events == earlier + later
-  sum_join(earlier, later, event => if event.at < closing { event.lost_after(step) } else { 0 })
-  sum_same(
-    earlier,
-    event => if event.at < closing { event.lost_after(step) } else { 0 },
-    event => event.lost_after(step),
-  )
-  prove later.sum(event => if event.at < closing { event.lost_after(step) } else { 0 }) == 0
 }
 
 proof fn losses_add_up(journey: Journey, gap: Int, closing: Moment) {
@@ -181,6 +174,8 @@ proof fn losses_add_up(journey: Journey, gap: Int, closing: Moment) {
   claim journey.least[gap].lost_after_loading == journey.lost_by(closing, :loading)
 
   history_counts_losses(journey.least, journey.quantity, journey.events, gap)
+
+  // For each step, the losses before the gap are those before the closing.
   lost_before_gap(journey, gap, closing, :pickup)
   lost_before_gap(journey, gap, closing, :loading)
 }
