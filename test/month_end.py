@@ -83,6 +83,11 @@ def month_end(pool):
         copy = (shipment + number) % 2
         return call(forwarder, "POST", f"/shipments/{shipment}/handoffs", body, status, copy)
 
+    def lose(shipment, day, number=0, status=201):
+        body = {"after": "loading", "quantity": 1, "reference": f"{number:0200}",
+                "local_time": f"{day}T12:00", "zone": "Asia/Shanghai"}
+        return call(forwarder, "POST", f"/shipments/{shipment}/losses", body, status, number % 2)
+
     def lock(month):
         call(accountant, "POST", f"/months/{month}/lock", status=201)
 
@@ -100,6 +105,7 @@ def month_end(pool):
     timed("the largest shipment", for_each(
         range(MAX_HANDOFFS), lambda number: enter(largest, "loading", 1, "2024-01-21", number)))
     assert enter(largest, "loading", 1, "2024-01-22", status=409)["code"] == "too_many_handoffs"
+    assert lose(largest, "2024-01-22", status=409)["code"] == "too_many_handoffs"
 
     draft = timed("an open report", lambda: report("2024-01"))
     assert draft["totals"]["company"] == SHIPMENTS * 150 + MAX_HANDOFFS * 1000
@@ -120,6 +126,23 @@ def month_end(pool):
     assert report("2024-01") == january
     assert owed_for("2024-01", reports) == SHIPMENTS * 250 + MAX_HANDOFFS * 1000
     assert not any(each["entries"] for each in reports[2:])
+
+    # News of as many losses as a shipment can have comes two years late.
+    sunk = ship(-2, quantity=10**9, unit_cost=1000)
+    losses = timed("the most losses", for_each(
+        range(MAX_HANDOFFS), lambda number: lose(sunk, "2024-01-25", number)))
+    assert lose(sunk, "2024-01-26", MAX_HANDOFFS, status=409)["code"] == "too_many_handoffs"
+    assert enter(sunk, "pickup", 1, "2024-01-02", status=409)["code"] == "too_many_handoffs"
+    call(forwarder, "DELETE", f"/shipments/{sunk}/losses/{losses[0]['id']}", status=204)
+    enter(sunk, "pickup", 1, "2024-01-02")
+
+    timed("a lock with those losses", lambda: lock("2026-01"))
+    late = report("2026-01")
+    listed = [loss["loss_id"] for loss in late["losses"]]
+    assert listed == sorted(loss["id"] for loss in losses[1:])
+    assert late["entries"][0]["lines"][0] == {
+        "account": "transit_losses", "debit": (MAX_HANDOFFS - 1) * 1000, "credit": 0}
+    assert not report("2026-02")["losses"] and not report("2026-02")["entries"]
 
 
 servers = []
