@@ -21,7 +21,7 @@ data Stored is Row {
 }
 
 data EventOf is Row { shipment_id: Int, event: Event }
-data LossOf is Row { shipment_id: Int, loss: Loss }
+data LossOf is Row { shipment_id: Int, loss: Loss, listed_in: YearMonth? }
 data Booked is Row { shipment_id: Int, for_month: YearMonth, amounts: Amounts }
 
 const batch_size = 200
@@ -42,15 +42,26 @@ pub fn load_batch(
     """)
   ids = batch.map(stored => stored.id)
 
+  standing = access.all_handoffs(office).where("voided_at is null")
   var events = Map<Int, List<Event>>()
-  for found in tx.all<EventOf>("""
-    select shipment_id, step, quantity, at, false as is_loss from {access.all_handoffs(office)}
-    where shipment_id = any({ids}) and voided_at is null
-    union all
-    select shipment_id, after, quantity, at, true from {access.all_losses(office)}
-    where shipment_id = any({ids}) and voided_at is null
-    """) {
+  for found in tx.all<EventOf>(
+    "select *, false as is_loss from {standing} where shipment_id = any({ids})"
+  ) {
     events.get_or_insert(found.shipment_id, []).push(found.event)
+  }
+
+  // With a join or an `exists`, Postgres would read every listed loss for each batch.
+  var unlisted = Map<Int, List<Loss>>()
+  for found in tx.all<LossOf>("""
+    select shipment_id, id, after, quantity, at,
+      (select listed_in from {access.listed_losses(office)} where listed_loss.loss_id = loss.id)
+    from {access.all_losses(office)} where shipment_id = any({ids}) and voided_at is null
+    order by at, id
+    """) {
+    loss = found.loss
+    events.get_or_insert(found.shipment_id, [])
+      .push(Event { step: loss.after, quantity: loss.quantity, at: loss.at, is_loss: true })
+    if found.listed_in is none { unlisted.get_or_insert(found.shipment_id, []).push(loss) }
   }
 
   var booked = Map<Int, Map<YearMonth, Amounts>>()
@@ -70,16 +81,6 @@ pub fn load_batch(
     "select * from {access.doubts(office)} where shipment_id = any({ids})"
   ) {
     doubted.get_or_insert(doubt.shipment_id, Map()).put(doubt.month, doubt.undecided)
-  }
-
-  var unlisted = Map<Int, List<Loss>>()
-  for found in tx.all<LossOf>("""
-    select shipment_id, id, after, quantity, at from {access.all_losses(office)}
-    where shipment_id = any({ids}) and voided_at is null
-      and not exists (select 1 from {access.listed_losses(office)} where listed_loss.loss_id = loss.id)
-    order by at, id
-    """) {
-    unlisted.get_or_insert(found.shipment_id, []).push(found.loss)
   }
 
   batch.map(stored => Shipment {
