@@ -1,6 +1,6 @@
 # Whose Goods at Midnight
 
-An HTTP service on Postgres that works out who owned each shipment in transit when the month closed. Buyers record the handoff at which each contract passes ownership. Forwarders enter pickups, loadings and deliveries in local time. Accountants get each month's values, journal entries and uncertain shipments, and then lock it. NOTES.md has the decisions that an accountant should check.
+An HTTP service on Postgres that works out who owned each shipment in transit when the month closed. Buyers record the handoff at which each contract passes ownership. Forwarders enter pickups, loadings, deliveries and losses in local time. Accountants get each month's values, journal entries, losses and uncertain shipments, and then lock it. NOTES.md has the decisions that an accountant should check.
 
 ## Running it
 
@@ -8,7 +8,7 @@ An HTTP service on Postgres that works out who owned each shipment in transit wh
     export ADMIN_TOKEN=$(openssl rand -hex 16)
     kit/bin/with-database tmp/main &
 
-That serves http://127.0.0.1:8080 on a development database, and needs Postgres 14 or later to be installed. For production, build with `stet release`, and set DATABASE_URL, ADMIN_TOKEN and HOSTS (the names it answers to), and HOST and PORT if need be. Several copies can share a database.
+That serves http://127.0.0.1:8080 on a development database, and needs Postgres 14 or later to be installed. For production, build with `stet release`, and set DATABASE_URL, ADMIN_TOKEN and HOSTS (the names it answers to), and HOST and PORT if need be. Several copies can share a database. A build from before losses would leave them out of its reports, so stop every such copy when you upgrade. It won't start on the upgraded database.
 
 Account 1 is an admin who signs in by ADMIN_TOKEN alone. To end that token, change the setting and restart every copy. Other accounts' tokens outlast the change, so after a leak, replace those too.
 
@@ -49,8 +49,10 @@ December has 60 units owned, worth 750.00, and 40 undecided. When the missing lo
 | `GET /assignments` | any | Shipments without their terms or prices. A forwarder gets its own |
 | `POST /shipments/:id/handoffs` | its forwarder | `step`, `quantity`, its document's `reference`, `local_time` and `zone`. If the clocks showed that time twice, an `occurrence` of `first` or `second` |
 | `DELETE /shipments/:id/handoffs/:handoff_id` | its forwarder | Voids a mistaken handoff |
-| `GET /shipments/:id/handoffs`, `/shipments/:id/missing` | its forwarder, office | What's recorded, and what must have happened but isn't |
-| `GET /shipments/:id/ownership/:month` | office | Any shipment's owners at a closing, by what's known today |
+| `POST /shipments/:id/losses` | its forwarder | `after` (`pickup` or `loading`), and `quantity`, `reference`, `local_time`, `zone` and `occurrence` as for a handoff |
+| `DELETE /shipments/:id/losses/:loss_id` | its forwarder | Voids a loss, as when the goods turn up |
+| `GET /shipments/:id/handoffs`, `/shipments/:id/losses`, `/shipments/:id/missing` | its forwarder, office | What's recorded, and what must have happened but isn't |
+| `GET /shipments/:id/ownership/:month` | office | Any shipment's owners and lost units at a closing, by what's known today |
 | `GET /months` | office | The locked months, and the next open one |
 | `GET /months/:month` | office | The report, which is a draft until the month is locked |
 | `POST /months/:month/lock` | accountant | Locks the next open month, once it has ended |
@@ -59,22 +61,34 @@ A list returns `items`, and a `next` to pass as `?after=`. A write can be retrie
 
 **Buyers: a sale that's added to a shipment counts from that shipment's start,** and not from the day that you add it. Adding one in September to goods that reached the warehouse in July books the revenue for July. So goods sold from the warehouse need a new shipment, with a `sale_id` and no `purchase_id`.
 
+## Losses
+A loss's `after` is the last step that its units went through, and its time is when it was found. **A forwarder who can't tell where units went missing gives the last step at which they were counted.** Lost units take no further step, so a loss, a handoff or a correction that can't be true along with the other records gets 409 `contradiction`. Like a later handoff, a loss proves the steps that its units went through, but never when.
+
+A loss is borne by whoever owned the units once they'd been through `after`, by the shipment's terms as they now stand, and a forwarder is never told who that is. It counts from its own moment.
+- The company's is written off at cost, and the supplier is still owed.
+- Nothing is owed or booked for the supplier's.
+- The customer's leaves the sale standing.
+
+**Insurance claims and losses after delivery aren't covered.**
+
 ## References
-A reference is unique among contracts, among shipments, and among a shipment's handoffs of one step that aren't voided. A repeat gets 409 `reference_taken`, whether it's added or made by a PATCH.
+A reference is unique among contracts, among shipments, among a shipment's handoffs of one step that aren't voided, and among its losses that aren't voided. A repeat gets 409 `reference_taken`, whether it's added or made by a PATCH.
 
 Two references are the same if they differ only in the case of the letters A to Z, or in white space, wherever it stands. That's every character that Unicode calls white space, such as a tab, a no-break space or the ideographic space U+3000. Every other character counts, even one with no width. So `BL-1` is the same as `b l-1`, but not as `BL1`. A reference is shown exactly as it was typed.
 
 A database may have such twins from an earlier build. Both count until someone corrects them, and a PATCH that leaves a twin's reference exactly as it is isn't refused for it.
 
 ## Time zones
-A handoff and `PUT /books` accept a `zone` only if it's `UTC`, `Etc/UTC`, or a name in the time zone database that has a `/` and doesn't begin with `Etc/`. Any other gets 400. So name a place, such as `Asia/Shanghai`, and not `EST`, which has no summer time, or `Etc/GMT+8`, which is eight hours *behind* UTC.
+A handoff, a loss and `PUT /books` accept a `zone` only if it's `UTC`, `Etc/UTC`, or a name in the time zone database that has a `/` and doesn't begin with `Etc/`. Any other gets 400. So name a place, such as `Asia/Shanghai`, and not `EST`, which has no summer time, or `Etc/GMT+8`, which is eight hours *behind* UTC.
 
 Handoffs that an earlier build saved in another zone keep their moments, and books that it set up in one go on working in it.
 
 ## A report
 - `shipments` has those that were under way at closing. `owners` splits each one's units among `supplier`, `company`, `customer` and `undecided`. Of those, `company_in_transit` are the company's and outside its warehouse, `held_for_customer` are sold and not yet delivered, and `unconfirmed` could have another owner if a handoff has gone unreported.
+- `lost` has how many of its units the `supplier`, the `company` and the `customer` had each lost by that closing, in any month. They're left out of `owners`, the other counts, `value` and `totals`. A shipment is no longer under way once every unit is delivered or lost.
 - Each has a `value` at cost, and `totals` adds those up.
 - `uncertain` has the shipments with undecided units at this closing or the last, and their `missing` records. If late news leaves an earlier closing in doubt, the next open month lists that too, once.
+- `losses` has each of the month's losses that isn't voided, whoever bears it: `shipment_id`, the shipment's `reference`, `loss_id`, `month`, `quantity`, `borne_by`, and `value` at cost. The next open month also lists those of locked months that no locked report has listed. After that, a void or a correction shows only as an adjustment.
 - `entries` has the debits and credits for each shipment. An `adjustment` names the locked month that it corrects in `for_month`. Post them from the locked report, since news can change a draft.
 
 | When units are | Debit | Credit |
@@ -84,19 +98,22 @@ Handoffs that an earlier build saved in another zone keep their moments, and boo
 | Picked up from its stock | `goods_in_transit` | `inventory` |
 | Sold | `cost_of_sales`, `receivables` | `goods_in_transit`, `revenue` |
 | Perhaps sold | `undecided_goods` | `goods_in_transit` |
+| Lost while they're the company's | `transit_losses` | `goods_in_transit` |
 
-An entry is the net of these for its month. Units that were only perhaps bought aren't booked.
+An entry is the net of these for its month. Units that were only perhaps bought aren't booked. A report that was locked before there were losses stays as it was, with no `lost` or `losses`.
 
-A report goes over every shipment on record. With 30,000 under way, it takes about a second to make or to lock, and other writes wait while a month is being locked. If enough of them are waiting to use up the database connections, so do reads.
+A report goes over every shipment on record. With 30,000 under way, it takes about a second to make or to lock, or two to lock if it lists 60,000 losses. Other writes wait while a month is being locked. If enough of them are waiting to use up the database connections, so do reads.
 
 ## What's proved
-These hold for one shipment, given its terms, prices and handoffs.
-- Its handoffs are found contradictory exactly when, for some two times, the deliveries before the first, the loadings between them and the pickups from the second on add up to more than its quantity. Those have to be different units. So handoffs that fit still do after any of them is voided.
-- Its units with each owner and its undecided units add up to its quantity, and none of those counts is negative.
-- Each party is given exactly the fewest units that it could have owned, whenever the missing handoffs really were. The same goes for `company_in_transit` and `held_for_customer`. That's provided that nothing has happened beyond what the records prove. A handoff at the closing's very moment counts as after it.
-- If more has happened, no more units are given to the wrong party than are `unconfirmed`.
-- The undecided units are exactly those whose owner differs between the slowest and the fastest history that fit the records, taking the units to move in order. Each counts once, even if it goes from the supplier to the customer.
-- All seven accounts have exactly these balances. The goods on the books are the company's units at cost, with those in transit kept apart. Revenue, receivables and the cost of sales are for the customer's units. Payables are for the bought units that can't still have been the supplier's. The undecided goods are those of them, or of the company's own stock, that have no owner.
+These hold for one shipment, given its terms, prices, handoffs and losses. They take it that no loss has gone unrecorded.
+- Its records are found contradictory exactly when, for some two times, these add up to more than its quantity: the deliveries and the losses after loading before the first, the loadings between the two, the losses after pickup before the second, and the pickups from the second on. Those have to be different units. So records that fit still do after any of them is voided.
+- Its units with each owner, its undecided units and each party's lost units add up to its quantity, and none of those counts is negative.
+- Each loss from before the closing counts once in `lost`, for whoever owned its units once they'd been through its last step. No other does.
+- Each party is given exactly the fewest units that it could have owned, whenever the missing handoffs really were. The same goes for `company_in_transit` and `held_for_customer`. That's provided that nothing has happened beyond what the records prove. A handoff or a loss at the closing's very moment counts as after it.
+- If more handoffs have happened, no more units are given to the wrong party than are `unconfirmed`.
+- Of the units that aren't yet lost, the undecided ones are exactly those whose owner differs between the slowest and the fastest history that fit the records, taking the units to move in order. Each counts once, even if it goes from the supplier to the customer.
+- All eight accounts have exactly these balances. The goods on the books are the company's units at cost, with those in transit kept apart. Transit losses are the company's lost units at cost. Revenue, receivables and the cost of sales are for the units that the customer owned or had lost. Payables are for the bought units that can't still have been the supplier's, and weren't its loss. The undecided goods are those of them, or of the company's own stock, that have no owner and aren't lost.
+- What's written off, in transit and sold is never worth more, at cost, than the company has bought or taken from its stock.
 - An entry's debits equal its credits, if those of the earlier entries did. With what's already booked for its month, it takes each account from its opening balance to its closing one.
 - Adding the shipment to a report lists the units that are undecided at that month's closing under `uncertain`. It adds their value to the totals, along with that of its goods in transit and those held for customers.
 
@@ -104,7 +121,7 @@ The proofs start from values that are already loaded, and from closings that are
 
 ## What's checked at run time
 The database refuses any write, from any program, that would:
-- leave a shipment with handoffs that don't fit its quantity, past the limits on quantity and value, or sold before it's bought
+- leave a shipment with handoffs and losses that don't fit its quantity, past the limits on quantity and value, or sold before it's bought
 - store an entry that doesn't balance, or that's for a later month than its own
 - change or delete a locked report or a stored entry, or add an entry to a month that's already locked
 - lock a month out of order, or change the books once one is locked
@@ -113,10 +130,10 @@ The database refuses any write, from any program, that would:
 A report still fails if it meets a shipment that got past those rules, as it could with the triggers turned off.
 
 ## What's only tested
-- **Whole reports.** A plain model tries every place that a few units could have been. The server is compared with it through partial handoffs, voids, corrections and locks, on every field of `shipments`, `totals`, `uncertain` and `entries`. That's what covers loading and saving, which shipments are listed, the company's total, the missing records, each line's account, that `unconfirmed` is no larger than need be, that each adjustment lands once in the next open month, and that no doubt about a locked month goes unlisted.
-- **References,** by drawn ways to type a few documents, by trying every ASCII character, and on a database that already has twins. It's the server that refuses a retyped one. The database only refuses an exact repeat.
+- **Whole reports.** A plain model tries every place that a few units could have been. The server is compared with it through partial handoffs, losses, voids, corrections and locks, on every field of `shipments`, `totals`, `uncertain`, `losses` and `entries`. That's what covers loading and saving, which shipments are listed, the company's total, the missing records, each line's account, that `unconfirmed` is no larger than need be, that each adjustment lands once in the next open month, that each loss is listed once and in the right report, and that no doubt about a locked month goes unlisted.
+- **References,** by drawn ways to type a few documents, by trying every ASCII character, and on a database that already has twins. It's the server that refuses a retyped one. The database only refuses an exact repeat, or for a loss, a retyped one too.
 - **Local times and midnight,** by examples and in that model. Which zones are accepted is tried with every name in the time zone database.
 - **Who may do what,** by calling every route with every role, and every write with a token that ends on the way. Drawn replacements and changes of ADMIN_TOKEN have to leave only each account's latest token working.
-- **What a forwarder can tell.** It calls every route on two servers that differ in a price, a contract's terms, or a rival's shipment or handoff, and has to be sent the same bytes. That leaves out how long a reply takes, and the gaps between ids, which do count a rival's shipments and handoffs (NOTES.md).
+- **What a forwarder can tell.** It calls every route on two servers that differ in a price, a contract's terms, whose a loss is, or a rival's shipment or handoff, and has to be sent the same bytes. That leaves out how long a reply takes, and the gaps between ids, which do count a rival's shipments, handoffs and losses (NOTES.md).
 - **Races and faults.** Writers race each other and a lock, and a month is locked under simulated faults.
-- **The database's rules,** and that it accepts just the handoffs that the proved code does.
+- **The database's rules,** and that it accepts just the handoffs and losses that the proved code does.
