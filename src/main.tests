@@ -1263,6 +1263,33 @@ test "a late loss is listed and adjusted once, and its void is only adjusted" {
   })
 }
 
+test "a loss that a locked report has listed is only adjusted by a correction" {
+  with_server(() => {
+    company = ten_units()
+    expect company.lose(lot, "loading", 2, "2026-07-25T10:00").status() == 201
+    expect company.lock("2026-07").status() == 201
+    expect company.buyer.patch("/contracts/1", `{"passes_at":"delivery"}`).status() == 200
+    expect company.losses("2026-07") == ["2026-07: 2 by company, 25.00"]
+    expect company.losses("2026-08").is_empty()
+    expect company.entries("2026-08")
+      == ["adjustment 2026-07: payables 125.00, goods_in_transit -100.00, transit_losses -25.00"]
+  })
+}
+
+// Only the closings before a shipment's first record are all alike.
+test "a shipment whose only records are losses has begun, and each closing in doubt is listed" {
+  with_server(() => {
+    company = found_in_july()
+    expect ship(company, "S-1").int_at("id") == 1
+    expect company.lose(lot, "loading", 30, "2026-08-10T10:00").status() == 201
+    expect company.report("2026-08").int_at("shipments.0.owners.supplier") == 70
+
+    expect company.lock("2026-07").status() == 201 and company.lock("2026-08").status() == 201
+    expect company.lose(lot, "loading", 20, "2026-09-10T10:00").status() == 201
+    expect doubts(company, "2026-09") == ["2026-07: 50", "2026-08: 20"]
+  })
+}
+
 test "losses that race a lock are each listed and written off exactly once" {
   with_server(() => {
     company = ten_units()
