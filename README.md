@@ -100,7 +100,7 @@ Handoffs that an earlier build saved in another zone keep their moments, and boo
 | Perhaps sold | `undecided_goods` | `goods_in_transit` |
 | Lost while they're the company's | `transit_losses` | `goods_in_transit` |
 
-An entry is the net of these for its month. Units that were only perhaps bought aren't booked. A report that was locked before there were losses stays as it was, with no `lost` or `losses`.
+An entry is the net of these for its month. Units that were only perhaps bought aren't booked. A report that an earlier build locked stays as it was, with no `lost` or `losses`.
 
 A report goes over every shipment on record. With 30,000 under way, it takes about a second to make or to lock, or two to lock if it lists 60,000 losses. Other writes wait while a month is being locked. If enough of them are waiting to use up the database connections, so do reads.
 
