@@ -1,7 +1,8 @@
 # Notes
 
 ## Open questions
-None.
+1. **Should noon decide an owner?** The ticket on dates has a date alone count as noon. Rules 2 and 3 forbid that wherever another hour of the day would change a closing, so there they win, and the units are undecided. It happens when the company's midnight falls within the day, as New York's does within August 1 in Shanghai, and when noon would put a record on the wrong side of another from that day. To have noon decide these too, the owner has to change those rules.
+2. **Should noon refuse a record?** As that ticket asks, contradictions and `missing` go by noon. So if all the units are picked up at 15:00, a loading with that date alone gets 409 `contradiction`, though a later hour would fit. The forwarder still has to find its time.
 
 ## Rules that must always hold
 1. At every closing, each unit has one owner, is listed as undecided, or is one party's loss. So a shipment's `owners` and `lost` add up to its quantity.
@@ -28,7 +29,9 @@ None.
 - A shipment's units are counted, not named. A handoff or a loss is taken to be of units that were ready for it, and only otherwise to prove that others came through the earlier steps unrecorded.
 - Handoffs and losses may be entered in any order. One that can't be true along with the others gets 409 `contradiction`, and so does a correction that would cause that.
 - Handoffs at the same moment are taken in the order pickup, loading, delivery, and losses come after them.
-- A handoff or a loss needs a time of day, from 1970 up to now. A time that the clocks skipped is refused.
+- A handoff or a loss needs a time of day, or a date alone, which counts as noon. Either has to be from 1970 up to now. A time or a whole day that the clocks skipped is refused. If they skipped only noon, as Khartoum's did on 2000-01-15, it's when noon would have been without the change.
+- At a closing, a record with a date alone may have happened at any time of its day, up to when it was entered, and its units needn't have moved together. Units whose owner depends on that are undecided, and so are those that may already have been lost.
+- Such a record counts toward a month only if all of that time came before the closing. Until then, its delivered goods stay in transit, and its loss isn't listed or written off.
 - `PUT /books` refuses a zone that isn't a place's or UTC, even if the books are already in it.
 - A PATCH that retypes a twin's reference is refused, unless it ends up different from the other's.
 - A shipment with both a purchase and a sale goes straight from the supplier to the customer, and can't be sold at an earlier step than it's bought.
@@ -39,10 +42,10 @@ None.
 - The first month's entries take in everything that happened before it.
 - A month can be locked with undecided units. They're booked in the first month by whose end a handoff or a loss proves that they had passed.
 - Late news gets an adjustment for each locked month whose entry it changes, even if they cancel out. News that changes no amount gets none.
-- A doubt about a locked closing is listed again whenever its number of units changes, unless to 0. Of the locked closings before a shipment's first handoff or loss, the last stands for all the earlier ones.
+- A doubt about a locked closing is listed again whenever its number of units changes, unless to 0. Of the locked closings before a shipment's first handoff or loss can have been, the last stands for all the earlier ones.
 - Until a loss's moment its units are like any others, except that they can't have taken a step beyond its `after`. So they aren't `unconfirmed` for such a step.
 - A loss may have the same reference as a handoff, as when one receipt shows what arrived and what didn't.
-- A report's `losses` are in order of shipment, then of time, then of id. One from before the books' first month has that month as its `month`.
+- A report's `losses` are in order of shipment, then of `at`, then of id. One from before the books' first month has that month as its `month`.
 - Locked reports list each loss once. One that's voided and entered again is a new loss, so it's listed again, even if no amount changes.
 - A shipment has at most 1,000,000,000 units and 3,000 handoffs and losses, together, that aren't voided. One more of either gets 409 `too_many_handoffs`. Its whole cost, and its whole price, are at most 1,000,000,000,000. A report fails with 500 if a total passes 92,233 times that.
-- Time zones' rules are built into the program, so it has to be rebuilt when a country changes its clocks. Saved handoffs, losses and locked closings keep their moments.
+- Time zones' rules are built into the program, so it has to be rebuilt when a country changes its clocks. Saved handoffs, losses and locked closings keep their moments, and a saved date keeps its day's start and end.
