@@ -408,5 +408,21 @@ pub Migrations is db.Schema {
           listed_in text not null references closing)
         """,
     ),
+    // These are null unless the record has only a date. An earlier build would take its noon for a
+    // real time, and could lock a month that way.
+    db.step(
+      "add_handoff_days",
+      """
+        alter table handoff add not_before timestamptz, add not_after timestamptz,
+          add constraint handoff_within_day check (at between not_before and not_after)
+        """,
+    ).block_rollback(),
+    db.step(
+      "add_loss_days",
+      """
+        alter table loss add not_before timestamptz, add not_after timestamptz,
+          add constraint loss_within_day check (at between not_before and not_after)
+        """,
+    ),
   ]
 }

@@ -70,6 +70,14 @@ test "no write has lost units take a further step" {
   expect outcome(["update loss set voided_at = null"]) == "handoffs_fit"
 }
 
+test "no write puts a record outside its own day" {
+  add_shipment()
+  expect outcome([new_handoff(1, :loading, 60, 3), new_loss(1, :loading, 40, 3)]) == "saved"
+  expect outcome(["update handoff set not_before = at, not_after = at"]) == "saved"
+  expect outcome(["update handoff set not_before = {day(4)}"]) == "handoff_within_day"
+  expect outcome(["update loss set not_after = {day(2)}"]) == "loss_within_day"
+}
+
 // A row's quantity can be changed, or another row can take its id. Within one statement, the
 // handoffs' foreign key doesn't notice that the first was deleted or renumbered.
 type Way = update | delete | renumber

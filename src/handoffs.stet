@@ -47,7 +47,8 @@ data Recorded is Json, Row {
   voided_at: Moment?,
 }
 
-// A shipment's handoffs and losses that aren't voided.
+// A shipment's handoffs and losses that aren't voided. A date is just its noon here, which is what
+// contradictions and missing records go by.
 pub fn events_of(
   edit tx: Tx,
   handoffs: sql.Rows<Handoffs>,
@@ -55,11 +56,12 @@ pub fn events_of(
   shipment_id: Int,
 ) -> List<Event> {
   tx.all<Event>("""
-    select step, quantity, at, false as is_loss from {handoffs}
-    where shipment_id = {shipment_id} and voided_at is null
+    select step, quantity, at, false as is_loss,
+      null::timestamptz as not_before, null::timestamptz as not_after
+    from {handoffs} where shipment_id = {shipment_id} and voided_at is null
     union all
-    select after, quantity, at, true from {losses}
-    where shipment_id = {shipment_id} and voided_at is null
+    select after, quantity, at, true, null, null
+    from {losses} where shipment_id = {shipment_id} and voided_at is null
     """)
 }
 

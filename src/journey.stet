@@ -5,6 +5,7 @@ part proofs/journey
 
 import json { Json }
 import sql { Row }
+import ./leeway { Leeway }
 
 // The handoffs that every unit goes through, in order.
 pub type Step = pickup | loading | delivery
@@ -13,9 +14,19 @@ pub Step is Row
 
 pub type Quantity = Int where 0 <= it <= 1_000_000_000
 
-// A handoff, or else the loss of units that went through `step` and no further.
-pub data Event is Row { step: Step, quantity: Quantity, at: Moment, is_loss: Bool = false }
-  where not is_loss or step is not :delivery
+// A handoff, or else the loss of units that went through `step` and no further. If it has only a
+// date, `at` is that day's noon, and it happened sometime from `not_before` to `not_after`.
+pub data Event is Row {
+  step: Step,
+  quantity: Quantity,
+  at: Moment,
+  is_loss: Bool = false,
+  not_before: Moment? = none,
+  not_after: Moment? = none,
+} where not is_loss or step is not :delivery
+
+pub fn Event.earliest(self) -> Moment { @not_before else @at }
+pub fn Event.latest(self) -> Moment { @not_after else @at }
 
 // Of the events at one moment, the handoffs come in the order of their steps, and then the losses.
 fn Event.rank(self) -> Int {
@@ -54,15 +65,15 @@ pub fn Progress.without_losses(self) -> Progress {
 }
 
 // Lost units take no further step.
-pub spec fn is_possible(progress: Progress, quantity: Int) -> Bool {
+pub fn is_possible(progress: Progress, quantity: Int) -> Bool {
   0 <= progress.delivered
     and 0 <= progress.lost_after_loading <= progress.loaded - progress.delivered
     and 0 <= progress.lost_after_pickup <= progress.picked_up - progress.loaded
     and progress.picked_up <= quantity
 }
 
-// This compares two accounts of one moment. They agree on the losses, which all have their times.
-pub spec fn is_no_further(a: Progress, b: Progress) -> Bool {
+// This compares two accounts of one moment. They agree on the losses, which are all recorded.
+pub fn is_no_further(a: Progress, b: Progress) -> Bool {
   a.picked_up <= b.picked_up
     and a.loaded <= b.loaded
     and a.delivered <= b.delivered
@@ -136,13 +147,12 @@ pub data Bounds {
   conceivable: Progress,  // Counting those that nothing yet shows to have happened at all.
 }
 
-pub spec fn is_in_order(bounds: Bounds, quantity: Int) -> Bool {
+pub fn is_in_order(bounds: Bounds, quantity: Int) -> Bool {
   is_possible(bounds.least, quantity)
     and is_possible(bounds.most, quantity)
     and is_possible(bounds.conceivable, quantity)
     and is_no_further(bounds.least, bounds.most)
     and is_no_further(bounds.most, bounds.conceivable)
-    and bounds.least.delivered == bounds.most.delivered  // No later step can prove a delivery.
 }
 
 pub spec fn Bounds.allows(self, progress: Progress, quantity: Int) -> Bool {
@@ -152,13 +162,15 @@ pub spec fn Bounds.allows(self, progress: Progress, quantity: Int) -> Bool {
 }
 
 // A shipment's events in order of time. The other lists have the `Bounds` for each gap between
-// them, so item i is for the time just before event i, and the last is for after them all.
+// them, so item i is for the time just before event i, and the last is for after them all. They
+// take a date as its noon, so a journey that has one gets its bounds from `leeway`.
 pub type Journey {
   pub readonly quantity: Quantity,
   pub readonly events: List<Event>,
   least: List<Progress>,
   most: List<Progress>,
   conceivable: List<Progress>,
+  leeway: Leeway?,
 }
   claim every i in 0..@events.size {
     every j in 0..i { @events[j].at <= @events[i].at }
@@ -254,7 +266,9 @@ pub fn Journey.of(quantity: Quantity, recorded: [Event]) -> Journey? {
 
   most = trace_back(quantity, events, least, proved)
   conceivable = trace_back(quantity, events, least, finished)
-  Journey { quantity, events, least, most, conceivable }
+  has_dates = events.any(event => event.earliest() != event.latest())
+  widened = if has_dates { some(Leeway.of(events, proved, finished)) } else { none }
+  Journey { quantity, events, least, most, conceivable, leeway: widened }
 }
 
 fn follow(quantity: Quantity, events: [Event]) -> List<Progress>? {
@@ -382,6 +396,12 @@ pub fn Journey.at(self, closing: Moment) -> Bounds {
   // And all that's between `least` and `most` could really have happened.
   claim every progress: Progress {
     result.allows(progress, @quantity) == @could_stand_at(progress, closing)
+  }
+
+  if @leeway is some(widened) {
+    found = widened.at(closing)
+    if not is_in_order(found, @quantity) { panic("events that fit at noon fit within their days") }
+    return found
   }
 
   gap = @events.partition_point(event => event.at < closing)

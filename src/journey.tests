@@ -81,3 +81,105 @@ test "a loss comes after the handoffs of its own moment" {
   expect Journey.of(100, [lost_on(5, after, 100), on(5, after, 100)]) is not none
   expect Journey.of(100, [lost_on(5, after, 100), on(6, after, 1)]) is none
 }
+
+// ## Dates alone
+
+fn hour(number: Int) -> Moment { Moment.epoch() + 1h * number }
+
+// This moves the event from the start of its day to noon, and lets it have been at any hour.
+fn Event.dated(self) -> Event {
+  Event { ..self, at: @at + 12h, not_before: @at, not_after: @at + 24h - 1us }
+}
+
+test "a date is on neither side of a closing that falls within its day" {
+  journey = of_100([on(0, :pickup, 100), on(1, :loading, 60).dated()])
+  expect journey.at(day(1)).most.counts() == [100, 0, 0]
+  within = journey.at(hour(each(25, 36, 47)))
+  expect within.least.counts() == [100, 0, 0] and within.most.counts() == [100, 60, 0]
+  expect journey.at(day(2)).least.counts() == [100, 60, 0]
+}
+
+test "a record with a time can settle which side a date was on" {
+  loading = on(0, :loading, 100).dated()
+  delivered = of_100([loading, Event { step: :delivery, quantity: 100, at: hour(15) }])
+  expect delivered.at(hour(16)).least.counts() == [100, 100, 100]
+  picked_up = of_100([loading, Event { step: :pickup, quantity: 100, at: hour(9) }])
+  expect picked_up.at(hour(8)).most.counts() == [0, 0, 0]
+}
+
+test "a handoff that only noon proves is in doubt" {
+  journey =
+    of_100([on(0, :loading, 50).dated(), Event { step: :pickup, quantity: 50, at: hour(15) }])
+  expect journey.at(day(9)).least.counts() == [50, 50, 0]
+  expect journey.at(day(9)).most.counts() == [100, 50, 0]
+  expect journey.missing() == [Missing { step: :pickup, quantity: 50 }]
+}
+
+// Each kind of event has its own case, so that they're drawn equally often.
+type Kind = pickup | loading | delivery | loss_after_pickup | loss_after_loading
+type Hour = Int where 0 <= it <= 4
+
+// A day here is three hours long.
+data Drawn { kind: Kind, is_pair: Bool, noon: Hour, is_dated: Bool }
+
+fn Drawn.event(self) -> Event {
+  Event {
+    step: Step.all[Int(@kind) % 3],
+    quantity: 1 + Int(@is_pair),
+    at: hour(@noon),
+    is_loss: Int(@kind) >= 3,
+    not_before: if @is_dated { some(hour(@noon - 1)) } else { none },
+    not_after: if @is_dated { some(hour(@noon + 1)) } else { none },
+  }
+}
+
+// Every way to give each unit of each event an hour.
+fn timings(drawn: [Drawn]) -> List<List<Event>> {
+  each_drawn = drawn.first() else return [[]]
+  (event, spread) = (each_drawn.event(), Int(each_drawn.is_dated))
+  unit = Event { step: event.step, quantity: 1, at: event.at, is_loss: event.is_loss }
+  var found = List<List<Event>>()
+  for rest in timings(drawn[1..]) {
+    for first in -spread..=spread {
+      with_first = rest + [Event { ..unit, at: unit.at + 1h * first }]
+      if not each_drawn.is_pair {
+        found.push(with_first)
+        continue
+      }
+
+      for second in first..=spread {
+        found.push(with_first + [Event { ..unit, at: unit.at + 1h * second }])
+      }
+    }
+  }
+
+  found
+}
+
+type Spare = Int where 0 <= it <= 2
+
+test "the bounds for dates are just those that some hours would give" (
+  drawn: [Drawn; 5],
+  spare: Spare,
+) {
+  set_time_limit(2m)
+  events = drawn.map(each => each.event())
+  proved = of_100(events).least[events.size]
+  quantity = proved.picked_up + spare
+  journey = Journey.of(quantity, events) else panic("they fit")
+  timed = timings(drawn).filter_map(timing => Journey.of(quantity, timing))
+  fastest = timed
+    .filter(each => is_no_further(each.least[each.events.size], proved))
+    .map(each => Journey { ..each, most: trace_back(quantity, each.events, each.least, proved) })
+
+  for closing in List.filled_by(8, number => hour(number - 1)) {
+    (found, possible) = (journey.at(closing), timed.map(each => each.at(closing)))
+    for step in Step.all {
+      expect found.least.past(step) == possible.map(each => each.least.past(step)).min()
+      expect found.most.past(step) == fastest.map(each => each.at(closing).most.past(step)).max()
+      expect found.conceivable.past(step) == possible.map(each => each.conceivable.past(step)).max()
+    }
+
+    expect found.least.lost() == possible.map(each => each.least.lost()).min()
+  }
+}

@@ -53,14 +53,13 @@ pub fn load_batch(
   // With a join or an `exists`, Postgres would read every listed loss for each batch.
   var unlisted = Map<Int, List<Loss>>()
   for found in tx.all<LossOf>("""
-    select shipment_id, id, after, quantity, at,
+    select shipment_id, id, after, quantity, at, not_before, not_after,
       (select listed_in from {access.listed_losses(office)} where listed_loss.loss_id = loss.id)
     from {access.all_losses(office)} where shipment_id = any({ids}) and voided_at is null
     order by at, id
     """) {
     loss = found.loss
-    events.get_or_insert(found.shipment_id, [])
-      .push(Event { step: loss.after, quantity: loss.quantity, at: loss.at, is_loss: true })
+    events.get_or_insert(found.shipment_id, []).push(loss.event())
     if found.listed_in is none { unlisted.get_or_insert(found.shipment_id, []).push(loss) }
   }
 

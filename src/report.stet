@@ -4,13 +4,31 @@ import format
 import json { Json }
 import sql { Row }
 import time { YearMonth }
-import ./journey { Missing, Quantity, Step }
+import ./journey { Event, Missing, Quantity, Step }
 import ./ledger { Amounts, Goods, Line, Money, Period }
 import ./ownership { Party, Position }
 
 pub data Month { name: YearMonth, period: Period }
 
-pub data Loss is Row { id: Int, after: Step, quantity: Quantity, at: Moment }
+pub data Loss is Row {
+  id: Int,
+  after: Step,
+  quantity: Quantity,
+  at: Moment,
+  not_before: Moment?,
+  not_after: Moment?,
+}
+
+pub fn Loss.event(self) -> Event {
+  Event {
+    step: @after,
+    quantity: @quantity,
+    at: @at,
+    is_loss: true,
+    not_before: @not_before,
+    not_after: @not_after,
+  }
+}
 
 // All that's known of a shipment.
 pub data Shipment {
@@ -106,8 +124,8 @@ pub data Doubt is Row { shipment_id: Int, month: YearMonth, undecided: Int }
 // The closings before a shipment's first event are all alike, back to the books' first. Only the
 // last of them is listed.
 fn Shipment.doubt(self, month: Month, next_locked: Month?) -> Doubt {
-  is_like_next =
-    next_locked is some(next) and @goods.journey.at(next.period.closes_at).least.picked_up == 0
+  is_like_next = next_locked is some(next)
+    and @goods.journey.events.all(event => event.earliest() >= next.period.closes_at)
   undecided = if is_like_next {
     0
   } else {
@@ -130,10 +148,11 @@ pub data LossItem is Json {
 
 // Returns none unless the loss is in one of the months that the report is for.
 fn Shipment.loss_item(self, loss: Loss, scope: Scope) -> LossItem? {
-  month = if scope.month.period.has(loss.at) {
+  found_by = loss.event().latest()
+  month = if scope.month.period.has(found_by) {
     scope.month.name
   } else {
-    try scope.adjusted.last_where(locked => locked.period.has(loss.at))?.name
+    try scope.adjusted.last_where(locked => locked.period.has(found_by))?.name
   }
 
   LossItem {

@@ -91,3 +91,18 @@ test "an old doubt is listed again only if its number of units has changed" {
   shipment.doubted = Map.of_pairs([(month(1).name, 100), (month(2).name, 60)])
   expect doubted_months(shipment) == [2]
 }
+
+test "a closing within the first record's day isn't like those before it" {
+  var shipment = purchase([])
+  loading = Event {
+    step: :loading,
+    quantity: 60,
+    at: day(90),
+    not_before: day(90) - 12h,
+    not_after: day(90) + 12h,
+  }
+
+  delivery = Event { step: :delivery, quantity: 100, at: day(95) }
+  shipment.goods.journey = Journey.of(100, [loading, delivery]) else panic("they fit")
+  expect doubted_months(shipment) == [2, 3]
+}

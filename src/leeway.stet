@@ -1,0 +1,119 @@
+// How far a shipment's units had got, if some of its events have only a date. Such an event's units
+// may have moved at any times within its day, so the bounds are no narrower than noon would give.
+import ./journey { Bounds, Event, Progress, Step }
+
+// `times` has the earliest and the latest moment of each event, in order. Item i of `bounds` is for
+// the gap just before time i, and the last is for after them all.
+pub type Leeway { times: List<Moment>, bounds: List<Bounds> }
+
+// The shipment ends up at `proved` if nothing else has happened, and at `finished` if all has.
+pub fn Leeway.of(events: [Event], proved: Progress, finished: Progress) -> Leeway {
+  var times = (events.map(event => event.earliest()) + events.map(event => event.latest())).sorted()
+  times.dedup()
+  records = Records {
+    gaps: times.size + 1,
+    pickups: spans_of(events, times, :pickup),
+    loadings: spans_of(events, times, :loading),
+    deliveries: spans_of(events, times, :delivery),
+    losses_after_pickup: spans_of(events, times, :pickup, is_loss: true),
+    losses_after_loading: spans_of(events, times, :loading, is_loss: true),
+  }
+
+  least = records.slowest()
+  (most, conceivable) = (records.fastest(least, proved), records.fastest(least, finished))
+  bounds = List.filled_by(records.gaps, gap => Bounds {
+    least: least[gap],
+    most: most[gap],
+    conceivable: conceivable[gap],
+  })
+
+  Leeway { times, bounds }
+}
+
+pub fn Leeway.at(self, closing: Moment) -> Bounds {
+  @bounds[@times.partition_point(time => time < closing)]
+}
+
+// An event that hadn't begun in the gap `from`, and was over by the gap `to`.
+data Span { from: Int, to: Int, quantity: Int }
+
+fn spans_of(events: [Event], times: [Moment], step: Step, is_loss: Bool = false) -> List<Span> {
+  events.filter(event => event.step == step and event.is_loss == is_loss).map(event => Span {
+    from: times.partition_point(time => time < event.earliest()),
+    to: times.partition_point(time => time <= event.latest()),
+    quantity: event.quantity,
+  })
+}
+
+data Records {
+  gaps: Int,
+  pickups: List<Span>,
+  loadings: List<Span>,
+  deliveries: List<Span>,
+  losses_after_pickup: List<Span>,
+  losses_after_loading: List<Span>,
+}
+
+// The least progress there can be in each gap. Each step has to keep ahead of those after it.
+fn Records.slowest(self) -> List<Progress> {
+  zeros = List.filled(@gaps, 0)
+  lost_after_pickup = fewest(@losses_after_pickup, zeros)
+  lost_after_loading = fewest(@losses_after_loading, zeros)
+  delivered = fewest(@deliveries, zeros)
+  loaded = fewest(@loadings, List.filled_by(@gaps, gap => delivered[gap] + lost_after_loading[gap]))
+  picked_up = fewest(@pickups, List.filled_by(@gaps, gap => loaded[gap] + lost_after_pickup[gap]))
+  List.filled_by(@gaps, gap => Progress {
+    picked_up: picked_up[gap],
+    loaded: loaded[gap],
+    delivered: delivered[gap],
+    lost_after_pickup: lost_after_pickup[gap],
+    lost_after_loading: lost_after_loading[gap],
+  })
+}
+
+// The most progress there can be in each gap. The losses stay as late as they are in `least`, since
+// that leaves the most units free to move.
+fn Records.fastest(self, least: [Progress], end: Progress) -> List<Progress> {
+  picked_up = most(@pickups, List.filled(@gaps, end.picked_up), end.picked_up)
+  can_load = List.filled_by(@gaps, gap => picked_up[gap] - least[gap].lost_after_pickup)
+  loaded = most(@loadings, can_load, end.loaded)
+  can_deliver = List.filled_by(@gaps, gap => loaded[gap] - least[gap].lost_after_loading)
+  delivered = most(@deliveries, can_deliver, end.delivered)
+  List.filled_by(@gaps, gap => Progress {
+    ..least[gap],
+    picked_up: picked_up[gap],
+    loaded: loaded[gap],
+    delivered: delivered[gap],
+  })
+}
+
+// The fewest units that can have been through a step by each gap, given its records and how many
+// the later steps need.
+fn fewest(spans: [Span], needed: [Int]) -> List<Int> {
+  var waiting = spans.sorted_by(span => -span.to), recorded = 0
+  var unrecorded = List<Int>(), counts = List<Int>()
+  for gap in 0..needed.size {
+    while waiting.last()?.to == gap and waiting.pop() is some(span) {
+      recorded += span.quantity
+
+      // Units that seemed to go through unrecorded during its day may have been its own.
+      for during in span.from + 1..gap {
+        unrecorded[during] = max(unrecorded[during] - span.quantity, unrecorded[span.from])
+      }
+    }
+
+    unrecorded.push(max(unrecorded.last() else 0, needed[gap] - recorded))
+    counts.push(recorded + unrecorded[gap])
+  }
+
+  counts
+}
+
+// The most that can have been through it, if no more than `ready` can have and `end` do in all.
+// That leaves the fewest still to go, which is the same question with time running backward.
+fn most(spans: [Span], ready: [Int], end: Int) -> List<Int> {
+  last = ready.size - 1
+  mirrored = spans.map(span => Span { ..span, from: last - span.to, to: last - span.from })
+  to_go = fewest(mirrored, ready.reversed().map(count => end - count))
+  to_go.reversed().map(count => end - count)
+}
