@@ -145,6 +145,10 @@ pub data Bounds {
   least: Progress,        // The events before that moment prove this much.
   most: Progress,         // Counting the handoffs that are proved, at a time nobody recorded.
   conceivable: Progress,  // Counting those that nothing yet shows to have happened at all.
+
+  // Those leave out the losses that have only a date, if the moment is within their day.
+  perhaps_lost_after_pickup: Int = 0,
+  perhaps_lost_after_loading: Int = 0,
 }
 
 pub fn is_in_order(bounds: Bounds, quantity: Int) -> Bool {
@@ -153,6 +157,8 @@ pub fn is_in_order(bounds: Bounds, quantity: Int) -> Bool {
     and is_possible(bounds.conceivable, quantity)
     and is_no_further(bounds.least, bounds.most)
     and is_no_further(bounds.most, bounds.conceivable)
+    and bounds.perhaps_lost_after_pickup >= 0
+    and bounds.perhaps_lost_after_loading >= 0
 }
 
 pub spec fn Bounds.allows(self, progress: Progress, quantity: Int) -> Bool {

@@ -180,6 +180,10 @@ test "the bounds for dates are just those that some hours would give" (
       expect found.conceivable.past(step) == possible.map(each => each.conceivable.past(step)).max()
     }
 
+    expect found.least.lost() + found.perhaps_lost_after_pickup + found.perhaps_lost_after_loading
+      == events
+        .filter(event => event.is_loss and event.earliest() < closing)
+        .sum(loss => loss.quantity)
     expect found.least.lost() == possible.map(each => each.least.lost()).min()
   }
 }

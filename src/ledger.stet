@@ -205,7 +205,7 @@ pub fn Goods.balances(self, closing: Moment) -> Amounts {
   position = @terms.position(quantity, bounds)
   acquired = @terms.bought(quantity, bounds.least)
   (owned, written_off) = (position.owners.company, position.lost.company)
-  sold = position.owners.customer + position.lost.customer
+  sold = @terms.sold(bounds.least)
   from_stock = if @terms.bought_at is none { acquired } else { 0 }
 
   Amounts {

@@ -70,3 +70,31 @@ test "only what isn't booked yet is due" {
     Line { account: :goods_in_transit, debit: 0, credit: 50 },
   ]
 }
+
+// All 100 units are loaded, and this has only a date, with the start of day 5 inside its day.
+fn with_date(bought_at: Step?, sold_at: Step?, step: Step, is_loss: Bool) -> Goods {
+  loading = Event { step: :loading, quantity: 100, at: day(1) }
+  dated = Event {
+    step,
+    quantity: 100,
+    at: day(5) - 1h,
+    is_loss,
+    not_before: day(5) - 13h,
+    not_after: day(5) + 11h,
+  }
+
+  followed = Journey.of(100, [loading, dated]) else panic("they fit")
+  Goods { ..goods(bought_at, sold_at, []), journey: followed }
+}
+
+test "goods that may have been delivered stay in transit" {
+  expect with_date(:loading, none, :delivery, is_loss: false).balances(day(5))
+    == Amounts { goods_in_transit: 250, payables: -250 }
+}
+
+test "goods that may have been lost aren't valued or written off, and a sale of them stands" {
+  expect with_date(:loading, none, :loading, is_loss: true).balances(day(5))
+    == Amounts { undecided_goods: 250, payables: -250 }
+  expect with_date(none, :loading, :loading, is_loss: true).balances(day(5))
+    == Amounts { inventory: -250, cost_of_sales: 250, receivables: 400, revenue: -400 }
+}

@@ -21,10 +21,14 @@ pub fn Leeway.of(events: [Event], proved: Progress, finished: Progress) -> Leewa
 
   least = records.slowest()
   (most, conceivable) = (records.fastest(least, proved), records.fastest(least, finished))
+  perhaps_after_pickup = in_doubt(records.losses_after_pickup, records.gaps)
+  perhaps_after_loading = in_doubt(records.losses_after_loading, records.gaps)
   bounds = List.filled_by(records.gaps, gap => Bounds {
     least: least[gap],
     most: most[gap],
     conceivable: conceivable[gap],
+    perhaps_lost_after_pickup: perhaps_after_pickup[gap],
+    perhaps_lost_after_loading: perhaps_after_loading[gap],
   })
 
   Leeway { times, bounds }
@@ -43,6 +47,16 @@ fn spans_of(events: [Event], times: [Moment], step: Step, is_loss: Bool = false)
     to: times.partition_point(time => time <= event.latest()),
     quantity: event.quantity,
   })
+}
+
+// For each gap, the units of the events that could be on either side of it.
+fn in_doubt(spans: [Span], gaps: Int) -> List<Int> {
+  var units = List.filled(gaps, 0)
+  for span in spans {
+    for during in span.from + 1..span.to { units[during] += span.quantity }
+  }
+
+  units
 }
 
 data Records {

@@ -135,11 +135,28 @@ proof fn count_changing_hands(
   if first > 0 { count_changing_hands(terms, quantity, from, to, first - 1) }
 }
 
-// A unit has an owner only if that's the same for any progress from `least` to `most`.
-fn Terms.owners_between(self, quantity: Quantity, least: Progress, most: Progress) -> Owners {
-  supplier = quantity - @bought(quantity, most)
-  company = max(@bought(quantity, least) - @sold(most), 0)
-  customer = @sold(least)
+// Take the units that aren't known to be lost, numbered in the order that they move. Returns how
+// many of those from `first` up to `end` can't have been lost either, if they've got no further
+// than `furthest`.
+fn surely_left(bounds: Bounds, furthest: Progress, first: Int, end: Int) -> Int {
+  (least, most) = (bounds.least.without_losses(), furthest.without_losses())
+  ashore = overlap(first, end, least.loaded, most.picked_up)
+  aboard = overlap(first, end, least.delivered, most.loaded)
+  perhaps_lost =
+    min(bounds.perhaps_lost_after_pickup, ashore) + min(bounds.perhaps_lost_after_loading, aboard)
+  max(end - first, 0) - min(perhaps_lost, overlap(first, end, least.delivered, most.picked_up))
+}
+
+fn overlap(first: Int, end: Int, other_first: Int, other_end: Int) -> Int {
+  max(min(end, other_end) - max(first, other_first), 0)
+}
+
+// A unit has an owner only if that's the same for any progress from the least to `furthest`.
+fn Terms.owners_up_to(self, quantity: Quantity, bounds: Bounds, furthest: Progress) -> Owners {
+  (least, most) = (bounds.least.without_losses(), furthest.without_losses())
+  supplier = surely_left(bounds, furthest, @bought(quantity, most), quantity)
+  company = surely_left(bounds, furthest, @sold(most), @bought(quantity, least))
+  customer = surely_left(bounds, furthest, 0, @sold(least))
   Owners { supplier, company, customer, undecided: quantity - supplier - company - customer }
 }
 
@@ -242,14 +259,8 @@ pub fn Terms.position(self, quantity: Quantity, bounds: Bounds) -> Position {
   (least, most) = (bounds.least.without_losses(), bounds.most.without_losses())
   proof count_changing_hands(self, remaining, least, most, remaining)
   prove bounds.allows(@leanest(bounds), quantity)
-  owners = @owners_between(remaining, least, most)
-  certain = @owners_between(remaining, least, bounds.conceivable.without_losses())
-  in_warehouse = match (@bought_at, @sold_at) {
-    (none, _) => min(owners.company, remaining - least.picked_up)
-    (_, none) => least.delivered
-    else => 0  // It goes straight from the supplier to the customer.
-  }
-
+  owners = @owners_up_to(remaining, bounds, bounds.most)
+  certain = @owners_up_to(remaining, bounds, bounds.conceivable)
   Position {
     owners,
     lost: Lost {
@@ -257,8 +268,13 @@ pub fn Terms.position(self, quantity: Quantity, bounds: Bounds) -> Position {
       company: @lost_by(:company, bounds.least),
       customer: @lost_by(:customer, bounds.least),
     },
-    company_in_transit: owners.company - in_warehouse,
-    held_for_customer: if @sold_at is none { 0 } else { owners.customer - least.delivered },
+    company_in_transit: surely_left(
+      bounds,
+      bounds.most,
+      max(@sold(most), least.delivered),
+      min(@bought(remaining, least), least.picked_up),
+    ),
+    held_for_customer: surely_left(bounds, bounds.most, least.delivered, @sold(least)),
     unconfirmed: certain.undecided - owners.undecided,
   }
 }

@@ -76,6 +76,45 @@ test "lost units leave their owner, whose loss they are" {
   expect with_losses(:loading, :loading) == ([39, 0, 58, 0], [1, 0, 2])
 }
 
+// These losses have only a date, and the closing falls within their day.
+fn with_dated_losses(
+  bought_at: Step?,
+  sold_at: Step?,
+  days: Days,
+  lost: [(Step, Quantity)],
+) -> Position {
+  closing = Moment.epoch()
+  handoffs = days.map(((day, step, quantity)) => Event { step, quantity, at: closing + 24h * day })
+  losses = lost.map(((step, quantity)) => Event {
+    step,
+    quantity,
+    at: closing - 1h,
+    is_loss: true,
+    not_before: closing - 13h,
+    not_after: closing + 11h,
+  })
+
+  followed = Journey.of(100, handoffs + losses) else panic("they fit")
+  Terms { bought_at, sold_at }.position(100, followed.at(closing))
+}
+
+test "units that may already have been lost are undecided, whoever had them" {
+  days: Days = [(-5, :pickup, 90), (-3, :loading, 60)]
+  lost: List<(Step, Quantity)> = [(:pickup, 1), (:loading, 2)]
+  expect with_dated_losses(:loading, none, days, lost).counts() == [39, 58, 0, 3]
+  expect with_dated_losses(:loading, none, days, lost).company_in_transit == 58
+  expect with_dated_losses(none, :loading, days, lost).counts() == [0, 39, 58, 3]
+  expect with_dated_losses(none, :loading, days, lost).held_for_customer == 58
+  expect with_dated_losses(:pickup, none, days, lost).lost.company == 0
+}
+
+test "such a loss casts no doubt on units that it can't have been of" {
+  expect with_dated_losses(:loading, none, [(-1, :delivery, 70)], [(:loading, 30)]).counts()
+    == [0, 70, 0, 30]
+  from_stock = with_dated_losses(none, :delivery, [(-1, :loading, 50)], [(:pickup, 30)])
+  expect from_stock.counts() == [0, 70, 0, 30] and from_stock.company_in_transit == 50
+}
+
 expect not can_pass(none, none) and not can_pass(:delivery, :loading)
 
 // ## Against units with real histories
@@ -133,4 +172,54 @@ test "true records always fit, and nobody is given a unit or a loss that wasn't 
   expect overstated <= found.unconfirmed
   if trips.all(trip => trip.is_recorded[2] or trip.lost_on() is not none) { expect overstated == 0 }
   if is_complete { expect found.owners.undecided == 0 }
+}
+
+// Whether a record has a time, or else how far its real time is from its noon. Days here are three
+// of a trip's long.
+type RealHour = exact | early | noon | late
+
+fn as_entered(event: Event, real_hour: RealHour) -> Event {
+  if real_hour is :exact { return event }
+  noon = event.at + 24h * (Int(RealHour.noon) - Int(real_hour))
+  Event { ..event, at: noon, not_before: noon - 24h, not_after: noon + 24h }
+}
+
+test "whatever the real hours were, a date gives nobody a unit or a loss that wasn't theirs" (
+  trips: [(Trip, [RealHour; 3]); 3],
+  terms: Terms,
+) {
+  closing = Moment.epoch()
+  var events = List<Event>(), owned = [0, 0, 0], lost = [0, 0, 0]
+  for (trip, hours) in trips {
+    var owner = Party.company
+    if terms.bought_at is some(step) and not trip.has_passed(step) { owner = :supplier }
+    if terms.sold_at is some(step) and trip.has_passed(step) { owner = :customer }
+    if trip.lost_on() is some(day) and day < 0 {
+      lost[Int(owner)] += 1
+    } else {
+      owned[Int(owner)] += 1
+    }
+
+    for step in Step.all[..=Int(trip.stops_after)] {
+      handoff = Event { step, quantity: 1, at: closing + 24h * trip.day(step) }
+      events.push(as_entered(handoff, hours[Int(step)]))
+    }
+
+    if trip.lost_on() is some(day) {
+      loss = Event { step: trip.stops_after, quantity: 1, at: closing + 24h * day, is_loss: true }
+      events.push(as_entered(loss, hours[2]))
+    }
+  }
+
+  // Noon can put true records out of order, so there are spare units that never leave.
+  spare = events.size
+  owned[Int(if terms.bought_at is none { Party.company } else { Party.supplier })] += spare
+  quantity = trips.size + spare
+  found =
+    terms.position(quantity, (Journey.of(quantity, events) else panic("they fit")).at(closing))
+  for party in Party.all {
+    expect found.counts()[Int(party)] <= owned[Int(party)]
+    expect [found.lost.supplier, found.lost.company, found.lost.customer][Int(party)]
+      <= lost[Int(party)]
+  }
 }
