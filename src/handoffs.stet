@@ -10,7 +10,7 @@ import server/verbs { Verbs }
 import ./access { Assignment, Bearer, Forwarder, Handoffs, Losses }
 import ./fields { Name, Paging, refusal, zone_refusal }
 import ./journey { Event, Journey, Missing, Quantity, Step }
-import ./local_time { Occurrence }
+import ./local_time { Occurrence, When }
 
 pub fn add_routes(edit router: http.Router<Bearer>) {
   router.change("POST /shipments/:id/handoffs", add_handoff)
@@ -65,24 +65,23 @@ pub fn events_of(
     """)
 }
 
-// Fails with 400 unless the clocks there have really shown that time.
-pub fn past_moment(time: Str, zone: Str, occurrence: Occurrence?, now: Moment) -> Moment {
-  at = local_time.moment_of(time, zone, occurrence) catch e {
+// Fails with 400 unless the clocks there have really shown that time, or that day's noon is past.
+pub fn past_time(time: Str, zone: Str, occurrence: Occurrence?, now: Moment) -> When {
+  local_time.when(time, zone, occurrence, now) catch e {
     fail match e {
-      :malformed => refusal("local_time", "must be a date and a time, such as 2027-01-31T23:30")
+      :malformed =>
+        refusal("local_time", "must be a date, with or without a time, such as 2027-01-31T23:30")
       :unknown_zone => zone_refusal()
       :skipped => refusal("local_time", "never happened there, since the clocks went forward")
       :ambiguous => refusal("occurrence", "must be first or second, since that time came twice")
+      :out_of_range => refusal("local_time", "must be between 1970 and now")
     }
   }
-
-  if at > now or at < Moment.epoch() { fail refusal("local_time", "must be between 1970 and now") }
-  at
 }
 
 fn add_handoff(forwarder: Forwarder, edit tx: Tx, id: Int, new: NewHandoff) -> Created<Recorded> {
   shipment = error.found(tx.find<Assignment>(forwarder.shipments(), id))
-  at = past_moment(new.local_time, new.zone, new.occurrence, Clock.now())
+  when = past_time(new.local_time, new.zone, new.occurrence, Clock.now())
   twins = tx.all<Int>("""
     select id from {forwarder.handoffs()}
     where shipment_id = {id} and step = {new.step} and voided_at is null
@@ -94,9 +93,9 @@ fn add_handoff(forwarder: Forwarder, edit tx: Tx, id: Int, new: NewHandoff) -> C
 
   added = row.required(tx.execute_one<Recorded>("""
     insert into {forwarder.handoffs().under_parent(id)}
-      (step, quantity, reference, local_time, zone, at, recorded_by)
-    values ({new.step}, {new.quantity}, {new.reference}, {new.local_time}, {new.zone}, {at},
-      {forwarder.id})
+      (step, quantity, reference, local_time, zone, at, not_before, not_after, recorded_by)
+    values ({new.step}, {new.quantity}, {new.reference}, {new.local_time}, {new.zone}, {when.at},
+      {when.not_before}, {when.not_after}, {forwarder.id})
     returning *
     """))
   check_added(forwarder, edit tx, shipment)

@@ -8,7 +8,7 @@ import zone { LocalTime, Zone }
 pub type Occurrence = first | second
 pub Occurrence is Json
 
-pub type BadTime = malformed | unknown_zone | skipped | ambiguous
+pub type BadTime = malformed | unknown_zone | skipped | ambiguous | out_of_range
 
 // Returns none unless the name is UTC or a place's. The others mislead: EST has no summer time, and
 // Etc/GMT+8 is eight hours behind UTC.
@@ -17,24 +17,32 @@ pub fn zone_of_place(name: Str) -> Zone? {
   if is_place or name is "UTC" | "Etc/UTC" { tzdata.load(name) } else { none }
 }
 
-// `LocalTime.read` would take a date alone as midnight, which invents a time.
-fn parse(text: Str) -> LocalTime? {
-  (date, time_of_day) = text.cut('T')
-  LocalTime { date: try Date.parse(date), time: try TimeOfDay.parse(try time_of_day) }
-}
+// A record's moment. For a date alone that's noon, and the real one is between the other two.
+pub data When { at: Moment, not_before: Moment? = none, not_after: Moment? = none }
 
 // A time that could mean two moments, or none, is refused and never guessed.
-pub fn moment_of(text: Str, zone_name: Str, occurrence: Occurrence?) -> Moment {
-  local = parse(text) else fail BadTime.malformed
+pub fn when(text: Str, zone_name: Str, occurrence: Occurrence?, now: Moment) -> When {
+  (date_text, time_text) = text.cut('T')
+  date = Date.parse(date_text) else fail BadTime.malformed
+  time_of_day = TimeOfDay.parse(time_text else "12:00") else fail BadTime.malformed
   clocks = zone_of_place(zone_name) else fail BadTime.unknown_zone
-  match clocks.to_moment(local) {
+  at = match clocks.to_moment(LocalTime { date, time: time_of_day }) {
     :unique(moment) => moment
+    :skipped(_, later) if time_text is none and clocks.to_local(later).date == date => later
     :skipped(_, _) => fail BadTime.skipped
+    :ambiguous(first, _) if time_text is none => first
     :ambiguous(first, second) => match occurrence else fail BadTime.ambiguous {
       :first => first
       :second => second
     }
   }
+
+  if at > now or at < Moment.epoch() { fail BadTime.out_of_range }
+  if time_text is not none { return When { at } }
+
+  // Its day may not be over, but it can't have happened after it was entered.
+  next_day = clocks.start_of_day(date.plus_days(1) else panic("it isn't yet the year 10000"))
+  When { at, not_before: clocks.start_of_day(date), not_after: min(next_day - 1us, now) }
 }
 
 // The first moment of the next month.

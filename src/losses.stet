@@ -50,7 +50,7 @@ data Recorded is Json, Row {
 
 fn add_loss(forwarder: Forwarder, edit tx: Tx, id: Int, new: NewLoss) -> Created<Recorded> {
   shipment = error.found(tx.find<Assignment>(forwarder.shipments(), id))
-  at = handoffs.past_moment(new.local_time, new.zone, new.occurrence, Clock.now())
+  when = handoffs.past_time(new.local_time, new.zone, new.occurrence, Clock.now())
   twin = tx.one<Int>("""
     select id from {forwarder.losses()}
     where shipment_id = {id} and voided_at is null
@@ -62,9 +62,9 @@ fn add_loss(forwarder: Forwarder, edit tx: Tx, id: Int, new: NewLoss) -> Created
 
   added = row.required(tx.execute_one<Recorded>("""
     insert into {forwarder.losses().under_parent(id)}
-      (after, quantity, reference, local_time, zone, at, recorded_by)
-    values ({new.after}, {new.quantity}, {new.reference}, {new.local_time}, {new.zone}, {at},
-      {forwarder.id})
+      (after, quantity, reference, local_time, zone, at, not_before, not_after, recorded_by)
+    values ({new.after}, {new.quantity}, {new.reference}, {new.local_time}, {new.zone}, {when.at},
+      {when.not_before}, {when.not_after}, {forwarder.id})
     returning *
     """))
   handoffs.check_added(forwarder, edit tx, shipment)

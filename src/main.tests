@@ -210,7 +210,7 @@ test "a handoff is entered once, in a local time that has really been" {
     expect company.enter(path, "pickup", 1, "2027-02-01T07:30", "China").text_at("field") == "zone"
     expect company.enter(path, "pickup", 1, "2026-11-01T01:30").text_at("field") == "occurrence"
     for bad in [
-      "2026-03-08T02:30", "2027-03-01T05:00", "9999-12-31T23:59", "0000-01-01T00:00", "2027-02-01",
+      "2026-03-08T02:30", "2027-03-01T05:00", "9999-12-31T23:59", "0000-01-01T00:00", "2027-03-01",
     ] {
       expect company.enter(path, "pickup", 1, bad).text_at("field") == "local_time"
     }
@@ -1302,6 +1302,198 @@ test "losses that race a lock are each listed and written off exactly once" {
     listed = company.losses("2026-07") + company.losses("2026-08") + company.losses("2026-09")
     expect listed.size == 4 and listed.all(loss => loss == "2026-07: 2 by company, 25.00")
     expect test_db.rows("select sum(transit_losses) from entry") == [["100.00"]]
+  })
+}
+
+// ## Dates alone
+
+// The shipment at `lot` has 10 units that cost 12.50, are bought at loading and have no records.
+fn ten_waiting() -> Company {
+  company = found_in_july()
+  expect company.shipment("S", `"quantity":10,"unit_cost":12.50,"purchase_id":1`).int_at("id") == 1
+  company
+}
+
+test "a date alone counts as noon there, and is shown as it was typed" {
+  with_server(() => {
+    company = ten_waiting()
+    expect company.enter(lot, "pickup", 10, "2026-07-18", "Asia/Shanghai").status() == 201
+    added = company.enter(lot, "loading", 10, "2026-07-20", "Asia/Shanghai")
+    expect added.status() == 201 and added.text_at("local_time") == "2026-07-20"
+    expect added.text_at("at") == "2026-07-20T04:00:00.000Z"
+    expect company.buyer.get("{lot}/handoffs").json_at("items.1") == added.body
+    expect counts(company, "2026-07") == "company 10"
+    expect company.entries("2026-07")
+      == ["regular 2026-07: goods_in_transit 125.00, payables -125.00"]
+  })
+}
+
+test "a date in the company's own zone belongs to its own month" {
+  with_server(() => {
+    company = ten_units(loaded: 0)
+    expect company.enter(lot, "loading", 6, "2026-07-31").status() == 201
+    expect company.enter(lot, "loading", 4, "2026-08-01").status() == 201
+    expect counts(company, "2026-07") == "supplier 4, company 6"
+    expect company.entries("2026-07")
+      == ["regular 2026-07: goods_in_transit 75.00, payables -75.00"]
+    expect counts(company, "2026-08") == "company 10"
+    expect company.entries("2026-08")
+      == ["regular 2026-08: goods_in_transit 50.00, payables -50.00"]
+  })
+}
+
+test "a pickup, a loading, a delivery and a loss may all have one date" {
+  with_server(() => {
+    company = ten_waiting()
+    expect company.lose(lot, "loading", 3, "2026-08-12").status() == 201
+    for (step, quantity) in [("delivery", 7), ("loading", 10), ("pickup", 10)] {
+      expect company.enter(lot, step, quantity, "2026-08-12").status() == 201
+    }
+
+    expect company.buyer.get("{lot}/missing").int_at("missing.size") == 0
+    expect company.entries("2026-07").is_empty()
+    expect company.entries("2026-08")
+      == ["regular 2026-08: inventory 87.50, transit_losses 37.50, payables -125.00"]
+    expect company.buyer.get("{lot}/losses").text_at("items.0.local_time") == "2026-08-12"
+  })
+}
+
+test "a date needs no occurrence, even if the clocks changed that day" {
+  with_server(() => {
+    company = ten_waiting()
+    for (date, zone, hour) in [
+      ("2026-03-08", "America/New_York", 16),
+      ("2026-11-01", "America/New_York", 17),
+      ("2026-09-06", "America/Santiago", 15),
+      ("1970-01-01", "Asia/Karachi", 7),  // This day began in 1969, by UTC.
+    ] {
+      expect company.enter(lot, "pickup", 1, date, zone).text_at("at")
+        == "{date}T{hour.zero_pad(2)}:00:00.000Z"
+    }
+
+    expect company.report("2026-07").status() == 200
+  })
+}
+
+test "a date has to be whole, and one whose noon has really been" {
+  with_server(() => {
+    (company, home) = (ten_waiting(), "America/New_York")
+    for (date, zone, field) in [
+      ("2026-02-30", home, "local_time"),
+      ("2026-07", home, "local_time"),
+      ("2026-07-20T", home, "local_time"),
+      ("07/20/2026", home, "local_time"),
+      ("1969-12-15", home, "local_time"),
+      ("2099-07-15", home, "local_time"),
+      ("2011-12-30", "Pacific/Apia", "local_time"),
+      ("2026-07-20 ", home, "local_time"),
+      ("0000-01-01", "Asia/Tokyo", "local_time"),
+      ("9999-12-31", home, "local_time"),
+      ("2026-07-20", "EST", "zone"),
+    ] {
+      for reply in [
+        company.enter(lot, "pickup", 1, date, zone),
+        company.lose(lot, "pickup", 1, date, zone),
+      ] {
+        expect reply.status() == 400 and reply.text_at("field") == field
+      }
+    }
+  })
+}
+
+test "a date can be late news, and be voided once its time is known" {
+  with_server(() => {
+    company = ten_units(loaded: 0)
+    expect company.enter(lot, "delivery", 10, "2026-08-25T10:00").status() == 201
+    expect company.lock("2026-07").status() == 201 and counts(company, "2026-07") == "undecided 10"
+    july = company.report("2026-07").body
+    expect is_contradiction(company.enter(lot, "loading", 10, "2026-08-27"))
+    dated = company.enter(lot, "loading", 10, "2026-07-20", reference: "BL-1")
+    expect dated.status() == 201 and company.report("2026-07").body == july
+    august = company.entries("2026-08")
+    expect august.has("adjustment 2026-07: goods_in_transit 125.00, payables -125.00")
+
+    expect is_taken(company.enter(lot, "loading", 10, "2026-07-20T16:30", reference: "bl-1"))
+    expect company.forwarder.client.delete("{lot}/handoffs/{dated.int_at("id")}").status() == 204
+    expect company.enter(lot, "loading", 10, "2026-07-20T16:30", reference: "bl-1").status() == 201
+    expect company.entries("2026-08") == august
+  })
+}
+
+// New York's midnight falls within each of these days. Noon is before it, at it, and after it.
+const split_days: [(Str, Str); 4] = [
+  ("2026-07-31", "America/Los_Angeles"),
+  ("2026-08-01", "Asia/Tokyo"),
+  ("2026-08-01", "Asia/Shanghai"),
+  ("2026-08-01", "Europe/London"),
+]
+
+test "noon doesn't decide an owner if the company's midnight falls within the day" {
+  with_server(() => {
+    company = ten_units(loaded: 0)
+    for (date, zone) in split_days {
+      dated = company.enter(lot, "loading", 10, date, zone)
+      expect counts(company, "2026-07") == "undecided 10" and company.entries("2026-07").is_empty()
+      expect doubts(company, "2026-07") == ["2026-07: 10"]
+      expect counts(company, "2026-08") == "company 10"
+      expect company.forwarder.client.delete("{lot}/handoffs/{dated.int_at("id")}").status() == 204
+    }
+
+    // Its hour only matters while ownership passes at that step.
+    expect company.enter(lot, "loading", 10, "2026-08-01", "Asia/Shanghai").status() == 201
+    expect company.buyer.patch("/contracts/1", `{"passes_at":"pickup"}`).status() == 200
+    expect counts(company, "2026-07") == "company 10"
+  })
+}
+
+test "nor does it decide a loss's month" {
+  with_server(() => {
+    company = ten_units()
+    for (date, zone) in split_days {
+      dated = company.lose(lot, "loading", 3, date, zone)
+      expect counts(company, "2026-07") == "company 7, undecided 3"
+      expect company.losses("2026-07").is_empty()
+      expect company.losses("2026-08") == ["2026-08: 3 by company, 37.50"]
+      expect company.entries("2026-08")
+        == ["regular 2026-08: transit_losses 37.50, undecided_goods -37.50"]
+      expect company.forwarder.client.delete("{lot}/losses/{dated.int_at("id")}").status() == 204
+    }
+  })
+}
+
+test "a date goes by the books' zone as it now stands, even if it was entered before that was set" {
+  with_server(() => {
+    company = hire()
+    expect company.enter(company.buy("S", "loading"), "loading", 100, "2026-08-01", "Asia/Shanghai")
+        .status()
+      == 201
+    expect company.set_books(first_month: "2026-07").status() == 204
+    expect counts(company, "2026-07") == "undecided 100"
+    expect company.set_books("Asia/Shanghai", "2026-07").status() == 204
+    expect counts(company, "2026-07") == "supplier 100"
+  })
+}
+
+test "a date that's entered before the company's midnight came before it" {
+  with_server(() => {
+    company = ten_units(loaded: 0)
+    scenarios.move_clock(24h * 30 + 18h)  // It's 23:00 on March 31 in New York.
+    expect company.enter(lot, "loading", 6, "2027-03-31", "America/Los_Angeles").status() == 201
+    scenarios.move_clock(2h)
+    expect company.enter(lot, "loading", 4, "2027-03-31", "America/Los_Angeles").status() == 201
+    expect counts(company, "2027-03") == "company 6, undecided 4"
+  })
+}
+
+test "noon orders a day's records, but gives nobody units that another hour wouldn't" {
+  with_server(() => {
+    company = ten_waiting()
+    expect company.enter(lot, "loading", 5, "2026-07-20T15:00").status() == 201
+    expect is_contradiction(company.enter(lot, "delivery", 6, "2026-07-20"))
+    expect company.enter(lot, "delivery", 5, "2026-07-20").status() == 201
+    expect counts(company, "2026-07") == "company 5, undecided 5"
+    expect company.report("2026-07").json_at("uncertain.0.missing.1")
+      == `{"step":"loading","quantity":5}`
   })
 }
 
