@@ -1638,12 +1638,13 @@ test "a forwarder can't tell what a rival has entered" {
 type Batch = List<(News, Bool, Action?)> where it.size <= 12
 
 // Random actions seldom lock a month between two pieces of news, so each batch ends with a lock.
-fn follow_the_model(batches: [Batch], has_losses: Bool) {
+fn follow_the_model(batches: [Batch], has_losses: Bool, has_dates: Bool = false) {
   with_server(() => {
     company = found_company()
     var expected = model.set_up(company)
     for batch in batches {
-      for (news, may_be_loss, then) in batch {
+      for (drawn, may_be_loss, then) in batch {
+        news = if has_dates { drawn } else { News { ..drawn, given: :time } }
         expected.enter(company, news, is_loss: has_losses and may_be_loss and news.stage < 2)
         if then is some(action) { expected.apply(company, action) }
       }
@@ -1664,6 +1665,11 @@ test "whenever news comes, the books end up as if it had come on time" (batches:
 test "they do so too when some of the news is of losses" (batches: [Batch; 3]) {
   set_time_limit(5m)
   follow_the_model(batches, has_losses: true)
+}
+
+test "they do so too when some of the news has only a date" (batches: [Batch; 3]) {
+  set_time_limit(5m)
+  follow_the_model(batches, has_losses: true, has_dates: true)
 }
 
 // ## Every route

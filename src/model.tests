@@ -34,8 +34,32 @@ fn all_worlds(units: Int, furthest: Int = 3) -> List<World> {
   worlds
 }
 
+// A record has its time, or only the date of that time at home or abroad. A day abroad takes in
+// both the last second of one month and the first of the next.
+pub type Given = time | home_date | foreign_date
+
 // A loss's `stage` is the last that its units went through.
-data Record { id: Int, stage: Int, units: Int, time: Int, is_loss: Bool }
+data Record { id: Int, stage: Int, units: Int, time: Int, is_loss: Bool, given: Given = :time }
+
+fn Record.earliest(self) -> Int {
+  if @given is :foreign_date and @time % 2 == 0 { max(@time - 1, 0) } else { @time }
+}
+
+fn Record.latest(self) -> Int {
+  if @given is :foreign_date and @time % 2 == 1 { @time + 1 } else { @time }
+}
+
+// This puts records in order of `at`. A noon is some hours before a month's last second, or after
+// its first.
+fn Record.moment(self) -> Int {
+  hours = match @given {
+    :time => 0
+    :home_date => 12
+    :foreign_date => 3
+  }
+
+  100 * @time + if @time % 2 == 0 { hours } else { -hours }
+}
 
 // No unit goes back, and at least the recorded ones go through the step. For a loss, some units get
 // just that far, and then are gone.
@@ -61,7 +85,36 @@ data Lot {
   quantity: Int = 4,
   cost: Int = 1,
   price: Int = 5,
-  records: List<Record> = [],  // These are by time, then with losses last, then by stage.
+  records: List<Record> = [],  // These are by moment, then with losses last, then by stage.
+}
+
+fn Lot.with_record(take self, record: Record) -> Lot {
+  @records.push(record)
+  @records.sort_by(each => (each.moment(), each.is_loss, each.stage))
+  self
+}
+
+// The lot once for each way to give its dated units a time. Records of one time go in whichever
+// order fits best, so other hours of the day would add nothing.
+fn Lot.timings(self) -> List<Lot> {
+  var lots: List<Lot> = [Lot { ..self, records: [] }]
+  for record in @records {
+    most_early = if record.earliest() < record.latest() { record.units } else { 0 }
+    var longer = List<Lot>()
+    for lot in lots {
+      for early in 0..=most_early {
+        first = Record { ..record, units: early, time: record.earliest(), given: :time }
+        rest = Record { ..first, units: record.units - early, time: record.latest() }
+        longer.push(
+          if early == 0 { lot.with_record(rest) } else { lot.with_record(first).with_record(rest) }
+        )
+      }
+    }
+
+    lots = longer
+  }
+
+  lots
 }
 
 // Every place for the units that the first few records haven't lost.
@@ -88,8 +141,19 @@ fn Lot.today(self) -> World {
   @worlds_after(@records.size).min_by(world => world.sum()) else panic("the records fit")
 }
 
+// That goes by noon. At other hours, the same records may prove less.
+fn Lot.up_to_today(self) -> List<World> {
+  today = @today()
+  @all_worlds_after(@records.size)
+    .filter(world => every unit in 0..world.size { world[unit] <= today[unit] })
+}
+
 // Where they could have been at a month's end, if they're in one of `endings` today.
-fn Lot.worlds_at(self, month: Int, take endings: List<World>) -> List<World> {
+fn Lot.worlds_at(self, month: Int, endings: List<World>) -> List<World> {
+  @timings().flat_map(timed => timed.timed_worlds_at(month, endings))
+}
+
+fn Lot.timed_worlds_at(self, month: Int, take endings: List<World>) -> List<World> {
   earlier = @records.count(record => record.time / 2 <= month)
   var worlds = endings
   for i in reverse earlier..@records.size {
@@ -97,6 +161,12 @@ fn Lot.worlds_at(self, month: Int, take endings: List<World>) -> List<World> {
   }
 
   @worlds_after(earlier).filter(world => worlds.has(world))
+}
+
+// The worlds in which no loss has come earlier than it had to.
+fn fullest(worlds: [World]) -> List<World> {
+  size = worlds.map(world => world.size).max()
+  worlds.filter(world => world.size == size)
 }
 
 fn fewest(worlds: [World], counts: fn(Int) -> Bool) -> Int {
@@ -191,12 +261,12 @@ fn Model.owners(self, lot: Lot, worlds: [World]) -> Owners {
     supplier: sure[0],
     company: sure[1],
     customer: sure[2],
-    undecided: worlds[0].size - sure.sum(),
+    undecided: fullest(worlds)[0].size - sure.sum(),
   }
 }
 
 fn Model.lost(self, lot: Lot, month: Int) -> Lost {
-  losses = lot.losses().filter(loss => loss.time / 2 <= month)
+  losses = lot.losses().filter(loss => loss.latest() / 2 <= month)
   borne = Party.all.map(
     party => losses.filter(loss => @owner(lot, loss.stage + 1) == party).sum(loss => loss.units)
   )
@@ -205,10 +275,13 @@ fn Model.lost(self, lot: Lot, month: Int) -> Lost {
 
 fn Model.closing(self, which: Int, month: Int) -> Closing {
   lot = @lots[which]
-  worlds = lot.worlds_at(month, [lot.today()])
+  worlds = lot.worlds_at(month, lot.up_to_today())
   (owners, lost) = (@owners(lot, worlds), @lost(lot, month))
-  in_transit = fewest(worlds, unit => @owner(lot, unit) == :company and 0 < unit < 3)
-  held = fewest(worlds, unit => @owner(lot, unit) == :customer and unit < 3)
+
+  // Goods haven't arrived until they surely have.
+  in_transit = fewest(worlds, unit => @owner(lot, unit) == :company and unit > 0)
+    - fewest(worlds, unit => @owner(lot, unit) == :company and unit == 3)
+  held = owners.customer - fewest(worlds, unit => @owner(lot, unit) == :customer and unit == 3)
   ownership = Ownership {
     shipment_id: which + 1,
     reference: "S{which}",
@@ -231,19 +304,23 @@ fn Model.closing(self, which: Int, month: Int) -> Closing {
   }
 
   // The lots are entered in the last month.
-  has_records = lot.records.any(record => record.time / 2 <= month)
-  has_begun = month == 3 or has_records or worlds.any(world => world.any(unit => unit > 0))
-  acquired = fewest(worlds, unit => @owner(lot, unit) != :supplier)
+  has_begun = month == 3
+    or lot.records.any(record => record.latest() / 2 <= month)
+    or worlds.any(world => world.any(unit => unit > 0))
+
+  // A purchase or a sale stands whether or not its units have been lost since.
+  unlost = fullest(worlds)
+  acquired = fewest(unlost, unit => @owner(lot, unit) != :supplier)
   stock = if lot.is_bought { 0 } else { lot.quantity }
-  sold = owners.customer + lost.customer
+  sold = fewest(unlost, unit => @owner(lot, unit) == :customer) + lost.customer
   Closing {
     ownership,
-    is_under_way: has_begun and fewest(worlds, unit => unit == 3) < worlds[0].size,
-    has_records,
+    is_under_way: has_begun and fewest(worlds, unit => unit == 3) < unlost[0].size,
+    has_records: lot.records.any(record => record.earliest() / 2 <= month),
     balances: [
       lot.cost * (owners.company - in_transit - stock),
       lot.cost * in_transit,
-      lot.cost * (acquired - owners.company - owners.customer),
+      lot.cost * (acquired + lost.customer - owners.company - sold),
       lot.cost * lost.company,
       lot.cost * sold,
       lot.price * sold,
@@ -328,15 +405,15 @@ fn Model.losses(self, which: Int, month: Int) -> List<Loss> {
   lot = @lots[which]
   lot.losses()
     .filter(
-      loss => loss.time / 2 == month
-        or (month == @locked.size and loss.time / 2 < month and not @listed.has(loss.id))
+      loss => loss.latest() / 2 == month
+        or (month == @locked.size and loss.latest() / 2 < month and not @listed.has(loss.id))
     )
-    .sorted_by(loss => (loss.time, loss.id))
+    .sorted_by(loss => (loss.moment(), loss.id))
     .map(loss => Loss {
       shipment_id: which + 1,
       reference: "S{which}",
       loss_id: loss.id,
-      month: months[loss.time / 2],
+      month: months[loss.latest() / 2],
       quantity: loss.units,
       borne_by: @owner(lot, loss.stage + 1).name,
       value: Usd(lot.cost * loss.units),
@@ -396,7 +473,7 @@ pub fn set_up(company: Company) -> Model {
   }
 }
 
-pub data News { which: Which, stage: Stage, units: Few, time: Time, is_retyped: Bool }
+pub data News { which: Which, stage: Stage, units: Few, time: Time, is_retyped: Bool, given: Given }
 
 pub type Action =
   | void(Which, UpToFour)
@@ -417,8 +494,22 @@ const local_times: [(Str, Str); 7] = [
   ("2027-02-28T21:00", "America/Los_Angeles"),
 ]
 
+const dates: [Str; 7] = [
+  "2026-12-01", "2026-12-31", "2027-01-01", "2027-01-31", "2027-02-01", "2027-02-28", "2027-03-01",
+]
+
+// It's 21:00 in Los Angeles at New York's midnight, and 09:00 the next day in Dubai.
+fn News.as_typed(self) -> (Str, Str) {
+  match @given {
+    :time => local_times[@time]
+    :home_date => (dates[@time], "America/New_York")
+    :foreign_date =>
+      (dates[@time], if @time % 2 == 0 { "Asia/Dubai" } else { "America/Los_Angeles" })
+  }
+}
+
 pub fn Model.enter(edit self, company: Company, news: News, is_loss: Bool) {
-  (local_time, zone) = local_times[news.time]
+  (local_time, zone) = news.as_typed()
   reference = if news.is_retyped {
     " b l-{news.units}/{news.time}"
   } else {
@@ -432,8 +523,12 @@ pub fn Model.enter(edit self, company: Company, news: News, is_loss: Bool) {
     company.enter(path, stage, news.units, local_time, zone, reference)
   }
 
-  var lot = @lots[news.which]
-  if lot.records.any(
+  if (news.time, news.given) == (6, :home_date) {
+    expect reply.text_at("field") == "local_time"  // That noon is still to come.
+    return
+  }
+
+  if @lots[news.which].records.any(
     each => (each.is_loss, each.units, each.time) == (is_loss, news.units, news.time)
       and (is_loss or each.stage == news.stage)
   ) {
@@ -442,8 +537,15 @@ pub fn Model.enter(edit self, company: Company, news: News, is_loss: Bool) {
   }
 
   id = if reply.status() == 201 { reply.int_at("id") } else { 0 }
-  lot.records.push(Record { id, stage: news.stage, units: news.units, time: news.time, is_loss })
-  lot.records.sort_by(record => (record.time, record.is_loss, record.stage))
+  lot = @lots[news.which].with_record(Record {
+    id,
+    stage: news.stage,
+    units: news.units,
+    time: news.time,
+    is_loss,
+    given: news.given,
+  })
+
   expect reply.status() == if lot.fits() { 201 } else { 409 }
   if lot.fits() { @lots[news.which] = lot }
 }
@@ -532,7 +634,7 @@ fn Model.expect_no_silent_doubt(self, which: Int, closings: [Closing], reports: 
   told = reports[..=@locked.size]
     .flat_map(report => report.uncertain)
     .filter(doubt => doubt.shipment_id == which + 1)
-  first_moved = (@lots[which].records.first() else return).time / 2
+  first_moved = (@lots[which].records.map(record => record.earliest()).min() else return) / 2
   for month, closing in closings[..@locked.size] {
     undecided = closing.ownership.owners.undecided
     alike = months[month..max(month + 1, first_moved)]
