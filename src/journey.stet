@@ -66,10 +66,9 @@ pub fn Progress.without_losses(self) -> Progress {
 
 // Lost units take no further step.
 pub fn is_possible(progress: Progress, quantity: Int) -> Bool {
-  0 <= progress.delivered
+  0 <= progress.delivered <= progress.loaded <= progress.picked_up <= quantity
     and 0 <= progress.lost_after_loading <= progress.loaded - progress.delivered
     and 0 <= progress.lost_after_pickup <= progress.picked_up - progress.loaded
-    and progress.picked_up <= quantity
 }
 
 // This compares two accounts of one moment. They agree on the losses, which are all recorded.
@@ -161,10 +160,17 @@ pub fn is_in_order(bounds: Bounds, quantity: Int) -> Bool {
     and bounds.perhaps_lost_after_loading >= 0
 }
 
+pub spec fn Bounds.perhaps_lost(self) -> Int {
+  @perhaps_lost_after_pickup + @perhaps_lost_after_loading
+}
+
 pub spec fn Bounds.allows(self, progress: Progress, quantity: Int) -> Bool {
   is_possible(progress, quantity)
-    and is_no_further(@least, progress)
-    and is_no_further(progress, @most)
+    and @least.picked_up <= progress.picked_up <= @most.picked_up
+    and @least.loaded <= progress.loaded <= @most.loaded
+    and @least.delivered <= progress.delivered <= @most.delivered
+    and 0 <= progress.lost_after_pickup - @least.lost_after_pickup <= @perhaps_lost_after_pickup
+    and 0 <= progress.lost_after_loading - @least.lost_after_loading <= @perhaps_lost_after_loading
 }
 
 // A shipment's events in order of time. The other lists have the `Bounds` for each gap between
@@ -194,6 +200,9 @@ pub type Journey {
     end = @conceivable[@events.size]
     end.delivered + end.lost_after_pickup + end.lost_after_loading == @quantity
   }
+
+// Whether every event has a time of day.
+pub spec fn Journey.is_timed(self) -> Bool { @leeway is none }
 
 // No history is ever behind this one.
 spec fn is_lowest(trail: [Progress], quantity: Int, events: [Event]) -> Bool {
@@ -250,7 +259,7 @@ pub spec fn fits(events: [Event], quantity: Int) -> Bool {
 // So voiding a handoff or a loss needs no check.
 pub proof fn the_rest_still_fit(quantity: Quantity, recorded: [Event], voided: Int, rest: [Event]) {
   require 0 <= voided < recorded.size, is_permutation(rest, recorded.without(voided))
-  claim if Journey.of(quantity, recorded) is not none { Journey.of(quantity, rest) is not none }
+  claim if fits(recorded, quantity) { fits(rest, quantity) }
 }
 
 // Returns none if the events can't all be true of so few units.
@@ -258,6 +267,10 @@ pub fn Journey.of(quantity: Quantity, recorded: [Event]) -> Journey? {
   claim (result is not none) == fits(recorded, quantity)
   claim if result is some(journey) {
     journey.quantity == quantity and is_permutation(journey.events, recorded)
+  }
+
+  claim if result is some(journey) {
+    journey.is_timed() == recorded.all(event => event.earliest() == event.latest())
   }
 
   events = recorded.sorted_by(event => (event.at, event.rank()))
@@ -272,7 +285,7 @@ pub fn Journey.of(quantity: Quantity, recorded: [Event]) -> Journey? {
 
   most = trace_back(quantity, events, least, proved)
   conceivable = trace_back(quantity, events, least, finished)
-  has_dates = events.any(event => event.earliest() != event.latest())
+  has_dates = recorded.any(event => event.earliest() != event.latest())
   widened = if has_dates { some(Leeway.of(events, proved, finished)) } else { none }
   Journey { quantity, events, least, most, conceivable, leeway: widened }
 }
@@ -377,19 +390,27 @@ pub spec fn Journey.lost_by(self, closing: Moment, step: Step) -> Int {
 // An event at the very moment of the closing belongs to the next month.
 pub fn Journey.at(self, closing: Moment) -> Bounds {
   claim is_in_order(result, @quantity)
-  claim result.least.lost_after_pickup == @lost_by(closing, :pickup)
-  claim result.least.lost_after_loading == @lost_by(closing, :loading)
+
+  // Times leave no doubt about the losses or the deliveries, since no later step can prove one.
+  claim if @is_timed() {
+    result.least.lost_after_pickup == @lost_by(closing, :pickup)
+      and result.least.lost_after_loading == @lost_by(closing, :loading)
+      and result.perhaps_lost() == 0
+      and result.least.delivered == result.most.delivered
+  }
 
   // The bounds are no wider than they have to be, since each is part of a possible history.
   claim every gap in 0..=@events.size {
-    if @is_gap_at(gap, closing) { result.least == @least[gap] and result.most == @most[gap] }
+    if @is_timed() and @is_gap_at(gap, closing) {
+      result.least == @least[gap] and result.most == @most[gap]
+    }
   }
 
   // Whatever really happened is within the bounds. For `most`, that's if nothing has happened yet
   // but what the events prove.
   claim every history: List<Progress> {
     every gap in 0..=@events.size {
-      if is_history(history, @quantity, @events) and @is_gap_at(gap, closing) {
+      if @is_timed() and is_history(history, @quantity, @events) and @is_gap_at(gap, closing) {
         is_no_further(result.least, history[gap])
           and is_no_further(history[gap], result.conceivable)
           and if history[@events.size] == @least[@events.size] {
@@ -401,7 +422,9 @@ pub fn Journey.at(self, closing: Moment) -> Bounds {
 
   // And all that's between `least` and `most` could really have happened.
   claim every progress: Progress {
-    result.allows(progress, @quantity) == @could_stand_at(progress, closing)
+    if @is_timed() {
+      result.allows(progress, @quantity) == @could_stand_at(progress, closing)
+    }
   }
 
   if @leeway is some(widened) {

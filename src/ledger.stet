@@ -113,26 +113,31 @@ pub fn Goods.position(self, closing: Moment) -> Position {
 
   // Each loss before the closing counts once, for whoever owned its units after their last step.
   claim every party: Party {
-    result.lost.of(party)
-      == (if @terms.owner_after(:pickup) == party { @journey.lost_by(closing, :pickup) } else { 0 })
-        + (if @terms.owner_after(:loading) == party {
-          @journey.lost_by(closing, :loading)
+    not @journey.is_timed()
+      or result.lost.of(party)
+        == (if @terms.owner_after(:pickup) == party {
+          @journey.lost_by(closing, :pickup)
         } else {
           0
         })
+          + (if @terms.owner_after(:loading) == party {
+            @journey.lost_by(closing, :loading)
+          } else {
+            0
+          })
   }
 
   // Each count is the lowest that it could really have been, whenever the missing handoffs were.
   claim every tally: Tally {
     every progress: Progress {
-      if @journey.could_stand_at(progress, closing) {
+      if @journey.is_timed() and @journey.could_stand_at(progress, closing) {
         result.count(tally) <= @terms.real_count(tally, @journey.quantity, progress)
       }
     }
   }
 
   claim every tally: Tally {
-    any progress: Progress {
+    not @journey.is_timed() or any progress: Progress {
       @journey.could_stand_at(progress, closing)
         and result.count(tally) == @terms.real_count(tally, @journey.quantity, progress)
     }
@@ -164,19 +169,24 @@ pub fn Goods.balances(self, closing: Moment) -> Amounts {
       <= -result.payables + max(-result.inventory, 0)
     and -result.payables + max(-result.inventory, 0) <= @unit_cost * @journey.quantity
 
-  // A sale is booked for the units that the customer owned or had lost, and for no others.
+  // A sale is booked for the units that the customer surely owned or had lost, and for no others.
+  // Those that it may have done either with are undecided.
   claim {
-    sold = @position(closing).owners.customer + @position(closing).lost.customer
-    result.cost_of_sales == @unit_cost * sold
+    (bounds, position) = (@journey.at(closing), @position(closing))
+    sold = @terms.real_owners(@journey.quantity, bounds.least).customer + position.lost.customer
+    0 <= sold - position.owners.customer - position.lost.customer <= bounds.perhaps_lost()
+      and result.cost_of_sales == @unit_cost * sold
       and result.receivables == @unit_price * sold
       and result.revenue == @unit_price * -sold
   }
 
   // The company owes for the units that can't still have been the supplier's, and weren't its
-  // loss. The undecided goods are those of them, or of its own stock, that have no owner.
+  // loss. The undecided goods are those of them, or of its own stock, that have no owner and aren't
+  // sold.
   claim {
     (quantity, owners) = (@journey.quantity, @position(closing).owners)
-    perhaps_suppliers = @terms.real_owners(quantity, @journey.at(closing).least).supplier
+    slowest = @terms.real_owners(quantity, @journey.at(closing).least)
+    (perhaps_suppliers, perhaps_customers) = (slowest.supplier, slowest.customer - owners.customer)
     owed_for = if @terms.bought_at is none {
       0
     } else {
@@ -185,13 +195,14 @@ pub fn Goods.balances(self, closing: Moment) -> Amounts {
 
     result.payables == @unit_cost * -owed_for
       and result.undecided_goods
-        == @unit_cost * (owners.undecided - (perhaps_suppliers - owners.supplier))
+        == @unit_cost
+          * (owners.undecided - (perhaps_suppliers - owners.supplier) - perhaps_customers)
       and 0 <= result.undecided_goods <= @unit_cost * owners.undecided
   }
 
   // It never owes for a unit that the supplier may still have owned, or had lost.
   claim every progress: Progress {
-    if @journey.could_stand_at(progress, closing) {
+    if @journey.is_timed() and @journey.could_stand_at(progress, closing) {
       -result.payables
         <= @unit_cost * (
           @journey.quantity - @terms.real_owners(@journey.quantity, progress).supplier
@@ -207,6 +218,12 @@ pub fn Goods.balances(self, closing: Moment) -> Amounts {
   (owned, written_off) = (position.owners.company, position.lost.company)
   sold = @terms.sold(bounds.least)
   from_stock = if @terms.bought_at is none { acquired } else { 0 }
+
+  // These are the counts behind the claims on undecided goods and payables.
+  spec slowest = @terms.real_owners(quantity, bounds.least)
+  prove acquired == quantity - slowest.supplier - position.lost.supplier
+  prove sold == slowest.customer + position.lost.customer
+  prove 0 <= acquired - owned - written_off - sold <= position.owners.undecided
 
   Amounts {
     inventory: @unit_cost * (owned - position.company_in_transit - from_stock),

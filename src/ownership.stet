@@ -202,7 +202,13 @@ spec fn Terms.leanest(self, bounds: Bounds) -> Progress {
       picked_up: max(least.picked_up, most.loaded + most.lost_after_pickup),
       loaded: most.loaded,
     }
-    else => least
+    some(:delivery) => Progress {
+      ..least,
+      picked_up: max(least.picked_up, most.delivered + most.lost()),
+      loaded: max(least.loaded, most.delivered + most.lost_after_loading),
+      delivered: most.delivered,
+    }
+    none => least
   }
 }
 
@@ -217,10 +223,13 @@ pub fn Terms.position(self, quantity: Quantity, bounds: Bounds) -> Position {
         + (if @owner_after(:loading) == party { bounds.least.lost_after_loading } else { 0 })
   }
 
-  // Nobody is given more units than they really owned, whenever the missing handoffs were.
+  // Nobody is given more units than they really owned, whenever the missing handoffs and the
+  // dated events were. Goods that may have been delivered still count as on their way.
   claim every tally: Tally {
     every progress: Progress {
-      if bounds.allows(progress, quantity) {
+      if bounds.allows(progress, quantity)
+          and (tally is :supplier | :company | :customer
+            or progress.delivered == bounds.least.delivered) {
         result.count(tally) <= @real_count(tally, quantity, progress)
       }
     }
@@ -228,7 +237,7 @@ pub fn Terms.position(self, quantity: Quantity, bounds: Bounds) -> Position {
 
   // Nor is anybody denied a unit that they must have owned.
   claim every tally: Tally {
-    any progress: Progress {
+    bounds.perhaps_lost() > 0 or any progress: Progress {
       bounds.allows(progress, quantity)
         and result.count(tally) == @real_count(tally, quantity, progress)
     }
@@ -237,9 +246,7 @@ pub fn Terms.position(self, quantity: Quantity, bounds: Bounds) -> Position {
   // Even if handoffs have happened that nothing proves, only the unconfirmed units can be
   // misplaced.
   claim every progress: Progress {
-    if is_possible(progress, quantity)
-        and is_no_further(bounds.least, progress)
-        and is_no_further(progress, bounds.conceivable) {
+    if (Bounds { ..bounds, most: bounds.conceivable }).allows(progress, quantity) {
       real = @real_owners(quantity, progress)
       max(result.owners.supplier - real.supplier, 0)
           + max(result.owners.company - real.company, 0)
@@ -248,12 +255,16 @@ pub fn Terms.position(self, quantity: Quantity, bounds: Bounds) -> Position {
     }
   }
 
-  // The undecided units are those that change hands between the two bounds, each counted once.
-  claim result.owners.undecided == @changing_hands(
-    quantity - bounds.least.lost(),
-    bounds.least.without_losses(),
-    bounds.most.without_losses(),
-  )
+  // The undecided units are those that change hands between the two bounds, each counted once, and
+  // at most as many more as may have been lost.
+  claim {
+    changing = @changing_hands(
+      quantity - bounds.least.lost(),
+      bounds.least.without_losses(),
+      bounds.most.without_losses(),
+    )
+    changing <= result.owners.undecided <= changing + bounds.perhaps_lost()
+  }
 
   remaining = quantity - bounds.least.lost()
   (least, most) = (bounds.least.without_losses(), bounds.most.without_losses())
@@ -261,6 +272,20 @@ pub fn Terms.position(self, quantity: Quantity, bounds: Bounds) -> Position {
   prove bounds.allows(@leanest(bounds), quantity)
   owners = @owners_up_to(remaining, bounds, bounds.most)
   certain = @owners_up_to(remaining, bounds, bounds.conceivable)
+
+  // Each party keeps its certain units, whatever has happened, so only the rest can be misplaced.
+  prove certain.supplier <= owners.supplier
+    and certain.company <= owners.company
+    and certain.customer <= owners.customer
+  prove every progress: Progress {
+    if (Bounds { ..bounds, most: bounds.conceivable }).allows(progress, quantity) {
+      real = @real_owners(quantity, progress)
+      certain.supplier <= real.supplier
+        and certain.company <= real.company
+        and certain.customer <= real.customer
+    }
+  }
+
   Position {
     owners,
     lost: Lost {
