@@ -30,7 +30,7 @@
 - Handoffs and losses may be entered in any order. One that can't be true along with the others gets 409 `contradiction`, and so does a correction that would cause that.
 - Handoffs at the same moment are taken in the order pickup, loading, delivery, and losses come after them.
 - A handoff or a loss needs a time of day, or a date alone, which counts as noon. Either has to be from 1970 up to now. A time or a whole day that the clocks skipped is refused. If they skipped only noon, as Khartoum's did on 2000-01-15, it's when noon would have been without the change.
-- At a closing, a record with a date alone may have happened at any time of its day, up to when it was entered, and its units needn't have moved together. Units whose owner depends on that are undecided, and so are those that may already have been lost.
+- At a closing, a record with a date alone may have happened at any time of its day, up to when it was entered, and its units needn't have moved together. Units whose owner depends on that are undecided, and so are those that may already have been lost. Rarely, that takes in some whose loss the day's later records would show to be after the closing.
 - Such a record counts toward a month only if all of that time came before the closing. Until then, its delivered goods stay in transit, and its loss isn't listed or written off.
 - `PUT /books` refuses a zone that isn't a place's or UTC, even if the books are already in it.
 - A PATCH that retypes a twin's reference is refused, unless it ends up different from the other's.

@@ -8,7 +8,7 @@ An HTTP service on Postgres that works out who owned each shipment in transit wh
     export ADMIN_TOKEN=$(openssl rand -hex 16)
     kit/bin/with-database tmp/main &
 
-That serves http://127.0.0.1:8080 on a development database, and needs Postgres 14 or later to be installed. For production, build with `stet release`, and set DATABASE_URL, ADMIN_TOKEN and HOSTS (the names it answers to), and HOST and PORT if need be. Several copies can share a database. A build from before losses would leave them out of its reports, so stop every such copy when you upgrade. It won't start on the upgraded database.
+That serves http://127.0.0.1:8080 on a development database, and needs Postgres 14 or later to be installed. For production, build with `stet release`, and set DATABASE_URL, ADMIN_TOKEN and HOSTS (the names it answers to), and HOST and PORT if need be. Several copies can share a database. A build from before dates alone would take their noon for a real time, and an older one would leave losses out of its reports, so stop every such copy when you upgrade. It won't start on the upgraded database.
 
 Account 1 is an admin who signs in by ADMIN_TOKEN alone. To end that token, change the setting and restart every copy. Other accounts' tokens outlast the change, so after a leak, replace those too.
 
@@ -29,9 +29,9 @@ Once it's up, this buys 100 kettles that become the company's at loading. 60 are
     api $ADA POST /months/2025-12/lock
     api $ADA GET /months/2025-12
 
-December has 60 units owned, worth 750.00, and 40 undecided. When the missing loading turns up, January gets an adjustment of 500.00 for December:
+December has 60 units owned, worth 750.00, and 40 undecided. When the missing loading turns up, with only a date, January gets an adjustment of 500.00 for December:
 
-    api $FRED POST /shipments/1/handoffs '{"step":"loading","quantity":40,"reference":"BL-2","local_time":"2025-12-30T18:00","zone":"Asia/Shanghai"}'
+    api $FRED POST /shipments/1/handoffs '{"step":"loading","quantity":40,"reference":"BL-2","local_time":"2025-12-30","zone":"Asia/Shanghai"}'
     api $ADA GET /months/2026-01
 
 ## Routes
@@ -47,7 +47,7 @@ December has 60 units owned, worth 750.00, and 40 undecided. When the missing lo
 | `PATCH /contracts/:id`, `PATCH /shipments/:id` | buyer | Corrects any of those but `kind` |
 | `GET /accounts`, `/books`, `/contracts`, `/contracts/:id`, `/shipments`, `/shipments/:id` | office | |
 | `GET /assignments` | any | Shipments without their terms or prices. A forwarder gets its own |
-| `POST /shipments/:id/handoffs` | its forwarder | `step`, `quantity`, its document's `reference`, `local_time` and `zone`. If the clocks showed that time twice, an `occurrence` of `first` or `second` |
+| `POST /shipments/:id/handoffs` | its forwarder | `step`, `quantity`, its document's `reference`, `local_time` (a date and a time, or a date alone) and `zone`. If the clocks showed that time twice, an `occurrence` of `first` or `second` |
 | `DELETE /shipments/:id/handoffs/:handoff_id` | its forwarder | Voids a mistaken handoff |
 | `POST /shipments/:id/losses` | its forwarder | `after` (`pickup` or `loading`), and `quantity`, `reference`, `local_time`, `zone` and `occurrence` as for a handoff |
 | `DELETE /shipments/:id/losses/:loss_id` | its forwarder | Voids a loss, as when the goods turn up |
@@ -64,12 +64,23 @@ A list returns `items`, and a `next` to pass as `?after=`. A write can be retrie
 ## Losses
 A loss's `after` is the last step that its units went through, and its time is when it was found. **A forwarder who can't tell where units went missing gives the last step at which they were counted.** Lost units take no further step, so a loss, a handoff or a correction that can't be true along with the other records gets 409 `contradiction`. Like a later handoff, a loss proves the steps that its units went through, but never when.
 
-A loss is borne by whoever owned the units once they'd been through `after`, by the shipment's terms as they now stand, and a forwarder is never told who that is. It counts from its own moment.
+A loss is borne by whoever owned the units once they'd been through `after`, by the shipment's terms as they now stand, and a forwarder is never told who that is. It counts from its own moment, or with a date alone, once that's surely past.
 - The company's is written off at cost, and the supplier is still owed.
 - Nothing is owed or booked for the supplier's.
 - The customer's leaves the sale standing.
 
 **Insurance claims and losses after delivery aren't covered.**
+
+## A date alone
+If a document shows no time, a handoff's or a loss's `local_time` may be just its date, such as `2026-07-20`. It still needs a `zone`, and never an `occurrence`. It counts as noon of that day in that zone, which `at` shows, and `local_time` is shown as it was typed. It gets 400 if the zone skipped that day, or if its noon is before 1970 or still to come. A forwarder who learns the time voids the record and enters it again.
+
+Contradictions and `missing` go by noon, so a pickup, a loading, a delivery and a loss may all have one date. But if every unit was picked up at 15:00, that day's loading needs its time.
+
+**Noon never decides a closing that another hour of the day would change.** That can happen in two ways.
+- **The company's midnight falls within the day,** as New York's does within August 1 in Shanghai, or July 31 in Los Angeles. Units whose owner depends on the hour are undecided at that closing, and so are those that may have been lost. The record counts in the next month, so until then a delivery's goods stay in transit, and a loss isn't listed or written off. A record that was entered before that midnight is known to have come before it.
+- **Noon puts it on the wrong side of another record from that day.** If 5 of 10 units are loaded at 15:00, a delivery of 5 at noon would prove that the other 5 were loaded too. If ownership passes at loading, they're undecided.
+
+Either way the shipment is under `uncertain`, perhaps with nothing `missing`. Look in its lists for a `local_time` with no time, and ask the forwarder for the hour.
 
 ## References
 A reference is unique among contracts, among shipments, among a shipment's handoffs of one step that aren't voided, and among its losses that aren't voided. A repeat gets 409 `reference_taken`, whether it's added or made by a PATCH.
@@ -97,7 +108,7 @@ Handoffs that an earlier build saved in another zone keep their moments, and boo
 | Delivered to the company | `inventory` | `goods_in_transit` |
 | Picked up from its stock | `goods_in_transit` | `inventory` |
 | Sold | `cost_of_sales`, `receivables` | `goods_in_transit`, `revenue` |
-| Perhaps sold | `undecided_goods` | `goods_in_transit` |
+| Perhaps sold, or perhaps lost | `undecided_goods` | `goods_in_transit` |
 | Lost while they're the company's | `transit_losses` | `goods_in_transit` |
 
 An entry is the net of these for its month. Units that were only perhaps bought aren't booked. A report that an earlier build locked stays as it was, with no `lost` or `losses`.
@@ -106,13 +117,14 @@ A report goes over every shipment on record. With 30,000 under way, it takes abo
 
 ## What's proved
 These hold for one shipment, given its terms, prices, handoffs and losses. They take it that no loss has gone unrecorded.
-- Its records are found contradictory exactly when, for some two times, these add up to more than its quantity: the deliveries and the losses after loading before the first, the loadings between the two, the losses after pickup before the second, and the pickups from the second on. Those have to be different units. So records that fit still do after any of them is voided.
+- Its records are found contradictory exactly when, for some two times, these add up to more than its quantity: the deliveries and the losses after loading before the first, the loadings between the two, the losses after pickup before the second, and the pickups from the second on. Those have to be different units. A date alone is its noon here. So records that fit still do after any of them is voided.
 - Its units with each owner, its undecided units and each party's lost units add up to its quantity, and none of those counts is negative.
-- Each loss from before the closing counts once in `lost`, for whoever owned its units once they'd been through its last step. No other does.
-- Each party is given exactly the fewest units that it could have owned, whenever the missing handoffs really were. The same goes for `company_in_transit` and `held_for_customer`. That's provided that nothing has happened beyond what the records prove. A handoff or a loss at the closing's very moment counts as after it.
-- If more handoffs have happened, no more units are given to the wrong party than are `unconfirmed`.
-- Of the units that aren't yet lost, the undecided ones are exactly those whose owner differs between the slowest and the fastest history that fit the records, taking the units to move in order. Each counts once, even if it goes from the supplier to the customer.
-- All eight accounts have exactly these balances. The goods on the books are the company's units at cost, with those in transit kept apart. Transit losses are the company's lost units at cost. Revenue, receivables and the cost of sales are for the units that the customer owned or had lost. Payables are for the bought units that can't still have been the supplier's, and weren't its loss. The undecided goods are those of them, or of the company's own stock, that have no owner and aren't lost.
+- If its records all have times, each loss from before the closing counts once in `lost`, for whoever owned its units once they'd been through its last step. No other does.
+- If they all have times, each party is given exactly the fewest units that it could have owned, whenever the missing handoffs really were. The same goes for `company_in_transit` and `held_for_customer`. That's provided that nothing has happened beyond what the records prove. A handoff or a loss at the closing's very moment counts as after it.
+- If they all have times and more handoffs have happened, no more units are given to the wrong party than are `unconfirmed`.
+- If they all have times, then of the units that aren't yet lost, the undecided ones are exactly those whose owner differs between the slowest and the fastest history that fit the records, taking the units to move in order. Each counts once, even if it goes from the supplier to the customer.
+- If some have only a date, nobody is given more units than they could have owned, between the least and the most progress that were found for the closing, and with or without the losses that were found to be in doubt. Finding those is only tested, though every call checks that they're in order.
+- All eight accounts have exactly these balances. The goods on the books are the company's units at cost, with those in transit kept apart. Transit losses are the company's lost units at cost. Revenue, receivables and the cost of sales are for the units that the customer surely owned or had lost. Payables are for the bought units that can't still have been the supplier's, and weren't its loss. The undecided goods are those of them, or of the company's own stock, that have no owner and aren't known to be sold or lost.
 - What's written off, in transit and sold is never worth more, at cost, than the company has bought or taken from its stock.
 - An entry's debits equal its credits, if those of the earlier entries did. With what's already booked for its month, it takes each account from its opening balance to its closing one.
 - Adding the shipment to a report lists the units that are undecided at that month's closing under `uncertain`. It adds their value to the totals, along with that of its goods in transit and those held for customers.
@@ -122,6 +134,7 @@ The proofs start from values that are already loaded, and from closings that are
 ## What's checked at run time
 The database refuses any write, from any program, that would:
 - leave a shipment with handoffs and losses that don't fit its quantity, past the limits on quantity and value, or sold before it's bought
+- put a record's `at` outside its own day
 - store an entry that doesn't balance, or that's for a later month than its own
 - change or delete a locked report or a stored entry, or add an entry to a month that's already locked
 - lock a month out of order, or change the books once one is locked
@@ -130,8 +143,9 @@ The database refuses any write, from any program, that would:
 A report still fails if it meets a shipment that got past those rules, as it could with the triggers turned off.
 
 ## What's only tested
-- **Whole reports.** A plain model tries every place that a few units could have been. The server is compared with it through partial handoffs, losses, voids, corrections and locks, on every field of `shipments`, `totals`, `uncertain`, `losses` and `entries`. That's what covers loading and saving, which shipments are listed, the company's total, the missing records, each line's account, that `unconfirmed` is no larger than need be, that each adjustment lands once in the next open month, that each loss is listed once and in the right report, and that no doubt about a locked month goes unlisted.
+- **Whole reports.** A plain model tries every place that a few units could have been. The server is compared with it through partial handoffs, losses, dates alone, voids, corrections and locks, on every field of `shipments`, `totals`, `uncertain`, `losses` and `entries`. That's what covers loading and saving, which shipments are listed, the company's total, the missing records, each line's account, that `unconfirmed` is no larger than need be, that each adjustment lands once in the next open month, that each loss is listed once and in the right report, and that no doubt about a locked month goes unlisted.
 - **References,** by drawn ways to type a few documents, by trying every ASCII character, and on a database that already has twins. It's the server that refuses a retyped one. The database only refuses an exact repeat, or for a loss, a retyped one too.
+- **Dates alone.** The least and the most progress are compared with every way to give a few dated units an hour, and the owners with drawn units' real histories. Noon and the day's ends are tried around every change of clocks since 1970.
 - **Local times and midnight,** by examples and in that model. Which zones are accepted is tried with every name in the time zone database.
 - **Who may do what,** by calling every route with every role, and every write with a token that ends on the way. Drawn replacements and changes of ADMIN_TOKEN have to leave only each account's latest token working.
 - **What a forwarder can tell.** It calls every route on two servers that differ in a price, a contract's terms, whose a loss is, or a rival's shipment or handoff, and has to be sent the same bytes. That leaves out how long a reply takes, and the gaps between ids, which do count a rival's shipments, handoffs and losses (NOTES.md).
