@@ -117,35 +117,41 @@ A report goes over every shipment on record. With 30,000 under way, it takes abo
 
 ## What's proved
 These hold for one shipment, given its terms, prices, handoffs and losses. They take it that no loss has gone unrecorded.
-- Its records are found contradictory exactly when, for some two times, these add up to more than its quantity: the deliveries and the losses after loading before the first, the loadings between the two, the losses after pickup before the second, and the pickups from the second on. Those have to be different units. A date alone is its noon here. So records that fit still do after any of them is voided.
-- Its units with each owner, its undecided units and each party's lost units add up to its quantity, and none of those counts is negative.
-- If its records all have times, each loss from before the closing counts once in `lost`, for whoever owned its units once they'd been through its last step. No other does.
-- If they all have times, each party is given exactly the fewest units that it could have owned, whenever the missing handoffs really were. The same goes for `company_in_transit` and `held_for_customer`. That's provided that nothing has happened beyond what the records prove. A handoff or a loss at the closing's very moment counts as after it.
-- If they all have times and more handoffs have happened, no more units are given to the wrong party than are `unconfirmed`.
-- If they all have times, then of the units that aren't yet lost, the undecided ones are exactly those whose owner differs between the slowest and the fastest history that fit the records, taking the units to move in order. Each counts once, even if it goes from the supplier to the customer.
-- If some have only a date, nobody is given more units than they could have owned, between the least and the most progress that were found for the closing, and with or without the losses that were found to be in doubt. Finding those is only tested, though every call checks that they're in order.
-- All eight accounts have exactly these balances. The goods on the books are the company's units at cost, with those in transit kept apart. Transit losses are the company's lost units at cost. Revenue, receivables and the cost of sales are for the units that the customer surely owned or had lost. Payables are for the bought units that can't still have been the supplier's, and weren't its loss. The undecided goods are those of them, or of the company's own stock, that have no owner and aren't known to be sold or lost.
+
+For every shipment:
+- Its records are found contradictory exactly when they need more units than it has. That counts their order, so units that are picked up after a loading can't be the ones that were loaded. A date alone is its noon here. Records that fit still do after any of them is voided.
+- Its owned, undecided and lost units add up to its quantity, and none of those counts is negative.
+- The company's units are on the books at cost, with those in transit kept apart. Its lost units are written off at cost, and nobody else's are.
 - What's written off, in transit and sold is never worth more, at cost, than the company has bought or taken from its stock.
 - An entry's debits equal its credits, if those of the earlier entries did. With what's already booked for its month, it takes each account from its opening balance to its closing one.
-- Adding the shipment to a report lists the units that are undecided at that month's closing under `uncertain`. It adds their value to the totals, along with that of its goods in transit and those held for customers.
+- A report that includes the shipment lists that closing's undecided units under `uncertain`. Its totals take in their value, and that of the goods in transit and those held for customers.
 
-The proofs start from values that are already loaded, and from closings that are already moments. They end before anything is saved or written as JSON. Nothing is proved about a route, a statement or a month's lock, or that no call panics.
+If all of its records have a time of day:
+- Each party is given exactly the units that it must have owned, whenever the missing handoffs really were. The rest, unless they're lost, are undecided, and each counts once. `company_in_transit` and `held_for_customer` are likewise the fewest that there can have been. This takes it that nothing has happened beyond what the records prove.
+- If more handoffs have happened than that, no more units are given to the wrong party than are `unconfirmed`.
+- Each loss from before the closing counts once in `lost`, for whoever owned its units once they'd been through its last step. No other does. A handoff or a loss at the closing's very moment counts as after it.
+- Revenue, receivables and the cost of sales are for just the units that the customer surely owned or had lost.
+- Payables are for just the bought units that can't still have been the supplier's, and weren't its loss. `undecided_goods` holds the undecided units that the company had surely bought, or that came from its stock.
+
+**If even one record has a date alone, that second list is only tested,** with the differences that "A date alone" describes. The program first works out how far the units can have got, and which may have been lost, and that part isn't proved. What's proved is that the owners and amounts follow from its answer.
+
+The proofs don't cover turning local times and midnight into moments, loading, saving, JSON, the routes or a month's lock. Nor do they cover which entries and losses a report lists, or show that no call panics.
 
 ## What's checked at run time
 The database refuses any write, from any program, that would:
 - leave a shipment with handoffs and losses that don't fit its quantity, past the limits on quantity and value, or sold before it's bought
-- put a record's `at` outside its own day
+- move the `at` of a date alone outside the day that's saved with it
 - store an entry that doesn't balance, or that's for a later month than its own
 - change or delete a locked report or a stored entry, or add an entry to a month that's already locked
 - lock a month out of order, or change the books once one is locked
 - store a token for account 1
 
-A report still fails if it meets a shipment that got past those rules, as it could with the triggers turned off.
+A report still fails if it meets a shipment that got past those rules, as it could with the triggers turned off. It also fails if what's worked out from a shipment's dates is impossible, such as more units loaded than picked up.
 
 ## What's only tested
 - **Whole reports.** A plain model tries every place that a few units could have been. The server is compared with it through partial handoffs, losses, dates alone, voids, corrections and locks, on every field of `shipments`, `totals`, `uncertain`, `losses` and `entries`. That's what covers loading and saving, which shipments are listed, the company's total, the missing records, each line's account, that `unconfirmed` is no larger than need be, that each adjustment lands once in the next open month, that each loss is listed once and in the right report, and that no doubt about a locked month goes unlisted.
 - **References,** by drawn ways to type a few documents, by trying every ASCII character, and on a database that already has twins. It's the server that refuses a retyped one. The database only refuses an exact repeat, or for a loss, a retyped one too.
-- **Dates alone.** The least and the most progress are compared with every way to give a few dated units an hour, and the owners with drawn units' real histories. Noon and the day's ends are tried around every change of clocks since 1970.
+- **Dates alone.** How far the units can have got is compared with every way to give a few dated units an hour, and the owners with drawn units' real histories. Noon and the day's ends are tried around every change of clocks since 1970.
 - **Local times and midnight,** by examples and in that model. Which zones are accepted is tried with every name in the time zone database.
 - **Who may do what,** by calling every route with every role, and every write with a token that ends on the way. Drawn replacements and changes of ADMIN_TOKEN have to leave only each account's latest token working.
 - **What a forwarder can tell.** It calls every route on two servers that differ in a price, a contract's terms, whose a loss is, or a rival's shipment or handoff, and has to be sent the same bytes. That leaves out how long a reply takes, and the gaps between ids, which do count a rival's shipments, handoffs and losses (NOTES.md).
