@@ -1307,9 +1307,11 @@ test "losses that race a lock are each listed and written off exactly once" {
 
 // ## Dates alone
 
-// The shipment at `lot` has 10 units that cost 12.50, are bought at loading and have no records.
-fn ten_waiting() -> Company {
-  company = found_in_july()
+// The shipment at `lot` has 10 units that cost 12.50, and no records.
+fn ten_waiting(bought_at: Str = "loading") -> Company {
+  company = hire()
+  expect company.set_books(first_month: "2026-07").status() == 204
+  expect company.contract("PO-1", "purchase", bought_at).int_at("id") == 1
   expect company.shipment("S", `"quantity":10,"unit_cost":12.50,"purchase_id":1`).int_at("id") == 1
   company
 }
@@ -1494,6 +1496,82 @@ test "noon orders a day's records, but gives nobody units that another hour woul
     expect counts(company, "2026-07") == "company 5, undecided 5"
     expect company.report("2026-07").json_at("uncertain.0.missing.1")
       == `{"step":"loading","quantity":5}`
+  })
+}
+
+fn missing(company: Company) -> Text { company.buyer.get("{lot}/missing").json_at("missing") }
+
+test "a pickup and a loading on one day are accepted if some hours would put them in order" {
+  home = "America/New_York"
+  (picked_up, zone, loaded) = each(
+    ("2026-07-10", home, "2026-07-10T09:00"),
+    ("2026-07-10T23:59", home, "2026-07-10"),
+    ("2026-07-10", "America/Chicago", "2026-07-10"),
+  )
+  records = [("pickup", picked_up, zone), ("loading", loaded, home)]
+  first = each(0..2)
+  with_server(() => {
+    company = ten_waiting()
+    for (step, local_time, place) in [records[first], records[1 - first]] {
+      expect company.enter(lot, step, 10, local_time, place).status() == 201
+    }
+
+    expect missing(company) == "[]" and counts(company, "2026-07") == "company 10"
+    expect company.entries("2026-07")
+      == ["regular 2026-07: goods_in_transit 125.00, payables -125.00"]
+  })
+}
+
+test "a record is a contradiction only if no hours of the dated ones would fit" {
+  with_server(() => {
+    company = ten_waiting()
+    expect company.enter(lot, "loading", 10, "2026-07-10").status() == 201
+    expect is_contradiction(company.enter(lot, "pickup", 10, "2026-07-11"))
+    expect is_contradiction(company.enter(lot, "pickup", 10, "2026-07-11T00:00"))
+    expect company.enter(lot, "pickup", 10, "2026-07-10T15:00").status() == 201
+    expect is_contradiction(company.enter(lot, "delivery", 10, "2026-07-10T14:00"))
+    expect company.lose(lot, "loading", 5, "2026-07-10").status() == 201
+    expect counts(company, "2026-07") == "company 5, lost by company 5"
+    expect company.entries("2026-07")
+      == ["regular 2026-07: goods_in_transit 62.50, transit_losses 62.50, payables -125.00"]
+  })
+}
+
+test "a dated record's units needn't have moved together" {
+  with_server(() => {
+    company = ten_waiting()
+    expect company.enter(lot, "loading", 10, "2026-07-10").status() == 201
+    expect company.enter(lot, "pickup", 4, "2026-07-10T07:00").status() == 201
+    expect company.enter(lot, "delivery", 4, "2026-07-10T09:00").status() == 201
+    expect company.enter(lot, "pickup", 6, "2026-07-10T15:00").status() == 201
+    expect missing(company) == "[]"
+  })
+}
+
+test "a date's hours end when it was entered" {
+  with_server(() => {
+    company = ten_waiting()
+    scenarios.move_clock(9h)  // It's just after 13:00 on March 1 in New York.
+    expect company.enter(lot, "loading", 10, "2027-03-01").status() == 201
+    scenarios.move_clock(2h)
+    expect is_contradiction(company.enter(lot, "pickup", 10, "2027-03-01T14:00"))
+    expect company.enter(lot, "pickup", 10, "2027-03-01T12:59").status() == 201
+  })
+}
+
+// July closes at 21:00 on July 31 in Los Angeles.
+test "a record with a time can settle which month a date was in" {
+  (bought_at, picked_up, loaded, july) = each(
+    ("pickup", "2026-07-31", "2026-07-31T09:00", "company 10"),
+    ("loading", "2026-07-31T22:00", "2026-07-31", "supplier 10"),
+    ("loading", "2026-07-31T15:00", "2026-07-31", "undecided 10"),
+  )
+  with_server(() => {
+    company = ten_waiting(bought_at)
+    expect company.enter(lot, "pickup", 10, picked_up, "America/Los_Angeles").status() == 201
+    expect company.enter(lot, "loading", 10, loaded, "America/Los_Angeles").status() == 201
+    expect counts(company, "2026-07") == july and counts(company, "2026-08") == "company 10"
+    expect missing(company) == "[]"
   })
 }
 
