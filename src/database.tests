@@ -106,8 +106,36 @@ test "a shipment can't be replaced by one that its handoffs don't fit" {
 
 type Few = Int where 1 <= it <= 4
 
-data Drawn { step: Step, quantity: Few, day: Few, is_loss: Bool }
+type Slack = Int where 0 <= it <= 2
+
+// If it has only a date, `leeway` says how much earlier and later than `day` it may have been.
+data Drawn { step: Step, quantity: Few, day: Few, is_loss: Bool, leeway: (Slack, Slack)? }
   where not is_loss or step is not :delivery
+
+fn Drawn.event(self) -> Event {
+  Event {
+    step: @step,
+    quantity: @quantity,
+    at: day(@day),
+    is_loss: @is_loss,
+    not_before: @leeway.map(((earlier, _)) => day(@day - earlier)),
+    not_after: @leeway.map(((_, later)) => day(@day + later)),
+  }
+}
+
+fn new_event(id: Int, event: Event) -> sql.Statement {
+  if event.is_loss {
+    return """
+      insert into loss values ({id}, 1, {event.step}, {event.quantity}, {id}::bigint::text, '', 'UTC',
+        {event.at}, 1, now(), null, null, {event.not_before}, {event.not_after})
+      """
+  }
+
+  """
+    insert into handoff values ({id}, 1, {event.step}, {event.quantity}, {id}::bigint::text, '', 'UTC',
+      {event.at}, 1, now(), null, null, {event.not_before}, {event.not_after})
+    """
+}
 
 type DrawnEvents = List<Drawn> where it.size <= 10
 
@@ -116,22 +144,8 @@ test "the database needs just as many units for some handoffs and losses as the 
   way: Way,
 ) {
   add_shipment()
-  for id, each in drawn {
-    insert = if each.is_loss {
-      new_loss(id, each.step, each.quantity, each.day)
-    } else {
-      new_handoff(id, each.step, each.quantity, each.day)
-    }
-
-    expect outcome([insert]) == "saved"
-  }
-
-  events = drawn.map(each => Event {
-    step: each.step,
-    quantity: each.quantity,
-    at: day(each.day),
-    is_loss: each.is_loss,
-  })
+  events = drawn.map(each => each.event())
+  for id, event in events { expect outcome([new_event(id, event)]) == "saved" }
 
   var needed = 0
   while Journey.of(needed, events) is none { needed += 1 }

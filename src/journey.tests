@@ -119,8 +119,8 @@ test "a handoff that only noon proves is in doubt" {
 type Kind = pickup | loading | delivery | loss_after_pickup | loss_after_loading
 type Hour = Int where 0 <= it <= 4
 
-// A day here is three hours long.
-data Drawn { kind: Kind, is_pair: Bool, noon: Hour, is_dated: Bool }
+// A day here is three hours long. If its record is entered at noon, the last of them is ruled out.
+data Drawn { kind: Kind, is_pair: Bool, noon: Hour, is_dated: Bool, is_entered_at_noon: Bool }
 
 fn Drawn.event(self) -> Event {
   Event {
@@ -129,7 +129,7 @@ fn Drawn.event(self) -> Event {
     at: hour(@noon),
     is_loss: Int(@kind) >= 3,
     not_before: if @is_dated { some(hour(@noon - 1)) } else { none },
-    not_after: if @is_dated { some(hour(@noon + 1)) } else { none },
+    not_after: if @is_dated { some(hour(@noon + Int(not @is_entered_at_noon))) } else { none },
   }
 }
 
@@ -137,23 +137,34 @@ fn Drawn.event(self) -> Event {
 fn timings(drawn: [Drawn]) -> List<List<Event>> {
   each_drawn = drawn.first() else return [[]]
   (event, spread) = (each_drawn.event(), Int(each_drawn.is_dated))
+  last = if each_drawn.is_entered_at_noon { 0 } else { spread }
   unit = Event { step: event.step, quantity: 1, at: event.at, is_loss: event.is_loss }
   var found = List<List<Event>>()
   for rest in timings(drawn[1..]) {
-    for first in -spread..=spread {
+    for first in -spread..=last {
       with_first = rest + [Event { ..unit, at: unit.at + 1h * first }]
       if not each_drawn.is_pair {
         found.push(with_first)
         continue
       }
 
-      for second in first..=spread {
+      for second in first..=last {
         found.push(with_first + [Event { ..unit, at: unit.at + 1h * second }])
       }
     }
   }
 
   found
+}
+
+// The fewest units that the events fit.
+fn needed_by(events: [Event]) -> Int { of_100(events).at(day(9)).least.picked_up }
+
+test "records with dates fit just if some hours would" (drawn: [Drawn; 5]) {
+  set_time_limit(2m)
+  events = drawn.map(each => each.event())
+  needed = timings(drawn).map(needed_by).min() else panic("each unit has some hour")
+  expect Journey.of(needed, events) is not none and Journey.of(needed - 1, events) is none
 }
 
 type Spare = Int where 0 <= it <= 2

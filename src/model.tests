@@ -134,7 +134,9 @@ fn Lot.worlds_after(self, count: Int) -> List<World> {
 
 fn Lot.losses(self) -> List<Record> { @records.filter(record => record.is_loss) }
 
-fn Lot.fits(self) -> Bool { not @worlds_after(@records.size).is_empty() }
+fn Lot.fits(self) -> Bool {
+  @timings().any(timed => not timed.worlds_after(timed.records.size).is_empty())
+}
 
 // Where they are today, if nothing has happened but what must have.
 fn Lot.today(self) -> World {

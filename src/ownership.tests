@@ -184,8 +184,47 @@ fn as_entered(event: Event, real_hour: RealHour) -> Event {
   Event { ..event, at: noon, not_before: noon - 24h, not_after: noon + 24h }
 }
 
+// Units that go through a step within one day may share a record, which `shares` says of each trip.
+// The records arrive in the order of their `turn`, and some never do.
+data Entering { real_hour: RealHour, shares: Bool, turn: u8 }
+
+fn true_records(trips: [(Trip, [Entering; 3])]) -> List<Event> {
+  var records = List<(u8, Event)>()
+  for (trip, enterings) in trips {
+    for step in Step.all {
+      if Int(step) > Int(trip.stops_after) + 1 or not trip.is_recorded[Int(step)] { continue }
+      is_loss = Int(step) > Int(trip.stops_after)
+      (entering, at) = (enterings[Int(step)], Moment.epoch() + 24h * trip.day(step))
+      real = Event { step: if is_loss { trip.stops_after } else { step }, quantity: 1, at, is_loss }
+      shared_with = records.find_where(((_, other)) => {
+        (other.step, other.is_loss) == (real.step, is_loss)
+          and other.earliest() <= at <= other.latest()
+      })
+
+      if entering.shares and shared_with is some(index) {
+        records[index].1.quantity += 1
+      } else {
+        records.push((entering.turn, as_entered(real, entering.real_hour)))
+      }
+    }
+  }
+
+  records.sorted_by(((turn, _)) => turn).map(((_, event)) => event)
+}
+
+test "records that are all true are never a contradiction, in any order" (
+  trips: List<(Trip, [Entering; 3])>,
+) {
+  records = true_records(trips)
+  for count in 0..=records.size { expect Journey.of(trips.size, records[..count]) is not none }
+}
+
+// These units never leave.
+type Spare = Int where 0 <= it <= 9
+
 test "whatever the real hours were, a date gives nobody a unit or a loss that wasn't theirs" (
   trips: [(Trip, [RealHour; 3]); 3],
+  spare: Spare,
   terms: Terms,
 ) {
   closing = Moment.epoch()
@@ -211,12 +250,10 @@ test "whatever the real hours were, a date gives nobody a unit or a loss that wa
     }
   }
 
-  // Noon can put true records out of order, so there are spare units that never leave.
-  spare = events.size
   owned[Int(if terms.bought_at is none { Party.company } else { Party.supplier })] += spare
   quantity = trips.size + spare
-  found =
-    terms.position(quantity, (Journey.of(quantity, events) else panic("they fit")).at(closing))
+  followed = Journey.of(quantity, events) else panic("true records were refused")
+  found = terms.position(quantity, followed.at(closing))
   for party in Party.all {
     expect found.counts()[Int(party)] <= owned[Int(party)]
     expect [found.lost.supplier, found.lost.company, found.lost.customer][Int(party)]
