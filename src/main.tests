@@ -1575,6 +1575,87 @@ test "a record with a time can settle which month a date was in" {
   })
 }
 
+// It's bought at pickup. 5 units are picked up at 15:00, and 5 are loaded sometime that day.
+fn half_moved() -> Company {
+  company = ten_waiting("pickup")
+  expect company.enter(lot, "pickup", 5, "2026-07-10T15:00").status() == 201
+  expect company.enter(lot, "loading", 5, "2026-07-10").status() == 201
+  company
+}
+
+test "units that only some hours would prove to have moved are unconfirmed, and not missing" {
+  with_server(() => {
+    company = half_moved()
+    expect missing(company) == "[]"
+    for month in ["2026-07", "2026-12"] {
+      expect counts(company, month) == "supplier 5, company 5" and doubts(company, month).is_empty()
+      expect company.report(month).int_at("shipments.0.unconfirmed") == 5
+    }
+  })
+}
+
+test "such units may turn out never to have been there" {
+  with_server(() => expect half_moved().buyer.patch(lot, `{"quantity":5}`).status() == 200)
+}
+
+test "or to have been picked up later" {
+  with_server(() => {
+    company = half_moved()
+    expect company.enter(lot, "pickup", 5, "2026-07-25T09:00").status() == 201
+    expect counts(company, "2026-07") == "company 10"
+    expect company.entries("2026-07")
+      == ["regular 2026-07: goods_in_transit 125.00, payables -125.00"]
+  })
+}
+
+test "or a record may prove that they moved, whatever the hour" {
+  with_server(() => {
+    company = half_moved()
+    expect company.enter(lot, "delivery", 5, "2026-07-10T09:00").status() == 201
+    expect missing(company) == `[{"step":"pickup","quantity":5}]`
+    expect counts(company, "2026-07") == "company 10"
+    expect company.entries("2026-07")
+      == ["regular 2026-07: inventory 62.50, goods_in_transit 62.50, payables -125.00"]
+  })
+}
+
+const july_by_noon: Str = `{"month":"2026-07","status":"locked","closes_at":"2026-08-01T04:00:00.000Z","zone":"America/New_York","currency":"USD","totals":{"company":0.00,"company_in_transit":0.00,"held_for_customer":62.50,"undecided":62.50},"shipments":[{"shipment_id":1,"reference":"S","goods":"Kettles","quantity":10,"owners":{"supplier":0,"company":0,"customer":5,"undecided":5},"lost":{"supplier":0,"company":0,"customer":0},"company_in_transit":0,"held_for_customer":5,"unconfirmed":0,"value":{"company":0.00,"company_in_transit":0.00,"held_for_customer":62.50,"undecided":62.50}}],"uncertain":[{"shipment_id":1,"reference":"S","month":"2026-07","undecided":5,"value":62.50,"missing":[{"step":"pickup","quantity":5}]}],"losses":[],"entries":[{"shipment_id":1,"reference":"S","kind":"regular","for_month":"2026-07","lines":[{"account":"undecided_goods","debit":62.50,"credit":0.00},{"account":"cost_of_sales","debit":62.50,"credit":0.00},{"account":"receivables","debit":100.00,"credit":0.00},{"account":"inventory","debit":0.00,"credit":125.00},{"account":"revenue","debit":0.00,"credit":100.00}]}]}`
+
+const august_by_noon: Str = `{"month":"2026-08","status":"locked","closes_at":"2026-09-01T04:00:00.000Z","zone":"America/New_York","currency":"USD","totals":{"company":0.00,"company_in_transit":0.00,"held_for_customer":62.50,"undecided":62.50},"shipments":[{"shipment_id":1,"reference":"S","goods":"Kettles","quantity":10,"owners":{"supplier":0,"company":0,"customer":5,"undecided":5},"lost":{"supplier":0,"company":0,"customer":0},"company_in_transit":0,"held_for_customer":5,"unconfirmed":0,"value":{"company":0.00,"company_in_transit":0.00,"held_for_customer":62.50,"undecided":62.50}}],"uncertain":[{"shipment_id":1,"reference":"S","month":"2026-07","undecided":5,"value":62.50,"missing":[{"step":"pickup","quantity":5}]},{"shipment_id":1,"reference":"S","month":"2026-08","undecided":5,"value":62.50,"missing":[{"step":"pickup","quantity":5}]}],"losses":[],"entries":[]}`
+
+// These rows are as the build that went by noon saved them.
+test "a doubt that only noon raised in a locked month is settled by an adjustment" {
+  saved: [Sql; 7] = [
+    "insert into books values (1, 'America/New_York', 'USD', '2026-07')",
+    "insert into contract values (1, 'SO', 'sale', 'Acme', 'pickup')",
+    "insert into shipment values (1, 'S', 'Kettles', 10, 12.50, null, 1, 20, 1)",
+    """
+      insert into handoff values
+        (1, 1, 'pickup', 5, 'R', '2026-07-10T15:00', 'America/New_York', '2026-07-10 19:00Z', 1,
+          now(), null, null, null, null),
+        (2, 1, 'loading', 5, 'R', '2026-07-10', 'America/New_York', '2026-07-10 16:00Z', 1,
+          now(), null, null, '2026-07-10 04:00Z', '2026-07-11 03:59:59.999999Z')
+      """,
+    """
+      with locked as (
+        insert into closing values ('2026-07', '2026-08-01 04:00Z', now(), 1, {july_by_noon}))
+      insert into entry values (1, '2026-07', '2026-07', -125, 0, 62.50, 62.50, 100, 0, -100)
+      """,
+    "insert into closing values ('2026-08', '2026-09-01 04:00Z', now(), 1, {august_by_noon})",
+    "insert into doubt values (1, '2026-07', 5)",
+  ]
+  test_db.run(main, database.Migrations.steps[..42], inserts: saved, () => {
+    company = hire()
+    expect company.report("2026-07").body == july_by_noon
+    expect company.report("2026-08").body == august_by_noon
+    expect company.report("2026-09").json_at("shipments.0.owners")
+      == `{"supplier":0,"company":5,"customer":5,"undecided":0}`
+    expect doubts(company, "2026-09").is_empty()
+    expect company.entries("2026-09")
+      == ["adjustment 2026-07: inventory 62.50, undecided_goods -62.50"]
+  })
+}
+
 // ## What a forwarder can tell
 // Each scene is played in two worlds, where the forwarder has to be sent the same bytes. After it,
 // the forwarder also tries every route.
