@@ -107,12 +107,13 @@ test "a record with a time can settle which side a date was on" {
   expect picked_up.at(hour(8)).most.counts() == [0, 0, 0]
 }
 
-test "a handoff that only noon proves is in doubt" {
+test "a handoff that only some hours would prove is just conceivable" {
   journey =
     of_100([on(0, :loading, 50).dated(), Event { step: :pickup, quantity: 50, at: hour(15) }])
   expect journey.at(day(9)).least.counts() == [50, 50, 0]
-  expect journey.at(day(9)).most.counts() == [100, 50, 0]
-  expect journey.missing() == [Missing { step: :pickup, quantity: 50 }]
+  expect journey.at(day(9)).most.counts() == [50, 50, 0]
+  expect journey.at(day(9)).conceivable.counts() == [100, 100, 100]
+  expect journey.missing().is_empty()
 }
 
 // Each kind of event has its own case, so that they're drawn equally often.
@@ -167,6 +168,18 @@ test "records with dates fit just if some hours would" (drawn: [Drawn; 5]) {
   expect Journey.of(needed, events) is not none and Journey.of(needed - 1, events) is none
 }
 
+fn Journey.missing_at(self, step: Step) -> Int {
+  @missing().filter(each => each.step == step).sum(each => each.quantity)
+}
+
+test "a handoff is missing just if it would be at any hours" (drawn: [Drawn; 5]) {
+  set_time_limit(2m)
+  (journey, timed) = (of_100(drawn.map(each => each.event())), timings(drawn).map(of_100))
+  for step in Step.all {
+    expect journey.missing_at(step) == timed.map(each => each.missing_at(step)).min()
+  }
+}
+
 type Spare = Int where 0 <= it <= 2
 
 test "the bounds for dates are just those that some hours would give" (
@@ -175,7 +188,10 @@ test "the bounds for dates are just those that some hours would give" (
 ) {
   set_time_limit(2m)
   events = drawn.map(each => each.event())
-  proved = of_100(events).least[events.size]
+  proved = timings(drawn)
+      .map(timing => of_100(timing).at(day(9)).least)
+      .min_by(end => end.picked_up + end.loaded)
+    else panic("each unit has some hour")
   quantity = proved.picked_up + spare
   journey = Journey.of(quantity, events) else panic("they fit")
   timed = timings(drawn).filter_map(timing => Journey.of(quantity, timing))

@@ -1316,7 +1316,7 @@ fn ten_waiting(bought_at: Str = "loading") -> Company {
   company
 }
 
-test "a date alone counts as noon there, and is shown as it was typed" {
+test "a date alone is shown as it was typed, with its noon there" {
   with_server(() => {
     company = ten_waiting()
     expect company.enter(lot, "pickup", 10, "2026-07-18", "Asia/Shanghai").status() == 201
@@ -1487,15 +1487,17 @@ test "a date that's entered before the company's midnight came before it" {
   })
 }
 
-test "noon orders a day's records, but gives nobody units that another hour wouldn't" {
+test "noon doesn't order a day's records" {
   with_server(() => {
     company = ten_waiting()
     expect company.enter(lot, "loading", 5, "2026-07-20T15:00").status() == 201
-    expect is_contradiction(company.enter(lot, "delivery", 6, "2026-07-20"))
     expect company.enter(lot, "delivery", 5, "2026-07-20").status() == 201
-    expect counts(company, "2026-07") == "company 5, undecided 5"
-    expect company.report("2026-07").json_at("uncertain.0.missing.1")
-      == `{"step":"loading","quantity":5}`
+    expect counts(company, "2026-07") == "supplier 5, company 5"
+    expect missing(company) == `[{"step":"pickup","quantity":5}]`
+
+    expect company.enter(lot, "delivery", 1, "2026-07-20").status() == 201
+    expect counts(company, "2026-07") == "supplier 4, company 6"
+    expect missing(company) == `[{"step":"pickup","quantity":6},{"step":"loading","quantity":1}]`
   })
 }
 

@@ -138,12 +138,12 @@ fn Lot.fits(self) -> Bool {
   @timings().any(timed => not timed.worlds_after(timed.records.size).is_empty())
 }
 
-// Where they are today, if nothing has happened but what must have.
+// Where they are today, if nothing has happened but what must have, whatever the hours were.
 fn Lot.today(self) -> World {
-  @worlds_after(@records.size).min_by(world => world.sum()) else panic("the records fit")
+  @timings().flat_map(timed => timed.worlds_after(timed.records.size)).min_by(world => world.sum())
+    else panic("the records fit")
 }
 
-// That goes by noon. At other hours, the same records may prove less.
 fn Lot.up_to_today(self) -> List<World> {
   today = @today()
   @all_worlds_after(@records.size)

@@ -219,6 +219,17 @@ test "records that are all true are never a contradiction, in any order" (
   for count in 0..=records.size { expect Journey.of(trips.size, records[..count]) is not none }
 }
 
+test "true records never have a handoff missing that didn't go unrecorded" (
+  trips: List<(Trip, [Entering; 3])>,
+) {
+  followed = Journey.of(2 * trips.size, true_records(trips)) else panic("true records were refused")
+  for missing in followed.missing() {
+    expect missing.quantity <= trips.count(((trip, _)) => {
+      Int(missing.step) <= Int(trip.stops_after) and not trip.is_recorded[Int(missing.step)]
+    })
+  }
+}
+
 // These units never leave.
 type Spare = Int where 0 <= it <= 9
 
