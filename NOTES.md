@@ -1,25 +1,25 @@
 # Notes
 
 ## Open questions
-1. **Should noon decide an owner?** The ticket on dates has a date alone count as noon. Rules 2 and 3 forbid that wherever another hour of the day would change a closing, so there they win, and the units are undecided. It happens when the company's midnight falls within the day, as New York's does within August 1 in Shanghai, and when noon would put a record on the wrong side of another from that day. To have noon decide these too, the owner has to change those rules.
-2. **Should noon refuse a record?** As that ticket asks, contradictions and `missing` go by noon. So if all the units are picked up at 15:00, a loading with that date alone gets 409 `contradiction`, though a later hour would fit. The forwarder still has to find its time.
+None.
 
 ## Rules that must always hold
 1. At every closing, each unit has one owner, is listed as undecided, or is one party's loss. So a shipment's `owners` and `lost` add up to its quantity.
-2. A later handoff or a loss proves that the earlier handoffs happened, but never when. If the owner depends on a time that nobody recorded, the unit is undecided.
+2. A later handoff or a loss proves that the earlier handoffs happened, but never when. If the owner depends on a time that nobody recorded, the unit is undecided. But a unit that only some times within a date's day would prove to have moved stays with its earlier owner, as `unconfirmed`.
 3. A handoff or a loss counts toward a month only if it came before the company's midnight, wherever in the world it was entered.
 4. Every entry balances, and only what the company owned is valued as its goods.
 5. A locked month never changes.
 6. Late news is booked once, in the next open month, and brings the books to where they'd be had it come on time.
 7. A forwarder reaches only its own shipments, and never sees a price or learns whose a loss is. Only buyers set terms, and only accountants lock a month.
 8. Once a token has been replaced, nothing more is saved with it.
-9. A document counts once, whatever capitals or white space it's retyped with. Twins that an earlier build saved are the exception, since nothing that's saved may be lost or revalued by an upgrade.
+9. A document counts once, whatever white space or capitals A to Z it's retyped with. Twins that an earlier build saved are the exception, since nothing that's saved may be lost or revalued by an upgrade.
 10. Once ADMIN_TOKEN is changed, no earlier token acts as account 1.
 11. Only units that the company owned when they were lost are written off, and each only once.
 12. Lost units take no further step.
+13. Records that could all be true are never a contradiction, in any order.
 
 ## Other rules
-- A handoff that nobody recorded has happened only if a later one proves it. Otherwise the units stay with their earlier owner, and the report counts them as `unconfirmed`, not as undecided.
+- A handoff that nobody recorded has happened only if a later one proves it, whatever the times of any dated records were. Otherwise the units stay with their earlier owner, and the report counts them as `unconfirmed`, not as undecided.
 - The general ledger is taken to book nothing else about these shipments. The entries cover each purchase, receipt and sale in full, and aren't accruals to reverse. If another system books warehouse receipts too, they're counted twice.
 - Ownership passes at one of the three handoffs, and never before pickup, as it would in a bill-and-hold sale. Goods "held for customers" are those that are sold and not yet delivered.
 - Goods are worth their unit cost, in whole cents of the books' one currency. There's no freight, duty or exchange rate.
@@ -29,8 +29,8 @@
 - A shipment's units are counted, not named. A handoff or a loss is taken to be of units that were ready for it, and only otherwise to prove that others came through the earlier steps unrecorded.
 - Handoffs and losses may be entered in any order. One that can't be true along with the others gets 409 `contradiction`, and so does a correction that would cause that.
 - Handoffs at the same moment are taken in the order pickup, loading, delivery, and losses come after them.
-- A handoff or a loss needs a time of day, or a date alone, which counts as noon. Either has to be from 1970 up to now. A time or a whole day that the clocks skipped is refused. If they skipped only noon, as Khartoum's did on 2000-01-15, it's when noon would have been without the change.
-- At a closing, a record with a date alone may have happened at any time of its day, up to when it was entered, and its units needn't have moved together. Units whose owner depends on that are undecided, and so are those that may already have been lost. Rarely, that takes in some whose loss the day's later records would show to be after the closing.
+- A handoff or a loss needs a time of day, or a date alone, whose `at` is noon. That moment has to be from 1970 up to now. A time or a whole day that the clocks skipped is refused. If they skipped only noon, as Khartoum's did on 2000-01-15, it's when noon would have been without the change.
+- A record with a date alone may have happened at any time of its day, up to when it was entered, and its units needn't have moved together. Of those times, a closing goes by the ones that need no more handoffs than are `missing`. Units whose owner depends on which it was are undecided, and so are those that may already have been lost. Rarely, that takes in some whose loss the day's later records would show to be after the closing.
 - Such a record counts toward a month only if all of that time came before the closing. Until then, its delivered goods stay in transit, and its loss isn't listed or written off.
 - `PUT /books` refuses a zone that isn't a place's or UTC, even if the books are already in it.
 - A PATCH that retypes a twin's reference is refused, unless it ends up different from the other's.

@@ -72,15 +72,16 @@ A loss is borne by whoever owned the units once they'd been through `after`, by 
 **Insurance claims and losses after delivery aren't covered.**
 
 ## A date alone
-If a document shows no time, a handoff's or a loss's `local_time` may be just its date, such as `2026-07-20`. It still needs a `zone`, and never an `occurrence`. It counts as noon of that day in that zone, which `at` shows, and `local_time` is shown as it was typed. It gets 400 if the zone skipped that day, or if its noon is before 1970 or still to come. A forwarder who learns the time voids the record and enters it again.
+If a document shows no time, a handoff's or a loss's `local_time` may be just its date, such as `2026-07-20`. It still needs a `zone`, and never an `occurrence`. Its `at` shows noon of that day in that zone, and `local_time` is shown as it was typed. It gets 400 if the zone skipped that day, or if its noon is before 1970 or still to come. A forwarder who learns the time voids the record and enters it again.
 
-Contradictions and `missing` go by noon, so a pickup, a loading, a delivery and a loss may all have one date. But if every unit was picked up at 15:00, that day's loading needs its time.
+**Noon decides no owner, no contradiction and nothing that's `missing`.** The record may have happened at any time of its day, up to when it was entered, and its units needn't have moved together.
+- **A handoff, a loss or a correction is a contradiction only if no such times would fit.** So a pickup, a loading, a delivery and a loss may all have one date, and so may a loading whose pickup was at 23:59.
+- **A handoff is `missing` only if it's needed whichever times are chosen.** If 5 of 10 units are picked up at 15:00, and 5 are loaded that day, they're taken to be the same 5. A loading before 15:00 would prove that the other 5 had moved too, but nothing shows that, so those stay with their earlier owner, as `unconfirmed`.
+- **The company's midnight may fall within the day,** as New York's does within August 1 in Shanghai, or July 31 in Los Angeles. Units whose owner depends on the hour are undecided at that closing, unless another record settles which side it was on, and so are those that may have been lost. The record counts in the next month, so until then a delivery's goods stay in transit, and a loss isn't listed or written off. A record that was entered before that midnight is known to have come before it.
 
-**Noon never decides a closing that another hour of the day would change.** That can happen in two ways.
-- **The company's midnight falls within the day,** as New York's does within August 1 in Shanghai, or July 31 in Los Angeles. Units whose owner depends on the hour are undecided at that closing, and so are those that may have been lost. The record counts in the next month, so until then a delivery's goods stay in transit, and a loss isn't listed or written off. A record that was entered before that midnight is known to have come before it.
-- **Noon puts it on the wrong side of another record from that day.** If 5 of 10 units are loaded at 15:00, a delivery of 5 at noon would prove that the other 5 were loaded too. If ownership passes at loading, they're undecided.
+A shipment with such undecided units is under `uncertain`, perhaps with nothing `missing`. Look in its lists for a `local_time` with no time, and ask the forwarder for the hour.
 
-Either way the shipment is under `uncertain`, perhaps with nothing `missing`. Look in its lists for a `local_time` with no time, and ask the forwarder for the hour.
+Records that an earlier build took for noon are read this way too, and any difference in a locked month is an adjustment.
 
 ## References
 A reference is unique among contracts, among shipments, among a shipment's handoffs of one step that aren't voided, and among its losses that aren't voided. A repeat gets 409 `reference_taken`, whether it's added or made by a PATCH.

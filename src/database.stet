@@ -424,5 +424,79 @@ pub Migrations is db.Schema {
           add constraint loss_within_day check (at between not_before and not_after)
         """,
     ),
+    // This is `journey.follow` again, with dates at `leeway.best_times`. A dated loading is met
+    // twice, as its day begins and as it ends. In between, `spare` has its units, in order of the
+    // days' ends. An earlier build can't load records that don't fit at noon.
+    db.step(
+      "check_fit_at_any_times",
+      """
+        create or replace function check_fit(of_shipment bigint) returns void language plpgsql as $$
+        declare
+          units bigint;
+          picked_up bigint := 0;
+          loaded bigint := 0;
+          delivered bigint := 0;
+          lost_after_pickup bigint := 0;
+          lost_after_loading bigint := 0;
+          spare bigint[] := array[]::bigint[];
+          soonest int := 1;
+          used bigint;
+          event record;
+        begin
+          update shipment set quantity = quantity where id = of_shipment
+            returning quantity into units;
+          for event in
+            with standing as (
+              select step, quantity, coalesce(not_before, at) as earliest,
+                coalesce(not_after, at) as latest
+              from handoff where shipment_id = of_shipment and voided_at is null),
+            dated as (
+              select quantity, earliest, latest, (row_number() over (order by latest))::int as place
+              from standing where step = 'loading' and earliest < latest)
+            select kind, quantity, place from (
+              select step as kind, quantity, 0 as place, false as is_loss,
+                case step when 'pickup' then earliest else latest end as at
+              from standing where step <> 'loading' or earliest = latest
+              union all
+              select 'day begins', quantity, place, false, earliest from dated
+              union all
+              select 'day ends', quantity, place, true, latest from dated
+              union all
+              select 'loss after ' || after, quantity, 0, true, coalesce(not_after, at)
+              from loss where shipment_id = of_shipment and voided_at is null) events
+            order by at, is_loss, kind = 'delivery', kind = 'loading'
+          loop
+            case event.kind
+              when 'pickup' then picked_up := picked_up + event.quantity;
+              when 'loading' then loaded := loaded + event.quantity;
+              when 'delivery' then delivered := delivered + event.quantity;
+              when 'loss after pickup' then lost_after_pickup := lost_after_pickup + event.quantity;
+              when 'loss after loading' then lost_after_loading := lost_after_loading + event.quantity;
+              when 'day begins' then
+                spare[event.place] := event.quantity;
+                soonest := least(soonest, event.place);
+              when 'day ends' then
+                loaded := loaded + spare[event.place];
+                spare[event.place] := 0;
+            end case;
+            while loaded < delivered + lost_after_loading and soonest <= array_upper(spare, 1) loop
+              used := least(coalesce(spare[soonest], 0), delivered + lost_after_loading - loaded);
+              loaded := loaded + used;
+              if used = 0 then
+                soonest := soonest + 1;
+              else
+                spare[soonest] := spare[soonest] - used;
+              end if;
+            end loop;
+            loaded := greatest(loaded, delivered + lost_after_loading);
+            picked_up := greatest(picked_up, loaded + lost_after_pickup);
+          end loop;
+          if picked_up > units then
+            raise check_violation using constraint = 'handoffs_fit',
+              message = 'the handoffs and losses need more units than their shipment has';
+          end if;
+        end $$
+        """,
+    ).block_rollback(),
   ]
 }

@@ -47,8 +47,7 @@ data Recorded is Json, Row {
   voided_at: Moment?,
 }
 
-// A shipment's handoffs and losses that aren't voided. A date is just its noon here, which is what
-// contradictions and missing records go by.
+// A shipment's handoffs and losses that aren't voided.
 pub fn events_of(
   edit tx: Tx,
   handoffs: sql.Rows<Handoffs>,
@@ -56,11 +55,10 @@ pub fn events_of(
   shipment_id: Int,
 ) -> List<Event> {
   tx.all<Event>("""
-    select step, quantity, at, false as is_loss,
-      null::timestamptz as not_before, null::timestamptz as not_after
+    select step, quantity, at, false as is_loss, not_before, not_after
     from {handoffs} where shipment_id = {shipment_id} and voided_at is null
     union all
-    select after, quantity, at, true, null, null
+    select after, quantity, at, true, not_before, not_after
     from {losses} where shipment_id = {shipment_id} and voided_at is null
     """)
 }

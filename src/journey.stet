@@ -15,7 +15,7 @@ pub Step is Row
 pub type Quantity = Int where 0 <= it <= 1_000_000_000
 
 // A handoff, or else the loss of units that went through `step` and no further. If it has only a
-// date, `at` is that day's noon, and it happened sometime from `not_before` to `not_after`.
+// date, it happened sometime from `not_before` to `not_after`, and `at` is just one such time.
 pub data Event is Row {
   step: Step,
   quantity: Quantity,
@@ -175,7 +175,7 @@ pub spec fn Bounds.allows(self, progress: Progress, quantity: Int) -> Bool {
 
 // A shipment's events in order of time. The other lists have the `Bounds` for each gap between
 // them, so item i is for the time just before event i, and the last is for after them all. They
-// take a date as its noon, so a journey that has one gets its bounds from `leeway`.
+// take dates at their best times, so a journey that has one gets its bounds from `leeway`.
 pub type Journey {
   pub readonly quantity: Quantity,
   pub readonly events: List<Event>,
@@ -262,7 +262,7 @@ pub proof fn the_rest_still_fit(quantity: Quantity, recorded: [Event], voided: I
   claim if fits(recorded, quantity) { fits(rest, quantity) }
 }
 
-// Returns none if the events can't all be true of so few units.
+// Returns none if the events can't all be true of so few units, at any times within their days.
 pub fn Journey.of(quantity: Quantity, recorded: [Event]) -> Journey? {
   claim (result is not none) == fits(recorded, quantity)
   claim if result is some(journey) {
@@ -273,7 +273,9 @@ pub fn Journey.of(quantity: Quantity, recorded: [Event]) -> Journey? {
     journey.is_timed() == recorded.all(event => event.earliest() == event.latest())
   }
 
-  events = recorded.sorted_by(event => (event.at, event.rank()))
+  has_dates = recorded.any(event => event.earliest() != event.latest())
+  var events = if has_dates { leeway.best_times(recorded) } else { copy recorded }
+  events.sort_by(event => (event.at, event.rank()))
   least = try follow(quantity, events)
   proved = least[events.size]
   finished = Progress {
@@ -285,8 +287,7 @@ pub fn Journey.of(quantity: Quantity, recorded: [Event]) -> Journey? {
 
   most = trace_back(quantity, events, least, proved)
   conceivable = trace_back(quantity, events, least, finished)
-  has_dates = recorded.any(event => event.earliest() != event.latest())
-  widened = if has_dates { some(Leeway.of(events, proved, finished)) } else { none }
+  widened = if has_dates { some(Leeway.of(recorded, proved, finished)) } else { none }
   Journey { quantity, events, least, most, conceivable, leeway: widened }
 }
 
@@ -429,7 +430,7 @@ pub fn Journey.at(self, closing: Moment) -> Bounds {
 
   if @leeway is some(widened) {
     found = widened.at(closing)
-    if not is_in_order(found, @quantity) { panic("events that fit at noon fit within their days") }
+    if not is_in_order(found, @quantity) { panic("a journey fits within its days") }
     return found
   }
 

@@ -1,6 +1,49 @@
 // How far a shipment's units had got, if some of its events have only a date. Such an event's units
-// may have moved at any times within its day, so the bounds are no narrower than noon would give.
-import ./journey { Bounds, Event, Progress, Step }
+// may have moved at any times within its day.
+import ./journey { Bounds, Event, Progress, Quantity, Step }
+
+// Gives the events the times within their days at which they prove least, at every step. So if any
+// times would fit, these do. A pickup is as early as it can be, and the rest are as late, except
+// that a loading's units go earlier if a delivery or a loss needs them. That may split it in parts.
+pub fn best_times(events: [Event]) -> List<Event> {
+  var timed = List<Event>(), waiting = List<Event>()
+  for event in events {
+    match event.step {
+      :pickup if not event.is_loss => timed.push(part_of(event, event.quantity, event.earliest()))
+      :loading if not event.is_loss => waiting.push(event)
+      else => timed.push(part_of(event, event.quantity, event.latest()))
+    }
+  }
+
+  waiting.sort_with((a, b) => a.earliest() > b.earliest())
+  var begun = Heap<Event>()
+  for need in timed.filter(event => event.step is not :pickup).sorted_by(event => event.at) {
+    while waiting.last() is some(next) and next.earliest() <= need.at {
+      begun.push(next, ends_sooner)
+      _ = waiting.pop()
+    }
+
+    // The loadings that end soonest are the least use to any later need.
+    var unmet = need.quantity
+    while unmet > 0 and begun.pop(ends_sooner) is some(loading) {
+      used = min(unmet, loading.quantity)
+      unmet -= used
+      timed.push(part_of(loading, used, min(need.at, loading.latest())))
+      if used < loading.quantity {
+        begun.push(Event { ..loading, quantity: loading.quantity - used }, ends_sooner)
+      }
+    }
+  }
+
+  unused = waiting + begun.into_list()
+  timed + unused.map(loading => part_of(loading, loading.quantity, loading.latest()))
+}
+
+fn part_of(event: Event, quantity: Quantity, at: Moment) -> Event {
+  Event { ..event, quantity, at, not_before: event.earliest(), not_after: event.latest() }
+}
+
+fn ends_sooner(a: Event, b: Event) -> Bool { a.latest() < b.latest() }
 
 // `times` has the earliest and the latest moment of each event, in order. Item i of `bounds` is for
 // the gap just before time i, and the last is for after them all.
