@@ -146,7 +146,14 @@ pub fn Company.losses(self, month: Str) -> List<Text> {
     .map(loss => "{loss.month}: {loss.quantity} by {loss.borne_by}, {loss.value}")
 }
 
+// Each of a report's voided losses, as in "loss 1, listed in 2026-07".
+pub fn Company.voided_losses(self, month: Str) -> List<Text> {
+  json.decode<List<SentVoid>>(@report(month).json_at("voided_losses"))
+    .map(void => "loss {void.loss_id}, listed in {void.listed_in}")
+}
+
 type Usd = Decimal(2)
 data SentLine is json.Json { account: Text, debit: Usd, credit: Usd }
 data SentEntry is json.Json { kind: Text, for_month: Text, lines: List<SentLine> }
 data SentLoss is json.Json { month: Text, quantity: Int, borne_by: Text, value: Usd }
+data SentVoid is json.Json { loss_id: Int, listed_in: Text }

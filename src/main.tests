@@ -1238,7 +1238,7 @@ test "a loss from before the first month belongs to it" {
   })
 }
 
-test "a late loss is listed and adjusted once, and its void is only adjusted" {
+test "a late loss is listed and adjusted once, and so is its void" {
   with_server(() => {
     company = ten_units()
     expect company.enter(lot, "delivery", 7, "2026-08-25T10:00").status() == 201
@@ -1259,6 +1259,7 @@ test "a late loss is listed and adjusted once, and its void is only adjusted" {
     expect company.entries("2026-10")
       == ["adjustment 2026-08: goods_in_transit 37.50, transit_losses -37.50"]
     expect company.losses("2026-10").is_empty()
+    expect company.voided_losses("2026-10") == ["loss 1, listed in 2026-09"]
     expect company.report("2026-10").int_at("shipments.0.company_in_transit") == 3
   })
 }
@@ -1302,6 +1303,90 @@ test "losses that race a lock are each listed and written off exactly once" {
     listed = company.losses("2026-07") + company.losses("2026-08") + company.losses("2026-09")
     expect listed.size == 4 and listed.all(loss => loss == "2026-07: 2 by company, 25.00")
     expect test_db.rows("select sum(transit_losses) from entry") == [["100.00"]]
+  })
+}
+
+fn void_loss(company: Company, id: Int, shipment: Str = lot) {
+  expect company.forwarder.client.delete("{shipment}/losses/{id}").status() == 204
+}
+
+test "a listed loss that's voided and entered again is listed as voided once, by the next open month" {
+  with_server(() => {
+    company = ten_units()
+    expect company.lose(lot, "loading", 3, "2026-07-20").int_at("id") == 1
+    expect company.lock("2026-07").status() == 201
+    july = company.report("2026-07").body
+    void_loss(company, 1)
+    expect company.lose(lot, "loading", 3, "2026-07-20T10:00").int_at("id") == 2
+
+    august = company.report("2026-08")
+    expect august.json_at("voided_losses")
+      == `[{"shipment_id":1,"reference":"S","loss_id":1,"listed_in":"2026-07"}]`
+    expect august.int_at("losses.size") == 1 and august.int_at("losses.0.loss_id") == 2
+    expect company.entries("2026-08").is_empty() and company.voided_losses("2026-09").is_empty()
+
+    expect company.lock("2026-08").status() == 201
+    expect company.report("2026-08").body == august.body.replace(`"open"`, `"locked"`)
+    expect company.losses("2026-09").is_empty() and company.voided_losses("2026-09").is_empty()
+    expect company.report("2026-07").body == july
+  })
+}
+
+test "a void is listed though it changes no amount, unless no locked report listed its loss" {
+  with_server(() => {
+    company = ten_units("delivery")
+    expect company.lose(lot, "loading", 3, "2026-07-20").int_at("id") == 1
+    expect company.lose(lot, "loading", 1, "2026-07-21").int_at("id") == 2
+    void_loss(company, 2)
+    expect company.lock("2026-07").status() == 201
+    expect company.losses("2026-07").size == 1 and company.voided_losses("2026-07").is_empty()
+
+    void_loss(company, 1)
+    expect company.voided_losses("2026-08") == ["loss 1, listed in 2026-07"]
+    expect company.losses("2026-08").is_empty() and company.entries("2026-08").is_empty()
+  })
+}
+
+test "voids are in order of shipment and then of loss, and name the report that listed each" {
+  with_server(() => {
+    company = ten_units()
+    other = company.buy("T", "loading")
+    expect company.lose(other, "loading", 1, "2026-07-25T10:00").int_at("id") == 1
+    expect company.lose(lot, "loading", 1, "2026-07-25T10:00").int_at("id") == 2
+    expect company.lock("2026-07").status() == 201
+    expect company.lose(lot, "loading", 1, "2026-07-22T10:00").int_at("id") == 3
+    expect company.lock("2026-08").status() == 201
+
+    void_loss(company, 1, other)
+    for id in [3, 2] { void_loss(company, id) }
+    expect company.voided_losses("2026-09")
+      == ["loss 2, listed in 2026-07", "loss 3, listed in 2026-08", "loss 1, listed in 2026-07"]
+  })
+}
+
+// The supplier's loss of 3 was listed in July, and voided before August was locked. All 10 arrived.
+test "a void that an earlier build passed over is listed by the next open month" {
+  saved: [Sql; 8] = [
+    "insert into books values (1, 'UTC', 'USD', '2026-07')",
+    "insert into contract values (1, 'PO', 'purchase', 'Acme', 'delivery')",
+    "insert into shipment values (1, 'S', 'Kettles', 10, 12.50, 1, null, null, 1)",
+    "insert into handoff values (1, 1, 'delivery', 10, 'R', '', 'UTC', '2026-08-20 10:00Z', 1)",
+    """
+      insert into loss
+      values (1, 1, 'loading', 3, 'R', '', 'UTC', '2026-07-20 10:00Z', 1, now(), now(), 1)
+      """,
+    "insert into closing values ('2026-07', '2026-08-01 00:00Z', now(), 1, 'null')",
+    "insert into listed_loss values (1, '2026-07')",
+    """
+      with locked as (insert into closing values ('2026-08', '2026-09-01 00:00Z', now(), 1, 'null'))
+      insert into entry values (1, '2026-08', '2026-08', 125, 0, 0, 0, 0, -125, 0)
+      """,
+  ]
+  test_db.run(main, database.Migrations.steps[..42], inserts: saved, () => {
+    company = hire()
+    expect company.lock("2026-09").status() == 201 and company.entries("2026-09").is_empty()
+    expect company.voided_losses("2026-09") == ["loss 1, listed in 2026-07"]
+    expect company.voided_losses("2026-10").is_empty()
   })
 }
 
