@@ -1918,6 +1918,26 @@ test "they do so too when some of the news has only a date" (batches: [Batch; 3]
   follow_the_model(batches, has_losses: true, has_dates: true)
 }
 
+type LossNews = (News, Bool)
+
+// Among other news, a listed loss is seldom drawn to be voided.
+test "and when losses are voided as often as they're entered" (batches: [[LossNews; 4]; 3]) {
+  set_time_limit(5m)
+  follow_the_model(
+    batches.map(
+      batch => batch.map(
+        ((news, voids)) => (
+          News { ..news, stage: news.stage % 2, units: 1 },
+          true,
+          if voids { some(Action.void(news.which, 0)) } else { none },
+        )
+      )
+    ),
+    has_losses: true,
+    has_dates: true,
+  )
+}
+
 // ## Every route
 
 fn may_call(role: Str, method: Str, pattern: Str) -> Bool {

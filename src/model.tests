@@ -221,6 +221,8 @@ data Loss is Json {
   value: Usd,
 }
 
+data VoidedLoss is Json { shipment_id: Int, reference: Text, loss_id: Int, listed_in: Text }
+
 data Line is Json { account: Text, debit: Usd, credit: Usd }
 
 data Entry is Json {
@@ -236,6 +238,7 @@ data Report is Json {
   shipments: List<Ownership>,
   uncertain: List<Doubt>,
   losses: List<Loss>,
+  voided_losses: List<VoidedLoss> = [],
   entries: List<Entry>,
 }
 
@@ -247,7 +250,7 @@ pub data Model {
   lots: List<Lot>,
   locked: List<Text> = [],
   at_last_lock: List<List<Closing>> = [],  // This is what `closings` gave then.
-  listed: List<Int> = [],                  // These are the ids of the losses in locked reports.
+  listed: List<VoidedLoss> = [],  // Locked reports have these losses, and not yet their voids.
 }
 
 type Party = supplier | company | customer
@@ -408,7 +411,9 @@ fn Model.losses(self, which: Int, month: Int) -> List<Loss> {
   lot.losses()
     .filter(
       loss => loss.latest() / 2 == month
-        or (month == @locked.size and loss.latest() / 2 < month and not @listed.has(loss.id))
+        or (month == @locked.size
+          and loss.latest() / 2 < month
+          and @listed.all(each => each.loss_id != loss.id))
     )
     .sorted_by(loss => (loss.moment(), loss.id))
     .map(loss => Loss {
@@ -420,6 +425,15 @@ fn Model.losses(self, which: Int, month: Int) -> List<Loss> {
       borne_by: @owner(lot, loss.stage + 1).name,
       value: Usd(lot.cost * loss.units),
     })
+}
+
+fn Model.voided_losses(self, month: Int) -> List<VoidedLoss> {
+  @listed
+    .filter(each => {
+      month == @locked.size
+        and @lots[each.shipment_id - 1].losses().all(loss => loss.id != each.loss_id)
+    })
+    .sorted_by(each => (each.shipment_id, each.loss_id))
 }
 
 fn Model.report(self, closings: [List<Closing>], month: Int) -> Report {
@@ -449,7 +463,7 @@ fn Model.report(self, closings: [List<Closing>], month: Int) -> Report {
     undecided: shipments.sum(each => each.value.undecided),
   }
 
-  Report { totals, shipments, uncertain, losses, entries }
+  Report { totals, shipments, uncertain, losses, voided_losses: @voided_losses(month), entries }
 }
 
 // ## Driving the server
@@ -622,7 +636,14 @@ pub fn Model.apply(edit self, company: Company, action: Action) {
       (body, closings) = (company.report(months[month]).body, @closings())
       expected = @report(closings, month)
       expect json.decode<Report>(body) == expected
-      @listed.append(expected.losses.map(loss => loss.loss_id))
+      @listed.retain(each => not expected.voided_losses.has(each))
+      @listed.append(expected.losses.map(loss => VoidedLoss {
+        shipment_id: loss.shipment_id,
+        reference: loss.reference,
+        loss_id: loss.loss_id,
+        listed_in: months[month],
+      }))
+
       @locked.push(body)
       @at_last_lock = closings
     }
@@ -645,12 +666,29 @@ fn Model.expect_no_silent_doubt(self, which: Int, closings: [Closing], reports: 
   }
 }
 
+// However the news came, an accountant who notes each report's losses, and strikes out each one
+// that's listed as voided, is left with just those that stand.
+fn Model.expect_losses_to_add_up(self, reports: [Report]) {
+  var noted = List<(Int, Text)>()
+  for month, report in reports {
+    for void in report.voided_losses {
+      _ = noted.remove(noted.find((void.loss_id, void.listed_in)) else panic("it wasn't listed"))
+    }
+
+    noted.append(report.losses.map(loss => (loss.loss_id, copy months[month])))
+  }
+
+  expect noted.map(((id, _)) => id).sorted()
+    == @lots.flat_map(lot => lot.losses()).map(loss => loss.id).sorted()
+}
+
 // Compares every month's report with the model.
 pub fn Model.compare(self, company: Company) {
   (open, closings) = (@locked.size, @closings())
   bodies = months.map(month => company.report(month).body)
   expect bodies[..open] == @locked
   reports = bodies.map(body => json.decode<Report>(body))
+  @expect_losses_to_add_up(reports)
   for month in open..months.size { expect reports[month] == @report(closings, month) }
 
   // However the news came, posting every entry brings the books to where they should be.
