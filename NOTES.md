@@ -46,6 +46,6 @@ None.
 - Until a loss's moment its units are like any others, except that they can't have taken a step beyond its `after`. So they aren't `unconfirmed` for such a step.
 - A loss may have the same reference as a handoff, as when one receipt shows what arrived and what didn't.
 - A report's `losses` are in order of shipment, then of `at`, then of id. One from before the books' first month has that month as its `month`.
-- Locked reports list each loss once. One that's voided and entered again is a new loss, so it's listed again, even if no amount changes.
+- Locked reports list each loss once. One that's voided and entered again is a new loss, so it's listed again, even if no amount changes, and the old one is under `voided_losses`.
 - A shipment has at most 1,000,000,000 units and 3,000 handoffs and losses, together, that aren't voided. One more of either gets 409 `too_many_handoffs`. Its whole cost, and its whole price, are at most 1,000,000,000,000. A report fails with 500 if a total passes 92,233 times that.
 - Time zones' rules are built into the program, so it has to be rebuilt when a country changes its clocks. Saved handoffs, losses and locked closings keep their moments, and a saved date keeps its day's start and end.

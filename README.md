@@ -100,7 +100,8 @@ Handoffs that an earlier build saved in another zone keep their moments, and boo
 - `lost` has how many of its units the `supplier`, the `company` and the `customer` had each lost by that closing, in any month. They're left out of `owners`, the other counts, `value` and `totals`. A shipment is no longer under way once every unit is delivered or lost.
 - Each has a `value` at cost, and `totals` adds those up.
 - `uncertain` has the shipments with undecided units at this closing or the last, and their `missing` records. If late news leaves an earlier closing in doubt, the next open month lists that too, once.
-- `losses` has each of the month's losses that isn't voided, whoever bears it: `shipment_id`, the shipment's `reference`, `loss_id`, `month`, `quantity`, `borne_by`, and `value` at cost. The next open month also lists those of locked months that no locked report has listed. After that, a void or a correction shows only as an adjustment.
+- `losses` has each of the month's losses that isn't voided, whoever bears it: `shipment_id`, the shipment's `reference`, `loss_id`, `month`, `quantity`, `borne_by`, and `value` at cost. The next open month also lists those of locked months that no locked report has listed. After that, a correction shows only as an adjustment.
+- `voided_losses` has each loss that a locked report listed and that has since been voided: `shipment_id`, the shipment's `reference`, `loss_id`, and `listed_in`, the month of the report that listed it. They're in order of shipment, then of `loss_id`. Only the next open month has any, so locked reports list each void once. To total the losses, leave these out.
 - `entries` has the debits and credits for each shipment. An `adjustment` names the locked month that it corrects in `for_month`. Post them from the locked report, since news can change a draft.
 
 | When units are | Debit | Credit |
@@ -112,7 +113,7 @@ Handoffs that an earlier build saved in another zone keep their moments, and boo
 | Perhaps sold, or perhaps lost | `undecided_goods` | `goods_in_transit` |
 | Lost while they're the company's | `transit_losses` | `goods_in_transit` |
 
-An entry is the net of these for its month. Units that were only perhaps bought aren't booked. A report that an earlier build locked stays as it was, with no `lost` or `losses`.
+An entry is the net of these for its month. Units that were only perhaps bought aren't booked. A report that an earlier build locked stays as it was, and may have no `lost`, `losses` or `voided_losses`.
 
 A report goes over every shipment on record. With 30,000 under way, it takes about a second to make or to lock, or two to lock if it lists 60,000 losses. Other writes wait while a month is being locked. If enough of them are waiting to use up the database connections, so do reads.
 

@@ -281,3 +281,12 @@ pub fn listed_losses(_: Office) -> sql.Rows<ListedLosses> { ListedLosses.rows().
 pub fn Accountant.listed_losses(self) -> sql.Writable<ListedLosses, sql.Everyone> {
   ListedLosses.rows()
 }
+
+pub type ListedVoids {}
+ListedVoids is tables.Shared { name = "listed_void" }
+
+pub fn listed_voids(_: Office) -> sql.Rows<ListedVoids> { ListedVoids.rows().read_only() }
+
+pub fn Accountant.listed_voids(self) -> sql.Writable<ListedVoids, sql.Everyone> {
+  ListedVoids.rows()
+}

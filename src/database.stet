@@ -498,5 +498,15 @@ pub Migrations is db.Schema {
         end $$
         """,
     ).block_rollback(),
+    // The locked report that listed each listed loss's void. Until there's a row, it's still to be
+    // listed.
+    db.step(
+      "create_listed_void",
+      """
+        create table listed_void (
+          loss_id bigint primary key references listed_loss,
+          listed_in text not null references closing)
+        """,
+    ),
   ]
 }

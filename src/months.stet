@@ -12,7 +12,7 @@ import ./books { Books }
 import ./ledger { Amounts, Period }
 import ./local_time
 import ./records
-import ./report { Findings, Month, Ownership, Scope }
+import ./report { Findings, Listed, Month, Ownership, Scope }
 
 pub fn add_routes(edit router: http.Router<Bearer>) {
   // A report goes over every shipment there has ever been, so no late news can be overlooked.
@@ -119,7 +119,6 @@ fn list_months(office: Office, edit tx: Tx) -> Months {
 }
 
 data NewEntry is Row { shipment_id: Int, for_month: YearMonth, month: YearMonth, amounts: Amounts }
-data ListedLoss is Row { loss_id: Int, listed_in: YearMonth }
 
 fn lock(accountant: Accountant, edit tx: Tx, month: YearMonth) -> Created<Lock> {
   (calendar, now) = (load_calendar(accountant.office(), edit tx), Clock.now())
@@ -145,7 +144,8 @@ fn lock(accountant: Accountant, edit tx: Tx, month: YearMonth) -> Created<Lock> 
     amounts: entry.amounts,
   })
 
-  listed = findings.losses.map(loss => ListedLoss { loss_id: loss.loss_id, listed_in: month })
+  listed = findings.losses.map(loss => Listed { loss_id: loss.loss_id, listed_in: month })
+  voids = findings.voided_losses.map(void => Listed { ..void.listed.value, listed_in: month })
   _ = tx.insert_all(
     accountant.doubts(),
     findings.changed_doubts,
@@ -159,6 +159,7 @@ fn lock(accountant: Accountant, edit tx: Tx, month: YearMonth) -> Created<Lock> 
     """)
   _ = tx.insert_all(accountant.entries(), entries)
   _ = tx.insert_all(accountant.listed_losses(), listed)
+  _ = tx.insert_all(accountant.listed_voids(), voids)
   Created(Lock { month, closes_at, locked_at: now, locked_by: accountant.id })
 }
 

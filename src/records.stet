@@ -6,7 +6,7 @@ import ./access { Office, Shipments }
 import ./journey { Event, Journey, Quantity, Step }
 import ./ledger { Amounts, Goods, Price }
 import ./ownership { Terms }
-import ./report { Doubt, Loss, Shipment }
+import ./report { Doubt, Listed, Loss, Shipment }
 
 data Stored is Row {
   id: Int,
@@ -22,6 +22,7 @@ data Stored is Row {
 
 data EventOf is Row { shipment_id: Int, event: Event }
 data LossOf is Row { shipment_id: Int, loss: Loss, listed_in: YearMonth? }
+data VoidOf is Row { shipment_id: Int, loss_id: Int, listed_in: YearMonth? }
 data Booked is Row { shipment_id: Int, for_month: YearMonth, amounts: Amounts }
 
 const batch_size = 200
@@ -63,6 +64,19 @@ pub fn load_batch(
     if found.listed_in is none { unlisted.get_or_insert(found.shipment_id, []).push(loss) }
   }
 
+  var voided = Map<Int, List<Listed>>()
+  for found in tx.all<VoidOf>("""
+    select shipment_id, id as loss_id,
+      (select listed_in from {access.listed_losses(office)} where listed_loss.loss_id = loss.id)
+    from {access.all_losses(office)} where shipment_id = any({ids}) and voided_at is not null
+      and (select listed_in from {access.listed_voids(office)} where listed_void.loss_id = loss.id)
+        is null
+    order by id
+    """) {
+    listed = Listed { loss_id: found.loss_id, listed_in: found.listed_in else continue }
+    voided.get_or_insert(found.shipment_id, []).push(listed)
+  }
+
   var booked = Map<Int, Map<YearMonth, Amounts>>()
   totals = tx.all<Booked>("""
     select shipment_id, for_month, sum(inventory) as inventory,
@@ -97,5 +111,6 @@ pub fn load_batch(
     booked: booked.swap_remove(stored.id) else Map(),
     doubted: doubted.swap_remove(stored.id) else Map(),
     unlisted: unlisted.swap_remove(stored.id) else [],
+    voided: voided.swap_remove(stored.id) else [],
   })
 }

@@ -30,6 +30,9 @@ pub fn Loss.event(self) -> Event {
   }
 }
 
+// The locked report that listed a loss, or that listed its void.
+pub data Listed is Json, Row { loss_id: Int, listed_in: YearMonth }
+
 // All that's known of a shipment.
 pub data Shipment {
   id: Int,
@@ -40,6 +43,7 @@ pub data Shipment {
   booked: Map<YearMonth, Amounts> = Map(),  // The total of its locked entries for each month.
   doubted: Map<YearMonth, Int> = Map(),     // Its saved `Doubt` for each month.
   unlisted: List<Loss> = [],                // Its losses that no locked report has listed.
+  voided: List<Listed> = [],                // Its listed losses whose voids none has listed.
 }
 
 // What the units that a `Position` counts are worth, at cost.
@@ -166,6 +170,16 @@ fn Shipment.loss_item(self, loss: Loss, scope: Scope) -> LossItem? {
   }
 }
 
+pub data VoidedLoss is Json { shipment_id: Int, reference: Text, listed: format.Flat<Listed> }
+
+fn Shipment.voided_losses(self) -> List<VoidedLoss> {
+  @voided.map(listed => VoidedLoss {
+    shipment_id: @id,
+    reference: @reference,
+    listed: format.Flat(listed),
+  })
+}
+
 type EntryKind = regular | adjustment
 
 // An adjustment is `for_month` the locked month that it corrects.
@@ -205,6 +219,7 @@ pub data Findings {
   shipments: List<Ownership> = [],
   uncertain: List<Uncertain> = [],
   losses: List<LossItem> = [],
+  voided_losses: List<VoidedLoss> = [],
   entries: List<Entry> = [],
   changed_doubts: List<Doubt> = [],  // A lock saves these, so that each is listed once.
 }
@@ -262,6 +277,7 @@ pub fn Findings.add(edit self, shipment: Shipment, scope: Scope) {
   if shipment.uncertainty(scope.month) is some(doubt) { @uncertain.push(doubt) }
 
   @losses.append(shipment.unlisted.filter_map(loss => shipment.loss_item(loss, scope)))
+  if not scope.adjusted.is_empty() { @voided_losses.append(shipment.voided_losses()) }
   @entries.append(scope.adjusted.filter_map(month => shipment.entry(month, :adjustment)))
   if shipment.entry(scope.month, :regular) is some(entry) { @entries.push(entry) }
 }
