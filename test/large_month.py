@@ -1,0 +1,35 @@
+#!/usr/bin/env python3
+"""Reads and locks a month whose report has over 300 MB.
+
+The arguments are the number of shipments, and how many characters to pad their names with. Each of
+those takes six bytes in JSON, so that a few shipments make a large report.
+"""
+import json
+import sys
+
+from harness import add_handoffs, call, found_company, server, sql
+
+SHIPMENTS, PADDING = map(int, sys.argv[1:] or [65_000, 190])
+
+with server():
+    _, accountant = found_company("America/New_York", "2026-07")
+    sql(f"""
+        insert into shipment (reference, goods, quantity, unit_cost, purchase_id, forwarder_id)
+        select 'S-' || number || padding, 'Kettles' || padding, 100, 12.50, 1, 2
+        from generate_series(1, {SHIPMENTS}) number, repeat(chr(1), {PADDING}) padding""")
+    add_handoffs("""
+        select id, step, units, at::timestamptz from shipment, (values
+          ('loading', 60, '2026-07-20 14:00'), ('delivery', 100, '2026-08-20 14:00')
+        ) handoffs (step, units, at) order by id""")
+    draft = call(accountant, "GET", "/months/2026-07")
+
+with server():
+    call(accountant, "POST", "/months/2026-07/lock", status=201)
+    locked = call(accountant, "GET", "/months/2026-07")
+
+assert locked == draft.replace(b'"status":"open"', b'"status":"locked"', 1)
+july = json.loads(locked)
+assert (july["totals"]["company"], july["totals"]["undecided"]) == (SHIPMENTS * 750, SHIPMENTS * 500)
+for name in ["shipments", "uncertain", "entries"]:
+    assert [item["shipment_id"] for item in july[name]] == list(range(1, SHIPMENTS + 1)), name
+assert sql("select sum(payables) from entry").strip() == f"{SHIPMENTS * -750}.00"
