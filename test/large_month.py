@@ -23,7 +23,8 @@ with server():
         ) handoffs (step, units, at) order by id""")
     draft = call(accountant, "GET", "/months/2026-07")
 
-with server():
+# This server has less memory than the report's size, so it can't be holding all of it at once.
+with server(STET_MEMORY="200M"):
     call(accountant, "POST", "/months/2026-07/lock", status=201)
     locked = call(accountant, "GET", "/months/2026-07")
 
