@@ -117,6 +117,8 @@ An entry is the net of these for its month. Units that were only perhaps bought 
 
 A report goes over every shipment on record. With 30,000 under way, it takes about a second to make or to lock, or two to lock if it lists 60,000 losses. Other writes wait while a month is being locked. If enough of them are waiting to use up the database connections, so do reads.
 
+**A draft has to fit in 1 GiB of memory, and be made within 2 minutes.** That's about 900 MB of JSON, or 1,200,000 shipments under way that are each uncertain. A lock saves its report a little at a time, and a locked report is sent the same way, so neither has a limit on its size. A lock has 30 minutes, and takes about twice as long as its draft.
+
 ## What's proved
 These hold for one shipment, given its terms, prices, handoffs and losses. They take it that no loss has gone unrecorded.
 
@@ -144,7 +146,7 @@ The database refuses any write, from any program, that would:
 - leave a shipment with handoffs and losses that don't fit its quantity, past the limits on quantity and value, or sold before it's bought
 - move the `at` of a date alone outside the day that's saved with it
 - store an entry that doesn't balance, or that's for a later month than its own
-- change or delete a locked report or a stored entry, or add an entry to a month that's already locked
+- change or delete a locked report or a stored entry, or add to either for a month that's already locked
 - lock a month out of order, or change the books once one is locked
 - store a token for account 1
 

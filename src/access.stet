@@ -259,6 +259,15 @@ pub fn closings(_: Office) -> sql.Rows<Closings> { Closings.rows().read_only() }
 
 pub fn Accountant.closings(self) -> sql.Writable<Closings, sql.Everyone> { Closings.rows() }
 
+pub type ReportParts {}
+ReportParts is tables.Shared { name = "report_part" }
+
+pub fn report_parts(_: Office) -> sql.Rows<ReportParts> { ReportParts.rows().read_only() }
+
+pub fn Accountant.report_parts(self) -> sql.Writable<ReportParts, sql.Everyone> {
+  ReportParts.rows()
+}
+
 pub type Entries {}
 Entries is tables.Shared { name = "entry" }
 

@@ -508,5 +508,32 @@ pub Migrations is db.Schema {
           listed_in text not null references closing)
         """,
     ),
+    // From here on a closing's `report` is empty, and the report is its parts in order. Like its
+    // entries, they can only be added by the transaction that locks the month.
+    db.step(
+      "create_report_part",
+      """
+        create table report_part (
+          month text not null references closing,
+          list bigint not null,
+          place bigint not null,
+          text text not null,
+          primary key (month, list, place));
+        create function check_part() returns trigger language plpgsql as $$
+        begin
+          if not exists (
+            select from closing where month = new.month and locked_in = pg_current_xact_id()
+          ) then
+            raise check_violation using constraint = 'part_comes_with_lock',
+              message = 'a report has to be saved along with its month''s lock';
+          end if;
+          return null;
+        end $$;
+        create trigger part_comes_with_lock after insert on report_part
+          for each row execute function check_part()
+        """,
+    ),
+    db_rules.on_update("part_is_final", "report_part", "false"),
+    db_rules.on_delete("part_is_kept", "report_part", "false"),
   ]
 }

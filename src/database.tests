@@ -232,6 +232,19 @@ test "a month's entries are saved with its lock, and never afterward" {
   expect outcome([new_entry("2027-01", "2027-01")]) == refused
 }
 
+fn new_part(month: Str, place: Int) -> sql.Statement {
+  "insert into report_part values ({month}, 0, {place}, 'null')"
+}
+
+test "a report's parts are saved with its lock, and never change" {
+  set_up_books()
+  expect outcome([new_closing("2026-12"), new_part("2026-12", 0)]) == "saved"
+  expect outcome([new_part("2026-12", 1)]) == "part_comes_with_lock"
+  expect outcome([new_closing("2027-01"), new_part("2026-12", 1)]) == "part_comes_with_lock"
+  expect outcome(["update report_part set text = ''"]) == "part_is_final"
+  expect outcome(["delete from report_part"]) == "part_is_kept"
+}
+
 test "an entry's write-off counts toward its balance" {
   set_up_books()
   expect outcome([

@@ -1,24 +1,31 @@
 // Accountants read each month's report, and lock the months in order.
 import error
-import format
 import json { Json }
 import sql { Row }
+import tasks
 import time { YearMonth }
 import server/db { Tx }
 import server/http { Created }
+import server/row
 import server/verbs { Verbs }
 import ./access { Accountant, Bearer, Office }
 import ./books { Books }
 import ./ledger { Amounts, Period }
 import ./local_time
+import ./parts { Heading, Part, Status, Writer }
 import ./records
 import ./report { Findings, Listed, Month, Ownership, Scope }
 
 pub fn add_routes(edit router: http.Router<Bearer>) {
   // A report goes over every shipment there has ever been, so no late news can be overlooked.
-  router.with(http.Options { cpu: 60s, time_limit: 2m, memory: 1 << 30 }, reports => {
-    reports.query("GET /months/:month", show_report)
-    reports.change("POST /months/:month/lock", lock)
+  router.with(http.Options { cpu: 60s, memory: 1 << 30 }, reports => {
+    reports.stream("GET /months/:month", show_report)
+
+    // A lock saves all that a draft reads, so it needs several times as long.
+    reports.with(
+      http.Options { time_limit: 30m },
+      locks => locks.change("POST /months/:month/lock", lock),
+    )
   })
 
   router.query("GET /months", list_months)
@@ -71,45 +78,82 @@ fn Calendar.scope(self, name: YearMonth, now: Moment) -> Scope {
   }
 }
 
-type Status = open | locked
-
-data Report is Json {
-  month: YearMonth,
-  status: Status,
-  closes_at: Moment,
-  zone: Text,
-  currency: Text,
-  findings: format.Flat<Findings>,
-}
-
-fn Calendar.report(self, month: Month, status: Status, take findings: Findings) -> Report {
-  Report {
+fn Calendar.heading(self, month: Month, status: Status) -> Heading {
+  Heading {
     month: month.name,
     status,
     closes_at: month.period.closes_at,
     zone: @books.zone,
     currency: @books.currency,
-    findings: format.Flat(findings),
   }
 }
 
-fn review(office: Office, edit tx: Tx, scope: Scope) -> Findings {
+const items_at_once = 2_000
+
+// Calls `use` with the findings for a few shipments at a time, in order of id.
+fn review(office: Office, edit tx: Tx, scope: Scope, use: fn(edit Tx, Findings) fails error.Error) {
+  records.use_indexes(edit tx)
   var findings = Findings {}, after_id = 0
   loop {
     batch = records.load_batch(office, edit tx, access.shipments(office), after_id)
-    after_id = batch.last()?.id else return findings
-    for shipment in batch { findings.add(shipment, scope) }
+    after_id = batch.last()?.id else return use(edit tx, findings)
+    for shipment in batch {
+      findings.add(shipment, scope)
+      if findings.item_count() >= items_at_once {
+        use(edit tx, replace(edit findings, Findings {}))
+      }
+    }
   }
 }
 
-fn show_report(office: Office, edit tx: Tx, month: YearMonth) -> http.Response {
-  saved = tx.one<Text>("select report from {access.closings(office)} where month = {month}")
-  if saved is some(text) { return http.json(200, text) }
-
+// A draft is all in memory before it's sent, so that a slow client doesn't hold its snapshot open.
+fn draft(office: Office, edit tx: Tx, month: YearMonth) -> List<Part> {
   calendar = load_calendar(office, edit tx)
   scope = calendar.scope(month, Clock.now())
-  http.json(200, json.encode(calendar.report(scope.month, :open, review(office, edit tx, scope))))
+  var writer = Writer(calendar.heading(scope.month, :open)), written = List<Part>()
+  review(office, edit tx, scope, (_, findings) => written.append(writer.add(findings)))
+  written.append(writer.finish())
+  written.sort_by(part => (part.list, part.place))
+  written
 }
+
+// An earlier build saved a report whole, and with no parts.
+type Found = drafted(List<Part>) | whole(Text) | in_parts
+
+fn find_report(office: Office, edit tx: Tx, month: YearMonth) -> Found {
+  saved = tx.one<Text>("select report from {access.closings(office)} where month = {month}")
+    else return :drafted(draft(office, edit tx, month))
+  if saved.is_empty() { :in_parts } else { :whole(saved) }
+}
+
+fn show_report(office: Office, edit out: http.Stream, month: YearMonth) {
+  match take tasks.limit_waits(2m, () => db.snapshot(tx => find_report(office, edit tx, month))) {
+    :drafted(written) => out.send_with(http.json(200, ""), to => {
+      to.set_length(written.sum(part => part.text.size))
+      for part in written { to.add(part.text) }
+    })
+    :whole(text) => out.send(http.json(200, text))
+    :in_parts => out.send_with(http.json(200, ""), to => send_saved(office, month, edit to))
+  }
+}
+
+// A locked month's parts never change, so they needn't be read in one snapshot.
+fn send_saved(office: Office, month: YearMonth, edit to: http.BodyWriter) {
+  saved = access.report_parts(office).where("month = {month}")
+  sizes = db.all<PartSize>(
+    "select list, place, octet_length(text) as size from {saved} order by list, place"
+  )
+  to.set_length(sizes.sum(part => part.size))
+  for part in sizes {
+    to.add(
+      row.required(
+        db.one<Text>("select text from {saved} where list = {part.list} and place = {part.place}")
+      )
+    )
+  }
+}
+
+data PartSize is Row { list: Int, place: Int, size: Int }
 
 data Months is Json { locked: List<Lock>, next_open: YearMonth }
 
@@ -136,7 +180,22 @@ fn lock(accountant: Accountant, edit tx: Tx, month: YearMonth) -> Created<Lock> 
     fail error.conflict("That month hasn't ended.", code: "not_ended")
   }
 
-  findings = review(accountant.office(), edit tx, scope)
+  tx.execute("""
+    insert into {accountant.closings()} (month, closes_at, locked_at, locked_by, report)
+    values ({month}, {closes_at}, {now}, {accountant.id}, '')
+    """)
+  var writer = Writer(calendar.heading(scope.month, :locked))
+  review(accountant.office(), edit tx, scope, (same, findings) => {
+    save(accountant, edit same, month, findings)
+    _ = same.insert_all(accountant.report_parts(), writer.add(findings))
+  })
+
+  _ = tx.insert_all(accountant.report_parts(), writer.finish())
+  Created(Lock { month, closes_at, locked_at: now, locked_by: accountant.id })
+}
+
+// Saves what later reports need to know of this month's.
+fn save(accountant: Accountant, edit tx: Tx, month: YearMonth, findings: Findings) {
   entries = findings.entries.map(entry => NewEntry {
     shipment_id: entry.shipment_id,
     for_month: entry.for_month,
@@ -146,21 +205,14 @@ fn lock(accountant: Accountant, edit tx: Tx, month: YearMonth) -> Created<Lock> 
 
   listed = findings.losses.map(loss => Listed { loss_id: loss.loss_id, listed_in: month })
   voids = findings.voided_losses.map(void => Listed { ..void.listed.value, listed_in: month })
+  _ = tx.insert_all(accountant.entries(), entries)
+  _ = tx.insert_all(accountant.listed_losses(), listed)
+  _ = tx.insert_all(accountant.listed_voids(), voids)
   _ = tx.insert_all(
     accountant.doubts(),
     findings.changed_doubts,
     on_conflict: "(shipment_id, month) do update set undecided = excluded.undecided",
   )
-
-  text = json.encode(calendar.report(scope.month, :locked, findings))
-  tx.execute("""
-    insert into {accountant.closings()} (month, closes_at, locked_at, locked_by, report)
-    values ({month}, {closes_at}, {now}, {accountant.id}, {text})
-    """)
-  _ = tx.insert_all(accountant.entries(), entries)
-  _ = tx.insert_all(accountant.listed_losses(), listed)
-  _ = tx.insert_all(accountant.listed_voids(), voids)
-  Created(Lock { month, closes_at, locked_at: now, locked_by: accountant.id })
 }
 
 // This answers for any shipment, and by what's known today, even if the month is locked.

@@ -27,6 +27,15 @@ data Booked is Row { shipment_id: Int, for_month: YearMonth, amounts: Amounts }
 
 const batch_size = 200
 
+// Call this before loading many batches. Postgres would otherwise read the whole of a table for
+// each one, if it last measured that table when it was small, as it may have just before a lock
+// fills it.
+pub fn use_indexes(edit tx: Tx) {
+  _ = tx.one<Text>(
+    "select set_config('enable_seqscan', 'off', true) || set_config('jit', 'off', true)"
+  )
+}
+
 // Returns the next few of `rows` in order of id, so that their events needn't all be in memory.
 pub fn load_batch(
   office: Office,

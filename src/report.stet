@@ -54,7 +54,7 @@ pub data Values is Json {
   undecided: Money = 0,
 }
 
-fn Values.add(edit self, other: Values) {
+pub fn Values.add(edit self, other: Values) {
   @company += other.company
   @company_in_transit += other.company_in_transit
   @held_for_customer += other.held_for_customer
@@ -100,7 +100,7 @@ fn Shipment.is_under_way(self, closing: Moment) -> Bool {
 }
 
 // Units that were undecided when `month` closed, and the records that would decide them.
-data Uncertain is Json {
+pub data Uncertain is Json {
   shipment_id: Int,
   reference: Text,
   month: YearMonth,
@@ -224,7 +224,14 @@ pub data Findings {
   changed_doubts: List<Doubt> = [],  // A lock saves these, so that each is listed once.
 }
 
-pub Findings is Json { skip changed_doubts }
+pub fn Findings.item_count(self) -> Int {
+  @shipments.size
+    + @uncertain.size
+    + @losses.size
+    + @voided_losses.size
+    + @entries.size
+    + @changed_doubts.size
+}
 
 pub fn Findings.add(edit self, shipment: Shipment, scope: Scope) {
   // No goods in transit are left out of the totals, whether or not the shipment is listed.
