@@ -1938,6 +1938,34 @@ test "and when losses are voided as often as they're entered" (batches: [[LossNe
   )
 }
 
+// Other news seldom finishes a shipment. Here they all arrive in December, which is then locked.
+test "and when the news is of shipments that had ended" (batches: [[(Action, News, Bool); 2]; 2]) {
+  set_time_limit(5m)
+  with_server(() => {
+    company = found_company()
+    var expected = model.set_up(company)
+    for which in 0..3 {
+      for stage in 0..3 {
+        news = News { which, stage, units: 3, time: 0, is_retyped: false, given: :time }
+        expected.enter(company, news, is_loss: false)
+      }
+
+      news = News { which, stage: 1, units: 1, time: 1, is_retyped: false, given: :time }
+      expected.enter(company, news, is_loss: true)
+    }
+
+    for batch in batches {
+      expected.apply(company, :lock)
+      for (action, news, may_be_loss) in batch {
+        expected.apply(company, action)
+        expected.compare(company)
+        expected.enter(company, news, is_loss: may_be_loss and news.stage < 2)
+        expected.compare(company)
+      }
+    }
+  })
+}
+
 // ## Every route
 
 fn may_call(role: Str, method: Str, pattern: Str) -> Bool {

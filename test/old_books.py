@@ -9,7 +9,7 @@ import time
 
 from harness import add_handoffs, call, found_company, server, sql
 
-SHIPMENTS, MONTHS = map(int, sys.argv[1:] or [200, 96])
+SHIPMENTS, MONTHS = map(int, sys.argv[1:] or [200, 36])
 
 
 def name(month):
@@ -36,15 +36,29 @@ def report(month):
     return call(accountant, "GET", f"/months/{name(month)}")
 
 
+def rows_read():
+    """A connection's counts are only sure to be in once it has closed."""
+    while int(sql("""select count(*) from pg_stat_activity
+            where datname = current_database() and backend_type = 'client backend'""")) > 1:
+        time.sleep(0.1)
+
+    # `closing` has just one row for each month.
+    return int(sql("""select sum(count) from (
+        select relname, seq_tup_read as count from pg_stat_user_tables
+        union all select relname, idx_tup_read from pg_stat_user_indexes) counts
+        where relname <> 'closing'"""))
+
+
 def close(month):
-    """Returns the month's draft, and how long that and its lock took."""
+    """Returns the month's draft, and the seconds and the rows that it and its lock took."""
     ship(month)
+    rows_before = rows_read()
     with server():
         began = time.monotonic()
         draft = report(month)
         lock(month)
         seconds = time.monotonic() - began
-    return json.loads(draft), seconds
+    return json.loads(draft), seconds, rows_read() - rows_before
 
 
 with server():
@@ -53,7 +67,7 @@ with server():
     ship(1)
     lock(1)
 
-early, early_seconds = close(2)
+early, early_seconds, early_rows = close(2)
 assert (len(early["shipments"]), len(early["entries"])) == (SHIPMENTS + 1, 2 * SHIPMENTS)
 
 with server():
@@ -62,13 +76,16 @@ with server():
         lock(month)
     call(buyer, "PATCH", "/shipments/2", {"unit_cost": 13})
 
-late, late_seconds = close(MONTHS)
+late, late_seconds, late_rows = close(MONTHS)
 assert (len(late["shipments"]), len(late["entries"])) == (SHIPMENTS + 1, 2 * SHIPMENTS + 2)
 assert late["shipments"][0]["shipment_id"] == 1
 assert [(entry["kind"], entry["for_month"], *(tuple(line.values()) for line in entry["lines"]))
         for entry in late["entries"][:2]] == [
     ("adjustment", name(1), ("goods_in_transit", 5, 0), ("payables", 0, 5)),
     ("adjustment", name(2), ("inventory", 5, 0), ("goods_in_transit", 0, 5))]
+
+print(f"rows read: {early_rows:,} in month 2, and {late_rows:,} in month {MONTHS}")
+assert late_rows < 2 * early_rows, (late_rows, early_rows)
 
 # A smaller month is over too soon to be timed.
 if SHIPMENTS >= 5_000:
