@@ -17,6 +17,8 @@ None.
 11. Only units that the company owned when they were lost are written off, and each only once.
 12. Lost units take no further step.
 13. Records that could all be true are never a contradiction, in any order.
+14. No late news or correction is overlooked, however old its shipment.
+15. Any month whose draft can be read can be locked, and read again.
 
 ## Other rules
 - A handoff that nobody recorded has happened only if a later one proves it, whatever the times of any dated records were. Otherwise the units stay with their earlier owner, and the report counts them as `unconfirmed`, not as undecided.

@@ -8,7 +8,9 @@ An HTTP service on Postgres that works out who owned each shipment in transit wh
     export ADMIN_TOKEN=$(openssl rand -hex 16)
     kit/bin/with-database tmp/main &
 
-That serves http://127.0.0.1:8080 on a development database, and needs Postgres 14 or later to be installed. For production, build with `stet release`, and set DATABASE_URL, ADMIN_TOKEN and HOSTS (the names it answers to), and HOST and PORT if need be. Several copies can share a database. A build from before dates alone would take their noon for a real time, and an older one would leave losses out of its reports, so stop every such copy when you upgrade. It won't start on the upgraded database.
+That serves http://127.0.0.1:8080 on a development database, and needs Postgres 14 or later to be installed. For production, build with `stet release`, and set DATABASE_URL, ADMIN_TOKEN and HOSTS (the names it answers to), and HOST and PORT if need be. Several copies can share a database. An earlier build can't read all that this one saves, and could lock a month wrongly, so stop every such copy when you upgrade. It won't start on the upgraded database.
+
+The first start on books that an earlier build locked goes over every shipment once, before it serves anyone. That takes about half a minute for each million. If it's stopped, the next start goes on from there.
 
 Account 1 is an admin who signs in by ADMIN_TOKEN alone. To end that token, change the setting and restart every copy. Other accounts' tokens outlast the change, so after a leak, replace those too.
 
@@ -115,9 +117,9 @@ Handoffs that an earlier build saved in another zone keep their moments, and boo
 
 An entry is the net of these for its month. Units that were only perhaps bought aren't booked. A report that an earlier build locked stays as it was, and may have no `lost`, `losses` or `voided_losses`.
 
-A report goes over every shipment on record. With 30,000 under way, it takes about a second to make or to lock, or two to lock if it lists 60,000 losses. Other writes wait while a month is being locked. If enough of them are waiting to use up the database connections, so do reads.
+A report goes over the shipments that hadn't ended by the last locked closing, and those that have had news since that lock. So the books' age doesn't slow it, though correcting a contract's `passes_at` is news for all of its shipments. With 30,000 new shipments a month, a draft takes about a second, and a lock about three. Other writes wait while a month is being locked. If enough of them are waiting to use up the database connections, so do reads.
 
-**A draft has to fit in 1 GiB of memory, and be made within 2 minutes.** That's about 900 MB of JSON, or 1,200,000 shipments under way that are each uncertain. A lock saves its report a little at a time, and a locked report is sent the same way, so neither has a limit on its size. A lock has 30 minutes, and takes about twice as long as its draft.
+**A draft has to fit in 1 GiB of memory, and be made within 2 minutes.** That's about 900 MB of JSON, or 1,200,000 shipments under way that are each uncertain. A lock saves its report a little at a time, and a locked report is sent the same way, so neither has a limit on its size. A lock has 30 minutes, and takes two or three times as long as its draft.
 
 ## What's proved
 These hold for one shipment, given its terms, prices, handoffs and losses. They take it that no loss has gone unrecorded.
@@ -150,7 +152,7 @@ The database refuses any write, from any program, that would:
 - lock a month out of order, or change the books once one is locked
 - store a token for account 1
 
-A report still fails if it meets a shipment that got past those rules, as it could with the triggers turned off. It also fails if what's worked out from a shipment's dates is impossible, such as more units loaded than picked up.
+It also notes each write to a shipment, its handoffs, its losses or its terms as news, from any program. With the triggers turned off, a report can overlook such a write. A report or an upgrade fails if it meets a shipment that got past those rules. Either also fails if what's worked out from a shipment's dates is impossible, such as more units loaded than picked up.
 
 ## What's only tested
 - **Whole reports.** A plain model tries every place that a few units could have been. The server is compared with it through partial handoffs, losses, dates alone, voids, corrections and locks, on every field of `shipments`, `totals`, `uncertain`, `losses` and `entries`. That's what covers loading and saving, which shipments are listed, the company's total, the missing records, each line's account, that `unconfirmed` is no larger than need be, that each adjustment lands once in the next open month, that each loss is listed once and in the right report, and that no doubt about a locked month goes unlisted.

@@ -70,10 +70,14 @@ pub Office is verbs.Caller<Bearer> {
 type WriteTurn {}
 WriteTurn is tables.Shared { name = "write_turn" }
 
+fn take_turn(edit tx: Tx) {
+  _ = row.required(tx.one<Int>("select id from {WriteTurn.rows()} for update"))
+}
+
 // Returns the id of the caller's account.
 fn admit_writer(by: SignedIn<Bearer>, role: Role, edit tx: Tx) -> Int {
   if by.role != Int(role) { fail error.forbidden("That's only for the {role} role.") }
-  _ = row.required(tx.one<Int>("select id from {WriteTurn.rows()} for update"))
+  take_turn(edit tx)
 
   // Their token may have been replaced since they signed in. From here on it can't be, since the
   // admin takes turns too.
@@ -125,6 +129,16 @@ pub Accountant is verbs.Caller<Bearer> {
 }
 
 pub fn Accountant.office(self) -> Office { Office {} }
+
+// The server itself, before it serves anyone.
+pub check Upgrade {}
+
+pub fn upgrade_turn(edit tx: Tx) -> Upgrade {
+  take_turn(edit tx)
+  Upgrade {}
+}
+
+pub fn Upgrade.office(self) -> Office { Office {} }
 
 // ## Tables
 
@@ -298,4 +312,33 @@ pub fn listed_voids(_: Office) -> sql.Rows<ListedVoids> { ListedVoids.rows().rea
 
 pub fn Accountant.listed_voids(self) -> sql.Writable<ListedVoids, sql.Everyone> {
   ListedVoids.rows()
+}
+
+pub type Unsettled {}
+Unsettled is tables.Shared { name = "unsettled" }
+
+pub fn unsettled(_: Office) -> sql.Rows<Unsettled> { Unsettled.rows().read_only() }
+
+pub fn Accountant.unsettled(self) -> sql.Writable<Unsettled, sql.Everyone> { Unsettled.rows() }
+
+pub fn Upgrade.unsettled(self) -> sql.Writable<Unsettled, sql.Everyone> { Unsettled.rows() }
+
+pub type ChangedTerms {}
+ChangedTerms is tables.Shared { name = "changed_terms" }
+
+pub fn changed_terms(_: Office) -> sql.Rows<ChangedTerms> { ChangedTerms.rows().read_only() }
+
+pub fn Accountant.changed_terms(self) -> sql.Writable<ChangedTerms, sql.Everyone> {
+  ChangedTerms.rows()
+}
+
+pub type UpgradeProgress {}
+UpgradeProgress is tables.Shared { name = "upgrade_progress" }
+
+pub fn is_upgrading() -> Bool {
+  db.one<Int>("select after_id from {UpgradeProgress.rows()}") is not none
+}
+
+pub fn Upgrade.progress(self) -> sql.Writable<UpgradeProgress, sql.Everyone> {
+  UpgradeProgress.rows()
 }

@@ -535,5 +535,75 @@ pub Migrations is db.Schema {
     ),
     db_rules.on_update("part_is_final", "report_part", "false"),
     db_rules.on_delete("part_is_kept", "report_part", "false"),
+    // A report reviews just the shipments that are `unsettled`, or whose contract has changed its
+    // terms. Any write notes its news here, whatever program makes it. A lock then clears the
+    // contracts, and the shipments that have ended. A trigger waits for that, or its note could be
+    // cleared by a lock that hadn't seen the news.
+    db.step(
+      "create_unsettled",
+      """
+        create table unsettled (shipment_id bigint primary key);
+        create table changed_terms (contract_id bigint primary key);
+        create function note_shipment() returns trigger language plpgsql as $$
+        begin
+          perform from write_turn for key share;
+          insert into unsettled values (new.id) on conflict do nothing;
+          return null;
+        end $$;
+        create function note_record() returns trigger language plpgsql as $$
+        begin
+          perform from write_turn for key share;
+          insert into unsettled
+            select id from (values (old.shipment_id), (new.shipment_id)) ids (id) where id is not null
+            on conflict do nothing;
+          return null;
+        end $$;
+        create function note_terms() returns trigger language plpgsql as $$
+        begin
+          if (old.id, old.passes_at) is distinct from (new.id, new.passes_at) then
+            perform from write_turn for key share;
+            insert into changed_terms values (old.id) on conflict do nothing;
+          end if;
+          return null;
+        end $$
+        """,
+    ),
+    db.step(
+      "note_shipments",
+      """
+        create trigger is_news after insert or update on shipment
+          for each row execute function note_shipment()
+        """,
+    ),
+    db.step(
+      "note_handoffs",
+      """
+        create trigger is_news after insert or update or delete on handoff
+          for each row execute function note_record()
+        """,
+    ),
+    db.step(
+      "note_losses",
+      """
+        create trigger is_news after insert or update or delete on loss
+          for each row execute function note_record()
+        """,
+    ),
+    db.step(
+      "note_terms",
+      """
+        create trigger is_news after update or delete on contract
+          for each row execute function note_terms()
+        """,
+    ),
+    // While `upgrade_progress` has a row, upgrade.stet has yet to look at the shipments after it.
+    db.step(
+      "unsettle_all",
+      """
+        insert into unsettled select id from shipment order by id on conflict do nothing;
+        create table upgrade_progress (after_id bigint primary key);
+        insert into upgrade_progress select 0 where exists (select from closing)
+        """,
+    ),
   ]
 }

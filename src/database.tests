@@ -78,6 +78,73 @@ test "no write puts a record outside its own day" {
   expect outcome(["update loss set not_after = {day(2)}"]) == "loss_within_day"
 }
 
+fn noted() -> List<Text> {
+  test_db.connect(connection => with db.Pool = db.new_pool(), db.Db = connection {
+    db.all<Text>("""
+      select 'shipment ' || shipment_id from unsettled
+      union all select 'contract ' || contract_id from changed_terms order by 1
+      """)
+  })
+}
+
+// Shipment 1 has a handoff and a loss, 2 has none, and neither has news.
+fn add_settled_shipments() {
+  add_shipment()
+  expect outcome([
+    "insert into shipment values (2, 'T', 'Tea', 100, 2.50, 1, null, null, 1)",
+    new_handoff(1, :loading, 60, 1),
+    new_loss(1, :loading, 10, 2),
+  ]) == "saved"
+  expect outcome(["delete from unsettled"]) == "saved"
+}
+
+fn noted_after(statement: sql.Statement) -> Text {
+  expect outcome([statement]) == "saved"
+  found = noted().join(", ")
+  expect outcome(["delete from unsettled", "delete from changed_terms"]) == "saved"
+  found
+}
+
+test "any write that could change a report is noted as news" {
+  add_settled_shipments()
+  expect noted_after(new_handoff(2, :pickup, 1, 0)) == "shipment 1"
+  expect noted_after(new_loss(2, :loading, 1, 2)) == "shipment 1"
+  expect noted_after("update handoff set voided_at = now() where id = 2") == "shipment 1"
+  expect noted_after("update loss set voided_at = now() where id = 2") == "shipment 1"
+  expect noted_after("update handoff set shipment_id = 2 where id = 1") == "shipment 1, shipment 2"
+  expect noted_after("update loss set shipment_id = 2 where id = 1") == "shipment 1, shipment 2"
+  expect noted_after("delete from handoff where id = 1") == "shipment 2"
+  expect noted_after("delete from loss where id = 1") == "shipment 2"
+  expect noted_after("update shipment set unit_cost = 3 where id = 2") == "shipment 2"
+  expect noted_after("insert into shipment values (3, 'U', 'Tea', 1, 1, 1, null, null, 1)")
+    == "shipment 3"
+  expect noted_after("update contract set passes_at = 'pickup'") == "contract 1"
+  expect noted_after("update contract set passes_at = 'pickup', counterparty = 'Zenith'") == ""
+}
+
+// The first transaction does as a lock would. The second doesn't take a turn, as a route would.
+test "news that's written during a lock is still noted after it" {
+  add_settled_shipments()
+  expect outcome(["insert into unsettled values (1)"]) == "saved"
+  _ = tasks.map_index(
+    2,
+    i => test_db.connect(
+      db.all_read_committed(),
+      connection => with db.Pool = db.new_pool(), db.Db = connection {
+        db.transaction(tx => if i == 0 {
+          _ = tx.one<Int>("select id from write_turn for update")
+          for _ in 0..10 { _ = tx.one<Int>("select count(*) from handoff") }
+          tx.execute("delete from unsettled")
+        } else {
+          for _ in 0..3 { _ = tx.one<Int>("select count(*) from handoff") }
+          tx.execute("update handoff set voided_at = now()")
+        })
+      },
+    ),
+  )
+  expect noted() == ["shipment 1"]
+}
+
 // A row's quantity can be changed, or another row can take its id. Within one statement, the
 // handoffs' foreign key doesn't notice that the first was deleted or renumbered.
 type Way = update | delete | renumber

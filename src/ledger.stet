@@ -244,6 +244,12 @@ pub fn Period.has(self, moment: Moment) -> Bool {
   moment < @closes_at and (@opens_at is none or @opens_at is some(opening) and opening <= moment)
 }
 
+// Whether the period closes just as it opened, since no event's time or day begins or ends in it.
+pub fn Goods.is_idle(self, period: Period) -> Bool {
+  period.opens_at is not none
+    and not @journey.events.any(event => period.has(event.earliest()) or period.has(event.latest()))
+}
+
 // What has yet to be booked for a period, beyond what has been. Once the period is locked, that's
 // the adjustment for late news.
 pub fn Goods.still_due(self, period: Period, booked: Amounts) -> Amounts {

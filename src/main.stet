@@ -17,6 +17,7 @@ import ./handoffs
 import ./losses
 import ./months
 import ./shipments
+import ./upgrade
 
 fn add_routes(edit router: http.Router<Bearer>) {
   accounts.add_routes(edit router)
@@ -47,6 +48,7 @@ fn main() {
   // Writers take turns (see access.stet), so each sees all that those before it did.
   var opened = db.open_from_settings(db.all_read_committed())
   opened.migrate<database.Migrations>()
+  with Db = opened { upgrade.finish() }
 
   // Up to four cores serve requests. They share what's created above, and the database's
   // connections. Each has its own copy of anything that's created inside this call.

@@ -1390,6 +1390,78 @@ test "a void that an earlier build passed over is listed by the next open month"
   })
 }
 
+// ## Shipments that have ended
+
+// All 10 units are delivered in July, which is locked.
+fn ten_delivered() -> Company {
+  company = ten_units()
+  expect company.enter(lot, "delivery", 10, "2026-07-25T10:00").status() == 201
+  expect company.lock("2026-07").status() == 201
+  company
+}
+
+fn unsettled() -> List<Text> {
+  test_db.rows("select shipment_id from unsettled order by 1").filter_map(row => row[0])
+}
+
+test "a shipment is reviewed until a locked month has its end, and again once it has news" {
+  with_server(() => {
+    company = ten_delivered()
+    _ = company.buy("T", "loading")
+    expect company.lock("2026-08").status() == 201 and unsettled() == ["2"]
+
+    expect company.buyer.patch(lot, `{"quantity":12}`).status() == 200
+    expect company.lock("2026-09").status() == 201 and unsettled() == ["1", "2"]
+    expect company.report("2026-10").int_at("shipments.0.owners.supplier") == 2
+  })
+}
+
+test "news of an ended shipment that races a lock is booked exactly once" {
+  with_server(() => {
+    company = ten_delivered()
+    statuses = tasks.map_index(4, i => match i {
+      0 => company.buyer.patch(lot, `{"unit_cost":13}`).status()
+      1 => company.lock("2026-08").status()
+      2 => company.buyer.patch("/contracts/1", `{"passes_at":"delivery"}`).status()
+      else => company.forwarder.client.delete("{lot}/handoffs/3").status()
+    })
+
+    expect statuses == [200, 201, 200, 204] and company.lock("2026-09").status() == 201
+    expect test_db.rows("select sum(inventory), sum(payables) from entry") == [["0.00", "0.00"]]
+  })
+}
+
+// July is locked, with 10 units delivered for each of 5,003 shipments. The first has since had its
+// cost corrected, and so has the last. The second has more units to come.
+test "an upgrade settles just the old shipments that have ended and have no news" {
+  set_time_limit(2m)
+  saved: [Sql; 7] = [
+    "insert into books values (1, 'UTC', 'USD', '2026-07')",
+    "insert into contract values (1, 'PO', 'purchase', 'Acme', 'loading')",
+    """
+      insert into shipment
+      select id, 'S' || id, 'Kettles', 10, 12.50, 1, null, null, 1 from generate_series(1, 5003) id
+      """,
+    """
+      insert into handoff
+      select id, id, 'delivery', 10, 'R', '', 'UTC', '2026-07-20 10:00Z', 1 from shipment
+      """,
+    """
+      with locked as (insert into closing values ('2026-07', '2026-08-01 00:00Z', now(), 1, 'null'))
+      insert into entry select id, '2026-07', '2026-07', 125, 0, 0, 0, 0, -125, 0 from shipment
+      """,
+    "update shipment set unit_cost = 13 where id in (1, 5003)",
+    "update shipment set quantity = 11 where id = 2",
+  ]
+  test_db.run(main, database.Migrations.steps[..42], inserts: saved, () => {
+    company = hire()
+    expect unsettled() == ["1", "2", "5003"]
+    expect company.report("2026-08").int_at("shipments.0.shipment_id") == 2
+    expect company.entries("2026-08")
+      == List.filled(2, "adjustment 2026-07: inventory 5.00, payables -5.00")
+  })
+}
+
 // ## Dates alone
 
 // The shipment at `lot` has 10 units that cost 12.50, and no records.
@@ -1938,8 +2010,24 @@ test "and when losses are voided as often as they're entered" (batches: [[LossNe
   )
 }
 
+// Leaves the database as the migrations leave an earlier build's, and starts the server on it.
+fn upgrade_again() {
+  kill()
+  with db.Pool = db.new_pool(), db.Db = test_db.of_scene() {
+    db.transaction(tx => {
+      tx.execute("delete from changed_terms")
+      tx.execute("insert into unsettled select id from shipment on conflict do nothing")
+      tx.execute("insert into upgrade_progress values (0)")
+    })
+  }
+
+  start([])
+}
+
 // Other news seldom finishes a shipment. Here they all arrive in December, which is then locked.
-test "and when the news is of shipments that had ended" (batches: [[(Action, News, Bool); 2]; 2]) {
+test "and when the news is of shipments that had ended, with or without an upgrade" (
+  batches: [[(Action, News, Bool); 2]; 2],
+) {
   set_time_limit(5m)
   with_server(() => {
     company = found_company()
@@ -1962,6 +2050,9 @@ test "and when the news is of shipments that had ended" (batches: [[(Action, New
         expected.enter(company, news, is_loss: may_be_loss and news.stage < 2)
         expected.compare(company)
       }
+
+      upgrade_again()
+      expected.compare(company)
     }
   })
 }

@@ -17,7 +17,6 @@ import ./records
 import ./report { Findings, Listed, Month, Ownership, Scope }
 
 pub fn add_routes(edit router: http.Router<Bearer>) {
-  // A report goes over every shipment there has ever been, so no late news can be overlooked.
   router.with(http.Options { cpu: 60s, memory: 1 << 30 }, reports => {
     reports.stream("GET /months/:month", show_report)
 
@@ -71,11 +70,20 @@ fn Calendar.scope(self, name: YearMonth, now: Moment) -> Scope {
     fail error.not_found("The books have no such month.")
   }
 
+  @scope_of(name)
+}
+
+fn Calendar.scope_of(self, name: YearMonth) -> Scope {
   Scope {
     month: @month(name),
     previous: @before(name).map(previous => @month(previous)),
     adjusted: if name == @next_open() { @locks.map(locked => @month(locked.month)) } else { [] },
   }
+}
+
+pub fn next_open_scope(office: Office, edit tx: Tx) -> Scope {
+  calendar = load_calendar(office, edit tx)
+  calendar.scope_of(calendar.next_open())
 }
 
 fn Calendar.heading(self, month: Month, status: Status) -> Heading {
@@ -93,17 +101,17 @@ const items_at_once = 2_000
 // Calls `use` with the findings for a few shipments at a time, in order of id.
 fn review(office: Office, edit tx: Tx, scope: Scope, use: fn(edit Tx, Findings) fails error.Error) {
   records.use_indexes(edit tx)
-  var findings = Findings {}, after_id = 0
-  loop {
-    batch = records.load_batch(office, edit tx, access.shipments(office), after_id)
-    after_id = batch.last()?.id else return use(edit tx, findings)
-    for shipment in batch {
+  var findings = Findings {}
+  for batch in records.to_review(office, edit tx).chunks(records.batch_size) {
+    for shipment in records.load(office, edit tx, batch) {
       findings.add(shipment, scope)
       if findings.item_count() >= items_at_once {
         use(edit tx, replace(edit findings, Findings {}))
       }
     }
   }
+
+  use(edit tx, findings)
 }
 
 // A draft is all in memory before it's sent, so that a slow client doesn't hold its snapshot open.
@@ -127,7 +135,18 @@ fn find_report(office: Office, edit tx: Tx, month: YearMonth) -> Found {
 }
 
 fn show_report(office: Office, edit out: http.Stream, month: YearMonth) {
-  match take tasks.limit_waits(2m, () => db.snapshot(tx => find_report(office, edit tx, month))) {
+  found = tasks.limit_waits(
+    2m,
+    () => db.snapshot(tx => find_report(office, edit tx, month)) catch e {
+      fail if tasks.cancel_reason() is some(:timed_out) {
+        error.new(504, "it took too long")
+      } else {
+        e
+      }
+    },
+  )
+
+  match take found {
     :drafted(written) => out.send_with(http.json(200, ""), to => {
       to.set_length(written.sum(part => part.text.size))
       for part in written { to.add(part.text) }
@@ -191,6 +210,7 @@ fn lock(accountant: Accountant, edit tx: Tx, month: YearMonth) -> Created<Lock> 
   })
 
   _ = tx.insert_all(accountant.report_parts(), writer.finish())
+  tx.execute("delete from {accountant.changed_terms()}")
   Created(Lock { month, closes_at, locked_at: now, locked_by: accountant.id })
 }
 
@@ -213,11 +233,14 @@ fn save(accountant: Accountant, edit tx: Tx, month: YearMonth, findings: Finding
     findings.changed_doubts,
     on_conflict: "(shipment_id, month) do update set undecided = excluded.undecided",
   )
+
+  // This report has all the news of these, so they're settled until there's more.
+  tx.execute("delete from {accountant.unsettled()} where shipment_id = any({findings.ended})")
 }
 
 // This answers for any shipment, and by what's known today, even if the month is locked.
 fn show_ownership(office: Office, edit tx: Tx, id: Int, month: YearMonth) -> Ownership {
   scope = load_calendar(office, edit tx).scope(month, Clock.now())
-  found = records.load_batch(office, edit tx, access.shipments(office).where("id = {id}"))
+  found = records.load(office, edit tx, [id])
   error.found(found.first()).ownership(scope.month.period.closes_at)
 }

@@ -2,7 +2,8 @@
 import sql { Row }
 import time { YearMonth }
 import server/db { Tx }
-import ./access { Office, Shipments }
+import server/row
+import ./access { Office }
 import ./journey { Event, Journey, Quantity, Step }
 import ./ledger { Amounts, Goods, Price }
 import ./ownership { Terms }
@@ -25,32 +26,46 @@ data LossOf is Row { shipment_id: Int, loss: Loss, listed_in: YearMonth? }
 data VoidOf is Row { shipment_id: Int, loss_id: Int, listed_in: YearMonth? }
 data Booked is Row { shipment_id: Int, for_month: YearMonth, amounts: Amounts }
 
-const batch_size = 200
+// A report loads this many shipments at a time, so that their events needn't all be in memory.
+pub const batch_size = 200
 
-// Call this before loading many batches. Postgres would otherwise read the whole of a table for
-// each one, if it last measured that table when it was small, as it may have just before a lock
-// fills it.
+// Call this before loading many batches, so that Postgres looks up each row by an index. Otherwise
+// it may read a whole table for each batch, if it last measured that table when it was small, as
+// just before a lock fills it. And a bitmap scan goes over deleted rows again until they're
+// vacuumed. It takes such a plan for a costly one, which it would stop to compile.
 pub fn use_indexes(edit tx: Tx) {
-  _ = tx.one<Text>(
-    "select set_config('enable_seqscan', 'off', true) || set_config('jit', 'off', true)"
-  )
+  _ = tx.all<Text>("""
+    select set_config(setting, 'off', true) from unnest(array[
+      'enable_seqscan', 'enable_bitmapscan', 'enable_hashjoin', 'enable_mergejoin', 'jit']) setting
+    """)
 }
 
-// Returns the next few of `rows` in order of id, so that their events needn't all be in memory.
-pub fn load_batch(
-  office: Office,
-  edit tx: Tx,
-  rows: sql.Rows<Shipments>,
-  after_id: Int = 0,
-) -> List<Shipment> {
+data Ids is Row { ids: List<Int> }
+
+// The ids of all the shipments that an open month's report can have anything to say about, in
+// order.
+pub fn to_review(office: Office, edit tx: Tx) -> List<Int> {
+  changed = tx.all<Int>("select contract_id from {access.changed_terms(office)}")
+  row.required(tx.one<Ids>("""
+    select array(
+      select shipment_id from {access.unsettled(office)}
+      union
+      select id from {access.shipments(office)} where purchase_id = any({changed})
+      union
+      select id from {access.shipments(office)} where sale_id = any({changed})
+      order by 1) as ids
+    """)).ids
+}
+
+// Returns those of the shipments that exist, in order of id.
+pub fn load(office: Office, edit tx: Tx, ids: [Int]) -> List<Shipment> {
   contracts = access.contracts(office)
   batch = tx.all<Stored>("""
     select shipment.*,
       (select passes_at from {contracts} where contract.id = shipment.purchase_id) as bought_at,
       (select passes_at from {contracts} where contract.id = shipment.sale_id) as sold_at
-    from {rows} where id > {after_id} order by id limit {batch_size}
+    from {access.shipments(office)} where id = any({ids}) order by id
     """)
-  ids = batch.map(stored => stored.id)
 
   standing = access.all_handoffs(office).where("voided_at is null")
   var events = Map<Int, List<Event>>()

@@ -195,6 +195,9 @@ pub data Entry {
 pub Entry is Json { skip amounts }
 
 fn Shipment.entry(self, month: Month, kind: EntryKind) -> Entry? {
+  // In old books nearly every month is like this, so it has to be quick.
+  if not @booked.has(month.name) and @goods.is_idle(month.period) { return none }
+
   amounts = @goods.still_due(month.period, @booked.get(month.name) else Amounts {})
   if amounts == Amounts {} { return none }
   Entry {
@@ -222,6 +225,7 @@ pub data Findings {
   voided_losses: List<VoidedLoss> = [],
   entries: List<Entry> = [],
   changed_doubts: List<Doubt> = [],  // A lock saves these, so that each is listed once.
+  ended: List<Int> = [],  // These are the ids of the shipments that had ended by the closing.
 }
 
 pub fn Findings.item_count(self) -> Int {
@@ -231,6 +235,7 @@ pub fn Findings.item_count(self) -> Int {
     + @voided_losses.size
     + @entries.size
     + @changed_doubts.size
+    + @ended.size
 }
 
 pub fn Findings.add(edit self, shipment: Shipment, scope: Scope) {
@@ -264,6 +269,8 @@ pub fn Findings.add(edit self, shipment: Shipment, scope: Scope) {
     @shipments.push(ownership)
   }
 
+  if shipment.has_ended(closing) { @ended.push(shipment.id) }
+
   // Late news can leave any locked month in doubt. The last of them is `previous`, listed below.
   for i, month in scope.adjusted {
     next_locked = scope.adjusted.get(i + 1)
@@ -287,4 +294,12 @@ pub fn Findings.add(edit self, shipment: Shipment, scope: Scope) {
   if not scope.adjusted.is_empty() { @voided_losses.append(shipment.voided_losses()) }
   @entries.append(scope.adjusted.filter_map(month => shipment.entry(month, :adjustment)))
   if shipment.entry(scope.month, :regular) is some(entry) { @entries.push(entry) }
+}
+
+// Whether no open month has anything to say about it, if `scope` is the next one's.
+pub fn Shipment.is_settled(self, scope: Scope) -> Bool {
+  last_locked = scope.previous else return false
+  var findings = Findings {}
+  findings.add(self, scope)
+  @has_ended(last_locked.period.closes_at) and findings.item_count() == findings.ended.size
 }
