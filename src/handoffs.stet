@@ -146,6 +146,5 @@ data MissingRecords is Json { missing: List<Missing> }
 fn list_missing(caller: SignedIn<Bearer>, edit tx: Tx, id: Int) -> MissingRecords {
   shipment = error.found(tx.find<Assignment>(access.assignments(caller), id))
   recorded = events_of(edit tx, access.handoffs(caller), access.losses(caller), id)
-  followed = Journey.of(shipment.quantity, recorded) else panic("saved events fit their shipment")
-  MissingRecords { missing: followed.missing() }
+  MissingRecords { missing: Journey.of_saved(shipment.quantity, recorded).missing() }
 }

@@ -23,7 +23,7 @@ pub data Event is Row {
   is_loss: Bool = false,
   not_before: Moment? = none,
   not_after: Moment? = none,
-} where not is_loss or step is not :delivery
+} where (not is_loss or step is not :delivery) and (not_before else at) <= at <= (not_after else at)
 
 pub fn Event.earliest(self) -> Moment { @not_before else @at }
 pub fn Event.latest(self) -> Moment { @not_after else @at }
@@ -233,7 +233,7 @@ spec fn has_only_recorded_deliveries(trail: [Progress], events: [Event]) -> Bool
 // Take any two times, in microseconds. A unit can't be in more than one of these: the deliveries
 // and the losses after loading before the first, the loadings between the two, the losses after
 // pickup before the second, and the pickups from the second on.
-spec fn units_needed(events: [Event], first: Int, second: Int) -> Int {
+pub spec fn units_needed(events: [Event], first: Int, second: Int) -> Int {
   events.sum(event => {
     at = event.at.micros()
     counts = match event.step {
@@ -246,8 +246,7 @@ spec fn units_needed(events: [Event], first: Int, second: Int) -> Int {
   })
 }
 
-// This doesn't depend on the order that the events are listed in. The database keeps it too, as
-// `handoffs_fit`.
+// Whether the events fit if each was at its `at`.
 pub spec fn fits(events: [Event], quantity: Int) -> Bool {
   every first: Int {
     every second: Int {
@@ -256,26 +255,97 @@ pub spec fn fits(events: [Event], quantity: Int) -> Bool {
   }
 }
 
+// This counts an event only if `units_needed` would at every time within its day.
+pub spec fn surely_needed(events: [Event], first: Int, second: Int) -> Int {
+  events.sum(event => {
+    (earliest, latest) = (event.earliest().micros(), event.latest().micros())
+    counts = match event.step {
+      :delivery => latest < first
+      :loading => if event.is_loss { latest < first } else { first <= earliest and latest < second }
+      :pickup => if event.is_loss { latest < second } else { second <= earliest }
+    }
+
+    if counts { event.quantity } else { 0 }
+  })
+}
+
+// Whether the events fit at some times within their days. This doesn't depend on the order that
+// they're listed in. The database keeps it too, as `handoffs_fit`.
+pub spec fn could_fit(events: [Event], quantity: Int) -> Bool {
+  every first: Int {
+    every second: Int {
+      if first <= second { surely_needed(events, first, second) <= quantity }
+    }
+  }
+}
+
+// Whether `parts` could be how the event's units really moved, together or not.
+spec fn Event.could_be(self, parts: [Event]) -> Bool {
+  parts.sum(part => part.quantity) == @quantity and every part in parts {
+    part.step == @step and part.is_loss == @is_loss and @earliest() <= part.at <= @latest()
+  }
+}
+
+// Records that could all be true are never a contradiction. `real` has what happened for each one.
+pub proof fn true_records_fit(quantity: Quantity, recorded: [Event], real: [List<Event>]) {
+  require real.size == recorded.size, every i, event in recorded { event.could_be(real[i]) }
+  claim if fits(real.flat_map(parts => parts), quantity) { could_fit(recorded, quantity) }
+
+  prove every first: Int {
+    every second: Int {
+      surely_needed(recorded, first, second)
+        <= units_needed(real.flat_map(parts => parts), first, second)
+    }
+  } by {
+    real_times_need_more(recorded, real, first, second)
+  }
+}
+
 // So voiding a handoff or a loss needs no check.
 pub proof fn the_rest_still_fit(quantity: Quantity, recorded: [Event], voided: Int, rest: [Event]) {
   require 0 <= voided < recorded.size, is_permutation(rest, recorded.without(voided))
-  claim if fits(recorded, quantity) { fits(rest, quantity) }
+  claim if Journey.of(quantity, recorded) is not none { Journey.of(quantity, rest) is not none }
 }
+
+fn has_dates(events: [Event]) -> Bool { events.any(event => event.earliest() != event.latest()) }
 
 // Returns none if the events can't all be true of so few units, at any times within their days.
 pub fn Journey.of(quantity: Quantity, recorded: [Event]) -> Journey? {
+  claim never panics
+  claim (result is not none) == could_fit(recorded, quantity)
+  claim if result is some(journey) {
+    journey.quantity == quantity
+      and journey.is_timed() == not has_dates(recorded)
+      and if journey.is_timed() { is_permutation(journey.events, recorded) }
+  }
+
+  proof same_fit(recorded, quantity)
+  if has_dates(recorded) {
+    Journey.dated(quantity, recorded)
+  } else {
+    Journey.timed(quantity, recorded)
+  }
+}
+
+fn Journey.dated(quantity: Quantity, recorded: [Event]) -> Journey? {
+  claim (result is not none) == could_fit(recorded, quantity)
+  claim if result is some(journey) { journey.quantity == quantity and not journey.is_timed() }
+
+  var journey = try Journey.timed(quantity, leeway.best_times(recorded))
+  end = journey.events.size
+  proof few_units_fit(recorded, quantity)
+  journey.leeway = Leeway.of(recorded, journey.least[end], journey.conceivable[end])
+  journey
+}
+
+// This takes each event to have been at its `at`.
+fn Journey.timed(quantity: Quantity, recorded: [Event]) -> Journey? {
   claim (result is not none) == fits(recorded, quantity)
   claim if result is some(journey) {
-    journey.quantity == quantity and is_permutation(journey.events, recorded)
+    journey.quantity == quantity and journey.is_timed() and is_permutation(journey.events, recorded)
   }
 
-  claim if result is some(journey) {
-    journey.is_timed() == recorded.all(event => event.earliest() == event.latest())
-  }
-
-  has_dates = recorded.any(event => event.earliest() != event.latest())
-  var events = if has_dates { leeway.best_times(recorded) } else { copy recorded }
-  events.sort_by(event => (event.at, event.rank()))
+  events = recorded.sorted_by(event => (event.at, event.rank()))
   least = try follow(quantity, events)
   proved = least[events.size]
   finished = Progress {
@@ -287,8 +357,12 @@ pub fn Journey.of(quantity: Quantity, recorded: [Event]) -> Journey? {
 
   most = trace_back(quantity, events, least, proved)
   conceivable = trace_back(quantity, events, least, finished)
-  widened = if has_dates { some(Leeway.of(recorded, proved, finished)) } else { none }
-  Journey { quantity, events, least, most, conceivable, leeway: widened }
+  Journey { quantity, events, least, most, conceivable, leeway: none }
+}
+
+// Saved events fit, since each was checked as it was added and the rest still fit after a void.
+pub fn Journey.of_saved(quantity: Quantity, recorded: [Event]) -> Journey {
+  Journey.of(quantity, recorded) else panic("saved events fit their shipment")
 }
 
 fn follow(quantity: Quantity, events: [Event]) -> List<Progress>? {

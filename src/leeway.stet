@@ -1,49 +1,109 @@
 // How far a shipment's units had got, if some of its events have only a date. Such an event's units
 // may have moved at any times within its day.
+
+part proofs/leeway
+
 import ./journey { Bounds, Event, Progress, Quantity, Step }
 
 // Gives the events the times within their days at which they prove least, at every step. So if any
 // times would fit, these do. A pickup is as early as it can be, and the rest are as late, except
 // that a loading's units go earlier if a delivery or a loss needs them. That may split it in parts.
 pub fn best_times(events: [Event]) -> List<Event> {
-  var timed = List<Event>(), waiting = List<Event>()
-  for event in events {
-    match event.step {
-      :pickup if not event.is_loss => timed.push(part_of(event, event.quantity, event.earliest()))
-      :loading if not event.is_loss => waiting.push(event)
-      else => timed.push(part_of(event, event.quantity, event.latest()))
-    }
+  claim every quantity: Int {
+    journey.fits(result, quantity) == journey.could_fit(events, quantity)
   }
 
-  waiting.sort_with((a, b) => a.earliest() > b.earliest())
-  var begun = Heap<Event>()
-  for need in timed.filter(event => event.step is not :pickup).sorted_by(event => event.at) {
-    while waiting.last() is some(next) and next.earliest() <= need.at {
-      begun.push(next, ends_sooner)
-      _ = waiting.pop()
-    }
+  loadings = events.filter(is_loading)
+  others = events.filter(event => not is_loading(event)).map(at_best_time)
+  needs = others.filter(event => event.step is not :pickup).sorted_by(event => event.at)
+  timed = time_loadings(loadings, needs)
+  prove every quantity: Int {
+    journey.fits(others + timed, quantity) == journey.could_fit(events, quantity)
+  } by {
+    best_times_fit(events, loadings, others, needs, timed, quantity)
+  }
 
-    // The loadings that end soonest are the least use to any later need.
+  others + timed
+}
+
+// This is for any event but a loading.
+fn at_best_time(event: Event) -> Event {
+  is_pickup = event.step is :pickup and not event.is_loss
+  part_of(event, event.quantity, if is_pickup { event.earliest() } else { event.latest() })
+}
+
+fn is_loading(event: Event) -> Bool { event.step is :loading and not event.is_loss }
+
+// `needs` has the deliveries and the losses after loading.
+fn time_loadings(loadings: [Event], needs: [Event]) -> List<Event> {
+  proved require are_loadings(loadings)
+  proved require every i in 0..needs.size {
+    every j in 0..i { needs[j].at <= needs[i].at }
+  }
+
+  claim are_loadings(result)
+  claim is_split(loadings, result, [])
+  claim is_thrifty(loadings, needs, needs, result, [])
+
+  // The loadings that end soonest are used first, since they're the least use to a later need.
+  var left = loadings.sorted_by(loading => -loading.latest().micros()), timed = List<Event>()
+  spec var met = List<Event>()
+  proof thrifty_at_first(loadings, needs, left)
+  for i, need in needs {
+    invariant are_loadings(left) and are_loadings(timed) and ends_last_first(left)
+    invariant is_split(loadings, timed, left)
+    invariant is_spent(met, timed)
+    invariant is_thrifty(loadings, needs, met, timed, left)
+    invariant total(met) == total(needs[..i])
+    invariant every time: Int { units_before(met, time) == units_before(needs[..i], time) }
+
+    proof needs_so_far(needs, i)
     var unmet = need.quantity
-    while unmet > 0 and begun.pop(ends_sooner) is some(loading) {
-      used = min(unmet, loading.quantity)
-      unmet -= used
-      timed.push(part_of(loading, used, min(need.at, loading.latest())))
-      if used < loading.quantity {
-        begun.push(Event { ..loading, quantity: loading.quantity - used }, ends_sooner)
+    while unmet > 0
+        and left.find_last_where(loading => loading.earliest() <= need.at) is some(next) {
+      invariant are_loadings(left) and are_loadings(timed) and ends_last_first(left)
+      invariant is_split(loadings, timed, left)
+      invariant is_spent(met, timed)
+      invariant is_thrifty(loadings, needs, met, timed, left)
+      invariant total(met) == total(needs[..i]) + need.quantity - unmet
+      invariant every time: Int {
+        units_before(met, time)
+          == units_before(needs[..i], time)
+            + if need.at.micros() < time { need.quantity - unmet } else { 0 }
       }
+
+      spec before = left
+      used = min(unmet, left[next].quantity)
+      loaded = part_of(left[next], used, min(need.at, left[next].latest()))
+      if used == left[next].quantity { _ = left.remove(next) } else { left[next].quantity -= used }
+      proof thrifty_after_use(
+        loadings,
+        needs,
+        met,
+        timed,
+        before,
+        Event { ..need, quantity: used },
+        next,
+        loaded,
+        left,
+      )
+      spec met = met + [Event { ..need, quantity: used }]
+      timed.push(loaded)
+      unmet -= used
     }
+
+    proof thrifty_without_use(loadings, needs, met, timed, left, Event { ..need, quantity: unmet })
+    spec met = met + [Event { ..need, quantity: unmet }]
   }
 
-  unused = waiting + begun.into_list()
-  timed + unused.map(loading => part_of(loading, loading.quantity, loading.latest()))
+  last = left.map(loading => part_of(loading, loading.quantity, loading.latest()))
+  proof thrifty_at_last(loadings, needs, met, timed, left, last)
+  timed + last
 }
 
 fn part_of(event: Event, quantity: Quantity, at: Moment) -> Event {
   Event { ..event, quantity, at, not_before: event.earliest(), not_after: event.latest() }
 }
-
-fn ends_sooner(a: Event, b: Event) -> Bool { a.latest() < b.latest() }
 
 // `times` has the earliest and the latest moment of each event, in order. Item i of `bounds` is for
 // the gap just before time i, and the last is for after them all.
@@ -51,6 +111,9 @@ pub type Leeway { times: List<Moment>, bounds: List<Bounds> }
 
 // The shipment ends up at `proved` if nothing else has happened, and at `finished` if all has.
 pub fn Leeway.of(events: [Event], proved: Progress, finished: Progress) -> Leeway {
+  proved require total(events) <= many
+  proved require journey.is_possible(proved, many) and journey.is_possible(finished, many)
+
   var times = (events.map(event => event.earliest()) + events.map(event => event.latest())).sorted()
   times.dedup()
   records = Records {
@@ -82,9 +145,12 @@ pub fn Leeway.at(self, closing: Moment) -> Bounds {
 }
 
 // An event that hadn't begun in the gap `from`, and was over by the gap `to`.
-data Span { from: Int, to: Int, quantity: Int }
+data Span { from: Int, to: Int, quantity: Quantity }
 
 fn spans_of(events: [Event], times: [Moment], step: Step, is_loss: Bool = false) -> List<Span> {
+  proved require total(events) <= many
+  claim are_within(result, times.size + 1)
+
   events.filter(event => event.step == step and event.is_loss == is_loss).map(event => Span {
     from: times.partition_point(time => time < event.earliest()),
     to: times.partition_point(time => time <= event.latest()),
@@ -93,32 +159,55 @@ fn spans_of(events: [Event], times: [Moment], step: Step, is_loss: Bool = false)
 }
 
 // For each gap, the units of the events that could be on either side of it.
-fn in_doubt(spans: [Span], gaps: Int) -> List<Int> {
+fn in_doubt(spans: [Span], gaps: Size) -> List<Int> {
+  proved require are_within(spans, gaps)
+  claim result.size == gaps
+
   var units = List.filled(gaps, 0)
-  for span in spans {
-    for during in span.from + 1..span.to { units[during] += span.quantity }
+  for i, span in spans {
+    invariant units.size == gaps and every count in units { 0 <= count <= units_of(spans[..i]) }
+
+    for during in span.from + 1..span.to {
+      invariant units.size == gaps and every gap, count in units {
+        0 <= count <= units_of(spans[..i]) + if gap < during { span.quantity } else { 0 }
+      }
+
+      units[during] += span.quantity
+    }
   }
 
   units
 }
 
-data Records {
-  gaps: Int,
+type Records {
+  gaps: Size,
   pickups: List<Span>,
   loadings: List<Span>,
   deliveries: List<Span>,
   losses_after_pickup: List<Span>,
   losses_after_loading: List<Span>,
 }
+  claim are_within(@pickups, @gaps)
+    and are_within(@loadings, @gaps)
+    and are_within(@deliveries, @gaps)
+    and are_within(@losses_after_pickup, @gaps)
+    and are_within(@losses_after_loading, @gaps)
 
 // The least progress there can be in each gap. Each step has to keep ahead of those after it.
 fn Records.slowest(self) -> List<Progress> {
+  claim result.size == @gaps and has_few_losses(result)
+
   zeros = List.filled(@gaps, 0)
+  prove are_under(zeros, 0)
   lost_after_pickup = fewest(@losses_after_pickup, zeros)
   lost_after_loading = fewest(@losses_after_loading, zeros)
   delivered = fewest(@deliveries, zeros)
-  loaded = fewest(@loadings, List.filled_by(@gaps, gap => delivered[gap] + lost_after_loading[gap]))
-  picked_up = fewest(@pickups, List.filled_by(@gaps, gap => loaded[gap] + lost_after_pickup[gap]))
+  need_loading = List.filled_by(@gaps, gap => delivered[gap] + lost_after_loading[gap])
+  prove are_under(need_loading, 2 * many)
+  loaded = fewest(@loadings, need_loading)
+  need_pickup = List.filled_by(@gaps, gap => loaded[gap] + lost_after_pickup[gap])
+  prove are_under(need_pickup, 4 * many)
+  picked_up = fewest(@pickups, need_pickup)
   List.filled_by(@gaps, gap => Progress {
     picked_up: picked_up[gap],
     loaded: loaded[gap],
@@ -131,10 +220,17 @@ fn Records.slowest(self) -> List<Progress> {
 // The most progress there can be in each gap. The losses stay as late as they are in `least`, since
 // that leaves the most units free to move.
 fn Records.fastest(self, least: [Progress], end: Progress) -> List<Progress> {
-  picked_up = most(@pickups, List.filled(@gaps, end.picked_up), end.picked_up)
+  proved require least.size == @gaps and has_few_losses(least) and journey.is_possible(end, many)
+  claim result.size == @gaps
+
+  can_pick_up = List.filled(@gaps, end.picked_up)
+  prove are_under(can_pick_up, many)
+  picked_up = most(@pickups, can_pick_up, end.picked_up)
   can_load = List.filled_by(@gaps, gap => picked_up[gap] - least[gap].lost_after_pickup)
+  prove are_under(can_load, 5 * many)
   loaded = most(@loadings, can_load, end.loaded)
   can_deliver = List.filled_by(@gaps, gap => loaded[gap] - least[gap].lost_after_loading)
+  prove are_under(can_deliver, 9 * many)
   delivered = most(@deliveries, can_deliver, end.delivered)
   List.filled_by(@gaps, gap => Progress {
     ..least[gap],
@@ -147,14 +243,43 @@ fn Records.fastest(self, least: [Progress], end: Progress) -> List<Progress> {
 // The fewest units that can have been through a step by each gap, given its records and how many
 // the later steps need.
 fn fewest(spans: [Span], needed: [Int]) -> List<Int> {
+  proved require are_within(spans, needed.size) and are_under(needed, 100 * many)
+  claim result.size == needed.size
+  claim every limit: Int {
+    if are_under(needed, limit) { are_under(result, limit + many) }
+  }
+
   var waiting = spans.sorted_by(span => -span.to), recorded = 0
   var unrecorded = List<Int>(), counts = List<Int>()
   for gap in 0..needed.size {
+    invariant unrecorded.size == gap and counts.size == gap
+    invariant recorded >= 0
+      and recorded + units_of(waiting) <= many
+      and are_within(waiting, needed.size)
+    invariant every limit: Int {
+      if are_under(needed, limit) {
+        are_under(unrecorded, limit) and are_under(counts, limit + many)
+      }
+    }
+
     while waiting.last()?.to == gap and waiting.pop() is some(span) {
+      invariant unrecorded.size == gap
+      invariant recorded >= 0
+        and recorded + units_of(waiting) <= many
+        and are_within(waiting, needed.size)
+      invariant every limit: Int {
+        if are_under(needed, limit) { are_under(unrecorded, limit) }
+      }
+
       recorded += span.quantity
 
       // Units that seemed to go through unrecorded during its day may have been its own.
       for during in span.from + 1..gap {
+        invariant unrecorded.size == gap
+        invariant every limit: Int {
+          if are_under(needed, limit) { are_under(unrecorded, limit) }
+        }
+
         unrecorded[during] = max(unrecorded[during] - span.quantity, unrecorded[span.from])
       }
     }
@@ -169,8 +294,21 @@ fn fewest(spans: [Span], needed: [Int]) -> List<Int> {
 // The most that can have been through it, if no more than `ready` can have and `end` do in all.
 // That leaves the fewest still to go, which is the same question with time running backward.
 fn most(spans: [Span], ready: [Int], end: Int) -> List<Int> {
+  proved require are_within(spans, ready.size) and are_under(ready, 50 * many) and 0 <= end <= many
+  claim result.size == ready.size
+  claim every limit: Int {
+    if are_under(ready, limit) { are_under(result, limit + 3 * many) }
+  }
+
   last = ready.size - 1
   mirrored = spans.map(span => Span { ..span, from: last - span.to, to: last - span.from })
-  to_go = fewest(mirrored, ready.reversed().map(count => end - count))
+  not_ready = ready.reversed().map(count => end - count)
+  to_go = fewest(mirrored, not_ready)
+  prove every limit: Int {
+    if are_under(ready, limit) {
+      are_under(not_ready, limit + many) and are_under(to_go, limit + 2 * many)
+    }
+  }
+
   to_go.reversed().map(count => end - count)
 }

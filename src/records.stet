@@ -127,8 +127,7 @@ pub fn load(office: Office, edit tx: Tx, ids: [Int]) -> List<Shipment> {
     entered_at: stored.entered_at,
     goods: Goods {
       terms: Terms { bought_at: stored.bought_at, sold_at: stored.sold_at },
-      journey: Journey.of(stored.quantity, events.swap_remove(stored.id) else [])
-        else panic("saved events fit their shipment"),
+      journey: Journey.of_saved(stored.quantity, events.swap_remove(stored.id) else []),
       unit_cost: stored.unit_cost,
       unit_price: stored.unit_price else 0,
     },

@@ -12,7 +12,7 @@ spec fn is_in_sequence(events: [Event]) -> Bool {
 }
 
 // This is later than any moment, in microseconds.
-const far_off = 1 << 60
+pub const far_off = 1 << 60
 
 // The least progress after some events, with the times for `units_needed` that show it's needed.
 spec data Chain {
@@ -178,4 +178,57 @@ proof fn losses_add_up(journey: Journey, gap: Int, closing: Moment) {
   // For each step, the losses before the gap are those before the closing.
   lost_before_gap(journey, gap, closing, :pickup)
   lost_before_gap(journey, gap, closing, :loading)
+}
+
+proof fn same_fit(events: [Event], quantity: Int) {
+  claim if every event in events { event.earliest() == event.latest() } {
+    fits(events, quantity) == could_fit(events, quantity)
+  }
+
+  prove every first: Int {
+    every second: Int {
+      if every event in events { event.earliest() == event.latest() } {
+        units_needed(events, first, second) == surely_needed(events, first, second)
+      }
+    }
+  }
+}
+
+proof fn parts_need_more(event: Event, parts: [Event], first: Int, second: Int) {
+  require event.could_be(parts)
+  claim surely_needed([event], first, second) <= units_needed(parts, first, second)
+
+  prove if surely_needed([event], first, second) > 0 {
+    units_needed(parts, first, second) == parts.sum(part => part.quantity)
+  }
+}
+
+proof fn real_times_need_more(recorded: [Event], real: [List<Event>], first: Int, second: Int) {
+  require real.size == recorded.size, every i, event in recorded { event.could_be(real[i]) }
+  decreases recorded.size
+  claim surely_needed(recorded, first, second)
+    <= units_needed(real.flat_map(parts => parts), first, second)
+
+  last = recorded.size - 1
+  if last < 0 { return }
+  real_times_need_more(recorded[..last], real[..last], first, second)
+  parts_need_more(recorded[last], real[last], first, second)
+}
+
+// No kind of event can have more units than the shipment, so no sum of them overflows.
+proof fn few_units_fit(events: [Event], quantity: Int) {
+  require could_fit(events, quantity)
+  claim events.sum(event => event.quantity) <= 3 * quantity
+
+  few_units_by_kind(events)
+}
+
+proof fn few_units_by_kind(events: [Event]) {
+  decreases events.size
+  claim events.sum(event => event.quantity)
+    <= surely_needed(events, -far_off, -far_off)
+      + surely_needed(events, -far_off, far_off)
+      + surely_needed(events, far_off, far_off)
+
+  if events.size > 0 { few_units_by_kind(events[..events.size - 1]) }
 }
