@@ -47,13 +47,10 @@ fn time_loadings(loadings: [Event], needs: [Event]) -> List<Event> {
 
   // The loadings that end soonest are used first, since they're the least use to a later need.
   var left = loadings.sorted_by(loading => -loading.latest().micros()), timed = List<Event>()
-  spec var met = List<Event>()
+  spec var met = List<Event>()  // This has the parts of the needs that have been seen to.
   proof thrifty_at_first(loadings, needs, left)
   for i, need in needs {
-    invariant are_loadings(left) and are_loadings(timed) and ends_last_first(left)
-    invariant is_split(loadings, timed, left)
-    invariant is_spent(met, timed)
-    invariant is_thrifty(loadings, needs, met, timed, left)
+    invariant is_on_course(loadings, needs, met, timed, left)
     invariant total(met) == total(needs[..i])
     invariant every time: Int { units_before(met, time) == units_before(needs[..i], time) }
 
@@ -61,10 +58,7 @@ fn time_loadings(loadings: [Event], needs: [Event]) -> List<Event> {
     var unmet = need.quantity
     while unmet > 0
         and left.find_last_where(loading => loading.earliest() <= need.at) is some(next) {
-      invariant are_loadings(left) and are_loadings(timed) and ends_last_first(left)
-      invariant is_split(loadings, timed, left)
-      invariant is_spent(met, timed)
-      invariant is_thrifty(loadings, needs, met, timed, left)
+      invariant is_on_course(loadings, needs, met, timed, left)
       invariant total(met) == total(needs[..i]) + need.quantity - unmet
       invariant every time: Int {
         units_before(met, time)
@@ -167,13 +161,7 @@ fn in_doubt(spans: [Span], gaps: Size) -> List<Int> {
   for i, span in spans {
     invariant units.size == gaps and every count in units { 0 <= count <= units_of(spans[..i]) }
 
-    for during in span.from + 1..span.to {
-      invariant units.size == gaps and every gap, count in units {
-        0 <= count <= units_of(spans[..i]) + if gap < during { span.quantity } else { 0 }
-      }
-
-      units[during] += span.quantity
-    }
+    for during in span.from + 1..span.to { units[during] += span.quantity }
   }
 
   units
@@ -198,7 +186,6 @@ fn Records.slowest(self) -> List<Progress> {
   claim result.size == @gaps and has_few_losses(result)
 
   zeros = List.filled(@gaps, 0)
-  prove are_under(zeros, 0)
   lost_after_pickup = fewest(@losses_after_pickup, zeros)
   lost_after_loading = fewest(@losses_after_loading, zeros)
   delivered = fewest(@deliveries, zeros)
@@ -206,7 +193,6 @@ fn Records.slowest(self) -> List<Progress> {
   prove are_under(need_loading, 2 * many)
   loaded = fewest(@loadings, need_loading)
   need_pickup = List.filled_by(@gaps, gap => loaded[gap] + lost_after_pickup[gap])
-  prove are_under(need_pickup, 4 * many)
   picked_up = fewest(@pickups, need_pickup)
   List.filled_by(@gaps, gap => Progress {
     picked_up: picked_up[gap],
@@ -230,7 +216,6 @@ fn Records.fastest(self, least: [Progress], end: Progress) -> List<Progress> {
   prove are_under(can_load, 5 * many)
   loaded = most(@loadings, can_load, end.loaded)
   can_deliver = List.filled_by(@gaps, gap => loaded[gap] - least[gap].lost_after_loading)
-  prove are_under(can_deliver, 9 * many)
   delivered = most(@deliveries, can_deliver, end.delivered)
   List.filled_by(@gaps, gap => Progress {
     ..least[gap],

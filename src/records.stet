@@ -29,10 +29,11 @@ data Booked is Row { shipment_id: Int, for_month: YearMonth, amounts: Amounts }
 // A report loads this many shipments at a time, so that their events needn't all be in memory.
 pub const batch_size = 200
 
-// Call this before loading many batches, so that Postgres looks up each row by an index. Otherwise
-// it may read a whole table for each batch, if it last measured that table when it was small, as
-// just before a lock fills it. And a bitmap scan goes over deleted rows again until they're
-// vacuumed. It takes such a plan for a costly one, which it would stop to compile.
+// Call this before loading many batches, so that Postgres looks up each row by an index.
+// - It may otherwise read a whole table for each batch, if it last measured that table when it was
+//   small, as it was just before a lock began to fill it.
+// - A bitmap scan would go over deleted rows again and again, until they're vacuumed.
+// - A plan that can't avoid either then looks so costly that it would stop to compile it.
 pub fn use_indexes(edit tx: Tx) {
   _ = tx.all<Text>("""
     select set_config(setting, 'off', true) from unnest(array[

@@ -184,23 +184,6 @@ proof fn same_fit(events: [Event], quantity: Int) {
   claim if every event in events { event.earliest() == event.latest() } {
     fits(events, quantity) == could_fit(events, quantity)
   }
-
-  prove every first: Int {
-    every second: Int {
-      if every event in events { event.earliest() == event.latest() } {
-        units_needed(events, first, second) == surely_needed(events, first, second)
-      }
-    }
-  }
-}
-
-proof fn parts_need_more(event: Event, parts: [Event], first: Int, second: Int) {
-  require event.could_be(parts)
-  claim surely_needed([event], first, second) <= units_needed(parts, first, second)
-
-  prove if surely_needed([event], first, second) > 0 {
-    units_needed(parts, first, second) == parts.sum(part => part.quantity)
-  }
 }
 
 proof fn real_times_need_more(recorded: [Event], real: [List<Event>], first: Int, second: Int) {
@@ -212,7 +195,6 @@ proof fn real_times_need_more(recorded: [Event], real: [List<Event>], first: Int
   last = recorded.size - 1
   if last < 0 { return }
   real_times_need_more(recorded[..last], real[..last], first, second)
-  parts_need_more(recorded[last], real[last], first, second)
 }
 
 // No kind of event can have more units than the shipment, so no sum of them overflows.

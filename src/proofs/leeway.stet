@@ -86,25 +86,19 @@ spec fn is_thrifty(
   }
 }
 
-// If each loading that ends before `second` has been used up or has yet to begin, any times would
-// need all the units that these do.
-proof fn nothing_is_spare(
+spec fn is_on_course(
   loadings: [Event],
   needs: [Event],
+  met: [Event],
+  timed: [Event],
   left: [Event],
-  now: Int,
-  second: Int,
-  limit: Int,
-) {
-  require now < second, is_enough(limit, loadings, needs, second)
-  require surely_between(left, now + 1, second) <= surely_between(loadings, now + 1, second)
-  require every loading in left {
-    loading.latest().micros() >= second or loading.earliest().micros() > now
-  }
-
-  claim units_before(needs, now + 1) + surely_before(left, second) <= limit
-
-  prove surely_before(left, second) == surely_between(left, now + 1, second)
+) -> Bool {
+  are_loadings(left)
+    and are_loadings(timed)
+    and ends_last_first(left)
+    and is_split(loadings, timed, left)
+    and is_spent(met, timed)
+    and is_thrifty(loadings, needs, met, timed, left)
 }
 
 proof fn thrifty_at_first(loadings: [Event], needs: [Event], left: [Event]) {
@@ -116,7 +110,7 @@ proof fn thrifty_at_first(loadings: [Event], needs: [Event], left: [Event]) {
   }
 }
 
-// `part` is what's met of a need, by the last of the loadings that had begun.
+// `part` is what's met of a need, by the loading that ends soonest of those that had begun.
 proof fn thrifty_after_use(
   loadings: [Event],
   needs: [Event],
@@ -144,6 +138,8 @@ proof fn thrifty_after_use(
   claim is_spent(met + [part], timed + [loaded])
   claim is_thrifty(loadings, needs, met + [part], timed + [loaded], rest)
 
+  // If that loading ends from `second` on, then none that had begun ends sooner. So any times would
+  // need all the units that these do.
   prove every second: Int {
     every limit: Int {
       if part.at.micros() < second <= left[next].latest().micros()
@@ -151,8 +147,6 @@ proof fn thrifty_after_use(
         total(met) + part.quantity + surely_before(left, second) <= limit
       }
     }
-  } by {
-    nothing_is_spare(loadings, needs, left, part.at.micros(), second, limit)
   }
 }
 
@@ -181,8 +175,6 @@ proof fn thrifty_without_use(
         total(met) + part.quantity + surely_before(left, second) <= limit
       }
     }
-  } by {
-    nothing_is_spare(loadings, needs, left, part.at.micros(), second, limit)
   }
 }
 
@@ -190,10 +182,6 @@ proof fn needs_so_far(needs: [Event], index: Int) {
   require 0 <= index < needs.size, every i in 0..index { needs[i].at <= needs[index].at }
   claim total(needs[..index]) + needs[index].quantity
     <= units_before(needs, needs[index].at.micros() + 1)
-
-  (earlier, later) = (needs[..index + 1], needs[index + 1..])
-  prove needs == earlier + later
-  prove total(earlier) == units_before(earlier, needs[index].at.micros() + 1)
 }
 
 // Whatever is left goes at the end of its day.
@@ -221,24 +209,6 @@ proof fn thrifty_at_last(
         <= units_between(last, first, second)
         <= surely_before(left, second)
     }
-  } by {
-    ends_between(left, last, first, second)
-  }
-}
-
-proof fn ends_between(left: [Event], last: [Event], first: Int, second: Int) {
-  require last.size == left.size
-  require every i in 0..left.size {
-    last[i].quantity == left[i].quantity and last[i].at == left[i].latest()
-  }
-
-  decreases left.size
-  claim surely_between(left, first, second)
-    <= units_between(last, first, second)
-    <= surely_before(left, second)
-
-  if left.size > 0 {
-    ends_between(left[..left.size - 1], last[..left.size - 1], first, second)
   }
 }
 
