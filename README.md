@@ -125,12 +125,14 @@ A report goes over the shipments that hadn't ended by the last locked closing, a
 These hold for one shipment, given its terms, prices, handoffs and losses. They take it that no loss has gone unrecorded.
 
 For every shipment:
-- Its records are found contradictory exactly when they need more units than it has. That counts their order, so units that are picked up after a loading can't be the ones that were loaded. A date alone is its noon here. Records that fit still do after any of them is voided.
+- Its records are found contradictory exactly when they need more units than it has. That counts their order, so units that are picked up after a loading can't be the ones that were loaded. A record with a date alone counts as before or after another only if it would at every time of their days.
+- Records that could all be true are never a contradiction, in any order, even if a dated record's units moved at different times.
+- Working through its records can't crash, and those that fit still do after any of them is voided. That holds for dates as well as times, but stops short of the owners and amounts at a closing.
 - Its owned, undecided and lost units add up to its quantity, and none of those counts is negative.
 - The company's units are on the books at cost, with those in transit kept apart. Its lost units are written off at cost, and nobody else's are.
 - What's written off, in transit and sold is never worth more, at cost, than the company has bought or taken from its stock.
 - An entry's debits equal its credits, if those of the earlier entries did. With what's already booked for its month, it takes each account from its opening balance to its closing one.
-- A report that includes the shipment lists that closing's undecided units under `uncertain`. Its totals take in their value, and that of the goods in transit and those held for customers.
+- A report that includes the shipment lists that closing's undecided units under `uncertain`. Its totals take in their value, and that of the goods in transit and those held for customers. A report is put together from parts, and adding up the parts' totals is only tested.
 
 If all of its records have a time of day:
 - Each party is given exactly the units that it must have owned, whenever the missing handoffs really were. The rest, unless they're lost, are undecided, and each counts once. `company_in_transit` and `held_for_customer` are likewise the fewest that there can have been. This takes it that nothing has happened beyond what the records prove.
@@ -141,7 +143,7 @@ If all of its records have a time of day:
 
 **If even one record has a date alone, that second list is only tested,** with the differences that "A date alone" describes. The program first works out how far the units can have got, and which may have been lost, and that part isn't proved. What's proved is that the owners and amounts follow from its answer.
 
-The proofs don't cover turning local times and midnight into moments, loading, saving, JSON, the routes or a month's lock. Nor do they cover which entries and losses a report lists, or show that no call panics.
+The proofs don't cover turning local times and midnight into moments, loading, saving, JSON, the routes or a month's lock. Nor do they cover what's `missing`, which shipments a report goes over or which entries and losses it lists, or show that no other call panics.
 
 ## What's checked at run time
 The database refuses any write, from any program, that would:
@@ -155,9 +157,11 @@ The database refuses any write, from any program, that would:
 It also notes each write to a shipment, its handoffs, its losses or its terms as news, from any program. With the triggers turned off, a report can overlook such a write. A report or an upgrade fails if it meets a shipment that got past those rules. Either also fails if what's worked out from a shipment's dates is impossible, such as more units loaded than picked up.
 
 ## What's only tested
-- **Whole reports.** A plain model tries every place that a few units could have been. The server is compared with it through partial handoffs, losses, dates alone, voids, corrections and locks, on every field of `shipments`, `totals`, `uncertain`, `losses` and `entries`. That's what covers loading and saving, which shipments are listed, the company's total, the missing records, each line's account, that `unconfirmed` is no larger than need be, that each adjustment lands once in the next open month, that each loss is listed once and in the right report, and that no doubt about a locked month goes unlisted.
+- **Whole reports.** A plain model tries every place that a few units could have been. The server is compared with it through partial handoffs, losses, dates alone, voids, corrections and locks, on every field of `shipments`, `totals`, `uncertain`, `losses`, `voided_losses` and `entries`. That's what covers loading and saving, which shipments are listed, the company's total, the missing records, each line's account, that `unconfirmed` is no larger than need be, that each adjustment lands once in the next open month, that each loss and each void is listed once and in the right report, and that no doubt about a locked month goes unlisted.
+- **That no news is overlooked.** The model also follows news of shipments that ended in a locked month, with upgrades in between. Each kind of write is tried on the database itself, and one during a lock.
+- **Large books.** A 340 MB report is locked and read back by a server with 200 MB of memory. A draft and a lock have to read about as many rows after three years as after a month. slow/real_sizes.sh runs those with 450,000 shipments under way, and with 30,000 new ones in each of 96 months.
 - **References,** by drawn ways to type a few documents, by trying every ASCII character, and on a database that already has twins. It's the server that refuses a retyped one. The database only refuses an exact repeat, or for a loss, a retyped one too.
-- **Dates alone.** How far the units can have got is compared with every way to give a few dated units an hour, and the owners with drawn units' real histories. Noon and the day's ends are tried around every change of clocks since 1970.
+- **Dates alone.** What's `missing`, and how far the units can have got, are compared with every way to give a few dated units an hour, and the owners with drawn units' real histories. Noon and the day's ends are tried around every change of clocks since 1970.
 - **Local times and midnight,** by examples and in that model. Which zones are accepted is tried with every name in the time zone database.
 - **Who may do what,** by calling every route with every role, and every write with a token that ends on the way. Drawn replacements and changes of ADMIN_TOKEN have to leave only each account's latest token working.
 - **What a forwarder can tell.** It calls every route on two servers that differ in a price, a contract's terms, whose a loss is, or a rival's shipment or handoff, and has to be sent the same bytes. That leaves out how long a reply takes, and the gaps between ids, which do count a rival's shipments, handoffs and losses (NOTES.md).
