@@ -119,7 +119,7 @@ An entry is the net of these for its month. Units that were only perhaps bought 
 
 A report goes over the shipments that hadn't ended by the last locked closing, and those that have had news since that lock. So the books' age doesn't slow it, though correcting a contract's `passes_at` is news for all of its shipments. With 30,000 new shipments a month, a draft takes about a second, and a lock about three. Other writes wait while a month is being locked. If enough of them are waiting to use up the database connections, so do reads.
 
-**A draft has to fit in 1 GiB of memory, and be made within 2 minutes.** That's about 900 MB of JSON, or 1,200,000 shipments under way that are each uncertain. A lock saves its report a little at a time, and a locked report is sent the same way, so neither has a limit on its size. A lock has 30 minutes, and takes two or three times as long as its draft.
+**A draft has to fit in 1 GiB of memory, and be made within 2 minutes.** That's about 900 MB of JSON, or 1,200,000 shipments under way that are each uncertain. Past that it gets 507 or 504, but the month can still be locked. A lock saves its report a little at a time, and a locked report is sent the same way, so neither has a limit on its size. A lock has 30 minutes, and takes two or three times as long as its draft.
 
 ## What's proved
 These hold for one shipment, given its terms, prices, handoffs and losses. They take it that no loss has gone unrecorded.
