@@ -2,6 +2,9 @@
 // simulated network, with a clock that starts on 2027-03-01 just after 09:00 UTC.
 import json
 import server/scenarios { Reply, TestClient, as_user }
+import server/test_db
+
+// ## People
 
 pub const admin_token: Str = "the admin's token for tests"
 
@@ -19,6 +22,9 @@ pub fn add_person(name: Str, role: Str) -> Person {
   Person { id, client: with_token(name, admin().post("/accounts/{id}/token", "").text_at("token")) }
 }
 
+// ## Setting up
+// Each of these builds on the one before it.
+
 pub data Company { buyer: TestClient, accountant: TestClient, forwarder: Person }
 
 pub fn hire() -> Company {
@@ -28,6 +34,49 @@ pub fn hire() -> Company {
     forwarder: add_person("fred", "forwarder"),
   }
 }
+
+// Its books are in New York.
+pub fn found_company(first_month: Str = "2026-12") -> Company {
+  company = hire()
+  expect company.set_books(first_month: first_month).status() == 204
+  company
+}
+
+// The path of the shipment that `company_with_lot` adds.
+pub const lot: Str = "/shipments/1"
+
+// Its books begin with July 2026. Its shipment S-1 has no records, and units that cost 12.50 and
+// sell for 20.00. Their contracts are PO-1 and SO-1, whose ids count from 1 in that order.
+pub fn company_with_lot(
+  bought_at: Str? = "loading",
+  sold_at: Str? = none,
+  quantity: Int = 10,
+) -> Company {
+  company = found_company("2026-07")
+  var more = `"unit_cost":12.50,"quantity":` + "{quantity}"
+  if bought_at is some(step) {
+    more += `,"purchase_id":` + "{company.contract("PO-1", "purchase", step).int_at("id")}"
+  }
+
+  if sold_at is some(step) {
+    more += `,"unit_price":20,"sale_id":` + "{company.contract("SO-1", "sale", step).int_at("id")}"
+  }
+
+  expect company.shipment("S-1", more).int_at("id") == 1
+  company
+}
+
+// The lot's 10 units are picked up on July 18, and `loaded` of them are loaded on July 20.
+pub fn Company.sent_off(take self, loaded: Int = 10) -> Company {
+  expect @enter(lot, "pickup", 10, "2026-07-18T10:00").status() == 201
+  if loaded > 0 {
+    expect @enter(lot, "loading", loaded, "2026-07-20T10:00").status() == 201
+  }
+
+  self
+}
+
+// ## What a buyer does
 
 pub fn Company.contract(self, reference: Str, kind: Str, passes_at: Str) -> Reply {
   body = json.object()
@@ -52,8 +101,26 @@ pub fn Company.buy(self, reference: Str, passes_at: Str) -> Text {
   "/shipments/{added.int_at("id")}"
 }
 
+// Adds a shipment of 100 units that cost 12.50, under contract 1.
+pub fn Company.ship(self, reference: Str) -> Reply {
+  @shipment(reference, `"quantity":100,"unit_cost":12.50,"purchase_id":1`)
+}
+
+// `path` is a contract's or a shipment's.
+pub fn Company.rename(self, path: Str, reference: Str) -> Reply {
+  @buyer.patch(path, json.object().put("reference", reference).finish())
+}
+
+// ## What a forwarder does
+
+pub table Kind | list: Str  | step_field: Str {
+  handoff      | "handoffs" | "step"
+  loss         | "losses"   | "after"
+}
+
 // Unless it's given a reference, one is made from its time and quantity.
-pub fn handoff_body(
+pub fn record_body(
+  kind: Kind,
   step: Str,
   quantity: Int,
   local_time: Str,
@@ -61,7 +128,7 @@ pub fn handoff_body(
   reference: Str? = none,
 ) -> Text {
   json.object()
-    .put("step", step)
+    .put(kind.step_field, step)
     .put("quantity", quantity)
     .put("reference", reference else "{quantity} at {local_time}")
     .put("local_time", local_time)
@@ -78,24 +145,8 @@ pub fn Company.enter(
   zone: Str = "America/New_York",
   reference: Str? = none,
 ) -> Reply {
-  body = handoff_body(step, quantity, local_time, zone, reference)
+  body = record_body(:handoff, step, quantity, local_time, zone, reference)
   @forwarder.client.post("{shipment}/handoffs", body)
-}
-
-pub fn loss_body(
-  after: Str,
-  quantity: Int,
-  local_time: Str,
-  zone: Str = "America/New_York",
-  reference: Str? = none,
-) -> Text {
-  json.object()
-    .put("after", after)
-    .put("quantity", quantity)
-    .put("reference", reference else "{quantity} at {local_time}")
-    .put("local_time", local_time)
-    .put("zone", zone)
-    .finish()
 }
 
 pub fn Company.lose(
@@ -107,9 +158,19 @@ pub fn Company.lose(
   zone: Str = "America/New_York",
   reference: Str? = none,
 ) -> Reply {
-  body = loss_body(after, quantity, local_time, zone, reference)
+  body = record_body(:loss, after, quantity, local_time, zone, reference)
   @forwarder.client.post("{shipment}/losses", body)
 }
+
+// Enters a loading on July 20 in Shanghai.
+pub fn Company.load(self, shipment: Str, quantity: Int, reference: Str) -> Reply {
+  @enter(shipment, "loading", quantity, "2026-07-20T10:00", "Asia/Shanghai", reference)
+}
+
+// `path` is a handoff's or a loss's.
+pub fn Company.void(self, path: Str) { expect @forwarder.client.delete(path).status() == 204 }
+
+// ## What an accountant does
 
 pub fn Company.set_books(
   self,
@@ -120,16 +181,48 @@ pub fn Company.set_books(
   @accountant.put("/books", body.finish())
 }
 
-// Its books are in New York, and begin with December 2026.
-pub fn found_company() -> Company {
-  company = hire()
-  expect company.set_books().status() == 204
-  company
-}
-
 pub fn Company.report(self, month: Str) -> Reply { @accountant.get("/months/{month}") }
 
 pub fn Company.lock(self, month: Str) -> Reply { @accountant.post("/months/{month}/lock", "") }
+
+// ## Reading the answers
+
+pub fn is_taken(reply: Reply) -> Bool {
+  reply.status() == 409 and reply.text_at("code") == "reference_taken"
+}
+
+pub fn is_contradiction(reply: Reply) -> Bool {
+  reply.status() == 409 and reply.text_at("code") == "contradiction"
+}
+
+// The lot's counts that aren't 0 at a month's closing, as in "company 7, lost by company 3".
+pub fn Company.counts(self, month: Str) -> Text {
+  reply = @accountant.get("{lot}/ownership/{month}")
+  var found = List<Text>()
+  for field in [
+    "owners.supplier", "owners.company", "owners.customer", "owners.undecided", "lost.supplier",
+    "lost.company", "lost.customer",
+  ] {
+    name = field.trim_prefix("owners.").replace(".", " by ")
+    if reply.int_at(field) != 0 { found.push("{name} {reply.int_at(field)}") }
+  }
+
+  found.join(", ")
+}
+
+// The lot's missing handoffs, as JSON.
+pub fn Company.missing(self) -> Text { @buyer.get("{lot}/missing").json_at("missing") }
+
+// The ids of the shipments that the next report will review.
+pub fn unsettled() -> List<Text> {
+  test_db.rows("select shipment_id from unsettled order by 1").filter_map(row => row[0])
+}
+
+// Each of a report's doubts, as in "2026-12: 100".
+pub fn Company.doubts(self, month: Str) -> List<Text> {
+  json.decode<List<SentDoubt>>(@report(month).json_at("uncertain"))
+    .map(doubt => "{doubt.month}: {doubt.undecided}")
+}
 
 // Each of a report's entries, as in "adjustment 2027-01: goods_in_transit 150.00,
 // payables -150.00".
@@ -153,6 +246,7 @@ pub fn Company.voided_losses(self, month: Str) -> List<Text> {
 }
 
 type Usd = Decimal(2)
+data SentDoubt is json.Json { month: Text, undecided: Int }
 data SentLine is json.Json { account: Text, debit: Usd, credit: Usd }
 data SentEntry is json.Json { kind: Text, for_month: Text, lines: List<SentLine> }
 data SentLoss is json.Json { month: Text, quantity: Int, borne_by: Text, value: Usd }

@@ -12,8 +12,8 @@ import server/scenarios { Reply, anonymous, kill, start }
 import server/test_db
 import server/two_worlds
 import ./helpers {
-  Company, Person, add_person, admin, admin_token, found_company, handoff_body, hire, loss_body,
-  with_token,
+  Company, Person, add_person, admin, admin_token, company_with_lot, found_company, hire,
+  is_contradiction, is_taken, lot, record_body, unsettled, with_token,
 }
 import ./model { Action, News }
 
@@ -236,7 +236,8 @@ test "news may come in any order, but can't contradict itself" {
 test "only a shipment's own forwarder enters its handoffs" {
   with_server(() => {
     (company, rival) = (hire(), add_person("rita", "forwarder").client)
-    (path, body) = (company.buy("S", "loading"), handoff_body("pickup", 5, "2027-01-05T10:00"))
+    (path, body) =
+      (company.buy("S", "loading"), record_body(:handoff, "pickup", 5, "2027-01-05T10:00"))
     expect rival.post("{path}/handoffs", body).status() == 404
     expect company.buyer.post("{path}/handoffs", body).status() == 403
     expect rival.get("{path}/handoffs").status() == 404
@@ -261,7 +262,8 @@ test "a forwarder on a slow line doesn't hold up other writers" {
     slow = company.forwarder.client.with_slow_body(20s).with_timeout(1m)
     statuses = tasks.map_index(2, i => {
       if i == 0 {
-        return slow.post("{path}/handoffs", handoff_body("pickup", 5, "2027-01-05T10:00")).status()
+        return slow.post("{path}/handoffs", record_body(:handoff, "pickup", 5, "2027-01-05T10:00"))
+          .status()
       }
 
       scenarios.wait(5s)
@@ -274,37 +276,13 @@ test "a forwarder on a slow line doesn't hold up other writers" {
 
 // ## References
 
-// Its books begin with July 2026, and contract 1 is PO-1, a purchase that passes at loading.
-fn found_in_july() -> Company {
-  company = hire()
-  expect company.set_books(first_month: "2026-07").status() == 204
-  expect company.contract("PO-1", "purchase", "loading").int_at("id") == 1
-  company
-}
-
-fn ship(company: Company, reference: Str) -> Reply {
-  company.shipment(reference, `"quantity":100,"unit_cost":12.50,"purchase_id":1`)
-}
-
-fn load(company: Company, shipment: Str, quantity: Int, reference: Str) -> Reply {
-  company.enter(shipment, "loading", quantity, "2026-07-20T10:00", "Asia/Shanghai", reference)
-}
-
-fn rename(company: Company, path: Str, reference: Str) -> Reply {
-  company.buyer.patch(path, json.object().put("reference", reference).finish())
-}
-
-fn is_taken(reply: Reply) -> Bool {
-  reply.status() == 409 and reply.text_at("code") == "reference_taken"
-}
-
 test "a retyped document counts once" {
   with_server(() => {
-    (company, path) = (found_in_july(), "/shipments/1")
-    expect ship(company, "S-1").int_at("id") == 1 and ship(company, "S-2").int_at("id") == 2
-    expect load(company, path, 30, "BL-1").int_at("id") == 1
+    company = company_with_lot(quantity: 100)
+    expect company.ship("S-2").int_at("id") == 2
+    expect company.load(lot, 30, "BL-1").int_at("id") == 1
     for retyped in ["bl-1", "BL-1 ", "BL-1\t", "BL-1\u{a0}", "B L-1"] {
-      expect is_taken(load(company, path, 30, retyped))
+      expect is_taken(company.load(lot, 30, retyped))
     }
 
     july = company.report("2026-07")
@@ -313,44 +291,44 @@ test "a retyped document counts once" {
     expect july.json_at("totals.company") == "375.00"
 
     // These are another document, another step and another shipment.
-    expect load(company, path, 10, "BL1").status() == 201
-    expect company.enter(path, "pickup", 40, "2026-07-18T10:00", "Asia/Shanghai", "bl-1").status()
+    expect company.load(lot, 10, "BL1").status() == 201
+    expect company.enter(lot, "pickup", 40, "2026-07-18T10:00", "Asia/Shanghai", "bl-1").status()
       == 201
-    expect load(company, "/shipments/2", 30, "bl-1").status() == 201
+    expect company.load("/shipments/2", 30, "bl-1").status() == 201
 
-    expect company.forwarder.client.delete("{path}/handoffs/1").status() == 204
-    expect load(company, path, 30, "bl-1 ").status() == 201
-    expect company.buyer.get("{path}/handoffs").text_at("items.3.reference") == "bl-1 "
-    owned = company.accountant.get("{path}/ownership/2026-07")
+    company.void("{lot}/handoffs/1")
+    expect company.load(lot, 30, "bl-1 ").status() == 201
+    expect company.buyer.get("{lot}/handoffs").text_at("items.3.reference") == "bl-1 "
+    owned = company.accountant.get("{lot}/ownership/2026-07")
     expect owned.int_at("owners.company") == 40 and owned.json_at("value.company") == "500.00"
   })
 }
 
 test "no shipment or contract takes another's reference by retyping it" {
   with_server(() => {
-    company = found_in_july()
-    expect ship(company, "S-1").int_at("id") == 1 and ship(company, "S-2").int_at("id") == 2
-    expect is_taken(ship(company, " s-1"))
-    expect is_taken(rename(company, "/shipments/2", "s-1"))
-    expect rename(company, "/shipments/1", "s-1").status() == 200
+    company = company_with_lot(quantity: 100)
+    expect company.ship("S-2").int_at("id") == 2
+    expect is_taken(company.ship(" s-1"))
+    expect is_taken(company.rename("/shipments/2", "s-1"))
+    expect company.rename("/shipments/1", "s-1").status() == 200
 
     expect company.contract("PO-2", "purchase", "loading").int_at("id") == 2
     expect is_taken(company.contract(" po-1", "purchase", "loading"))
-    expect is_taken(rename(company, "/contracts/2", "po-1"))
-    expect rename(company, "/contracts/1", "po-1").status() == 200
+    expect is_taken(company.rename("/contracts/2", "po-1"))
+    expect company.rename("/contracts/1", "po-1").status() == 200
   })
 }
 
 test "of two calls that race for one reference, one gets it" {
   with_server(() => {
-    company = found_in_july()
-    expect ship(company, "S-1").int_at("id") == 1 and ship(company, "S-2").int_at("id") == 2
+    company = company_with_lot(quantity: 100)
+    expect company.ship("S-2").int_at("id") == 2
     for race in 0..4 {
       replies = tasks.map_index(2, i => match race {
-        0 => ship(company, ["S-3", "s-3"][i])
+        0 => company.ship(["S-3", "s-3"][i])
         1 => company.contract(["PO-3", "po-3"][i], "purchase", "loading")
-        2 => load(company, "/shipments/1", 30, ["BL-3", "bl-3"][i])
-        else => rename(company, "/shipments/{i + 1}", ["S-4", "s-4"][i])
+        2 => company.load("/shipments/1", 30, ["BL-3", "bl-3"][i])
+        else => company.rename("/shipments/{i + 1}", ["S-4", "s-4"][i])
       })
 
       expect replies.count(reply => reply.status() == if race < 3 { 201 } else { 200 }) == 1
@@ -376,7 +354,7 @@ test "the blanks are all of Unicode's white space" {
 
 test "only blanks and the case of A to Z make no difference to a reference" {
   with_server(() => {
-    company = found_in_july()
+    company = hire()
     ascii = List.filled_by(127, i => Char(u8(i + 1)))
 
     // Some of these change case by Unicode's rules, and some have no width.
@@ -429,10 +407,10 @@ table Register   | path: Str {
 fn Register.add(self, company: Company, reference: Str) -> Reply {
   match self {
     :contracts => company.contract(reference, "sale", "pickup")
-    :shipments => ship(company, reference)
+    :shipments => company.ship(reference)
     :pickups => company.enter("/shipments/1", "pickup", 1, "2026-07-18T10:00", reference: reference)
-    :loadings => load(company, "/shipments/1", 1, reference)
-    :other_loadings => load(company, "/shipments/2", 1, reference)
+    :loadings => company.load("/shipments/1", 1, reference)
+    :other_loadings => company.load("/shipments/2", 1, reference)
   }
 }
 
@@ -443,8 +421,8 @@ data Typing { register: Register, typed: Typed, replaces: Document? }
 test "each document gets one record, however it's typed" (typings: [Typing; 30]) {
   set_time_limit(2m)
   with_server(() => {
-    company = found_in_july()
-    expect ship(company, "S-1").int_at("id") == 1 and ship(company, "S-2").int_at("id") == 2
+    company = company_with_lot(quantity: 100)
+    expect company.ship("S-2").int_at("id") == 2
     var paths = Map<(Register, Document), Text>()
     for typing in typings {
       (register, document, text) = (typing.register, typing.typed.document, typing.typed.text())
@@ -453,13 +431,13 @@ test "each document gets one record, however it's typed" (typings: [Typing; 30])
         if register is :contracts | :shipments {
           to_rename = earlier
         } else {
-          expect company.forwarder.client.delete(path).status() == 204
+          company.void(path)
           _ = paths.swap_remove((register, earlier))
         }
       }
 
       reply = match to_rename {
-        some(earlier) => rename(company, paths[(register, earlier)], text)
+        some(earlier) => company.rename(paths[(register, earlier)], text)
         none => register.add(company, text)
       }
 
@@ -513,14 +491,14 @@ test "twins that are already saved both count until one is corrected" {
     expect company.buyer.patch("/shipments/2", `{"goods":"Teapots"}`).status() == 200
     expect company.buyer.patch("/contracts/2", `{"counterparty":"Zenith"}`).status() == 200
     for (path, reference) in [("/shipments/2", "s-1"), ("/contracts/2", "po-1")] {
-      expect rename(company, path, reference).status() == 200
-      expect is_taken(rename(company, path, "{reference} "))
-      expect rename(company, path, "{reference}b").status() == 200
-      expect is_taken(rename(company, path, reference))
+      expect company.rename(path, reference).status() == 200
+      expect is_taken(company.rename(path, "{reference} "))
+      expect company.rename(path, "{reference}b").status() == 200
+      expect is_taken(company.rename(path, reference))
     }
 
-    expect is_taken(load(company, "/shipments/1", 10, "Bl-1"))
-    expect company.forwarder.client.delete("/shipments/1/handoffs/2").status() == 204
+    expect is_taken(company.load("/shipments/1", 10, "Bl-1"))
+    company.void("/shipments/1/handoffs/2")
     expect company.entries("2026-08")
       == ["adjustment 2026-07: payables 375.00, goods_in_transit -375.00"]
     expect company.report("2026-07").body == locked_with_twins
@@ -568,8 +546,8 @@ test "references that differ by a wide space are twins, and those that are saved
     expect august.int_at("shipments.0.owners.company") == 6
     expect august.json_at("shipments.0.lost") == `{"supplier":0,"company":0,"customer":0}`
     expect august.json_at("losses") == "[]" and company.entries("2026-08").is_empty()
-    expect is_taken(load(company, "/shipments/1", 1, "BL-1\u{2003}"))
-    expect load(company, "/shipments/1", 1, "BL-1\u{200b}").status() == 201
+    expect is_taken(company.load("/shipments/1", 1, "BL-1\u{2003}"))
+    expect company.load("/shipments/1", 1, "BL-1\u{200b}").status() == 201
   })
 }
 
@@ -601,21 +579,20 @@ fn asks_for_a_place(reply: Reply) -> Bool {
 
 test "a zone that's easily mistaken for a place is refused" {
   with_server(() => {
-    (company, path) = (found_in_july(), "/shipments/1")
-    expect ship(company, "S-1").int_at("id") == 1
+    company = company_with_lot(quantity: 100)
     for zone in ["EST", "Etc/GMT+8", "Etc/GMT-8", "GMT", "CET", "PST8PDT", "Japan"] {
-      expect asks_for_a_place(company.enter(path, "loading", 100, "2026-07-31T23:30", zone))
+      expect asks_for_a_place(company.enter(lot, "loading", 100, "2026-07-31T23:30", zone))
       expect asks_for_a_place(company.set_books(zone, "2026-07"))
     }
 
-    expect company.enter(path, "loading", 100, "2026-07-31T23:30", "America/New_York").text_at("at")
+    expect company.enter(lot, "loading", 100, "2026-07-31T23:30", "America/New_York").text_at("at")
       == "2026-08-01T03:30:00.000Z"
     expect company.report("2026-07").int_at("shipments.0.owners.company") == 100
 
     for zone in [
       "UTC", "Etc/UTC", "US/Eastern", "Asia/Calcutta", "America/Argentina/Buenos_Aires",
     ] {
-      expect company.enter(path, "pickup", 1, "2026-07-20T10:00", zone, zone).status() == 201
+      expect company.enter(lot, "pickup", 1, "2026-07-20T10:00", zone, zone).status() == 201
       expect company.set_books(zone, "2026-07").status() == 204
     }
   })
@@ -630,8 +607,7 @@ const regions: [Str; 15] = [
 test "both routes accept every zone that's a place or UTC, and no other name" {
   set_time_limit(2m)
   with_server(() => {
-    (company, path) = (found_in_july(), "/shipments/1")
-    expect ship(company, "S-1").int_at("id") == 1
+    company = company_with_lot(quantity: 100)
     known = tzdata.names()
     made_up: List<Text> = [
       "",
@@ -648,7 +624,7 @@ test "both routes accept every zone that's a place or UTC, and no other name" {
     ]
     for zone in known + made_up {
       // Only a zone that's accepted gets as far as finding that the shipment is too small.
-      entered = company.enter(path, "loading", 101, "2026-07-20T10:00", zone, "BL-1")
+      entered = company.enter(lot, "loading", 101, "2026-07-20T10:00", zone, "BL-1")
       books = company.set_books(zone, "2026-07")
       if zone is "UTC" | "Etc/UTC" or known.has(zone) and regions.has(zone.cut('/').0) {
         expect entered.text_at("code") == "contradiction" and books.status() == 204
@@ -865,14 +841,6 @@ test "a month that an earlier build locked takes no more entries either" {
   })
 }
 
-// Each of a report's doubts, as in "2026-12: 100".
-fn doubts(company: Company, month: Str) -> List<Text> {
-  report = company.report(month)
-  List.filled_by(report.int_at("uncertain.size"), i => {
-    "{report.text_at("uncertain.{i}.month")}: {report.int_at("uncertain.{i}.undecided")}"
-  })
-}
-
 test "late news that leaves a locked month undecided is listed in the next open one" {
   with_server(() => {
     company = found_company()
@@ -883,9 +851,9 @@ test "late news that leaves a locked month undecided is listed in the next open 
     // They're booked for January, but may have been loaded in December.
     expect company.enter(path, "delivery", 100, "2027-01-20T09:00").status() == 201
     expect company.entries("2027-02") == ["adjustment 2027-01: inventory 250.00, payables -250.00"]
-    expect doubts(company, "2027-02") == ["2026-12: 100"]
+    expect company.doubts("2027-02") == ["2026-12: 100"]
     expect company.lock("2027-02").status() == 201
-    expect doubts(company, "2027-02") == ["2026-12: 100"] and doubts(company, "2027-03").is_empty()
+    expect company.doubts("2027-02") == ["2026-12: 100"] and company.doubts("2027-03").is_empty()
   })
 }
 
@@ -895,12 +863,12 @@ test "a doubt that was settled is listed again if its record is voided" {
     path = company.buy("S", "loading")
     expect company.enter(path, "delivery", 100, "2027-01-20T09:00").status() == 201
     expect company.lock("2026-12").status() == 201 and company.lock("2027-01").status() == 201
-    expect doubts(company, "2027-01") == ["2026-12: 100"] and doubts(company, "2027-02").is_empty()
+    expect company.doubts("2027-01") == ["2026-12: 100"] and company.doubts("2027-02").is_empty()
 
     loading = company.enter(path, "loading", 100, "2027-01-02T09:00").int_at("id")
-    expect company.lock("2027-02").status() == 201 and doubts(company, "2027-02").is_empty()
-    expect company.forwarder.client.delete("{path}/handoffs/{loading}").status() == 204
-    expect doubts(company, "2027-03") == ["2026-12: 100"]
+    expect company.lock("2027-02").status() == 201 and company.doubts("2027-02").is_empty()
+    company.void("{path}/handoffs/{loading}")
+    expect company.doubts("2027-03") == ["2026-12: 100"]
   })
 }
 
@@ -913,7 +881,7 @@ test "a correction that leaves a locked month undecided is listed, though it cha
     expect company.lock("2026-12").status() == 201 and company.lock("2027-01").status() == 201
     expect company.buyer.patch("/contracts/1", `{"passes_at":"loading"}`).status() == 200
     expect company.entries("2027-02").is_empty()
-    expect doubts(company, "2027-02") == ["2026-12: 100"]
+    expect company.doubts("2027-02") == ["2026-12: 100"]
   })
 }
 
@@ -980,39 +948,9 @@ test "a shipment that's given to another forwarder is closed to the first" {
 
 // ## Losses
 
-// The path of the shipment that `ten_units` adds.
-const lot: Str = "/shipments/1"
-
-// 10 units that cost 12.50, and sell for 20.00. They're all picked up on July 18, and `loaded` of
-// them are loaded on July 20. A purchase is contract 1.
-fn ten_units(bought_at: Str? = "loading", sold_at: Str? = none, loaded: Int = 10) -> Company {
-  company = hire()
-  expect company.set_books(first_month: "2026-07").status() == 204
-  var more = `"quantity":10,"unit_cost":12.50`
-  if bought_at is some(step) {
-    more += `,"purchase_id":` + "{company.contract("PO", "purchase", step).int_at("id")}"
-  }
-
-  if sold_at is some(step) {
-    more += `,"unit_price":20,"sale_id":` + "{company.contract("SO", "sale", step).int_at("id")}"
-  }
-
-  expect company.shipment("S", more).int_at("id") == 1
-  expect company.enter(lot, "pickup", 10, "2026-07-18T10:00").status() == 201
-  if loaded > 0 {
-    expect company.enter(lot, "loading", loaded, "2026-07-20T10:00").status() == 201
-  }
-
-  company
-}
-
-fn is_contradiction(reply: Reply) -> Bool {
-  reply.status() == 409 and reply.text_at("code") == "contradiction"
-}
-
 test "a loss is after pickup or loading, in a local time that has really been" {
   with_server(() => {
-    (company, found) = (ten_units(), "2026-08-25T10:00")
+    (company, found) = (company_with_lot().sent_off(), "2026-08-25T10:00")
     for (reply, field) in [
       (company.lose(lot, "delivery", 1, found), "after"),
       (company.lose(lot, "loading", 0, found), "quantity"),
@@ -1025,7 +963,8 @@ test "a loss is after pickup or loading, in a local time that has really been" {
       expect reply.status() == 400 and reply.text_at("field") == field
     }
 
-    twice = loss_body("loading", 1, "2026-11-01T01:30").replace("}", `,"occurrence":"second"}`)
+    twice =
+      record_body(:loss, "loading", 1, "2026-11-01T01:30").replace("}", `,"occurrence":"second"}`)
     added = company.forwarder.client.post("{lot}/losses", twice)
     expect added.status() == 201 and added.text_at("after") == "loading"
     expect added.text_at("at") == "2026-11-01T06:30:00.000Z"
@@ -1035,10 +974,10 @@ test "a loss is after pickup or loading, in a local time that has really been" {
 
 test "a loss is entered once, whichever step it's after, until it's voided" {
   with_server(() => {
-    (company, found) = (ten_units(), "2026-08-25T10:00")
+    (company, found) = (company_with_lot().sent_off(), "2026-08-25T10:00")
     forwarder = company.forwarder.client
     retrying = forwarder.with_header("idempotency-key", "k")
-    body = loss_body("loading", 1, found, reference: "SR-1")
+    body = record_body(:loss, "loading", 1, found, reference: "SR-1")
     added = retrying.post("{lot}/losses", body)
     expect added.status() == 201 and retrying.post("{lot}/losses", body).body == added.body
     for after in ["pickup", "loading"] {
@@ -1062,19 +1001,19 @@ test "a loss is entered once, whichever step it's after, until it's voided" {
 
 test "only a shipment's own forwarder enters and voids its losses" {
   with_server(() => {
-    (company, rival) = (ten_units(), add_person("rita", "forwarder").client)
-    body = loss_body("loading", 1, "2026-08-25T10:00")
+    (company, rival) = (company_with_lot().sent_off(), add_person("rita", "forwarder").client)
+    body = record_body(:loss, "loading", 1, "2026-08-25T10:00")
     loss = "{lot}/losses/{company.lose(lot, "loading", 2, "2026-08-25T10:00").int_at("id")}"
     expect company.buyer.post("{lot}/losses", body).status() == 403
     expect rival.post("{lot}/losses", body).status() == 404
     expect rival.get("{lot}/losses").status() == 404 and rival.delete(loss).status() == 404
-    expect company.forwarder.client.delete(loss).status() == 204
+    company.void(loss)
   })
 }
 
 test "no handoff, loss or correction has lost units take a further step" {
   with_server(() => {
-    company = ten_units(loaded: 8)
+    company = company_with_lot().sent_off(loaded: 8)
     expect company.lose(lot, "pickup", 2, "2026-07-19T10:00").status() == 201
     expect is_contradiction(company.enter(lot, "loading", 1, "2026-07-21T10:00"))
     expect is_contradiction(company.enter(lot, "delivery", 9, "2026-08-21T10:00"))
@@ -1082,7 +1021,7 @@ test "no handoff, loss or correction has lost units take a further step" {
     expect is_contradiction(company.buyer.patch(lot, `{"quantity":9}`))
 
     // Without the pickup, it's only the loss that needs the last two units.
-    expect company.forwarder.client.delete("{lot}/handoffs/1").status() == 204
+    company.void("{lot}/handoffs/1")
     expect is_contradiction(company.buyer.patch(lot, `{"quantity":9}`))
     expect company.forwarder.client.get("{lot}/missing").json_at("missing")
       == `[{"step":"pickup","quantity":10}]`
@@ -1091,7 +1030,7 @@ test "no handoff, loss or correction has lost units take a further step" {
 
 test "losses and deliveries that are entered at once can't take the same units" {
   with_server(() => {
-    company = ten_units()
+    company = company_with_lot().sent_off()
     replies = tasks.map_index(6, i => if i % 2 == 0 {
       company.lose(lot, "loading", 4, "2026-08-1{i}T10:00")
     } else {
@@ -1103,37 +1042,22 @@ test "losses and deliveries that are entered at once can't take the same units" 
   })
 }
 
-// The counts that aren't 0 at a month's closing, as in "company 7, lost by company 3".
-fn counts(company: Company, month: Str) -> Text {
-  reply = company.accountant.get("{lot}/ownership/{month}")
-  var found = List<Text>()
-  for field in [
-    "owners.supplier", "owners.company", "owners.customer", "owners.undecided", "lost.supplier",
-    "lost.company", "lost.customer",
-  ] {
-    name = field.trim_prefix("owners.").replace(".", " by ")
-    if reply.int_at(field) != 0 { found.push("{name} {reply.int_at(field)}") }
-  }
-
-  found.join(", ")
-}
-
 test "a shipment that arrives short is closed, and only the company's loss is written off" {
   with_server(() => {
-    company = ten_units()
+    company = company_with_lot().sent_off()
     expect company.enter(lot, "delivery", 7, "2026-08-25T10:00").status() == 201
     expect company.lose(lot, "loading", 3, "2026-08-25T10:00").status() == 201
-    expect counts(company, "2026-07") == "company 10"
-    expect counts(company, "2026-08") == "company 7, lost by company 3"
+    expect company.counts("2026-07") == "company 10"
+    expect company.counts("2026-08") == "company 7, lost by company 3"
     expect company.entries("2026-08")
       == ["regular 2026-08: inventory 87.50, transit_losses 37.50, goods_in_transit -125.00"]
     expect company.report("2026-08").int_at("shipments.size") == 0
     expect company.losses("2026-07").is_empty()
     expect company.report("2026-08").json_at("losses")
-      == `[{"shipment_id":1,"reference":"S","loss_id":1,"month":"2026-08","quantity":3,"borne_by":"company","value":37.50}]`
+      == `[{"shipment_id":1,"reference":"S-1","loss_id":1,"month":"2026-08","quantity":3,"borne_by":"company","value":37.50}]`
 
     expect company.buyer.patch("/contracts/1", `{"passes_at":"delivery"}`).status() == 200
-    expect counts(company, "2026-08") == "company 7, lost by supplier 3"
+    expect company.counts("2026-08") == "company 7, lost by supplier 3"
     expect company.losses("2026-08") == ["2026-08: 3 by supplier, 37.50"]
     expect company.entries("2026-08") == ["regular 2026-08: inventory 87.50, payables -87.50"]
   })
@@ -1146,13 +1070,13 @@ fn lose_3_and_deliver_7(company: Company) {
 
 test "a sale stands if the goods were the customer's when they were lost" {
   with_server(() => {
-    company = ten_units(none, "loading")
+    company = company_with_lot(none, "loading").sent_off()
     lose_3_and_deliver_7(company)
     expect company.entries("2026-07") == [
       "regular 2026-07: cost_of_sales 125.00, receivables 200.00, inventory -125.00, revenue -200.00",
     ]
     expect company.entries("2026-08").is_empty() and company.entries("2026-09").is_empty()
-    expect counts(company, "2026-08") == "customer 7, lost by customer 3"
+    expect company.counts("2026-08") == "customer 7, lost by customer 3"
     expect company.losses("2026-08") == ["2026-08: 3 by customer, 37.50"]
     expect company.report("2026-08").int_at("shipments.0.held_for_customer") == 7
     expect company.report("2026-08").json_at("totals.held_for_customer") == "87.50"
@@ -1161,7 +1085,7 @@ test "a sale stands if the goods were the customer's when they were lost" {
 
 test "goods that are lost before their sale are never sold" {
   with_server(() => {
-    company = ten_units("loading", "delivery")
+    company = company_with_lot("loading", "delivery").sent_off()
     lose_3_and_deliver_7(company)
     expect company.entries("2026-08")
       == ["regular 2026-08: transit_losses 37.50, goods_in_transit -37.50"]
@@ -1173,15 +1097,15 @@ test "goods that are lost before their sale are never sold" {
 
 test "a loss goes by the terms as they now stand" {
   with_server(() => {
-    company = ten_units(loaded: 8)
+    company = company_with_lot().sent_off(loaded: 8)
     expect company.lose(lot, "pickup", 2, "2026-07-19T10:00").status() == 201
-    expect counts(company, "2026-07") == "company 8, lost by supplier 2"
+    expect company.counts("2026-07") == "company 8, lost by supplier 2"
     expect company.report("2026-07").int_at("shipments.0.unconfirmed") == 0
     expect company.entries("2026-07")
       == ["regular 2026-07: goods_in_transit 100.00, payables -100.00"]
 
     expect company.buyer.patch("/contracts/1", `{"passes_at":"pickup"}`).status() == 200
-    expect counts(company, "2026-07") == "company 8, lost by company 2"
+    expect company.counts("2026-07") == "company 8, lost by company 2"
     expect company.entries("2026-07")
       == ["regular 2026-07: goods_in_transit 100.00, transit_losses 25.00, payables -125.00"]
   })
@@ -1189,22 +1113,22 @@ test "a loss goes by the terms as they now stand" {
 
 test "a loss after an unrecorded loading leaves an earlier closing undecided" {
   with_server(() => {
-    company = ten_units(loaded: 0)
+    company = company_with_lot().sent_off(loaded: 0)
     expect company.lose(lot, "loading", 4, "2026-08-10T10:00").status() == 201
-    expect counts(company, "2026-07") == "supplier 6, undecided 4"
+    expect company.counts("2026-07") == "supplier 6, undecided 4"
     expect company.entries("2026-07").is_empty()
     expect company.report("2026-07").json_at("uncertain.0.missing")
       == `[{"step":"loading","quantity":4}]`
-    expect counts(company, "2026-08") == "supplier 6, lost by company 4"
+    expect company.counts("2026-08") == "supplier 6, lost by company 4"
     expect company.entries("2026-08") == ["regular 2026-08: transit_losses 50.00, payables -50.00"]
   })
 }
 
 test "units that are lost after pickup can't have been loaded before that" {
   with_server(() => {
-    company = ten_units(loaded: 0)
+    company = company_with_lot().sent_off(loaded: 0)
     expect company.lose(lot, "pickup", 4, "2026-08-10T10:00").status() == 201
-    expect counts(company, "2026-07") == "supplier 10"
+    expect company.counts("2026-07") == "supplier 10"
     expect company.report("2026-07").int_at("shipments.0.unconfirmed") == 6
     expect company.buyer.get("{lot}/missing").int_at("missing.size") == 0
   })
@@ -1212,14 +1136,14 @@ test "units that are lost after pickup can't have been loaded before that" {
 
 test "the company's midnight decides a loss's month" {
   with_server(() => {
-    company = ten_units()
+    company = company_with_lot().sent_off()
     expect company.lose(lot, "loading", 1, "2026-08-01T11:59", "Asia/Shanghai").status() == 201
     expect company.lose(lot, "loading", 2, "2026-08-01T12:00", "Asia/Shanghai").status() == 201
-    expect counts(company, "2026-07") == "company 9, lost by company 1"
+    expect company.counts("2026-07") == "company 9, lost by company 1"
     expect company.report("2026-07").json_at("shipments.0.value.company") == "112.50"
     expect company.losses("2026-07") == ["2026-07: 1 by company, 12.50"]
     expect company.losses("2026-08") == ["2026-08: 2 by company, 25.00"]
-    expect counts(company, "2026-08") == "company 7, lost by company 3"
+    expect company.counts("2026-08") == "company 7, lost by company 3"
     expect company.entries("2026-08")
       == ["regular 2026-08: transit_losses 25.00, goods_in_transit -25.00"]
   })
@@ -1227,7 +1151,7 @@ test "the company's midnight decides a loss's month" {
 
 test "a loss from before the first month belongs to it" {
   with_server(() => {
-    company = ten_units()
+    company = company_with_lot().sent_off()
     expect company.lose(lot, "loading", 3, "2026-07-25T10:00").status() == 201
     expect company.set_books(first_month: "2026-09").status() == 204
     expect company.losses("2026-09") == ["2026-09: 3 by company, 37.50"]
@@ -1240,7 +1164,7 @@ test "a loss from before the first month belongs to it" {
 
 test "a late loss is listed and adjusted once, and so is its void" {
   with_server(() => {
-    company = ten_units()
+    company = company_with_lot().sent_off()
     expect company.enter(lot, "delivery", 7, "2026-08-25T10:00").status() == 201
     expect company.lock("2026-07").status() == 201 and company.lock("2026-08").status() == 201
     august = company.report("2026-08").body
@@ -1255,7 +1179,7 @@ test "a late loss is listed and adjusted once, and so is its void" {
     expect company.losses("2026-09") == ["2026-08: 3 by company, 37.50"]
     expect company.losses("2026-10").is_empty() and company.entries("2026-10").is_empty()
 
-    expect company.forwarder.client.delete(loss).status() == 204
+    company.void(loss)
     expect company.entries("2026-10")
       == ["adjustment 2026-08: goods_in_transit 37.50, transit_losses -37.50"]
     expect company.losses("2026-10").is_empty()
@@ -1266,7 +1190,7 @@ test "a late loss is listed and adjusted once, and so is its void" {
 
 test "a loss that a locked report has listed is only adjusted by a correction" {
   with_server(() => {
-    company = ten_units()
+    company = company_with_lot().sent_off()
     expect company.lose(lot, "loading", 2, "2026-07-25T10:00").status() == 201
     expect company.lock("2026-07").status() == 201
     expect company.buyer.patch("/contracts/1", `{"passes_at":"delivery"}`).status() == 200
@@ -1280,20 +1204,19 @@ test "a loss that a locked report has listed is only adjusted by a correction" {
 // Only the closings before a shipment's first record are all alike.
 test "a shipment whose only records are losses has begun, and each closing in doubt is listed" {
   with_server(() => {
-    company = found_in_july()
-    expect ship(company, "S-1").int_at("id") == 1
+    company = company_with_lot(quantity: 100)
     expect company.lose(lot, "loading", 30, "2026-08-10T10:00").status() == 201
     expect company.report("2026-08").int_at("shipments.0.owners.supplier") == 70
 
     expect company.lock("2026-07").status() == 201 and company.lock("2026-08").status() == 201
     expect company.lose(lot, "loading", 20, "2026-09-10T10:00").status() == 201
-    expect doubts(company, "2026-09") == ["2026-07: 50", "2026-08: 20"]
+    expect company.doubts("2026-09") == ["2026-07: 50", "2026-08: 20"]
   })
 }
 
 test "losses that race a lock are each listed and written off exactly once" {
   with_server(() => {
-    company = ten_units()
+    company = company_with_lot().sent_off()
     statuses = tasks.map_index(5, i => {
       if i == 2 { return company.lock("2026-07").status() }
       company.lose(lot, "loading", 2, "2026-07-2{i}T10:00").status()
@@ -1306,22 +1229,18 @@ test "losses that race a lock are each listed and written off exactly once" {
   })
 }
 
-fn void_loss(company: Company, id: Int, shipment: Str = lot) {
-  expect company.forwarder.client.delete("{shipment}/losses/{id}").status() == 204
-}
-
 test "a listed loss that's voided and entered again is listed as voided once, by the next open month" {
   with_server(() => {
-    company = ten_units()
+    company = company_with_lot().sent_off()
     expect company.lose(lot, "loading", 3, "2026-07-20").int_at("id") == 1
     expect company.lock("2026-07").status() == 201
     july = company.report("2026-07").body
-    void_loss(company, 1)
+    company.void("{lot}/losses/1")
     expect company.lose(lot, "loading", 3, "2026-07-20T10:00").int_at("id") == 2
 
     august = company.report("2026-08")
     expect august.json_at("voided_losses")
-      == `[{"shipment_id":1,"reference":"S","loss_id":1,"listed_in":"2026-07"}]`
+      == `[{"shipment_id":1,"reference":"S-1","loss_id":1,"listed_in":"2026-07"}]`
     expect august.int_at("losses.size") == 1 and august.int_at("losses.0.loss_id") == 2
     expect company.entries("2026-08").is_empty() and company.voided_losses("2026-09").is_empty()
 
@@ -1334,14 +1253,14 @@ test "a listed loss that's voided and entered again is listed as voided once, by
 
 test "a void is listed though it changes no amount, unless no locked report listed its loss" {
   with_server(() => {
-    company = ten_units("delivery")
+    company = company_with_lot("delivery").sent_off()
     expect company.lose(lot, "loading", 3, "2026-07-20").int_at("id") == 1
     expect company.lose(lot, "loading", 1, "2026-07-21").int_at("id") == 2
-    void_loss(company, 2)
+    company.void("{lot}/losses/2")
     expect company.lock("2026-07").status() == 201
     expect company.losses("2026-07").size == 1 and company.voided_losses("2026-07").is_empty()
 
-    void_loss(company, 1)
+    company.void("{lot}/losses/1")
     expect company.voided_losses("2026-08") == ["loss 1, listed in 2026-07"]
     expect company.losses("2026-08").is_empty() and company.entries("2026-08").is_empty()
   })
@@ -1349,7 +1268,7 @@ test "a void is listed though it changes no amount, unless no locked report list
 
 test "voids are in order of shipment and then of loss, and name the report that listed each" {
   with_server(() => {
-    company = ten_units()
+    company = company_with_lot().sent_off()
     other = company.buy("T", "loading")
     expect company.lose(other, "loading", 1, "2026-07-25T10:00").int_at("id") == 1
     expect company.lose(lot, "loading", 1, "2026-07-25T10:00").int_at("id") == 2
@@ -1357,8 +1276,8 @@ test "voids are in order of shipment and then of loss, and name the report that 
     expect company.lose(lot, "loading", 1, "2026-07-22T10:00").int_at("id") == 3
     expect company.lock("2026-08").status() == 201
 
-    void_loss(company, 1, other)
-    for id in [3, 2] { void_loss(company, id) }
+    company.void("{other}/losses/1")
+    for id in [3, 2] { company.void("{lot}/losses/{id}") }
     expect company.voided_losses("2026-09")
       == ["loss 2, listed in 2026-07", "loss 3, listed in 2026-08", "loss 1, listed in 2026-07"]
   })
@@ -1394,14 +1313,10 @@ test "a void that an earlier build passed over is listed by the next open month"
 
 // All 10 units are delivered in July, which is locked.
 fn ten_delivered() -> Company {
-  company = ten_units()
+  company = company_with_lot().sent_off()
   expect company.enter(lot, "delivery", 10, "2026-07-25T10:00").status() == 201
   expect company.lock("2026-07").status() == 201
   company
-}
-
-fn unsettled() -> List<Text> {
-  test_db.rows("select shipment_id from unsettled order by 1").filter_map(row => row[0])
 }
 
 test "a shipment is reviewed until a locked month has its end, and again once it has news" {
@@ -1464,24 +1379,15 @@ test "an upgrade settles just the old shipments that have ended and have no news
 
 // ## Dates alone
 
-// The shipment at `lot` has 10 units that cost 12.50, and no records.
-fn ten_waiting(bought_at: Str = "loading") -> Company {
-  company = hire()
-  expect company.set_books(first_month: "2026-07").status() == 204
-  expect company.contract("PO-1", "purchase", bought_at).int_at("id") == 1
-  expect company.shipment("S", `"quantity":10,"unit_cost":12.50,"purchase_id":1`).int_at("id") == 1
-  company
-}
-
 test "a date alone is shown as it was typed, with its noon there" {
   with_server(() => {
-    company = ten_waiting()
+    company = company_with_lot()
     expect company.enter(lot, "pickup", 10, "2026-07-18", "Asia/Shanghai").status() == 201
     added = company.enter(lot, "loading", 10, "2026-07-20", "Asia/Shanghai")
     expect added.status() == 201 and added.text_at("local_time") == "2026-07-20"
     expect added.text_at("at") == "2026-07-20T04:00:00.000Z"
     expect company.buyer.get("{lot}/handoffs").json_at("items.1") == added.body
-    expect counts(company, "2026-07") == "company 10"
+    expect company.counts("2026-07") == "company 10"
     expect company.entries("2026-07")
       == ["regular 2026-07: goods_in_transit 125.00, payables -125.00"]
   })
@@ -1489,13 +1395,13 @@ test "a date alone is shown as it was typed, with its noon there" {
 
 test "a date in the company's own zone belongs to its own month" {
   with_server(() => {
-    company = ten_units(loaded: 0)
+    company = company_with_lot().sent_off(loaded: 0)
     expect company.enter(lot, "loading", 6, "2026-07-31").status() == 201
     expect company.enter(lot, "loading", 4, "2026-08-01").status() == 201
-    expect counts(company, "2026-07") == "supplier 4, company 6"
+    expect company.counts("2026-07") == "supplier 4, company 6"
     expect company.entries("2026-07")
       == ["regular 2026-07: goods_in_transit 75.00, payables -75.00"]
-    expect counts(company, "2026-08") == "company 10"
+    expect company.counts("2026-08") == "company 10"
     expect company.entries("2026-08")
       == ["regular 2026-08: goods_in_transit 50.00, payables -50.00"]
   })
@@ -1503,7 +1409,7 @@ test "a date in the company's own zone belongs to its own month" {
 
 test "a pickup, a loading, a delivery and a loss may all have one date" {
   with_server(() => {
-    company = ten_waiting()
+    company = company_with_lot()
     expect company.lose(lot, "loading", 3, "2026-08-12").status() == 201
     for (step, quantity) in [("delivery", 7), ("loading", 10), ("pickup", 10)] {
       expect company.enter(lot, step, quantity, "2026-08-12").status() == 201
@@ -1519,7 +1425,7 @@ test "a pickup, a loading, a delivery and a loss may all have one date" {
 
 test "a date needs no occurrence, even if the clocks changed that day" {
   with_server(() => {
-    company = ten_waiting()
+    company = company_with_lot()
     for (date, zone, hour) in [
       ("2026-03-08", "America/New_York", 16),
       ("2026-11-01", "America/New_York", 17),
@@ -1536,7 +1442,7 @@ test "a date needs no occurrence, even if the clocks changed that day" {
 
 test "a date has to be whole, and one whose noon has really been" {
   with_server(() => {
-    (company, home) = (ten_waiting(), "America/New_York")
+    (company, home) = (company_with_lot(), "America/New_York")
     for (date, zone, field) in [
       ("2026-02-30", home, "local_time"),
       ("2026-07", home, "local_time"),
@@ -1562,9 +1468,9 @@ test "a date has to be whole, and one whose noon has really been" {
 
 test "a date can be late news, and be voided once its time is known" {
   with_server(() => {
-    company = ten_units(loaded: 0)
+    company = company_with_lot().sent_off(loaded: 0)
     expect company.enter(lot, "delivery", 10, "2026-08-25T10:00").status() == 201
-    expect company.lock("2026-07").status() == 201 and counts(company, "2026-07") == "undecided 10"
+    expect company.lock("2026-07").status() == 201 and company.counts("2026-07") == "undecided 10"
     july = company.report("2026-07").body
     expect is_contradiction(company.enter(lot, "loading", 10, "2026-08-27"))
     dated = company.enter(lot, "loading", 10, "2026-07-20", reference: "BL-1")
@@ -1573,7 +1479,7 @@ test "a date can be late news, and be voided once its time is known" {
     expect august.has("adjustment 2026-07: goods_in_transit 125.00, payables -125.00")
 
     expect is_taken(company.enter(lot, "loading", 10, "2026-07-20T16:30", reference: "bl-1"))
-    expect company.forwarder.client.delete("{lot}/handoffs/{dated.int_at("id")}").status() == 204
+    company.void("{lot}/handoffs/{dated.int_at("id")}")
     expect company.enter(lot, "loading", 10, "2026-07-20T16:30", reference: "bl-1").status() == 201
     expect company.entries("2026-08") == august
   })
@@ -1589,33 +1495,33 @@ const split_days: [(Str, Str); 4] = [
 
 test "noon doesn't decide an owner if the company's midnight falls within the day" {
   with_server(() => {
-    company = ten_units(loaded: 0)
+    company = company_with_lot().sent_off(loaded: 0)
     for (date, zone) in split_days {
       dated = company.enter(lot, "loading", 10, date, zone)
-      expect counts(company, "2026-07") == "undecided 10" and company.entries("2026-07").is_empty()
-      expect doubts(company, "2026-07") == ["2026-07: 10"]
-      expect counts(company, "2026-08") == "company 10"
-      expect company.forwarder.client.delete("{lot}/handoffs/{dated.int_at("id")}").status() == 204
+      expect company.counts("2026-07") == "undecided 10" and company.entries("2026-07").is_empty()
+      expect company.doubts("2026-07") == ["2026-07: 10"]
+      expect company.counts("2026-08") == "company 10"
+      company.void("{lot}/handoffs/{dated.int_at("id")}")
     }
 
     // Its hour only matters while ownership passes at that step.
     expect company.enter(lot, "loading", 10, "2026-08-01", "Asia/Shanghai").status() == 201
     expect company.buyer.patch("/contracts/1", `{"passes_at":"pickup"}`).status() == 200
-    expect counts(company, "2026-07") == "company 10"
+    expect company.counts("2026-07") == "company 10"
   })
 }
 
 test "nor does it decide a loss's month" {
   with_server(() => {
-    company = ten_units()
+    company = company_with_lot().sent_off()
     for (date, zone) in split_days {
       dated = company.lose(lot, "loading", 3, date, zone)
-      expect counts(company, "2026-07") == "company 7, undecided 3"
+      expect company.counts("2026-07") == "company 7, undecided 3"
       expect company.losses("2026-07").is_empty()
       expect company.losses("2026-08") == ["2026-08: 3 by company, 37.50"]
       expect company.entries("2026-08")
         == ["regular 2026-08: transit_losses 37.50, undecided_goods -37.50"]
-      expect company.forwarder.client.delete("{lot}/losses/{dated.int_at("id")}").status() == 204
+      company.void("{lot}/losses/{dated.int_at("id")}")
     }
   })
 }
@@ -1627,38 +1533,36 @@ test "a date goes by the books' zone as it now stands, even if it was entered be
         .status()
       == 201
     expect company.set_books(first_month: "2026-07").status() == 204
-    expect counts(company, "2026-07") == "undecided 100"
+    expect company.counts("2026-07") == "undecided 100"
     expect company.set_books("Asia/Shanghai", "2026-07").status() == 204
-    expect counts(company, "2026-07") == "supplier 100"
+    expect company.counts("2026-07") == "supplier 100"
   })
 }
 
 test "a date that's entered before the company's midnight came before it" {
   with_server(() => {
-    company = ten_units(loaded: 0)
+    company = company_with_lot().sent_off(loaded: 0)
     scenarios.move_clock(24h * 30 + 18h)  // It's 23:00 on March 31 in New York.
     expect company.enter(lot, "loading", 6, "2027-03-31", "America/Los_Angeles").status() == 201
     scenarios.move_clock(2h)
     expect company.enter(lot, "loading", 4, "2027-03-31", "America/Los_Angeles").status() == 201
-    expect counts(company, "2027-03") == "company 6, undecided 4"
+    expect company.counts("2027-03") == "company 6, undecided 4"
   })
 }
 
 test "noon doesn't order a day's records" {
   with_server(() => {
-    company = ten_waiting()
+    company = company_with_lot()
     expect company.enter(lot, "loading", 5, "2026-07-20T15:00").status() == 201
     expect company.enter(lot, "delivery", 5, "2026-07-20").status() == 201
-    expect counts(company, "2026-07") == "supplier 5, company 5"
-    expect missing(company) == `[{"step":"pickup","quantity":5}]`
+    expect company.counts("2026-07") == "supplier 5, company 5"
+    expect company.missing() == `[{"step":"pickup","quantity":5}]`
 
     expect company.enter(lot, "delivery", 1, "2026-07-20").status() == 201
-    expect counts(company, "2026-07") == "supplier 4, company 6"
-    expect missing(company) == `[{"step":"pickup","quantity":6},{"step":"loading","quantity":1}]`
+    expect company.counts("2026-07") == "supplier 4, company 6"
+    expect company.missing() == `[{"step":"pickup","quantity":6},{"step":"loading","quantity":1}]`
   })
 }
-
-fn missing(company: Company) -> Text { company.buyer.get("{lot}/missing").json_at("missing") }
 
 test "a pickup and a loading on one day are accepted if some hours would put them in order" {
   home = "America/New_York"
@@ -1670,12 +1574,12 @@ test "a pickup and a loading on one day are accepted if some hours would put the
   records = [("pickup", picked_up, zone), ("loading", loaded, home)]
   first = each(0..2)
   with_server(() => {
-    company = ten_waiting()
+    company = company_with_lot()
     for (step, local_time, place) in [records[first], records[1 - first]] {
       expect company.enter(lot, step, 10, local_time, place).status() == 201
     }
 
-    expect missing(company) == "[]" and counts(company, "2026-07") == "company 10"
+    expect company.missing() == "[]" and company.counts("2026-07") == "company 10"
     expect company.entries("2026-07")
       == ["regular 2026-07: goods_in_transit 125.00, payables -125.00"]
   })
@@ -1683,14 +1587,14 @@ test "a pickup and a loading on one day are accepted if some hours would put the
 
 test "a record is a contradiction only if no hours of the dated ones would fit" {
   with_server(() => {
-    company = ten_waiting()
+    company = company_with_lot()
     expect company.enter(lot, "loading", 10, "2026-07-10").status() == 201
     expect is_contradiction(company.enter(lot, "pickup", 10, "2026-07-11"))
     expect is_contradiction(company.enter(lot, "pickup", 10, "2026-07-11T00:00"))
     expect company.enter(lot, "pickup", 10, "2026-07-10T15:00").status() == 201
     expect is_contradiction(company.enter(lot, "delivery", 10, "2026-07-10T14:00"))
     expect company.lose(lot, "loading", 5, "2026-07-10").status() == 201
-    expect counts(company, "2026-07") == "company 5, lost by company 5"
+    expect company.counts("2026-07") == "company 5, lost by company 5"
     expect company.entries("2026-07")
       == ["regular 2026-07: goods_in_transit 62.50, transit_losses 62.50, payables -125.00"]
   })
@@ -1698,18 +1602,18 @@ test "a record is a contradiction only if no hours of the dated ones would fit" 
 
 test "a dated record's units needn't have moved together" {
   with_server(() => {
-    company = ten_waiting()
+    company = company_with_lot()
     expect company.enter(lot, "loading", 10, "2026-07-10").status() == 201
     expect company.enter(lot, "pickup", 4, "2026-07-10T07:00").status() == 201
     expect company.enter(lot, "delivery", 4, "2026-07-10T09:00").status() == 201
     expect company.enter(lot, "pickup", 6, "2026-07-10T15:00").status() == 201
-    expect missing(company) == "[]"
+    expect company.missing() == "[]"
   })
 }
 
 test "a date's hours end when it was entered" {
   with_server(() => {
-    company = ten_waiting()
+    company = company_with_lot()
     scenarios.move_clock(9h)  // It's just after 13:00 on March 1 in New York.
     expect company.enter(lot, "loading", 10, "2027-03-01").status() == 201
     scenarios.move_clock(2h)
@@ -1726,17 +1630,17 @@ test "a record with a time can settle which month a date was in" {
     ("loading", "2026-07-31T15:00", "2026-07-31", "undecided 10"),
   )
   with_server(() => {
-    company = ten_waiting(bought_at)
+    company = company_with_lot(bought_at)
     expect company.enter(lot, "pickup", 10, picked_up, "America/Los_Angeles").status() == 201
     expect company.enter(lot, "loading", 10, loaded, "America/Los_Angeles").status() == 201
-    expect counts(company, "2026-07") == july and counts(company, "2026-08") == "company 10"
-    expect missing(company) == "[]"
+    expect company.counts("2026-07") == july and company.counts("2026-08") == "company 10"
+    expect company.missing() == "[]"
   })
 }
 
 // It's bought at pickup. 5 units are picked up at 15:00, and 5 are loaded sometime that day.
 fn half_moved() -> Company {
-  company = ten_waiting("pickup")
+  company = company_with_lot("pickup")
   expect company.enter(lot, "pickup", 5, "2026-07-10T15:00").status() == 201
   expect company.enter(lot, "loading", 5, "2026-07-10").status() == 201
   company
@@ -1745,9 +1649,9 @@ fn half_moved() -> Company {
 test "units that only some hours would prove to have moved are unconfirmed, and not missing" {
   with_server(() => {
     company = half_moved()
-    expect missing(company) == "[]"
+    expect company.missing() == "[]"
     for month in ["2026-07", "2026-12"] {
-      expect counts(company, month) == "supplier 5, company 5" and doubts(company, month).is_empty()
+      expect company.counts(month) == "supplier 5, company 5" and company.doubts(month).is_empty()
       expect company.report(month).int_at("shipments.0.unconfirmed") == 5
     }
   })
@@ -1761,7 +1665,7 @@ test "or to have been picked up later" {
   with_server(() => {
     company = half_moved()
     expect company.enter(lot, "pickup", 5, "2026-07-25T09:00").status() == 201
-    expect counts(company, "2026-07") == "company 10"
+    expect company.counts("2026-07") == "company 10"
     expect company.entries("2026-07")
       == ["regular 2026-07: goods_in_transit 125.00, payables -125.00"]
   })
@@ -1771,8 +1675,8 @@ test "or a record may prove that they moved, whatever the hour" {
   with_server(() => {
     company = half_moved()
     expect company.enter(lot, "delivery", 5, "2026-07-10T09:00").status() == 201
-    expect missing(company) == `[{"step":"pickup","quantity":5}]`
-    expect counts(company, "2026-07") == "company 10"
+    expect company.missing() == `[{"step":"pickup","quantity":5}]`
+    expect company.counts("2026-07") == "company 10"
     expect company.entries("2026-07")
       == ["regular 2026-07: inventory 62.50, goods_in_transit 62.50, payables -125.00"]
   })
@@ -1809,7 +1713,7 @@ test "a doubt that only noon raised in a locked month is settled by an adjustmen
     expect company.report("2026-08").body == august_by_noon
     expect company.report("2026-09").json_at("shipments.0.owners")
       == `{"supplier":0,"company":5,"customer":5,"undecided":0}`
-    expect doubts(company, "2026-09").is_empty()
+    expect company.doubts("2026-09").is_empty()
     expect company.entries("2026-09")
       == ["adjustment 2026-07: inventory 62.50, undecided_goods -62.50"]
   })
@@ -1844,7 +1748,7 @@ fn rivals_shipment(rival: Person, reference: Str) -> Text {
 // get each answer that hangs on what's saved.
 fn probe(company: Company) {
   forwarder = company.forwarder.client
-  loading = handoff_body("loading", 60, "2026-12-28T09:00")
+  loading = record_body(:handoff, "loading", 60, "2026-12-28T09:00")
   expect company.lock("2026-12").status() == 201
   expect forwarder.with_header("idempotency-key", "k")
       .post("/shipments/1/handoffs", loading)
@@ -1854,7 +1758,7 @@ fn probe(company: Company) {
   expect company.enter("/shipments/1", "loading", 41, "2026-12-29T09:00").text_at("code")
     == "contradiction"
 
-  loss = loss_body("loading", 5, "2026-12-30T09:00")
+  loss = record_body(:loss, "loading", 5, "2026-12-30T09:00")
   expect forwarder.post("/shipments/1/losses", loss).status() == 201
   expect is_taken(forwarder.post("/shipments/1/losses", loss))
   expect is_contradiction(company.lose("/shipments/1", "pickup", 41, "2026-12-30T09:00"))
@@ -1904,7 +1808,7 @@ test "a forwarder can't tell a contract's terms" {
 test "a forwarder can't tell whose a loss is" {
   set_time_limit(5m)
   two_worlds.run(with_server, worlds => {
-    company = ten_units()
+    company = company_with_lot().sent_off()
     changed = worlds.secretly_either(
       owner: company.buyer,
       outsiders: [company.forwarder.client],
@@ -1943,8 +1847,14 @@ test "a forwarder can't tell what a rival has entered" {
     _ = worlds.secretly_either(
       owner: rita,
       outsiders: [company.forwarder.client],
-      () => keyed.post("/shipments/2/handoffs", handoff_body("loading", 60, "2026-12-28T09:00")),
-      () => rita.post("/shipments/2/handoffs", handoff_body("loading", 71, "2026-12-28T09:00")),
+      () => keyed.post(
+        "/shipments/2/handoffs",
+        record_body(:handoff, "loading", 60, "2026-12-28T09:00"),
+      ),
+      () => rita.post(
+        "/shipments/2/handoffs",
+        record_body(:handoff, "loading", 71, "2026-12-28T09:00"),
+      ),
     )
     expect company.forwarder.client.delete("/shipments/1/handoffs/2").status() == 404
     probe(company)
