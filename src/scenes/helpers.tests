@@ -3,10 +3,9 @@
 import json
 import server/scenarios { Reply, TestClient, as_user }
 import server/test_db
+import ../main { admin_token }
 
 // ## People
-
-pub const admin_token: Str = "the admin's token for tests"
 
 pub data Person { id: Int, client: TestClient }
 
