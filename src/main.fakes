@@ -1,5 +1,6 @@
 // How a test starts the whole server. The tests of its routes are in scenes/, by subject.
 import keys { FakeKeys }
+import sql
 import server/db { Schema }
 import server/scenarios
 import server/test_db
