@@ -1,9 +1,11 @@
 // Entering, listing and voiding handoffs and losses.
+import json
 import tasks
-import server/scenarios
+import server/scenarios { Reply }
 import ../main { with_server }
 import ./helpers {
-  add_person, company_with_lot, found_company, hire, is_contradiction, is_taken, lot, record_body,
+  Kind, add_person, company_with_lot, found_company, hire, is_contradiction, is_taken, lot,
+  record_body,
 }
 
 with main
@@ -172,4 +174,64 @@ test "losses and deliveries that are entered at once can't take the same units" 
     expect replies.count(reply => reply.status() == 201) == 2
     expect replies.count(is_contradiction) == 4
   })
+}
+
+// ## What handoffs and losses have in common
+
+test "a record is refused for its shipment, then its time, then its reference, then its units" {
+  (kind, twin) = each(
+    (Kind.handoff, "That loading is already handoff 1."),
+    (Kind.loss, "That's already loss 1."),
+  )
+  with_server(() => {
+    (company, rival) = (company_with_lot(), add_person("rita", "forwarder").client)
+    (path, forwarder) = ("{lot}/{kind.list}", company.forwarder.client)
+    first = record_body(kind, "loading", 4, "2026-07-20T10:00", reference: "BL-1")
+    expect forwarder.post(path, first).status() == 201
+
+    all_wrong = record_body(kind, "loading", 11, "2026-02-30", reference: "bl-1")
+    expect rival.post(path, all_wrong).status() == 404
+    undated = forwarder.post(path, all_wrong)
+    expect undated.status() == 400 and undated.text_at("field") == "local_time"
+
+    retyped = all_wrong.replace("2026-02-30", "2026-07-21T10:00")
+    taken = forwarder.post(path, retyped)
+    expect is_taken(taken) and taken.text_at("error") == twin
+    expect is_contradiction(forwarder.post(path, retyped.replace("bl-1", "BL-2")))
+  })
+}
+
+test "the reply to a new record has just its own fields, in order" {
+  (kind, local_time) = (each(Kind.all), each("2026-07-20T10:00", "2026-07-20"))
+  with_server(() => {
+    forwarder = company_with_lot().forwarder.client
+    added = forwarder.post("{lot}/{kind.list}", record_body(kind, "loading", 4, local_time))
+    expect json.decode<Map<Text, json.RawJson>>(added.body).keys().join(" ")
+      == "id {kind.step_field} quantity reference local_time zone at recorded_by recorded_at"
+  })
+}
+
+test "records are listed a page at a time in order of id, and the voided ones too" {
+  (kind, days) = each((Kind.handoff, [13, 12, 11]), (Kind.loss, [23, 22, 21]))
+  with_server(() => {
+    company = company_with_lot()
+    (path, forwarder) = ("{lot}/{kind.list}", company.forwarder.client)
+    for day in days {
+      body = record_body(kind, "pickup", 1, "2026-07-{day}T10:00")
+      expect forwarder.post(path, body).status() == 201
+    }
+
+    company.void("{path}/2")
+    first = forwarder.get("{path}?limit=2")
+    expect listed(first) == [(1, none), (2, some(company.forwarder.id))]
+    rest = forwarder.get("{path}?limit=2&after={first.text_at("next")}")
+    expect listed(rest) == [(3, none)] and not rest.body.contains(`"next"`)
+  })
+}
+
+data SentRecord is json.Json { id: Int, voided_by: Int? }
+
+// Each record's id, and who voided it.
+fn listed(page: Reply) -> List<(Int, Int?)> {
+  json.decode<List<SentRecord>>(page.json_at("items")).map(record => (record.id, record.voided_by))
 }

@@ -1,6 +1,6 @@
 // What a month's report says of handoffs that have a time.
 import ../main { with_server }
-import ./helpers { found_company, hire }
+import ./helpers { company_with_lot, found_company, hire, lot }
 
 with main
 
@@ -57,5 +57,14 @@ test "a shipment is uncertain until its missing record comes" {
     expect company.enter(path, "loading", 100, "2027-01-30T09:00").status() == 201
     expect company.report("2027-01").int_at("uncertain.size") == 0
     expect company.report("2027-01").json_at("totals.company") == "250.00"
+  })
+}
+
+test "a shipment that ended before the books began is booked in their first month" {
+  with_server(() => {
+    company = company_with_lot()
+    expect company.enter(lot, "delivery", 10, "2026-03-10T10:00").status() == 201
+    expect company.report("2026-07").int_at("shipments.size") == 0
+    expect company.entries("2026-07") == ["regular 2026-07: inventory 125.00, payables -125.00"]
   })
 }

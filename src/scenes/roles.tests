@@ -123,3 +123,26 @@ test "a shipment that's given to another forwarder is closed to the first" {
     expect rita.client.get("{path}/handoffs").status() == 200
   })
 }
+
+test "a shipment's new forwarder may void the first one's records, even in locked months" {
+  with_server(() => {
+    (company, rita) = (company_with_lot(), add_person("rita", "forwarder"))
+    expect company.enter(lot, "loading", 10, "2026-07-20T10:00").status() == 201
+    expect company.lose(lot, "loading", 3, "2026-07-25T10:00").status() == 201
+    expect company.lock("2026-07").status() == 201 and company.lock("2026-08").status() == 201
+    to_rita = json.object().put("forwarder_id", rita.id).finish()
+    expect company.buyer.patch(lot, to_rita).status() == 200
+
+    for path in ["{lot}/handoffs", "{lot}/losses"] {
+      expect company.forwarder.client.delete("{path}/1").status() == 404
+      expect rita.client.delete("{path}/1").status() == 204
+      listed = rita.client.get(path)
+      expect listed.int_at("items.0.recorded_by") == company.forwarder.id
+      expect listed.int_at("items.0.voided_by") == rita.id
+    }
+
+    expect company.entries("2026-09")
+      == ["adjustment 2026-07: payables 125.00, goods_in_transit -87.50, transit_losses -37.50"]
+    expect company.voided_losses("2026-09") == ["loss 1, listed in 2026-07"]
+  })
+}

@@ -1,6 +1,6 @@
 // Contracts and shipments, and a buyer's corrections to them.
 import ../main { with_server }
-import ./helpers { found_company, hire }
+import ./helpers { company_with_lot, found_company, hire, is_contradiction, lot }
 
 with main
 
@@ -82,5 +82,50 @@ test "no correction has goods sold before they're bought, or takes another's ref
     expect company.buyer.patch("/contracts/3", `{"reference":"S"}`).status() == 409
     expect company.buyer.patch(path, `{"reference":"T"}`).status() == 409
     expect company.buyer.get("/contracts/3").text_at("passes_at") == "loading"
+  })
+}
+
+test "a sale that's added to goods in the warehouse is booked for the month that they arrived in" {
+  with_server(() => {
+    company = company_with_lot()
+    for (step, day) in [("pickup", "01"), ("loading", "02"), ("delivery", "20")] {
+      expect company.enter(lot, step, 10, "2026-07-{day}T10:00").status() == 201
+    }
+
+    expect company.lock("2026-07").status() == 201 and company.lock("2026-08").status() == 201
+    expect company.contract("SO-1", "sale", "delivery").int_at("id") == 2
+    expect company.buyer.patch(lot, `{"sale_id":2,"unit_price":20.00}`).status() == 200
+    expect company.entries("2026-09") == [
+      "adjustment 2026-07: cost_of_sales 125.00, receivables 200.00, inventory -125.00, revenue -200.00",
+    ]
+  })
+}
+
+test "a corrected term moves a sale from one locked month to another, once" {
+  with_server(() => {
+    company = company_with_lot(none, "loading").sent_off()
+    expect company.enter(lot, "delivery", 10, "2026-08-10T10:00").status() == 201
+    expect company.lock("2026-07").status() == 201 and company.lock("2026-08").status() == 201
+    expect company.buyer.patch("/contracts/1", `{"passes_at":"delivery"}`).status() == 200
+    expect company.entries("2026-09") == [
+      "adjustment 2026-07: goods_in_transit 125.00, revenue 200.00, cost_of_sales -125.00, receivables -200.00",
+      "adjustment 2026-08: cost_of_sales 125.00, receivables 200.00, goods_in_transit -125.00, revenue -200.00",
+    ]
+    expect company.lock("2026-09").status() == 201 and company.entries("2026-10").is_empty()
+  })
+}
+
+test "a quantity of 0 cancels a shipment that has no records, until it's raised again" {
+  with_server(() => {
+    (company, entered_in) = (company_with_lot(), "2027-03")
+    expect company.report(entered_in).int_at("shipments.0.owners.supplier") == 10
+
+    expect company.buyer.patch(lot, `{"quantity":0}`).status() == 200
+    expect company.report(entered_in).int_at("shipments.size") == 0
+    expect is_contradiction(company.enter(lot, "pickup", 1, "2026-07-18T10:00"))
+
+    expect company.lock("2026-07").status() == 201
+    expect company.buyer.patch(lot, `{"quantity":10}`).status() == 200
+    expect company.report(entered_in).int_at("shipments.0.owners.supplier") == 10
   })
 }
