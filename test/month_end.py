@@ -3,59 +3,13 @@
 
 The first argument is the number of shipments.
 """
-import http.client
-import json
-import os
-import subprocess
 import sys
-import threading
-import time
 from concurrent.futures import ThreadPoolExecutor
-from decimal import Decimal
+
+from harness import add_shipment, call, found_company, server, timed
 
 SHIPMENTS = int(sys.argv[1]) if len(sys.argv) > 1 else 1000
 MAX_HANDOFFS = 3000
-ADMIN = "the-admin-token-for-this-script"
-PORTS = [int(os.environ["PORT"]), int(os.environ["PORT"]) + 1]
-local = threading.local()
-
-
-def call(token, method, path, body=None, status=200, copy=0):
-    connections = local.__dict__.setdefault("connections", {})
-    if copy not in connections:
-        connections[copy] = http.client.HTTPConnection("127.0.0.1", PORTS[copy], timeout=120)
-    headers = {"Authorization": f"Bearer {token}", "Content-Type": "application/json"}
-    connections[copy].request(method, path, None if body is None else json.dumps(body), headers)
-    reply = connections[copy].getresponse()
-    text = reply.read()
-    assert reply.status == status, (method, path, reply.status, text[:300])
-    return json.loads(text, parse_float=Decimal) if text else None
-
-
-def wait_until_up(port):
-    for _ in range(600):
-        try:
-            connection = http.client.HTTPConnection("127.0.0.1", port)
-            connection.request("GET", "/healthz")
-            if connection.getresponse().status == 200:
-                return
-        except OSError:
-            pass
-        time.sleep(0.1)
-    sys.exit("the server didn't start")
-
-
-def hire(role):
-    account = call(ADMIN, "POST", "/accounts", {"name": role, "role": role}, 201)["id"]
-    return account, call(ADMIN, "POST", f"/accounts/{account}/token", status=201)["token"]
-
-
-def timed(what, action):
-    began = time.monotonic()
-    result = action()
-    print(f"{what}: {time.monotonic() - began:.2f} s")
-    local.connections = {}  # The server may have closed any that sat idle.
-    return result
 
 
 def owed_for(month, reports):
@@ -65,17 +19,10 @@ def owed_for(month, reports):
 
 
 def month_end(pool):
-    (_, buyer), (_, accountant) = hire("buyer"), hire("accountant")
-    forwarder_id, forwarder = hire("forwarder")
-    books = {"zone": "Europe/Berlin", "currency": "EUR", "first_month": "2024-01"}
-    call(accountant, "PUT", "/books", books, 204)
-    terms = {"reference": "PO", "kind": "purchase", "counterparty": "Acme", "passes_at": "loading"}
-    contract = call(buyer, "POST", "/contracts", terms, 201)["id"]
+    forwarder, buyer, accountant = found_company("Europe/Berlin", "2024-01", "EUR")
 
     def ship(number, quantity=100, unit_cost=2.5):
-        body = {"reference": f"{number:0200}", "goods": "g" * 200, "quantity": quantity,
-                "unit_cost": unit_cost, "purchase_id": contract, "forwarder_id": forwarder_id}
-        return call(buyer, "POST", "/shipments", body, 201)["id"]
+        return add_shipment(buyer, f"{number:0200}", "g" * 200, quantity, unit_cost)
 
     def enter(shipment, step, quantity, day, number=0, status=201):
         body = {"step": step, "quantity": quantity, "reference": f"{day}/{number}",
@@ -145,17 +92,5 @@ def month_end(pool):
     assert not report("2026-02")["losses"] and not report("2026-02")["entries"]
 
 
-servers = []
-try:
-    for port in PORTS:
-        settings = dict(os.environ, PORT=str(port), ADMIN_TOKEN=ADMIN)
-        with open(f"server-{port}.log", "w") as log:
-            servers.append(subprocess.Popen([os.environ["PROGRAM"]], env=settings, stderr=log))
-    for port in PORTS:
-        wait_until_up(port)
-    with ThreadPoolExecutor(4) as threads:
-        month_end(threads)
-finally:
-    for server in servers:
-        server.terminate()
-        server.wait()
+with server(copies=2), ThreadPoolExecutor(4) as threads:
+    month_end(threads)

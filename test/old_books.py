@@ -7,7 +7,10 @@ import json
 import sys
 import time
 
-from harness import add_handoffs, call, found_company, server, sql
+from harness import (CONTRACT_ID, FORWARDER_ID, add_handoffs, call, found_company, lock_large_month,
+                     read_large_month, server, skip_without_psql, sql)
+
+skip_without_psql()
 
 SHIPMENTS, MONTHS = map(int, sys.argv[1:] or [200, 36])
 
@@ -20,7 +23,7 @@ def ship(month, count=SHIPMENTS, arrives=True):
     last_id = int(sql("select coalesce(max(id), 0) from shipment"))
     sql(f"""
         insert into shipment (reference, goods, quantity, unit_cost, purchase_id, forwarder_id, entered_at)
-        select 'S-' || {last_id} + number, 'Kettles', 10, 12.50, 1, 2, '{name(month)}-02'
+        select 'S-' || {last_id} + number, 'Kettles', 10, 12.50, {CONTRACT_ID}, {FORWARDER_ID}, '{name(month)}-02'
         from generate_series(1, {count}) number""")
     add_handoffs(f"""
         select id, step, 10, at::timestamptz from shipment, (values ('pickup', '{name(month)}-18'),
@@ -29,11 +32,11 @@ def ship(month, count=SHIPMENTS, arrives=True):
 
 
 def lock(month):
-    call(accountant, "POST", f"/months/{name(month)}/lock", status=201)
+    lock_large_month(accountant, name(month))
 
 
 def report(month):
-    return call(accountant, "GET", f"/months/{name(month)}")
+    return read_large_month(accountant, name(month))
 
 
 def rows_read():
@@ -62,7 +65,7 @@ def close(month):
 
 
 with server():
-    buyer, accountant = found_company("UTC", name(1))
+    _, buyer, accountant = found_company("UTC", name(1))
     ship(1, count=1, arrives=False)
     ship(1)
     lock(1)
@@ -93,7 +96,7 @@ if SHIPMENTS >= 5_000:
 
 # Each shipment is adjusted for the month that it was loaded in, and the one that it arrived in.
 with server():
-    call(buyer, "PATCH", "/contracts/1", {"passes_at": "delivery"})
+    call(buyer, "PATCH", f"/contracts/{CONTRACT_ID}", {"passes_at": "delivery"})
     lock(MONTHS + 1)
     assert report(MONTHS + 1).count(b'"adjustment"') == (2 * MONTHS - 1) * SHIPMENTS + 1
     assert not json.loads(report(MONTHS + 2))["entries"]
