@@ -5,6 +5,7 @@ import tasks
 import server/test_db
 import ./journey { Event, Journey, Step }
 import ./ownership
+import ./samples { dated, day, handoff, loss }
 
 with fake_net.Network = test_db.network(),
   Net = fake_net.FakeNet {},
@@ -32,8 +33,6 @@ fn add_shipment() {
     "insert into shipment values (1, 'S', 'Kettles', 100, 2.50, 1, null, null, 1)",
   ]) == "saved"
 }
-
-fn day(number: Int) -> Moment { Moment.epoch() + 24h * number }
 
 fn new_handoff(id: Int, step: Step, quantity: Int, on: Int) -> sql.Statement {
   "insert into handoff values ({id}, 1, {step}, {quantity}, {id}::bigint::text, '', 'UTC', {day(on)}, 1)"
@@ -180,14 +179,10 @@ data Drawn { step: Step, quantity: Few, day: Few, is_loss: Bool, leeway: (Slack,
   where not is_loss or step is not :delivery
 
 fn Drawn.event(self) -> Event {
-  Event {
-    step: @step,
-    quantity: @quantity,
-    at: day(@day),
-    is_loss: @is_loss,
-    not_before: @leeway.map(((earlier, _)) => day(@day - earlier)),
-    not_after: @leeway.map(((_, later)) => day(@day + later)),
-  }
+  at = day(@day)
+  timed = if @is_loss { loss(at, @step, @quantity) } else { handoff(at, @step, @quantity) }
+  (earlier, later) = @leeway else return timed
+  dated(timed, 24h * earlier, 24h * later)
 }
 
 fn new_event(id: Int, event: Event) -> sql.Statement {

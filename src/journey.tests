@@ -1,14 +1,10 @@
-fn day(number: Int) -> Moment { Moment.epoch() + 24h * number }
+import ./samples { dated, day, handoff, loss, of_100 }
 
-fn on(number: Int, step: Step, quantity: Quantity) -> Event {
-  Event { step, quantity, at: day(number) }
-}
+fn on(number: Int, step: Step, quantity: Quantity) -> Event { handoff(day(number), step, quantity) }
 
 fn lost_on(number: Int, after: Step, quantity: Quantity) -> Event {
-  Event { step: after, quantity, at: day(number), is_loss: true }
+  loss(day(number), after, quantity)
 }
-
-fn of_100(events: [Event]) -> Journey { Journey.of(100, events) else panic("they fit") }
 
 fn Progress.counts(self) -> [Int; 3] { [@picked_up, @loaded, @delivered] }
 
@@ -86,13 +82,13 @@ test "a loss comes after the handoffs of its own moment" {
 
 fn hour(number: Int) -> Moment { Moment.epoch() + 1h * number }
 
-// This moves the event from the start of its day to noon, and lets it have been at any hour.
-fn Event.dated(self) -> Event {
-  Event { ..self, at: @at + 12h, not_before: @at, not_after: @at + 24h - 1us }
+// A loading that may have been at any hour of its day.
+fn loaded_during(number: Int, quantity: Quantity) -> Event {
+  dated(handoff(day(number) + 12h, :loading, quantity), 12h, 12h - 1us)
 }
 
 test "a date is on neither side of a closing that falls within its day" {
-  journey = of_100([on(0, :pickup, 100), on(1, :loading, 60).dated()])
+  journey = of_100([on(0, :pickup, 100), loaded_during(1, 60)])
   expect journey.at(day(1)).most.counts() == [100, 0, 0]
   within = journey.at(hour(each(25, 36, 47)))
   expect within.least.counts() == [100, 0, 0] and within.most.counts() == [100, 60, 0]
@@ -100,16 +96,15 @@ test "a date is on neither side of a closing that falls within its day" {
 }
 
 test "a record with a time can settle which side a date was on" {
-  loading = on(0, :loading, 100).dated()
-  delivered = of_100([loading, Event { step: :delivery, quantity: 100, at: hour(15) }])
+  loading = loaded_during(0, 100)
+  delivered = of_100([loading, handoff(hour(15), :delivery, 100)])
   expect delivered.at(hour(16)).least.counts() == [100, 100, 100]
-  picked_up = of_100([loading, Event { step: :pickup, quantity: 100, at: hour(9) }])
+  picked_up = of_100([loading, handoff(hour(9), :pickup, 100)])
   expect picked_up.at(hour(8)).most.counts() == [0, 0, 0]
 }
 
 test "a handoff that only some hours would prove is just conceivable" {
-  journey =
-    of_100([on(0, :loading, 50).dated(), Event { step: :pickup, quantity: 50, at: hour(15) }])
+  journey = of_100([loaded_during(0, 50), handoff(hour(15), :pickup, 50)])
   expect journey.at(day(9)).least.counts() == [50, 50, 0]
   expect journey.at(day(9)).most.counts() == [50, 50, 0]
   expect journey.at(day(9)).conceivable.counts() == [100, 100, 100]
@@ -123,34 +118,36 @@ type Hour = Int where 0 <= it <= 4
 // A day here is three hours long. If its record is entered at noon, the last of them is ruled out.
 data Drawn { kind: Kind, is_pair: Bool, noon: Hour, is_dated: Bool, is_entered_at_noon: Bool }
 
+fn Drawn.timed(self, at: Moment, quantity: Quantity) -> Event {
+  step = Step.all[Int(@kind) % 3]
+  if Int(@kind) >= 3 { loss(at, step, quantity) } else { handoff(at, step, quantity) }
+}
+
 fn Drawn.event(self) -> Event {
-  Event {
-    step: Step.all[Int(@kind) % 3],
-    quantity: 1 + Int(@is_pair),
-    at: hour(@noon),
-    is_loss: Int(@kind) >= 3,
-    not_before: if @is_dated { some(hour(@noon - 1)) } else { none },
-    not_after: if @is_dated { some(hour(@noon + Int(not @is_entered_at_noon))) } else { none },
+  at_noon = @timed(hour(@noon), 1 + Int(@is_pair))
+  if @is_dated {
+    dated(at_noon, 1h, if @is_entered_at_noon { 0h } else { 1h })
+  } else {
+    at_noon
   }
 }
 
 // Every way to give each unit of each event an hour.
 fn timings(drawn: [Drawn]) -> List<List<Event>> {
   each_drawn = drawn.first() else return [[]]
-  (event, spread) = (each_drawn.event(), Int(each_drawn.is_dated))
+  spread = Int(each_drawn.is_dated)
   last = if each_drawn.is_entered_at_noon { 0 } else { spread }
-  unit = Event { step: event.step, quantity: 1, at: event.at, is_loss: event.is_loss }
   var found = List<List<Event>>()
   for rest in timings(drawn[1..]) {
     for first in -spread..=last {
-      with_first = rest + [Event { ..unit, at: unit.at + 1h * first }]
+      with_first = rest + [each_drawn.timed(hour(each_drawn.noon + first), 1)]
       if not each_drawn.is_pair {
         found.push(with_first)
         continue
       }
 
       for second in first..=last {
-        found.push(with_first + [Event { ..unit, at: unit.at + 1h * second }])
+        found.push(with_first + [each_drawn.timed(hour(each_drawn.noon + second), 1)])
       }
     }
   }
@@ -210,7 +207,7 @@ test "the bounds for dates are just those that some hours would give" (
     expect found.least.lost() + found.perhaps_lost_after_pickup + found.perhaps_lost_after_loading
       == events
         .filter(event => event.is_loss and event.earliest() < closing)
-        .sum(loss => loss.quantity)
+        .sum(event => event.quantity)
     expect found.least.lost() == possible.map(each => each.least.lost()).min()
   }
 }

@@ -1,15 +1,9 @@
-import ./journey { Event, Quantity, Step }
-
-fn day(number: Int) -> Moment { Moment.epoch() + 24h * number }
-
-type Days = List<(Int, Step, Quantity)>
+import ./journey { Event, Step }
+import ./samples { Days, dated, day, handoff, loss, of_100, on_days }
 
 // 100 units that cost 2.50, and sell for 4.00.
 fn goods(bought_at: Step?, sold_at: Step?, days: Days, lost: Days = []) -> Goods {
-  handoffs = days.map(((number, step, quantity)) => Event { step, quantity, at: day(number) })
-  losses =
-    lost.map(((number, step, quantity)) => Event { step, quantity, at: day(number), is_loss: true })
-  followed = Journey.of(100, handoffs + losses) else panic("they fit")
+  followed = of_100(on_days(days, lost))
   Goods { terms: Terms { bought_at, sold_at }, journey: followed, unit_cost: 2.50, unit_price: 4 }
 }
 
@@ -34,7 +28,7 @@ test "a sale leaves inventory at pickup, and is revenue once it's the customer's
 }
 
 test "undecided units are neither bought nor sold" {
-  days: List<(Int, Step, Quantity)> = [(1, :pickup, 100), (9, :delivery, 100)]
+  days: Days = [(1, :pickup, 100), (9, :delivery, 100)]
   expect goods(:loading, none, days).balances(day(5)) == Amounts {}
   expect goods(none, :loading, days).balances(day(5))
     == Amounts { inventory: -250, undecided_goods: 250 }
@@ -71,30 +65,22 @@ test "only what isn't booked yet is due" {
   ]
 }
 
-// All 100 units are loaded, and this has only a date, with the start of day 5 inside its day.
-fn with_date(bought_at: Step?, sold_at: Step?, step: Step, is_loss: Bool) -> Goods {
-  loading = Event { step: :loading, quantity: 100, at: day(1) }
-  dated = Event {
-    step,
-    quantity: 100,
-    at: day(5) - 1h,
-    is_loss,
-    not_before: day(5) - 13h,
-    not_after: day(5) + 11h,
-  }
-
-  followed = Journey.of(100, [loading, dated]) else panic("they fit")
+// All 100 units are loaded. Then comes `record`, with a date whose day has the start of day 5 in
+// it.
+fn with_date(bought_at: Step?, sold_at: Step?, record: Event) -> Goods {
+  followed = of_100([handoff(day(1), :loading, 100), dated(record, 12h, 12h)])
   Goods { ..goods(bought_at, sold_at, []), journey: followed }
 }
 
 test "goods that may have been delivered stay in transit" {
-  expect with_date(:loading, none, :delivery, is_loss: false).balances(day(5))
+  expect with_date(:loading, none, handoff(day(5) - 1h, :delivery, 100)).balances(day(5))
     == Amounts { goods_in_transit: 250, payables: -250 }
 }
 
 test "goods that may have been lost aren't valued or written off, and a sale of them stands" {
-  expect with_date(:loading, none, :loading, is_loss: true).balances(day(5))
+  sinking = loss(day(5) - 1h, :loading, 100)
+  expect with_date(:loading, none, sinking).balances(day(5))
     == Amounts { undecided_goods: 250, payables: -250 }
-  expect with_date(none, :loading, :loading, is_loss: true).balances(day(5))
+  expect with_date(none, :loading, sinking).balances(day(5))
     == Amounts { inventory: -250, cost_of_sales: 250, receivables: 400, revenue: -400 }
 }

@@ -1,28 +1,21 @@
 import ./journey { Event, Journey }
+import ./samples { Days, dated, day, handoff, loss, of_100, on_days }
 
-type Days = List<(Int, Step, Quantity)>
+// The month closes as day 0 begins.
+const closing = day(0)
 
-// Each handoff and loss has a day, and the month closes as day 0 begins.
 fn position_of_100(bought_at: Step?, sold_at: Step?, days: Days, lost: Days = []) -> Position {
-  closing = Moment.epoch()
-  handoffs = days.map(((day, step, quantity)) => Event { step, quantity, at: closing + 24h * day })
-  losses = lost.map(((day, step, quantity)) => Event {
-    step,
-    quantity,
-    at: closing + 24h * day,
-    is_loss: true,
-  })
-
-  followed = Journey.of(100, handoffs + losses) else panic("they fit")
-  Terms { bought_at, sold_at }.position(100, followed.at(closing))
+  Terms { bought_at, sold_at }.position(100, of_100(on_days(days, lost)).at(closing))
 }
 
 fn Position.counts(self) -> [Int; 4] {
   [@owners.supplier, @owners.company, @owners.customer, @owners.undecided]
 }
 
+fn Position.lost_counts(self) -> [Int; 3] { [@lost.supplier, @lost.company, @lost.customer] }
+
 test "the contract decides who owns goods at sea" {
-  at_sea: List<(Int, Step, Quantity)> = [(-5, :pickup, 100), (-3, :loading, 60), (2, :loading, 40)]
+  at_sea: Days = [(-5, :pickup, 100), (-3, :loading, 60), (2, :loading, 40)]
   expect position_of_100(:pickup, none, at_sea).counts() == [0, 100, 0, 0]
   expect position_of_100(:loading, none, at_sea).counts() == [40, 60, 0, 0]
   expect position_of_100(:delivery, none, at_sea).counts() == [100, 0, 0, 0]
@@ -48,7 +41,7 @@ test "units that rest on silence are unconfirmed" {
 }
 
 test "the company's goods are in transit between its warehouse and the other party" {
-  days: List<(Int, Step, Quantity)> = [(-5, :pickup, 90), (-3, :loading, 60), (-1, :delivery, 25)]
+  days: Days = [(-5, :pickup, 90), (-3, :loading, 60), (-1, :delivery, 25)]
   expect position_of_100(:loading, none, days).company_in_transit == 35
   expect position_of_100(none, :loading, days).company_in_transit == 30
   expect position_of_100(:pickup, :delivery, days).company_in_transit == 65
@@ -64,7 +57,7 @@ fn with_losses(bought_at: Step?, sold_at: Step?) -> ([Int; 4], [Int; 3]) {
     [(-5, :pickup, 90), (-3, :loading, 60)],
     [(-2, :pickup, 1), (-1, :loading, 2)],
   )
-  (position.counts(), [position.lost.supplier, position.lost.company, position.lost.customer])
+  (position.counts(), position.lost_counts())
 }
 
 test "lost units leave their owner, whose loss they are" {
@@ -83,19 +76,8 @@ fn with_dated_losses(
   days: Days,
   lost: [(Step, Quantity)],
 ) -> Position {
-  closing = Moment.epoch()
-  handoffs = days.map(((day, step, quantity)) => Event { step, quantity, at: closing + 24h * day })
-  losses = lost.map(((step, quantity)) => Event {
-    step,
-    quantity,
-    at: closing - 1h,
-    is_loss: true,
-    not_before: closing - 13h,
-    not_after: closing + 11h,
-  })
-
-  followed = Journey.of(100, handoffs + losses) else panic("they fit")
-  Terms { bought_at, sold_at }.position(100, followed.at(closing))
+  losses = lost.map(((after, quantity)) => dated(loss(closing - 1h, after, quantity), 12h, 12h))
+  Terms { bought_at, sold_at }.position(100, of_100(on_days(days) + losses).at(closing))
 }
 
 test "units that may already have been lost are undecided, whoever had them" {
@@ -131,43 +113,51 @@ fn Trip.has_passed(self, step: Step) -> Bool { Int(step) <= Int(@stops_after) an
 
 fn Trip.lost_on(self) -> Int? { @day(try Step.all.get(Int(@stops_after) + 1)) }
 
-test "true records always fit, and nobody is given a unit or a loss that wasn't theirs" (
-  trips: List<Trip>,
-  terms: Terms,
-) {
-  closing = Moment.epoch()
-  var events = List<Event>(), owned = [0, 0, 0], lost = [0, 0, 0], is_complete = true
+// The steps that the unit went through, before the closing or after it.
+fn Trip.steps(self) -> List<Step> { Step.all.filter(step => Int(step) <= Int(@stops_after)) }
+
+fn Trip.handoff_at(self, step: Step) -> Event { handoff(day(@day(step)), step, 1) }
+
+fn Trip.its_loss(self) -> Event? { loss(day(try @lost_on()), @stops_after, 1) }
+
+// How many units each `Party` really owned at the closing, and how many it had lost.
+fn real_counts(trips: [Trip], terms: Terms) -> ([Int; 3], [Int; 3]) {
+  var owned = [0, 0, 0], lost = [0, 0, 0]
   for trip in trips {
     var owner = Party.company
     if terms.bought_at is some(step) and not trip.has_passed(step) { owner = :supplier }
     if terms.sold_at is some(step) and trip.has_passed(step) { owner = :customer }
-    if trip.lost_on() is some(day) and day < 0 {
+    if trip.lost_on() is some(number) and number < 0 {
       lost[Int(owner)] += 1
     } else {
       owned[Int(owner)] += 1
     }
+  }
 
-    for step in Step.all[..=Int(trip.stops_after)] {
+  (owned, lost)
+}
+
+test "true records always fit, and nobody is given a unit or a loss that wasn't theirs" (
+  trips: List<Trip>,
+  terms: Terms,
+) {
+  var events = List<Event>(), is_complete = true
+  for trip in trips {
+    for step in trip.steps() {
       if trip.is_recorded[Int(step)] {
-        events.push(Event { step, quantity: 1, at: closing + 24h * trip.day(step) })
+        events.push(trip.handoff_at(step))
       } else {
         is_complete = false
       }
     }
 
-    if trip.lost_on() is some(day) {
-      events.push(Event {
-        step: trip.stops_after,
-        quantity: 1,
-        at: closing + 24h * day,
-        is_loss: true,
-      })
-    }
+    if trip.its_loss() is some(record) { events.push(record) }
   }
 
+  (owned, lost) = real_counts(trips, terms)
   followed = Journey.of(trips.size, events) else panic("true records were refused")
   found = terms.position(trips.size, followed.at(closing))
-  expect [found.lost.supplier, found.lost.company, found.lost.customer] == lost
+  expect found.lost_counts() == lost
   overstated = Party.all.sum(party => max(found.counts()[Int(party)] - owned[Int(party)], 0))
   expect overstated <= found.unconfirmed
   if trips.all(trip => trip.is_recorded[2] or trip.lost_on() is not none) { expect overstated == 0 }
@@ -181,7 +171,7 @@ type RealHour = exact | early | noon | late
 fn as_entered(event: Event, real_hour: RealHour) -> Event {
   if real_hour is :exact { return event }
   noon = event.at + 24h * (Int(RealHour.noon) - Int(real_hour))
-  Event { ..event, at: noon, not_before: noon - 24h, not_after: noon + 24h }
+  dated(Event { ..event, at: noon }, 24h, 24h)
 }
 
 // Units that go through a step within one day may share a record, which `shares` says of each trip.
@@ -194,8 +184,8 @@ fn true_records(trips: [(Trip, [Entering; 3])]) -> List<Event> {
     for step in Step.all {
       if Int(step) > Int(trip.stops_after) + 1 or not trip.is_recorded[Int(step)] { continue }
       is_loss = Int(step) > Int(trip.stops_after)
-      (entering, at) = (enterings[Int(step)], Moment.epoch() + 24h * trip.day(step))
-      real = Event { step: if is_loss { trip.stops_after } else { step }, quantity: 1, at, is_loss }
+      (entering, at) = (enterings[Int(step)], day(trip.day(step)))
+      real = if is_loss { loss(at, trip.stops_after, 1) } else { handoff(at, step, 1) }
       shared_with = records.find_where(((_, other)) => {
         (other.step, other.is_loss) == (real.step, is_loss)
           and other.earliest() <= at <= other.latest()
@@ -238,36 +228,22 @@ test "whatever the real hours were, a date gives nobody a unit or a loss that wa
   spare: Spare,
   terms: Terms,
 ) {
-  closing = Moment.epoch()
-  var events = List<Event>(), owned = [0, 0, 0], lost = [0, 0, 0]
+  var events = List<Event>()
   for (trip, hours) in trips {
-    var owner = Party.company
-    if terms.bought_at is some(step) and not trip.has_passed(step) { owner = :supplier }
-    if terms.sold_at is some(step) and trip.has_passed(step) { owner = :customer }
-    if trip.lost_on() is some(day) and day < 0 {
-      lost[Int(owner)] += 1
-    } else {
-      owned[Int(owner)] += 1
+    for step in trip.steps() {
+      events.push(as_entered(trip.handoff_at(step), hours[Int(step)]))
     }
 
-    for step in Step.all[..=Int(trip.stops_after)] {
-      handoff = Event { step, quantity: 1, at: closing + 24h * trip.day(step) }
-      events.push(as_entered(handoff, hours[Int(step)]))
-    }
-
-    if trip.lost_on() is some(day) {
-      loss = Event { step: trip.stops_after, quantity: 1, at: closing + 24h * day, is_loss: true }
-      events.push(as_entered(loss, hours[2]))
-    }
+    if trip.its_loss() is some(record) { events.push(as_entered(record, hours[2])) }
   }
 
+  var (owned, lost) = real_counts(trips.map(((trip, _)) => trip), terms)
   owned[Int(if terms.bought_at is none { Party.company } else { Party.supplier })] += spare
   quantity = trips.size + spare
   followed = Journey.of(quantity, events) else panic("true records were refused")
   found = terms.position(quantity, followed.at(closing))
   for party in Party.all {
     expect found.counts()[Int(party)] <= owned[Int(party)]
-    expect [found.lost.supplier, found.lost.company, found.lost.customer][Int(party)]
-      <= lost[Int(party)]
+    expect found.lost_counts()[Int(party)] <= lost[Int(party)]
   }
 }

@@ -1,7 +1,5 @@
-import ./journey { Event, Journey, Step }
 import ./ownership { Terms }
-
-fn day(number: Int) -> Moment { Moment.epoch() + 24h * number }
+import ./samples { Days, dated, day, handoff, of_100, on_days }
 
 // These months have 30 days each.
 fn month(number: time.Month) -> Month {
@@ -13,11 +11,10 @@ fn month(number: time.Month) -> Month {
 }
 
 // 100 units that cost 2.50, and become the company's when they're loaded.
-fn purchase(days: [(Int, Step, Quantity)], entered_on: Int = 0) -> Shipment {
-  handoffs = days.map(((number, step, quantity)) => Event { step, quantity, at: day(number) })
+fn purchase(days: Days, entered_on: Int = 0) -> Shipment {
   goods = Goods {
     terms: Terms { bought_at: :loading, sold_at: none },
-    journey: Journey.of(100, handoffs) else panic("they fit"),
+    journey: of_100(on_days(days)),
     unit_cost: 2.50,
     unit_price: 0,
   }
@@ -94,15 +91,7 @@ test "an old doubt is listed again only if its number of units has changed" {
 
 test "a closing within the first record's day isn't like those before it" {
   var shipment = purchase([])
-  loading = Event {
-    step: :loading,
-    quantity: 60,
-    at: day(90),
-    not_before: day(90) - 12h,
-    not_after: day(90) + 12h,
-  }
-
-  delivery = Event { step: :delivery, quantity: 100, at: day(95) }
-  shipment.goods.journey = Journey.of(100, [loading, delivery]) else panic("they fit")
+  loading = dated(handoff(day(90), :loading, 60), 12h, 12h)
+  shipment.goods.journey = of_100([loading, handoff(day(95), :delivery, 100)])
   expect doubted_months(shipment) == [2, 3]
 }
