@@ -424,7 +424,7 @@ pub Migrations is db.Schema {
           add constraint loss_within_day check (at between not_before and not_after)
         """,
     ),
-    // This is `journey.follow` again, with dates at `leeway.best_times`. A dated loading is met
+    // This is `journey.follow` again, with dates at `best_times.of`. A dated loading is met
     // twice, as its day begins and as it ends. In between, `spare` has its units, in order of the
     // days' ends. An earlier build can't load records that don't fit at noon.
     db.step(

@@ -5,6 +5,7 @@ part proofs/journey
 
 import json { Json }
 import sql { Row }
+import ./best_times
 import ./leeway { Leeway }
 
 // The handoffs that every unit goes through, in order.
@@ -27,6 +28,8 @@ pub data Event is Row {
 
 pub fn Event.earliest(self) -> Moment { @not_before else @at }
 pub fn Event.latest(self) -> Moment { @not_after else @at }
+
+pub spec fn total(events: [Event]) -> Int { events.sum(event => event.quantity) }
 
 // Of the events at one moment, the handoffs come in the order of their steps, and then the losses.
 fn Event.rank(self) -> Int {
@@ -331,7 +334,7 @@ fn Journey.dated(quantity: Quantity, recorded: [Event]) -> Journey? {
   claim (result is not none) == could_fit(recorded, quantity)
   claim if result is some(journey) { journey.quantity == quantity and not journey.is_timed() }
 
-  var journey = try Journey.timed(quantity, leeway.best_times(recorded))
+  var journey = try Journey.timed(quantity, best_times.of(recorded))
   end = journey.events.size
   proof few_units_fit(recorded, quantity)
   journey.leeway = Leeway.of(recorded, journey.least[end], journey.conceivable[end])

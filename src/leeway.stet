@@ -3,101 +3,7 @@
 
 part proofs/leeway
 
-import ./journey { Bounds, Event, Progress, Quantity, Step }
-
-// Gives the events the times within their days at which they prove least, at every step. So if any
-// times would fit, these do. A pickup is as early as it can be, and the rest are as late, except
-// that a loading's units go earlier if a delivery or a loss needs them. That may split it in parts.
-pub fn best_times(events: [Event]) -> List<Event> {
-  claim every quantity: Int {
-    journey.fits(result, quantity) == journey.could_fit(events, quantity)
-  }
-
-  loadings = events.filter(is_loading)
-  others = events.filter(event => not is_loading(event)).map(at_best_time)
-  needs = others.filter(event => event.step is not :pickup).sorted_by(event => event.at)
-  timed = time_loadings(loadings, needs)
-  prove every quantity: Int {
-    journey.fits(others + timed, quantity) == journey.could_fit(events, quantity)
-  } by {
-    best_times_fit(events, loadings, others, needs, timed, quantity)
-  }
-
-  others + timed
-}
-
-// This is for any event but a loading.
-fn at_best_time(event: Event) -> Event {
-  is_pickup = event.step is :pickup and not event.is_loss
-  part_of(event, event.quantity, if is_pickup { event.earliest() } else { event.latest() })
-}
-
-fn is_loading(event: Event) -> Bool { event.step is :loading and not event.is_loss }
-
-// `needs` has the deliveries and the losses after loading.
-fn time_loadings(loadings: [Event], needs: [Event]) -> List<Event> {
-  proved require are_loadings(loadings)
-  proved require every i in 0..needs.size {
-    every j in 0..i { needs[j].at <= needs[i].at }
-  }
-
-  claim are_loadings(result)
-  claim is_split(loadings, result, [])
-  claim is_thrifty(loadings, needs, needs, result, [])
-
-  // The loadings that end soonest are used first, since they're the least use to a later need.
-  var left = loadings.sorted_by(loading => -loading.latest().micros()), timed = List<Event>()
-  spec var met = List<Event>()  // This has the parts of the needs that have been seen to.
-  proof thrifty_at_first(loadings, needs, left)
-  for i, need in needs {
-    invariant is_on_course(loadings, needs, met, timed, left)
-    invariant total(met) == total(needs[..i])
-    invariant every time: Int { units_before(met, time) == units_before(needs[..i], time) }
-
-    proof needs_so_far(needs, i)
-    var unmet = need.quantity
-    while unmet > 0
-        and left.find_last_where(loading => loading.earliest() <= need.at) is some(next) {
-      invariant is_on_course(loadings, needs, met, timed, left)
-      invariant total(met) == total(needs[..i]) + need.quantity - unmet
-      invariant every time: Int {
-        units_before(met, time)
-          == units_before(needs[..i], time)
-            + if need.at.micros() < time { need.quantity - unmet } else { 0 }
-      }
-
-      spec before = left
-      used = min(unmet, left[next].quantity)
-      loaded = part_of(left[next], used, min(need.at, left[next].latest()))
-      if used == left[next].quantity { _ = left.remove(next) } else { left[next].quantity -= used }
-      proof thrifty_after_use(
-        loadings,
-        needs,
-        met,
-        timed,
-        before,
-        Event { ..need, quantity: used },
-        next,
-        loaded,
-        left,
-      )
-      spec met = met + [Event { ..need, quantity: used }]
-      timed.push(loaded)
-      unmet -= used
-    }
-
-    proof thrifty_without_use(loadings, needs, met, timed, left, Event { ..need, quantity: unmet })
-    spec met = met + [Event { ..need, quantity: unmet }]
-  }
-
-  last = left.map(loading => part_of(loading, loading.quantity, loading.latest()))
-  proof thrifty_at_last(loadings, needs, met, timed, left, last)
-  timed + last
-}
-
-fn part_of(event: Event, quantity: Quantity, at: Moment) -> Event {
-  Event { ..event, quantity, at, not_before: event.earliest(), not_after: event.latest() }
-}
+import ./journey { Bounds, Event, Progress, Quantity, Step, total }
 
 // `times` has the earliest and the latest moment of each event, in order. Item i of `bounds` is for
 // the gap just before time i, and the last is for after them all.
@@ -110,7 +16,7 @@ pub fn Leeway.of(events: [Event], proved: Progress, finished: Progress) -> Leewa
 
   var times = (events.map(event => event.earliest()) + events.map(event => event.latest())).sorted()
   times.dedup()
-  records = Records {
+  spans = Spans {
     gaps: times.size + 1,
     pickups: spans_of(events, times, :pickup),
     loadings: spans_of(events, times, :loading),
@@ -119,11 +25,11 @@ pub fn Leeway.of(events: [Event], proved: Progress, finished: Progress) -> Leewa
     losses_after_loading: spans_of(events, times, :loading, is_loss: true),
   }
 
-  least = records.slowest()
-  (most, conceivable) = (records.fastest(least, proved), records.fastest(least, finished))
-  perhaps_after_pickup = in_doubt(records.losses_after_pickup, records.gaps)
-  perhaps_after_loading = in_doubt(records.losses_after_loading, records.gaps)
-  bounds = List.filled_by(records.gaps, gap => Bounds {
+  least = spans.slowest()
+  (most, conceivable) = (spans.fastest(least, proved), spans.fastest(least, finished))
+  perhaps_after_pickup = in_doubt(spans.losses_after_pickup, spans.gaps)
+  perhaps_after_loading = in_doubt(spans.losses_after_loading, spans.gaps)
+  bounds = List.filled_by(spans.gaps, gap => Bounds {
     least: least[gap],
     most: most[gap],
     conceivable: conceivable[gap],
@@ -167,7 +73,8 @@ fn in_doubt(spans: [Span], gaps: Size) -> List<Int> {
   units
 }
 
-type Records {
+// A shipment's events by kind, and how many gaps their times make.
+type Spans {
   gaps: Size,
   pickups: List<Span>,
   loadings: List<Span>,
@@ -182,7 +89,7 @@ type Records {
     and are_within(@losses_after_loading, @gaps)
 
 // The least progress there can be in each gap. Each step has to keep ahead of those after it.
-fn Records.slowest(self) -> List<Progress> {
+fn Spans.slowest(self) -> List<Progress> {
   claim result.size == @gaps and has_few_losses(result)
 
   zeros = List.filled(@gaps, 0)
@@ -205,7 +112,7 @@ fn Records.slowest(self) -> List<Progress> {
 
 // The most progress there can be in each gap. The losses stay as late as they are in `least`, since
 // that leaves the most units free to move.
-fn Records.fastest(self, least: [Progress], end: Progress) -> List<Progress> {
+fn Spans.fastest(self, least: [Progress], end: Progress) -> List<Progress> {
   proved require least.size == @gaps and has_few_losses(least) and journey.is_possible(end, many)
   claim result.size == @gaps
 
@@ -213,7 +120,7 @@ fn Records.fastest(self, least: [Progress], end: Progress) -> List<Progress> {
   prove are_under(can_pick_up, many)
   picked_up = most(@pickups, can_pick_up, end.picked_up)
   can_load = List.filled_by(@gaps, gap => picked_up[gap] - least[gap].lost_after_pickup)
-  prove are_under(can_load, 5 * many)
+  prove are_under(can_load, max_ready_to_load)
   loaded = most(@loadings, can_load, end.loaded)
   can_deliver = List.filled_by(@gaps, gap => loaded[gap] - least[gap].lost_after_loading)
   delivered = most(@deliveries, can_deliver, end.delivered)
@@ -228,7 +135,7 @@ fn Records.fastest(self, least: [Progress], end: Progress) -> List<Progress> {
 // The fewest units that can have been through a step by each gap, given its records and how many
 // the later steps need.
 fn fewest(spans: [Span], needed: [Int]) -> List<Int> {
-  proved require are_within(spans, needed.size) and are_under(needed, 100 * many)
+  proved require are_within(spans, needed.size) and are_under(needed, max_needed)
   claim result.size == needed.size
   claim every limit: Int {
     if are_under(needed, limit) { are_under(result, limit + many) }
@@ -279,7 +186,7 @@ fn fewest(spans: [Span], needed: [Int]) -> List<Int> {
 // The most that can have been through it, if no more than `ready` can have and `end` do in all.
 // That leaves the fewest still to go, which is the same question with time running backward.
 fn most(spans: [Span], ready: [Int], end: Int) -> List<Int> {
-  proved require are_within(spans, ready.size) and are_under(ready, 50 * many) and 0 <= end <= many
+  proved require are_within(spans, ready.size) and are_under(ready, max_ready) and 0 <= end <= many
   claim result.size == ready.size
   claim every limit: Int {
     if are_under(ready, limit) { are_under(result, limit + 3 * many) }
