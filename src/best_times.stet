@@ -3,44 +3,45 @@
 
 part proofs/best_times
 
-import ./journey { Event, Quantity, total }
+import ./journey { Record }
+import ./timeline { Event }
 
 // A pickup is as early as it can be, and the rest are as late, except that a loading's units go
 // earlier if a delivery or a loss needs them. That may split it in parts.
-pub fn of(events: [Event]) -> List<Event> {
+pub fn of(records: [Record]) -> List<Event> {
   claim every quantity: Int {
-    journey.fits(result, quantity) == journey.could_fit(events, quantity)
+    timeline.fits(result, quantity) == journey.could_fit(records, quantity)
   }
 
-  loadings = events.filter(is_loading)
-  others = events.filter(event => not is_loading(event)).map(at_best_time)
+  loadings = records.filter(is_loading)
+  others = records.filter(record => not is_loading(record)).map(at_best_time)
   needs = others.filter(event => event.step is not :pickup).sorted_by(event => event.at)
   timed = time_loadings(loadings, needs)
   prove every quantity: Int {
-    journey.fits(others + timed, quantity) == journey.could_fit(events, quantity)
+    timeline.fits(others + timed, quantity) == journey.could_fit(records, quantity)
   } by {
-    best_times_fit(events, loadings, others, needs, timed, quantity)
+    best_times_fit(records, loadings, others, needs, timed, quantity)
   }
 
   others + timed
 }
 
-// This is for any event but a loading.
-fn at_best_time(event: Event) -> Event {
-  is_pickup = event.step is :pickup and not event.is_loss
-  part_of(event, event.quantity, if is_pickup { event.earliest() } else { event.latest() })
+// This is for any record but a loading.
+fn at_best_time(record: Record) -> Event {
+  is_pickup = record.step is :pickup and not record.is_loss
+  record.taken_at(if is_pickup { record.earliest() } else { record.latest() })
 }
 
-fn is_loading(event: Event) -> Bool { event.step is :loading and not event.is_loss }
+fn is_loading(record: Record) -> Bool { record.step is :loading and not record.is_loss }
 
 // `needs` has the deliveries and the losses after loading.
-fn time_loadings(loadings: [Event], needs: [Event]) -> List<Event> {
+fn time_loadings(loadings: [Record], needs: [Event]) -> List<Event> {
   proved require are_loadings(loadings)
   proved require every i in 0..needs.size {
     every j in 0..i { needs[j].at <= needs[i].at }
   }
 
-  claim are_loadings(result)
+  claim are_timed_loadings(result)
   claim is_split(loadings, result, [])
   claim is_thrifty(loadings, needs, needs, result, [])
 
@@ -67,7 +68,7 @@ fn time_loadings(loadings: [Event], needs: [Event]) -> List<Event> {
 
       spec before = left
       used = min(unmet, left[next].quantity)
-      loaded = part_of(left[next], used, min(need.at, left[next].latest()))
+      loaded = Event { ..left[next].taken_at(min(need.at, left[next].latest())), quantity: used }
       if used == left[next].quantity { _ = left.remove(next) } else { left[next].quantity -= used }
       proof thrifty_after_use(
         loadings,
@@ -89,11 +90,7 @@ fn time_loadings(loadings: [Event], needs: [Event]) -> List<Event> {
     spec met = met + [Event { ..need, quantity: unmet }]
   }
 
-  last = left.map(loading => part_of(loading, loading.quantity, loading.latest()))
+  last = left.map(loading => loading.taken_at(loading.latest()))
   proof thrifty_at_last(loadings, needs, met, timed, left, last)
   timed + last
-}
-
-fn part_of(event: Event, quantity: Quantity, at: Moment) -> Event {
-  Event { ..event, quantity, at, not_before: event.earliest(), not_after: event.latest() }
 }

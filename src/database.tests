@@ -3,7 +3,7 @@ import fake_net
 import sql
 import tasks
 import server/test_db
-import ./journey { Event, Journey, Step }
+import ./journey { Journey, Record, Step }
 import ./ownership
 import ./samples { dated, day, handoff, loss }
 
@@ -178,39 +178,39 @@ type Slack = Int where 0 <= it <= 2
 data Drawn { step: Step, quantity: Few, day: Few, is_loss: Bool, leeway: (Slack, Slack)? }
   where not is_loss or step is not :delivery
 
-fn Drawn.event(self) -> Event {
+fn Drawn.record(self) -> Record {
   at = day(@day)
   timed = if @is_loss { loss(at, @step, @quantity) } else { handoff(at, @step, @quantity) }
   (earlier, later) = @leeway else return timed
   dated(timed, 24h * earlier, 24h * later)
 }
 
-fn new_event(id: Int, event: Event) -> sql.Statement {
-  if event.is_loss {
+fn new_record(id: Int, record: Record) -> sql.Statement {
+  if record.is_loss {
     return """
-      insert into loss values ({id}, 1, {event.step}, {event.quantity}, {id}::bigint::text, '', 'UTC',
-        {event.at}, 1, now(), null, null, {event.not_before}, {event.not_after})
+      insert into loss values ({id}, 1, {record.step}, {record.quantity}, {id}::bigint::text, '', 'UTC',
+        {record.when.at}, 1, now(), null, null, {record.when.not_before}, {record.when.not_after})
       """
   }
 
   """
-    insert into handoff values ({id}, 1, {event.step}, {event.quantity}, {id}::bigint::text, '', 'UTC',
-      {event.at}, 1, now(), null, null, {event.not_before}, {event.not_after})
+    insert into handoff values ({id}, 1, {record.step}, {record.quantity}, {id}::bigint::text, '', 'UTC',
+      {record.when.at}, 1, now(), null, null, {record.when.not_before}, {record.when.not_after})
     """
 }
 
-type DrawnEvents = List<Drawn> where it.size <= 10
+type DrawnRecords = List<Drawn> where it.size <= 10
 
 test "the database needs just as many units for some handoffs and losses as the server does" (
-  drawn: DrawnEvents,
+  drawn: DrawnRecords,
   way: Way,
 ) {
   add_shipment()
-  events = drawn.map(each => each.event())
-  for id, event in events { expect outcome([new_event(id, event)]) == "saved" }
+  records = drawn.map(each => each.record())
+  for id, record in records { expect outcome([new_record(id, record)]) == "saved" }
 
   var needed = 0
-  while Journey.of(needed, events) is none { needed += 1 }
+  while Journey.of(needed, records) is none { needed += 1 }
   expect outcome([resize(way, needed)]) == "saved"
   if needed > 0 { expect outcome([resize(way, needed - 1)]) == "handoffs_fit" }
 }

@@ -9,7 +9,7 @@ import server/row_ids { Id }
 import server/verbs { Verbs }
 import ./access { Assignment, Bearer, Forwarder, Handoffs, Losses }
 import ./fields { Name, Paging, refusal, zone_refusal }
-import ./journey { Event, Journey, Missing, Quantity, Step }
+import ./journey { Journey, Missing, Quantity, Record, Step }
 import ./local_time { Occurrence, When }
 
 pub fn add_routes(edit router: http.Router<Bearer>) {
@@ -48,13 +48,13 @@ data Recorded is Json, Row {
 }
 
 // A shipment's handoffs and losses that aren't voided.
-pub fn events_of(
+pub fn records_of(
   edit tx: Tx,
   handoffs: sql.Rows<Handoffs>,
   losses: sql.Rows<Losses>,
   shipment_id: Int,
-) -> List<Event> {
-  tx.all<Event>("""
+) -> List<Record> {
+  tx.all<Record>("""
     select step, quantity, at, false as is_loss, not_before, not_after
     from {handoffs} where shipment_id = {shipment_id} and voided_at is null
     union all
@@ -102,7 +102,7 @@ fn add_handoff(forwarder: Forwarder, edit tx: Tx, id: Int, new: NewHandoff) -> C
 
 // Call this once a handoff or a loss has been inserted, which a failure rolls back.
 pub fn check_added(forwarder: Forwarder, edit tx: Tx, shipment: Assignment) {
-  recorded = events_of(
+  recorded = records_of(
     edit tx,
     forwarder.handoffs().read_only(),
     forwarder.losses().read_only(),
@@ -118,7 +118,7 @@ pub fn check_added(forwarder: Forwarder, edit tx: Tx, shipment: Assignment) {
   check_fit(shipment.quantity, recorded)
 }
 
-pub fn check_fit(quantity: Quantity, recorded: [Event]) {
+pub fn check_fit(quantity: Quantity, take recorded: List<Record>) {
   if Journey.of(quantity, recorded) is none {
     fail error.conflict(
       "The handoffs and losses would need more than the shipment's {quantity} units, or have them out of order.",
@@ -145,6 +145,6 @@ data MissingRecords is Json { missing: List<Missing> }
 
 fn list_missing(caller: SignedIn<Bearer>, edit tx: Tx, id: Int) -> MissingRecords {
   shipment = error.found(tx.find<Assignment>(access.assignments(caller), id))
-  recorded = events_of(edit tx, access.handoffs(caller), access.losses(caller), id)
+  recorded = records_of(edit tx, access.handoffs(caller), access.losses(caller), id)
   MissingRecords { missing: Journey.of_saved(shipment.quantity, recorded).missing() }
 }

@@ -1,8 +1,10 @@
 import ./samples { dated, day, handoff, loss, of_100 }
 
-fn on(number: Int, step: Step, quantity: Quantity) -> Event { handoff(day(number), step, quantity) }
+fn on(number: Int, step: Step, quantity: Quantity) -> Record {
+  handoff(day(number), step, quantity)
+}
 
-fn lost_on(number: Int, after: Step, quantity: Quantity) -> Event {
+fn lost_on(number: Int, after: Step, quantity: Quantity) -> Record {
   loss(day(number), after, quantity)
 }
 
@@ -83,7 +85,7 @@ test "a loss comes after the handoffs of its own moment" {
 fn hour(number: Int) -> Moment { Moment.epoch() + 1h * number }
 
 // A loading that may have been at any hour of its day.
-fn loaded_during(number: Int, quantity: Quantity) -> Event {
+fn loaded_during(number: Int, quantity: Quantity) -> Record {
   dated(handoff(day(number) + 12h, :loading, quantity), 12h, 12h - 1us)
 }
 
@@ -111,19 +113,19 @@ test "a handoff that only some hours would prove is just conceivable" {
   expect journey.missing().is_empty()
 }
 
-// Each kind of event has its own case, so that they're drawn equally often.
+// Each kind of record has its own case, so that they're drawn equally often.
 type Kind = pickup | loading | delivery | loss_after_pickup | loss_after_loading
 type Hour = Int where 0 <= it <= 4
 
 // A day here is three hours long. If its record is entered at noon, the last of them is ruled out.
 data Drawn { kind: Kind, is_pair: Bool, noon: Hour, is_dated: Bool, is_entered_at_noon: Bool }
 
-fn Drawn.timed(self, at: Moment, quantity: Quantity) -> Event {
+fn Drawn.timed(self, at: Moment, quantity: Quantity) -> Record {
   step = Step.all[Int(@kind) % 3]
   if Int(@kind) >= 3 { loss(at, step, quantity) } else { handoff(at, step, quantity) }
 }
 
-fn Drawn.event(self) -> Event {
+fn Drawn.record(self) -> Record {
   at_noon = @timed(hour(@noon), 1 + Int(@is_pair))
   if @is_dated {
     dated(at_noon, 1h, if @is_entered_at_noon { 0h } else { 1h })
@@ -132,12 +134,12 @@ fn Drawn.event(self) -> Event {
   }
 }
 
-// Every way to give each unit of each event an hour.
-fn timings(drawn: [Drawn]) -> List<List<Event>> {
+// Every way to give each unit of each record an hour.
+fn timings(drawn: [Drawn]) -> List<List<Record>> {
   each_drawn = drawn.first() else return [[]]
   spread = Int(each_drawn.is_dated)
   last = if each_drawn.is_entered_at_noon { 0 } else { spread }
-  var found = List<List<Event>>()
+  var found = List<List<Record>>()
   for rest in timings(drawn[1..]) {
     for first in -spread..=last {
       with_first = rest + [each_drawn.timed(hour(each_drawn.noon + first), 1)]
@@ -155,14 +157,14 @@ fn timings(drawn: [Drawn]) -> List<List<Event>> {
   found
 }
 
-// The fewest units that the events fit.
-fn needed_by(events: [Event]) -> Int { of_100(events).at(day(9)).least.picked_up }
+// The fewest units that the records fit.
+fn needed_by(records: [Record]) -> Int { of_100(records).at(day(9)).least.picked_up }
 
 test "records with dates fit just if some hours would" (drawn: [Drawn; 5]) {
   set_time_limit(2m)
-  events = drawn.map(each => each.event())
+  records = drawn.map(each => each.record())
   needed = timings(drawn).map(needed_by).min() else panic("each unit has some hour")
-  expect Journey.of(needed, events) is not none and Journey.of(needed - 1, events) is none
+  expect Journey.of(needed, records) is not none and Journey.of(needed - 1, records) is none
 }
 
 fn Journey.missing_at(self, step: Step) -> Int {
@@ -171,7 +173,7 @@ fn Journey.missing_at(self, step: Step) -> Int {
 
 test "a handoff is missing just if it would be at any hours" (drawn: [Drawn; 5]) {
   set_time_limit(2m)
-  (journey, timed) = (of_100(drawn.map(each => each.event())), timings(drawn).map(of_100))
+  (journey, timed) = (of_100(drawn.map(each => each.record())), timings(drawn).map(of_100))
   for step in Step.all {
     expect journey.missing_at(step) == timed.map(each => each.missing_at(step)).min()
   }
@@ -184,17 +186,18 @@ test "the bounds for dates are just those that some hours would give" (
   spare: Spare,
 ) {
   set_time_limit(2m)
-  events = drawn.map(each => each.event())
+  records = drawn.map(each => each.record())
   proved = timings(drawn)
       .map(timing => of_100(timing).at(day(9)).least)
       .min_by(end => end.picked_up + end.loaded)
     else panic("each unit has some hour")
   quantity = proved.picked_up + spare
-  journey = Journey.of(quantity, events) else panic("they fit")
+  journey = Journey.of(quantity, records) else panic("they fit")
   timed = timings(drawn).filter_map(timing => Journey.of(quantity, timing))
-  fastest = timed
-    .filter(each => is_no_further(each.least[each.events.size], proved))
-    .map(each => Journey { ..each, most: trace_back(quantity, each.events, each.least, proved) })
+  fastest = timed.filter(each => is_no_further(each.proved, proved)).map(each => {
+    :timed(course) = each.course else panic("each unit has an hour")
+    timeline.ending_at(course, proved)
+  })
 
   for closing in List.filled_by(8, number => hour(number - 1)) {
     (found, possible) = (journey.at(closing), timed.map(each => each.at(closing)))
@@ -205,9 +208,9 @@ test "the bounds for dates are just those that some hours would give" (
     }
 
     expect found.least.lost() + found.perhaps_lost_after_pickup + found.perhaps_lost_after_loading
-      == events
-        .filter(event => event.is_loss and event.earliest() < closing)
-        .sum(event => event.quantity)
+      == records
+        .filter(record => record.is_loss and record.earliest() < closing)
+        .sum(record => record.quantity)
     expect found.least.lost() == possible.map(each => each.least.lost()).min()
   }
 }

@@ -244,10 +244,12 @@ pub fn Period.has(self, moment: Moment) -> Bool {
   moment < @closes_at and (@opens_at is none or @opens_at is some(opening) and opening <= moment)
 }
 
-// Whether the period closes just as it opened, since no event's time or day begins or ends in it.
+// Whether the period closes just as it opened, since no record's time or day begins or ends in it.
 pub fn Goods.is_idle(self, period: Period) -> Bool {
   period.opens_at is not none
-    and not @journey.events.any(event => period.has(event.earliest()) or period.has(event.latest()))
+    and not @journey.records.any(
+      record => period.has(record.earliest()) or period.has(record.latest())
+    )
 }
 
 // What has yet to be booked for a period, beyond what has been. Once the period is locked, that's

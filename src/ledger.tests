@@ -1,4 +1,4 @@
-import ./journey { Event, Step }
+import ./journey { Record, Step }
 import ./samples { Days, dated, day, handoff, loss, of_100, on_days }
 
 // 100 units that cost 2.50, and sell for 4.00.
@@ -67,7 +67,7 @@ test "only what isn't booked yet is due" {
 
 // All 100 units are loaded. Then comes `record`, with a date whose day has the start of day 5 in
 // it.
-fn with_date(bought_at: Step?, sold_at: Step?, record: Event) -> Goods {
+fn with_date(bought_at: Step?, sold_at: Step?, record: Record) -> Goods {
   followed = of_100([handoff(day(1), :loading, 100), dated(record, 12h, 12h)])
   Goods { ..goods(bought_at, sold_at, []), journey: followed }
 }

@@ -1,32 +1,34 @@
-// How far a shipment's units had got, if some of its events have only a date. Such an event's units
-// may have moved at any times within its day.
+// How far a shipment's units had got, if some of its records have only a date. Such a record's
+// units may have moved at any times within its day.
 
 part proofs/leeway
 
-import ./journey { Bounds, Event, Progress, Quantity, Step, total }
+import ./journey { Bounds, Progress, Quantity, Record, Step, total }
 
-// `times` has the earliest and the latest moment of each event, in order. Item i of `bounds` is for
-// the gap just before time i, and the last is for after them all.
-pub type Leeway { times: List<Moment>, bounds: List<Bounds> }
+// `times` has the earliest and the latest moment of each record, in order. Item i of `bounds` is
+// for the gap just before time i, and the last is for after them all.
+pub type Leeway { pub readonly quantity: Quantity, times: List<Moment>, bounds: List<Bounds> }
 
-// The shipment ends up at `proved` if nothing else has happened, and at `finished` if all has.
-pub fn Leeway.of(events: [Event], proved: Progress, finished: Progress) -> Leeway {
-  proved require total(events) <= many
-  proved require journey.is_possible(proved, many) and journey.is_possible(finished, many)
+// The shipment ends up at `proved` if nothing has happened but what the records prove.
+pub fn Leeway.of(quantity: Quantity, records: [Record], proved: Progress) -> Leeway {
+  proved require total(records) <= many and journey.is_possible(proved, quantity)
+  claim result.quantity == quantity
 
-  var times = (events.map(event => event.earliest()) + events.map(event => event.latest())).sorted()
+  var times =
+    (records.map(record => record.earliest()) + records.map(record => record.latest())).sorted()
   times.dedup()
   spans = Spans {
     gaps: times.size + 1,
-    pickups: spans_of(events, times, :pickup),
-    loadings: spans_of(events, times, :loading),
-    deliveries: spans_of(events, times, :delivery),
-    losses_after_pickup: spans_of(events, times, :pickup, is_loss: true),
-    losses_after_loading: spans_of(events, times, :loading, is_loss: true),
+    pickups: spans_of(records, times, :pickup),
+    loadings: spans_of(records, times, :loading),
+    deliveries: spans_of(records, times, :delivery),
+    losses_after_pickup: spans_of(records, times, :pickup, is_loss: true),
+    losses_after_loading: spans_of(records, times, :loading, is_loss: true),
   }
 
   least = spans.slowest()
-  (most, conceivable) = (spans.fastest(least, proved), spans.fastest(least, finished))
+  most = spans.fastest(least, proved)
+  conceivable = spans.fastest(least, proved.finished(quantity))
   perhaps_after_pickup = in_doubt(spans.losses_after_pickup, spans.gaps)
   perhaps_after_loading = in_doubt(spans.losses_after_loading, spans.gaps)
   bounds = List.filled_by(spans.gaps, gap => Bounds {
@@ -37,28 +39,33 @@ pub fn Leeway.of(events: [Event], proved: Progress, finished: Progress) -> Leewa
     perhaps_lost_after_loading: perhaps_after_loading[gap],
   })
 
-  Leeway { times, bounds }
+  Leeway { quantity, times, bounds }
 }
 
+// Nothing proves that these bounds are in order, so that's checked on every call.
 pub fn Leeway.at(self, closing: Moment) -> Bounds {
-  @bounds[@times.partition_point(time => time < closing)]
+  claim journey.is_in_order(result, @quantity)
+
+  found = @bounds[@times.partition_point(time => time < closing)]
+  if not journey.is_in_order(found, @quantity) { panic("a journey fits within its days") }
+  found
 }
 
-// An event that hadn't begun in the gap `from`, and was over by the gap `to`.
+// A record that hadn't begun in the gap `from`, and was over by the gap `to`.
 data Span { from: Int, to: Int, quantity: Quantity }
 
-fn spans_of(events: [Event], times: [Moment], step: Step, is_loss: Bool = false) -> List<Span> {
-  proved require total(events) <= many
+fn spans_of(records: [Record], times: [Moment], step: Step, is_loss: Bool = false) -> List<Span> {
+  proved require total(records) <= many
   claim are_within(result, times.size + 1)
 
-  events.filter(event => event.step == step and event.is_loss == is_loss).map(event => Span {
-    from: times.partition_point(time => time < event.earliest()),
-    to: times.partition_point(time => time <= event.latest()),
-    quantity: event.quantity,
+  records.filter(record => record.step == step and record.is_loss == is_loss).map(record => Span {
+    from: times.partition_point(time => time < record.earliest()),
+    to: times.partition_point(time => time <= record.latest()),
+    quantity: record.quantity,
   })
 }
 
-// For each gap, the units of the events that could be on either side of it.
+// For each gap, the units of the records that could be on either side of it.
 fn in_doubt(spans: [Span], gaps: Size) -> List<Int> {
   proved require are_within(spans, gaps)
   claim result.size == gaps
@@ -73,7 +80,7 @@ fn in_doubt(spans: [Span], gaps: Size) -> List<Int> {
   units
 }
 
-// A shipment's events by kind, and how many gaps their times make.
+// A shipment's records by kind, and how many gaps their times make.
 type Spans {
   gaps: Size,
   pickups: List<Span>,

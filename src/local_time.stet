@@ -1,5 +1,6 @@
 // Turns the times on forwarders' clocks, and the company's midnight, into moments.
 import json { Json }
+import sql { Row }
 import time { Date, TimeOfDay, YearMonth }
 import tzdata
 import zone { LocalTime, Zone }
@@ -17,8 +18,10 @@ pub fn zone_of_place(name: Str) -> Zone? {
   if is_place or name is "UTC" | "Etc/UTC" { tzdata.load(name) } else { none }
 }
 
-// A record's moment. For a date alone that's noon, and the real one is between the other two.
-pub data When { at: Moment, not_before: Moment? = none, not_after: Moment? = none }
+// When a record happened. `at` is the moment that it's shown with. For a date alone that's noon,
+// which decides nothing, and the real moment is between the other two.
+pub data When is Row { at: Moment, not_before: Moment? = none, not_after: Moment? = none }
+  where (not_before else at) <= at <= (not_after else at)
 
 // A time that could mean two moments, or none, is refused and never guessed.
 pub fn when(text: Str, zone_name: Str, occurrence: Occurrence?, now: Moment) -> When {

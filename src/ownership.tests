@@ -1,4 +1,5 @@
-import ./journey { Event, Journey }
+import ./journey { Journey, Record }
+import ./local_time { When }
 import ./samples { Days, dated, day, handoff, loss, of_100, on_days }
 
 // The month closes as day 0 begins.
@@ -116,9 +117,9 @@ fn Trip.lost_on(self) -> Int? { @day(try Step.all.get(Int(@stops_after) + 1)) }
 // The steps that the unit went through, before the closing or after it.
 fn Trip.steps(self) -> List<Step> { Step.all.filter(step => Int(step) <= Int(@stops_after)) }
 
-fn Trip.handoff_at(self, step: Step) -> Event { handoff(day(@day(step)), step, 1) }
+fn Trip.handoff_at(self, step: Step) -> Record { handoff(day(@day(step)), step, 1) }
 
-fn Trip.its_loss(self) -> Event? { loss(day(try @lost_on()), @stops_after, 1) }
+fn Trip.its_loss(self) -> Record? { loss(day(try @lost_on()), @stops_after, 1) }
 
 // How many units each `Party` really owned at the closing, and how many it had lost.
 fn real_counts(trips: [Trip], terms: Terms) -> ([Int; 3], [Int; 3]) {
@@ -141,21 +142,21 @@ test "true records always fit, and nobody is given a unit or a loss that wasn't 
   trips: List<Trip>,
   terms: Terms,
 ) {
-  var events = List<Event>(), is_complete = true
+  var records = List<Record>(), is_complete = true
   for trip in trips {
     for step in trip.steps() {
       if trip.is_recorded[Int(step)] {
-        events.push(trip.handoff_at(step))
+        records.push(trip.handoff_at(step))
       } else {
         is_complete = false
       }
     }
 
-    if trip.its_loss() is some(record) { events.push(record) }
+    if trip.its_loss() is some(record) { records.push(record) }
   }
 
   (owned, lost) = real_counts(trips, terms)
-  followed = Journey.of(trips.size, events) else panic("true records were refused")
+  followed = Journey.of(trips.size, records) else panic("true records were refused")
   found = terms.position(trips.size, followed.at(closing))
   expect found.lost_counts() == lost
   overstated = Party.all.sum(party => max(found.counts()[Int(party)] - owned[Int(party)], 0))
@@ -168,18 +169,18 @@ test "true records always fit, and nobody is given a unit or a loss that wasn't 
 // of a trip's long.
 type RealHour = exact | early | noon | late
 
-fn as_entered(event: Event, real_hour: RealHour) -> Event {
-  if real_hour is :exact { return event }
-  noon = event.at + 24h * (Int(RealHour.noon) - Int(real_hour))
-  dated(Event { ..event, at: noon }, 24h, 24h)
+fn as_entered(record: Record, real_hour: RealHour) -> Record {
+  if real_hour is :exact { return record }
+  noon = record.when.at + 24h * (Int(RealHour.noon) - Int(real_hour))
+  dated(Record { ..record, when: When { at: noon } }, 24h, 24h)
 }
 
 // Units that go through a step within one day may share a record, which `shares` says of each trip.
 // The records arrive in the order of their `turn`, and some never do.
 data Entering { real_hour: RealHour, shares: Bool, turn: u8 }
 
-fn true_records(trips: [(Trip, [Entering; 3])]) -> List<Event> {
-  var records = List<(u8, Event)>()
+fn true_records(trips: [(Trip, [Entering; 3])]) -> List<Record> {
+  var records = List<(u8, Record)>()
   for (trip, enterings) in trips {
     for step in Step.all {
       if Int(step) > Int(trip.stops_after) + 1 or not trip.is_recorded[Int(step)] { continue }
@@ -199,7 +200,7 @@ fn true_records(trips: [(Trip, [Entering; 3])]) -> List<Event> {
     }
   }
 
-  records.sorted_by(((turn, _)) => turn).map(((_, event)) => event)
+  records.sorted_by(((turn, _)) => turn).map(((_, record)) => record)
 }
 
 test "records that are all true are never a contradiction, in any order" (
@@ -228,19 +229,19 @@ test "whatever the real hours were, a date gives nobody a unit or a loss that wa
   spare: Spare,
   terms: Terms,
 ) {
-  var events = List<Event>()
+  var records = List<Record>()
   for (trip, hours) in trips {
     for step in trip.steps() {
-      events.push(as_entered(trip.handoff_at(step), hours[Int(step)]))
+      records.push(as_entered(trip.handoff_at(step), hours[Int(step)]))
     }
 
-    if trip.its_loss() is some(record) { events.push(as_entered(record, hours[2])) }
+    if trip.its_loss() is some(record) { records.push(as_entered(record, hours[2])) }
   }
 
   var (owned, lost) = real_counts(trips.map(((trip, _)) => trip), terms)
   owned[Int(if terms.bought_at is none { Party.company } else { Party.supplier })] += spare
   quantity = trips.size + spare
-  followed = Journey.of(quantity, events) else panic("true records were refused")
+  followed = Journey.of(quantity, records) else panic("true records were refused")
   found = terms.position(quantity, followed.at(closing))
   for party in Party.all {
     expect found.counts()[Int(party)] <= owned[Int(party)]

@@ -4,7 +4,7 @@ import time { YearMonth }
 import server/db { Tx }
 import server/row
 import ./access { Office }
-import ./journey { Event, Journey, Quantity, Step }
+import ./journey { Journey, Quantity, Record, Step }
 import ./ledger { Amounts, Goods, Price }
 import ./ownership { Terms }
 import ./report { Doubt, Listed, Loss, Shipment }
@@ -21,12 +21,12 @@ data Stored is Row {
   sold_at: Step?,
 }
 
-data EventOf is Row { shipment_id: Int, event: Event }
+data RecordOf is Row { shipment_id: Int, record: Record }
 data LossOf is Row { shipment_id: Int, loss: Loss, listed_in: YearMonth? }
 data VoidOf is Row { shipment_id: Int, loss_id: Int, listed_in: YearMonth? }
 data Booked is Row { shipment_id: Int, for_month: YearMonth, amounts: Amounts }
 
-// A report loads this many shipments at a time, so that their events needn't all be in memory.
+// A report loads this many shipments at a time, so that their records needn't all be in memory.
 pub const batch_size = 200
 
 // Call this before loading many batches, so that Postgres looks up each row by an index.
@@ -69,23 +69,23 @@ pub fn load(office: Office, edit tx: Tx, ids: [Int]) -> List<Shipment> {
     """)
 
   standing = access.all_handoffs(office).where("voided_at is null")
-  var events = Map<Int, List<Event>>()
-  for found in tx.all<EventOf>(
+  var recorded = Map<Int, List<Record>>()
+  for found in tx.all<RecordOf>(
     "select *, false as is_loss from {standing} where shipment_id = any({ids})"
   ) {
-    events.get_or_insert(found.shipment_id, []).push(found.event)
+    recorded.get_or_insert(found.shipment_id, []).push(found.record)
   }
 
   // With a join or an `exists`, Postgres would read every listed loss for each batch.
   var unlisted = Map<Int, List<Loss>>()
   for found in tx.all<LossOf>("""
-    select shipment_id, id, after, quantity, at, not_before, not_after,
+    select shipment_id, id, after as step, true as is_loss, quantity, at, not_before, not_after,
       (select listed_in from {access.listed_losses(office)} where listed_loss.loss_id = loss.id)
     from {access.all_losses(office)} where shipment_id = any({ids}) and voided_at is null
     order by at, id
     """) {
     loss = found.loss
-    events.get_or_insert(found.shipment_id, []).push(loss.event())
+    recorded.get_or_insert(found.shipment_id, []).push(loss.record)
     if found.listed_in is none { unlisted.get_or_insert(found.shipment_id, []).push(loss) }
   }
 
@@ -128,7 +128,7 @@ pub fn load(office: Office, edit tx: Tx, ids: [Int]) -> List<Shipment> {
     entered_at: stored.entered_at,
     goods: Goods {
       terms: Terms { bought_at: stored.bought_at, sold_at: stored.sold_at },
-      journey: Journey.of_saved(stored.quantity, events.swap_remove(stored.id) else []),
+      journey: Journey.of_saved(stored.quantity, recorded.swap_remove(stored.id) else []),
       unit_cost: stored.unit_cost,
       unit_price: stored.unit_price else 0,
     },

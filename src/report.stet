@@ -4,31 +4,13 @@ import format
 import json { Json }
 import sql { Row }
 import time { YearMonth }
-import ./journey { Event, Missing, Quantity, Step }
+import ./journey { Missing, Quantity, Record }
 import ./ledger { Amounts, Goods, Line, Money, Period }
 import ./ownership { Party, Position }
 
 pub data Month { name: YearMonth, period: Period }
 
-pub data Loss is Row {
-  id: Int,
-  after: Step,
-  quantity: Quantity,
-  at: Moment,
-  not_before: Moment?,
-  not_after: Moment?,
-}
-
-pub fn Loss.event(self) -> Event {
-  Event {
-    step: @after,
-    quantity: @quantity,
-    at: @at,
-    is_loss: true,
-    not_before: @not_before,
-    not_after: @not_after,
-  }
-}
+pub data Loss is Row { id: Int, record: Record }
 
 // The locked report that listed a loss, or that listed its void.
 pub data Listed is Json, Row { loss_id: Int, listed_in: YearMonth }
@@ -125,11 +107,11 @@ fn Shipment.uncertainty(self, month: Month) -> Uncertain? {
 // How many undecided units the accountants have been told of, at a locked month's closing.
 pub data Doubt is Row { shipment_id: Int, month: YearMonth, undecided: Int }
 
-// The closings before a shipment's first event are all alike, back to the books' first. Only the
+// The closings before a shipment's first record are all alike, back to the books' first. Only the
 // last of them is listed.
 fn Shipment.doubt(self, month: Month, next_locked: Month?) -> Doubt {
   is_like_next = next_locked is some(next)
-    and @goods.journey.events.all(event => event.earliest() >= next.period.closes_at)
+    and @goods.journey.records.all(record => record.earliest() >= next.period.closes_at)
   undecided = if is_like_next {
     0
   } else {
@@ -152,7 +134,7 @@ pub data LossItem is Json {
 
 // Returns none unless the loss is in one of the months that the report is for.
 fn Shipment.loss_item(self, loss: Loss, scope: Scope) -> LossItem? {
-  found_by = loss.event().latest()
+  found_by = loss.record.latest()
   month = if scope.month.period.has(found_by) {
     scope.month.name
   } else {
@@ -164,9 +146,9 @@ fn Shipment.loss_item(self, loss: Loss, scope: Scope) -> LossItem? {
     reference: @reference,
     loss_id: loss.id,
     month,
-    quantity: loss.quantity,
-    borne_by: @goods.terms.bearer(loss.after),
-    value: @goods.unit_cost * loss.quantity,
+    quantity: loss.record.quantity,
+    borne_by: @goods.terms.bearer(loss.record.step),
+    value: @goods.unit_cost * loss.record.quantity,
   }
 }
 

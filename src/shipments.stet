@@ -99,7 +99,7 @@ fn correct_shipment(buyer: Buyer, edit tx: Tx, id: Int, patch: http.Patch<Detail
   check_details(buyer, edit tx, details)
   handoffs.check_fit(
     details.quantity,
-    handoffs.events_of(
+    handoffs.records_of(
       edit tx,
       access.all_handoffs(buyer.office()),
       access.all_losses(buyer.office()),

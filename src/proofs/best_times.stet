@@ -9,14 +9,14 @@ spec fn units_between(events: [Event], first: Int, second: Int) -> Int {
   events.sum(event => if first <= event.at.micros() < second { event.quantity } else { 0 })
 }
 
-spec fn surely_before(events: [Event], time: Int) -> Int {
-  events.sum(event => if event.latest().micros() < time { event.quantity } else { 0 })
+spec fn surely_before(records: [Record], time: Int) -> Int {
+  records.sum(record => if record.latest().micros() < time { record.quantity } else { 0 })
 }
 
-spec fn surely_between(events: [Event], first: Int, second: Int) -> Int {
-  events.sum(event => {
-    if first <= event.earliest().micros() and event.latest().micros() < second {
-      event.quantity
+spec fn surely_between(records: [Record], first: Int, second: Int) -> Int {
+  records.sum(record => {
+    if first <= record.earliest().micros() and record.latest().micros() < second {
+      record.quantity
     } else {
       0
     }
@@ -24,7 +24,7 @@ spec fn surely_between(events: [Event], first: Int, second: Int) -> Int {
 }
 
 // Whether it could be that no more than `limit` units had been loaded before `second`.
-spec fn is_enough(limit: Int, loadings: [Event], needs: [Event], second: Int) -> Bool {
+spec fn is_enough(limit: Int, loadings: [Record], needs: [Event], second: Int) -> Bool {
   every first: Int {
     if first <= second {
       units_before(needs, first) + surely_between(loadings, first, second) <= limit
@@ -32,18 +32,24 @@ spec fn is_enough(limit: Int, loadings: [Event], needs: [Event], second: Int) ->
   }
 }
 
-spec fn are_loadings(events: [Event]) -> Bool {
+spec fn are_loadings(records: [Record]) -> Bool {
+  every record in records { record.step is :loading and not record.is_loss }
+}
+
+spec fn are_timed_loadings(events: [Event]) -> Bool {
   every event in events { event.step is :loading and not event.is_loss }
 }
 
-spec fn ends_last_first(loadings: [Event]) -> Bool {
+spec fn total(events: [Event]) -> Int { events.sum(event => event.quantity) }
+
+spec fn ends_last_first(loadings: [Record]) -> Bool {
   every i in 0..loadings.size {
     every j in 0..i { loadings[j].latest() >= loadings[i].latest() }
   }
 }
 
 // Each unit of `loadings` is in `left`, or else in `timed` at a time within its day.
-spec fn is_split(loadings: [Event], timed: [Event], left: [Event]) -> Bool {
+spec fn is_split(loadings: [Record], timed: [Event], left: [Record]) -> Bool {
   every first: Int {
     every second: Int {
       surely_between(left, first, second) <= surely_between(loadings, first, second)
@@ -64,11 +70,11 @@ spec fn is_spent(met: [Event], timed: [Event]) -> Bool {
 
 // No other times would have fewer units loaded by any moment than these, which see to `met`.
 spec fn is_thrifty(
-  loadings: [Event],
+  loadings: [Record],
   needs: [Event],
   met: [Event],
   timed: [Event],
-  left: [Event],
+  left: [Record],
 ) -> Bool {
   every first: Int {
     every second: Int {
@@ -85,40 +91,40 @@ spec fn is_thrifty(
 }
 
 spec fn is_on_course(
-  loadings: [Event],
+  loadings: [Record],
   needs: [Event],
   met: [Event],
   timed: [Event],
-  left: [Event],
+  left: [Record],
 ) -> Bool {
   are_loadings(left)
-    and are_loadings(timed)
+    and are_timed_loadings(timed)
     and ends_last_first(left)
     and is_split(loadings, timed, left)
     and is_spent(met, timed)
     and is_thrifty(loadings, needs, met, timed, left)
 }
 
-proof fn thrifty_at_first(loadings: [Event], needs: [Event], left: [Event]) {
+proof fn thrifty_at_first(loadings: [Record], needs: [Event], left: [Record]) {
   require is_permutation(loadings, left)
   claim is_thrifty(loadings, needs, [], [], left)
 
   prove every second: Int {
-    surely_before(left, second) == surely_between(loadings, min(second, -journey.far_off), second)
+    surely_before(left, second) == surely_between(loadings, min(second, -timeline.far_off), second)
   }
 }
 
 // `part` is what's met of a need, by the loading that ends soonest of those that had begun.
 proof fn thrifty_after_use(
-  loadings: [Event],
+  loadings: [Record],
   needs: [Event],
   met: [Event],
   timed: [Event],
-  left: [Event],
+  left: [Record],
   part: Event,
   next: Int,
   loaded: Event,
-  rest: [Event],
+  rest: [Record],
 ) {
   require is_split(loadings, timed, left),
     is_spent(met, timed),
@@ -150,11 +156,11 @@ proof fn thrifty_after_use(
 
 // `part` is what's left of a need, which no recorded loading can see to.
 proof fn thrifty_without_use(
-  loadings: [Event],
+  loadings: [Record],
   needs: [Event],
   met: [Event],
   timed: [Event],
-  left: [Event],
+  left: [Record],
   part: Event,
 ) {
   require is_split(loadings, timed, left),
@@ -184,11 +190,11 @@ proof fn needs_so_far(needs: [Event], index: Int) {
 
 // Whatever is left goes at the end of its day.
 proof fn thrifty_at_last(
-  loadings: [Event],
+  loadings: [Record],
   needs: [Event],
   met: [Event],
   timed: [Event],
-  left: [Event],
+  left: [Record],
   last: [Event],
 ) {
   require is_split(loadings, timed, left), is_thrifty(loadings, needs, met, timed, left)
@@ -221,51 +227,51 @@ spec fn ashore(events: [Event], second: Int) -> Int {
   })
 }
 
-proof fn count_by_kind(events: [Event], first: Int, second: Int) {
-  decreases events.size
+proof fn count_by_kind(records: [Record], first: Int, second: Int) {
+  decreases records.size
   claim {
-    others = events.filter(event => not is_loading(event)).map(at_best_time)
+    others = records.filter(record => not is_loading(record)).map(at_best_time)
     counted = units_before(others.filter(event => event.step is not :pickup), first)
       + ashore(others, second)
-    journey.units_needed(others, first, second) == counted
-      and journey.surely_needed(events, first, second)
-        == counted + surely_between(events.filter(is_loading), first, second)
+    timeline.units_needed(others, first, second) == counted
+      and journey.surely_needed(records, first, second)
+        == counted + surely_between(records.filter(is_loading), first, second)
   }
 
-  if events.size > 0 { count_by_kind(events[..events.size - 1], first, second) }
+  if records.size > 0 { count_by_kind(records[..records.size - 1], first, second) }
 }
 
 proof fn best_times_fit(
-  events: [Event],
-  loadings: [Event],
+  records: [Record],
+  loadings: [Record],
   others: [Event],
   needs: [Event],
   timed: [Event],
   quantity: Int,
 ) {
-  require loadings == events.filter(is_loading)
-  require others == events.filter(event => not is_loading(event)).map(at_best_time)
+  require loadings == records.filter(is_loading)
+  require others == records.filter(record => not is_loading(record)).map(at_best_time)
   require is_permutation(needs, others.filter(event => event.step is not :pickup))
-  require are_loadings(timed),
+  require are_timed_loadings(timed),
     is_split(loadings, timed, []),
     is_thrifty(loadings, needs, needs, timed, [])
-  claim journey.fits(others + timed, quantity) == journey.could_fit(events, quantity)
+  claim timeline.fits(others + timed, quantity) == journey.could_fit(records, quantity)
 
   prove every first: Int {
     every second: Int {
       counted = units_before(needs, first) + ashore(others, second)
-      journey.units_needed(others + timed, first, second)
+      timeline.units_needed(others + timed, first, second)
           == counted + units_between(timed, first, second)
-        and journey.surely_needed(events, first, second)
+        and journey.surely_needed(records, first, second)
           == counted + surely_between(loadings, first, second)
     }
   } by {
-    count_by_kind(events, first, second)
-    prove journey.units_needed(timed, first, second) == units_between(timed, first, second)
+    count_by_kind(records, first, second)
+    prove timeline.units_needed(timed, first, second) == units_between(timed, first, second)
   }
 
   prove every second: Int {
-    if journey.could_fit(events, quantity) {
+    if journey.could_fit(records, quantity) {
       is_enough(quantity - ashore(others, second), loadings, needs, second)
     }
   }

@@ -2,7 +2,7 @@
 // overflow.
 part of leeway
 
-// All of a shipment's events together have fewer units than this.
+// All of a shipment's records together have fewer units than this.
 const many = 1 << 32
 
 // Real counts stay within the shipment's quantity, but it's simpler to prove how far each call can
