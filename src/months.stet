@@ -13,7 +13,7 @@ import ./books { Books }
 import ./ledger { Amounts, Period }
 import ./local_time
 import ./parts { Heading, Part, Status, Writer }
-import ./records
+import ./loader
 import ./report { Findings, Listed, Month, Ownership, Scope }
 
 pub fn add_routes(edit router: http.Router<Bearer>) {
@@ -100,10 +100,10 @@ const items_at_once = 2_000
 
 // Calls `use` with the findings for a few shipments at a time, in order of id.
 fn review(office: Office, edit tx: Tx, scope: Scope, use: fn(edit Tx, Findings) fails error.Error) {
-  records.use_indexes(edit tx)
+  loader.use_indexes(edit tx)
   var findings = Findings {}
-  for batch in records.to_review(office, edit tx).chunks(records.batch_size) {
-    for shipment in records.load(office, edit tx, batch) {
+  for batch in loader.to_review(office, edit tx).chunks(loader.batch_size) {
+    for shipment in loader.load(office, edit tx, batch) {
       findings.add(shipment, scope)
       if findings.item_count() >= items_at_once {
         use(edit tx, replace(edit findings, Findings {}))
@@ -241,6 +241,6 @@ fn save(accountant: Accountant, edit tx: Tx, month: YearMonth, findings: Finding
 // This answers for any shipment, and by what's known today, even if the month is locked.
 fn show_ownership(office: Office, edit tx: Tx, id: Int, month: YearMonth) -> Ownership {
   scope = load_calendar(office, edit tx).scope(month, Clock.now())
-  found = records.load(office, edit tx, [id])
+  found = loader.load(office, edit tx, [id])
   error.found(found.first()).ownership(scope.month.period.closes_at)
 }

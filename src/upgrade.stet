@@ -3,7 +3,7 @@
 import server/db { Tx }
 import ./access { Upgrade }
 import ./months
-import ./records
+import ./loader
 
 // It goes on from where it stopped, and copies that start together share the work.
 pub fn finish() {
@@ -16,7 +16,7 @@ const shipments_at_once = 5_000
 
 fn settle_some(upgrade: Upgrade, edit tx: Tx) {
   after_id = tx.one<Int>("select after_id from {upgrade.progress()}") else return
-  records.use_indexes(edit tx)
+  loader.use_indexes(edit tx)
   ids = tx.all<Int>("""
     select shipment_id from {upgrade.unsettled()}
     where shipment_id > {after_id} order by shipment_id limit {shipments_at_once}
@@ -25,8 +25,8 @@ fn settle_some(upgrade: Upgrade, edit tx: Tx) {
 
   scope = months.next_open_scope(upgrade.office(), edit tx)
   var settled = List<Int>()
-  for batch in ids.chunks(records.batch_size) {
-    for shipment in records.load(upgrade.office(), edit tx, batch) {
+  for batch in ids.chunks(loader.batch_size) {
+    for shipment in loader.load(upgrade.office(), edit tx, batch) {
       if shipment.is_settled(scope) { settled.push(shipment.id) }
     }
   }

@@ -9,23 +9,6 @@ import ./ledger { Amounts, Goods, Price }
 import ./ownership { Terms }
 import ./report { Doubt, Listed, Loss, Shipment }
 
-data Stored is Row {
-  id: Int,
-  reference: Text,
-  goods: Text,
-  quantity: Quantity,
-  unit_cost: Price,
-  unit_price: Price?,
-  entered_at: Moment,
-  bought_at: Step?,
-  sold_at: Step?,
-}
-
-data RecordOf is Row { shipment_id: Int, record: Record }
-data LossOf is Row { shipment_id: Int, loss: Loss, listed_in: YearMonth? }
-data VoidOf is Row { shipment_id: Int, loss_id: Int, listed_in: YearMonth? }
-data Booked is Row { shipment_id: Int, for_month: YearMonth, amounts: Amounts }
-
 // A report loads this many shipments at a time, so that their records needn't all be in memory.
 pub const batch_size = 200
 
@@ -60,67 +43,12 @@ pub fn to_review(office: Office, edit tx: Tx) -> List<Int> {
 
 // Returns those of the shipments that exist, in order of id.
 pub fn load(office: Office, edit tx: Tx, ids: [Int]) -> List<Shipment> {
-  contracts = access.contracts(office)
-  batch = tx.all<Stored>("""
-    select shipment.*,
-      (select passes_at from {contracts} where contract.id = shipment.purchase_id) as bought_at,
-      (select passes_at from {contracts} where contract.id = shipment.sale_id) as sold_at
-    from {access.shipments(office)} where id = any({ids}) order by id
-    """)
-
-  standing = access.all_handoffs(office).where("voided_at is null")
-  var recorded = Map<Int, List<Record>>()
-  for found in tx.all<RecordOf>(
-    "select *, false as is_loss from {standing} where shipment_id = any({ids})"
-  ) {
-    recorded.get_or_insert(found.shipment_id, []).push(found.record)
-  }
-
-  // With a join or an `exists`, Postgres would read every listed loss for each batch.
-  var unlisted = Map<Int, List<Loss>>()
-  for found in tx.all<LossOf>("""
-    select shipment_id, id, after as step, true as is_loss, quantity, at, not_before, not_after,
-      (select listed_in from {access.listed_losses(office)} where listed_loss.loss_id = loss.id)
-    from {access.all_losses(office)} where shipment_id = any({ids}) and voided_at is null
-    order by at, id
-    """) {
-    loss = found.loss
-    recorded.get_or_insert(found.shipment_id, []).push(loss.record)
-    if found.listed_in is none { unlisted.get_or_insert(found.shipment_id, []).push(loss) }
-  }
-
-  var voided = Map<Int, List<Listed>>()
-  for found in tx.all<VoidOf>("""
-    select shipment_id, id as loss_id,
-      (select listed_in from {access.listed_losses(office)} where listed_loss.loss_id = loss.id)
-    from {access.all_losses(office)} where shipment_id = any({ids}) and voided_at is not null
-      and (select listed_in from {access.listed_voids(office)} where listed_void.loss_id = loss.id)
-        is null
-    order by id
-    """) {
-    listed = Listed { loss_id: found.loss_id, listed_in: found.listed_in else continue }
-    voided.get_or_insert(found.shipment_id, []).push(listed)
-  }
-
-  var booked = Map<Int, Map<YearMonth, Amounts>>()
-  totals = tx.all<Booked>("""
-    select shipment_id, for_month, sum(inventory) as inventory,
-      sum(goods_in_transit) as goods_in_transit, sum(undecided_goods) as undecided_goods,
-      sum(transit_losses) as transit_losses, sum(cost_of_sales) as cost_of_sales,
-      sum(receivables) as receivables, sum(payables) as payables, sum(revenue) as revenue
-    from {access.entries(office)} where shipment_id = any({ids}) group by shipment_id, for_month
-    """)
-  for total in totals {
-    booked.get_or_insert(total.shipment_id, Map()).put(total.for_month, total.amounts)
-  }
-
-  var doubted = Map<Int, Map<YearMonth, Int>>()
-  for doubt in tx.all<Doubt>(
-    "select * from {access.doubts(office)} where shipment_id = any({ids})"
-  ) {
-    doubted.get_or_insert(doubt.shipment_id, Map()).put(doubt.month, doubt.undecided)
-  }
-
+  batch = load_stored(office, edit tx, ids)
+  var recorded = load_records(office, edit tx, ids)
+  var unlisted = load_unlisted_losses(office, edit tx, ids)
+  var voided = load_unlisted_voids(office, edit tx, ids)
+  var booked = load_booked(office, edit tx, ids)
+  var doubted = load_doubted(office, edit tx, ids)
   batch.map(stored => Shipment {
     id: stored.id,
     reference: stored.reference,
@@ -137,4 +65,116 @@ pub fn load(office: Office, edit tx: Tx, ids: [Int]) -> List<Shipment> {
     unlisted: unlisted.swap_remove(stored.id) else [],
     voided: voided.swap_remove(stored.id) else [],
   })
+}
+
+data Stored is Row {
+  id: Int,
+  reference: Text,
+  goods: Text,
+  quantity: Quantity,
+  unit_cost: Price,
+  unit_price: Price?,
+  entered_at: Moment,
+  bought_at: Step?,
+  sold_at: Step?,
+}
+
+fn load_stored(office: Office, edit tx: Tx, ids: [Int]) -> List<Stored> {
+  contracts = access.contracts(office)
+  tx.all<Stored>("""
+    select shipment.*,
+      (select passes_at from {contracts} where contract.id = shipment.purchase_id) as bought_at,
+      (select passes_at from {contracts} where contract.id = shipment.sale_id) as sold_at
+    from {access.shipments(office)} where id = any({ids}) order by id
+    """)
+}
+
+// Each of the other queries fills one of a `Shipment`'s fields. They leave out a shipment that has
+// nothing for it.
+type ByShipment<T> = Map<Int, T>
+
+data RecordOf is Row { shipment_id: Int, record: Record }
+
+fn load_records(office: Office, edit tx: Tx, ids: [Int]) -> ByShipment<List<Record>> {
+  rows = tx.all<RecordOf>("""
+    select shipment_id, step, false as is_loss, quantity, at, not_before, not_after
+    from {access.all_handoffs(office)} where shipment_id = any({ids}) and voided_at is null
+    union all
+    select shipment_id, after, true, quantity, at, not_before, not_after
+    from {access.all_losses(office)} where shipment_id = any({ids}) and voided_at is null
+    """)
+  var recorded = ByShipment<List<Record>>()
+  for found in rows {
+    recorded.get_or_insert(found.shipment_id, []).push(found.record)
+  }
+
+  recorded
+}
+
+data LossOf is Row { shipment_id: Int, loss: Loss }
+
+// With a join or an `exists`, here or below, Postgres would read every listed loss for each batch.
+fn load_unlisted_losses(office: Office, edit tx: Tx, ids: [Int]) -> ByShipment<List<Loss>> {
+  rows = tx.all<LossOf>("""
+    select shipment_id, id, after as step, true as is_loss, quantity, at, not_before, not_after
+    from {access.all_losses(office)} where shipment_id = any({ids}) and voided_at is null
+      and (select listed_in from {access.listed_losses(office)} where listed_loss.loss_id = loss.id)
+        is null
+    order by at, id
+    """)
+  var unlisted = ByShipment<List<Loss>>()
+  for found in rows {
+    unlisted.get_or_insert(found.shipment_id, []).push(found.loss)
+  }
+
+  unlisted
+}
+
+data VoidOf is Row { shipment_id: Int, loss_id: Int, listed_in: YearMonth? }
+
+// A void needs no listing if its loss never had one.
+fn load_unlisted_voids(office: Office, edit tx: Tx, ids: [Int]) -> ByShipment<List<Listed>> {
+  rows = tx.all<VoidOf>("""
+    select shipment_id, id as loss_id,
+      (select listed_in from {access.listed_losses(office)} where listed_loss.loss_id = loss.id)
+    from {access.all_losses(office)} where shipment_id = any({ids}) and voided_at is not null
+      and (select listed_in from {access.listed_voids(office)} where listed_void.loss_id = loss.id)
+        is null
+    order by id
+    """)
+  var voided = ByShipment<List<Listed>>()
+  for found in rows {
+    listed = Listed { loss_id: found.loss_id, listed_in: found.listed_in else continue }
+    voided.get_or_insert(found.shipment_id, []).push(listed)
+  }
+
+  voided
+}
+
+data Booked is Row { shipment_id: Int, for_month: YearMonth, amounts: Amounts }
+
+fn load_booked(office: Office, edit tx: Tx, ids: [Int]) -> ByShipment<Map<YearMonth, Amounts>> {
+  totals = tx.all<Booked>("""
+    select shipment_id, for_month, sum(inventory) as inventory,
+      sum(goods_in_transit) as goods_in_transit, sum(undecided_goods) as undecided_goods,
+      sum(transit_losses) as transit_losses, sum(cost_of_sales) as cost_of_sales,
+      sum(receivables) as receivables, sum(payables) as payables, sum(revenue) as revenue
+    from {access.entries(office)} where shipment_id = any({ids}) group by shipment_id, for_month
+    """)
+  var booked = ByShipment<Map<YearMonth, Amounts>>()
+  for total in totals {
+    booked.get_or_insert(total.shipment_id, Map()).put(total.for_month, total.amounts)
+  }
+
+  booked
+}
+
+fn load_doubted(office: Office, edit tx: Tx, ids: [Int]) -> ByShipment<Map<YearMonth, Int>> {
+  doubts = tx.all<Doubt>("select * from {access.doubts(office)} where shipment_id = any({ids})")
+  var doubted = ByShipment<Map<YearMonth, Int>>()
+  for doubt in doubts {
+    doubted.get_or_insert(doubt.shipment_id, Map()).put(doubt.month, doubt.undecided)
+  }
+
+  doubted
 }
