@@ -7,6 +7,7 @@ import ./access { Office }
 import ./journey { Journey, Quantity, Record, Step }
 import ./ledger { Amounts, Goods, Price }
 import ./ownership { Terms }
+import ./records { Standing }
 import ./report { Doubt, Listed, Loss, Shipment }
 
 // A report loads this many shipments at a time, so that their records needn't all be in memory.
@@ -93,16 +94,9 @@ fn load_stored(office: Office, edit tx: Tx, ids: [Int]) -> List<Stored> {
 // nothing for it.
 type ByShipment<T> = Map<Int, T>
 
-data RecordOf is Row { shipment_id: Int, record: Record }
-
 fn load_records(office: Office, edit tx: Tx, ids: [Int]) -> ByShipment<List<Record>> {
-  rows = tx.all<RecordOf>("""
-    select shipment_id, step, false as is_loss, quantity, at, not_before, not_after
-    from {access.all_handoffs(office)} where shipment_id = any({ids}) and voided_at is null
-    union all
-    select shipment_id, after, true, quantity, at, not_before, not_after
-    from {access.all_losses(office)} where shipment_id = any({ids}) and voided_at is null
-    """)
+  standing = records.standing(access.all_handoffs(office), access.all_losses(office))
+  rows = tx.all<Standing>("select * from {standing} where shipment_id = any({ids})")
   var recorded = ByShipment<List<Record>>()
   for found in rows {
     recorded.get_or_insert(found.shipment_id, []).push(found.record)
@@ -111,20 +105,17 @@ fn load_records(office: Office, edit tx: Tx, ids: [Int]) -> ByShipment<List<Reco
   recorded
 }
 
-data LossOf is Row { shipment_id: Int, loss: Loss }
-
 // With a join or an `exists`, here or below, Postgres would read every listed loss for each batch.
 fn load_unlisted_losses(office: Office, edit tx: Tx, ids: [Int]) -> ByShipment<List<Loss>> {
-  rows = tx.all<LossOf>("""
-    select shipment_id, id, after as step, true as is_loss, quantity, at, not_before, not_after
-    from {access.all_losses(office)} where shipment_id = any({ids}) and voided_at is null
-      and (select listed_in from {access.listed_losses(office)} where listed_loss.loss_id = loss.id)
-        is null
-    order by at, id
+  losses = access.all_losses(office).where("""
+    (select listed_in from {access.listed_losses(office)} where listed_loss.loss_id = loss.id) is null
     """)
+  rows = tx.all<Standing>(
+    "select * from {records.standing_losses(losses)} where shipment_id = any({ids}) order by at, id"
+  )
   var unlisted = ByShipment<List<Loss>>()
   for found in rows {
-    unlisted.get_or_insert(found.shipment_id, []).push(found.loss)
+    unlisted.get_or_insert(found.shipment_id, []).push(Loss { id: found.id, record: found.record })
   }
 
   unlisted

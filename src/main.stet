@@ -13,9 +13,8 @@ import ./accounts
 import ./books
 import ./contracts
 import ./database
-import ./handoffs
-import ./losses
 import ./months
+import ./records
 import ./shipments
 import ./upgrade
 
@@ -23,8 +22,7 @@ fn add_routes(edit router: http.Router<Bearer>) {
   accounts.add_routes(edit router)
   contracts.add_routes(edit router)
   shipments.add_routes(edit router)
-  handoffs.add_routes(edit router)
-  losses.add_routes(edit router)
+  records.add_routes(edit router)
   books.add_routes(edit router)
   months.add_routes(edit router)
   router.health("/healthz", () => true)

@@ -10,7 +10,7 @@ import ./ownership { Party, Position }
 
 pub data Month { name: YearMonth, period: Period }
 
-pub data Loss is Row { id: Int, record: Record }
+pub data Loss { id: Int, record: Record }
 
 // The locked report that listed a loss, or that listed its void.
 pub data Listed is Json, Row { loss_id: Int, listed_in: YearMonth }

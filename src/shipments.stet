@@ -11,10 +11,10 @@ import server/verbs { Verbs }
 import ./access { Assignment, Bearer, Buyer, Office, Shipments }
 import ./contracts { Contract, Kind }
 import ./fields { Name, Paging, refusal }
-import ./handoffs
 import ./journey { Quantity, Step }
 import ./ledger { Price }
 import ./ownership
+import ./records
 
 pub fn add_routes(edit router: http.Router<Bearer>) {
   router.change("POST /shipments", add_shipment)
@@ -97,15 +97,9 @@ fn correct_shipment(buyer: Buyer, edit tx: Tx, id: Int, patch: http.Patch<Detail
   current = error.found(tx.find<Shipment>(buyer.shipments(), id))
   details = patch.applied_to(current.details.value)
   check_details(buyer, edit tx, details)
-  handoffs.check_fit(
-    details.quantity,
-    handoffs.records_of(
-      edit tx,
-      access.all_handoffs(buyer.office()),
-      access.all_losses(buyer.office()),
-      id,
-    ),
-  )
+  standing =
+    records.standing(access.all_handoffs(buyer.office()), access.all_losses(buyer.office()))
+  records.check_fit(details.quantity, records.of_shipment(edit tx, standing, id))
   if details.reference != current.details.value.reference {
     check_reference(buyer, edit tx, details.reference, id)
   }

@@ -201,6 +201,15 @@ test "a record is refused for its shipment, then its time, then its reference, t
   })
 }
 
+test "a body that has several bad fields is refused for the first of them" {
+  kind = each(Kind.all)
+  with_server(() => {
+    (path, forwarder) = ("{lot}/{kind.list}", company_with_lot().forwarder.client)
+    expect forwarder.post(path, `{}`).text_at("field") == kind.step_field
+    expect forwarder.post(path, `{"quantity":0,"color":"red"}`).text_at("field") == "quantity"
+  })
+}
+
 test "the reply to a new record has just its own fields, in order" {
   (kind, local_time) = (each(Kind.all), each("2026-07-20T10:00", "2026-07-20"))
   with_server(() => {
