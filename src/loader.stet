@@ -2,7 +2,6 @@
 import sql { Row }
 import time { YearMonth }
 import server/db { Tx }
-import server/row
 import ./access { Office }
 import ./journey { Journey, Quantity, Record, Step }
 import ./ledger { Amounts, Goods, Price }
@@ -23,23 +22,6 @@ pub fn use_indexes(edit tx: Tx) {
     select set_config(setting, 'off', true) from unnest(array[
       'enable_seqscan', 'enable_bitmapscan', 'enable_hashjoin', 'enable_mergejoin', 'jit']) setting
     """)
-}
-
-data Ids is Row { ids: List<Int> }
-
-// The ids of all the shipments that an open month's report can have anything to say about, in
-// order.
-pub fn to_review(office: Office, edit tx: Tx) -> List<Int> {
-  changed = tx.all<Int>("select contract_id from {access.changed_terms(office)}")
-  row.required(tx.one<Ids>("""
-    select array(
-      select shipment_id from {access.unsettled(office)}
-      union
-      select id from {access.shipments(office)} where purchase_id = any({changed})
-      union
-      select id from {access.shipments(office)} where sale_id = any({changed})
-      order by 1) as ids
-    """)).ids
 }
 
 // Returns those of the shipments that exist, in order of id.

@@ -2,7 +2,8 @@
 import json { Json }
 import sql { Row }
 import time { YearMonth }
-import ./report { Findings, Values }
+import ./books { Books }
+import ./report { Findings, Month, Values }
 
 pub type Status = open | locked
 
@@ -14,6 +15,16 @@ pub data Heading is Json {
   zone: Text,
   currency: Text,
   totals: Values = Values {},
+}
+
+pub fn Heading.of(company: Books, month: Month, status: Status) -> Heading {
+  Heading {
+    month: month.name,
+    status,
+    closes_at: month.period.closes_at,
+    zone: company.zone,
+    currency: company.currency,
+  }
 }
 
 // A report is the text of its parts, in order of `list` and then of `place`.

@@ -2,7 +2,7 @@
 // unsettled, and has to work out which of them no open month has anything to say about.
 import server/db { Tx }
 import ./access { Upgrade }
-import ./months
+import ./calendar { Calendar }
 import ./loader
 
 // It goes on from where it stopped, and copies that start together share the work.
@@ -23,7 +23,7 @@ fn settle_some(upgrade: Upgrade, edit tx: Tx) {
     """)
   last_id = ids.last() else return tx.execute("delete from {upgrade.progress()}")
 
-  scope = months.next_open_scope(upgrade.office(), edit tx)
+  scope = Calendar.load(upgrade.office(), edit tx).next_open_scope()
   var settled = List<Int>()
   for batch in ids.chunks(loader.batch_size) {
     for shipment in loader.load(upgrade.office(), edit tx, batch) {
