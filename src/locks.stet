@@ -47,15 +47,21 @@ data NewEntry is Row { shipment_id: Int, for_month: YearMonth, month: YearMonth,
 
 // Saves what later reports need to know of this month's.
 fn save(accountant: Accountant, edit tx: Tx, month: YearMonth, findings: Findings) {
-  entries = findings.entries.map(entry => NewEntry {
-    shipment_id: entry.shipment_id,
-    for_month: entry.for_month,
-    month,
-    amounts: entry.amounts,
-  })
+  var entries = List<NewEntry>(), listed = List<Listed>(), voids = List<Listed>()
+  for item in findings.items {
+    match item {
+      :entry(entry) => entries.push(NewEntry {
+        shipment_id: entry.shipment_id,
+        for_month: entry.for_month,
+        month,
+        amounts: entry.amounts,
+      })
+      :loss(loss) => listed.push(Listed { loss_id: loss.loss_id, listed_in: month })
+      :void(void) => voids.push(Listed { ..void.listed.value, listed_in: month })
+      :ownership(_) | :uncertainty(_) => {}
+    }
+  }
 
-  listed = findings.losses.map(loss => Listed { loss_id: loss.loss_id, listed_in: month })
-  voids = findings.voided_losses.map(void => Listed { ..void.listed.value, listed_in: month })
   _ = tx.insert_all(accountant.entries(), entries)
   _ = tx.insert_all(accountant.listed_losses(), listed)
   _ = tx.insert_all(accountant.listed_voids(), voids)

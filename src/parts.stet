@@ -3,7 +3,7 @@ import json { Json }
 import sql { Row }
 import time { YearMonth }
 import ./books { Books }
-import ./report { Findings, Month, Values }
+import ./report { Findings, Month, Section, Values }
 
 pub type Status = open | locked
 
@@ -27,34 +27,33 @@ pub fn Heading.of(company: Books, month: Month, status: Status) -> Heading {
   }
 }
 
-// A report is the text of its parts, in order of `list` and then of `place`.
+// A report is the text of its parts, in order of `list` and then of `place`. A `list` is the
+// position of a `Section`.
 pub data Part is Row { month: YearMonth, list: Int, place: Int, text: Text }
 
-const list_names: [Str; 5] = ["shipments", "uncertain", "losses", "voided_losses", "entries"]
+const list_count = Section.all.size
 
 // `counts` has how many parts of each list have been written.
-pub type Writer { heading: Heading, counts: [Int; 5] = [0; 5] }
+pub type Writer { heading: Heading, counts: [Int; list_count] = [0; list_count] }
 
 pub fn Writer.new(take heading: Heading) -> Writer { Writer { heading } }
 
 // The parts for the next few shipments' findings.
 pub fn Writer.add(edit self, findings: Findings) -> List<Part> {
   @heading.totals.add(findings.totals)
-  lists = [
-    json.encode(findings.shipments),
-    json.encode(findings.uncertain),
-    json.encode(findings.losses),
-    json.encode(findings.voided_losses),
-    json.encode(findings.entries),
-  ]
+  var texts = List<Text>.filled(list_count, "")
+  for item in findings.items {
+    (section, encoded) = item.written()
+    edit text = texts[Int(section)]
+    if not text.is_empty() or @counts[Int(section)] > 0 { text.add(",") }
+    text.add(encoded)
+  }
 
   var parts = List<Part>()
-  for list, encoded in lists {
-    items = encoded.trim_prefix("[").trim_suffix("]")
-    if items.is_empty() { continue }
-    comma = if @counts[list] > 0 { "," } else { "" }
+  for list, text in take texts {
+    if text.is_empty() { continue }
     @counts[list] += 1
-    parts.push(Part { month: @heading.month, list, place: @counts[list], text: comma + items })
+    parts.push(Part { month: @heading.month, list, place: @counts[list], text })
   }
 
   parts
@@ -63,10 +62,16 @@ pub fn Writer.add(edit self, findings: Findings) -> List<Part> {
 // The parts that go before, between and after the lists' items.
 pub fn Writer.finish(take self) -> List<Part> {
   var parts = List<Part>(), before: Text = json.encode(@heading).trim_suffix("}")
-  for list, name in list_names {
-    parts.push(Part { month: @heading.month, list, place: 0, text: "{before},\"{name}\":[" })
+  for list, section in Section.all {
+    parts.push(Part {
+      month: @heading.month,
+      list,
+      place: 0,
+      text: "{before},\"{section.name}\":[",
+    })
+
     before = "]"
   }
 
-  parts + [Part { month: @heading.month, list: list_names.size, place: 0, text: "]}" }]
+  parts + [Part { month: @heading.month, list: list_count, place: 0, text: "]}" }]
 }

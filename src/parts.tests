@@ -28,9 +28,9 @@ fn findings_of(items: [(Text, Bool)]) -> Findings {
   for (reference, is_void) in items {
     if is_void {
       listed = format.Flat(Listed { loss_id: 1, listed_in: july })
-      findings.voided_losses.push(VoidedLoss { shipment_id: 1, reference, listed })
+      findings.items.push(:void(VoidedLoss { shipment_id: 1, reference, listed }))
     } else {
-      findings.losses.push(LossItem {
+      findings.items.push(:loss(LossItem {
         shipment_id: 1,
         reference,
         loss_id: 1,
@@ -38,7 +38,7 @@ fn findings_of(items: [(Text, Bool)]) -> Findings {
         quantity: 1,
         borne_by: :company,
         value: 1,
-      })
+      }))
     }
   }
 

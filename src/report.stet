@@ -10,6 +10,13 @@ import ./ownership { Party, Position }
 
 pub data Month { name: YearMonth, period: Period }
 
+// The months that a report is about.
+pub data Scope {
+  month: Month,
+  previous: Month?,  // What was undecided at its closing leaves this month's entries in doubt too.
+  adjusted: List<Month>,  // All of the locked months, if this is the next open one.
+}
+
 pub data Loss { id: Int, record: Record }
 
 // The locked report that listed a loss, or that listed its void.
@@ -27,6 +34,8 @@ pub data Shipment {
   unlisted: List<Loss> = [],                // Its losses that no locked report has listed.
   voided: List<Listed> = [],                // Its listed losses whose voids none has listed.
 }
+
+// ## Owners
 
 // What the units that a `Position` counts are worth, at cost.
 pub data Values is Json {
@@ -81,6 +90,8 @@ fn Shipment.is_under_way(self, closing: Moment) -> Bool {
   has_begun and not @has_ended(closing)
 }
 
+// ## Doubts
+
 // Units that were undecided when `month` closed, and the records that would decide them.
 pub data Uncertain is Json {
   shipment_id: Int,
@@ -91,35 +102,47 @@ pub data Uncertain is Json {
   missing: List<Missing>,
 }
 
-fn Shipment.uncertainty(self, month: Month) -> Uncertain? {
+// How many undecided units a shipment had at a month's closing. A lock saves those of earlier
+// closings that it has told the accountants of.
+pub data Doubt is Row { shipment_id: Int, month: YearMonth, undecided: Int }
+
+fn Shipment.doubt(self, month: Month) -> Doubt {
   undecided = @goods.position(month.period.closes_at).owners.undecided
-  if undecided == 0 { return none }
+  Doubt { shipment_id: @id, month: month.name, undecided }
+}
+
+fn Shipment.uncertainty(self, doubt: Doubt) -> Uncertain {
   Uncertain {
     shipment_id: @id,
     reference: @reference,
-    month: month.name,
-    undecided,
-    value: @goods.unit_cost * undecided,
+    month: doubt.month,
+    undecided: doubt.undecided,
+    value: @goods.unit_cost * doubt.undecided,
     missing: @goods.journey.missing(),
   }
 }
 
-// How many undecided units the accountants have been told of, at a locked month's closing.
-pub data Doubt is Row { shipment_id: Int, month: YearMonth, undecided: Int }
+// The doubts about locked months that late news has made other than they were saved.
+fn Shipment.changed_doubts(self, locked: [Month]) -> List<Doubt> {
+  var changed = List<Doubt>()
+  for i, month in locked {
+    // The closings before a shipment's first record are all alike, back to the books' first. Only
+    // the last of them is listed.
+    is_like_next = locked.get(i + 1) is some(next)
+      and @goods.journey.records.all(record => record.earliest() >= next.period.closes_at)
+    doubt = if is_like_next {
+      Doubt { shipment_id: @id, month: month.name, undecided: 0 }
+    } else {
+      @doubt(month)
+    }
 
-// The closings before a shipment's first record are all alike, back to the books' first. Only the
-// last of them is listed.
-fn Shipment.doubt(self, month: Month, next_locked: Month?) -> Doubt {
-  is_like_next = next_locked is some(next)
-    and @goods.journey.records.all(record => record.earliest() >= next.period.closes_at)
-  undecided = if is_like_next {
-    0
-  } else {
-    @goods.position(month.period.closes_at).owners.undecided
+    if doubt.undecided != (@doubted.get(month.name) else 0) { changed.push(doubt) }
   }
 
-  Doubt { shipment_id: @id, month: month.name, undecided }
+  changed
 }
+
+// ## Losses
 
 // A loss as a report lists it. `month` is the loss's own, which may be earlier than the report's.
 pub data LossItem is Json {
@@ -154,13 +177,11 @@ fn Shipment.loss_item(self, loss: Loss, scope: Scope) -> LossItem? {
 
 pub data VoidedLoss is Json { shipment_id: Int, reference: Text, listed: format.Flat<Listed> }
 
-fn Shipment.voided_losses(self) -> List<VoidedLoss> {
-  @voided.map(listed => VoidedLoss {
-    shipment_id: @id,
-    reference: @reference,
-    listed: format.Flat(listed),
-  })
+fn Shipment.voided_loss(self, listed: Listed) -> VoidedLoss {
+  VoidedLoss { shipment_id: @id, reference: @reference, listed: format.Flat(listed) }
 }
+
+// ## Entries
 
 type EntryKind = regular | adjustment
 
@@ -192,33 +213,39 @@ fn Shipment.entry(self, month: Month, kind: EntryKind) -> Entry? {
   }
 }
 
-// The months that a report is about.
-pub data Scope {
-  month: Month,
-  previous: Month?,  // What was undecided at its closing leaves this month's entries in doubt too.
-  adjusted: List<Month>,  // All of the locked months, if this is the next open one.
+// ## Findings
+
+// A report's lists, by the names and in the order that its JSON has them.
+pub type Section = shipments | uncertain | losses | voided_losses | entries
+
+pub type Item =
+  | ownership(Ownership)
+  | uncertainty(Uncertain)
+  | loss(LossItem)
+  | void(VoidedLoss)
+  | entry(Entry)
+
+// The list that it goes in, and its JSON.
+pub fn Item.written(self) -> (Section, Text) {
+  match self {
+    :ownership(ownership) => (:shipments, json.encode(ownership))
+    :uncertainty(uncertainty) => (:uncertain, json.encode(uncertainty))
+    :loss(loss) => (:losses, json.encode(loss))
+    :void(void) => (:voided_losses, json.encode(void))
+    :entry(entry) => (:entries, json.encode(entry))
+  }
 }
 
+// What a report has to say about some shipments, and what else its lock has to save.
 pub data Findings {
   totals: Values = Values {},
-  shipments: List<Ownership> = [],
-  uncertain: List<Uncertain> = [],
-  losses: List<LossItem> = [],
-  voided_losses: List<VoidedLoss> = [],
-  entries: List<Entry> = [],
+  items: List<Item> = [],
   changed_doubts: List<Doubt> = [],  // A lock saves these, so that each is listed once.
   ended: List<Int> = [],  // These are the ids of the shipments that had ended by the closing.
 }
 
-pub fn Findings.item_count(self) -> Int {
-  @shipments.size
-    + @uncertain.size
-    + @losses.size
-    + @voided_losses.size
-    + @entries.size
-    + @changed_doubts.size
-    + @ended.size
-}
+// This is a measure of the memory that they take.
+pub fn Findings.size(self) -> Int { @items.size + @changed_doubts.size + @ended.size }
 
 pub fn Findings.add(edit self, shipment: Shipment, scope: Scope) {
   // No goods in transit are left out of the totals, whether or not the shipment is listed.
@@ -233,55 +260,73 @@ pub fn Findings.add(edit self, shipment: Shipment, scope: Scope) {
   }
 
   // Undecided units are always listed, and stay listed.
-  claim (old @uncertain).is_prefix_of(@uncertain)
+  claim (old @items).is_prefix_of(@items)
   claim {
     undecided = shipment.goods.position(scope.month.period.closes_at).owners.undecided
     undecided == 0
-      or (@uncertain.size > (old @uncertain).size
-        and @uncertain.last() is some(doubt)
+      or (@items.size > (old @items).size
+        and @items.last() is some(:uncertainty(doubt))
         and doubt.shipment_id == shipment.id
         and doubt.month == scope.month.name
         and doubt.undecided == undecided)
   }
 
-  closing = scope.month.period.closes_at
+  @add_owners(shipment, scope.month.period.closes_at)
+  @add_losses(shipment, scope)
+  @add_entries(shipment, scope)
+  @add_doubts(shipment, scope)
+}
+
+fn Findings.add_owners(edit self, shipment: Shipment, closing: Moment) {
   if shipment.is_under_way(closing) {
     ownership = shipment.ownership(closing)
     @totals.add(ownership.value)
-    @shipments.push(ownership)
+    @items.push(:ownership(ownership))
   }
 
   if shipment.has_ended(closing) { @ended.push(shipment.id) }
-
-  // Late news can leave any locked month in doubt. The last of them is `previous`, listed below.
-  for i, month in scope.adjusted {
-    next_locked = scope.adjusted.get(i + 1)
-    doubt = shipment.doubt(month, next_locked)
-    if doubt.undecided == (shipment.doubted.get(month.name) else 0) { continue }
-    @changed_doubts.push(doubt)
-    if doubt.undecided > 0
-        and next_locked is not none
-        and shipment.uncertainty(month) is some(late) {
-      @uncertain.push(late)
-    }
-  }
-
-  if scope.previous is some(month) and shipment.uncertainty(month) is some(doubt) {
-    @uncertain.push(doubt)
-  }
-
-  if shipment.uncertainty(scope.month) is some(doubt) { @uncertain.push(doubt) }
-
-  @losses.append(shipment.unlisted.filter_map(loss => shipment.loss_item(loss, scope)))
-  if not scope.adjusted.is_empty() { @voided_losses.append(shipment.voided_losses()) }
-  @entries.append(scope.adjusted.filter_map(month => shipment.entry(month, :adjustment)))
-  if shipment.entry(scope.month, :regular) is some(entry) { @entries.push(entry) }
 }
 
-// Whether no open month has anything to say about it, if `scope` is the next one's.
+fn Findings.add_losses(edit self, shipment: Shipment, scope: Scope) {
+  for loss in shipment.unlisted {
+    if shipment.loss_item(loss, scope) is some(item) { @items.push(:loss(item)) }
+  }
+
+  if scope.adjusted.is_empty() { return }
+  for listed in shipment.voided { @items.push(:void(shipment.voided_loss(listed))) }
+}
+
+fn Findings.add_entries(edit self, shipment: Shipment, scope: Scope) {
+  for month in scope.adjusted {
+    if shipment.entry(month, :adjustment) is some(entry) { @items.push(:entry(entry)) }
+  }
+
+  if shipment.entry(scope.month, :regular) is some(entry) { @items.push(:entry(entry)) }
+}
+
+// A doubt about this closing or the last is always listed, and an earlier one if it has changed.
+fn Findings.add_doubts(edit self, shipment: Shipment, scope: Scope) {
+  for doubt in shipment.changed_doubts(scope.adjusted) {
+    @changed_doubts.push(doubt)
+    if doubt.month != scope.previous?.name { @list_doubt(shipment, doubt) }
+  }
+
+  if scope.previous is some(month) { @list_doubt(shipment, shipment.doubt(month)) }
+  @list_doubt(shipment, shipment.doubt(scope.month))
+}
+
+fn Findings.list_doubt(edit self, shipment: Shipment, doubt: Doubt) {
+  if doubt.undecided > 0 { @items.push(:uncertainty(shipment.uncertainty(doubt))) }
+}
+
+// Whether no open month has anything to say about it, if `scope` is the next one's. It has to have
+// ended by the last lock, and the next open month has to have nothing to list or save for it. Any
+// later report then has nothing either, until there's news.
 pub fn Shipment.is_settled(self, scope: Scope) -> Bool {
   last_locked = scope.previous else return false
   var findings = Findings {}
   findings.add(self, scope)
-  @has_ended(last_locked.period.closes_at) and findings.item_count() == findings.ended.size
+  @has_ended(last_locked.period.closes_at)
+    and findings.items.is_empty()
+    and findings.changed_doubts.is_empty()
 }

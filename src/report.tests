@@ -31,6 +31,18 @@ fn findings(
   found
 }
 
+fn Findings.shipments(self) -> List<Ownership> {
+  @items.filter_map(item => if item is :ownership(found) { some(found) } else { none })
+}
+
+fn Findings.uncertain(self) -> List<Uncertain> {
+  @items.filter_map(item => if item is :uncertainty(found) { some(found) } else { none })
+}
+
+fn Findings.entries(self) -> List<Entry> {
+  @items.filter_map(item => if item is :entry(found) { some(found) } else { none })
+}
+
 test "a report lists and totals the shipments that were under way" {
   found = findings([
     purchase([(5, :loading, 60), (9, :delivery, 20)]),
@@ -39,10 +51,10 @@ test "a report lists and totals the shipments that were under way" {
     purchase([(9, :delivery, 100)]),
     purchase([(35, :pickup, 100)], entered_on: 31),
   ])
-  expect found.shipments.size == 3
+  expect found.shipments().size == 3
   expect found.totals == Values { company: 150, company_in_transit: 100, undecided: 25 }
-  expect found.uncertain.map(doubt => (doubt.undecided, doubt.missing.size)) == [(10, 2)]
-  expect found.entries.map(entry => entry.amounts.payables) == [-150, -250]
+  expect found.uncertain().map(doubt => (doubt.undecided, doubt.missing.size)) == [(10, 2)]
+  expect found.entries().map(entry => entry.amounts.payables) == [-150, -250]
 }
 
 test "a doubt about the last closing is listed, though the shipment has since arrived" {
@@ -52,8 +64,8 @@ test "a doubt about the last closing is listed, though the shipment has since ar
     adjusted: [],
   })
 
-  expect found.shipments.is_empty()
-  expect found.uncertain.map(doubt => doubt.month) == [month(1).name]
+  expect found.shipments().is_empty()
+  expect found.uncertain().map(doubt => doubt.month) == [month(1).name]
 }
 
 test "news that moves a handoff between two locked months adjusts both" {
@@ -65,7 +77,7 @@ test "news that moves a handoff between two locked months adjusts both" {
     adjusted: [month(1), month(2)],
   })
 
-  expect found.entries.map(entry => (entry.kind, entry.for_month.month, entry.amounts.payables))
+  expect found.entries().map(entry => (entry.kind, entry.for_month.month, entry.amounts.payables))
     == [(:adjustment, 1, -250), (:adjustment, 2, 250)]
 }
 
@@ -74,7 +86,7 @@ fn doubted_months(shipment: Shipment) -> List<Int> {
   adjusted = [month(1), month(2), month(3), month(4)]
   found =
     findings([shipment], Scope { month: month(5), previous: month(4), adjusted: copy adjusted })
-  found.uncertain.map(doubt => doubt.month.month)
+  found.uncertain().map(doubt => doubt.month.month)
 }
 
 test "each locked month in doubt is listed, but only the last of those before the first handoff" {

@@ -25,9 +25,7 @@ pub fn in_pieces(
   for batch in to_review(office, edit tx).chunks(loader.batch_size) {
     for shipment in loader.load(office, edit tx, batch) {
       findings.add(shipment, scope)
-      if findings.item_count() >= items_at_once {
-        use(edit tx, replace(edit findings, Findings {}))
-      }
+      if findings.size() >= items_at_once { use(edit tx, replace(edit findings, Findings {})) }
     }
   }
 
