@@ -1,4 +1,59 @@
-// The tables, and the rules that the database itself keeps.
+// The tables, and the rules that the database itself keeps. The steps below are their history, so
+// some have been replaced by later ones. This comment has what's in force today. Keep it so when
+// you add a step.
+//
+// ## Tables
+// What people enter:
+// - account (id, name, role, token_hash)
+// - books (id, zone, currency, first_month) has at most one row.
+// - contract (id, reference, kind, counterparty, passes_at)
+// - shipment (id, reference, goods, quantity, unit_cost, purchase_id, sale_id, unit_price,
+//   forwarder_id, entered_at)
+// - handoff (id, shipment_id, step, quantity, reference, local_time, zone, at, recorded_by,
+//   recorded_at, voided_at, voided_by, not_before, not_after)
+// - loss (id, shipment_id, after, quantity, reference, local_time, zone, at, recorded_by,
+//   recorded_at, voided_at, voided_by, not_before, not_after)
+// In those two, the last two columns are null unless the record has only a date.
+//
+// What a lock saves:
+// - closing (month, closes_at, locked_at, locked_by, report, locked_in) has each locked month. Its
+//   `report` is empty, unless an earlier build saved the whole report there.
+// - report_part (month, list, place, text) has the report's JSON, in pieces.
+// - entry (shipment_id, for_month, month, inventory, goods_in_transit, undecided_goods,
+//   cost_of_sales, receivables, payables, revenue, transit_losses) has what's booked, to be added
+//   up when late news needs an adjustment.
+// - doubt (shipment_id, month, undecided) has what the reports last said of an earlier closing.
+// - listed_loss (loss_id, listed_in) and listed_void (loss_id, listed_in) say which report listed
+//   each loss, and each void of one.
+//
+// What the server keeps for its own work:
+// - unsettled (shipment_id) and changed_terms (contract_id) say what the next report has to review.
+// - upgrade_progress (after_id) has a row while upgrade.stet has shipments left to look at.
+// - write_turn (id) has one row, which each writer locks for its turn.
+// The library also has its own, for migrations, rules and idempotency keys.
+//
+// ## Rules
+// Each names the steps that have it as it now stands. A table's own step has its keys and its
+// simple checks.
+// - A shipment's handoffs and losses fit its quantity. `check_fit_at_any_times` has the check, and
+//   `check_handoffs_fit`, `check_replaced_shipments` and `check_losses_fit` have its triggers.
+// - A shipment is within the limits on quantity and value (`limit_shipments`), and isn't sold
+//   before it's bought (`bought_before_sold`).
+// - A dated record's `at` is within its day (`add_handoff_days`, `add_loss_days`).
+// - No exact reference is repeated among contracts, among shipments, or among a shipment's standing
+//   handoffs of one step (`void_handoffs`). Among its standing losses, no reference's key is
+//   (`create_loss`). `ignore_all_white_space` has the key, and the `reindex` steps its indexes.
+// - An entry balances (`add_transit_losses`), and isn't for a later month than its own
+//   (`entries_look_back`).
+// - Entries and a report's parts are only added along with their month's lock
+//   (`check_entries_come_with_lock`, `create_report_part`).
+// - Closings, entries and parts never change, and nor do the books once a month is locked (the
+//   steps that end in `final` and `kept`).
+// - Months are locked in order (`closing_is_next`).
+// - Account 1 has no stored token (`end_stored_admin_token`).
+// - Each write to a shipment, its records or its terms is noted as news (`create_unsettled`, and
+//   the `note` steps).
+
 import server/db
 import server/db_rules
 import server/idempotency_sql
@@ -60,6 +115,7 @@ pub Migrations is db.Schema {
         create index shipment_by_sale on shipment (sale_id)
         """,
     ),
+    // `void_handoffs` has since replaced `handoff_entered_once`.
     db.step(
       "create_handoff",
       """
@@ -88,8 +144,8 @@ pub Migrations is db.Schema {
           first_month text not null)
         """,
     ),
-    // A closing keeps its report just as it's served. Its entries are rows too, to be added up when
-    // late news needs an adjustment.
+    // `create_report_part` has since taken the reports out of `closing`, and `add_transit_losses`
+    // has replaced `entry_balances`.
     db.step(
       "create_closing",
       """
@@ -128,9 +184,8 @@ pub Migrations is db.Schema {
           where voided_at is null
         """,
     ),
-    // A shipment that couldn't be loaded would stop every report and lock. This is `journey.follow`
-    // again, at each commit. As one of `db_rules`, it made a handoff up to twice as slow to enter.
-    // The update changes nothing, but has a shipment's writers take turns at any isolation level.
+    // This `check_fit` has been replaced, last by `check_fit_at_any_times`. Its triggers, which run
+    // it at each commit, are in force.
     db.step(
       "check_handoffs_fit",
       """
@@ -171,7 +226,8 @@ pub Migrations is db.Schema {
           for each row when (new.voided_at is null) execute function check_handoff()
         """,
     ),
-    // So would one that's past the limits of `Quantity` and `Price`, or that has no valid `Terms`.
+    // A shipment that's past the limits of `Quantity` and `Price`, or that has no valid `Terms`,
+    // couldn't be loaded, and so would stop every report and lock.
     db.step(
       "limit_shipments",
       """
@@ -250,8 +306,7 @@ pub Migrations is db.Schema {
           initially deferred for each row execute function check_replaced()
         """,
     ).ignorable(),
-    // Two references are the same if their keys are. `translate` drops the blanks, since it's given
-    // nothing to turn them into. Unlike `lower`, it doesn't depend on the database's locale.
+    // This `reference_key` has been replaced by `ignore_all_white_space`.
     db.step(
       "create_reference_key",
       """
@@ -264,8 +319,7 @@ pub Migrations is db.Schema {
             'abcdefghijklmnopqrstuvwxyz')
         """,
     ).ignorable(),
-    // These can't be unique, since a database may have twins from before there were keys. A writer
-    // looks for one on its turn.
+    // These three have been dropped, and made again by the `reindex` steps.
     db.step(
       "index_contract_by_key",
       "create index concurrently if not exists contract_by_key on contract (reference_key(reference))",
@@ -296,7 +350,9 @@ pub Migrations is db.Schema {
     db.step("drop_shipment_by_key", "drop index concurrently if exists shipment_by_key")
       .ignorable(),
     db.step("drop_handoff_by_key", "drop index concurrently if exists handoff_by_key").ignorable(),
-    // These are all the characters that Unicode calls white space.
+    // This `reference_key` is in force. Two references are the same if their keys are. `translate`
+    // drops all that Unicode calls white space, since it's given nothing to turn that into. Unlike
+    // `lower`, it doesn't depend on the database's locale.
     db.step(
       "ignore_all_white_space",
       """
@@ -309,6 +365,8 @@ pub Migrations is db.Schema {
             'abcdefghijklmnopqrstuvwxyz')
         """,
     ).ignorable(),
+    // These can't be unique, since a database may have twins from before there were keys. A writer
+    // looks for one on its turn.
     db.step(
       "reindex_contract_by_key",
       "create index concurrently if not exists contract_by_key on contract (reference_key(reference))",
@@ -355,7 +413,7 @@ pub Migrations is db.Schema {
           where voided_at is null
         """,
     ),
-    // This is `journey.follow` again, now with losses.
+    // This `check_fit` has been replaced by `check_fit_at_any_times`. Its trigger is in force.
     db.step(
       "check_losses_fit",
       """
@@ -424,9 +482,14 @@ pub Migrations is db.Schema {
           add constraint loss_within_day check (at between not_before and not_after)
         """,
     ),
-    // This is `journey.follow` again, with dates at `best_times.of`. A dated loading is met
-    // twice, as its day begins and as it ends. In between, `spare` has its units, in order of the
-    // days' ends. An earlier build can't load records that don't fit at noon.
+    // This `check_fit` is in force. A shipment whose records don't fit would stop every report and
+    // lock, so it does in SQL what `timeline.follow` does after `best_times.of`, and a test
+    // compares the two. As one of `db_rules`, such a check made a handoff up to twice as slow to
+    // enter.
+    // - The update changes nothing, but has a shipment's writers take turns at any isolation level.
+    // - A dated loading is met twice, as its day begins and as it ends. In between, `spare` has its
+    //   units, in order of the days' ends.
+    // - It blocks a rollback, since an earlier build can't load records that don't fit at noon.
     db.step(
       "check_fit_at_any_times",
       """

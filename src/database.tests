@@ -11,6 +11,22 @@ with fake_net.Network = test_db.network(),
   Net = fake_net.FakeNet {},
   test_db.TestDb = test_db.new(Migrations.steps)
 
+const source: [u8] = embed "database.stet"
+
+test "the comment at the top of database.stet has each of today's tables, with its columns" {
+  comment = source.cut_bytes("\nimport ").0.utf8_lossy().replace("//", "").words().list().join(" ")
+  tables = test_db.connect(connection => with db.Pool = db.new_pool(), db.Db = connection {
+    db.all<Text>("""
+      select table_name || ' (' || string_agg(column_name, ', ' order by ordinal_position) || ')'
+      from information_schema.columns
+      where table_schema = 'public' and table_name !~ '^(st_|acted_once$)' group by table_name
+      """)
+  })
+
+  expect not tables.is_empty()
+  for described in tables { expect comment.contains(" {described}") }
+}
+
 // Sends the statements in one transaction. Returns "saved", or the name of the rule that refused.
 fn outcome(statements: [sql.Statement]) -> Text {
   test_db.connect(connection => with db.Pool = db.new_pool(), db.Db = connection {
