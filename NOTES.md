@@ -23,12 +23,10 @@ None.
 - One database serves one company, whose books have one time zone and one currency.
 - Goods are worth their unit cost, in whole cents. There's no freight, duty or exchange rate.
 - The general ledger is taken to book nothing else about these shipments. The entries cover each purchase, receipt and sale in full, and aren't accruals to reverse. If another system books warehouse receipts too, they're counted twice.
-- The first month's entries take in everything that happened before it.
 
 ### Shipments
 - Ownership passes at one of the three handoffs, and never before pickup, as it would in a bill-and-hold sale.
 - A shipment with both a purchase and a sale goes straight from the supplier to the customer, and can't be sold at an earlier step than it's bought.
-- A correction applies to a shipment's whole history. Only locked reports keep what it replaced.
 - To close a shipment that left short, a buyer lowers its quantity. If it arrived short, its forwarder records a loss. To cancel one that has no handoffs or losses, a buyer sets its quantity to 0. Nothing is deleted.
 - A shipment has one forwarder at a time, who may void an earlier forwarder's handoffs and losses.
 - A forwarder may know how busy the others are. Shipments, handoffs and losses are each numbered in one sequence, so the gaps between its own ids count the others', though they say nothing else about them.
