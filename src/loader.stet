@@ -27,8 +27,9 @@ pub fn use_indexes(edit tx: Tx) {
 // Returns those of the shipments that exist, in order of id.
 pub fn load(office: Office, edit tx: Tx, ids: [Int]) -> List<Shipment> {
   batch = load_stored(office, edit tx, ids)
-  var recorded = load_records(office, edit tx, ids)
-  var unlisted = load_unlisted_losses(office, edit tx, ids)
+  standing = load_standing(office, edit tx, ids)
+  var recorded = records_among(standing)
+  var unlisted = load_unlisted_losses(office, edit tx, standing)
   var voided = load_unlisted_voids(office, edit tx, ids)
   var booked = load_booked(office, edit tx, ids)
   var doubted = load_doubted(office, edit tx, ids)
@@ -72,32 +73,46 @@ fn load_stored(office: Office, edit tx: Tx, ids: [Int]) -> List<Stored> {
     """)
 }
 
-// Each of the other queries fills one of a `Shipment`'s fields. They leave out a shipment that has
+fn load_standing(office: Office, edit tx: Tx, ids: [Int]) -> List<Standing> {
+  rows = records.standing(access.all_handoffs(office), access.all_losses(office))
+  tx.all<Standing>("select * from {rows} where shipment_id = any({ids})")
+}
+
+// Each function from here on fills one of a `Shipment`'s fields. They leave out a shipment that has
 // nothing for it.
 type ByShipment<T> = Map<Int, T>
 
-fn load_records(office: Office, edit tx: Tx, ids: [Int]) -> ByShipment<List<Record>> {
-  standing = records.standing(access.all_handoffs(office), access.all_losses(office))
-  rows = tx.all<Standing>("select * from {standing} where shipment_id = any({ids})")
+fn records_among(standing: [Standing]) -> ByShipment<List<Record>> {
   var recorded = ByShipment<List<Record>>()
-  for found in rows {
+  for found in standing {
     recorded.get_or_insert(found.shipment_id, []).push(found.record)
   }
 
   recorded
 }
 
-// With a join or an `exists`, here or below, Postgres would read every listed loss for each batch.
-fn load_unlisted_losses(office: Office, edit tx: Tx, ids: [Int]) -> ByShipment<List<Loss>> {
-  losses = access.all_losses(office).where("""
-    (select listed_in from {access.listed_losses(office)} where listed_loss.loss_id = loss.id) is null
-    """)
-  rows = tx.all<Standing>(
-    "select * from {records.standing_losses(losses)} where shipment_id = any({ids}) order by at, id"
+// They're in the order that a report lists them.
+fn load_unlisted_losses(
+  office: Office,
+  edit tx: Tx,
+  standing: [Standing],
+) -> ByShipment<List<Loss>> {
+  losses = standing.filter(found => found.record.is_loss)
+  loss_ids = losses.map(found => found.id)
+  listed = Set.of(
+    tx.all<Int>(
+      "select loss_id from {access.listed_losses(office)} where loss_id = any({loss_ids})"
+    )
   )
+
   var unlisted = ByShipment<List<Loss>>()
-  for found in rows {
+  for found in losses {
+    if listed.has(found.id) { continue }
     unlisted.get_or_insert(found.shipment_id, []).push(Loss { id: found.id, record: found.record })
+  }
+
+  for _, edit of_shipment in unlisted {
+    of_shipment.sort_by(loss => (loss.record.when.at, loss.id))
   }
 
   unlisted
@@ -105,7 +120,8 @@ fn load_unlisted_losses(office: Office, edit tx: Tx, ids: [Int]) -> ByShipment<L
 
 data VoidOf is Row { shipment_id: Int, loss_id: Int, listed_in: YearMonth? }
 
-// A void needs no listing if its loss never had one.
+// A void needs no listing if its loss never had one. With a join or an `exists`, Postgres would
+// read every listed loss for each batch.
 fn load_unlisted_voids(office: Office, edit tx: Tx, ids: [Int]) -> ByShipment<List<Listed>> {
   rows = tx.all<VoidOf>("""
     select shipment_id, id as loss_id,

@@ -30,20 +30,13 @@ pub fn add_routes(edit router: http.Router<Bearer>) {
 // A record that isn't voided. Its `id` is a handoff's or a loss's, which are numbered apart.
 pub data Standing is Row { shipment_id: Int, id: Int, record: Record }
 
-pub fn standing_losses(losses: sql.Rows<Losses>) -> sql.Rows<Standing> {
-  """
-    select shipment_id, id, after as step, quantity, at, not_before, not_after, true as is_loss
-    from {losses} where voided_at is null
-    """
-}
-
-// A union goes by position, so these columns are in the order of `Standing`'s fields.
 pub fn standing(handoffs: sql.Rows<Handoffs>, losses: sql.Rows<Losses>) -> sql.Rows<Standing> {
   """
     select shipment_id, id, step, quantity, at, not_before, not_after, false as is_loss
     from {handoffs} where voided_at is null
     union all
-    select * from {standing_losses(losses)}
+    select shipment_id, id, after, quantity, at, not_before, not_after, true
+    from {losses} where voided_at is null
     """
 }
 
