@@ -98,6 +98,8 @@ fn load_unlisted_losses(
   standing: [Standing],
 ) -> ByShipment<List<Loss>> {
   losses = standing.filter(found => found.record.is_loss)
+  if losses.is_empty() { return Map() }
+
   loss_ids = losses.map(found => found.id)
   listed = Set.of(
     tx.all<Int>(

@@ -3,7 +3,7 @@ import json { Json }
 import sql { Row }
 import time { YearMonth }
 import ./books { Books }
-import ./report { Findings, Month, Section, Values }
+import ./report { Findings, Item, Month, Values }
 
 pub type Status = open | locked
 
@@ -27,11 +27,31 @@ pub fn Heading.of(company: Books, month: Month, status: Status) -> Heading {
   }
 }
 
+// A report's lists, by the names and in the order that its JSON has them.
+type Section = shipments | uncertain | losses | voided_losses | entries
+
+const list_count = Section.all.size
+
+// `texts` has the JSON of each list's items, with a comma before every one.
+fn write_item(item: Item, edit texts: [Text]) {
+  match item {
+    :ownership(ownership) => write_in(:shipments, ownership, edit texts)
+    :uncertainty(uncertainty) => write_in(:uncertain, uncertainty, edit texts)
+    :loss(loss) => write_in(:losses, loss, edit texts)
+    :void(void) => write_in(:voided_losses, void, edit texts)
+    :entry(entry) => write_in(:entries, entry, edit texts)
+  }
+}
+
+fn write_in(section: Section, value: any Json, edit texts: [Text]) {
+  edit text = texts[Int(section)]
+  text.add(",")
+  json.encode_to(value, edit text)
+}
+
 // A report is the text of its parts, in order of `list` and then of `place`. A `list` is the
 // position of a `Section`.
 pub data Part is Row { month: YearMonth, list: Int, place: Int, text: Text }
-
-const list_count = Section.all.size
 
 // `counts` has how many parts of each list have been written.
 pub type Writer { heading: Heading, counts: [Int; list_count] = [0; list_count] }
@@ -42,16 +62,12 @@ pub fn Writer.new(take heading: Heading) -> Writer { Writer { heading } }
 pub fn Writer.add(edit self, findings: Findings) -> List<Part> {
   @heading.totals.add(findings.totals)
   var texts = List<Text>.filled(list_count, "")
-  for item in findings.items {
-    (section, encoded) = item.written()
-    edit text = texts[Int(section)]
-    if not text.is_empty() or @counts[Int(section)] > 0 { text.add(",") }
-    text.add(encoded)
-  }
+  for item in findings.items { write_item(item, edit texts) }
 
   var parts = List<Part>()
-  for list, text in take texts {
-    if text.is_empty() { continue }
+  for list, items in texts {
+    if items.is_empty() { continue }
+    text = if @counts[list] == 0 { items.trim_prefix(",") } else { items }
     @counts[list] += 1
     parts.push(Part { month: @heading.month, list, place: @counts[list], text })
   }

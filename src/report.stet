@@ -215,26 +215,13 @@ fn Shipment.entry(self, month: Month, kind: EntryKind) -> Entry? {
 
 // ## Findings
 
-// A report's lists, by the names and in the order that its JSON has them.
-pub type Section = shipments | uncertain | losses | voided_losses | entries
-
+// One item of one of a report's lists.
 pub type Item =
   | ownership(Ownership)
   | uncertainty(Uncertain)
   | loss(LossItem)
   | void(VoidedLoss)
   | entry(Entry)
-
-// The list that it goes in, and its JSON.
-pub fn Item.written(self) -> (Section, Text) {
-  match self {
-    :ownership(ownership) => (:shipments, json.encode(ownership))
-    :uncertainty(uncertainty) => (:uncertain, json.encode(uncertainty))
-    :loss(loss) => (:losses, json.encode(loss))
-    :void(void) => (:voided_losses, json.encode(void))
-    :entry(entry) => (:entries, json.encode(entry))
-  }
-}
 
 // What a report has to say about some shipments, and what else its lock has to save.
 pub data Findings {
