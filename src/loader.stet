@@ -34,21 +34,19 @@ pub fn load(office: Office, edit tx: Tx, ids: [Int]) -> List<Shipment> {
   var booked = load_booked(office, edit tx, ids)
   var doubted = load_doubted(office, edit tx, ids)
   batch.map(stored => Shipment {
-    id: stored.id,
-    reference: stored.reference,
-    description: stored.goods,
-    entered_at: stored.entered_at,
-    goods: Goods {
-      terms: Terms { bought_at: stored.bought_at, sold_at: stored.sold_at },
-      journey: Journey.of_saved(stored.quantity, recorded.swap_remove(stored.id) else []),
-      unit_cost: stored.unit_cost,
-      unit_price: stored.unit_price else 0,
-    },
+    ..stored.with_records(recorded.swap_remove(stored.id) else []),
     booked: booked.swap_remove(stored.id) else Map(),
     doubted: doubted.swap_remove(stored.id) else Map(),
     unlisted: unlisted.swap_remove(stored.id) else [],
     voided: voided.swap_remove(stored.id) else [],
   })
+}
+
+// This leaves out what the locked reports have said of it, which has no bearing on its owners.
+pub fn load_for_owners(office: Office, edit tx: Tx, id: Int) -> Shipment? {
+  found = load_stored(office, edit tx, [id])
+  stored = try found.first()
+  stored.with_records(records.of_shipment(edit tx, records.all_standing(office), id))
 }
 
 data Stored is Row {
@@ -63,6 +61,21 @@ data Stored is Row {
   sold_at: Step?,
 }
 
+fn Stored.with_records(self, take recorded: List<Record>) -> Shipment {
+  Shipment {
+    id: @id,
+    reference: @reference,
+    description: @goods,
+    entered_at: @entered_at,
+    goods: Goods {
+      terms: Terms { bought_at: @bought_at, sold_at: @sold_at },
+      journey: Journey.of_saved(@quantity, recorded),
+      unit_cost: @unit_cost,
+      unit_price: @unit_price else 0,
+    },
+  }
+}
+
 fn load_stored(office: Office, edit tx: Tx, ids: [Int]) -> List<Stored> {
   contracts = access.contracts(office)
   tx.all<Stored>("""
@@ -74,8 +87,7 @@ fn load_stored(office: Office, edit tx: Tx, ids: [Int]) -> List<Stored> {
 }
 
 fn load_standing(office: Office, edit tx: Tx, ids: [Int]) -> List<Standing> {
-  rows = records.standing(access.all_handoffs(office), access.all_losses(office))
-  tx.all<Standing>("select * from {rows} where shipment_id = any({ids})")
+  tx.all<Standing>("select * from {records.all_standing(office)} where shipment_id = any({ids})")
 }
 
 // Each function from here on fills one of a `Shipment`'s fields. They leave out a shipment that has

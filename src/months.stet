@@ -65,6 +65,5 @@ fn list_months(office: Office, edit tx: Tx) -> Months {
 // This answers for any shipment, and by what's known today, even if the month is locked.
 fn show_ownership(office: Office, edit tx: Tx, id: Int, month: YearMonth) -> Ownership {
   scope = Calendar.load(office, edit tx).scope(month, Clock.now())
-  found = loader.load(office, edit tx, [id])
-  error.found(found.first()).ownership(scope.month.period.closes_at)
+  error.found(loader.load_for_owners(office, edit tx, id)).ownership(scope.month.period.closes_at)
 }

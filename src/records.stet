@@ -10,7 +10,7 @@ import server/http { Created, SignedIn }
 import server/row
 import server/row_ids { Id }
 import server/verbs { Verbs }
-import ./access { Assignment, Bearer, Forwarder, Handoffs, Losses }
+import ./access { Assignment, Bearer, Forwarder, Handoffs, Losses, Office }
 import ./fields { Name, Paging, refusal, zone_refusal }
 import ./journey { Journey, Missing, Quantity, Record, Step }
 import ./local_time { Occurrence, When }
@@ -30,7 +30,7 @@ pub fn add_routes(edit router: http.Router<Bearer>) {
 // A record that isn't voided. Its `id` is a handoff's or a loss's, which are numbered apart.
 pub data Standing is Row { shipment_id: Int, id: Int, record: Record }
 
-pub fn standing(handoffs: sql.Rows<Handoffs>, losses: sql.Rows<Losses>) -> sql.Rows<Standing> {
+fn standing(handoffs: sql.Rows<Handoffs>, losses: sql.Rows<Losses>) -> sql.Rows<Standing> {
   """
     select shipment_id, id, step, quantity, at, not_before, not_after, false as is_loss
     from {handoffs} where voided_at is null
@@ -38,6 +38,10 @@ pub fn standing(handoffs: sql.Rows<Handoffs>, losses: sql.Rows<Losses>) -> sql.R
     select shipment_id, id, after, quantity, at, not_before, not_after, true
     from {losses} where voided_at is null
     """
+}
+
+pub fn all_standing(office: Office) -> sql.Rows<Standing> {
+  standing(access.all_handoffs(office), access.all_losses(office))
 }
 
 pub fn of_shipment(edit tx: Tx, rows: sql.Rows<Standing>, shipment_id: Int) -> List<Record> {

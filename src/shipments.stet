@@ -97,9 +97,8 @@ fn correct_shipment(buyer: Buyer, edit tx: Tx, id: Int, patch: http.Patch<Detail
   current = error.found(tx.find<Shipment>(buyer.shipments(), id))
   details = patch.applied_to(current.details.value)
   check_details(buyer, edit tx, details)
-  standing =
-    records.standing(access.all_handoffs(buyer.office()), access.all_losses(buyer.office()))
-  records.check_fit(details.quantity, records.of_shipment(edit tx, standing, id))
+  recorded = records.of_shipment(edit tx, records.all_standing(buyer.office()), id)
+  records.check_fit(details.quantity, recorded)
   if details.reference != current.details.value.reference {
     check_reference(buyer, edit tx, details.reference, id)
   }
