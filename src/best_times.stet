@@ -52,6 +52,8 @@ fn time_loadings(loadings: [Record], needs: [Event]) -> List<Event> {
   for i, need in needs {
     invariant is_on_course(loadings, needs, met, timed, left)
     invariant total(met) == total(needs[..i])
+
+    // What has been met is just the earlier needs, though it may be cut into more parts.
     invariant every time: Int { units_before(met, time) == units_before(needs[..i], time) }
 
     proof needs_so_far(needs, i)

@@ -224,7 +224,7 @@ pub fn Terms.position(self, quantity: Quantity, bounds: Bounds) -> Position {
   }
 
   // Nobody is given more units than they really owned, whenever the missing handoffs and the
-  // dated events were. Goods that may have been delivered still count as on their way.
+  // dated records were. Goods that may have been delivered still count as on their way.
   claim every tally: Tally {
     every progress: Progress {
       if bounds.allows(progress, quantity)
